@@ -1,0 +1,34 @@
+import pipelining { Answer, Event, Invocation, Question, Session }
+
+// In these tests, objects and bodies are both words.
+pub type Side = Session<Text, Text>
+
+pub fn events(edit side: Side) -> List<Event<Text, Text>> {
+  var all = List<Event<Text, Text>>()
+  while side.next_event() is some(event) { all.push(event) }
+  all
+}
+
+// Takes all of the events, and describes each.
+pub fn story(edit side: Side) -> List<Text> {
+  events(edit side).map(event => match event {
+    :invoked(invocation) => "{invocation.object}.{invocation.body}"
+    :returned(_, answer) => "returned {answer.body}"
+    :failed(_, failure) => "failed: {failure}"
+    :released(object) => "released {object}"
+  })
+}
+
+// Takes the next event, which has to be the invocation that's described as "object.body".
+pub fn invoked(edit side: Side, expected: Str) -> Invocation<Text, Text> {
+  some(:invoked(invocation)) = side.next_event() else panic("expected {expected}")
+  expect "{invocation.object}.{invocation.body}" == expected
+  invocation
+}
+
+// Takes the next event, which has to be the answer to `question`.
+pub fn returned(edit side: Side, question: Question) -> Answer<Text> {
+  some(:returned(answered, answer)) = side.next_event() else panic("expected an answer")
+  expect answered == question
+  answer
+}
