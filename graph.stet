@@ -1,12 +1,23 @@
-// A session's references, and how many things hold each one.
+// A session's references, where each one leads, and how many things hold it.
+import ./backlog { Backlog }
 import ./links { Links, NodeId }
+import ./wire { Failure }
 
-pub type State<Object: Owned> = object(Object)
+pub type State<Object: Owned> =
+  | object(Object)
+  | broken(Failure)
+  | pending  // A promise that this side will resolve. Calls wait in its backlog.
+  | alias    // A resolved promise. Calls follow its link.
 
-pub data Node<Object: Owned> { state: State<Object>, holders: Int = 1 }
+pub data Node<Object: Owned> {
+  state: State<Object>,
+  holders: Int = 1,
+  backlog: Backlog = Backlog.new(),
+}
 
 pub type Graph<Object: Owned> {
   pub readonly nodes: Map<NodeId, Node<Object>>,
+  // A link holds the node that it leads to.
   links: Links,
   // Nodes that nothing holds. They're removed later, so that dropping one never recurses.
   garbage: List<NodeId>,
@@ -44,5 +55,43 @@ pub fn Graph.drop_all(edit self, ids: [NodeId]) {
 pub fn Graph.collect(edit self) -> State<Object>? {
   id = try @garbage.pop()
   node = @nodes.swap_remove(id) else panic("a node becomes garbage once")
+  @unlink(id)
   node.state
+}
+
+// Links a promise to what it resolves to, or returns false if that leads back to the promise.
+pub fn Graph.link(edit self, from: NodeId, to: NodeId) -> Bool {
+  previous = @links.get(from)
+  if not @links.link(from, to) { return false }
+  @hold(to)
+  if previous is some(id) { @drop(id) }
+  true
+}
+
+pub fn Graph.unlink(edit self, from: NodeId) {
+  if @links.get(from) is some(id) { @drop(id) }
+  @links.unlink(from)
+}
+
+// Returns what a resolved promise was resolved to.
+pub fn Graph.next(self, id: NodeId) -> NodeId {
+  @links.get(id) else panic("a resolved promise has a link")
+}
+
+// Returns the first node from `start` on that isn't an alias. It halves the path as it goes, so a
+// long chain of promises is only slow once, and its middle can be collected.
+pub fn Graph.follow(edit self, start: NodeId) -> NodeId {
+  var at = start
+  while @node(at).state is :alias {
+    middle = @next(at)
+    if @node(middle).state is :alias {
+      @links.skip(at)
+      @hold(@next(at))
+      @drop(middle)
+    }
+
+    at = @next(at)
+  }
+
+  at
 }

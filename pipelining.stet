@@ -5,8 +5,9 @@
 
 pub module
 
-part routing
+part routing, promises
 
+import ./backlog { Backlog, CallId, Item }
 import ./graph { Graph }
 import ./links { NodeId }
 import ./wire
@@ -24,6 +25,9 @@ pub type Question { call: CallId }
 // The duty to answer one invocation, with `answer` or `refuse`.
 pub type Reply { call: CallId }
 
+// The duty to settle one promise, with `resolve` or `reject`.
+pub type Resolver { promise: NodeId }
+
 // A call that has reached one of your objects. Its refs are yours to release.
 pub data Invocation<Object, Body> { reply: Reply, object: Object, body: Body, refs: List<Ref> }
 
@@ -36,14 +40,18 @@ pub type Event<Object, Body> =
   | failed(Question, Failure)
   | released(Object)  // Nothing refers to this object of yours any more.
 
+// What a reference is known to stand for.
+pub type Status<Object> = unresolved | local(Object) | broken(Failure)
+
 // A handle was used after its end. The session is left as it was.
-pub type Misuse = ref_is_gone | already_answered
+pub type Misuse = ref_is_gone | already_answered | already_settled
 
 Misuse is Shown {
   fn text(self) -> Text {
     match self {
       :ref_is_gone => "the reference was already released or given away"
       :already_answered => "the invocation was already answered"
+      :already_settled => "the promise was already resolved or rejected"
     }
   }
 }
@@ -52,7 +60,9 @@ pub type Session<Object: Owned + Copy, Body: Owned + Copy> {
   graph: Graph<Object> = Graph.new(),
   last_id: Int = 0,
   refs: Map<Ref, NodeId> = Map(),
+  resolvers: Set<Resolver> = Set(),  // Each holds its promise.
   calls: Map<CallId, Call<Body>> = Map(),
+  work: Deque<Work> = Deque(),
   events: Deque<Event<Object, Body>> = Deque(),
 }
 
@@ -69,7 +79,7 @@ pub fn Session.share(edit self, ref: Ref) -> Ref fails Misuse {
 
 // Gives up a reference. The calls that were made through it carry on.
 pub fn Session.release(edit self, ref: Ref) fails Misuse {
-  @graph.drop_all(@take_refs([ref]))
+  @graph.drop(@take_ref(ref))
   @finish_work()
 }
 
@@ -98,6 +108,46 @@ pub fn Session.refuse(edit self, reply: Reply, failure: Failure) fails Misuse {
   @finish_work()
 }
 
+// Returns a reference whose target you'll name later. Calls to it wait until you do.
+pub fn Session.promise(edit self) -> (Ref, Resolver) {
+  promise = @graph.add(:pending)
+  resolver = Resolver { promise }
+  @resolvers.add(resolver)
+  (@new_ref(@graph.hold(promise)), resolver)
+}
+
+// Makes a promise stand for `ref`, which you give away. If `ref` leads back to the promise, the
+// promise fails with `cycle` instead.
+pub fn Session.resolve(edit self, resolver: Resolver, ref: Ref) fails Misuse {
+  if not @resolvers.has(resolver) { fail :already_settled }
+  target = @take_ref(ref)
+  @resolvers.swap_remove(resolver)
+  @resolve_node(resolver.promise, target)
+  @graph.drop_all([resolver.promise, target])
+  @finish_work()
+}
+
+// Fails a promise, the calls that wait on it, and any that are made later.
+pub fn Session.reject(edit self, resolver: Resolver, failure: Failure) fails Misuse {
+  if not @resolvers.swap_remove(resolver) { fail :already_settled }
+  @break_node(resolver.promise, failure)
+  @graph.drop(resolver.promise)
+  @finish_work()
+}
+
+// Says what a reference is known to stand for so far.
+pub fn Session.status(self, ref: Ref) -> Status<Object> fails Misuse {
+  var at = @node_of(ref)
+  loop {
+    match @graph.node(at).state {
+      :alias => at = @graph.next(at)
+      :object(object) => return :local(object)
+      :broken(failure) => return :broken(failure)
+      :pending => return :unresolved
+    }
+  }
+}
+
 // Returns the oldest event that you haven't seen. Act on invocations in the order that they come.
 pub fn Session.next_event(edit self) -> Event<Object, Body>? { @events.pop_front() }
 
@@ -115,7 +165,12 @@ fn Session.new_ref(edit self, node: NodeId) -> Ref {
 
 fn Session.node_of(self, ref: Ref) -> NodeId fails Misuse { @refs.get(ref) else fail :ref_is_gone }
 
-// Ends all of the handles or none of them. The caller takes over their holds.
+// Ends a handle. The caller takes over its hold on the node.
+fn Session.take_ref(edit self, ref: Ref) -> NodeId fails Misuse {
+  @refs.swap_remove(ref) else fail :ref_is_gone
+}
+
+// Ends all of the handles or none of them.
 fn Session.take_refs(edit self, refs: [Ref]) -> List<NodeId> fails Misuse {
   nodes = refs.map(ref => @node_of(ref))
   if refs.size > 1 and Set.of(refs).size < refs.size { fail :ref_is_gone }

@@ -1,12 +1,15 @@
 // What the two sides say to each other.
 
 // Why a call or a promise failed.
-pub type Failure = refused(Text)
+pub type Failure =
+  | refused(Text)  // The program that owed the answer gave this reason.
+  | cycle          // A promise would have resolved to itself.
 
 Failure is Shown {
   fn text(self) -> Text {
     match self {
       :refused(reason) => reason
+      :cycle => "a promise would resolve to itself"
     }
   }
 }

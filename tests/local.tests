@@ -1,4 +1,5 @@
 // Calls and promises within one session.
+import pipelining { Failure }
 import ./helpers { Side, invoked, returned, story }
 
 test "a call reaches its object, and references go both ways" {
@@ -54,4 +55,55 @@ test "a call with a reference that's gone gives nothing away" {
 
   side.release(kept)
   expect story(edit side) == ["released kept"]
+}
+
+test "calls wait on a promise, and then arrive in order" {
+  var side = Side.new()
+  (promise, resolver) = side.promise()
+  for body in ["one", "two"] { _ = side.call(promise, body) }
+  expect story(edit side) == [] and side.status(promise) == :unresolved
+
+  side.resolve(resolver, side.host("file"))
+  _ = side.call(promise, "three")
+  expect story(edit side) == ["file.one", "file.two", "file.three"]
+  expect side.status(promise) == :local("file")
+}
+
+test "calls that move to another promise go behind those that wait there" {
+  var side = Side.new()
+  (outer, outer_resolver) = side.promise()
+  (inner, inner_resolver) = side.promise()
+  outer_calls = List.filled_by(each(0..4), n => "outer{n}")
+  inner_calls = List.filled_by(each(0..4), n => "inner{n}")
+  for body in outer_calls { _ = side.call(outer, body) }
+  for body in inner_calls { _ = side.call(inner, body) }
+  side.resolve(outer_resolver, inner)
+  side.resolve(inner_resolver, side.host("file"))
+  expect story(edit side) == (inner_calls + outer_calls).map(body => "file.{body}")
+}
+
+test "a rejected promise fails each call once, and lets go of its arguments" {
+  var side = Side.new()
+  (promise, resolver) = side.promise()
+  _ = side.call(promise, "one", [side.host("watcher")])
+  _ = side.call(promise, "two")
+  side.reject(resolver, :refused("no"))
+  expect story(edit side) == ["failed: no", "failed: no", "released watcher"]
+
+  expect side.reject(resolver, :refused("again")) fails :already_settled
+  expect side.resolve(resolver, promise) fails :already_settled
+  _ = side.call(promise, "three")
+  expect story(edit side) == ["failed: no"]
+}
+
+test "a ring of promises is rejected" {
+  var side = Side.new()
+  ring = List.filled_by(each(1..=4), _ => side.promise())
+  for (promise, _) in ring { _ = side.call(promise, "read") }
+  for at, (_, resolver) in ring {
+    side.resolve(resolver, side.share(ring[(at + 1) % ring.size].0))
+  }
+
+  expect story(edit side) == ring.map(_ => "failed: {Failure.cycle}")
+  for (promise, _) in ring { expect side.status(promise) == :broken(:cycle) }
 }
