@@ -17,7 +17,8 @@ pub data Node<Object: Owned> {
 
 pub type Graph<Object: Owned> {
   pub readonly nodes: Map<NodeId, Node<Object>>,
-  // A link holds the node that it leads to.
+  // A resolved promise links to what it resolved to, and a call's promised result links to the
+  // call's target. A link holds the node that it leads to.
   links: Links,
   // Nodes that nothing holds. They're removed later, so that dropping one never recurses.
   garbage: List<NodeId>,
@@ -29,9 +30,10 @@ pub fn Graph.node(self, id: NodeId) -> edit Node<Object> {
   @nodes.get(id) else panic("a node stays in the graph while anything holds it")
 }
 
-// Adds a node, which the caller holds.
-pub fn Graph.add(edit self, take state: State<Object>) -> NodeId {
-  id = @links.add(none)
+// Adds a node, which the caller holds. `after` is a node that has to resolve before this one can.
+pub fn Graph.add(edit self, take state: State<Object>, after: NodeId? = none) -> NodeId {
+  id = @links.add(after)
+  if after is some(earlier) { @hold(earlier) }
   @nodes[id] = Node { state }
   id
 }

@@ -19,7 +19,7 @@ pub type Failure = wire.Failure
 // session that it came from.
 pub type Ref { id: Int }
 
-// A call that you made.
+// A call that you made. It lasts until `next_event` returns how the call ended.
 pub type Question { call: CallId }
 
 // The duty to answer one invocation, with `answer` or `refuse`.
@@ -44,12 +44,13 @@ pub type Event<Object, Body> =
 pub type Status<Object> = unresolved | local(Object) | broken(Failure)
 
 // A handle was used after its end. The session is left as it was.
-pub type Misuse = ref_is_gone | already_answered | already_settled
+pub type Misuse = ref_is_gone | question_is_over | already_answered | already_settled
 
 Misuse is Shown {
   fn text(self) -> Text {
     match self {
       :ref_is_gone => "the reference was already released or given away"
+      :question_is_over => "the question has ended, so use the references in its answer"
       :already_answered => "the invocation was already answered"
       :already_settled => "the promise was already resolved or rejected"
     }
@@ -62,6 +63,8 @@ pub type Session<Object: Owned + Copy, Body: Owned + Copy> {
   refs: Map<Ref, NodeId> = Map(),
   resolvers: Set<Resolver> = Set(),  // Each holds its promise.
   calls: Map<CallId, Call<Body>> = Map(),
+  // Calls that have ended, whose results can still be addressed since the caller hasn't heard.
+  outcomes: Map<CallId, Outcome> = Map(),
   work: Deque<Work> = Deque(),
   events: Deque<Event<Object, Body>> = Deque(),
 }
@@ -93,6 +96,13 @@ pub fn Session.call(edit self, target: Ref, take body: Body, refs: [Ref] = []) -
   Question { call }
 }
 
+// Returns the reference that a question's answer will have at `index`, which you can call or give
+// away at once. It fails if the question does, or if the answer has no such reference.
+pub fn Session.promised(edit self, question: Question, index: Size = 0) -> Ref fails Misuse {
+  if not @calls.has(question.call) and not @outcomes.has(question.call) { fail :question_is_over }
+  @new_ref(@result_node(question.call, index))
+}
+
 // Answers an invocation, and gives `refs` to its caller.
 pub fn Session.answer(edit self, reply: Reply, take body: Body, refs: [Ref] = []) fails Misuse {
   @check_unanswered(reply)
@@ -101,7 +111,7 @@ pub fn Session.answer(edit self, reply: Reply, take body: Body, refs: [Ref] = []
   @finish_work()
 }
 
-// Fails an invocation.
+// Fails an invocation, and every call that waits on its result.
 pub fn Session.refuse(edit self, reply: Reply, failure: Failure) fails Misuse {
   @check_unanswered(reply)
   @fail_call(reply.call, failure)
@@ -149,7 +159,15 @@ pub fn Session.status(self, ref: Ref) -> Status<Object> fails Misuse {
 }
 
 // Returns the oldest event that you haven't seen. Act on invocations in the order that they come.
-pub fn Session.next_event(edit self) -> Event<Object, Body>? { @events.pop_front() }
+pub fn Session.next_event(edit self) -> Event<Object, Body>? {
+  event = try @events.pop_front()
+  if event is :returned(question, _) | :failed(question, _) {
+    @forget_outcome(question.call)
+    @finish_work()
+  }
+
+  event
+}
 
 fn Session.new_id(edit self) -> Int {
   @last_id += 1

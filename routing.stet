@@ -7,8 +7,16 @@ type Payload<Body: Owned> { body: Body, nodes: List<NodeId> }
 
 type Stage<Body: Owned> = waiting(Payload<Body>) | invoked
 
-// A call that hasn't ended. It holds its target.
-type Call<Body: Owned> { target: NodeId, stage: Stage<Body> }
+// A call that hasn't ended. It holds its target and its slots.
+type Call<Body: Owned> {
+  target: NodeId,
+  stage: Stage<Body>,
+  // The promises for those references in the result that someone has asked for, by index.
+  slots: Map<Size, NodeId> = Map(),
+}
+
+// How a call ended. It holds its nodes.
+type Outcome = returned(List<NodeId>) | failed(Failure)
 
 // What one change leaves to be done after it. Putting it off keeps each change whole, and lets a
 // failure spread along a chain of any length without recursion.
@@ -52,23 +60,66 @@ fn Session.invoke(edit self, id: CallId, take object: Object) {
   @events.push_back(:invoked(Invocation { reply: Reply { call: id }, object, body, refs }))
 }
 
-// Every call ends here, and can only do so once.
-fn Session.end_call(edit self, id: CallId) {
+// Returns a new hold on the reference at `index` in a call's result, whether or not it has one yet.
+fn Session.result_node(edit self, id: CallId, index: Size) -> NodeId {
+  match @outcomes.get(id) {
+    none => @graph.hold(@slot(id, index))
+    some(:returned(nodes)) if index < nodes.size => @graph.hold(nodes[index])
+    some(:returned(_)) => @graph.add(:broken(:no_such_ref(index)))
+    some(:failed(failure)) => @graph.add(:broken(failure))
+  }
+}
+
+fn Session.slot(edit self, id: CallId, index: Size) -> NodeId {
+  if @unfinished(id).slots.get(index) is some(slot) { return slot }
+  slot = @graph.add(:pending, after: @unfinished(id).target)
+  @unfinished(id).slots[index] = slot
+  slot
+}
+
+// Every call ends here, and can only do so once. The caller takes over the holds on its slots.
+fn Session.end_call(edit self, id: CallId) -> Call<Body> {
   call = @calls.swap_remove(id) else panic("a call ends once")
   @graph.drop(call.target)
   if call.stage is :waiting(payload) { @graph.drop_all(payload.nodes) }
+  call
 }
 
 fn Session.complete(edit self, id: CallId, take payload: Payload<Body>) {
-  @end_call(id)
-  Payload { body, nodes } = take payload
-  refs = nodes.map(node => @new_ref(node))
-  @events.push_back(:returned(Question { call: id }, Answer { body, refs }))
+  call = @end_call(id)
+  var nodes = take payload.nodes
+  for index, slot in call.slots {
+    if index < nodes.size {
+      @resolve_node(slot, nodes[index])
+
+      // The slot takes the place of what it resolved to, so that calls through the answer go behind
+      // those that went through the promise.
+      @graph.drop(replace(edit nodes[index], slot))
+    } else {
+      @break_node(slot, :no_such_ref(index))
+      @graph.drop(slot)
+    }
+  }
+
+  refs = nodes.map(node => @new_ref(@graph.hold(node)))
+  @events.push_back(:returned(Question { call: id }, Answer { body: payload.body, refs }))
+  @outcomes[id] = :returned(nodes)
 }
 
 fn Session.fail_call(edit self, id: CallId, failure: Failure) {
-  @end_call(id)
+  call = @end_call(id)
+  for _, slot in call.slots {
+    @break_node(slot, failure)
+    @graph.drop(slot)
+  }
+
   @events.push_back(:failed(Question { call: id }, failure))
+  @outcomes[id] = :failed(failure)
+}
+
+fn Session.forget_outcome(edit self, id: CallId) {
+  outcome = @outcomes.swap_remove(id) else panic("an outcome is kept until its caller has heard")
+  if outcome is :returned(nodes) { @graph.drop_all(nodes) }
 }
 
 // Each public method that changes anything ends with this.

@@ -107,3 +107,52 @@ test "a ring of promises is rejected" {
   expect story(edit side) == ring.map(_ => "failed: {Failure.cycle}")
   for (promise, _) in ring { expect side.status(promise) == :broken(:cycle) }
 }
+
+test "each reference in a result can be called before it exists" {
+  var side = Side.new()
+  question = side.call(side.host("disk"), "pipe")
+  for index in 0..3 { _ = side.call(side.promised(question, index), "close") }
+  reply = invoked(edit side, "disk.pipe").reply
+  expect story(edit side) == []
+
+  side.answer(reply, "made", [side.host("reader"), side.host("writer")])
+  expect story(edit side)
+    == ["reader.close", "writer.close", "returned made", "failed: {Failure.no_such_ref(2)}"]
+}
+
+test "a result can be promised until its event is taken" {
+  var side = Side.new()
+  question = side.call(side.host("folder"), "open")
+  side.answer(invoked(edit side, "folder.open").reply, "opened", [side.host("file")])
+  expect side.status(side.promised(question)) == :local("file")
+  expect side.status(side.promised(question, 1)) == :broken(:no_such_ref(1))
+
+  _ = returned(edit side, question)
+  expect side.promised(question) fails :question_is_over
+}
+
+test "a failure spreads down a chain of calls" {
+  var side = Side.new()
+  var question = side.call(side.host("folder"), "open")
+  for _ in 0..3 { question = side.call(side.promised(question), "open") }
+  side.refuse(invoked(edit side, "folder.open").reply, :refused("locked"))
+  expect side.status(side.promised(question)) == :broken(:refused("locked"))
+  expect story(edit side) == List.filled(4, "failed: locked")
+}
+
+test "an answer that is its own promise is rejected" {
+  var side = Side.new()
+  question = side.call(side.host("folder"), "open")
+  file = side.promised(question)
+  _ = side.call(file, "read")
+  side.answer(invoked(edit side, "folder.open").reply, "opened", [file])
+  expect side.status(returned(edit side, question).refs[0]) == :broken(:cycle)
+  expect story(edit side) == ["failed: {Failure.cycle}"]
+}
+
+test "a promise can't resolve to the result of a call that waits on it" {
+  var side = Side.new()
+  (promise, resolver) = side.promise()
+  side.resolve(resolver, side.promised(side.call(promise, "open")))
+  expect story(edit side) == ["failed: {Failure.cycle}"]
+}
