@@ -1,13 +1,16 @@
 // A session's references, where each one leads, and how many things hold it.
 import ./backlog { Backlog }
 import ./links { Links, NodeId }
-import ./wire { Failure }
+import ./wire { Address, Failure }
 
 pub type State<Object: Owned> =
   | object(Object)
   | broken(Failure)
-  | pending  // A promise that this side will resolve. Calls wait in its backlog.
-  | alias    // A resolved promise. Calls follow its link.
+  | pending         // A promise that this side will resolve. Calls wait in its backlog.
+  | alias           // A resolved promise. Calls follow its link.
+  | remote(Remote)  // Calls are sent to the peer.
+
+pub data Remote { address: Address, is_promise: Bool }
 
 pub data Node<Object: Owned> {
   state: State<Object>,

@@ -1,18 +1,28 @@
 // Calls the result of a remote call before it arrives.
 //
-// A Session is one side of a connection. It does no input or output: you act on what `next_event`
-// returns. `Object` is how you name your own objects, and `Body` is what a call or a result says.
+// A Session is one side of a connection. It does no input or output: you carry its messages to
+// the other side, and act on what `next_event` returns. `Object` is how you name your own objects,
+// and `Body` is what a call or a result says.
 
 pub module
 
-part routing, promises
+part routing, promises, sending, receiving
 
 import ./backlog { Backlog, CallId, Item }
-import ./graph { Graph }
+import ./graph { Graph, Remote, State }
 import ./links { NodeId }
 import ./wire
 
 pub type Failure = wire.Failure
+
+// Carry these from one side's `take_messages` to the other's `receive`, all of them and in order.
+pub type Message<Body> = wire.Message<Body>
+
+// The parts of a message, which only matter if you encode messages by hand.
+pub type Address = wire.Address
+pub type Descriptor = wire.Descriptor
+pub type ExportId = wire.ExportId
+pub type QuestionId = wire.QuestionId
 
 // Something that can be called. It lasts until you release it or give it away, which you do by
 // putting it in a call or an answer. Like the other handles, it only means something to the
@@ -41,7 +51,7 @@ pub type Event<Object, Body> =
   | released(Object)  // Nothing refers to this object of yours any more.
 
 // What a reference is known to stand for.
-pub type Status<Object> = unresolved | local(Object) | broken(Failure)
+pub type Status<Object> = unresolved | local(Object) | remote | broken(Failure)
 
 // A handle was used after its end. The session is left as it was.
 pub type Misuse = ref_is_gone | question_is_over | already_answered | already_settled
@@ -65,11 +75,27 @@ pub type Session<Object: Owned + Copy, Body: Owned + Copy> {
   calls: Map<CallId, Call<Body>> = Map(),
   // Calls that have ended, whose results can still be addressed since the caller hasn't heard.
   outcomes: Map<CallId, Outcome> = Map(),
+  root: NodeId? = none,
+  // What this side has sent the peer. Each holds its node until the peer releases it.
+  exports: Map<ExportId, NodeId> = Map(),
+  // The peer's calls, until it finishes them.
+  answers: Map<QuestionId, CallId> = Map(),
+  outbox: List<Message<Body>> = [],
   work: Deque<Work> = Deque(),
   events: Deque<Event<Object, Body>> = Deque(),
 }
 
-pub fn Session.new() -> Session<Object, Body> { Session {} }
+// `root` is the object that the other side can call without having been given it.
+pub fn Session.new(take root: Object? = none) -> Session<Object, Body> {
+  var session = Session<Object, Body> {}
+  if take root is some(object) { session.root = session.graph.add(:object(object)) }
+  session
+}
+
+// Returns a reference to the other side's root object.
+pub fn Session.peer_root(edit self) -> Ref {
+  @new_ref(@graph.add(:remote(Remote { address: :root, is_promise: false })))
+}
 
 // Returns a reference to an object of yours. Each `host` is matched by one `released` event, once
 // nothing refers to the object.
@@ -91,7 +117,7 @@ pub fn Session.call(edit self, target: Ref, take body: Body, refs: [Ref] = []) -
     fails Misuse {
   node = @node_of(target)
   payload = Payload { body, nodes: @take_refs(refs) }
-  call = @start_call(node, payload)
+  call = @start_call(:user, node, payload)
   @finish_work()
   Question { call }
 }
@@ -154,8 +180,18 @@ pub fn Session.status(self, ref: Ref) -> Status<Object> fails Misuse {
       :object(object) => return :local(object)
       :broken(failure) => return :broken(failure)
       :pending => return :unresolved
+      :remote(remote) => return if remote.is_promise { :unresolved } else { :remote }
     }
   }
+}
+
+// Returns the messages for the other side that you haven't taken yet, oldest first.
+pub fn Session.take_messages(edit self) -> List<Message<Body>> { replace(edit @outbox, []) }
+
+// Acts on a message from the other side.
+pub fn Session.receive(edit self, take message: Message<Body>) {
+  @apply(message)
+  @finish_work()
 }
 
 // Returns the oldest event that you haven't seen. Act on invocations in the order that they come.

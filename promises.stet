@@ -35,3 +35,12 @@ fn Session.drain(edit self, from: NodeId, to: NodeId) {
   var backlog = @take_backlog(from)
   while backlog.pop() is some(item) { @route(item, to) }
 }
+
+// Moves a remote promise on to what the peer says that it resolved to.
+fn Session.shorten(edit self, promise: NodeId, target: NodeId) {
+  if @graph.link(promise, @graph.follow(target)) {
+    @graph.node(promise).state = :alias
+  } else {
+    @break_node(promise, :cycle)
+  }
+}

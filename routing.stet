@@ -5,10 +5,13 @@ part of pipelining
 // A call's arguments or its result. It holds its nodes.
 type Payload<Body: Owned> { body: Body, nodes: List<NodeId> }
 
-type Stage<Body: Owned> = waiting(Payload<Body>) | invoked
+type Stage<Body: Owned> = waiting(Payload<Body>) | invoked | sent
+
+type Caller = user | peer(QuestionId)
 
 // A call that hasn't ended. It holds its target and its slots.
 type Call<Body: Owned> {
+  caller: Caller,
   target: NodeId,
   stage: Stage<Body>,
   // The promises for those references in the result that someone has asked for, by index.
@@ -20,15 +23,20 @@ type Outcome = returned(List<NodeId>) | failed(Failure)
 
 // What one change leaves to be done after it. Putting it off keeps each change whole, and lets a
 // failure spread along a chain of any length without recursion.
-type Work = fail_call(CallId, Failure)
+type Work = fail_call(CallId, Failure) | forward_slots(CallId)
 
 fn Session.unfinished(self, id: CallId) -> edit Call<Body> {
   @calls.get(id) else panic("a call is in one place until it ends")
 }
 
-fn Session.start_call(edit self, target: NodeId, take payload: Payload<Body>) -> CallId {
+fn Session.start_call(
+  edit self,
+  caller: Caller,
+  target: NodeId,
+  take payload: Payload<Body>,
+) -> CallId {
   id = CallId(@new_id())
-  @calls[id] = Call { target: @graph.hold(target), stage: :waiting(payload) }
+  @calls[id] = Call { caller, target: @graph.hold(target), stage: :waiting(payload) }
   @route(:call(id), target)
   id
 }
@@ -41,6 +49,7 @@ fn Session.route(edit self, item: Item, target: NodeId) {
     :object(object) => @invoke(id, object)
     :broken(failure) => @work.push_back(:fail_call(id, failure))
     :pending => @graph.node(stop).backlog.push(item)
+    :remote(remote) => @send_item(item, remote.address)
     :alias => panic("follow doesn't stop at an alias")
   }
 }
@@ -71,8 +80,15 @@ fn Session.result_node(edit self, id: CallId, index: Size) -> NodeId {
 }
 
 fn Session.slot(edit self, id: CallId, index: Size) -> NodeId {
-  if @unfinished(id).slots.get(index) is some(slot) { return slot }
-  slot = @graph.add(:pending, after: @unfinished(id).target)
+  call = @unfinished(id)
+  if call.slots.get(index) is some(slot) { return slot }
+  state: State<Object> = if call.stage is :sent {
+    :remote(remote_result(id, index))
+  } else {
+    :pending
+  }
+
+  slot = @graph.add(state, after: call.target)
   @unfinished(id).slots[index] = slot
   slot
 }
@@ -90,7 +106,8 @@ fn Session.complete(edit self, id: CallId, take payload: Payload<Body>) {
   var nodes = take payload.nodes
   for index, slot in call.slots {
     if index < nodes.size {
-      @resolve_node(slot, nodes[index])
+      // If the peer answered, its message has resolved the slot already.
+      if call.stage is :invoked { @resolve_node(slot, nodes[index]) }
 
       // The slot takes the place of what it resolved to, so that calls through the answer go behind
       // those that went through the promise.
@@ -101,8 +118,15 @@ fn Session.complete(edit self, id: CallId, take payload: Payload<Body>) {
     }
   }
 
-  refs = nodes.map(node => @new_ref(@graph.hold(node)))
-  @events.push_back(:returned(Question { call: id }, Answer { body: payload.body, refs }))
+  body = take payload.body
+  match call.caller {
+    :user => {
+      refs = nodes.map(node => @new_ref(@graph.hold(node)))
+      @events.push_back(:returned(Question { call: id }, Answer { body, refs }))
+    }
+    :peer(question) => @send(:returned(question, body, @describe_all(nodes)))
+  }
+
   @outcomes[id] = :returned(nodes)
 }
 
@@ -113,7 +137,11 @@ fn Session.fail_call(edit self, id: CallId, failure: Failure) {
     @graph.drop(slot)
   }
 
-  @events.push_back(:failed(Question { call: id }, failure))
+  match call.caller {
+    :user => @events.push_back(:failed(Question { call: id }, failure))
+    :peer(question) => @send(:failed(question, failure))
+  }
+
   @outcomes[id] = :failed(failure)
 }
 
@@ -127,10 +155,16 @@ fn Session.finish_work(edit self) {
   while @work.pop_front() is some(work) {
     match work {
       :fail_call(id, failure) => @fail_call(id, failure)
+      :forward_slots(id) => @forward_slots(id)
     }
   }
 
+  // This comes last, since an import mustn't be released before a message that names it is sent.
   while @graph.collect() is some(state) {
-    if state is :object(object) { @events.push_back(:released(object)) }
+    match take state {
+      :object(object) => @events.push_back(:released(object))
+      :remote(remote) => @release_address(remote.address)
+      :broken(_) | :pending | :alias => {}
+    }
   }
 }

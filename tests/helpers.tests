@@ -32,3 +32,15 @@ pub fn returned(edit side: Side, question: Question) -> Answer<Text> {
   expect answered == question
   answer
 }
+
+// Carries one side's messages to the other, and returns how many there were.
+pub fn carry(edit from: Side, edit to: Side) -> ignorable Int {
+  messages = from.take_messages()
+  for message in messages { to.receive(message) }
+  messages.size
+}
+
+// Carries messages both ways until there are none.
+pub fn exchange(edit client: Side, edit server: Side) {
+  while carry(edit client, edit server) + carry(edit server, edit client) > 0 {}
+}

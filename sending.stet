@@ -1,0 +1,61 @@
+// How calls and references are put into messages.
+
+part of pipelining
+
+fn Session.send(edit self, take message: Message<Body>) { @outbox.push(message) }
+
+// A call is sent at most once, so its id serves as its question's.
+fn question_of(call: CallId) -> QuestionId { QuestionId(Int(call)) }
+
+fn call_of(question: QuestionId) -> CallId { CallId(Int(question)) }
+
+fn remote_result(call: CallId, index: Size) -> Remote {
+  Remote { address: :result(question_of(call), index), is_promise: true }
+}
+
+fn Session.send_item(edit self, item: Item, target: Address) {
+  :call(id) = item
+  Payload { body, nodes } = @advance(id, :sent)
+  @send(:call(question_of(id), target, body, @describe_all(nodes)))
+  @graph.drop_all(nodes)
+  if not @unfinished(id).slots.is_empty() { @work.push_back(:forward_slots(id)) }
+}
+
+// Once a call is sent, those that wait on its result go after it. Leaving them here until it
+// returned would cost a round trip for each.
+fn Session.forward_slots(edit self, id: CallId) {
+  for index, slot in copy @unfinished(id).slots {
+    remote = remote_result(id, index)
+    var backlog = @take_backlog(slot)
+    while backlog.pop() is some(item) { @send_item(item, remote.address) }
+    @graph.node(slot).state = :remote(remote)
+  }
+}
+
+fn Session.describe_all(edit self, nodes: [NodeId]) -> List<Descriptor> {
+  nodes.map(node => @describe(node))
+}
+
+// Describes a reference for the peer, and exports it if the peer will call it by way of this side.
+fn Session.describe(edit self, node: NodeId) -> Descriptor {
+  stop = @graph.follow(node)
+  match @graph.node(stop).state {
+    :object(_) => :object(@add_export(stop))
+    :broken(failure) => :broken(failure)
+    :remote(remote) => :yours(remote.address)
+    :pending => :promise(@add_export(stop))
+    :alias => panic("follow doesn't stop at an alias")
+  }
+}
+
+fn Session.add_export(edit self, node: NodeId) -> ExportId {
+  id = ExportId(@new_id())
+  @exports[id] = @graph.hold(node)
+  id
+}
+
+// Tells the peer that nothing more will be sent to an address. The root is never released, and a
+// call's results are released together, by `finish`.
+fn Session.release_address(edit self, address: Address) {
+  if address is :exported(id) { @send(:release(id)) }
+}
