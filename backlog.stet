@@ -1,12 +1,15 @@
 // What waits at a reference that can't pass it on yet, oldest first.
+import ./wire { Flush }
 
 pub type CallId = distinct Int
 
-pub type Item = call(CallId)
+pub type Item = call(CallId) | flush(Flush)
 
 pub type Backlog { items: Deque<Item> }
 
 pub fn Backlog.new() -> Backlog { Backlog { items: Deque() } }
+
+pub fn Backlog.is_empty(self) -> Bool { @items.is_empty() }
 
 pub fn Backlog.push(edit self, item: Item) { @items.push_back(item) }
 

@@ -6,11 +6,17 @@ import ./wire { Address, Failure }
 pub type State<Object: Owned> =
   | object(Object)
   | broken(Failure)
-  | pending         // A promise that this side will resolve. Calls wait in its backlog.
-  | alias           // A resolved promise. Calls follow its link.
+  | pending  // A promise that this side will resolve. Calls wait in its backlog.
+  | alias  // A resolved promise. Calls follow its link.
   | remote(Remote)  // Calls are sent to the peer.
+  | embargoed  // A resolved promise whose calls wait in its backlog until its old route is flushed.
 
-pub data Remote { address: Address, is_promise: Bool }
+pub data Remote {
+  address: Address,
+  is_promise: Bool,
+  // Whether anything was sent this way, which a shorter route could overtake.
+  is_used: Bool = false,
+}
 
 pub data Node<Object: Owned> {
   state: State<Object>,

@@ -21,7 +21,9 @@ pub type Message<Body> = wire.Message<Body>
 // The parts of a message, which only matter if you encode messages by hand.
 pub type Address = wire.Address
 pub type Descriptor = wire.Descriptor
+pub type EmbargoId = wire.EmbargoId
 pub type ExportId = wire.ExportId
+pub type Flush = wire.Flush
 pub type QuestionId = wire.QuestionId
 
 // Something that can be called. It lasts until you release it or give it away, which you do by
@@ -80,6 +82,7 @@ pub type Session<Object: Owned + Copy, Body: Owned + Copy> {
   exports: Map<ExportId, NodeId> = Map(),
   // The peer's calls, until it finishes them.
   answers: Map<QuestionId, CallId> = Map(),
+  embargoes: Map<EmbargoId, NodeId> = Map(),  // Each holds its node.
   outbox: List<Message<Body>> = [],
   work: Deque<Work> = Deque(),
   events: Deque<Event<Object, Body>> = Deque(),
@@ -179,7 +182,7 @@ pub fn Session.status(self, ref: Ref) -> Status<Object> fails Misuse {
       :alias => at = @graph.next(at)
       :object(object) => return :local(object)
       :broken(failure) => return :broken(failure)
-      :pending => return :unresolved
+      :pending | :embargoed => return :unresolved
       :remote(remote) => return if remote.is_promise { :unresolved } else { :remote }
     }
   }

@@ -10,7 +10,7 @@ fn Session.resolve_node(edit self, promise: NodeId, target: NodeId) {
     return
   }
 
-  if @graph.node(stop).state is :pending {
+  if @graph.node(stop).state is :pending | :embargoed {
     backlog = @take_backlog(promise)
     @graph.node(stop).backlog.append(backlog)
   } else {
@@ -31,16 +31,57 @@ fn Session.take_backlog(edit self, node: NodeId) -> Backlog {
   replace(edit @graph.node(node).backlog, Backlog.new())
 }
 
+// Change the state of `from` after this, and not before. One of these calls may have `from` as an
+// argument, and the peer mustn't be told of its new route ahead of the rest of them.
 fn Session.drain(edit self, from: NodeId, to: NodeId) {
   var backlog = @take_backlog(from)
   while backlog.pop() is some(item) { @route(item, to) }
 }
 
+// Which way calls go on from the peer's end of a promise that has resolved.
+type Turn =
+  | onward  // To a new import. Old and new calls share one connection, which keeps them in order.
+  | back    // To this side. Old calls are still on their way round.
+
+fn turn_to(descriptor: Descriptor) -> Turn {
+  if descriptor is :yours(_) { :back } else { :onward }
+}
+
 // Moves a remote promise on to what the peer says that it resolved to.
-fn Session.shorten(edit self, promise: NodeId, target: NodeId) {
-  if @graph.link(promise, @graph.follow(target)) {
-    @graph.node(promise).state = :alias
-  } else {
+fn Session.shorten(edit self, promise: NodeId, target: NodeId, turn: Turn) {
+  :remote(old_route) = copy @graph.node(promise).state else panic("a promise is shortened once")
+  stop = @graph.follow(target)
+  if not @graph.link(promise, stop) {
     @break_node(promise, :cycle)
+    return
   }
+
+  is_deliverable = @graph.node(stop).state is not :broken(_)
+  needs_flush = is_deliverable and match turn {
+    :onward => false
+    :back => old_route.is_used
+  }
+
+  if needs_flush {
+    embargo = EmbargoId(@new_id())
+    @embargoes[embargo] = @graph.hold(promise)
+    @graph.node(promise).state = :embargoed
+    @send(:flush(old_route.address, Flush { embargo, is_ours: true }))
+  } else {
+    // The new route takes on the old one's calls, in case it turns back later.
+    if is_deliverable and old_route.is_used { _ = @use_remote(stop) }
+    @graph.node(promise).state = :alias
+  }
+}
+
+fn Session.end_flush(edit self, flush: Flush) {
+  if flush.is_ours { @work.push_back(:lift(flush.embargo)) } else { @send(:flushed(flush.embargo)) }
+}
+
+// Lets the calls that an embargo held go on by the new route.
+fn Session.lift(edit self, embargo: EmbargoId) {
+  promise = @embargoes.swap_remove(embargo) else unchecked()
+  @drain(promise, @graph.next(promise))
+  @graph.node(promise).state = :alias
+  @graph.drop(promise)
 }

@@ -15,7 +15,7 @@ fn Session.apply(edit self, take message: Message<Body>) {
       call = call_of(question)
       nodes = @import_all(refs)
       for index, slot in copy @unfinished(call).slots {
-        if index < nodes.size { @shorten(slot, nodes[index]) }
+        if index < nodes.size { @shorten(slot, nodes[index], turn_to(refs[index])) }
       }
 
       @complete(call, Payload { body, nodes })
@@ -27,6 +27,12 @@ fn Session.apply(edit self, take message: Message<Body>) {
     }
     :finish(question) => @forget_outcome(@answers.swap_remove(question) else unchecked())
     :release(id) => @graph.drop(@exports.swap_remove(id) else unchecked())
+    :flush(target, flush) => {
+      node = @node_at(target)
+      @route(:flush(Flush { ..flush, is_ours: not flush.is_ours }), node)
+      @graph.drop(node)
+    }
+    :flushed(embargo) => @lift(embargo)
   }
 }
 

@@ -23,7 +23,7 @@ type Outcome = returned(List<NodeId>) | failed(Failure)
 
 // What one change leaves to be done after it. Putting it off keeps each change whole, and lets a
 // failure spread along a chain of any length without recursion.
-type Work = fail_call(CallId, Failure) | forward_slots(CallId)
+type Work = fail_call(CallId, Failure) | forward_slots(CallId) | lift(EmbargoId)
 
 fn Session.unfinished(self, id: CallId) -> edit Call<Body> {
   @calls.get(id) else panic("a call is in one place until it ends")
@@ -41,16 +41,18 @@ fn Session.start_call(
   id
 }
 
-// Takes a call as far towards its target as it can go now.
+// Takes a call or a flush as far towards its target as it can go now.
 fn Session.route(edit self, item: Item, target: NodeId) {
   stop = @graph.follow(target)
-  :call(id) = item
-  match @graph.node(stop).state {
-    :object(object) => @invoke(id, object)
-    :broken(failure) => @work.push_back(:fail_call(id, failure))
-    :pending => @graph.node(stop).backlog.push(item)
-    :remote(remote) => @send_item(item, remote.address)
-    :alias => panic("follow doesn't stop at an alias")
+  match (@graph.node(stop).state, item) {
+    (:alias, _) => panic("follow doesn't stop at an alias")
+    (:remote(_), _) => @send_item(item, @use_remote(stop))
+    (:embargoed, _) | (:pending, :call(_)) => @graph.node(stop).backlog.push(item)
+    (:object(object), :call(id)) => @invoke(id, object)
+    (:broken(failure), :call(id)) => @work.push_back(:fail_call(id, failure))
+
+    // No route goes past a pending promise, so the calls that wait there can't be overtaken.
+    (:object(_) | :broken(_) | :pending, :flush(flush)) => @end_flush(flush)
   }
 }
 
@@ -156,6 +158,7 @@ fn Session.finish_work(edit self) {
     match work {
       :fail_call(id, failure) => @fail_call(id, failure)
       :forward_slots(id) => @forward_slots(id)
+      :lift(embargo) => @lift(embargo)
     }
   }
 
@@ -164,7 +167,7 @@ fn Session.finish_work(edit self) {
     match take state {
       :object(object) => @events.push_back(:released(object))
       :remote(remote) => @release_address(remote.address)
-      :broken(_) | :pending | :alias => {}
+      :broken(_) | :pending | :alias | :embargoed => {}
     }
   }
 }

@@ -13,8 +13,21 @@ fn remote_result(call: CallId, index: Size) -> Remote {
   Remote { address: :result(question_of(call), index), is_promise: true }
 }
 
+// Returns a remote node's address, for something that's about to be sent there.
+fn Session.use_remote(edit self, node: NodeId) -> Address {
+  :remote(remote) = edit @graph.node(node).state else panic("the node is remote")
+  remote.is_used = true
+  remote.address
+}
+
 fn Session.send_item(edit self, item: Item, target: Address) {
-  :call(id) = item
+  match item {
+    :call(id) => @send_call(id, target)
+    :flush(flush) => @send(:flush(target, flush))
+  }
+}
+
+fn Session.send_call(edit self, id: CallId, target: Address) {
   Payload { body, nodes } = @advance(id, :sent)
   @send(:call(question_of(id), target, body, @describe_all(nodes)))
   @graph.drop_all(nodes)
@@ -25,8 +38,8 @@ fn Session.send_item(edit self, item: Item, target: Address) {
 // returned would cost a round trip for each.
 fn Session.forward_slots(edit self, id: CallId) {
   for index, slot in copy @unfinished(id).slots {
-    remote = remote_result(id, index)
     var backlog = @take_backlog(slot)
+    remote = Remote { ..remote_result(id, index), is_used: not backlog.is_empty() }
     while backlog.pop() is some(item) { @send_item(item, remote.address) }
     @graph.node(slot).state = :remote(remote)
   }
@@ -43,7 +56,7 @@ fn Session.describe(edit self, node: NodeId) -> Descriptor {
     :object(_) => :object(@add_export(stop))
     :broken(failure) => :broken(failure)
     :remote(remote) => :yours(remote.address)
-    :pending => :promise(@add_export(stop))
+    :pending | :embargoed => :promise(@add_export(stop))
     :alias => panic("follow doesn't stop at an alias")
   }
 }

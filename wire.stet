@@ -13,12 +13,23 @@ pub type Address = root | exported(ExportId) | result(question: QuestionId, inde
 // A reference, as its sender describes it.
 pub type Descriptor = object(ExportId) | promise(ExportId) | yours(Address) | broken(Failure)
 
+// Names a reference that holds its new calls back until its earlier ones are out of the way. The
+// side that holds them chooses it.
+pub type EmbargoId = distinct Int
+
+// A marker that's sent down a reference's old route, behind its calls. It waits wherever they
+// would, and ends where they end, which lifts its embargo. `is_ours` is from the point of view of
+// the side that has it, or that sends it.
+pub data Flush { embargo: EmbargoId, is_ours: Bool }
+
 pub type Message<Body> =
   | call(question: QuestionId, target: Address, body: Body, refs: List<Descriptor>)
   | returned(question: QuestionId, body: Body, refs: List<Descriptor>)
   | failed(question: QuestionId, failure: Failure)
   | finish(QuestionId)  // The caller won't address this call's result again.
   | release(ExportId)   // The importer won't address this export again.
+  | flush(target: Address, flush: Flush)
+  | flushed(EmbargoId)  // A flush of the receiver's ended at the sender.
 
 // Why a call or a promise failed.
 pub type Failure =

@@ -1,0 +1,56 @@
+// The order of calls while a route gets shorter.
+import pipelining { Question }
+import ./helpers { Side, carry, exchange, invoked, returned, story }
+
+// Answers the server's next invocation with the references that it was given.
+fn echo(edit server: Side, expected: Str = "disk.echo") {
+  invocation = invoked(edit server, expected)
+  server.answer(invocation.reply, "echoed", invocation.refs)
+}
+
+fn ask_for_own_cache(edit client: Side) -> Question {
+  client.call(client.peer_root(), "echo", [client.host("cache")])
+}
+
+test "when a promise turns out to be local, new calls wait for earlier ones" {
+  var client = Side.new(), server = Side.new("disk")
+  question = ask_for_own_cache(edit client)
+  cache = client.promised(question)
+  carry(edit client, edit server)
+  echo(edit server)
+
+  _ = client.call(cache, "first")
+  carry(edit server, edit client)
+  _ = client.call(cache, "second")
+  _ = client.call(returned(edit client, question).refs[0], "third")
+  expect story(edit client) == [] and client.status(cache) == :unresolved
+
+  exchange(edit client, edit server)
+  expect story(edit client) == ["cache.first", "cache.second", "cache.third"]
+
+  _ = client.call(cache, "direct")
+  expect story(edit client) == ["cache.direct"] and client.take_messages().is_empty()
+  expect client.status(cache) == :local("cache")
+}
+
+test "a promise that was never called has nothing to wait for" {
+  var client = Side.new(), server = Side.new("disk")
+  cache = client.promised(ask_for_own_cache(edit client))
+  carry(edit client, edit server)
+  echo(edit server)
+  carry(edit server, edit client)
+  _ = client.call(cache, "get")
+  expect story(edit client) == ["returned echoed", "cache.get"]
+}
+
+test "a promise that stays remote has nothing to wait for" {
+  var client = Side.new(), server = Side.new("disk")
+  file = client.promised(client.call(client.peer_root(), "open"))
+  carry(edit client, edit server)
+  server.answer(invoked(edit server, "disk.open").reply, "opened", [server.host("file")])
+  _ = client.call(file, "first")
+  carry(edit server, edit client)
+  _ = client.call(file, "second")
+  carry(edit client, edit server)
+  expect story(edit server) == ["file.first", "file.second"]
+}
