@@ -1,7 +1,7 @@
 // A session's references, where each one leads, and how many things hold it.
 import ./backlog { Backlog }
 import ./links { Links, NodeId }
-import ./wire { Address, Failure }
+import ./wire { Address, ExportId, Failure }
 
 pub type State<Object: Owned> =
   | object(Object)
@@ -22,6 +22,8 @@ pub data Node<Object: Owned> {
   state: State<Object>,
   holders: Int = 1,
   backlog: Backlog = Backlog.new(),
+  // The exports of a pending promise, each of which is announced when it settles.
+  watchers: Set<ExportId> = Set(),
 }
 
 pub type Graph<Object: Owned> {

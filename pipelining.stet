@@ -80,6 +80,8 @@ pub type Session<Object: Owned + Copy, Body: Owned + Copy> {
   root: NodeId? = none,
   // What this side has sent the peer. Each holds its node until the peer releases it.
   exports: Map<ExportId, NodeId> = Map(),
+  // What the peer has sent this side. An entry goes when its node resolves or is collected.
+  imports: Map<ExportId, NodeId> = Map(),
   // The peer's calls, until it finishes them.
   answers: Map<QuestionId, CallId> = Map(),
   embargoes: Map<EmbargoId, NodeId> = Map(),  // Each holds its node.

@@ -17,14 +17,21 @@ fn Session.resolve_node(edit self, promise: NodeId, target: NodeId) {
     @drain(promise, stop)
   }
 
-  @graph.node(promise).state = :alias
+  @settle(promise, :alias)
 }
 
 // Fails a promise, and what waited for it.
 fn Session.break_node(edit self, promise: NodeId, failure: Failure) {
   @graph.unlink(promise)
-  @graph.node(promise).state = :broken(failure)
+  @settle(promise, :broken(failure))
   @drain(promise, promise)
+}
+
+// Gives a promise its next state, which the peer is told of if it was sent the promise.
+fn Session.settle(edit self, promise: NodeId, take state: State<Object>) {
+  edit node = @graph.node(promise)
+  node.state = state
+  for id in replace(edit node.watchers, Set()) { @work.push_back(:announce(id)) }
 }
 
 fn Session.take_backlog(edit self, node: NodeId) -> Backlog {
@@ -42,6 +49,8 @@ fn Session.drain(edit self, from: NodeId, to: NodeId) {
 type Turn =
   | onward  // To a new import. Old and new calls share one connection, which keeps them in order.
   | back    // To this side. Old calls are still on their way round.
+  // Nowhere yet. They wait behind an embargo of the peer's, even those from before the import.
+  | held
 
 fn turn_to(descriptor: Descriptor) -> Turn {
   if descriptor is :yours(_) { :back } else { :onward }
@@ -60,6 +69,7 @@ fn Session.shorten(edit self, promise: NodeId, target: NodeId, turn: Turn) {
   needs_flush = is_deliverable and match turn {
     :onward => false
     :back => old_route.is_used
+    :held => true
   }
 
   if needs_flush {
@@ -68,7 +78,7 @@ fn Session.shorten(edit self, promise: NodeId, target: NodeId, turn: Turn) {
     @graph.node(promise).state = :embargoed
     @send(:flush(old_route.address, Flush { embargo, is_ours: true }))
   } else {
-    // The new route takes on the old one's calls, in case it turns back later.
+    // The new import takes on the old one's calls, in case it turns back later.
     if is_deliverable and old_route.is_used { _ = @use_remote(stop) }
     @graph.node(promise).state = :alias
   }

@@ -26,7 +26,22 @@ fn Session.apply(edit self, take message: Message<Body>) {
       @send(:finish(question))
     }
     :finish(question) => @forget_outcome(@answers.swap_remove(question) else unchecked())
-    :release(id) => @graph.drop(@exports.swap_remove(id) else unchecked())
+    :resolve(id, to, is_held) => {
+      node = @import_one(to)
+
+      // There's no import if this crossed with its release.
+      if @imports.get(id) is some(promise) {
+        @shorten(promise, node, if is_held { :held } else { turn_to(to) })
+        @release_address(:exported(id))
+      }
+
+      @graph.drop(node)
+    }
+    :release(id) => {
+      node = @exports.swap_remove(id) else unchecked()
+      @graph.node(node).watchers.swap_remove(id)
+      @graph.drop(node)
+    }
     :flush(target, flush) => {
       node = @node_at(target)
       @route(:flush(Flush { ..flush, is_ours: not flush.is_ours }), node)
@@ -62,5 +77,7 @@ fn Session.import_one(edit self, descriptor: Descriptor) -> NodeId {
 }
 
 fn Session.add_import(edit self, id: ExportId, is_promise: Bool) -> NodeId {
-  @graph.add(:remote(Remote { address: :exported(id), is_promise }))
+  node = @graph.add(:remote(Remote { address: :exported(id), is_promise }))
+  @imports[id] = node
+  node
 }

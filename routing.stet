@@ -23,7 +23,11 @@ type Outcome = returned(List<NodeId>) | failed(Failure)
 
 // What one change leaves to be done after it. Putting it off keeps each change whole, and lets a
 // failure spread along a chain of any length without recursion.
-type Work = fail_call(CallId, Failure) | forward_slots(CallId) | lift(EmbargoId)
+type Work =
+  | fail_call(CallId, Failure)
+  | forward_slots(CallId)
+  | announce(ExportId)
+  | lift(EmbargoId)
 
 fn Session.unfinished(self, id: CallId) -> edit Call<Body> {
   @calls.get(id) else panic("a call is in one place until it ends")
@@ -158,6 +162,7 @@ fn Session.finish_work(edit self) {
     match work {
       :fail_call(id, failure) => @fail_call(id, failure)
       :forward_slots(id) => @forward_slots(id)
+      :announce(id) => @announce(id)
       :lift(embargo) => @lift(embargo)
     }
   }

@@ -41,7 +41,7 @@ fn Session.forward_slots(edit self, id: CallId) {
     var backlog = @take_backlog(slot)
     remote = Remote { ..remote_result(id, index), is_used: not backlog.is_empty() }
     while backlog.pop() is some(item) { @send_item(item, remote.address) }
-    @graph.node(slot).state = :remote(remote)
+    @settle(slot, :remote(remote))
   }
 }
 
@@ -56,7 +56,18 @@ fn Session.describe(edit self, node: NodeId) -> Descriptor {
     :object(_) => :object(@add_export(stop))
     :broken(failure) => :broken(failure)
     :remote(remote) => :yours(remote.address)
-    :pending | :embargoed => :promise(@add_export(stop))
+    :pending => {
+      id = @add_export(stop)
+      @graph.node(stop).watchers.add(id)
+      :promise(id)
+    }
+    // The peer's calls have to go behind those that are held here, so it's given a promise. But it
+    // hears at once where that leads, or two embargoes in one cycle would hide it from both sides.
+    :embargoed => {
+      id = @add_export(stop)
+      @work.push_back(:announce(id))
+      :promise(id)
+    }
     :alias => panic("follow doesn't stop at an alias")
   }
 }
@@ -67,8 +78,19 @@ fn Session.add_export(edit self, node: NodeId) -> ExportId {
   id
 }
 
+// Tells the peer where an exported promise leads now.
+fn Session.announce(edit self, id: ExportId) {
+  promise = @exports.get(id) else panic("an export is announced before the peer can release it")
+  is_held = @graph.node(promise).state is :embargoed
+  to = @describe(if is_held { @graph.next(promise) } else { promise })
+  @send(:resolve(id, to, is_held))
+}
+
 // Tells the peer that nothing more will be sent to an address. The root is never released, and a
 // call's results are released together, by `finish`.
 fn Session.release_address(edit self, address: Address) {
-  if address is :exported(id) { @send(:release(id)) }
+  if address is :exported(id) {
+    @imports.swap_remove(id)
+    @send(:release(id))
+  }
 }

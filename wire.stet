@@ -27,7 +27,9 @@ pub type Message<Body> =
   | returned(question: QuestionId, body: Body, refs: List<Descriptor>)
   | failed(question: QuestionId, failure: Failure)
   | finish(QuestionId)  // The caller won't address this call's result again.
-  | release(ExportId)   // The importer won't address this export again.
+  // An exported promise has resolved. `is_held` says that calls to it still wait at the sender.
+  | resolve(promise: ExportId, to: Descriptor, is_held: Bool)
+  | release(ExportId)  // The importer won't address this export again.
   | flush(target: Address, flush: Flush)
   | flushed(EmbargoId)  // A flush of the receiver's ended at the sender.
 

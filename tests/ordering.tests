@@ -54,3 +54,35 @@ test "a promise that stays remote has nothing to wait for" {
   carry(edit client, edit server)
   expect story(edit server) == ["file.first", "file.second"]
 }
+
+test "a promise that resolves to a second one, which turns back, keeps its order" {
+  var client = Side.new(), server = Side.new("disk")
+  cache = client.promised(ask_for_own_cache(edit client))
+  carry(edit client, edit server)
+  invocation = invoked(edit server, "disk.echo")
+  (later, resolver) = server.promise()
+  server.answer(invocation.reply, "soon", [later])
+  server.resolve(resolver, invocation.refs[0])
+
+  _ = client.call(cache, "first")
+  carry(edit server, edit client)
+  _ = client.call(cache, "second")
+  exchange(edit client, edit server)
+  expect story(edit client) == ["returned soon", "cache.first", "cache.second"]
+}
+
+test "calls through a reference that was passed on go behind those that were made before" {
+  var client = Side.new(), server = Side.new("disk")
+  cache = client.promised(ask_for_own_cache(edit client))
+  carry(edit client, edit server)
+  echo(edit server)
+  _ = client.call(cache, "first")
+  carry(edit server, edit client)
+  _ = client.call(cache, "second")
+  _ = client.call(client.peer_root(), "use", [cache])
+
+  carry(edit client, edit server)
+  _ = server.call(invoked(edit server, "disk.use").refs[0], "third")
+  exchange(edit client, edit server)
+  expect story(edit client) == ["returned echoed", "cache.first", "cache.second", "cache.third"]
+}

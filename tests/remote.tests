@@ -1,5 +1,5 @@
 // Calls between two sessions.
-import pipelining { Failure }
+import pipelining { Failure, Ref }
 import ./helpers { Side, carry, exchange, invoked, returned, story }
 
 test "opening a folder, opening a file and reading it take one round trip" {
@@ -83,4 +83,69 @@ test "a call is forwarded if its target turns out to be the caller's own" {
   exchange(edit client, edit server)
   expect returned(edit client, get).body == "hit"
   expect story(edit server) == []
+}
+
+// Sends a reference to the other side's root, and returns it as that side has it.
+fn hand_over(edit from: Side, edit to: Side, ref: Ref) -> Ref {
+  _ = from.call(from.peer_root(), "take", [from.share(ref)])
+  carry(edit from, edit to)
+  invoked(edit to, "root.take").refs[0]
+}
+
+test "the other side learns how a promise settled" {
+  var client = Side.new(), server = Side.new("root")
+  (promise, resolver) = client.promise()
+  imported = hand_over(edit client, edit server, promise)
+  _ = server.call(imported, "read")
+  exchange(edit client, edit server)
+  expect server.status(imported) == :unresolved
+
+  if each(true, false) {
+    client.resolve(resolver, client.host("file"))
+    exchange(edit client, edit server)
+    expect story(edit client) == ["file.read"] and server.status(imported) == :remote
+  } else {
+    client.reject(resolver, :refused("no"))
+    exchange(edit client, edit server)
+    expect story(edit server) == ["failed: no"]
+    expect server.status(imported) == :broken(:refused("no"))
+  }
+}
+
+test "a resolution that crosses with its release leaves nothing behind" {
+  var client = Side.new(), server = Side.new("root")
+  (promise, resolver) = client.promise()
+  server.release(hand_over(edit client, edit server, promise))
+  client.release(promise)
+  client.resolve(resolver, client.host("file"))
+  exchange(edit client, edit server)
+  expect story(edit client) == ["released file"]
+}
+
+test "two sides that resolve their promises to each other's both find the cycle" {
+  var left = Side.new("root"), right = Side.new("root")
+  (left_promise, left_resolver) = left.promise()
+  (right_promise, right_resolver) = right.promise()
+  left_at_right = hand_over(edit left, edit right, left_promise)
+  right_at_left = hand_over(edit right, edit left, right_promise)
+  _ = left.call(left_promise, "read")
+  _ = right.call(right_promise, "read")
+
+  left.resolve(left_resolver, right_at_left)
+  if each(true, false) { exchange(edit left, edit right) }
+  right.resolve(right_resolver, left_at_right)
+  exchange(edit left, edit right)
+  expect story(edit left) == ["failed: {Failure.cycle}"]
+  expect story(edit right) == ["failed: {Failure.cycle}"]
+  expect left.status(left_promise) == :broken(:cycle)
+  expect right.status(right_promise) == :broken(:cycle)
+}
+
+test "a call that's forwarded to its own result doesn't circle forever" {
+  var left = Side.new("root"), right = Side.new("root")
+  (promise, resolver) = right.promise()
+  question = left.call(hand_over(edit right, edit left, promise), "open")
+  right.resolve(resolver, hand_over(edit left, edit right, left.promised(question)))
+  exchange(edit left, edit right)
+  expect story(edit left) == ["failed: {Failure.cycle}"]
 }
