@@ -108,3 +108,10 @@ pub fn Graph.follow(edit self, start: NodeId) -> NodeId {
 
   at
 }
+
+// Returns the failure that a node is bound to end in, if its chain already leads to one.
+pub fn Graph.failure_ahead(self, start: NodeId) -> Failure? {
+  var at = start
+  while @links.get(at) is some(next) { at = next }
+  if @node(at).state is :broken(failure) { failure } else { none }
+}

@@ -55,6 +55,14 @@ pub type Event<Object, Body> =
 // What a reference is known to stand for.
 pub type Status<Object> = unresolved | local(Object) | remote | broken(Failure)
 
+// How much a session remembers.
+pub data Usage {
+  references: Size,  // Objects and promises, on either side, including your root.
+  calls: Size,       // Calls of either side's that haven't ended, or whose caller hasn't heard.
+  imports: Size,
+  exports: Size,
+}
+
 // A handle was used after its end. The session is left as it was.
 pub type Misuse = ref_is_gone | question_is_over | already_answered | already_settled
 
@@ -208,6 +216,16 @@ pub fn Session.next_event(edit self) -> Event<Object, Body>? {
   }
 
   event
+}
+
+// A session sets no limits, so if you don't trust the other side, watch these numbers.
+pub fn Session.usage(self) -> Usage {
+  Usage {
+    references: @graph.nodes.size,
+    calls: @calls.size + @outcomes.size,
+    imports: @imports.size,
+    exports: @exports.size,
+  }
 }
 
 fn Session.new_id(edit self) -> Int {

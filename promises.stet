@@ -2,14 +2,23 @@
 
 part of pipelining
 
-// Resolves a promise of this side's, and passes on what waited for it.
-fn Session.resolve_node(edit self, promise: NodeId, target: NodeId) {
+// Links a promise to what it resolves to, and returns the first stop on its new route. If that has
+// failed, or leads back to the promise, it fails the promise and returns none.
+fn Session.link_or_break(edit self, promise: NodeId, target: NodeId) -> NodeId? {
   stop = @graph.follow(target)
-  if not @graph.link(promise, stop) {
-    @break_node(promise, :cycle)
-    return
+  failure = match @graph.node(stop).state {
+    :broken(earlier) => copy earlier
+    else => if @graph.link(promise, stop) { return stop } else { Failure.cycle }
   }
 
+  @break_node(promise, failure)
+  if failure is :cycle { @work.push_back(:break_doomed_embargoes) }
+  none
+}
+
+// Resolves a promise of this side's, and passes on what waited for it.
+fn Session.resolve_node(edit self, promise: NodeId, target: NodeId) {
+  stop = @link_or_break(promise, target) else return
   if @graph.node(stop).state is :pending | :embargoed {
     backlog = @take_backlog(promise)
     @graph.node(stop).backlog.append(backlog)
@@ -59,14 +68,8 @@ fn turn_to(descriptor: Descriptor) -> Turn {
 // Moves a remote promise on to what the peer says that it resolved to.
 fn Session.shorten(edit self, promise: NodeId, target: NodeId, turn: Turn) {
   :remote(old_route) = copy @graph.node(promise).state else panic("a promise is shortened once")
-  stop = @graph.follow(target)
-  if not @graph.link(promise, stop) {
-    @break_node(promise, :cycle)
-    return
-  }
-
-  is_deliverable = @graph.node(stop).state is not :broken(_)
-  needs_flush = is_deliverable and match turn {
+  stop = @link_or_break(promise, target) else return
+  needs_flush = match turn {
     :onward => false
     :back => old_route.is_used
     :held => true
@@ -79,7 +82,7 @@ fn Session.shorten(edit self, promise: NodeId, target: NodeId, turn: Turn) {
     @send(:flush(old_route.address, Flush { embargo, is_ours: true }))
   } else {
     // The new import takes on the old one's calls, in case it turns back later.
-    if is_deliverable and old_route.is_used { _ = @use_remote(stop) }
+    if old_route.is_used { _ = @use_remote(stop) }
     @graph.node(promise).state = :alias
   }
 }
@@ -91,7 +94,20 @@ fn Session.end_flush(edit self, flush: Flush) {
 // Lets the calls that an embargo held go on by the new route.
 fn Session.lift(edit self, embargo: EmbargoId) {
   promise = @embargoes.swap_remove(embargo) else unchecked()
-  @drain(promise, @graph.next(promise))
-  @graph.node(promise).state = :alias
+  if @graph.node(promise).state is :embargoed {
+    @drain(promise, @graph.next(promise))
+    @graph.node(promise).state = :alias
+  }
+
   @graph.drop(promise)
+}
+
+// Embargoes in a cycle can hold each other's flushes, and would never be lifted. Their calls are
+// bound to fail, so there's no order to keep.
+fn Session.break_doomed_embargoes(edit self) {
+  for promise in @embargoes.values() {
+    if @graph.node(promise).state is :embargoed and @graph.failure_ahead(promise) is some(failure) {
+      @break_node(promise, failure)
+    }
+  }
 }

@@ -28,6 +28,7 @@ type Work =
   | forward_slots(CallId)
   | announce(ExportId)
   | lift(EmbargoId)
+  | break_doomed_embargoes
 
 fn Session.unfinished(self, id: CallId) -> edit Call<Body> {
   @calls.get(id) else panic("a call is in one place until it ends")
@@ -164,6 +165,7 @@ fn Session.finish_work(edit self) {
       :forward_slots(id) => @forward_slots(id)
       :announce(id) => @announce(id)
       :lift(embargo) => @lift(embargo)
+      :break_doomed_embargoes => @break_doomed_embargoes()
     }
   }
 

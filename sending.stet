@@ -28,6 +28,14 @@ fn Session.send_item(edit self, item: Item, target: Address) {
 }
 
 fn Session.send_call(edit self, id: CallId, target: Address) {
+  // A call that waits on its own result is forwarded back and forth, each copy aimed at the result
+  // of the one before. By the time that the cycle is broken it's past the break, so this stops it.
+  call = @unfinished(id)
+  if call.caller is :peer(_) and @graph.failure_ahead(call.target) is some(failure) {
+    @work.push_back(:fail_call(id, failure))
+    return
+  }
+
   Payload { body, nodes } = @advance(id, :sent)
   @send(:call(question_of(id), target, body, @describe_all(nodes)))
   @graph.drop_all(nodes)

@@ -1,4 +1,4 @@
-import pipelining { Answer, Event, Invocation, Question, Session }
+import pipelining { Answer, Event, Invocation, Question, Ref, Session }
 
 // In these tests, objects and bodies are both words.
 pub type Side = Session<Text, Text>
@@ -42,5 +42,16 @@ pub fn carry(edit from: Side, edit to: Side) -> ignorable Int {
 
 // Carries messages both ways until there are none.
 pub fn exchange(edit client: Side, edit server: Side) {
-  while carry(edit client, edit server) + carry(edit server, edit client) > 0 {}
+  for _ in 0..100 {
+    if carry(edit client, edit server) + carry(edit server, edit client) == 0 { return }
+  }
+
+  panic("the messages never stop")
+}
+
+// Sends a reference to the other side's root, and returns it as that side has it.
+pub fn hand_over(edit from: Side, edit to: Side, ref: Ref) -> Ref {
+  _ = from.call(from.peer_root(), "take", [from.share(ref)])
+  carry(edit from, edit to)
+  invoked(edit to, "root.take").refs[0]
 }

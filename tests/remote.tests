@@ -1,6 +1,6 @@
 // Calls between two sessions.
-import pipelining { Failure, Ref }
-import ./helpers { Side, carry, exchange, invoked, returned, story }
+import pipelining { Failure }
+import ./helpers { Side, carry, exchange, hand_over, invoked, returned, story }
 
 test "opening a folder, opening a file and reading it take one round trip" {
   var client = Side.new(), server = Side.new("disk")
@@ -85,13 +85,6 @@ test "a call is forwarded if its target turns out to be the caller's own" {
   expect story(edit server) == []
 }
 
-// Sends a reference to the other side's root, and returns it as that side has it.
-fn hand_over(edit from: Side, edit to: Side, ref: Ref) -> Ref {
-  _ = from.call(from.peer_root(), "take", [from.share(ref)])
-  carry(edit from, edit to)
-  invoked(edit to, "root.take").refs[0]
-}
-
 test "the other side learns how a promise settled" {
   var client = Side.new(), server = Side.new("root")
   (promise, resolver) = client.promise()
@@ -148,4 +141,18 @@ test "a call that's forwarded to its own result doesn't circle forever" {
   right.resolve(resolver, hand_over(edit left, edit right, left.promised(question)))
   exchange(edit left, edit right)
   expect story(edit left) == ["failed: {Failure.cycle}"]
+}
+
+test "a call that's already circling when its cycle is found is stopped" {
+  var left = Side.new("root"), right = Side.new("root")
+  from_left = left.call(left.peer_root(), "ask")
+  from_right = right.call(right.peer_root(), "ask")
+  circling = left.call(left.promised(from_left), "open")
+  carry(edit left, edit right)
+  carry(edit right, edit left)
+
+  left.answer(invoked(edit left, "root.ask").reply, "yours", [left.promised(circling)])
+  right.answer(invoked(edit right, "root.ask").reply, "mine", [right.promised(from_right)])
+  exchange(edit left, edit right)
+  expect story(edit left) == ["returned mine", "failed: {Failure.cycle}"]
 }

@@ -1,0 +1,122 @@
+// Small worlds, in which every order of delivery is tried.
+import pipelining { Failure, Misuse, Ref, Resolver }
+import ./helpers { Side, carry, exchange, hand_over, story }
+
+// Promises that alternate between the sides. Each side has all of them.
+data Promises { left: List<Ref> = [], right: List<Ref> = [], resolvers: List<Resolver> = [] }
+
+fn alternating_promises(edit left: Side, edit right: Side, count: Int) -> Promises {
+  var promises = Promises {}
+  for at in 0..count {
+    (promise, resolver) = if at % 2 == 0 { left.promise() } else { right.promise() }
+    promises.left.push(
+      if at % 2 == 0 { promise } else { hand_over(edit right, edit left, promise) }
+    )
+    promises.right.push(
+      if at % 2 == 0 { hand_over(edit left, edit right, promise) } else { promise }
+    )
+    promises.resolvers.push(resolver)
+  }
+
+  promises
+}
+
+// Each bit of `schedule` says which side gets its next message. The rest are then delivered.
+fn deliver(
+  edit left: Side,
+  edit right: Side,
+  schedule: Int,
+  between: fn(edit Side, edit Side) fails Misuse,
+) {
+  var to_right = Deque.of(left.take_messages()), to_left = Deque.of(right.take_messages())
+  for step in 0..schedule_size {
+    if (schedule >> step) & 1 == 0 {
+      if to_right.pop_front() is some(message) { right.receive(message) }
+    } else {
+      if to_left.pop_front() is some(message) { left.receive(message) }
+    }
+
+    between(edit left, edit right)
+    for message in left.take_messages() { to_right.push_back(message) }
+    for message in right.take_messages() { to_left.push_back(message) }
+  }
+
+  for message in to_right { right.receive(message) }
+  for message in to_left { left.receive(message) }
+  exchange(edit left, edit right)
+}
+
+const schedule_size = 8
+
+// Resolves each promise to the next, and the last, which is the right side's, to `end`.
+fn chain(edit left: Side, edit right: Side, promises: Promises, end: Ref) {
+  for at, resolver in promises.resolvers {
+    if at % 2 == 0 {
+      left.resolve(resolver, left.share(promises.left[at + 1]))
+    } else {
+      right.resolve(resolver, right.share(promises.right.get(at + 1) else end))
+    }
+  }
+}
+
+test "calls stay in order along a chain of promises that all resolve at once" {
+  count = each(2, 4, 6)
+  start = each(0..2)
+  for schedule in 0..(1 << schedule_size) {
+    var left = Side.new("root"), right = Side.new("root")
+    promises = alternating_promises(edit left, edit right, count)
+    var calls = 1
+    _ = left.call(promises.left[start], "0")
+    chain(edit left, edit right, promises, right.peer_root())
+    deliver(edit left, edit right, schedule, (edit caller, edit _other) => {
+      _ = caller.call(promises.left[start], "{calls}")
+      calls += 1
+    })
+
+    expect story(edit left) == List.filled_by(calls, n => "root.{n}")
+    expect left.status(promises.left[start]) == :local("root")
+  }
+}
+
+test "every call into a ring of promises fails" {
+  count = each(2, 4, 6)
+  for schedule in 0..(1 << schedule_size) {
+    var left = Side.new("root"), right = Side.new("root")
+    promises = alternating_promises(edit left, edit right, count)
+    for ref in promises.left { _ = left.call(ref, "read") }
+    for ref in promises.right { _ = right.call(ref, "read") }
+    exchange(edit left, edit right)
+    chain(edit left, edit right, promises, promises.right[0])
+    deliver(edit left, edit right, schedule, (edit one, edit other) => {
+      _ = one.call(promises.left[1], "read")
+      _ = other.call(promises.right[0], "read")
+    })
+
+    failures = List.filled(count + schedule_size, "failed: {Failure.cycle}")
+    expect story(edit left) == failures and story(edit right) == failures
+  }
+}
+
+test "a ring is rejected even if two embargoes hold each other's flushes" {
+  var left = Side.new("root"), right = Side.new("root")
+  ring = alternating_promises(edit left, edit right, 4)
+  _ = left.call(ring.left[1], "early")
+  _ = right.call(ring.right[2], "early")
+  exchange(edit left, edit right)
+
+  // Each side embargoes one promise. The left's flush stops at the right's embargo.
+  right.resolve(ring.resolvers[1], right.share(ring.right[2]))
+  left.resolve(ring.resolvers[2], left.share(ring.left[3]))
+  carry(edit right, edit left)
+  carry(edit left, edit right)
+  carry(edit right, edit left)
+
+  // The right's flush gets round the ring just ahead of the news that it is one.
+  right.resolve(ring.resolvers[3], right.share(ring.right[0]))
+  carry(edit left, edit right)
+  left.resolve(ring.resolvers[0], left.share(ring.left[1]))
+  _ = left.call(ring.left[1], "held")
+  exchange(edit left, edit right)
+  expect story(edit left) == List.filled(2, "failed: {Failure.cycle}")
+  expect story(edit right) == ["failed: {Failure.cycle}"]
+}

@@ -1,0 +1,252 @@
+// Two sessions do random things, with their messages delayed at random, and the model judges every
+// event. An object is its number, and a call's body and its answer's are the call's number.
+import pipelining { Event, Message, Question, Ref, Reply, Resolver, Session, Status, Usage }
+import random
+import ./model { Model, slots_per_call }
+
+data Handle { ref: Ref, reference: Int }
+
+type Player {
+  session: Session<Int, Int>,
+  inbox: Deque<Message<Int>> = Deque(),
+  handles: List<Handle> = [],
+  resolvers: List<(Resolver, Int)> = [],
+  replies: List<(Reply, Int)> = [],
+  questions: Map<Question, Int> = Map(),
+}
+
+type Action =
+  | host
+  | root
+  | promise
+  | call
+  | promised
+  | answer
+  | refuse
+  | resolve
+  | reject
+  | release
+  | receive
+  | next_event
+
+type World {
+  rng: random.Rng,
+  model: Model = Model.new(),
+  players: List<Player>,
+  // The side that hosts each object. The first two are the roots.
+  hosts: List<Int> = [0, 1],
+  released: Set<Int> = Set(),
+}
+
+fn World.new(seed: u64) -> World {
+  players = List.filled_by(2, side => Player { session: Session<Int, Int>.new(side) })
+  World { rng: random.new(seed), players }
+}
+
+// Recent handles are favored, so that calls, promises and races pile up on the same references.
+fn World.pick(edit self, side: Int) -> Handle {
+  handles = @players[side].handles
+  among = if @rng.below(3) == 0 { handles.size } else { min(handles.size, 3) }
+  handles[handles.size - 1 - @rng.below(among)]
+}
+
+fn World.pick_to_give(edit self, side: Int, count: Int) -> (List<Ref>, List<Int>) {
+  picked = List.filled_by(count, _ => @pick(side))
+  refs = picked.map(handle => @players[side].session.share(handle.ref))
+  (refs, picked.map(handle => handle.reference))
+}
+
+fn take_any<T: Owned>(edit rng: random.Rng, edit items: List<T>) -> T? {
+  if items.is_empty() { none } else { items.remove(rng.below(items.size)) }
+}
+
+fn World.keep(edit self, side: Int, ref: Ref, reference: Int) {
+  @players[side].handles.push(Handle { ref, reference })
+}
+
+fn World.act(edit self, side: Int, action: Action) {
+  if @players[side].handles.is_empty() or action == :root {
+    @keep(side, @players[side].session.peer_root(), @model.add(:object(1 - side)))
+  }
+
+  match action {
+    :root => {}
+    :host => {
+      @keep(side, @players[side].session.host(@hosts.size), @model.add(:object(@hosts.size)))
+      @hosts.push(side)
+    }
+    :promise => {
+      (ref, resolver) = @players[side].session.promise()
+      reference = @model.add(:open)
+      @keep(side, ref, reference)
+      @players[side].resolvers.push((resolver, reference))
+    }
+    :call => {
+      target = @pick(side)
+      (refs, given) = @pick_to_give(side, @rng.below(3))
+      call = @model.call(target.reference, given)
+      question = @players[side].session.call(target.ref, call, refs)
+      @players[side].questions[question] = call
+    }
+    :promised => {
+      (question, call) = @rng.choice(copy @players[side].questions.into_list()) else return
+      index = @rng.below(2) * @rng.below(slots_per_call)
+      ref = @players[side].session.promised(question, index)
+      @keep(side, ref, @model.calls[call].results[index])
+    }
+    :answer => {
+      (reply, call) = take_any(edit @rng, edit @players[side].replies) else return
+      count = if @rng.below(8) == 0 { @rng.below(slots_per_call) } else { slots_per_call }
+      (refs, given) = @pick_to_give(side, count)
+      @model.answer(call, given)
+      @players[side].session.answer(reply, call, refs)
+    }
+    :refuse => {
+      (reply, call) = take_any(edit @rng, edit @players[side].replies) else return
+      @model.refuse(call, :refused("call {call}"))
+      @players[side].session.refuse(reply, :refused("call {call}"))
+    }
+    :resolve => {
+      (resolver, promise) = take_any(edit @rng, edit @players[side].resolvers) else return
+      (refs, given) = @pick_to_give(side, 1)
+      @model.set(promise, @model.given(given[0]))
+      @players[side].session.resolve(resolver, refs[0])
+    }
+    :reject => {
+      (resolver, promise) = take_any(edit @rng, edit @players[side].resolvers) else return
+      @model.set(promise, :broken(:refused("promise {promise}")))
+      @players[side].session.reject(resolver, :refused("promise {promise}"))
+    }
+    :release => {
+      handle = take_any(edit @rng, edit @players[side].handles) else return
+      @players[side].session.release(handle.ref)
+    }
+    :receive => _ = @receive(side)
+    :next_event => _ = @next_event(side)
+  }
+}
+
+fn World.receive(edit self, side: Int) -> Bool {
+  for message in @players[1 - side].session.take_messages() {
+    @players[side].inbox.push_back(message)
+  }
+
+  message = @players[side].inbox.pop_front() else return false
+  @players[side].session.receive(message)
+  true
+}
+
+fn World.next_event(edit self, side: Int) -> Bool {
+  event = @players[side].session.next_event() else return false
+  match event {
+    :invoked(invocation) => {
+      call = invocation.body
+      expect @hosts[invocation.object] == side and not @released.has(invocation.object)
+      @model.expect_delivery(call, invocation.object)
+      @players[side].replies.push((invocation.reply, call))
+      expect invocation.refs.size == @model.calls[call].arguments.size
+      for at, ref in invocation.refs { @keep(side, ref, @model.calls[call].arguments[at]) }
+    }
+    :returned(question, answer) => {
+      call = @end(side, question)
+      expect answer.body == call and @model.calls[call].is_answered
+      for at, ref in answer.refs { @keep(side, ref, @model.calls[call].results[at]) }
+    }
+    :failed(question, failure) => {
+      call = @end(side, question)
+      expect @model.failure(call) == failure
+    }
+    :released(object) => {
+      is_first_release = @released.add(object)
+      expect is_first_release and @hosts[object] == side
+    }
+  }
+
+  true
+}
+
+fn World.end(edit self, side: Int, question: Question) -> Int {
+  call = @players[side].questions.swap_remove(question) else panic("a question ended twice")
+  @model.expect_first_ending(call)
+  call
+}
+
+// Delivers all that's in flight. Then every route has to be as short as it can be.
+fn World.quiesce(edit self) {
+  var steps = 0
+  while @receive(0) or @receive(1) or @next_event(0) or @next_event(1) {
+    steps += 1
+    expect steps < 100_000
+  }
+
+  @model.expect_nothing_stuck()
+  for side, player in @players {
+    for handle in player.handles {
+      expected: Status<Int> = match @model.fate(handle.reference) {
+        :unknown => :unresolved
+        :object(object) => if @hosts[object] == side { :local(object) } else { :remote }
+        :broken(failure) => :broken(failure)
+      }
+
+      expect player.session.status(handle.ref) == expected
+    }
+  }
+}
+
+// Settles and releases everything, after which the sessions have to hold only their roots.
+fn World.wind_down(edit self) {
+  loop {
+    @quiesce()
+    if @players.all(player => player.replies.is_empty() and player.resolvers.is_empty()) { break }
+    for _ in 0..20 {
+      @act(@rng.below(2), @rng.choice(unblocking) else panic("it has actions"))
+    }
+  }
+
+  for edit player in @players {
+    while player.handles.pop() is some(handle) { player.session.release(handle.ref) }
+  }
+
+  @quiesce()
+  expect @model.calls.all(call => call.has_ended) and @released.size == @hosts.size - 2
+  for player in @players {
+    expect player.session.usage() == Usage { references: 1, calls: 0, imports: 0, exports: 0 }
+  }
+}
+
+const unblocking: List<Action> = [:answer, :resolve, :receive]
+
+// Each run has its own mix of actions for each side, so some have slow links, some have many
+// promises, and so on.
+fn World.play(edit self, steps: Int) {
+  var mix = List<(Int, Action)>()
+  for side in 0..2 {
+    for action in Action.all {
+      weight = match action {
+        :refuse | :reject => @rng.below(4) / 3
+        :host | :root | :release => @rng.below(3)
+        :promise | :promised | :answer | :resolve => 1 + @rng.below(5)
+        :call => 2 + @rng.below(8)
+        :receive | :next_event => 2 + @rng.below(20)
+      }
+
+      mix.grow_by(weight, (side, action))
+    }
+  }
+
+  for _ in 0..steps {
+    (side, action) = mix[@rng.below(mix.size)]
+    @act(side, action)
+    if @rng.below(300) == 0 { @quiesce() }
+  }
+}
+
+test "two sessions do what the model says, however their messages are delayed" (seed: u64) {
+  set_time_limit(120s)
+  var seeds = random.new(seed)
+  for _ in 0..20 {
+    var world = World.new(u64(seeds.below(1 << 62)))
+    world.play(seeds.below(600))
+    world.wind_down()
+  }
+}
