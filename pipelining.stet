@@ -6,7 +6,7 @@
 
 pub module
 
-part routing, promises, sending, receiving
+part routing, promises, sending, receiving, closing
 
 import ./backlog { Backlog, CallId, Item }
 import ./graph { Graph, Remote, State }
@@ -78,6 +78,7 @@ Misuse is Shown {
 }
 
 pub type Session<Object: Owned + Copy, Body: Owned + Copy> {
+  pub readonly is_closed: Bool = false,
   graph: Graph<Object> = Graph.new(),
   last_id: Int = 0,
   refs: Map<Ref, NodeId> = Map(),
@@ -107,7 +108,8 @@ pub fn Session.new(take root: Object? = none) -> Session<Object, Body> {
 
 // Returns a reference to the other side's root object.
 pub fn Session.peer_root(edit self) -> Ref {
-  @new_ref(@graph.add(:remote(Remote { address: :root, is_promise: false })))
+  root = Remote { address: :root, is_promise: false }
+  @new_ref(@graph.add(if @is_closed { :broken(:disconnected) } else { :remote(root) }))
 }
 
 // Returns a reference to an object of yours. Each `host` is matched by one `released` event, once
@@ -201,8 +203,9 @@ pub fn Session.status(self, ref: Ref) -> Status<Object> fails Misuse {
 // Returns the messages for the other side that you haven't taken yet, oldest first.
 pub fn Session.take_messages(edit self) -> List<Message<Body>> { replace(edit @outbox, []) }
 
-// Acts on a message from the other side.
+// Acts on a message from the other side. A closed session ignores it.
 pub fn Session.receive(edit self, take message: Message<Body>) {
+  if @is_closed { return }
   @apply(message)
   @finish_work()
 }
@@ -216,6 +219,17 @@ pub fn Session.next_event(edit self) -> Event<Object, Body>? {
   }
 
   event
+}
+
+// Call this when the connection is lost, or to end it. Messages that you haven't taken are dropped,
+// and whatever depends on the other side fails with `disconnected`. Your own objects and promises
+// go on working, and you can still answer the invocations that you have.
+pub fn Session.close(edit self) {
+  @is_closed = true
+  @outbox.clear()
+  @forget_what_peer_holds()
+  @fail_what_needs_peer()
+  @finish_work()
 }
 
 // A session sets no limits, so if you don't trust the other side, watch these numbers.

@@ -93,7 +93,8 @@ fn Session.end_flush(edit self, flush: Flush) {
 
 // Lets the calls that an embargo held go on by the new route.
 fn Session.lift(edit self, embargo: EmbargoId) {
-  promise = @embargoes.swap_remove(embargo) else unchecked()
+  // It's gone if the session was closed while the flush waited here.
+  promise = @embargoes.swap_remove(embargo) else return
   if @graph.node(promise).state is :embargoed {
     @drain(promise, @graph.next(promise))
     @graph.node(promise).state = :alias

@@ -37,11 +37,7 @@ fn Session.apply(edit self, take message: Message<Body>) {
 
       @graph.drop(node)
     }
-    :release(id) => {
-      node = @exports.swap_remove(id) else unchecked()
-      @graph.node(node).watchers.swap_remove(id)
-      @graph.drop(node)
-    }
+    :release(id) => @remove_export(id)
     :flush(target, flush) => {
       node = @node_at(target)
       @route(:flush(Flush { ..flush, is_ours: not flush.is_ours }), node)
@@ -49,6 +45,12 @@ fn Session.apply(edit self, take message: Message<Body>) {
     }
     :flushed(embargo) => @lift(embargo)
   }
+}
+
+fn Session.remove_export(edit self, id: ExportId) {
+  node = @exports.swap_remove(id) else unchecked()
+  @graph.node(node).watchers.swap_remove(id)
+  @graph.drop(node)
 }
 
 fn unchecked() -> never { panic("a message names only what its receiver has") }

@@ -131,6 +131,10 @@ fn Session.complete(edit self, id: CallId, take payload: Payload<Body>) {
       refs = nodes.map(node => @new_ref(@graph.hold(node)))
       @events.push_back(:returned(Question { call: id }, Answer { body, refs }))
     }
+    :peer(_) if @is_closed => {
+      @graph.drop_all(nodes)
+      return
+    }
     :peer(question) => @send(:returned(question, body, @describe_all(nodes)))
   }
 
@@ -146,6 +150,7 @@ fn Session.fail_call(edit self, id: CallId, failure: Failure) {
 
   match call.caller {
     :user => @events.push_back(:failed(Question { call: id }, failure))
+    :peer(_) if @is_closed => return
     :peer(question) => @send(:failed(question, failure))
   }
 

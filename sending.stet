@@ -2,7 +2,9 @@
 
 part of pipelining
 
-fn Session.send(edit self, take message: Message<Body>) { @outbox.push(message) }
+fn Session.send(edit self, take message: Message<Body>) {
+  if not @is_closed { @outbox.push(message) }
+}
 
 // A call is sent at most once, so its id serves as its question's.
 fn question_of(call: CallId) -> QuestionId { QuestionId(Int(call)) }

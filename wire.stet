@@ -39,6 +39,7 @@ pub type Failure =
   | cycle              // A promise would have resolved to itself.
   | no_such_ref(Size)  // An answer had no reference at the index that was promised.
   | no_root            // The other side offers no root object.
+  | disconnected       // The session was closed. The call may or may not have been delivered.
 
 Failure is Shown {
   fn text(self) -> Text {
@@ -47,6 +48,7 @@ Failure is Shown {
       :cycle => "a promise would resolve to itself"
       :no_such_ref(index) => "the answer has no reference at index {index}"
       :no_root => "the other side has no root object"
+      :disconnected => "the connection was closed"
     }
   }
 }

@@ -154,7 +154,11 @@ fn World.next_event(edit self, side: Int) -> Bool {
     }
     :failed(question, failure) => {
       call = @end(side, question)
-      expect @model.failure(call) == failure
+      if failure is :disconnected {
+        expect @players.any(player => player.session.is_closed)
+      } else {
+        expect @model.failure(call) == failure
+      }
     }
     :released(object) => {
       is_first_release = @released.add(object)
@@ -179,6 +183,8 @@ fn World.quiesce(edit self) {
     expect steps < 100_000
   }
 
+  // The model doesn't know which routes a lost connection cuts.
+  if @players.any(player => player.session.is_closed) { return }
   @model.expect_nothing_stuck()
   for side, player in @players {
     for handle in player.handles {
@@ -193,7 +199,8 @@ fn World.quiesce(edit self) {
   }
 }
 
-// Settles and releases everything, after which the sessions have to hold only their roots.
+// Settles and releases everything, after which the sessions have to hold only their roots,
+// or nothing if they're closed.
 fn World.wind_down(edit self) {
   loop {
     @quiesce()
@@ -208,9 +215,10 @@ fn World.wind_down(edit self) {
   }
 
   @quiesce()
-  expect @model.calls.all(call => call.has_ended) and @released.size == @hosts.size - 2
+  roots = if @players[0].session.is_closed { 0 } else { 1 }
+  expect @model.calls.all(call => call.has_ended) and @released.size == @hosts.size - 2 * roots
   for player in @players {
-    expect player.session.usage() == Usage { references: 1, calls: 0, imports: 0, exports: 0 }
+    expect player.session.usage() == Usage { references: roots, calls: 0, imports: 0, exports: 0 }
   }
 }
 
@@ -247,6 +255,21 @@ test "two sessions do what the model says, however their messages are delayed" (
   for _ in 0..20 {
     var world = World.new(u64(seeds.below(1 << 62)))
     world.play(seeds.below(600))
+    world.wind_down()
+  }
+}
+
+test "when the connection is lost, calls keep their order and each still ends once" (seed: u64) {
+  set_time_limit(120s)
+  var seeds = random.new(seed)
+  for _ in 0..10 {
+    var world = World.new(u64(seeds.below(1 << 62)))
+    for side in 0..2 {
+      world.play(seeds.below(300))
+      world.players[side].session.close()
+    }
+
+    world.play(seeds.below(50))
     world.wind_down()
   }
 }

@@ -1,0 +1,28 @@
+// What's undone when the connection ends.
+
+part of pipelining
+
+fn Session.forget_what_peer_holds(edit self) {
+  for id in @exports.keys() { @remove_export(id) }
+  if @root.take() is some(root) { @graph.drop(root) }
+
+  // The peer's unfinished calls run on. Some are this side's own, forwarded back, and dropping
+  // those would let later calls skip them.
+  for _, call in replace(edit @answers, Map()) {
+    if @outcomes.has(call) { @forget_outcome(call) }
+  }
+}
+
+fn Session.fail_what_needs_peer(edit self) {
+  for id in @calls.keys().sorted() {
+    if @unfinished(id).stage is :sent { @fail_call(id, :disconnected) }
+  }
+
+  // An embargoed promise fails even if its target is local, since the calls ahead of it are lost.
+  for id in @graph.nodes.keys() {
+    if @graph.node(id).state is :remote(_) | :embargoed { @break_node(id, :disconnected) }
+  }
+
+  @imports.clear()
+  for _, promise in replace(edit @embargoes, Map()) { @graph.drop(promise) }
+}
