@@ -6,7 +6,7 @@
 
 pub module
 
-part routing, promises, sending, receiving, closing
+part routing, promises, sending, checking, receiving, closing
 
 import ./backlog { Backlog, CallId, Item }
 import ./graph { Graph, Remote, State }
@@ -14,6 +14,7 @@ import ./links { NodeId }
 import ./wire
 
 pub type Failure = wire.Failure
+pub type ProtocolError = wire.ProtocolError
 
 // Carry these from one side's `take_messages` to the other's `receive`, all of them and in order.
 pub type Message<Body> = wire.Message<Body>
@@ -91,6 +92,7 @@ pub type Session<Object: Owned + Copy, Body: Owned + Copy> {
   exports: Map<ExportId, NodeId> = Map(),
   // What the peer has sent this side. An entry goes when its node resolves or is collected.
   imports: Map<ExportId, NodeId> = Map(),
+  last_import: ExportId = ExportId(0),
   // The peer's calls, until it finishes them.
   answers: Map<QuestionId, CallId> = Map(),
   embargoes: Map<EmbargoId, NodeId> = Map(),  // Each holds its node.
@@ -203,9 +205,15 @@ pub fn Session.status(self, ref: Ref) -> Status<Object> fails Misuse {
 // Returns the messages for the other side that you haven't taken yet, oldest first.
 pub fn Session.take_messages(edit self) -> List<Message<Body>> { replace(edit @outbox, []) }
 
-// Acts on a message from the other side. A closed session ignores it.
-pub fn Session.receive(edit self, take message: Message<Body>) {
+// Acts on a message from the other side. If the message breaks the protocol, the two sides no
+// longer agree on their tables, so this closes the session and fails. A closed session ignores it.
+pub fn Session.receive(edit self, take message: Message<Body>) fails ProtocolError {
   if @is_closed { return }
+  @check(message) catch e {
+    @close()
+    fail e
+  }
+
   @apply(message)
   @finish_work()
 }

@@ -93,7 +93,7 @@ fn Session.end_flush(edit self, flush: Flush) {
 
 // Lets the calls that an embargo held go on by the new route.
 fn Session.lift(edit self, embargo: EmbargoId) {
-  // It's gone if the session was closed while the flush waited here.
+  // It's gone if the session was closed while the flush waited here, or the peer sent it twice.
   promise = @embargoes.swap_remove(embargo) else return
   if @graph.node(promise).state is :embargoed {
     @drain(promise, @graph.next(promise))

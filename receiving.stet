@@ -1,4 +1,4 @@
-// What each message from the peer does.
+// What each message from the peer does, once it has passed `check`.
 
 part of pipelining
 
@@ -53,7 +53,9 @@ fn Session.remove_export(edit self, id: ExportId) {
   @graph.drop(node)
 }
 
-fn unchecked() -> never { panic("a message names only what its receiver has") }
+fn unchecked() -> never {
+  panic("a message that was checked names only what this side has")
+}
 
 // Returns a new hold on what the peer addressed.
 fn Session.node_at(edit self, address: Address) -> NodeId {
@@ -81,5 +83,6 @@ fn Session.import_one(edit self, descriptor: Descriptor) -> NodeId {
 fn Session.add_import(edit self, id: ExportId, is_promise: Bool) -> NodeId {
   node = @graph.add(:remote(Remote { address: :exported(id), is_promise }))
   @imports[id] = node
+  @last_import = id
   node
 }

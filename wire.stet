@@ -52,3 +52,27 @@ Failure is Shown {
     }
   }
 }
+
+// A message that no session would have sent, had it been given every message once and in order.
+pub type ProtocolError =
+  | unknown_question(QuestionId)
+  | question_in_use(QuestionId)
+  | finished_early(QuestionId)
+  | unknown_export(ExportId)
+  | export_reused(ExportId)
+  | not_a_promise(ExportId)
+  | unknown_embargo(EmbargoId)
+
+ProtocolError is Shown {
+  fn text(self) -> Text {
+    match self {
+      :unknown_question(id) => "the other side named question {id}, which isn't open"
+      :question_in_use(id) => "the other side asked question {id} twice"
+      :finished_early(id) => "the other side finished question {id} before it was answered"
+      :unknown_export(id) => "the other side named export {id}, which it doesn't hold"
+      :export_reused(id) => "the other side sent export {id} twice, or out of order"
+      :not_a_promise(id) => "the other side resolved export {id}, which isn't a promise"
+      :unknown_embargo(id) => "the other side named embargo {id}, which isn't in place"
+    }
+  }
+}

@@ -1,0 +1,68 @@
+// Checks a message from the peer before it changes anything.
+
+part of pipelining
+
+fn Session.check(self, message: Message<Body>) fails ProtocolError {
+  match message {
+    :call(question, target, _, refs) => {
+      if @answers.has(question) { fail :question_in_use(question) }
+      @check_address(target)
+      @check_descriptors(refs)
+    }
+    :returned(question, _, refs) => {
+      @check_asked(question)
+      @check_descriptors(refs)
+    }
+    :failed(question, _) => @check_asked(question)
+    :finish(question) => {
+      call = @answers.get(question) else fail :unknown_question(question)
+      if not @outcomes.has(call) { fail :finished_early(question) }
+    }
+    :resolve(id, to, _) => {
+      if not @may_resolve(id) { fail :not_a_promise(id) }
+      @check_descriptors([to])
+    }
+    :release(id) => @check_address(:exported(id))
+    :flush(target, flush) => {
+      @check_address(target)
+      if not flush.is_ours { @check_embargo(flush.embargo) }
+    }
+    :flushed(embargo) => @check_embargo(embargo)
+  }
+}
+
+fn Session.check_asked(self, question: QuestionId) fails ProtocolError {
+  if @calls.get(call_of(question))?.stage is not some(:sent) { fail :unknown_question(question) }
+}
+
+fn Session.check_address(self, address: Address) fails ProtocolError {
+  match address {
+    :root => {}
+    :exported(id) => if not @exports.has(id) { fail :unknown_export(id) }
+    :result(question, _) => if not @answers.has(question) { fail :unknown_question(question) }
+  }
+}
+
+fn Session.check_descriptors(self, descriptors: [Descriptor]) fails ProtocolError {
+  var last = @last_import
+  for descriptor in descriptors {
+    match descriptor {
+      :object(id) | :promise(id) => {
+        if id <= last { fail :export_reused(id) }
+        last = id
+      }
+      :yours(address) => @check_address(address)
+      :broken(_) => {}
+    }
+  }
+}
+
+fn Session.check_embargo(self, embargo: EmbargoId) fails ProtocolError {
+  if not @embargoes.has(embargo) { fail :unknown_embargo(embargo) }
+}
+
+// A resolution can cross with a release, so one for an import that's gone is no mistake.
+fn Session.may_resolve(self, id: ExportId) -> Bool {
+  node = @imports.get(id) else return id <= @last_import
+  @graph.node(node).state is :remote(remote) and remote.is_promise
+}

@@ -1,0 +1,176 @@
+// A peer that breaks the protocol, by mistake or on purpose.
+import pipelining { Address, Descriptor, EmbargoId, ExportId, Failure, Flush, Message }
+import pipelining { ProtocolError, Question, QuestionId, Ref, Reply, Resolver, Usage }
+import random
+import ./helpers { Side, events, story }
+
+const first = QuestionId(1)
+const stranger = ExportId(99)
+const imported = ExportId(1)
+const embargo = EmbargoId(1)
+
+const violations: List<(Message<Text>, ProtocolError)> = [
+  (:call(first, :root, "again", []), :question_in_use(first)),
+  (:call(QuestionId(2), :exported(stranger), "guess", []), :unknown_export(stranger)),
+  (:call(QuestionId(2), :result(QuestionId(2), 0), "own", []), :unknown_question(QuestionId(2))),
+  (:call(QuestionId(2), :root, "guess", [:yours(:exported(stranger))]), :unknown_export(stranger)),
+  (:call(QuestionId(2), :root, "old", [:object(imported)]), :export_reused(imported)),
+  (
+    :call(QuestionId(2), :root, "", [:object(stranger), :promise(stranger)]),
+    :export_reused(stranger),
+  ),
+  (:returned(first, "unasked", []), :unknown_question(first)),
+  (:failed(first, :cycle), :unknown_question(first)),
+  (:finish(first), :finished_early(first)),
+  (:finish(QuestionId(2)), :unknown_question(QuestionId(2))),
+  (:resolve(imported, :yours(:root), false), :not_a_promise(imported)),
+  (:resolve(stranger, :yours(:root), false), :not_a_promise(stranger)),
+  (:release(stranger), :unknown_export(stranger)),
+  (:flush(:root, Flush { embargo, is_ours: false }), :unknown_embargo(embargo)),
+  (:flushed(embargo), :unknown_embargo(embargo)),
+]
+
+test "a message that breaks the protocol closes the session, and does nothing else" {
+  (message, error) = violations[each(0..violations.size)]
+  var server = Side.new("disk")
+  server.receive(:call(first, :root, "open", [:object(imported)]))
+  _ = server.call(server.peer_root(), "ping")
+
+  expect server.receive(message) fails error
+  server.receive(:call(QuestionId(3), :root, "ignored", []))
+  expect server.is_closed and server.take_messages().is_empty()
+  expect story(edit server) == ["disk.open", "failed: {Failure.disconnected}"]
+}
+
+// An honest program, and an attacker who sends it whatever gets past its checks.
+type Siege {
+  rng: random.Rng,
+  side: Side,
+  refs: List<Ref> = [],
+  replies: List<Reply> = [],
+  resolvers: List<Resolver> = [],
+  questions: Set<Question> = Set(),
+  // Every id that either has used lately. The attacker pays no heed to what kind each was.
+  ids: List<Int> = [1],
+  last_id: Int = 0,
+}
+
+fn Siege.seen_id(edit self) -> Int { @ids[@ids.size - 1 - @rng.below(min(@ids.size, 12))] }
+
+fn Siege.new_id(edit self) -> Int {
+  @last_id += 1
+  @ids.push(@last_id)
+  @last_id
+}
+
+fn Siege.address(edit self) -> Address {
+  match @rng.below(5) {
+    0 => :root
+    1 | 2 => :exported(ExportId(@seen_id()))
+    else => :result(QuestionId(@seen_id()), @rng.below(2))
+  }
+}
+
+fn Siege.descriptor(edit self) -> Descriptor {
+  match @rng.below(12) {
+    0 => :broken(:cycle)
+    1 => :object(ExportId(@new_id()))
+    2..=4 => :promise(ExportId(@new_id()))
+    else => :yours(@address())
+  }
+}
+
+fn Siege.forge(edit self) -> Message<Text> {
+  id = @seen_id()
+  match @rng.below(12) {
+    0 => :failed(QuestionId(id), :cycle)
+    1 => :finish(QuestionId(id))
+    2 => :release(ExportId(id))
+    3 => :flushed(EmbargoId(id))
+    4 => :call(QuestionId(@new_id()), @address(), "", [@descriptor()])
+    5 | 6 => :flush(@address(), Flush { embargo: EmbargoId(id), is_ours: @rng.below(4) == 0 })
+    7 | 8 => :resolve(ExportId(id), @descriptor(), @rng.below(2) == 0)
+    else => :returned(QuestionId(id), "", List.filled_by(@rng.below(3), _ => @descriptor()))
+  }
+}
+
+// A refusal would end the run, so each message is tried on a copy of the session.
+fn Siege.attack(edit self) {
+  var trial = copy @side
+  trial.receive(@forge()) catch _ { return }
+  @side = trial
+}
+
+fn Siege.any_ref(edit self) -> Ref {
+  @side.share(@refs[@refs.size - 1 - @rng.below(min(@refs.size, 5))])
+}
+
+fn Siege.behave(edit self) {
+  ref = @any_ref()
+  match @rng.below(6) {
+    0 if @replies.pop() is some(reply) => @side.answer(reply, "", [ref])
+    1 if @resolvers.pop() is some(resolver) => @side.resolve(resolver, ref)
+    2 => {
+      (promise, resolver) = @side.promise()
+      @refs.extend([ref, promise])
+      @resolvers.push(resolver)
+    }
+    else => {
+      question = @side.call(ref, "", [@any_ref()])
+      @questions.add(question)
+      @refs.extend([ref, @side.promised(question)])
+    }
+  }
+}
+
+fn Siege.observe(edit self) {
+  for event in events(edit @side) {
+    match event {
+      :invoked(invocation) => {
+        expect invocation.object == "public"
+        @replies.push(invocation.reply)
+        @refs.extend(invocation.refs)
+      }
+      :returned(_, answer) => @refs.extend(answer.refs)
+      :failed(_, _) | :released(_) => {}
+    }
+
+    if event is :returned(question, _) | :failed(question, _) {
+      was_open = @questions.swap_remove(question)
+      expect was_open
+    }
+  }
+
+  for message in @side.take_messages() {
+    match message {
+      :call(question, _, _, refs) | :returned(question, _, refs) => {
+        @ids.push(Int(question))
+        for ref in refs {
+          if ref is :object(id) | :promise(id) { @ids.push(Int(id)) }
+        }
+      }
+      :flush(_, flush) => @ids.push(Int(flush.embargo))
+      else => {}
+    }
+  }
+}
+
+test "a lying peer causes no crash, no second ending and no leak" (seed: u64) {
+  set_time_limit(120s)
+  var siege = Siege { rng: random.new(seed), side: Side.new("public") }
+  secret = siege.side.host("secret")
+  siege.refs.push(siege.side.peer_root())
+  for _ in 0..600 {
+    if siege.rng.below(10) == 0 { siege.behave() } else { siege.attack() }
+    siege.observe()
+  }
+
+  siege.side.close()
+  while siege.resolvers.pop() is some(resolver) { siege.side.reject(resolver, :refused("over")) }
+  siege.observe()
+  while siege.replies.pop() is some(reply) { siege.side.refuse(reply, :refused("over")) }
+  siege.observe()
+  for ref in siege.refs + [secret] { siege.side.release(ref) }
+  expect siege.questions.is_empty()
+  expect siege.side.usage() == Usage { references: 0, calls: 0, imports: 0, exports: 0 }
+}
