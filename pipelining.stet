@@ -17,6 +17,7 @@ pub type Failure = wire.Failure
 pub type ProtocolError = wire.ProtocolError
 
 // Carry these from one side's `take_messages` to the other's `receive`, all of them and in order.
+// A Message is Json if its Body is, and Bytes if its Body is.
 pub type Message<Body> = wire.Message<Body>
 
 // The parts of a message, which only matter if you encode messages by hand.

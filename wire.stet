@@ -1,4 +1,6 @@
 // What the two sides say to each other.
+import bytes { Bytes }
+import json { Json }
 
 // Names a call. The side that makes the call chooses it.
 pub type QuestionId = distinct Int
@@ -33,6 +35,9 @@ pub type Message<Body> =
   | flush(target: Address, flush: Flush)
   | flushed(EmbargoId)  // A flush of the receiver's ended at the sender.
 
+pub Message<Body: Json> is Json
+pub Message<Body: Bytes<For>> is Bytes
+
 // Why a call or a promise failed.
 pub type Failure =
   | refused(Text)      // The program that owed the answer gave this reason.
@@ -40,6 +45,8 @@ pub type Failure =
   | no_such_ref(Size)  // An answer had no reference at the index that was promised.
   | no_root            // The other side offers no root object.
   | disconnected       // The session was closed. The call may or may not have been delivered.
+
+pub Failure is Json, Bytes
 
 Failure is Shown {
   fn text(self) -> Text {
