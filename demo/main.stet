@@ -1,0 +1,91 @@
+// A client opens a folder on a server, opens a file in it and reads it, all in one round trip. The
+// "connection" is lines of JSON, which are printed as they pass.
+import json { Json }
+import pipelining { Invocation, Message, Question, Session }
+
+// How the server names the objects that it hosts.
+type Object = folder(path: Text) | file(path: Text)
+
+// What calls and answers say.
+type Body = open(name: Text) | read | opened | contents(Text)
+
+Body is Json
+
+type Side = Session<Object, Body>
+
+const files: Map<Text, Text> = Map.of_pairs([("/docs/notes.txt", "Buy more tea.")])
+
+// Makes three calls, without waiting for any of them, and returns the last.
+fn ask_to_read(edit client: Side, folder_name: Str, file_name: Str) -> Question {
+  disk = client.peer_root()
+  folder = client.promised(client.call(disk, :open(folder_name)))
+  file = client.promised(client.call(folder, :open(file_name)))
+  reading = client.call(file, :read)
+
+  // The calls carry on without these.
+  for ref in [disk, folder, file] { client.release(ref) }
+  reading
+}
+
+fn find(path: Str) -> Object? {
+  if files.has(path) { return :file(path) }
+  if files.any((name, _) => name.starts_with("{path}/")) { :folder(path) } else { none }
+}
+
+fn respond(edit server: Side, invocation: Invocation<Object, Body>) {
+  reply = invocation.reply
+  match (invocation.object, invocation.body) {
+    (:folder(path), :open(name)) => match find("{path}/{name}") {
+      some(found) => server.answer(reply, :opened, [server.host(found)])
+      none => server.refuse(reply, :refused("there's no {path}/{name}"))
+    }
+    (:file(path), :read) => server.answer(reply, :contents(files[path]))
+    else => server.refuse(reply, :refused("this object can't do that"))
+  }
+
+  for ref in invocation.refs { server.release(ref) }
+}
+
+fn serve(edit server: Side) {
+  while server.next_event() is some(event) {
+    if event is :invoked(invocation) { respond(edit server, invocation) }
+  }
+}
+
+fn print_result(edit client: Side, reading: Question) {
+  while client.next_event() is some(event) {
+    match event {
+      :returned(question, answer) => {
+        if question == reading and answer.body is :contents(text) { Console.print("Read: {text}") }
+        for ref in answer.refs { client.release(ref) }
+      }
+      :failed(question, failure) => if question == reading { Console.print("Failed: {failure}") }
+      :invoked(_) | :released(_) => {}  // This client hosts nothing.
+    }
+  }
+}
+
+// A real program would write these lines to a socket, and read them at its other end.
+fn carry(edit from: Side, edit to: Side, arrow: Str) {
+  for message in from.take_messages() {
+    line = json.encode(message)
+    Console.print("  {arrow} {line}")
+    to.receive(json.decode<Message<Body>>(line))
+  }
+}
+
+fn main() {
+  var client = Side.new(), server = Side.new(:folder(""))
+  for folder in ["docs", "music"] {
+    Console.print("Reading /{folder}/notes.txt")
+    reading = ask_to_read(edit client, folder, "notes.txt")
+    carry(edit client, edit server, "->")
+    serve(edit server)
+    carry(edit server, edit client, "<-")
+    print_result(edit client, reading)
+
+    // Nobody waits for these. They let the server forget the folder and the file.
+    carry(edit client, edit server, "->")
+    serve(edit server)
+  }
+}
