@@ -33,6 +33,7 @@ pub type Graph<Object: Owned> {
   links: Links,
   // Nodes that nothing holds. They're removed later, so that dropping one never recurses.
   garbage: List<NodeId>,
+  pub readonly has_refused_cycle: Bool = false,
 }
 
 pub fn Graph.new() -> Graph<Object> { Graph { nodes: Map(), links: Links.new(), garbage: [] } }
@@ -75,7 +76,11 @@ pub fn Graph.collect(edit self) -> State<Object>? {
 // Links a promise to what it resolves to, or returns false if that leads back to the promise.
 pub fn Graph.link(edit self, from: NodeId, to: NodeId) -> Bool {
   previous = @links.get(from)
-  if not @links.link(from, to) { return false }
+  if not @links.link(from, to) {
+    @has_refused_cycle = true
+    return false
+  }
+
   @hold(to)
   if previous is some(id) { @drop(id) }
   true

@@ -29,11 +29,17 @@ fn Session.send_item(edit self, item: Item, target: Address) {
   }
 }
 
-fn Session.send_call(edit self, id: CallId, target: Address) {
-  // A call that waits on its own result is forwarded back and forth, each copy aimed at the result
-  // of the one before. By the time that the cycle is broken it's past the break, so this stops it.
+// A call that waits on its own result is forwarded back and forth, each copy aimed at the result of
+// the one before. By the time that the cycle is broken it's past the break, so the side that found
+// the cycle has to stop it. Other sessions skip the search, which is slow on a long chain of calls.
+fn Session.reason_not_to_forward(self, id: CallId) -> Failure? {
   call = @unfinished(id)
-  if call.caller is :peer(_) and @graph.failure_ahead(call.target) is some(failure) {
+  may_be_circling = call.caller is :peer(_) and @graph.has_refused_cycle
+  if may_be_circling { @graph.failure_ahead(call.target) } else { none }
+}
+
+fn Session.send_call(edit self, id: CallId, target: Address) {
+  if @reason_not_to_forward(id) is some(failure) {
     @work.push_back(:fail_call(id, failure))
     return
   }

@@ -1,0 +1,136 @@
+// Runs long chains and wide queues through the built package. Recursion would overflow the stack
+// at this size, and a quadratic step would take minutes.
+import pipelining { Ref, Session }
+
+const size = 100_000
+
+// An object is a number, and so is a call's body, which counts up from 0.
+type Side = Session<Int, Int>
+
+data Tally { invoked: Int = 0, returned: Int = 0, failed: Int = 0 }
+
+fn check(holds: Bool, what: Str) {
+  if not holds { panic("expected {what}") }
+}
+
+// Answers each call with the references that it was given, or else with a new object.
+fn serve(edit side: Side, edit tally: Tally) {
+  while side.next_event() is some(event) {
+    match event {
+      :invoked(invocation) => {
+        check(invocation.body == tally.invoked, "the calls to arrive in order")
+        tally.invoked += 1
+        refs = if invocation.refs.is_empty() { [side.host(0)] } else { copy invocation.refs }
+        side.answer(invocation.reply, 0, refs)
+      }
+      :returned(_, answer) => {
+        tally.returned += 1
+        for ref in answer.refs { side.release(ref) }
+      }
+      :failed(_, _) => tally.failed += 1
+      :released(_) => {}
+    }
+  }
+}
+
+fn carry(edit from: Side, edit to: Side) -> Bool {
+  messages = from.take_messages()
+  for message in messages { to.receive(message) }
+  not messages.is_empty()
+}
+
+fn run_out(edit client: Side, edit server: Side, take tally: Tally = Tally {}) -> Tally {
+  loop {
+    serve(edit client, edit tally)
+    has_sent = carry(edit client, edit server)
+    serve(edit server, edit tally)
+    if not carry(edit server, edit client) and not has_sent { break }
+  }
+
+  for usage in [client.usage(), server.usage()] {
+    check(usage.references <= 1 and usage.calls + usage.imports + usage.exports == 0, "no leak")
+  }
+
+  tally
+}
+
+// Aims each call at the result of the last, and releases `start`.
+fn call_in_a_chain(edit client: Side, start: Ref, first_body: Int) {
+  var target = start
+  for body in first_body..size {
+    question = client.call(target, body)
+    client.release(replace(edit target, client.promised(question)))
+  }
+
+  client.release(target)
+}
+
+const all_returned = Tally { invoked: size, returned: size }
+
+fn remote_chain() {
+  var client = Side.new(), server = Side.new(0)
+  call_in_a_chain(edit client, client.peer_root(), 0)
+  check(run_out(edit client, edit server) == all_returned, "every call to return")
+}
+
+fn failing_chain() {
+  var client = Side.new(), server = Side.new(0)
+  (promise, resolver) = client.promise()
+  call_in_a_chain(edit client, promise, 0)
+  client.reject(resolver, :refused("no"))
+  check(run_out(edit client, edit server) == Tally { failed: size }, "every call to fail")
+}
+
+fn chain_that_turns_back() {
+  var client = Side.new(), server = Side.new(0)
+  root = client.peer_root()
+  echo = client.call(root, 0, [client.host(0)])
+  client.release(root)
+  call_in_a_chain(edit client, client.promised(echo), 1)
+  check(run_out(edit client, edit server) == all_returned, "every call to return")
+}
+
+fn wide_embargo() {
+  var client = Side.new(), server = Side.new(0), tally = Tally {}
+  root = client.peer_root()
+  own = client.promised(client.call(root, 0, [client.host(0)]))
+  _ = carry(edit client, edit server)
+  serve(edit server, edit tally)
+  for body in 1..size {
+    if body == size / 2 { _ = carry(edit server, edit client) }
+    _ = client.call(own, body)
+  }
+
+  for ref in [root, own] { client.release(ref) }
+  check(run_out(edit client, edit server, tally) == all_returned, "every call to return")
+}
+
+// Each promise has a call waiting, and resolves to the next. The backlog grows as it's handed on.
+fn promise_chain(is_ring: Bool) {
+  var client = Side.new(), server = Side.new(0)
+  promises = List.filled_by(size, _ => client.promise())
+  for at, (promise, _) in promises { _ = client.call(promise, size - 1 - at) }
+  for at in 1..size { client.resolve(promises[at - 1].1, promises[at].0) }
+  end = if is_ring { client.share(promises[0].0) } else { client.peer_root() }
+  client.resolve(promises[size - 1].1, end)
+  client.release(promises[0].0)
+  expected = if is_ring { Tally { failed: size } } else { all_returned }
+  check(run_out(edit client, edit server) == expected, "every call to end")
+}
+
+fn timed<E>(name: Str, run: fn() fails E) fails E {
+  start = Clock.monotonic()
+  run()
+  elapsed = Clock.monotonic() - start
+  Console.print("{name}: {elapsed.ms()} ms")
+  check(elapsed < 30s, "{name} to take linear time")
+}
+
+fn main() {
+  timed("a chain of remote calls", () => remote_chain())
+  timed("a chain of calls that fails", () => failing_chain())
+  timed("a wide embargo", () => wide_embargo())
+  timed("a chain of promises", () => promise_chain(is_ring: false))
+  timed("a ring of promises", () => promise_chain(is_ring: true))
+  timed("a chain of calls that turns back", () => chain_that_turns_back())
+}
