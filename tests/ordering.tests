@@ -86,3 +86,56 @@ test "calls through a reference that was passed on go behind those that were mad
   exchange(edit client, edit server)
   expect story(edit client) == ["returned echoed", "cache.first", "cache.second", "cache.third"]
 }
+
+test "calls that were sent along with the call they waited on aren't overtaken" {
+  var client = Side.new(), server = Side.new("disk")
+  (disk, resolver) = client.promise()
+  cache = client.promised(client.call(disk, "echo", [client.host("cache")]))
+  _ = client.call(cache, "first")
+  client.resolve(resolver, client.peer_root())
+  messages = client.take_messages()
+  server.receive(messages[0])
+  echo(edit server)
+  carry(edit server, edit client)
+
+  _ = client.call(cache, "second")
+  for message in messages[1..] { server.receive(message) }
+  exchange(edit client, edit server)
+  expect story(edit client) == ["returned echoed", "cache.first", "cache.second"]
+}
+
+test "a reference that's passed in a waiting call doesn't get ahead of its own waiting calls" {
+  var client = Side.new(), server = Side.new("disk")
+  (promise, resolver) = client.promise()
+  var queue = client.share(promise)
+  is_embargoed = each(false, true)
+  if is_embargoed {
+    queue = client.promised(client.call(client.peer_root(), "echo", [queue]))
+    _ = client.call(queue, "early")
+    carry(edit client, edit server)
+    echo(edit server)
+    carry(edit server, edit client)
+  }
+
+  // This puts "first" behind the call that hands its reference over.
+  (passed, passed_resolver) = client.promise()
+  _ = client.call(passed, "first")
+  _ = client.call(queue, "use", [passed])
+  client.resolve(passed_resolver, queue)
+  client.resolve(resolver, client.peer_root())
+
+  var seen = List<Text>()
+  for _ in 0..10 {
+    for message in client.take_messages() {
+      server.receive(message)
+      while server.next_event() is some(:invoked(invocation)) {
+        seen.push(invocation.body)
+        for ref in invocation.refs { _ = server.call(ref, "second") }
+      }
+    }
+
+    carry(edit server, edit client)
+  }
+
+  expect seen.filter(body => body != "early") == ["use", "first", "second"]
+}

@@ -78,6 +78,21 @@ test "calls stay in order along a chain of promises that all resolve at once" {
   }
 }
 
+test "a reference that's passed on during a long flush stays behind its earlier calls" {
+  var left = Side.new("root"), right = Side.new("root")
+  promises = alternating_promises(edit left, edit right, 4)
+  _ = left.call(promises.left[1], "first")
+  right.resolve(promises.resolvers[1], promises.right[2])
+  left.resolve(promises.resolvers[2], promises.left[3])
+  right.resolve(promises.resolvers[3], right.peer_root())
+  carry(edit right, edit left)
+
+  _ = left.call(promises.left[1], "second")
+  _ = right.call(hand_over(edit left, edit right, promises.left[1]), "third")
+  exchange(edit left, edit right)
+  expect story(edit left) == ["root.first", "root.second", "root.third"]
+}
+
 test "every call into a ring of promises fails" {
   count = each(2, 4, 6)
   for schedule in 0..(1 << schedule_size) {

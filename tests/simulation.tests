@@ -36,6 +36,8 @@ type World {
   // The side that hosts each object. The first two are the roots.
   hosts: List<Int> = [0, 1],
   released: Set<Int> = Set(),
+  // How many of the newest handles are favored.
+  focus: Int = 3,
 }
 
 fn World.new(seed: u64) -> World {
@@ -46,7 +48,7 @@ fn World.new(seed: u64) -> World {
 // Recent handles are favored, so that calls, promises and races pile up on the same references.
 fn World.pick(edit self, side: Int) -> Handle {
   handles = @players[side].handles
-  among = if @rng.below(3) == 0 { handles.size } else { min(handles.size, 3) }
+  among = if @rng.below(3) == 0 { handles.size } else { min(handles.size, @focus) }
   handles[handles.size - 1 - @rng.below(among)]
 }
 
@@ -62,6 +64,12 @@ fn take_any<T: Owned>(edit rng: random.Rng, edit items: List<T>) -> T? {
 
 fn World.keep(edit self, side: Int, ref: Ref, reference: Int) {
   @players[side].handles.push(Handle { ref, reference })
+}
+
+fn World.call(edit self, side: Int, target: Handle, refs: [Ref], given: [Int]) {
+  call = @model.call(target.reference, given)
+  question = @players[side].session.call(target.ref, call, refs)
+  @players[side].questions[question] = call
 }
 
 fn World.act(edit self, side: Int, action: Action) {
@@ -84,9 +92,7 @@ fn World.act(edit self, side: Int, action: Action) {
     :call => {
       target = @pick(side)
       (refs, given) = @pick_to_give(side, @rng.below(3))
-      call = @model.call(target.reference, given)
-      question = @players[side].session.call(target.ref, call, refs)
-      @players[side].questions[question] = call
+      @call(side, target, refs, given)
     }
     :promised => {
       (question, call) = @rng.choice(copy @players[side].questions.into_list()) else return
@@ -255,6 +261,38 @@ test "two sessions do what the model says, however their messages are delayed" (
   for _ in 0..20 {
     var world = World.new(u64(seeds.below(1 << 62)))
     world.play(seeds.below(600))
+    world.wind_down()
+  }
+}
+
+// Starts with a few promises that both sides have, and little else to pick, so that most runs make
+// chains and rings that cross the connection several times.
+fn World.tangle(edit self) {
+  @focus = 100
+  for side in 0..2 {
+    @act(side, :root)
+    root = copy @players[side].handles[0]
+    for _ in 0..=@rng.below(4) {
+      @act(side, :promise)
+      promise = @players[side].handles.last() else panic("it was just made")
+      @call(side, root, [@players[side].session.share(promise.ref)], [promise.reference])
+    }
+  }
+
+  @quiesce()
+  var mix: List<Action> = [:resolve]
+  mix.grow_by(1 + @rng.below(3), :call)
+  mix.grow_by(2 + @rng.below(10), :receive)
+  for action in [Action.promised, :answer, :next_event] { mix.grow_by(@rng.below(2), action) }
+  for _ in 0..150 { @act(@rng.below(2), mix[@rng.below(mix.size)]) }
+}
+
+test "tangles of promises do what the model says" (seed: u64) {
+  set_time_limit(120s)
+  var seeds = random.new(seed)
+  for _ in 0..50 {
+    var world = World.new(u64(seeds.below(1 << 62)))
+    world.tangle()
     world.wind_down()
   }
 }
