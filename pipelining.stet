@@ -121,11 +121,17 @@ pub fn Session.host(edit self, take object: Object) -> Ref { @new_ref(@graph.add
 
 // Returns a second handle for the same reference, to release or give away separately.
 pub fn Session.share(edit self, ref: Ref) -> Ref fails Misuse {
+  claim fails == not (old @refs).has(ref)
+  claim if fails { identical(self, old self) }
+
   @new_ref(@graph.hold(@node_of(ref)))
 }
 
 // Gives up a reference. The calls that were made through it carry on.
 pub fn Session.release(edit self, ref: Ref) fails Misuse {
+  claim fails == not (old @refs).has(ref)
+  claim if fails { identical(self, old self) }
+
   @graph.drop(@take_ref(ref))
   @finish_work()
 }
@@ -133,6 +139,9 @@ pub fn Session.release(edit self, ref: Ref) fails Misuse {
 // Calls `target`, and gives it `refs`. The call ends in one `returned` or `failed` event.
 pub fn Session.call(edit self, target: Ref, take body: Body, refs: [Ref] = []) -> Question
     fails Misuse {
+  claim fails == not ((old @refs).has(target) and (old self).can_give(refs))
+  claim if fails { identical(self, old self) }
+
   node = @node_of(target)
   payload = Payload { body, nodes: @take_refs(refs) }
   call = @start_call(:user, node, payload)
@@ -143,12 +152,17 @@ pub fn Session.call(edit self, target: Ref, take body: Body, refs: [Ref] = []) -
 // Returns the reference that a question's answer will have at `index`, which you can call or give
 // away at once. It fails if the question does, or if the answer has no such reference.
 pub fn Session.promised(edit self, question: Question, index: Size = 0) -> Ref fails Misuse {
+  claim if fails { identical(self, old self) }
+
   if not @calls.has(question.call) and not @outcomes.has(question.call) { fail :question_is_over }
   @new_ref(@result_node(question.call, index))
 }
 
 // Answers an invocation, and gives `refs` to its caller.
 pub fn Session.answer(edit self, reply: Reply, take body: Body, refs: [Ref] = []) fails Misuse {
+  claim fails == not ((old self).is_unanswered(reply) and (old self).can_give(refs))
+  claim if fails { identical(self, old self) }
+
   @check_unanswered(reply)
   payload = Payload { body, nodes: @take_refs(refs) }
   @complete(reply.call, payload)
@@ -157,6 +171,9 @@ pub fn Session.answer(edit self, reply: Reply, take body: Body, refs: [Ref] = []
 
 // Fails an invocation, and every call that waits on its result.
 pub fn Session.refuse(edit self, reply: Reply, failure: Failure) fails Misuse {
+  claim fails == not (old self).is_unanswered(reply)
+  claim if fails { identical(self, old self) }
+
   @check_unanswered(reply)
   @fail_call(reply.call, failure)
   @finish_work()
@@ -173,6 +190,9 @@ pub fn Session.promise(edit self) -> (Ref, Resolver) {
 // Makes a promise stand for `ref`, which you give away. If `ref` leads back to the promise, the
 // promise fails with `cycle` instead.
 pub fn Session.resolve(edit self, resolver: Resolver, ref: Ref) fails Misuse {
+  claim fails == not ((old @resolvers).has(resolver) and (old @refs).has(ref))
+  claim if fails { identical(self, old self) }
+
   if not @resolvers.has(resolver) { fail :already_settled }
   target = @take_ref(ref)
   @resolvers.swap_remove(resolver)
@@ -183,6 +203,9 @@ pub fn Session.resolve(edit self, resolver: Resolver, ref: Ref) fails Misuse {
 
 // Fails a promise, the calls that wait on it, and any that are made later.
 pub fn Session.reject(edit self, resolver: Resolver, failure: Failure) fails Misuse {
+  claim fails == not (old @resolvers).has(resolver)
+  claim if fails { identical(self, old self) }
+
   if not @resolvers.swap_remove(resolver) { fail :already_settled }
   @break_node(resolver.promise, failure)
   @graph.drop(resolver.promise)
@@ -280,4 +303,16 @@ fn Session.take_refs(edit self, refs: [Ref]) -> List<NodeId> fails Misuse {
 
 fn Session.check_unanswered(self, reply: Reply) fails Misuse {
   if @calls.get(reply.call)?.stage is not some(:invoked) { fail :already_answered }
+}
+
+// The claims above are written in terms of these definitions, which are never compiled.
+
+spec fn Session.can_give(self, refs: [Ref]) -> Bool {
+  every at in 0..refs.size {
+    @refs.has(refs[at]) and every earlier in 0..at { refs[earlier] != refs[at] }
+  }
+}
+
+spec fn Session.is_unanswered(self, reply: Reply) -> Bool {
+  @calls.get(reply.call) is some(call) and call.stage is :invoked
 }
