@@ -152,6 +152,7 @@ pub fn Session.call(edit self, target: Ref, take body: Body, refs: [Ref] = []) -
 // Returns the reference that a question's answer will have at `index`, which you can call or give
 // away at once. It fails if the question does, or if the answer has no such reference.
 pub fn Session.promised(edit self, question: Question, index: Size = 0) -> Ref fails Misuse {
+  claim fails == not ((old @calls).has(question.call) or (old @outcomes).has(question.call))
   claim if fails { identical(self, old self) }
 
   if not @calls.has(question.call) and not @outcomes.has(question.call) { fail :question_is_over }
@@ -232,6 +233,9 @@ pub fn Session.take_messages(edit self) -> List<Message<Body>> { replace(edit @o
 // Acts on a message from the other side. If the message breaks the protocol, the two sides no
 // longer agree on their tables, so this closes the session and fails. A closed session ignores it.
 pub fn Session.receive(edit self, take message: Message<Body>) fails ProtocolError {
+  claim if fails { @is_closed }
+  claim if old @is_closed { succeeds and identical(self, old self) }
+
   if @is_closed { return }
   @check(message) catch e {
     @close()
@@ -257,6 +261,8 @@ pub fn Session.next_event(edit self) -> Event<Object, Body>? {
 // and whatever depends on the other side fails with `disconnected`. Your own objects and promises
 // go on working, and you can still answer the invocations that you have.
 pub fn Session.close(edit self) {
+  claim @is_closed
+
   @is_closed = true
   @outbox.clear()
   @forget_what_peer_holds()

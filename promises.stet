@@ -47,8 +47,8 @@ fn Session.take_backlog(edit self, node: NodeId) -> Backlog {
   replace(edit @graph.node(node).backlog, Backlog.new())
 }
 
-// Change the state of `from` after this, and not before. One of these calls may have `from` as an
-// argument, and the peer mustn't be told of its new route ahead of the rest of them.
+// If `from` has a new route, change its state after this, and not before. One of these calls may
+// have `from` as an argument, and the peer mustn't learn that route ahead of the rest of them.
 fn Session.drain(edit self, from: NodeId, to: NodeId) {
   var backlog = @take_backlog(from)
   while backlog.pop() is some(item) { @route(item, to) }
