@@ -20,3 +20,21 @@
 5. A chain of calls, each aimed at the result of the last, takes one round trip.
 6. Nothing that the other side sends can crash my program or reach an object that I didn't give it.
 7. Once I've released my references and my calls have ended, neither side remembers them.
+
+## Other rules
+- There's no order between two references that arrived separately, even if they're for one object,
+  and nothing says that they are. Answers and failures can also arrive in any order.
+- Releasing a reference doesn't cancel a call. Nothing does, short of closing the session.
+- A question's results can be promised until `next_event` returns its ending. After that, use the
+  references in the answer, which keep their order with the promised ones.
+- A promised index that the answer doesn't have fails with `no_such_ref`, and a call to a side that
+  has no root fails with `no_root`.
+- Each `host`, and the root, gets one `released` event, once no reference to it and no unanswered
+  call on it is left. The root's comes after `close`.
+- A promise that's never settled keeps its calls waiting, even after `close`.
+- A call that fails with `disconnected` may have been delivered, or may yet be.
+- On `close`, calls that were held behind a flush fail even if their target is local, so that they
+  don't skip calls that were lost. The other side's calls that had already arrived are still
+  delivered, and their answers are dropped.
+- A message that breaks the protocol closes the session. The other side isn't told, so end the
+  connection.

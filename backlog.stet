@@ -36,6 +36,7 @@ pub fn Backlog.append(edit self, take later: Backlog) {
 
   if later.items.size <= @items.size {
     while later.pop() is some(item) {
+      // Here and below, an item only ever crosses the boundary between the two.
       invariant @items.items() + later.items.items() == all
       decreases later.items.size
 
