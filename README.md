@@ -88,7 +88,7 @@ the other side and back. So the session holds new calls, and sends a *flush* dow
 that has come through, the held calls follow, and later ones are delivered directly.
 
 ## What's proved, and what's tested
-Proved, for sessions of the object and body types that this package's own programs use:
+Proved (the claims about a session are checked with Int as its object and body types):
 - Within one session, the links from promises to what they wait on never form a loop, and a link is
   refused exactly when it would make one. Failing the promise then, and finding a cycle that crosses
   the connection, are only tested.

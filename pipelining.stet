@@ -42,6 +42,12 @@ pub type Reply { call: CallId }
 // The duty to settle one promise, with `resolve` or `reject`.
 pub type Resolver { promise: NodeId }
 
+// Handles can be compared and used as keys. Two Refs are equal only if they're the same handle.
+pub Ref is Equal
+pub Question is Equal
+pub Reply is Equal
+pub Resolver is Equal
+
 // A call that has reached one of your objects. Its refs are yours to release.
 pub data Invocation<Object, Body> { reply: Reply, object: Object, body: Body, refs: List<Ref> }
 
