@@ -69,6 +69,7 @@ pub data Usage {
   calls: Size,       // Calls of either side's that haven't ended, or whose caller hasn't heard.
   imports: Size,
   exports: Size,
+  flushes: Size,  // Flushes that wait here, behind calls that are held back.
 }
 
 // A handle was used after its end. The session is left as it was.
@@ -103,6 +104,7 @@ pub type Session<Object: Owned + Copy, Body: Owned + Copy> {
   // The peer's calls, until it finishes them.
   answers: Map<QuestionId, CallId> = Map(),
   embargoes: Map<EmbargoId, NodeId> = Map(),  // Each holds its node.
+  held_flushes: Size = 0,
   outbox: List<Message<Body>> = [],
   work: Deque<Work> = Deque(),
   events: Deque<Event<Object, Body>> = Deque(),
@@ -283,6 +285,7 @@ pub fn Session.usage(self) -> Usage {
     calls: @calls.size + @outcomes.size,
     imports: @imports.size,
     exports: @exports.size,
+    flushes: @held_flushes,
   }
 }
 

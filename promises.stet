@@ -51,7 +51,10 @@ fn Session.take_backlog(edit self, node: NodeId) -> Backlog {
 // have `from` as an argument, and the peer mustn't learn that route ahead of the rest of them.
 fn Session.drain(edit self, from: NodeId, to: NodeId) {
   var backlog = @take_backlog(from)
-  while backlog.pop() is some(item) { @route(item, to) }
+  while backlog.pop() is some(item) {
+    if item is :flush(_) { @held_flushes -= 1 }
+    @route(item, to)
+  }
 }
 
 // Which way calls go on from the peer's end of a promise that has resolved.

@@ -52,7 +52,10 @@ fn Session.route(edit self, item: Item, target: NodeId) {
   match (@graph.node(stop).state, item) {
     (:alias, _) => panic("follow doesn't stop at an alias")
     (:remote(_), _) => @send_item(item, @use_remote(stop))
-    (:embargoed, _) | (:pending, :call(_)) => @graph.node(stop).backlog.push(item)
+    (:embargoed, _) | (:pending, :call(_)) => {
+      @graph.node(stop).backlog.push(item)
+      if item is :flush(_) { @held_flushes += 1 }
+    }
     (:object(object), :call(id)) => @invoke(id, object)
     (:broken(failure), :call(id)) => @work.push_back(:fail_call(id, failure))
 

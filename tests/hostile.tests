@@ -42,6 +42,19 @@ test "a message that breaks the protocol closes the session, and does nothing el
   expect story(edit server) == ["disk.open", "failed: {Failure.disconnected}"]
 }
 
+test "flushes that a peer piles up behind an embargo show in the usage" {
+  var side = Side.new("disk")
+  side.receive(:call(first, :root, "take", [:promise(imported)]))
+  some(:invoked(invocation)) = side.next_event() else panic("the call was to the root")
+  side.answer(invocation.reply, "taken", invocation.refs)
+  side.receive(:resolve(imported, :yours(:root), true))
+  for _ in 0..5 {
+    side.receive(:flush(:result(first, 0), Flush { embargo, is_ours: true }))
+  }
+
+  expect side.usage().flushes == 5
+}
+
 // An honest program, and an attacker who sends it whatever gets past its checks.
 type Siege {
   rng: random.Rng,
@@ -172,5 +185,5 @@ test "a lying peer causes no crash, no second ending and no leak" (seed: u64) {
   siege.observe()
   for ref in siege.refs + [secret] { siege.side.release(ref) }
   expect siege.questions.is_empty()
-  expect siege.side.usage() == Usage { references: 0, calls: 0, imports: 0, exports: 0 }
+  expect siege.side.usage() == Usage { references: 0, calls: 0, imports: 0, exports: 0, flushes: 0 }
 }

@@ -224,7 +224,8 @@ fn World.wind_down(edit self) {
   roots = if @players[0].session.is_closed { 0 } else { 1 }
   expect @model.calls.all(call => call.has_ended) and @released.size == @hosts.size - 2 * roots
   for player in @players {
-    expect player.session.usage() == Usage { references: roots, calls: 0, imports: 0, exports: 0 }
+    expect player.session.usage()
+      == Usage { references: roots, calls: 0, imports: 0, exports: 0, flushes: 0 }
   }
 }
 
