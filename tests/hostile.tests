@@ -3,6 +3,7 @@ import pipelining { Address, Descriptor, EmbargoId, ExportId, Failure, Flush, Me
 import pipelining { ProtocolError, Question, QuestionId, Ref, Reply, Resolver, Usage }
 import random
 import ./helpers { Side, events, story }
+import ./ledger { Ledger }
 
 const first = QuestionId(1)
 const stranger = ExportId(99)
@@ -59,6 +60,7 @@ test "flushes that a peer piles up behind an embargo show in the usage" {
 type Siege {
   rng: random.Rng,
   side: Side,
+  ledger: Ledger = Ledger {},
   refs: List<Ref> = [],
   replies: List<Reply> = [],
   resolvers: List<Resolver> = [],
@@ -110,7 +112,9 @@ fn Siege.forge(edit self) -> Message<Text> {
 // A refusal would end the run, so each message is tried on a copy of the session.
 fn Siege.attack(edit self) {
   var trial = copy @side
-  trial.receive(@forge()) catch _ { return }
+  message = @forge()
+  trial.receive(message) catch _ { return }
+  @ledger.note_received(message)
   @side = trial
 }
 
@@ -155,6 +159,7 @@ fn Siege.observe(edit self) {
   }
 
   for message in @side.take_messages() {
+    @ledger.note_sent(message)
     match message {
       :call(question, _, _, refs) | :returned(question, _, refs) => {
         @ids.push(Int(question))
@@ -166,6 +171,8 @@ fn Siege.observe(edit self) {
       else => {}
     }
   }
+
+  if not @side.is_closed { @ledger.expect_usage(@side.usage(), @questions.size) }
 }
 
 test "a lying peer causes no crash, no second ending and no leak" (seed: u64) {

@@ -2,6 +2,7 @@
 // event. An object is its number, and a call's body and its answer's are the call's number.
 import pipelining { Event, Message, Question, Ref, Reply, Resolver, Session, Status, Usage }
 import random
+import ./ledger { Ledger }
 import ./model { Model, slots_per_call }
 
 data Handle { ref: Ref, reference: Int }
@@ -9,6 +10,7 @@ data Handle { ref: Ref, reference: Int }
 type Player {
   session: Session<Int, Int>,
   inbox: Deque<Message<Int>> = Deque(),
+  ledger: Ledger = Ledger {},
   handles: List<Handle> = [],
   resolvers: List<(Resolver, Int)> = [],
   replies: List<(Reply, Int)> = [],
@@ -132,12 +134,17 @@ fn World.act(edit self, side: Int, action: Action) {
   }
 }
 
-fn World.receive(edit self, side: Int) -> Bool {
-  for message in @players[1 - side].session.take_messages() {
-    @players[side].inbox.push_back(message)
-  }
+fn Player.take_messages(edit self) -> List<Message<Int>> {
+  messages = @session.take_messages()
+  for message in messages { @ledger.note_sent(message) }
+  if not @session.is_closed { @ledger.expect_usage(@session.usage(), @questions.size) }
+  messages
+}
 
+fn World.receive(edit self, side: Int) -> Bool {
+  for message in @players[1 - side].take_messages() { @players[side].inbox.push_back(message) }
   message = @players[side].inbox.pop_front() else return false
+  @players[side].ledger.note_received(message)
   @players[side].session.receive(message)
   true
 }

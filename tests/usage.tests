@@ -1,0 +1,62 @@
+// Each thing that a peer can pile up shows in `usage()`, and goes when the peer lets it go.
+import pipelining { ExportId, QuestionId, Usage }
+import ./helpers { Side, carry, invoked, returned, story }
+
+const nothing = Usage { references: 0, calls: 0, imports: 0, exports: 0, flushes: 0 }
+const only_root = Usage { ..nothing, references: 1 }
+
+test "a call counts on each side until its caller has heard" {
+  var client = Side.new(), server = Side.new("disk")
+  disk = client.peer_root()
+  question = client.call(disk, "ping")
+  client.release(disk)
+  carry(edit client, edit server)
+  expect client.usage() == Usage { ..nothing, references: 1, calls: 1 }
+  expect server.usage() == Usage { ..only_root, calls: 1 }
+
+  server.answer(invoked(edit server, "disk.ping").reply, "pong")
+  carry(edit server, edit client)
+  expect client.usage() == Usage { ..nothing, calls: 1 }
+  expect server.usage() == Usage { ..only_root, calls: 1 }
+
+  _ = returned(edit client, question)
+  carry(edit client, edit server)
+  expect client.usage() == nothing and server.usage() == only_root
+}
+
+test "answers that a peer never finishes, and objects that it never releases, are counted" {
+  var side = Side.new("disk"), files = List<ExportId>()
+  for number in 1..=5 {
+    side.receive(:call(QuestionId(number), :root, "open", []))
+    side.answer(invoked(edit side, "disk.open").reply, "opened", [side.host("file")])
+    [:returned(_, _, [:object(file)])] = side.take_messages() else panic("expected a file")
+    files.push(file)
+    expect side.usage()
+      == Usage { ..nothing, references: 1 + number, calls: number, exports: number }
+  }
+
+  for number in 1..=5 { side.receive(:finish(QuestionId(number))) }
+  expect side.usage() == Usage { ..nothing, references: 6, exports: 5 } and story(edit side) == []
+
+  for file in files { side.receive(:release(file)) }
+  expect side.usage() == only_root and story(edit side) == List.filled(5, "released file")
+}
+
+test "calls that wait on an unanswered one are counted, with their targets and arguments" {
+  var side = Side.new("disk")
+  first = QuestionId(0)
+  side.receive(:call(first, :root, "open", []))
+  reply = invoked(edit side, "disk.open").reply
+  for number in 1..=5 {
+    side.receive(:call(QuestionId(number), :result(first, number), "", [:object(ExportId(number))]))
+    expect side.usage()
+      == Usage { ..nothing, references: 1 + 2 * number, calls: 1 + number, imports: number }
+  }
+
+  expect story(edit side) == []
+  side.refuse(reply, :refused("locked"))
+  expect side.usage() == Usage { ..only_root, calls: 6 }
+
+  side.close()
+  expect side.usage() == nothing
+}
