@@ -4,10 +4,19 @@
 // Names a reference within one session.
 pub type NodeId = distinct Int
 
+type Next = Map<NodeId, NodeId>
+type Waiters = Map<NodeId, Set<NodeId>>
+
+// A search of more steps than this makes the index of waiters worth its cost.
+const long_search = 16
+
 spec data Bound { steps: Int }
 
 pub type Links {
-  next: Map<NodeId, NodeId> = Map(),
+  next: Next = Map(),
+  // The same links, by where they lead. Keeping this index slows every call by a third or more, so
+  // it's left empty until a search has been long, and is then kept until the last link goes.
+  waiters: Waiters = Map(),
   last_id: Int = 0,
   // No chain is longer than this.
   longest: ProofOnly<Bound> = proof_only(Bound { steps: 0 }),
@@ -17,6 +26,7 @@ pub type Links {
   claim every id: NodeId {
     if @next.get(id) is some(to) { Int(to) <= @last_id }
   }
+  claim @waiters.is_empty() or is_index_of(@waiters, @next)
 
 pub fn Links.new() -> Links { Links {} }
 
@@ -35,7 +45,7 @@ pub fn Links.add(edit self, to: NodeId?) -> NodeId {
   id = NodeId(@last_id)
   if to is some(target) {
     proof never_leads_to(before, target, id, steps)
-    @next[id] = target
+    set_link(edit @next, edit @waiters, id, target)
     proof all_end_after_linking(before, @next, id, target, steps)
     @longest = proof_only(Bound { steps: 2 * steps + 1 })
   }
@@ -54,24 +64,50 @@ pub fn Links.link(edit self, from: NodeId, to: NodeId) -> Bool {
 
   spec before = @next
   spec steps = @longest.steps
-  spec var left = steps
-  var at = to
-  while at != from {
-    invariant left >= 0 and ends_within(before, at, left)
-    invariant leads_to(before, to, from, steps) == leads_to(before, at, from, left)
-    decreases left
+  :ruled_out(effort) = @search(to, from) else return false
+  if effort > long_search and @waiters.is_empty() { @waiters = index_of(@next) }
+  set_link(edit @next, edit @waiters, from, to)
+  proof all_end_after_linking(before, @next, from, to, steps)
+  @longest = proof_only(Bound { steps: 2 * steps + 1 })
+  true
+}
 
-    at = @get(at) else {
-      @next[from] = to
-      proof all_end_after_linking(before, @next, from, to, steps)
-      @longest = proof_only(Bound { steps: 2 * steps + 1 })
-      return true
+type Search = found | ruled_out(steps: Int)
+
+// Says whether `start` leads to `goal`. It walks ahead from `start` and, if there's an index, back
+// from `goal` at the same pace, so it's over as soon as either side runs out.
+fn Links.search(self, start: NodeId, goal: NodeId) -> Search {
+  spec most = @longest.steps
+
+  claim terminates
+  claim (result is :found) == leads_to(@next, start, goal, most)
+
+  var ahead = start, steps = 0
+  var behind = goal, unvisited = List<NodeId>(), listed = 0
+  while ahead != goal {
+    invariant steps <= most and ends_within(@next, ahead, most - steps)
+    invariant leads_to(@next, start, goal, most) == leads_to(@next, ahead, goal, most - steps)
+    invariant if leads_to(@next, start, goal, most) {
+      leads_to(@next, start, behind, most)
+        or any id in unvisited { leads_to(@next, start, id, most) }
     }
 
-    spec left -= 1
+    decreases most - steps
+
+    ahead = @get(ahead) else return :ruled_out(steps)
+    steps += 1
+    if @waiters.is_empty() or behind == start { continue }
+    proof arrives_by_a_link(@next, start, behind, most)
+    if @waiters.get(behind) is some(ids) {
+      if listed + ids.size > steps { continue }
+      listed += ids.size
+      unvisited.append(ids.keys())
+    }
+
+    behind = unvisited.pop() else return :ruled_out(steps)
   }
 
-  false
+  :found
 }
 
 pub fn Links.unlink(edit self, from: NodeId) {
@@ -80,7 +116,7 @@ pub fn Links.unlink(edit self, from: NodeId) {
   }
 
   spec before = @next
-  _ = @next.swap_remove(from)
+  set_link(edit @next, edit @waiters, from, none)
   prove every id: NodeId { ends_within(@next, id, @longest.steps) } by {
     ends_after_shortening(before, @next, id, @longest.steps)
   }
@@ -93,15 +129,46 @@ pub fn Links.skip(edit self, from: NodeId) {
 
   spec before = @next
   middle = @get(from) else return
-  @next[from] = @get(middle) else return
+  after = @get(middle) else return
+  set_link(edit @next, edit @waiters, from, after)
   prove every id: NodeId { ends_within(@next, id, @longest.steps) } by {
     ends_after_shortening(before, @next, id, @longest.steps)
   }
 }
 
+// Every change to a link is made here, which keeps the index, if there is one, up to date.
+fn set_link(edit next: Next, edit waiters: Waiters, from: NodeId, to: NodeId?) {
+  proved require waiters.is_empty() or is_index_of(waiters, next)
+  claim waiters.is_empty() or is_index_of(waiters, next)
+  claim every id: NodeId {
+    next.get(id) == if id == from { to } else { (old next).get(id) }
+  }
+
+  previous = if to is some(target) { next.put(from, target) } else { next.swap_remove(from) }
+  if waiters.is_empty() { return }
+  if previous is some(target) and edit waiters.get(target) is some(ids) {
+    ids.swap_remove(from)
+    if ids.is_empty() { waiters.swap_remove(target) }
+  }
+
+  if to is some(target) { waiters.get_or_insert(target, Set()).add(from) }
+}
+
+fn index_of(next: Next) -> Waiters {
+  claim is_index_of(result, next)
+
+  var waiters: Waiters = Map()
+  for from, to in next { waiters.get_or_insert(to, Set()).add(from) }
+  waiters
+}
+
 // The claims above are written in terms of these definitions, which are never compiled.
 
-type Next = Map<NodeId, NodeId>
+spec fn is_index_of(waiters: Waiters, next: Next) -> Bool {
+  every from: NodeId {
+    if next.get(from) is some(to) { waiters.get(to) is some(ids) and ids.has(from) }
+  }
+}
 
 spec fn ends_within(next: Next, start: NodeId, steps: Int) -> Bool {
   decreases max(steps, 0)
@@ -140,6 +207,20 @@ proof fn never_leads_to(next: Next, start: NodeId, goal: NodeId, steps: Int) {
   decreases max(steps, 0)
 
   if steps > 0 and next.get(start) is some(after) { never_leads_to(next, after, goal, steps - 1) }
+}
+
+proof fn arrives_by_a_link(next: Next, start: NodeId, goal: NodeId, steps: Int) {
+  claim if start != goal and leads_to(next, start, goal, steps) {
+    any last: NodeId {
+      next.get(last) == some(goal) and leads_to(next, start, last, steps)
+    }
+  }
+
+  decreases max(steps, 0)
+
+  if steps > 0 and next.get(start) is some(after) {
+    arrives_by_a_link(next, after, goal, steps - 1)
+  }
 }
 
 // A chain that doesn't pass through the new link is as it was.

@@ -118,6 +118,28 @@ fn promise_chain(is_ring: Bool) {
   check(run_out(edit client, edit server) == expected, "every call to end")
 }
 
+// A new promise is resolved to each call's result, and the next call is aimed at that promise. So
+// every resolution has the whole chain ahead of it. If `is_awaited`, it has a promise behind it
+// too.
+fn chain_through_promises(is_awaited: Bool) {
+  var client = Side.new(), server = Side.new(0)
+  var target = client.peer_root()
+  for body in 0..size {
+    question = client.call(target, body)
+    (promise, resolver) = client.promise()
+    client.release(replace(edit target, promise))
+    if is_awaited {
+      (outer, outer_resolver) = client.promise()
+      client.resolve(outer_resolver, replace(edit target, outer))
+    }
+
+    client.resolve(resolver, client.promised(question))
+  }
+
+  client.release(target)
+  check(run_out(edit client, edit server) == all_returned, "every call to return")
+}
+
 fn timed<E>(name: Str, run: fn() fails E) fails E {
   start = Clock.monotonic()
   run()
@@ -133,4 +155,6 @@ fn main() {
   timed("a chain of promises", () => promise_chain(is_ring: false))
   timed("a ring of promises", () => promise_chain(is_ring: true))
   timed("a chain of calls that turns back", () => chain_that_turns_back())
+  timed("a chain of calls and promises", () => chain_through_promises(is_awaited: false))
+  timed("a chain of calls and awaited promises", () => chain_through_promises(is_awaited: true))
 }
