@@ -55,9 +55,9 @@ fn run_out(edit client: Side, edit server: Side, take tally: Tally = Tally {}) -
 }
 
 // Aims each call at the result of the last, and releases `start`.
-fn call_in_a_chain(edit client: Side, start: Ref, first_body: Int) {
+fn call_in_a_chain(edit client: Side, start: Ref, first_body: Int, end: Int = size) {
   var target = start
-  for body in first_body..size {
+  for body in first_body..end {
     question = client.call(target, body)
     client.release(replace(edit target, client.promised(question)))
   }
@@ -81,13 +81,23 @@ fn failing_chain() {
   check(run_out(edit client, edit server) == Tally { failed: size }, "every call to fail")
 }
 
-fn chain_that_turns_back() {
-  var client = Side.new(), server = Side.new(0)
+fn chain_that_turns_back(take server: Side, count: Int) {
+  var client = Side.new()
   root = client.peer_root()
   echo = client.call(root, 0, [client.host(0)])
   client.release(root)
-  call_in_a_chain(edit client, client.promised(echo), 1)
-  check(run_out(edit client, edit server) == all_returned, "every call to return")
+  call_in_a_chain(edit client, client.promised(echo), 1, count)
+  expected = Tally { invoked: count, returned: count }
+  check(run_out(edit client, edit server) == expected, "every call to return")
+}
+
+// A session that has rejected a cycle walks the chain for each call that it forwards. That's
+// quadratic, so this only checks the size that README.md gives a figure for.
+fn forwarding_after_a_cycle() {
+  var server = Side.new(0)
+  (promise, resolver) = server.promise()
+  server.resolve(resolver, promise)
+  chain_that_turns_back(server, 10_000)
 }
 
 fn wide_embargo() {
@@ -145,7 +155,7 @@ fn timed<E>(name: Str, run: fn() fails E) fails E {
   run()
   elapsed = Clock.monotonic() - start
   Console.print("{name}: {elapsed.ms()} ms")
-  check(elapsed < 30s, "{name} to take linear time")
+  check(elapsed < 30s, "{name} to take seconds, not minutes")
 }
 
 fn main() {
@@ -154,7 +164,8 @@ fn main() {
   timed("a wide embargo", () => wide_embargo())
   timed("a chain of promises", () => promise_chain(is_ring: false))
   timed("a ring of promises", () => promise_chain(is_ring: true))
-  timed("a chain of calls that turns back", () => chain_that_turns_back())
+  timed("a chain of calls that turns back", () => chain_that_turns_back(Side.new(0), size))
   timed("a chain of calls and promises", () => chain_through_promises(is_awaited: false))
   timed("a chain of calls and awaited promises", () => chain_through_promises(is_awaited: true))
+  timed("10,000 calls that turn back after a cycle", () => forwarding_after_a_cycle())
 }
