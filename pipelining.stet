@@ -6,7 +6,7 @@
 
 pub module
 
-part routing, promises, sending, checking, receiving, closing
+part routing, promises, sending, checking, receiving, closing, terms
 
 import ./backlog { Backlog, CallId, Item }
 import ./graph { Graph, Remote, State }
@@ -109,6 +109,18 @@ pub type Session<Object: Owned + Copy, Body: Owned + Copy> {
   work: Deque<Work> = Deque(),
   events: Deque<Event<Object, Body>> = Deque(),
 }
+  // Each of the user's calls ends once. `call` makes one ending due, only `next_event` takes it
+  // away, by returning it, and nothing else adds or loses one. `start_call` and `end_call` are
+  // parts of such a change, and have their own claims.
+  claim every method except [call, start_call, end_call, next_event, unfinished] {
+    every id: CallId { @endings_due(id) == (old self).endings_due(id) }
+  }
+  claim every id: CallId { @endings_due(id) <= 1 }
+  // No id is used twice.
+  claim every id: CallId {
+    if Int(id) > @last_id { not @calls.has(id) and @endings_due(id) == 0 }
+  }
+  claim every method except [unfinished] { @last_id >= old @last_id }
 
 // `root` is the object that the other side can call without having been given it.
 pub fn Session.new(take root: Object? = none) -> Session<Object, Body> {
@@ -149,6 +161,11 @@ pub fn Session.call(edit self, target: Ref, take body: Body, refs: [Ref] = []) -
     fails Misuse {
   claim fails == not ((old @refs).has(target) and (old self).can_give(refs))
   claim if fails { identical(self, old self) }
+  claim if succeeds {
+    every id: CallId {
+      @endings_due(id) == (old self).endings_due(id) + if id == result.call { 1 } else { 0 }
+    }
+  }
 
   node = @node_of(target)
   payload = Payload { body, nodes: @take_refs(refs) }
@@ -256,6 +273,12 @@ pub fn Session.receive(edit self, take message: Message<Body>) fails ProtocolErr
 
 // Returns the oldest event that you haven't seen. Act on invocations in the order that they come.
 pub fn Session.next_event(edit self) -> Event<Object, Body>? {
+  claim result == (old @events).first()
+  claim every id: CallId {
+    seen = if result is some(event) and is_ending(event, id) { 1 } else { 0 }
+    @endings_due(id) == (old self).endings_due(id) - seen
+  }
+
   event = try @events.pop_front()
   if event is :returned(question, _) | :failed(question, _) {
     @forget_outcome(question.call)
@@ -301,6 +324,8 @@ fn Session.new_ref(edit self, node: NodeId) -> Ref {
   ref
 }
 
+fn Session.new_refs(edit self, nodes: [NodeId]) -> List<Ref> { nodes.map(node => @new_ref(node)) }
+
 fn Session.node_of(self, ref: Ref) -> NodeId fails Misuse { @refs.get(ref) else fail :ref_is_gone }
 
 // Ends a handle. The caller takes over its hold on the node.
@@ -318,16 +343,4 @@ fn Session.take_refs(edit self, refs: [Ref]) -> List<NodeId> fails Misuse {
 
 fn Session.check_unanswered(self, reply: Reply) fails Misuse {
   if @calls.get(reply.call)?.stage is not some(:invoked) { fail :already_answered }
-}
-
-// The claims above are written in terms of these definitions, which are never compiled.
-
-spec fn Session.can_give(self, refs: [Ref]) -> Bool {
-  every at in 0..refs.size {
-    @refs.has(refs[at]) and every earlier in 0..at { refs[earlier] != refs[at] }
-  }
-}
-
-spec fn Session.is_unanswered(self, reply: Reply) -> Bool {
-  @calls.get(reply.call) is some(call) and call.stage is :invoked
 }

@@ -40,6 +40,11 @@ fn Session.start_call(
   target: NodeId,
   take payload: Payload<Body>,
 ) -> CallId {
+  claim every other: CallId {
+    added = if other == result and caller is :user { 1 } else { 0 }
+    @endings_due(other) == (old self).endings_due(other) + added
+  }
+
   id = CallId(@new_id())
   @calls[id] = Call { caller, target: @graph.hold(target), stage: :waiting(payload) }
   @route(:call(id), target)
@@ -75,7 +80,7 @@ fn Session.advance(edit self, id: CallId, take stage: Stage<Body>) -> Payload<Bo
 
 fn Session.invoke(edit self, id: CallId, take object: Object) {
   Payload { body, nodes } = @advance(id, :invoked)
-  refs = nodes.map(node => @new_ref(node))
+  refs = @new_refs(nodes)
   @events.push_back(:invoked(Invocation { reply: Reply { call: id }, object, body, refs }))
 }
 
@@ -105,6 +110,12 @@ fn Session.slot(edit self, id: CallId, index: Size) -> NodeId {
 
 // Every call ends here, and can only do so once. The caller takes over the holds on its slots.
 fn Session.end_call(edit self, id: CallId) -> Call<Body> {
+  claim (old self).caller_of(id) == result.caller and not @calls.has(id)
+  claim every other: CallId {
+    removed = if other == id and result.caller is :user { 1 } else { 0 }
+    @endings_due(other) == (old self).endings_due(other) - removed
+  }
+
   call = @calls.swap_remove(id) else panic("a call ends once")
   @graph.drop(call.target)
   if call.stage is :waiting(payload) { @graph.drop_all(payload.nodes) }
@@ -113,8 +124,12 @@ fn Session.end_call(edit self, id: CallId) -> Call<Body> {
 
 fn Session.complete(edit self, id: CallId, take payload: Payload<Body>) {
   call = @end_call(id)
+  spec ended = self
   var nodes = take payload.nodes
   for index, slot in call.slots {
+    invariant @last_id >= ended.last_id
+    invariant every other: CallId { @endings_due(other) == ended.endings_due(other) }
+
     if index < nodes.size {
       // If the peer answered, its message has resolved the slot already.
       if call.stage is :invoked { @resolve_node(slot, nodes[index]) }
@@ -131,7 +146,8 @@ fn Session.complete(edit self, id: CallId, take payload: Payload<Body>) {
   body = take payload.body
   match call.caller {
     :user => {
-      refs = nodes.map(node => @new_ref(@graph.hold(node)))
+      for node in nodes { @graph.hold(node) }
+      refs = @new_refs(nodes)
       @events.push_back(:returned(Question { call: id }, Answer { body, refs }))
     }
     :peer(_) if @is_closed => {
