@@ -11,6 +11,8 @@ pub fn Backlog.new() -> Backlog { Backlog { items: Deque() } }
 
 pub fn Backlog.is_empty(self) -> Bool { @items.is_empty() }
 
+pub spec fn Backlog.in_order(self) -> [Item] { @items.items() }
+
 pub fn Backlog.push(edit self, item: Item) {
   claim @items.items() == old @items.items() + [item]
 

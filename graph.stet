@@ -1,6 +1,6 @@
 // A session's references, where each one leads, and how many things hold it.
-import ./backlog { Backlog }
-import ./links { Links, NodeId }
+import ./backlog { Backlog, Item }
+import ./links { Links, NodeId, depth_falls }
 import ./wire { Address, ExportId, Failure }
 
 pub type State<Object: Owned> =
@@ -35,6 +35,16 @@ pub type Graph<Object: Owned> {
   garbage: List<NodeId>,
   pub readonly has_refused_cycle: Bool = false,
 }
+  claim every id: NodeId {
+    if @nodes.has(id) { @links.has_issued(id) }
+  }
+  // Only the graph's user moves calls, or changes a node's state.
+  claim every method except [node] {
+    every id: NodeId { @waiting_at(id) == (old self).waiting_at(id) }
+  }
+  claim every method except [node, add, collect] {
+    every id: NodeId { identical(@state_of(id), (old self).state_of(id)) }
+  }
 
 pub fn Graph.new() -> Graph<Object> { Graph { nodes: Map(), links: Links.new(), garbage: [] } }
 
@@ -44,6 +54,11 @@ pub fn Graph.node(self, id: NodeId) -> edit Node<Object> {
 
 // Adds a node, which the caller holds. `after` is a node that has to resolve before this one can.
 pub fn Graph.add(edit self, take state: State<Object>, after: NodeId? = none) -> NodeId {
+  claim (old self).state_of(result) is none and identical(@state_of(result), some(state))
+  claim every id: NodeId {
+    id == result or identical(@state_of(id), (old self).state_of(id))
+  }
+
   id = @links.add(after)
   if after is some(earlier) { @hold(earlier) }
   @nodes[id] = Node { state }
@@ -51,6 +66,10 @@ pub fn Graph.add(edit self, take state: State<Object>, after: NodeId? = none) ->
 }
 
 pub fn Graph.hold(edit self, id: NodeId) -> ignorable NodeId {
+  claim every start: NodeId { @stop(start) == (old self).stop(start) } by {
+    same_stop(old self, self, start)
+  }
+
   @node(id).holders += 1
   id
 }
@@ -67,8 +86,13 @@ pub fn Graph.drop_all(edit self, ids: [NodeId]) {
 
 // Removes one node that nothing holds, if there is one, and returns its state.
 pub fn Graph.collect(edit self) -> State<Object>? {
+  claim every id: NodeId {
+    @state_of(id) is none or identical(@state_of(id), (old self).state_of(id))
+  }
+
   id = try @garbage.pop()
   node = @nodes.swap_remove(id) else panic("a node becomes garbage once")
+  if not node.backlog.is_empty() { panic("a node is held while anything waits at it") }
   @unlink(id)
   node.state
 }
@@ -99,13 +123,21 @@ pub fn Graph.next(self, id: NodeId) -> NodeId {
 // Returns the first node from `start` on that isn't an alias. It halves the path as it goes, so a
 // long chain of promises is only slow once, and its middle can be collected.
 pub fn Graph.follow(edit self, start: NodeId) -> NodeId {
+  claim result == (old self).stop(start) and @state_of(result) is not none | some(:alias)
+  claim every id: NodeId { @stop(id) == (old self).stop(id) }
+
   var at = start
   while @node(at).state is :alias {
+    invariant every id: NodeId { @stop(id) == (old self).stop(id) }
+    invariant @stop(at) == (old self).stop(start)
+
+    spec before = self
     middle = @next(at)
     if @node(middle).state is :alias {
       @links.skip(at)
       @hold(@next(at))
       @drop(middle)
+      prove every id: NodeId { @stop(id) == before.stop(id) } by { same_stop(before, self, id) }
     }
 
     at = @next(at)
@@ -119,4 +151,44 @@ pub fn Graph.failure_ahead(self, start: NodeId) -> Failure? {
   var at = start
   while @links.get(at) is some(next) { at = next }
   if @node(at).state is :broken(failure) { failure } else { none }
+}
+
+// The claims above are written in terms of these definitions, which are never compiled.
+
+// A node's state, or none if it has been collected.
+pub spec fn Graph.state_of(self, id: NodeId) -> State<Object>? { @nodes.get(id)?.state }
+
+// What waits at a node, oldest first.
+pub spec fn Graph.waiting_at(self, id: NodeId) -> [Item] {
+  if @nodes.get(id) is some(node) { node.backlog.in_order() } else { [] }
+}
+
+// Where a call to a node goes: to the first node from there on that isn't a resolved promise.
+pub spec fn Graph.stop(self, start: NodeId) -> NodeId {
+  decreases @links.depth(start)
+
+  proof depth_falls(@links, start)
+
+  if @alias_for(start) is some(next) { @stop(next) } else { start }
+}
+
+spec fn Graph.alias_for(self, id: NodeId) -> NodeId? {
+  if @state_of(id) is some(:alias) { @links.get(id) } else { none }
+}
+
+// Skipping an alias doesn't change where any call goes.
+proof fn same_stop<Object: Owned>(before: Graph<Object>, after: Graph<Object>, start: NodeId) {
+  require every id: NodeId {
+    after.alias_for(id) == before.alias_for(id)
+      or (before.alias_for(id) is some(middle)
+        and before.alias_for(middle) is some(next)
+        and after.alias_for(id) == next)
+  }
+
+  claim after.stop(start) == before.stop(start)
+  decreases before.links.depth(start)
+
+  depth_falls(before.links, start)
+  if before.alias_for(start) is some(middle) { depth_falls(before.links, middle) }
+  if after.alias_for(start) is some(next) { same_stop(before, after, next) }
 }

@@ -27,6 +27,7 @@ pub type Links {
     if @next.get(id) is some(to) { Int(to) <= @last_id }
   }
   claim @waiters.is_empty() or is_index_of(@waiters, @next)
+  claim every method { @last_id >= old @last_id }
 
 pub fn Links.new() -> Links { Links {} }
 
@@ -37,6 +38,7 @@ pub fn Links.get(self, from: NodeId) -> NodeId? { @next.get(from) }
 pub fn Links.add(edit self, to: NodeId?) -> NodeId {
   require if to is some(target) { Int(target) <= @last_id }
   claim if to is not none { @get(result) == to }
+  claim not (old self).has_issued(result) and @has_issued(result)
   claim every id: NodeId { id == result or @get(id) == (old self).get(id) }
 
   spec before = @next
@@ -164,6 +166,31 @@ fn index_of(next: Next) -> Waiters {
 
 // The claims above are written in terms of these definitions, which are never compiled.
 
+// Whether `add` has returned an id.
+pub spec fn Links.has_issued(self, id: NodeId) -> Bool { Int(id) <= @last_id }
+
+// Whether `goal` is on the chain that begins with `start`.
+pub spec fn Links.reaches(self, start: NodeId, goal: NodeId) -> Bool {
+  leads_to(@next, start, goal, @longest.steps)
+}
+
+// How many links there are from `start` to the end of its chain.
+pub spec fn Links.depth(self, start: NodeId) -> Int {
+  opaque
+
+  claim result >= 0
+
+  steps_to_end(@next, start, @longest.steps)
+}
+
+spec fn steps_to_end(next: Next, start: NodeId, steps: Int) -> Int {
+  claim result >= 0
+  decreases max(steps, 0)
+
+  after = next.get(start) else return 0
+  if steps > 0 { 1 + steps_to_end(next, after, steps - 1) } else { 0 }
+}
+
 spec fn is_index_of(waiters: Waiters, next: Next) -> Bool {
   every from: NodeId {
     if next.get(from) is some(to) { waiters.get(to) is some(ids) and ids.has(from) }
@@ -199,6 +226,22 @@ proof fn ends_within_more(next: Next, start: NodeId, steps: Int, more: Int) {
   decreases max(steps, 0)
 
   if next.get(start) is some(after) { ends_within_more(next, after, steps - 1, more - 1) }
+}
+
+proof fn spare_steps_are_unused(next: Next, start: NodeId, steps: Int) {
+  require ends_within(next, start, steps)
+  claim steps_to_end(next, start, steps + 1) == steps_to_end(next, start, steps)
+  decreases max(steps, 0)
+
+  if next.get(start) is some(after) { spare_steps_are_unused(next, after, steps - 1) }
+}
+
+pub proof fn depth_falls(links: Links, start: NodeId) {
+  claim if links.get(start) is some(after) { links.depth(after) < links.depth(start) }
+
+  if links.get(start) is some(after) {
+    spare_steps_are_unused(links.next, after, links.longest.steps - 1)
+  }
 }
 
 proof fn never_leads_to(next: Next, start: NodeId, goal: NodeId, steps: Int) {
