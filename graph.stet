@@ -38,6 +38,7 @@ pub type Graph<Object: Owned> {
   claim every id: NodeId {
     if @nodes.has(id) { @links.has_issued(id) }
   }
+  claim every method except [node] { @keeps_failures(old self) }
   // Only the graph's user moves calls, or changes a node's state.
   claim every method except [node] {
     every id: NodeId { @waiting_at(id) == (old self).waiting_at(id) }
@@ -72,6 +73,10 @@ pub fn Graph.hold(edit self, id: NodeId) -> ignorable NodeId {
 
   @node(id).holders += 1
   id
+}
+
+pub fn Graph.hold_all(edit self, ids: [NodeId]) {
+  for id in ids { @hold(id) }
 }
 
 pub fn Graph.drop(edit self, id: NodeId) {
@@ -158,9 +163,30 @@ pub fn Graph.failure_ahead(self, start: NodeId) -> Failure? {
 // A node's state, or none if it has been collected.
 pub spec fn Graph.state_of(self, id: NodeId) -> State<Object>? { @nodes.get(id)?.state }
 
+pub spec fn Graph.is_broken_or_gone(self, id: NodeId, failure: Failure) -> Bool {
+  state = @state_of(id) else return @links.has_issued(id)
+  state is :broken(reason) and reason == failure
+}
+
+// What had failed in `before` hasn't become anything else.
+pub spec fn Graph.keeps_failures(self, before: Graph<Object>) -> Bool {
+  every id: NodeId {
+    every failure: Failure {
+      if before.is_broken_or_gone(id, failure) { @is_broken_or_gone(id, failure) }
+    }
+  }
+}
+
 // What waits at a node, oldest first.
 pub spec fn Graph.waiting_at(self, id: NodeId) -> [Item] {
   if @nodes.get(id) is some(node) { node.backlog.in_order() } else { [] }
+}
+
+// Each node has the same state in both graphs, and the same things wait at it.
+pub spec fn Graph.is_like(self, other: Graph<Object>) -> Bool {
+  every id: NodeId {
+    identical(@state_of(id), other.state_of(id)) and @waiting_at(id) == other.waiting_at(id)
+  }
 }
 
 // Where a call to a node goes: to the first node from there on that isn't a resolved promise.

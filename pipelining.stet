@@ -121,9 +121,18 @@ pub type Session<Object: Owned + Copy, Body: Owned + Copy> {
     if Int(id) > @last_id { not @calls.has(id) and @endings_due(id) == 0 }
   }
   claim every method except [unfinished] { @last_id >= old @last_id }
+  // A failure that's due is never lost or changed, and is out by the end of the public method.
+  claim every method except [next_event, take_messages, unfinished] { @keeps_failures(old self) }
+  claim every pub method {
+    if (old self).is_idle() { @is_idle() }
+  }
+  // A promise that has failed stays failed.
+  claim every method except [unfinished] { @graph.keeps_failures(old @graph) }
 
 // `root` is the object that the other side can call without having been given it.
 pub fn Session.new(take root: Object? = none) -> Session<Object, Body> {
+  claim result.is_idle()
+
   var session = Session<Object, Body> {}
   if take root is some(object) { session.root = session.graph.add(:object(object)) }
   session
@@ -199,6 +208,7 @@ pub fn Session.answer(edit self, reply: Reply, take body: Body, refs: [Ref] = []
 pub fn Session.refuse(edit self, reply: Reply, failure: Failure) fails Misuse {
   claim fails == not (old self).is_unanswered(reply)
   claim if fails { identical(self, old self) }
+  claim if succeeds { @has_spread(old self, reply.call, failure) }
 
   @check_unanswered(reply)
   @fail_call(reply.call, failure)
@@ -231,6 +241,9 @@ pub fn Session.resolve(edit self, resolver: Resolver, ref: Ref) fails Misuse {
 pub fn Session.reject(edit self, resolver: Resolver, failure: Failure) fails Misuse {
   claim fails == not (old @resolvers).has(resolver)
   claim if fails { identical(self, old self) }
+  claim if succeeds {
+    @has_broken(old self, resolver.promise, failure) and not @resolvers.has(resolver)
+  }
 
   if not @resolvers.swap_remove(resolver) { fail :already_settled }
   @break_node(resolver.promise, failure)

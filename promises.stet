@@ -31,6 +31,11 @@ fn Session.resolve_node(edit self, promise: NodeId, target: NodeId) {
 
 // Fails a promise, and what waited for it.
 fn Session.break_node(edit self, promise: NodeId, failure: Failure) {
+  claim @has_broken(old self, promise, failure) and identical(@calls, old @calls)
+  claim every id: NodeId {
+    id == promise or @graph.waiting_at(id) == (old @graph).waiting_at(id)
+  }
+
   @graph.unlink(promise)
   @settle(promise, :broken(failure))
   @drain(promise, promise)
@@ -38,7 +43,11 @@ fn Session.break_node(edit self, promise: NodeId, failure: Failure) {
 
 // Gives a promise its next state, which the peer is told of if it was sent the promise.
 fn Session.settle(edit self, promise: NodeId, take state: State<Object>) {
+  claim identical(@graph.state_of(promise), some(state)) and identical(@calls, old @calls)
+  claim every id: NodeId { @graph.waiting_at(id) == (old @graph).waiting_at(id) }
+
   edit node = @graph.node(promise)
+  if node.state is :broken(_) { panic("a promise that has failed isn't settled again") }
   node.state = state
   for id in replace(edit node.watchers, Set()) { @work.push_back(:announce(id)) }
 }
@@ -50,8 +59,27 @@ fn Session.take_backlog(edit self, node: NodeId) -> Backlog {
 // If `from` has a new route, change its state after this, and not before. One of these calls may
 // have `from` as an argument, and the peer mustn't learn that route ahead of the rest of them.
 fn Session.drain(edit self, from: NodeId, to: NodeId) {
+  claim if (old @graph).state_of(to) is some(:broken(failure)) {
+    @fails_each(old self, (old @graph).waiting_at(from), failure)
+      and identical(@calls, old @calls)
+      and every id: NodeId {
+        identical(@graph.state_of(id), (old @graph).state_of(id))
+          and (id == from or @graph.waiting_at(id) == (old @graph).waiting_at(id))
+      }
+  }
+
   var backlog = @take_backlog(from)
+  spec emptied = @graph
+  spec var done: [Item] = []
   while backlog.pop() is some(item) {
+    invariant done + backlog.in_order() == (old @graph).waiting_at(from)
+    invariant if emptied.state_of(to) is some(:broken(failure)) {
+      @fails_each(old self, done, failure)
+        and identical(@calls, old @calls)
+        and @graph.is_like(emptied)
+    }
+
+    spec done = done + [item]
     if item is :flush(_) { @held_flushes -= 1 }
     @route(item, to)
   }

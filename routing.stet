@@ -53,6 +53,12 @@ fn Session.start_call(
 
 // Takes a call or a flush as far towards its target as it can go now.
 fn Session.route(edit self, item: Item, target: NodeId) {
+  claim if (old @graph).state_of((old @graph).stop(target)) is some(:broken(failure)) {
+    @fails_each(old self, [item], failure)
+      and identical(@calls, old @calls)
+      and @graph.is_like(old @graph)
+  }
+
   stop = @graph.follow(target)
   match (@graph.node(stop).state, item) {
     (:alias, _) => panic("follow doesn't stop at an alias")
@@ -128,6 +134,7 @@ fn Session.complete(edit self, id: CallId, take payload: Payload<Body>) {
   var nodes = take payload.nodes
   for index, slot in call.slots {
     invariant @last_id >= ended.last_id
+    invariant @keeps_failures(old self) and @graph.keeps_failures(old @graph)
     invariant every other: CallId { @endings_due(other) == ended.endings_due(other) }
 
     if index < nodes.size {
@@ -146,7 +153,7 @@ fn Session.complete(edit self, id: CallId, take payload: Payload<Body>) {
   body = take payload.body
   match call.caller {
     :user => {
-      for node in nodes { @graph.hold(node) }
+      @graph.hold_all(nodes)
       refs = @new_refs(nodes)
       @events.push_back(:returned(Question { call: id }, Answer { body, refs }))
     }
@@ -161,8 +168,21 @@ fn Session.complete(edit self, id: CallId, take payload: Payload<Body>) {
 }
 
 fn Session.fail_call(edit self, id: CallId, failure: Failure) {
+  claim @has_spread(old self, id, failure)
+
   call = @end_call(id)
+  spec ended = self
   for _, slot in call.slots {
+    invariant identical(@calls, ended.calls)
+    invariant every node: NodeId {
+      waited = (old @graph).waiting_at(node)
+      @graph.waiting_at(node) == waited or @fails_each(ended, waited, failure)
+    }
+
+    invariant every index, done in call.slots {
+      _rest.has(index) or @fails_each(ended, (old @graph).waiting_at(done), failure)
+    }
+
     @break_node(slot, failure)
     @graph.drop(slot)
   }
@@ -183,6 +203,8 @@ fn Session.forget_outcome(edit self, id: CallId) {
 
 // Each public method that changes anything ends with this.
 fn Session.finish_work(edit self) {
+  claim @is_idle()
+
   while @work.pop_front() is some(work) {
     match work {
       :fail_call(id, failure) => @fail_call(id, failure)
