@@ -40,9 +40,7 @@ pub type Graph<Object: Owned> {
   }
   claim every method except [node] { @keeps_failures(old self) }
   // Only the graph's user moves calls, or changes a node's state.
-  claim every method except [node] {
-    every id: NodeId { @waiting_at(id) == (old self).waiting_at(id) }
-  }
+  claim every method except [node] { @has_same_backlogs(old self) }
   claim every method except [node, add, collect] {
     every id: NodeId { identical(@state_of(id), (old self).state_of(id)) }
   }
@@ -180,6 +178,10 @@ pub spec fn Graph.keeps_failures(self, before: Graph<Object>) -> Bool {
 // What waits at a node, oldest first.
 pub spec fn Graph.waiting_at(self, id: NodeId) -> [Item] {
   if @nodes.get(id) is some(node) { node.backlog.in_order() } else { [] }
+}
+
+pub spec fn Graph.has_same_backlogs(self, other: Graph<Object>) -> Bool {
+  every id: NodeId { @waiting_at(id) == other.waiting_at(id) }
 }
 
 // Each node has the same state in both graphs, and the same things wait at it.

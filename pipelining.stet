@@ -126,6 +126,13 @@ pub type Session<Object: Owned + Copy, Body: Owned + Copy> {
   claim every pub method {
     if (old self).is_idle() { @is_idle() }
   }
+  // Events and messages keep their order until the user takes them, or closing drops the messages.
+  claim every method except [next_event, unfinished] {
+    (old @events).items().is_prefix_of(@events.items())
+  }
+  claim every method except [take_messages, unfinished] {
+    @is_closed or (old @outbox).is_prefix_of(@outbox)
+  }
   // A promise that has failed stays failed.
   claim every method except [unfinished] { @graph.keeps_failures(old @graph) }
 
@@ -174,6 +181,15 @@ pub fn Session.call(edit self, target: Ref, take body: Body, refs: [Ref] = []) -
     every id: CallId {
       @endings_due(id) == (old self).endings_due(id) + if id == result.call { 1 } else { 0 }
     }
+  }
+
+  // The call goes behind all that are already lined up for where its reference leads.
+  claim if succeeds and (old self).is_idle() {
+    @has_passed_on(old self, [:call(result.call)], (old self).destination((old @refs)[target]))
+  }
+
+  claim if succeeds and (old self).destination((old @refs)[target]) is some(:failure(failure)) {
+    @is_failing(result.call, :user, failure)
   }
 
   node = @node_of(target)
@@ -266,7 +282,11 @@ pub fn Session.status(self, ref: Ref) -> Status<Object> fails Misuse {
 }
 
 // Returns the messages for the other side that you haven't taken yet, oldest first.
-pub fn Session.take_messages(edit self) -> List<Message<Body>> { replace(edit @outbox, []) }
+pub fn Session.take_messages(edit self) -> List<Message<Body>> {
+  claim identical(result, old @outbox) and @outbox.is_empty()
+
+  replace(edit @outbox, [])
+}
 
 // Acts on a message from the other side. If the message breaks the protocol, the two sides no
 // longer agree on their tables, so this closes the session and fails. A closed session ignores it.

@@ -44,7 +44,7 @@ fn Session.break_node(edit self, promise: NodeId, failure: Failure) {
 // Gives a promise its next state, which the peer is told of if it was sent the promise.
 fn Session.settle(edit self, promise: NodeId, take state: State<Object>) {
   claim identical(@graph.state_of(promise), some(state)) and identical(@calls, old @calls)
-  claim every id: NodeId { @graph.waiting_at(id) == (old @graph).waiting_at(id) }
+  claim @graph.has_same_backlogs(old @graph)
 
   edit node = @graph.node(promise)
   if node.state is :broken(_) { panic("a promise that has failed isn't settled again") }
@@ -59,6 +59,14 @@ fn Session.take_backlog(edit self, node: NodeId) -> Backlog {
 // If `from` has a new route, change its state after this, and not before. One of these calls may
 // have `from` as an argument, and the peer mustn't learn that route ahead of the rest of them.
 fn Session.drain(edit self, from: NodeId, to: NodeId) {
+  spec place = place_of(old @graph, to)
+
+  claim if from != to and place is not none {
+    @has_just_passed_on(old self, (old @graph).waiting_at(from), place)
+  }
+
+  claim has_same_places(@graph, old @graph)
+
   claim if (old @graph).state_of(to) is some(:broken(failure)) {
     @fails_each(old self, (old @graph).waiting_at(from), failure)
       and identical(@calls, old @calls)
@@ -73,6 +81,8 @@ fn Session.drain(edit self, from: NodeId, to: NodeId) {
   spec var done: [Item] = []
   while backlog.pop() is some(item) {
     invariant done + backlog.in_order() == (old @graph).waiting_at(from)
+    invariant has_same_places(@graph, old @graph) and @has_same_callers(old self)
+    invariant if from != to and place is not none { @has_just_passed_on(old self, done, place) }
     invariant if emptied.state_of(to) is some(:broken(failure)) {
       @fails_each(old self, done, failure)
         and identical(@calls, old @calls)

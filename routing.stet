@@ -40,6 +40,12 @@ fn Session.start_call(
   target: NodeId,
   take payload: Payload<Body>,
 ) -> CallId {
+  spec place = (old self).destination(target)
+
+  claim @caller_of(result) == caller
+  claim @has_just_passed_on(old self, [:call(result)], place)
+  claim if place is some(:failure(failure)) { @is_failing(result, caller, failure) }
+  claim if place is some(:queue(_)) { identical(@work, old @work) }
   claim every other: CallId {
     added = if other == result and caller is :user { 1 } else { 0 }
     @endings_due(other) == (old self).endings_due(other) + added
@@ -53,6 +59,11 @@ fn Session.start_call(
 
 // Takes a call or a flush as far towards its target as it can go now.
 fn Session.route(edit self, item: Item, target: NodeId) {
+  spec place = (old self).destination(target)
+
+  claim @has_just_passed_on(old self, [item], place)
+  claim has_same_places(@graph, old @graph) and @has_same_callers(old self)
+  claim if place is some(:queue(_)) and item is :call(_) { identical(@work, old @work) }
   claim if (old @graph).state_of((old @graph).stop(target)) is some(:broken(failure)) {
     @fails_each(old self, [item], failure)
       and identical(@calls, old @calls)
@@ -60,6 +71,8 @@ fn Session.route(edit self, item: Item, target: NodeId) {
   }
 
   stop = @graph.follow(target)
+  prove has_same_places(@graph, old @graph)
+  prove place == place_of(@graph, stop)
   match (@graph.node(stop).state, item) {
     (:alias, _) => panic("follow doesn't stop at an alias")
     (:remote(_), _) => @send_item(item, @use_remote(stop))
@@ -85,6 +98,8 @@ fn Session.advance(edit self, id: CallId, take stage: Stage<Body>) -> Payload<Bo
 }
 
 fn Session.invoke(edit self, id: CallId, take object: Object) {
+  claim @has_just_passed_on(old self, [:call(id)], :object(object)) and @has_same_callers(old self)
+
   Payload { body, nodes } = @advance(id, :invoked)
   refs = @new_refs(nodes)
   @events.push_back(:invoked(Invocation { reply: Reply { call: id }, object, body, refs }))
@@ -204,18 +219,37 @@ fn Session.forget_outcome(edit self, id: CallId) {
 // Each public method that changes anything ends with this.
 fn Session.finish_work(edit self) {
   claim @is_idle()
+  claim if (old self).only_announces() { @graph.has_same_backlogs(old @graph) }
 
   while @work.pop_front() is some(work) {
-    match work {
-      :fail_call(id, failure) => @fail_call(id, failure)
-      :forward_slots(id) => @forward_slots(id)
-      :announce(id) => @announce(id)
-      :lift(embargo) => @lift(embargo)
-      :break_doomed_embargoes => @break_doomed_embargoes()
-    }
+    invariant @keeps_failures(old self)
+    invariant if (old self).only_announces() { @only_announces() and @graph.is_like(old @graph) }
+
+    @do_work(work)
   }
 
   // This comes last, since an import mustn't be released before a message that names it is sent.
+  @collect_garbage()
+}
+
+fn Session.do_work(edit self, work: Work) {
+  claim if work is :fail_call(id, failure) { @has_spread(old self, id, failure) }
+  claim if work is :announce(_) and (old self).only_announces() {
+    @only_announces() and @graph.is_like(old @graph)
+  }
+
+  match work {
+    :fail_call(id, failure) => @fail_call(id, failure)
+    :forward_slots(id) => @forward_slots(id)
+    :announce(id) => @announce(id)
+    :lift(embargo) => @lift(embargo)
+    :break_doomed_embargoes => @break_doomed_embargoes()
+  }
+}
+
+fn Session.collect_garbage(edit self) {
+  claim @graph.has_same_backlogs(old @graph)
+
   while @graph.collect() is some(state) {
     match take state {
       :object(object) => @events.push_back(:released(object))

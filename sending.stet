@@ -17,12 +17,18 @@ fn remote_result(call: CallId, index: Size) -> Remote {
 
 // Returns a remote node's address, for something that's about to be sent there.
 fn Session.use_remote(edit self, node: NodeId) -> Address {
+  claim place_of(old @graph, node) is some(:peer(address)) and address == result
+  claim has_same_places(@graph, old @graph)
+
   :remote(remote) = edit @graph.node(node).state else panic("the node is remote")
   remote.is_used = true
   remote.address
 }
 
 fn Session.send_item(edit self, item: Item, target: Address) {
+  claim @has_just_passed_on(old self, [item], :peer(target))
+  claim @graph.is_like(old @graph) and @has_same_callers(old self)
+
   match item {
     :call(id) => @send_call(id, target)
     :flush(flush) => @send(:flush(target, flush))
@@ -39,6 +45,9 @@ fn Session.reason_not_to_forward(self, id: CallId) -> Failure? {
 }
 
 fn Session.send_call(edit self, id: CallId, target: Address) {
+  claim @has_just_passed_on(old self, [:call(id)], :peer(target))
+  claim @graph.is_like(old @graph) and @has_same_callers(old self)
+
   if @reason_not_to_forward(id) is some(failure) {
     @work.push_back(:fail_call(id, failure))
     return
@@ -62,11 +71,17 @@ fn Session.forward_slots(edit self, id: CallId) {
 }
 
 fn Session.describe_all(edit self, nodes: [NodeId]) -> List<Descriptor> {
+  claim @graph.is_like(old @graph)
+  claim if (old self).only_announces() { @only_announces() }
+
   nodes.map(node => @describe(node))
 }
 
 // Describes a reference for the peer, and exports it if the peer will call it by way of this side.
 fn Session.describe(edit self, node: NodeId) -> Descriptor {
+  claim @graph.is_like(old @graph)
+  claim if (old self).only_announces() { @only_announces() }
+
   stop = @graph.follow(node)
   match @graph.node(stop).state {
     :object(_) => :object(@add_export(stop))
@@ -96,6 +111,9 @@ fn Session.add_export(edit self, node: NodeId) -> ExportId {
 
 // Tells the peer where an exported promise leads now.
 fn Session.announce(edit self, id: ExportId) {
+  claim @graph.is_like(old @graph)
+  claim if (old self).only_announces() { @only_announces() }
+
   promise = @exports.get(id) else panic("an export is announced before the peer can release it")
   is_held = @graph.node(promise).state is :embargoed
   to = @describe(if is_held { @graph.next(promise) } else { promise })

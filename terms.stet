@@ -89,3 +89,102 @@ spec fn Session.has_spread(
     and @is_failing(id, call.caller, failure)
     and every _, slot in call.slots { @fails_each(before, before.graph.waiting_at(slot), failure) }
 }
+
+// Where a call that has followed its route ends up.
+spec type Place<Object> = queue(NodeId) | object(Object) | peer(Address) | failure(Failure)
+
+spec fn place_of<Object: Owned + Copy>(graph: Graph<Object>, stop: NodeId) -> Place<Object>? {
+  match try graph.state_of(stop) {
+    :pending | :embargoed => :queue(stop)
+    :object(object) => :object(object)
+    :remote(remote) => :peer(remote.address)
+    :broken(failure) => :failure(failure)
+    :alias => none
+  }
+}
+
+spec fn has_same_places<Object: Owned + Copy>(graph: Graph<Object>, before: Graph<Object>) -> Bool {
+  every id: NodeId { place_of(graph, id) == place_of(before, id) }
+}
+
+// The calls that are lined up for a place, in the order that it will get them.
+spec fn Session.line_for(self, place: Place<Object>) -> [CallId] {
+  match place {
+    :queue(node) => calls_in(@graph.waiting_at(node))
+    :object(object) => invoked_on(object, @events.items())
+    :peer(address) => sent_to(address, @outbox)
+    :failure(_) => []
+  }
+}
+
+spec fn calls_in(items: [Item]) -> [CallId] {
+  items.flat_map(item => if item is :call(id) { [id] } else { [] })
+}
+
+spec fn invoked_on<Object, Body>(object: Object, events: [Event<Object, Body>]) -> [CallId] {
+  events.flat_map(event => if event is :invoked(call) and identical(call.object, object) {
+    [call.reply.call]
+  } else {
+    []
+  })
+}
+
+spec fn sent_to<Body>(address: Address, messages: [Message<Body>]) -> [CallId] {
+  messages.flat_map(message => if message is :call(question, to, ..) and to == address {
+    [CallId(Int(question))]
+  } else {
+    []
+  })
+}
+
+// Nothing is sent once the session is closed, and after a cycle the peer's calls may be stopped.
+spec fn Session.is_sure_to_send(self, items: [Item]) -> Bool {
+  not @is_closed and every item in items {
+    if item is :call(id) and @graph.has_refused_cycle { @caller_of(id) is some(:user) }
+  }
+}
+
+// The calls in `items` have joined the line for a place, in order, directly behind those that were
+// in it `before`. If the place is a failure, they fail instead.
+spec fn Session.has_passed_on(
+  self,
+  before: Session<Object, Body>,
+  items: [Item],
+  to: Place<Object>?,
+) -> Bool {
+  match to {
+    none => false
+    some(:failure(failure)) => @fails_each(before, items, failure)
+    some(:peer(_)) if not before.is_sure_to_send(items) => true
+    some(place) => (before.line_for(place) + calls_in(items)).is_prefix_of(@line_for(place))
+  }
+}
+
+// The same, and nothing has joined the line behind them yet.
+spec fn Session.has_just_passed_on(
+  self,
+  before: Session<Object, Body>,
+  items: [Item],
+  to: Place<Object>?,
+) -> Bool {
+  match to {
+    none => false
+    some(:failure(failure)) => @fails_each(before, items, failure)
+    some(:peer(_)) if not before.is_sure_to_send(items) => true
+    some(place) => @line_for(place) == before.line_for(place) + calls_in(items)
+  }
+}
+
+// Where a call to a node would end up now.
+spec fn Session.destination(self, node: NodeId) -> Place<Object>? {
+  place_of(@graph, @graph.stop(node))
+}
+
+// None of the work that's put off would move a call.
+spec fn Session.only_announces(self) -> Bool {
+  every work in @work.items() { work is :announce(_) }
+}
+
+spec fn Session.has_same_callers(self, before: Session<Object, Body>) -> Bool {
+  every id: CallId { @caller_of(id) == before.caller_of(id) }
+}
