@@ -1,6 +1,6 @@
 // A session's references, where each one leads, and how many things hold it.
 import ./backlog { Backlog, Item }
-import ./links { Links, NodeId, depth_falls }
+import ./links { Links, NodeId, depth_falls, reaches_by_steps }
 import ./wire { Address, ExportId, Failure }
 
 pub type State<Object: Owned> =
@@ -54,6 +54,7 @@ pub fn Graph.node(self, id: NodeId) -> edit Node<Object> {
 // Adds a node, which the caller holds. `after` is a node that has to resolve before this one can.
 pub fn Graph.add(edit self, take state: State<Object>, after: NodeId? = none) -> NodeId {
   claim (old self).state_of(result) is none and identical(@state_of(result), some(state))
+  claim if after is not none { @link_of(result) == after }
   claim every id: NodeId {
     id == result or identical(@state_of(id), (old self).state_of(id))
   }
@@ -102,6 +103,11 @@ pub fn Graph.collect(edit self) -> State<Object>? {
 
 // Links a promise to what it resolves to, or returns false if that leads back to the promise.
 pub fn Graph.link(edit self, from: NodeId, to: NodeId) -> Bool {
+  claim result == not (old self).leads_to(to, from)
+  claim if result {
+    from != to and @link_of(from) == to and @has_refused_cycle == old @has_refused_cycle
+  }
+
   previous = @links.get(from)
   if not @links.link(from, to) {
     @has_refused_cycle = true
@@ -128,9 +134,16 @@ pub fn Graph.next(self, id: NodeId) -> NodeId {
 pub fn Graph.follow(edit self, start: NodeId) -> NodeId {
   claim result == (old self).stop(start) and @state_of(result) is not none | some(:alias)
   claim every id: NodeId { @stop(id) == (old self).stop(id) }
+  claim every goal: NodeId {
+    @state_of(goal) is some(:alias) or @leads_to(result, goal) == (old self).leads_to(start, goal)
+  }
 
   var at = start
   while @node(at).state is :alias {
+    invariant every goal: NodeId {
+      @state_of(goal) is some(:alias) or @leads_to(at, goal) == (old self).leads_to(start, goal)
+    }
+
     invariant every id: NodeId { @stop(id) == (old self).stop(id) }
     invariant @stop(at) == (old self).stop(start)
 
@@ -143,6 +156,7 @@ pub fn Graph.follow(edit self, start: NodeId) -> NodeId {
       prove every id: NodeId { @stop(id) == before.stop(id) } by { same_stop(before, self, id) }
     }
 
+    proof reaches_by_steps(@links, at)
     at = @next(at)
   }
 
@@ -200,7 +214,16 @@ pub spec fn Graph.stop(self, start: NodeId) -> NodeId {
   if @alias_for(start) is some(next) { @stop(next) } else { start }
 }
 
-spec fn Graph.alias_for(self, id: NodeId) -> NodeId? {
+// Whether `start` is `promise`, has resolved to it, or is the result of a call that was aimed at
+// it, by any number of such steps.
+pub spec fn Graph.leads_to(self, start: NodeId, promise: NodeId) -> Bool {
+  @links.reaches(start, promise)
+}
+
+pub spec fn Graph.link_of(self, id: NodeId) -> NodeId? { @links.get(id) }
+
+// What a resolved promise sends its calls on to.
+pub spec fn Graph.alias_for(self, id: NodeId) -> NodeId? {
   if @state_of(id) is some(:alias) { @links.get(id) } else { none }
 }
 

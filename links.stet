@@ -129,10 +129,27 @@ pub fn Links.skip(edit self, from: NodeId) {
   claim @get(from) == (second_step(old @next, from) else (old self).get(from))
   claim every id: NodeId { id == from or @get(id) == (old self).get(id) }
 
+  // Only the step that's skipped drops out of any chain.
+  claim every start: NodeId {
+    every goal: NodeId {
+      (old self).get(from) == goal or @reaches(start, goal) == (old self).reaches(start, goal)
+    }
+  }
+
   spec before = @next
   middle = @get(from) else return
   after = @get(middle) else return
   set_link(edit @next, edit @waiters, from, after)
+  prove every start: NodeId {
+    every goal: NodeId {
+      if goal != middle {
+        @reaches(start, goal) == leads_to(before, start, goal, @longest.steps)
+      }
+    }
+  } by {
+    leads_after_skipping(before, @next, from, start, goal, @longest.steps)
+  }
+
   prove every id: NodeId { ends_within(@next, id, @longest.steps) } by {
     ends_after_shortening(before, @next, id, @longest.steps)
   }
@@ -241,6 +258,49 @@ pub proof fn depth_falls(links: Links, start: NodeId) {
 
   if links.get(start) is some(after) {
     spare_steps_are_unused(links.next, after, links.longest.steps - 1)
+  }
+}
+
+proof fn spare_steps_reach_nothing(next: Next, start: NodeId, goal: NodeId, steps: Int) {
+  require ends_within(next, start, steps)
+  claim leads_to(next, start, goal, steps + 1) == leads_to(next, start, goal, steps)
+  decreases max(steps, 0)
+
+  if next.get(start) is some(after) { spare_steps_reach_nothing(next, after, goal, steps - 1) }
+}
+
+// `reaches` follows a chain to its end, however long that is.
+pub proof fn reaches_by_steps(links: Links, start: NodeId) {
+  claim every goal: NodeId {
+    links.reaches(start, goal)
+      == (start == goal or (links.get(start) is some(after) and links.reaches(after, goal)))
+  } by {
+    if links.get(start) is some(after) {
+      spare_steps_reach_nothing(links.next, after, goal, links.longest.steps - 1)
+    }
+  }
+}
+
+proof fn leads_after_skipping(
+  before: Next,
+  after: Next,
+  from: NodeId,
+  start: NodeId,
+  goal: NodeId,
+  steps: Int,
+) {
+  require second_step(before, from) is some(to) and only_linked(before, after, from, to)
+  require ends_within(before, start, steps) and before.get(from) != some(goal)
+  claim leads_to(after, start, goal, steps) == leads_to(before, start, goal, steps)
+  decreases max(steps, 0)
+
+  if after.get(start) is some(next) {
+    if start == from {
+      ends_within_more(before, next, steps - 2, steps - 1)
+      spare_steps_reach_nothing(before, next, goal, steps - 2)
+    }
+
+    leads_after_skipping(before, after, from, next, goal, steps - 1)
   }
 }
 

@@ -244,6 +244,11 @@ pub fn Session.promise(edit self) -> (Ref, Resolver) {
 pub fn Session.resolve(edit self, resolver: Resolver, ref: Ref) fails Misuse {
   claim fails == not ((old @resolvers).has(resolver) and (old @refs).has(ref))
   claim if fails { identical(self, old self) }
+  claim if succeeds and (old self).is_idle() {
+    @has_resolved(old self, resolver.promise, (old @refs)[ref])
+  }
+
+  claim if succeeds { not @resolvers.has(resolver) }
 
   if not @resolvers.has(resolver) { fail :already_settled }
   target = @take_ref(ref)

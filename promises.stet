@@ -5,6 +5,26 @@ part of pipelining
 // Links a promise to what it resolves to, and returns the first stop on its new route. If that has
 // failed, or leads back to the promise, it fails the promise and returns none.
 fn Session.link_or_break(edit self, promise: NodeId, target: NodeId) -> NodeId? {
+  claim if (old @graph).state_of(promise) is not some(:alias) {
+    if (old self).obstacle(promise, target) is some(failure) {
+      result is none and @has_broken(old self, promise, failure)
+    } else {
+      result is not none
+    }
+  }
+
+  claim if result is some(stop) {
+    stop == (old @graph).stop(target)
+      and stop != promise
+      and @graph.link_of(promise) == stop
+      and place_of(@graph, stop) is not none | some(:failure(_))
+      and @graph.is_like(old @graph)
+      and @graph.has_refused_cycle == (old @graph).has_refused_cycle
+      and identical(self, Session { ..old self, graph: @graph })
+  } else {
+    (old @graph).state_of(promise) is not some(:broken(_) | :alias)
+  }
+
   stop = @graph.follow(target)
   failure = match @graph.node(stop).state {
     :broken(earlier) => copy earlier
@@ -18,15 +38,26 @@ fn Session.link_or_break(edit self, promise: NodeId, target: NodeId) -> NodeId? 
 
 // Resolves a promise of this side's, and passes on what waited for it.
 fn Session.resolve_node(edit self, promise: NodeId, target: NodeId) {
+  claim @has_resolved(old self, promise, target)
+  claim if (old self).obstacle(promise, target) is none { @graph.state_of(promise) is some(:alias) }
+  claim if (old self).obstacle(promise, target) is none
+      and (old self).destination(target) is some(:queue(_))
+      and (old self).only_announces() {
+    @only_announces()
+  }
+
   stop = @link_or_break(promise, target) else return
+  prove place_of(@graph, stop) == (old self).destination(target)
   if @graph.node(stop).state is :pending | :embargoed {
-    backlog = @take_backlog(promise)
-    @graph.node(stop).backlog.append(backlog)
+    @join_backlog(promise, stop)
   } else {
     @drain(promise, stop)
   }
 
+  prove @has_passed_on(old self, (old @graph).waiting_at(promise), (old self).destination(target))
+  prove place_of(@graph, promise) == place_of(old @graph, promise)
   @settle(promise, :alias)
+  prove (old self).obstacle(promise, target) is none
 }
 
 // Fails a promise, and what waited for it.
@@ -43,17 +74,27 @@ fn Session.break_node(edit self, promise: NodeId, failure: Failure) {
 
 // Gives a promise its next state, which the peer is told of if it was sent the promise.
 fn Session.settle(edit self, promise: NodeId, take state: State<Object>) {
+  claim (old @graph).state_of(promise) is not some(:broken(_) | :alias)
   claim identical(@graph.state_of(promise), some(state)) and identical(@calls, old @calls)
   claim @graph.has_same_backlogs(old @graph)
+  claim if (old self).only_announces() { @only_announces() }
 
   edit node = @graph.node(promise)
-  if node.state is :broken(_) { panic("a promise that has failed isn't settled again") }
+  if node.state is :broken(_) | :alias { panic("a promise settles once") }
   node.state = state
   for id in replace(edit node.watchers, Set()) { @work.push_back(:announce(id)) }
 }
 
 fn Session.take_backlog(edit self, node: NodeId) -> Backlog {
   replace(edit @graph.node(node).backlog, Backlog.new())
+}
+
+fn Session.join_backlog(edit self, from: NodeId, to: NodeId) {
+  claim from == to or @has_just_passed_on(old self, (old @graph).waiting_at(from), :queue(to))
+  claim has_same_places(@graph, old @graph)
+
+  backlog = @take_backlog(from)
+  @graph.node(to).backlog.append(backlog)
 }
 
 // If `from` has a new route, change its state after this, and not before. One of these calls may

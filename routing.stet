@@ -116,6 +116,10 @@ fn Session.result_node(edit self, id: CallId, index: Size) -> NodeId {
 }
 
 fn Session.slot(edit self, id: CallId, index: Size) -> NodeId {
+  // A new result leads to its call's target, so the target can't be resolved to it.
+  claim (old @calls).get(id) is some(call)
+    and (call.slots.get(index) == result or @graph.link_of(result) == call.target)
+
   call = @unfinished(id)
   if call.slots.get(index) is some(slot) { return slot }
   state: State<Object> = if call.stage is :sent {

@@ -180,6 +180,26 @@ spec fn Session.destination(self, node: NodeId) -> Place<Object>? {
   place_of(@graph, @graph.stop(node))
 }
 
+// Why a promise can't stand for `target`, if it can't.
+spec fn Session.obstacle(self, promise: NodeId, target: NodeId) -> Failure? {
+  if @destination(target) is some(:failure(failure)) { return failure }
+  if @graph.leads_to(target, promise) { :cycle } else { none }
+}
+
+// The promise has failed if there was an obstacle, and otherwise its calls have gone on in order.
+spec fn Session.has_resolved(
+  self,
+  before: Session<Object, Body>,
+  promise: NodeId,
+  target: NodeId,
+) -> Bool {
+  if before.obstacle(promise, target) is some(failure) {
+    @has_broken(before, promise, failure)
+  } else {
+    @has_passed_on(before, before.graph.waiting_at(promise), before.destination(target))
+  }
+}
+
 // None of the work that's put off would move a call.
 spec fn Session.only_announces(self) -> Bool {
   every work in @work.items() { work is :announce(_) }
