@@ -126,6 +126,9 @@ pub fn Graph.unlink(edit self, from: NodeId) {
 
 // Returns what a resolved promise was resolved to.
 pub fn Graph.next(self, id: NodeId) -> NodeId {
+  claim @link_of(id) == result
+  claim @stop(result) != id by { depth_falls(@links, id) }
+
   @links.get(id) else panic("a resolved promise has a link")
 }
 
@@ -207,6 +210,7 @@ pub spec fn Graph.is_like(self, other: Graph<Object>) -> Bool {
 
 // Where a call to a node goes: to the first node from there on that isn't a resolved promise.
 pub spec fn Graph.stop(self, start: NodeId) -> NodeId {
+  claim @links.depth(result) <= @links.depth(start)
   decreases @links.depth(start)
 
   proof depth_falls(@links, start)

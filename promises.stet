@@ -149,6 +149,22 @@ fn turn_to(descriptor: Descriptor) -> Turn {
 
 // Moves a remote promise on to what the peer says that it resolved to.
 fn Session.shorten(edit self, promise: NodeId, target: NodeId, turn: Turn) {
+  spec obstacle = (old self).obstacle(promise, target)
+  spec could_overtake = turn is :held or (turn is :back and (old self).has_used(promise))
+
+  claim if obstacle is some(failure) { @has_broken(old self, promise, failure) }
+  claim if obstacle is none { @graph.link_of(promise) == (old @graph).stop(target) }
+  claim if obstacle is none and could_overtake {
+    place_of(old @graph, promise) is some(:peer(address)) and @has_embargoed(promise, address)
+  }
+
+  claim if obstacle is none and not could_overtake { @graph.state_of(promise) is some(:alias) }
+
+  // Whatever the turn, calls that may still be in flight are never forgotten.
+  claim if (old self).has_used(promise) and @graph.alias_for(promise) is some(next) {
+    @has_used(next)
+  }
+
   :remote(old_route) = copy @graph.node(promise).state else panic("a promise is shortened once")
   stop = @link_or_break(promise, target) else return
   needs_flush = match turn {
@@ -175,10 +191,15 @@ fn Session.end_flush(edit self, flush: Flush) {
 
 // Lets the calls that an embargo held go on by the new route.
 fn Session.lift(edit self, embargo: EmbargoId) {
+  claim @has_lifted(old self, embargo)
+
   // It's gone if the session was closed while the flush waited here, or the peer sent it twice.
   promise = @embargoes.swap_remove(embargo) else return
   if @graph.node(promise).state is :embargoed {
-    @drain(promise, @graph.next(promise))
+    stop = @graph.follow(@graph.next(promise))
+    prove has_same_places(@graph, old @graph)
+    @drain(promise, stop)
+    prove @has_passed_on(old self, (old @graph).waiting_at(promise), place_of(old @graph, stop))
     @graph.node(promise).state = :alias
   }
 

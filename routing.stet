@@ -62,6 +62,17 @@ fn Session.route(edit self, item: Item, target: NodeId) {
   spec place = (old self).destination(target)
 
   claim @has_just_passed_on(old self, [item], place)
+  claim if place is some(:peer(_)) { @has_used((old @graph).stop(target)) }
+
+  // A flush stays behind the calls that were sent or held ahead of it.
+  claim if item is :flush(flush) and place is some(:peer(address)) and not @is_closed {
+    identical(@outbox, old @outbox + [:flush(address, flush)])
+  }
+
+  claim if place is some(:queue(node)) and (old @graph).state_of(node) is some(:embargoed) {
+    @graph.waiting_at(node) == (old @graph).waiting_at(node) + [item]
+  }
+
   claim has_same_places(@graph, old @graph) and @has_same_callers(old self)
   claim if place is some(:queue(_)) and item is :call(_) { identical(@work, old @work) }
   claim if (old @graph).state_of((old @graph).stop(target)) is some(:broken(failure)) {

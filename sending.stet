@@ -18,7 +18,7 @@ fn remote_result(call: CallId, index: Size) -> Remote {
 // Returns a remote node's address, for something that's about to be sent there.
 fn Session.use_remote(edit self, node: NodeId) -> Address {
   claim place_of(old @graph, node) is some(:peer(address)) and address == result
-  claim has_same_places(@graph, old @graph)
+  claim @has_used(node) and has_same_places(@graph, old @graph)
 
   :remote(remote) = edit @graph.node(node).state else panic("the node is remote")
   remote.is_used = true
@@ -62,12 +62,28 @@ fn Session.send_call(edit self, id: CallId, target: Address) {
 // Once a call is sent, those that wait on its result go after it. Leaving them here until it
 // returned would cost a round trip for each.
 fn Session.forward_slots(edit self, id: CallId) {
-  for index, slot in copy @unfinished(id).slots {
-    var backlog = @take_backlog(slot)
-    remote = Remote { ..remote_result(id, index), is_used: not backlog.is_empty() }
-    while backlog.pop() is some(item) { @send_item(item, remote.address) }
-    @settle(slot, :remote(remote))
+  for index, slot in copy @unfinished(id).slots { @forward_slot(slot, remote_result(id, index)) }
+}
+
+fn Session.forward_slot(edit self, slot: NodeId, take remote: Remote) {
+  spec waited = (old @graph).waiting_at(slot)
+
+  claim @has_passed_on(old self, waited, :peer(remote.address))
+  claim waited.is_empty() or @has_used(slot)
+
+  var backlog = @take_backlog(slot)
+  remote.is_used = not backlog.is_empty()
+  spec var done: [Item] = []
+  while backlog.pop() is some(item) {
+    invariant done + backlog.in_order() == waited
+    invariant @has_just_passed_on(old self, done, :peer(remote.address))
+      and @has_same_callers(old self)
+
+    spec done = done + [item]
+    @send_item(item, remote.address)
   }
+
+  @settle(slot, :remote(remote))
 }
 
 fn Session.describe_all(edit self, nodes: [NodeId]) -> List<Descriptor> {

@@ -200,6 +200,29 @@ spec fn Session.has_resolved(
   }
 }
 
+// A node is the peer's, and a shorter route could overtake something that was sent to it.
+spec fn Session.has_used(self, node: NodeId) -> Bool {
+  @graph.state_of(node) is some(:remote(remote)) and remote.is_used
+}
+
+// New calls wait at the promise, and the flush that will end that is the newest message.
+spec fn Session.has_embargoed(self, promise: NodeId, old_route: Address) -> Bool {
+  is_flushing = @outbox.last() is some(:flush(address, flush))
+    and address == old_route
+    and flush.is_ours
+    and @embargoes.get(flush.embargo) == promise
+
+  @graph.state_of(promise) is some(:embargoed) and (is_flushing or @is_closed)
+}
+
+// The calls that an embargo held have gone on by the new route, in order.
+spec fn Session.has_lifted(self, before: Session<Object, Body>, embargo: EmbargoId) -> Bool {
+  promise = before.embargoes.get(embargo) else return true
+  if before.graph.state_of(promise) is not some(:embargoed) { return true }
+  before.graph.link_of(promise) is some(next)
+    and @has_passed_on(before, before.graph.waiting_at(promise), before.destination(next))
+}
+
 // None of the work that's put off would move a call.
 spec fn Session.only_announces(self) -> Bool {
   every work in @work.items() { work is :announce(_) }
