@@ -94,6 +94,13 @@ pub fn Graph.collect(edit self) -> State<Object>? {
     @state_of(id) is none or identical(@state_of(id), (old self).state_of(id))
   }
 
+  claim every id: NodeId {
+    if (old self).is_garbage(id) and (old self).state_of(id) is some(state) {
+      identical(result, some(state))
+        or (result is not none and @is_garbage(id) and identical(@state_of(id), some(state)))
+    }
+  }
+
   id = try @garbage.pop()
   node = @nodes.swap_remove(id) else panic("a node becomes garbage once")
   if not node.backlog.is_empty() { panic("a node is held while anything waits at it") }
@@ -191,6 +198,9 @@ pub spec fn Graph.keeps_failures(self, before: Graph<Object>) -> Bool {
     }
   }
 }
+
+// Nothing holds a node, and it has yet to be collected.
+pub spec fn Graph.is_garbage(self, id: NodeId) -> Bool { @garbage.has(id) }
 
 // What waits at a node, oldest first.
 pub spec fn Graph.waiting_at(self, id: NodeId) -> [Item] {

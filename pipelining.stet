@@ -120,7 +120,20 @@ pub type Session<Object: Owned + Copy, Body: Owned + Copy> {
   claim every id: CallId {
     if Int(id) > @last_id { not @calls.has(id) and @endings_due(id) == 0 }
   }
+  claim every ref: Ref {
+    if @refs.has(ref) { ref.id <= @last_id }
+  }
   claim every method except [unfinished] { @last_id >= old @last_id }
+  // A call that has ended stays ended.
+  claim every method except [unfinished] {
+    every id: CallId {
+      if Int(id) <= old @last_id and @calls.has(id) { (old @calls).has(id) }
+    }
+  }
+  // A handle lasts until the user releases it or gives it away, and never comes back.
+  claim every method except [release, call, answer, resolve, take_ref, take_refs, unfinished] {
+    @has_spent(old self, [])
+  }
   // A failure that's due is never lost or changed, and is out by the end of the public method.
   claim every method except [next_event, take_messages, unfinished] { @keeps_failures(old self) }
   claim every pub method {
@@ -159,6 +172,9 @@ pub fn Session.host(edit self, take object: Object) -> Ref { @new_ref(@graph.add
 pub fn Session.share(edit self, ref: Ref) -> Ref fails Misuse {
   claim fails == not (old @refs).has(ref)
   claim if fails { identical(self, old self) }
+  claim if succeeds {
+    not (old @refs).has(result) and @refs.get(result) == @refs.get(ref)
+  }
 
   @new_ref(@graph.hold(@node_of(ref)))
 }
@@ -167,6 +183,14 @@ pub fn Session.share(edit self, ref: Ref) -> Ref fails Misuse {
 pub fn Session.release(edit self, ref: Ref) fails Misuse {
   claim fails == not (old @refs).has(ref)
   claim if fails { identical(self, old self) }
+  claim if succeeds { @has_spent(old self, [ref]) }
+
+  // If this was the last hold on an object, its owner is told.
+  claim if (old self).is_idle()
+      and (old @refs).get(ref) is some(id)
+      and (old @graph).nodes.get(id) is some(node) {
+    if node.holders == 1 { @has_let_go(node.state) }
+  }
 
   @graph.drop(@take_ref(ref))
   @finish_work()
@@ -182,6 +206,8 @@ pub fn Session.call(edit self, target: Ref, take body: Body, refs: [Ref] = []) -
       @endings_due(id) == (old self).endings_due(id) + if id == result.call { 1 } else { 0 }
     }
   }
+
+  claim if succeeds { @has_spent(old self, refs) }
 
   // The call goes behind all that are already lined up for where its reference leads.
   claim if succeeds and (old self).is_idle() {
@@ -213,6 +239,11 @@ pub fn Session.promised(edit self, question: Question, index: Size = 0) -> Ref f
 pub fn Session.answer(edit self, reply: Reply, take body: Body, refs: [Ref] = []) fails Misuse {
   claim fails == not ((old self).is_unanswered(reply) and (old self).can_give(refs))
   claim if fails { identical(self, old self) }
+  claim if succeeds {
+    @has_returned(reply.call, (old self).caller_of(reply.call), body, refs.size)
+  }
+
+  claim if succeeds { @has_spent(old self, refs) }
 
   @check_unanswered(reply)
   payload = Payload { body, nodes: @take_refs(refs) }
@@ -248,7 +279,7 @@ pub fn Session.resolve(edit self, resolver: Resolver, ref: Ref) fails Misuse {
     @has_resolved(old self, resolver.promise, (old @refs)[ref])
   }
 
-  claim if succeeds { not @resolvers.has(resolver) }
+  claim if succeeds { not @resolvers.has(resolver) and @has_spent(old self, [ref]) }
 
   if not @resolvers.has(resolver) { fail :already_settled }
   target = @take_ref(ref)
@@ -362,7 +393,11 @@ fn Session.new_ref(edit self, node: NodeId) -> Ref {
   ref
 }
 
-fn Session.new_refs(edit self, nodes: [NodeId]) -> List<Ref> { nodes.map(node => @new_ref(node)) }
+fn Session.new_refs(edit self, nodes: [NodeId]) -> List<Ref> {
+  claim result.size == nodes.size
+
+  nodes.map(node => @new_ref(node))
+}
 
 fn Session.node_of(self, ref: Ref) -> NodeId fails Misuse { @refs.get(ref) else fail :ref_is_gone }
 
@@ -373,6 +408,10 @@ fn Session.take_ref(edit self, ref: Ref) -> NodeId fails Misuse {
 
 // Ends all of the handles or none of them.
 fn Session.take_refs(edit self, refs: [Ref]) -> List<NodeId> fails Misuse {
+  claim fails == not (old self).can_give(refs)
+  claim if fails { identical(self, old self) }
+  claim if succeeds { @has_spent(old self, refs) and result.size == refs.size }
+
   nodes = refs.map(ref => @node_of(ref))
   if refs.size > 1 and Set.of(refs).size < refs.size { fail :ref_is_gone }
   for ref in refs { _ = @refs.swap_remove(ref) }

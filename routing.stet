@@ -159,11 +159,13 @@ fn Session.end_call(edit self, id: CallId) -> Call<Body> {
 }
 
 fn Session.complete(edit self, id: CallId, take payload: Payload<Body>) {
+  claim @has_returned(id, (old self).caller_of(id), (old payload).body, (old payload).nodes.size)
+
   call = @end_call(id)
   spec ended = self
   var nodes = take payload.nodes
   for index, slot in call.slots {
-    invariant @last_id >= ended.last_id
+    invariant @last_id >= ended.last_id and not @calls.has(id) and @has_spent(old self, [])
     invariant @keeps_failures(old self) and @graph.keeps_failures(old @graph)
     invariant every other: CallId { @endings_due(other) == ended.endings_due(other) }
 
@@ -234,10 +236,17 @@ fn Session.forget_outcome(edit self, id: CallId) {
 // Each public method that changes anything ends with this.
 fn Session.finish_work(edit self) {
   claim @is_idle()
+  claim every id: NodeId {
+    if (old self).is_idle() and (old @graph).is_garbage(id) {
+      @has_let_go((old @graph).state_of(id))
+    }
+  }
+
   claim if (old self).only_announces() { @graph.has_same_backlogs(old @graph) }
 
   while @work.pop_front() is some(work) {
     invariant @keeps_failures(old self)
+    invariant if (old self).is_idle() { @is_idle() and identical(@graph, old @graph) }
     invariant if (old self).only_announces() { @only_announces() and @graph.is_like(old @graph) }
 
     @do_work(work)
@@ -264,8 +273,17 @@ fn Session.do_work(edit self, work: Work) {
 
 fn Session.collect_garbage(edit self) {
   claim @graph.has_same_backlogs(old @graph)
+  claim every id: NodeId {
+    if (old @graph).is_garbage(id) { @has_let_go((old @graph).state_of(id)) }
+  }
 
   while @graph.collect() is some(state) {
+    invariant every id: NodeId {
+      if (old @graph).is_garbage(id) and not @has_let_go((old @graph).state_of(id)) {
+        @graph.is_garbage(id) and identical(@graph.state_of(id), (old @graph).state_of(id))
+      }
+    }
+
     match take state {
       :object(object) => @events.push_back(:released(object))
       :remote(remote) => @release_address(remote.address)

@@ -87,7 +87,7 @@ fn Session.forward_slot(edit self, slot: NodeId, take remote: Remote) {
 }
 
 fn Session.describe_all(edit self, nodes: [NodeId]) -> List<Descriptor> {
-  claim @graph.is_like(old @graph)
+  claim result.size == nodes.size and @graph.is_like(old @graph)
   claim if (old self).only_announces() { @only_announces() }
 
   nodes.map(node => @describe(node))

@@ -12,6 +12,27 @@ spec fn Session.is_unanswered(self, reply: Reply) -> Bool {
   @calls.get(reply.call) is some(call) and call.stage is :invoked
 }
 
+// The handles in `spent` have ended, and all others from `before` are as they were.
+spec fn Session.has_spent(self, before: Session<Object, Body>, spent: [Ref]) -> Bool {
+  every ref: Ref {
+    if ref.id <= before.last_id {
+      @refs.get(ref) == if spent.has(ref) { none } else { before.refs.get(ref) }
+    }
+  }
+}
+
+// The owner of what a node stood for is being told that nothing here refers to it.
+spec fn Session.has_let_go(self, state: State<Object>?) -> Bool {
+  match state {
+    some(:object(object)) => any event in @events.items() {
+      event is :released(gone) and identical(gone, object)
+    }
+    some(:remote(remote)) if remote.address is :exported(id) =>
+      @is_closed or @outbox.has(:release(id))
+    else => true
+  }
+}
+
 // Who made a call, or none if it has ended.
 spec fn Session.caller_of(self, id: CallId) -> Caller? { @calls.get(id)?.caller }
 
@@ -34,6 +55,25 @@ spec fn Session.has_failed(self, id: CallId, caller: Caller, failure: Failure) -
   not @calls.has(id) and match caller {
     :user => @events.items().has(:failed(Question { call: id }, failure))
     :peer(question) => @is_closed or @outbox.has(:failed(question, failure))
+  }
+}
+
+// The call is over, and its answer, with `count` references, is on its way to its caller.
+spec fn Session.has_returned(self, id: CallId, caller: Caller?, body: Body, count: Int) -> Bool {
+  not @calls.has(id) and match caller {
+    none => false
+    some(:user) => any event in @events.items() {
+      event is :returned(question, answer)
+        and question.call == id
+        and identical(answer.body, body)
+        and answer.refs.size == count
+    }
+    some(:peer(asked)) => @is_closed or any message in @outbox {
+      message is :returned(question, said, refs)
+        and question == asked
+        and identical(said, body)
+        and refs.size == count
+    }
   }
 }
 
