@@ -3,6 +3,8 @@
 part of pipelining
 
 fn Session.check(self, message: Message<Body>) fails ProtocolError {
+  claim succeeds == @allows(message)
+
   match message {
     :call(question, target, _, refs) => {
       if @answers.has(question) { fail :question_in_use(question) }
@@ -44,8 +46,15 @@ fn Session.check_address(self, address: Address) fails ProtocolError {
 }
 
 fn Session.check_descriptors(self, descriptors: [Descriptor]) fails ProtocolError {
+  claim succeeds == @can_import(descriptors)
+
   var last = @last_import
-  for descriptor in descriptors {
+  for at, descriptor in descriptors {
+    invariant @can_import(descriptors[..at])
+    invariant every id: ExportId {
+      (last < id) == (@last_import < id and is_newest(id, descriptors[..at]))
+    }
+
     match descriptor {
       :object(id) | :promise(id) => {
         if id <= last { fail :export_reused(id) }

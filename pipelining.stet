@@ -327,7 +327,8 @@ pub fn Session.take_messages(edit self) -> List<Message<Body>> {
 // Acts on a message from the other side. If the message breaks the protocol, the two sides no
 // longer agree on their tables, so this closes the session and fails. A closed session ignores it.
 pub fn Session.receive(edit self, take message: Message<Body>) fails ProtocolError {
-  claim if fails { @is_closed }
+  claim fails == (not old @is_closed and not (old self).allows(message))
+  claim @is_closed == (fails or old @is_closed)
   claim if old @is_closed { succeeds and identical(self, old self) }
 
   if @is_closed { return }

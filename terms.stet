@@ -263,6 +263,57 @@ spec fn Session.has_lifted(self, before: Session<Object, Body>, embargo: Embargo
     and @has_passed_on(before, before.graph.waiting_at(promise), before.destination(next))
 }
 
+// The rules of the protocol, for the next message that a session gets.
+spec fn Session.allows(self, message: Message<Body>) -> Bool {
+  match message {
+    :call(question, target, _, refs) =>
+      not @answers.has(question) and @has_offered(target) and @can_import(refs)
+    :returned(question, _, refs) => @has_asked(question) and @can_import(refs)
+    :failed(question, _) => @has_asked(question)
+    :finish(question) => @answers.get(question) is some(call) and @outcomes.has(call)
+    :resolve(id, to, _) => @may_be_promise(id) and @can_import([to])
+    :release(id) => @exports.has(id)
+    :flush(target, flush) =>
+      @has_offered(target) and (flush.is_ours or @embargoes.has(flush.embargo))
+    :flushed(embargo) => @embargoes.has(embargo)
+  }
+}
+
+spec fn Session.has_offered(self, address: Address) -> Bool {
+  match address {
+    :root => true
+    :exported(id) => @exports.has(id)
+    :result(question, _) => @answers.has(question)
+  }
+}
+
+spec fn Session.has_asked(self, question: QuestionId) -> Bool {
+  @calls.get(CallId(Int(question))) is some(call) and call.stage is :sent
+}
+
+// An import is a promise, or has been released.
+spec fn Session.may_be_promise(self, id: ExportId) -> Bool {
+  node = @imports.get(id) else return id <= @last_import
+  @graph.state_of(node) is some(:remote(remote)) and remote.is_promise
+}
+
+// Each address was offered, and each export is newer than all before it.
+spec fn Session.can_import(self, descriptors: [Descriptor]) -> Bool {
+  every at, descriptor in descriptors {
+    match descriptor {
+      :object(id) | :promise(id) => @last_import < id and is_newest(id, descriptors[..at])
+      :yours(address) => @has_offered(address)
+      :broken(_) => true
+    }
+  }
+}
+
+spec fn is_newest(id: ExportId, earlier: [Descriptor]) -> Bool {
+  every descriptor in earlier {
+    if descriptor is :object(other) | :promise(other) { other < id }
+  }
+}
+
 // None of the work that's put off would move a call.
 spec fn Session.only_announces(self) -> Bool {
   every work in @work.items() { work is :announce(_) }
