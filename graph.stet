@@ -54,6 +54,7 @@ pub fn Graph.node(self, id: NodeId) -> edit Node<Object> {
 // Adds a node, which the caller holds. `after` is a node that has to resolve before this one can.
 pub fn Graph.add(edit self, take state: State<Object>, after: NodeId? = none) -> NodeId {
   claim (old self).state_of(result) is none and identical(@state_of(result), some(state))
+  claim if state is not :alias { @only_adds_to(old self) }
   claim if after is not none { @link_of(result) == after }
   claim every id: NodeId {
     id == result or identical(@state_of(id), (old self).state_of(id))
@@ -62,6 +63,14 @@ pub fn Graph.add(edit self, take state: State<Object>, after: NodeId? = none) ->
   id = @links.add(after)
   if after is some(earlier) { @hold(earlier) }
   @nodes[id] = Node { state }
+  prove if @state_of(id) is not some(:alias) {
+    every start: NodeId { @stop(start) == (old self).stop(start) }
+  } by {
+    prove every start: NodeId { @stop(start) == (old self).stop(start) } by {
+      same_stop(old self, self, start)
+    }
+  }
+
   id
 }
 
@@ -215,6 +224,15 @@ pub spec fn Graph.has_same_backlogs(self, other: Graph<Object>) -> Bool {
 pub spec fn Graph.is_like(self, other: Graph<Object>) -> Bool {
   every id: NodeId {
     identical(@state_of(id), other.state_of(id)) and @waiting_at(id) == other.waiting_at(id)
+  }
+}
+
+// The nodes of `before` are as they were, and calls to them go where they did.
+pub spec fn Graph.only_adds_to(self, before: Graph<Object>) -> Bool {
+  every id: NodeId {
+    @stop(id) == before.stop(id)
+      and @waiting_at(id) == before.waiting_at(id)
+      and (before.state_of(id) is none or identical(@state_of(id), before.state_of(id)))
   }
 }
 

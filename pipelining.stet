@@ -231,6 +231,15 @@ pub fn Session.promised(edit self, question: Question, index: Size = 0) -> Ref f
   claim fails == not ((old @calls).has(question.call) or (old @outcomes).has(question.call))
   claim if fails { identical(self, old self) }
 
+  // Asking twice gives one reference, so the calls through both share one order.
+  claim if succeeds and (old self).node_in_result(question.call, index) is some(node) {
+    @refs.get(result) == node
+  }
+
+  claim if succeeds and not @outcomes.has(question.call) {
+    @refs.has(result) and @refs.get(result) == @node_in_result(question.call, index)
+  }
+
   if not @calls.has(question.call) and not @outcomes.has(question.call) { fail :question_is_over }
   @new_ref(@result_node(question.call, index))
 }
@@ -330,6 +339,7 @@ pub fn Session.receive(edit self, take message: Message<Body>) fails ProtocolErr
   claim fails == (not old @is_closed and not (old self).allows(message))
   claim @is_closed == (fails or old @is_closed)
   claim if old @is_closed { succeeds and identical(self, old self) }
+  claim if not @is_closed and (old self).is_idle() { @has_acted_on(old self, message) }
 
   if @is_closed { return }
   @check(message) catch e {

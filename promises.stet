@@ -152,6 +152,7 @@ fn Session.shorten(edit self, promise: NodeId, target: NodeId, turn: Turn) {
   spec obstacle = (old self).obstacle(promise, target)
   spec could_overtake = turn is :held or (turn is :back and (old self).has_used(promise))
 
+  claim identical(@calls, old @calls)
   claim if obstacle is some(failure) { @has_broken(old self, promise, failure) }
   claim if obstacle is none { @graph.link_of(promise) == (old @graph).stop(target) }
   claim if obstacle is none and could_overtake {

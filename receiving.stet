@@ -3,40 +3,22 @@
 part of pipelining
 
 fn Session.apply(edit self, take message: Message<Body>) {
-  match take message {
-    :call(question, target, body, refs) => {
-      node = @node_at(target)
-      payload = Payload { body, nodes: @import_all(refs) }
-      call = @start_call(:peer(question), node, payload)
-      @answers[question] = call
-      @graph.drop(node)
-    }
-    :returned(question, body, refs) => {
-      call = call_of(question)
-      nodes = @import_all(refs)
-      for index, slot in copy @unfinished(call).slots {
-        if index < nodes.size { @shorten(slot, nodes[index], turn_to(refs[index])) }
-      }
+  claim @is_closed or @has_acted_on(old self, message)
+  claim if message is :release(_) { identical(@work, old @work) }
+  claim if message is :call(_, target, ..)
+      and (old self).destination_of(target) is some(:queue(_)) {
+    identical(@work, old @work)
+  }
 
-      @complete(call, Payload { body, nodes })
-      @send(:finish(question))
-    }
+  match take message {
+    :call(question, target, body, refs) => @take_call(question, target, body, refs)
+    :returned(question, body, refs) => @take_answer(question, body, refs)
     :failed(question, failure) => {
       @fail_call(call_of(question), failure)
       @send(:finish(question))
     }
     :finish(question) => @forget_outcome(@answers.swap_remove(question) else unchecked())
-    :resolve(id, to, is_held) => {
-      node = @import_one(to)
-
-      // There's no import if this crossed with its release.
-      if @imports.get(id) is some(promise) {
-        @shorten(promise, node, if is_held { :held } else { turn_to(to) })
-        @release_address(:exported(id))
-      }
-
-      @graph.drop(node)
-    }
+    :resolve(id, to, is_held) => @take_resolution(id, to, is_held)
     :release(id) => @remove_export(id)
     :flush(target, flush) => {
       node = @node_at(target)
@@ -45,6 +27,61 @@ fn Session.apply(edit self, take message: Message<Body>) {
     }
     :flushed(embargo) => @lift(embargo)
   }
+}
+
+fn Session.take_call(
+  edit self,
+  question: QuestionId,
+  target: Address,
+  take body: Body,
+  refs: [Descriptor],
+) {
+  claim @has_taken_call(old self, question, target)
+  claim if (old self).destination_of(target) is some(:queue(_)) { identical(@work, old @work) }
+
+  node = @node_at(target)
+  payload = Payload { body, nodes: @import_all(refs) }
+  prove if (old self).destination_of(target) is some(place) { @destination(node) == place }
+  call = @start_call(:peer(question), node, payload)
+  @answers[question] = call
+  @graph.drop(node)
+}
+
+fn Session.take_answer(edit self, question: QuestionId, take body: Body, refs: [Descriptor]) {
+  claim @has_returned(call_of(question), (old self).caller_of(call_of(question)), body, refs.size)
+  claim @is_closed or @outbox.has(:finish(question))
+
+  call = call_of(question)
+  nodes = @import_all(refs)
+  for index, slot in copy @unfinished(call).slots {
+    invariant @has_same_callers(old self)
+
+    if index < nodes.size { @shorten(slot, nodes[index], turn_to(refs[index])) }
+  }
+
+  @complete(call, Payload { body, nodes })
+  @send(:finish(question))
+}
+
+fn Session.take_resolution(edit self, id: ExportId, to: Descriptor, is_held: Bool) {
+  claim if (old @imports).has(id) { @is_closed or @outbox.has(:release(id)) }
+
+  // No new call takes the short route while earlier ones may be on the long one.
+  claim if (old @imports).get(id) is some(promise)
+      and (old self).has_used(promise)
+      and to is :yours(_) {
+    @graph.state_of(promise) is not some(:alias)
+  }
+
+  node = @import_one(to)
+
+  // There's no import if this crossed with its release.
+  if @imports.get(id) is some(promise) {
+    @shorten(promise, node, if is_held { :held } else { turn_to(to) })
+    @release_address(:exported(id))
+  }
+
+  @graph.drop(node)
 }
 
 fn Session.remove_export(edit self, id: ExportId) {
@@ -59,6 +96,9 @@ fn unchecked() -> never {
 
 // Returns a new hold on what the peer addressed.
 fn Session.node_at(edit self, address: Address) -> NodeId {
+  claim @graph.only_adds_to(old @graph) and @has_same_callers(old self)
+  claim if (old self).node_for(address) is some(node) { result == node }
+
   match address {
     :root => if @root is some(root) { @graph.hold(root) } else { @graph.add(:broken(:no_root)) }
     :exported(id) => @graph.hold(@exports.get(id) else unchecked())
@@ -67,11 +107,17 @@ fn Session.node_at(edit self, address: Address) -> NodeId {
 }
 
 fn Session.import_all(edit self, descriptors: [Descriptor]) -> List<NodeId> {
+  claim @graph.only_adds_to(old @graph) and @has_same_callers(old self)
+  claim result.size == descriptors.size
+
   descriptors.map(descriptor => @import_one(descriptor))
 }
 
 // Returns a new hold on what the peer described.
 fn Session.import_one(edit self, descriptor: Descriptor) -> NodeId {
+  claim @graph.only_adds_to(old @graph) and @has_same_callers(old self)
+  claim if descriptor is :yours(_) { identical(@imports, old @imports) }
+
   match descriptor {
     :object(id) => @add_import(id, is_promise: false)
     :promise(id) => @add_import(id, is_promise: true)

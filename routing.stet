@@ -118,6 +118,10 @@ fn Session.invoke(edit self, id: CallId, take object: Object) {
 
 // Returns a new hold on the reference at `index` in a call's result, whether or not it has one yet.
 fn Session.result_node(edit self, id: CallId, index: Size) -> NodeId {
+  claim @graph.only_adds_to(old @graph)
+  claim if (old self).node_in_result(id, index) is some(node) { result == node }
+  claim if not @outcomes.has(id) { @node_in_result(id, index) == result }
+
   match @outcomes.get(id) {
     none => @graph.hold(@slot(id, index))
     some(:returned(nodes)) if index < nodes.size => @graph.hold(nodes[index])
@@ -236,6 +240,7 @@ fn Session.forget_outcome(edit self, id: CallId) {
 // Each public method that changes anything ends with this.
 fn Session.finish_work(edit self) {
   claim @is_idle()
+  claim if (old self).is_idle() { identical(@exports, old @exports) }
   claim every id: NodeId {
     if (old self).is_idle() and (old @graph).is_garbage(id) {
       @has_let_go((old @graph).state_of(id))
@@ -246,7 +251,10 @@ fn Session.finish_work(edit self) {
 
   while @work.pop_front() is some(work) {
     invariant @keeps_failures(old self)
-    invariant if (old self).is_idle() { @is_idle() and identical(@graph, old @graph) }
+    invariant if (old self).is_idle() {
+      @is_idle() and identical(@graph, old @graph) and identical(@exports, old @exports)
+    }
+
     invariant if (old self).only_announces() { @only_announces() and @graph.is_like(old @graph) }
 
     @do_work(work)

@@ -314,6 +314,56 @@ spec fn is_newest(id: ExportId, earlier: [Descriptor]) -> Bool {
   }
 }
 
+// What an open session has done about a message that it accepted.
+spec fn Session.has_acted_on(self, before: Session<Object, Body>, message: Message<Body>) -> Bool {
+  match message {
+    :call(question, target, ..) => @has_taken_call(before, question, target)
+    :returned(question, body, refs) => {
+      id = CallId(Int(question))
+      @has_returned(id, before.caller_of(id), body, refs.size) and @outbox.has(:finish(question))
+    }
+    :failed(question, failure) =>
+      @has_spread(before, CallId(Int(question)), failure) and @outbox.has(:finish(question))
+    :finish(question) => not @answers.has(question)
+    :resolve(id, ..) => not before.imports.has(id) or @outbox.has(:release(id))
+    :release(id) => not @exports.has(id)
+    :flush(..) | :flushed(_) => true  // See `route` and `lift`.
+  }
+}
+
+spec fn Session.has_taken_call(
+  self,
+  before: Session<Object, Body>,
+  question: QuestionId,
+  target: Address,
+) -> Bool {
+  id = @answers.get(question) else return false
+  place = before.destination_of(target) else return true
+  if place is :failure(failure) { return @is_failing(id, :peer(question), failure) }
+  @has_passed_on(before, [:call(id)], place)
+}
+
+// Where a call to an address would end up now, or none if the address has no node yet.
+spec fn Session.destination_of(self, address: Address) -> Place<Object>? {
+  @destination(try @node_for(address))
+}
+
+spec fn Session.node_for(self, address: Address) -> NodeId? {
+  match address {
+    :root => @root
+    :exported(id) => @exports.get(id)
+    :result(question, index) => @node_in_result(try @answers.get(question), index)
+  }
+}
+
+spec fn Session.node_in_result(self, id: CallId, index: Size) -> NodeId? {
+  match @outcomes.get(id) {
+    none => (try @calls.get(id)).slots.get(index)
+    some(:returned(nodes)) => nodes.get(index)
+    some(:failed(_)) => none
+  }
+}
+
 // None of the work that's put off would move a call.
 spec fn Session.only_announces(self) -> Bool {
   every work in @work.items() { work is :announce(_) }
