@@ -207,7 +207,9 @@ pub fn Session.call(edit self, target: Ref, take body: Body, refs: [Ref] = []) -
     }
   }
 
-  claim if succeeds { @has_spent(old self, refs) }
+  claim if succeeds {
+    Int(result.call) > old @last_id and @has_spent(old self, refs)
+  }
 
   // The call goes behind all that are already lined up for where its reference leads.
   claim if succeeds and (old self).is_idle() {
@@ -273,6 +275,9 @@ pub fn Session.refuse(edit self, reply: Reply, failure: Failure) fails Misuse {
 
 // Returns a reference whose target you'll name later. Calls to it wait until you do.
 pub fn Session.promise(edit self) -> (Ref, Resolver) {
+  claim @resolvers.has(result.1) and @refs.get(result.0) == result.1.promise
+  claim @graph.state_of(result.1.promise) is some(:pending)
+
   promise = @graph.add(:pending)
   resolver = Resolver { promise }
   @resolvers.add(resolver)
@@ -288,6 +293,10 @@ pub fn Session.resolve(edit self, resolver: Resolver, ref: Ref) fails Misuse {
     @has_resolved(old self, resolver.promise, (old @refs)[ref])
   }
 
+  claim if succeeds and (old @refs)[ref] == resolver.promise {
+    @has_broken(old self, resolver.promise, :cycle)
+  }
+
   claim if succeeds { not @resolvers.has(resolver) and @has_spent(old self, [ref]) }
 
   if not @resolvers.has(resolver) { fail :already_settled }
@@ -295,7 +304,16 @@ pub fn Session.resolve(edit self, resolver: Resolver, ref: Ref) fails Misuse {
   @resolvers.swap_remove(resolver)
   @resolve_node(resolver.promise, target)
   @graph.drop_all([resolver.promise, target])
+  spec resolved = self
+  prove @has_resolved(old self, resolver.promise, target)
   @finish_work()
+  proof stays_passed_on(
+    old self,
+    resolved,
+    self,
+    (old @graph).waiting_at(resolver.promise),
+    (old self).destination(target),
+  )
 }
 
 // Fails a promise, the calls that wait on it, and any that are made later.
@@ -314,8 +332,21 @@ pub fn Session.reject(edit self, resolver: Resolver, failure: Failure) fails Mis
 
 // Says what a reference is known to stand for so far.
 pub fn Session.status(self, ref: Ref) -> Status<Object> fails Misuse {
+  claim fails == not @refs.has(ref)
+  claim if succeeds {
+    match @destination(@refs[ref]) {
+      none => false
+      some(:queue(_)) => result is :unresolved
+      some(:object(object)) => identical(result, :local(object))
+      some(:peer(_)) => result is :unresolved | :remote
+      some(:failure(failure)) => identical(result, :broken(failure))
+    }
+  }
+
   var at = @node_of(ref)
   loop {
+    invariant @graph.stop(at) == @graph.stop(@refs[ref])
+
     match @graph.node(at).state {
       :alias => at = @graph.next(at)
       :object(object) => return :local(object)
@@ -353,7 +384,8 @@ pub fn Session.receive(edit self, take message: Message<Body>) fails ProtocolErr
 
 // Returns the oldest event that you haven't seen. Act on invocations in the order that they come.
 pub fn Session.next_event(edit self) -> Event<Object, Body>? {
-  claim result == (old @events).first()
+  claim identical(result, (old @events).first())
+  claim if result is not none { (old @events).items()[1..].is_prefix_of(@events.items()) }
   claim every id: CallId {
     seen = if result is some(event) and is_ending(event, id) { 1 } else { 0 }
     @endings_due(id) == (old self).endings_due(id) - seen

@@ -38,6 +38,7 @@ fn Session.link_or_break(edit self, promise: NodeId, target: NodeId) -> NodeId? 
 
 // Resolves a promise of this side's, and passes on what waited for it.
 fn Session.resolve_node(edit self, promise: NodeId, target: NodeId) {
+  claim (old @graph).state_of(promise) is not some(:broken(_) | :alias)
   claim @has_resolved(old self, promise, target)
   claim if (old self).obstacle(promise, target) is none { @graph.state_of(promise) is some(:alias) }
   claim if (old self).obstacle(promise, target) is none

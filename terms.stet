@@ -372,3 +372,30 @@ spec fn Session.only_announces(self) -> Bool {
 spec fn Session.has_same_callers(self, before: Session<Object, Body>) -> Bool {
   every id: CallId { @caller_of(id) == before.caller_of(id) }
 }
+
+// Calls keep their places in a line while more join it.
+proof fn stays_passed_on<Object: Owned + Copy, Body: Owned + Copy>(
+  before: Session<Object, Body>,
+  middle: Session<Object, Body>,
+  after: Session<Object, Body>,
+  items: [Item],
+  to: Place<Object>?,
+) {
+  require middle.events.items().is_prefix_of(after.events.items()) and after.keeps_failures(middle)
+  require before.is_closed or middle.outbox.is_prefix_of(after.outbox)
+  claim if middle.has_passed_on(before, items, to)
+      and (to is not some(:queue(_)) or after.graph.has_same_backlogs(middle.graph)) {
+    after.has_passed_on(before, items, to)
+  }
+
+  if to is some(:object(object)) {
+    prove after.events.items() == middle.events.items() + after.events.items()[middle.events.size..]
+    prove invoked_on(object, middle.events.items())
+      .is_prefix_of(invoked_on(object, after.events.items()))
+  }
+
+  if to is some(:peer(address)) and not before.is_closed {
+    prove after.outbox == middle.outbox + after.outbox[middle.outbox.size..]
+    prove sent_to(address, middle.outbox).is_prefix_of(sent_to(address, after.outbox))
+  }
+}

@@ -1,0 +1,46 @@
+// What mustn't happen to a user, whatever their session has been through. These are written with
+// the public methods alone, so a mistake in terms.stet can't make them true.
+import ./pipelining { Failure, Message, Misuse, Ref, Session }
+
+type Side = Session<Int, Int>
+
+pub fn a_promise_is_never_left_resolved_to_itself(take side: Side) -> Bool fails Misuse {
+  claim succeeds and result
+
+  (promise, resolver) = side.promise()
+  side.resolve(resolver, side.share(promise))
+  side.status(promise) == :broken(:cycle)
+}
+
+pub fn a_rejected_promise_never_recovers(
+  take side: Side,
+  failure: Failure,
+  later: Message<Int>,
+) -> Bool fails Misuse {
+  claim succeeds and result
+
+  (promise, resolver) = side.promise()
+  side.reject(resolver, failure)
+  side.receive(later) catch _ {}
+  side.status(promise) == :broken(failure)
+}
+
+pub fn a_released_handle_never_works_again(take side: Side, ref: Ref, later: Message<Int>) -> Bool {
+  claim result
+
+  side.release(ref) catch _ { return true }
+  side.receive(later) catch _ {}
+  _ = side.host(0)
+  _ = side.call(ref, 0) catch _ { return true }
+  false
+}
+
+pub fn a_call_never_ends_twice(take side: Side, later: Message<Int>) -> Bool {
+  claim result
+
+  some(:returned(ended, _) | :failed(ended, _)) = side.next_event() else return true
+  side.receive(later) catch _ {}
+  side.close()
+  some(:returned(next, _) | :failed(next, _)) = side.next_event() else return true
+  next != ended
+}
