@@ -128,6 +128,18 @@ fn promise_chain(is_ring: Bool) {
   check(run_out(edit client, edit server) == expected, "every call to end")
 }
 
+// Every call is made through the far end of a chain of promises that have already resolved.
+fn calls_down_a_resolved_chain() {
+  var client = Side.new(), server = Side.new(0)
+  promises = List.filled_by(size, _ => client.promise())
+  for at in 1..size { client.resolve(promises[at - 1].1, promises[at].0) }
+  client.resolve(promises[size - 1].1, client.peer_root())
+  for body in 0..size { _ = client.call(promises[0].0, body) }
+  check(client.usage().references == 2, "the middle of the chain to be collected")
+  client.release(promises[0].0)
+  check(run_out(edit client, edit server) == all_returned, "every call to return")
+}
+
 // A new promise is resolved to each call's result, and the next call is aimed at that promise. So
 // every resolution has the whole chain ahead of it. If `is_awaited`, it has a promise behind it
 // too.
@@ -164,6 +176,7 @@ fn main() {
   timed("a wide embargo", () => wide_embargo())
   timed("a chain of promises", () => promise_chain(is_ring: false))
   timed("a ring of promises", () => promise_chain(is_ring: true))
+  timed("calls down a resolved chain", () => calls_down_a_resolved_chain())
   timed("a chain of calls that turns back", () => chain_that_turns_back(Side.new(0), size))
   timed("a chain of calls and promises", () => chain_through_promises(is_awaited: false))
   timed("a chain of calls and awaited promises", () => chain_through_promises(is_awaited: true))

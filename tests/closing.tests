@@ -1,6 +1,6 @@
 // Losing the connection.
-import pipelining { Failure }
-import ./helpers { Side, carry, invoked, story }
+import pipelining { EmbargoId, ExportId, Failure, Flush, QuestionId }
+import ./helpers { Side, carry, hand_over, invoked, story }
 
 const lost: Text = "failed: {Failure.disconnected}"
 
@@ -41,4 +41,29 @@ test "a held call doesn't skip ahead of one that was lost" {
   _ = client.call(cache, "second")
   client.close()
   expect story(edit client) == ["returned echoed", lost, lost, "released cache"]
+}
+
+test "a closed session sends nothing, even about a flush that it was holding" {
+  var side = Side.new("disk")
+  (question, imported) = (QuestionId(1), ExportId(1))
+  side.receive(:call(question, :root, "take", [:promise(imported)]))
+  invocation = invoked(edit side, "disk.take")
+  side.answer(invocation.reply, "taken", invocation.refs)
+  side.receive(:resolve(imported, :yours(:root), true))
+  side.receive(:flush(:result(question, 0), Flush { embargo: EmbargoId(1), is_ours: true }))
+  side.close()
+  expect side.take_messages().is_empty()
+}
+
+test "calls from both sides still wait on a promise after closing, and then arrive in order" {
+  var client = Side.new(), server = Side.new("root")
+  (promise, resolver) = client.promise()
+  _ = server.call(hand_over(edit client, edit server, promise), "theirs")
+  carry(edit server, edit client)
+  _ = client.call(promise, "mine")
+  client.close()
+  expect story(edit client) == [lost]  // This is the call that handed the promise over.
+
+  client.resolve(resolver, client.host("file"))
+  expect story(edit client) == ["file.theirs", "file.mine"]
 }

@@ -57,6 +57,18 @@ test "a call with a reference that's gone gives nothing away" {
   expect story(edit side) == ["released kept"]
 }
 
+test "a handle that's given away is spent, and so is a resolver that's used" {
+  var side = Side.new()
+  (argument, result, target) = (side.host("argument"), side.host("result"), side.host("file"))
+  (promise, resolver) = side.promise()
+  _ = side.call(promise, "read", [argument])
+  side.resolve(resolver, target)
+  side.answer(invoked(edit side, "file.read").reply, "text", [result])
+
+  for ref in [argument, result, target] { expect side.release(ref) fails :ref_is_gone }
+  expect side.reject(resolver, :refused("late")) fails :already_settled
+}
+
 test "calls wait on a promise, and then arrive in order" {
   var side = Side.new()
   (promise, resolver) = side.promise()

@@ -1,6 +1,6 @@
 // The order of calls while a route gets shorter.
 import pipelining { Question }
-import ./helpers { Side, carry, exchange, invoked, returned, story }
+import ./helpers { Side, carry, exchange, hand_over, invoked, returned, story }
 
 // Answers the server's next invocation with the references that it was given.
 fn echo(edit server: Side, expected: Str = "disk.echo") {
@@ -53,6 +53,27 @@ test "a promise that stays remote has nothing to wait for" {
   _ = client.call(file, "second")
   carry(edit client, edit server)
   expect story(edit server) == ["file.first", "file.second"]
+}
+
+test "an imported promise that was never called has nothing to wait for" {
+  var client = Side.new(), server = Side.new("root")
+  (promise, resolver) = client.promise()
+  imported = hand_over(edit client, edit server, promise)
+  client.resolve(resolver, client.peer_root())
+  carry(edit client, edit server)
+  _ = server.call(imported, "get")
+  expect story(edit server) == ["root.get"]
+}
+
+test "a result that was promised before its call was sent, and never called, needn't wait" {
+  var client = Side.new(), server = Side.new("disk")
+  (disk, resolver) = client.promise()
+  cache = client.promised(client.call(disk, "echo", [client.host("cache")]))
+  client.resolve(resolver, client.peer_root())
+  carry(edit client, edit server)
+  echo(edit server)
+  carry(edit server, edit client)
+  expect client.status(cache) == :local("cache")
 }
 
 test "a promise that resolves to a second one, which turns back, keeps its order" {
