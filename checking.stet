@@ -50,7 +50,6 @@ fn Session.check_descriptors(self, descriptors: [Descriptor]) fails ProtocolErro
 
   var last = @last_import
   for at, descriptor in descriptors {
-    invariant @can_import(descriptors[..at])
     invariant every id: ExportId {
       (last < id) == (@last_import < id and is_newest(id, descriptors[..at]))
     }

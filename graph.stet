@@ -272,6 +272,5 @@ proof fn same_stop<Object: Owned>(before: Graph<Object>, after: Graph<Object>, s
   decreases before.links.depth(start)
 
   depth_falls(before.links, start)
-  if before.alias_for(start) is some(middle) { depth_falls(before.links, middle) }
   if after.alias_for(start) is some(next) { same_stop(before, after, next) }
 }

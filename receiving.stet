@@ -54,8 +54,6 @@ fn Session.take_answer(edit self, question: QuestionId, take body: Body, refs: [
   call = call_of(question)
   nodes = @import_all(refs)
   for index, slot in copy @unfinished(call).slots {
-    invariant @has_same_callers(old self)
-
     if index < nodes.size { @shorten(slot, nodes[index], turn_to(refs[index])) }
   }
 

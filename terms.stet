@@ -390,12 +390,9 @@ proof fn stays_passed_on<Object: Owned + Copy, Body: Owned + Copy>(
 
   if to is some(:object(object)) {
     prove after.events.items() == middle.events.items() + after.events.items()[middle.events.size..]
-    prove invoked_on(object, middle.events.items())
-      .is_prefix_of(invoked_on(object, after.events.items()))
   }
 
   if to is some(:peer(address)) and not before.is_closed {
     prove after.outbox == middle.outbox + after.outbox[middle.outbox.size..]
-    prove sent_to(address, middle.outbox).is_prefix_of(sent_to(address, after.outbox))
   }
 }
