@@ -371,6 +371,10 @@ pub fn Session.receive(edit self, take message: Message<Body>) fails ProtocolErr
   claim @is_closed == (fails or old @is_closed)
   claim if old @is_closed { succeeds and identical(self, old self) }
   claim if not @is_closed and (old self).is_idle() { @has_acted_on(old self, message) }
+  claim if not @is_closed and message is :flushed(embargo) { Session.lift(embargo: embargo) called }
+  claim if not @is_closed and message is :flush(_, flush) {
+    Session.route(item: :flush(Flush { ..flush, is_ours: not flush.is_ours })) called
+  }
 
   if @is_closed { return }
   @check(message) catch e {

@@ -165,6 +165,15 @@ fn Session.end_call(edit self, id: CallId) -> Call<Body> {
 fn Session.complete(edit self, id: CallId, take payload: Payload<Body>) {
   claim @has_returned(id, (old self).caller_of(id), (old payload).body, (old payload).nodes.size)
 
+  // Each promised result is resolved to the reference at its index, or fails if there's none.
+  claim (old @calls).get(id) is some(answered) and every index, slot in answered.slots {
+    if (old payload).nodes.get(index) is some(node) {
+      answered.stage is not :invoked or Session.resolve_node(promise: slot, target: node) called
+    } else {
+      Session.break_node(promise: slot, failure: :no_such_ref(index)) called
+    }
+  }
+
   call = @end_call(id)
   spec ended = self
   var nodes = take payload.nodes
@@ -172,6 +181,16 @@ fn Session.complete(edit self, id: CallId, take payload: Payload<Body>) {
     invariant @last_id >= ended.last_id and not @calls.has(id) and @has_spent(old self, [])
     invariant @keeps_failures(old self) and @graph.keeps_failures(old @graph)
     invariant every other: CallId { @endings_due(other) == ended.endings_due(other) }
+    invariant nodes.size == (old payload).nodes.size
+    invariant every at, done in call.slots {
+      if _rest.has(at) {
+        nodes.get(at) == (old payload).nodes.get(at)
+      } else if (old payload).nodes.get(at) is some(node) {
+        call.stage is not :invoked or Session.resolve_node(promise: done, target: node) called
+      } else {
+        Session.break_node(promise: done, failure: :no_such_ref(at)) called
+      }
+    }
 
     if index < nodes.size {
       // If the peer answered, its message has resolved the slot already.
@@ -207,22 +226,7 @@ fn Session.fail_call(edit self, id: CallId, failure: Failure) {
   claim @has_spread(old self, id, failure)
 
   call = @end_call(id)
-  spec ended = self
-  for _, slot in call.slots {
-    invariant identical(@calls, ended.calls)
-    invariant every node: NodeId {
-      waited = (old @graph).waiting_at(node)
-      @graph.waiting_at(node) == waited or @fails_each(ended, waited, failure)
-    }
-
-    invariant every index, done in call.slots {
-      _rest.has(index) or @fails_each(ended, (old @graph).waiting_at(done), failure)
-    }
-
-    @break_node(slot, failure)
-    @graph.drop(slot)
-  }
-
+  @break_slots(call.slots, failure)
   match call.caller {
     :user => @events.push_back(:failed(Question { call: id }, failure))
     :peer(_) if @is_closed => return
@@ -230,6 +234,28 @@ fn Session.fail_call(edit self, id: CallId, failure: Failure) {
   }
 
   @outcomes[id] = :failed(failure)
+}
+
+fn Session.break_slots(edit self, slots: Map<Size, NodeId>, failure: Failure) {
+  claim identical(@calls, old @calls)
+  claim every _, slot in slots {
+    @fails_each(old self, (old @graph).waiting_at(slot), failure)
+  }
+
+  for _, slot in slots {
+    invariant identical(@calls, old @calls)
+    invariant every node: NodeId {
+      waited = (old @graph).waiting_at(node)
+      @graph.waiting_at(node) == waited or @fails_each(old self, waited, failure)
+    }
+
+    invariant every index, done in slots {
+      _rest.has(index) or @fails_each(old self, (old @graph).waiting_at(done), failure)
+    }
+
+    @break_node(slot, failure)
+    @graph.drop(slot)
+  }
 }
 
 fn Session.forget_outcome(edit self, id: CallId) {

@@ -327,7 +327,7 @@ spec fn Session.has_acted_on(self, before: Session<Object, Body>, message: Messa
     :finish(question) => not @answers.has(question)
     :resolve(id, ..) => not before.imports.has(id) or @outbox.has(:release(id))
     :release(id) => not @exports.has(id)
-    :flush(..) | :flushed(_) => true  // See `route` and `lift`.
+    :flush(..) | :flushed(_) => true  // `receive` claims that these go to `route` and `lift`.
   }
 }
 
