@@ -88,24 +88,71 @@ the other side and back. So the session holds new calls, and sends a *flush* dow
 that has come through, the held calls follow, and later ones are delivered directly.
 
 ## What's proved, and what's tested
-Proved (the claims about a session are checked with Int as its object and body types):
-- Within one session, the links from promises to what they wait on never form a loop, and a link is
-  refused exactly when it would make one. Failing the promise then, and finding a cycle that crosses
-  the connection, are only tested.
-- A promise's queue is first in, first out, and joining two queues loses and reorders nothing.
-- A method refuses a handle exactly when it's not in the session's tables, or is given away twice in
-  one list, and then changes nothing. That the tables are kept right is only tested.
-- A message that's refused closes the session, and a closed session ignores messages.
+The proofs are about one session, one step at a time, in any state that it can reach. They cover the
+calls that don't panic, with Int or the demo's types for objects and bodies. The claims are written
+in the terms of terms.stet, except for a few in proved.stet that use only the public methods.
 
-Checked at run time, by a panic that only a bug in the package could cause: a session doesn't
-deliver or end the same call twice.
+### Proved, and where each proof stops
+- **Order.** A call that you make joins the line for where its reference leads, behind all that are
+  already in it. That line is a promise's queue, an object's invocations or, while the session is
+  open, the messages to an address. When a promise resolves, or a hold is lifted, its calls join the
+  next line in order. Events and messages come out in the order that they went in.
+  - The same goes for the other side's calls, except for one that's aimed at something the session
+    has no reference for yet, such as the first call to a result, and for those that a session
+    forwards after it has rejected a cycle.
+  - Calling a remote promise marks it. If a marked one turns out to lead back here, it holds new
+    calls and sends a flush. A flush goes behind the calls that were already sent or held where it
+    goes.
+  - Only tested: that a reference keeps its route and its mark between those steps, that a session
+    tells from the messages which promises lead back, that the hold lasts until every earlier call
+    is through, and the order of a reference that's passed on.
+- **Failure.** Each call of yours is either still open or has exactly one ending in the events,
+  until you take that ending. When you reject a promise, every call in its queue has failed for the
+  same reason before the method returns, and so does each one that you make later. When a call
+  fails, on either side, so do those that are queued on its results.
+  - Only tested: that an open call isn't left waiting where nothing will reach it, and which calls
+    `close` fails.
+- **No cycles.** If you resolve a promise to a reference that leads back to it within the session,
+  it fails with `cycle`, as do its calls. If the reference has already failed, they get that
+  failure, and in any other case the calls are passed on. The links from promises and results to
+  what they wait on never form a loop.
+  - Only tested: that each link lasts as long as the wait does, and cycles that cross the
+    connection.
+- **Handles.** A method refuses a handle exactly when it's not in the session's tables, or is given
+  away twice in one list, and then changes nothing. A `Ref` stays in them until you release it or
+  give it away. `answer` and `refuse` end the call, and give its caller your body or your failure.
+  Ending an invocation settles its promised results. `release` tells an object's owner if the count
+  of what refers to it falls to zero.
+  - Only tested: that those counts are right, that a call arrives with its own body, and that the
+    references in a call or an answer stand for what was given.
+- **Messages.** An open session refuses a message exactly when it breaks the protocol, as by naming
+  an export or a question that isn't in the tables. It then closes, and ignores the rest. An answer
+  or a failure that it accepts ends the call, and a release removes the export.
 
-Only tested:
-- The three guarantees from end to end, the single round trip, and that nothing leaks. Two sessions
-  do random things with delayed messages and lost connections, and a model with no queues or routes
-  judges each event (tests/simulation.tests). Some small races are tried under every order of their
-  first eight deliveries.
+### Checked at run time
+Only a bug in the package could cause one of these panics, and the proofs above rely on them: a call
+isn't delivered or ended twice, a promise that has resolved or failed isn't settled again, and a
+promise isn't forgotten while calls wait on it.
+
+### Only tested
+- The three guarantees from end to end, the single round trip, that a session never sends what the
+  other would refuse, and that nothing leaks. Two sessions do random things with delayed messages
+  and lost connections, and a model with no queues or routes judges each event
+  (tests/simulation.tests). Some small races are tried under every order of their first eight
+  deliveries.
 - That a lying peer can't crash a session, or reach an object that it wasn't given.
-- Size. Chains and queues of 100,000 calls take about a second or less (test/scale.stet). One step
-  isn't constant time: resolving a promise walks the chain of unanswered calls that its target waits
-  on. So does forwarding a call, in a session that has rejected a cycle.
+- `usage()`. Throughout both kinds of run, its calls, imports and exports have to equal a count
+  that's kept from the messages and events (tests/ledger.tests). Its references and flushes are
+  checked against bounds there, and exactly in a few examples.
+
+## Speed
+Chains and queues of 100,000 calls take about half a second or less, even if a new promise is
+resolved to each call's result (test/scale.stet). These steps take longer as a session holds more,
+so the limit that you set on `usage()` limits them too:
+- **Forwarding a call, in a session that has ever rejected a cycle,** walks the chain of unanswered
+  calls ahead of it. That's quadratic: a chain of 10,000 takes 0.5 s, and one of 40,000 takes 7.5 s.
+- Resolving a promise looks for a cycle. That costs about the smaller of the chain ahead of its
+  target and the number of references that wait on the promise. After a long search, a session keeps
+  an index for this, and is about a third slower, until no reference leads to another.
+- A promise that fails with `cycle` walks the chain ahead of each reference that's held for a flush.
+- `status` walks a chain of resolved promises, without shortening it.

@@ -92,7 +92,7 @@ fn chain_that_turns_back(take server: Side, count: Int) {
 }
 
 // A session that has rejected a cycle walks the chain for each call that it forwards. That's
-// quadratic, so this only checks the size that README.md gives a figure for.
+// quadratic, so this only checks a size that README.md gives a figure for.
 fn forwarding_after_a_cycle() {
   var server = Side.new(0)
   (promise, resolver) = server.promise()
