@@ -68,10 +68,17 @@ fn World.keep(edit self, side: Int, ref: Ref, reference: Int) {
   @players[side].handles.push(Handle { ref, reference })
 }
 
-fn World.call(edit self, side: Int, target: Handle, refs: [Ref], given: [Int]) {
+fn World.call(
+  edit self,
+  side: Int,
+  target: Handle,
+  refs: [Ref],
+  given: [Int],
+) -> ignorable Question {
   call = @model.call(target.reference, given)
   question = @players[side].session.call(target.ref, call, refs)
   @players[side].questions[question] = call
+  question
 }
 
 fn World.act(edit self, side: Int, action: Action) {
@@ -176,6 +183,9 @@ fn World.next_event(edit self, side: Int) -> Bool {
     :released(object) => {
       is_first_release = @released.add(object)
       expect is_first_release and @hosts[object] == side
+      for (_, call) in @players[side].replies {
+        expect @model.fate(@model.calls[call].through) != :object(object)
+      }
     }
   }
 
@@ -301,6 +311,87 @@ test "tangles of promises do what the model says" (seed: u64) {
   for _ in 0..50 {
     var world = World.new(u64(seeds.below(1 << 62)))
     world.tangle()
+    world.wind_down()
+  }
+}
+
+// A promise that one side will resolve to `target`, at some point in a run.
+data Planned { side: Int, resolver: Resolver, promise: Int, target: Handle }
+
+fn World.newest(self, side: Int) -> Handle {
+  @players[side].handles.last() else panic("it was just made")
+}
+
+// Makes a promise, which becomes the side's newest handle, and which no random action settles.
+fn World.plan(edit self, side: Int, target: Handle) -> Planned {
+  @act(side, :promise)
+  (resolver, promise) = @players[side].resolvers.pop() else panic("it was just made")
+  Planned { side, resolver, promise, target }
+}
+
+// Gives a side's newest handle to the other side, and returns that side.
+fn World.pass_newest(edit self, side: Int) -> Int {
+  given = @newest(side)
+  @act(side, :root)
+  @call(side, @newest(side), [@players[side].session.share(given.ref)], [given.reference])
+  @quiesce()
+  1 - side
+}
+
+// Calls a side's newest handle, and makes the promised result its newest.
+fn World.call_newest(edit self, side: Int) {
+  question = @call(side, @newest(side), [], [])
+  call = @players[side].questions[question]
+  @keep(side, @players[side].session.promised(question), @model.calls[call].results[0])
+}
+
+// Plans one long chain of promises and results, which crosses the connection again and again. It
+// ends at a root or, if it's a ring, at its own start.
+fn World.plan_chain(edit self, is_ring: Bool) -> List<Planned> {
+  @act(0, :root)
+  var side = 0, plans: List<Planned> = [@plan(0, @newest(0))]
+  results = @rng.below(3)
+  for _ in 0..@rng.below(10) {
+    if @rng.below(5) > 0 { side = @pass_newest(side) }
+    if @rng.below(5) < results {
+      @call_newest(side)
+    } else {
+      plans.push(@plan(side, @newest(side)))
+    }
+  }
+
+  if is_ring {
+    if side == 1 { _ = @pass_newest(side) }
+    plans[0].target = @newest(0)
+  }
+
+  plans
+}
+
+// Resolves the promises in any order, while both sides call them and pass them around.
+fn World.play_chain(edit self, take plans: List<Planned>) {
+  @focus = 100
+  var mix = List.filled(2 + @rng.below(12), Action.receive)
+  mix.grow_by(1 + @rng.below(3), :call)
+  for action in [Action.promised, :next_event] { mix.grow_by(@rng.below(2), action) }
+  pause = 1 + @rng.below(30)
+  for _ in 0..@rng.below(20) { @act(@rng.below(2), :call) }
+  while take_any(edit @rng, edit plans) is some(Planned { side, resolver, promise, target }) {
+    @model.set(promise, @model.given(target.reference))
+    edit session = @players[side].session
+    session.resolve(resolver, session.share(target.ref))
+    for _ in 0..@rng.below(pause) { @act(@rng.below(2), mix[@rng.below(mix.size)]) }
+  }
+
+  for _ in 0..60 { @act(@rng.below(2), mix[@rng.below(mix.size)]) }
+}
+
+test "long chains and rings of promises and results do what the model says" (seed: u64) {
+  set_time_limit(120s)
+  var seeds = random.new(seed)
+  for run in 0..50 {
+    var world = World.new(u64(seeds.below(1 << 62)))
+    world.play_chain(world.plan_chain(is_ring: run % 2 == 0))
     world.wind_down()
   }
 }
