@@ -1,6 +1,6 @@
 // Runs long chains and wide queues through the built package. Recursion would overflow the stack
 // at this size, and a quadratic step would take minutes.
-import pipelining { Ref, Session }
+import pipelining { Descriptor, ExportId, QuestionId, Ref, Session }
 
 const size = 100_000
 
@@ -55,9 +55,9 @@ fn run_out(edit client: Side, edit server: Side, take tally: Tally = Tally {}) -
 }
 
 // Aims each call at the result of the last, and releases `start`.
-fn call_in_a_chain(edit client: Side, start: Ref, first_body: Int, end: Int = size) {
+fn call_in_a_chain(edit client: Side, start: Ref, first_body: Int) {
   var target = start
-  for body in first_body..end {
+  for body in first_body..size {
     question = client.call(target, body)
     client.release(replace(edit target, client.promised(question)))
   }
@@ -81,23 +81,31 @@ fn failing_chain() {
   check(run_out(edit client, edit server) == Tally { failed: size }, "every call to fail")
 }
 
-fn chain_that_turns_back(take server: Side, count: Int) {
+fn chain_that_turns_back(take server: Side) {
   var client = Side.new()
   root = client.peer_root()
   echo = client.call(root, 0, [client.host(0)])
   client.release(root)
-  call_in_a_chain(edit client, client.promised(echo), 1, count)
-  expected = Tally { invoked: count, returned: count }
-  check(run_out(edit client, edit server) == expected, "every call to return")
+  call_in_a_chain(edit client, client.promised(echo), 1)
+  check(run_out(edit client, edit server) == all_returned, "every call to return")
 }
 
-// A session that has rejected a cycle walks the chain for each call that it forwards. That's
-// quadratic, so this only checks a size that README.md gives a figure for.
 fn forwarding_after_a_cycle() {
   var server = Side.new(0)
   (promise, resolver) = server.promise()
   server.resolve(resolver, promise)
-  chain_that_turns_back(server, 10_000)
+  chain_that_turns_back(server)
+}
+
+// The peer leaves many promises embargoed, and then says that as many others were cycles.
+fn cycles_among_embargoes() {
+  var server = Side.new(0)
+  promises = List.filled_by(2 * size, at => Descriptor.promise(ExportId(1 + at)))
+  server.receive(:call(QuestionId(0), :root, 0, promises))
+  for id in 1..=size { server.receive(:resolve(ExportId(id), :yours(:root), true)) }
+  for id in 1..=size {
+    server.receive(:resolve(ExportId(size + id), :broken(:cycle), false))
+  }
 }
 
 fn wide_embargo() {
@@ -177,8 +185,9 @@ fn main() {
   timed("a chain of promises", () => promise_chain(is_ring: false))
   timed("a ring of promises", () => promise_chain(is_ring: true))
   timed("calls down a resolved chain", () => calls_down_a_resolved_chain())
-  timed("a chain of calls that turns back", () => chain_that_turns_back(Side.new(0), size))
+  timed("a chain of calls that turns back", () => chain_that_turns_back(Side.new(0)))
   timed("a chain of calls and promises", () => chain_through_promises(is_awaited: false))
   timed("a chain of calls and awaited promises", () => chain_through_promises(is_awaited: true))
-  timed("10,000 calls that turn back after a cycle", () => forwarding_after_a_cycle())
+  timed("a chain of calls that turns back after a cycle", () => forwarding_after_a_cycle())
+  timed("cycles among embargoes", () => cycles_among_embargoes())
 }
