@@ -1,0 +1,123 @@
+// A peer piles something up, and then sends a burst of messages at the far end of the pile.
+// Whatever the two are, the session's work and memory have to grow with their sum, and not their
+// product.
+import pipelining { Address, Descriptor, ExportId, Flush, EmbargoId, Message, QuestionId }
+import sim
+import tasks
+import ./helpers { Side }
+
+const size = 2_000
+
+type Flood { side: Side, last_id: Int = 0 }
+
+fn Flood.new_id(edit self) -> Int {
+  @last_id += 1
+  @last_id
+}
+
+// The session's user answers "echo" with its own references, and leaves other calls unanswered.
+fn Flood.send(edit self, take message: Message<Text>) {
+  @side.receive(message)
+  while @side.next_event() is some(event) {
+    :invoked(call) = event else continue
+    if call.body == "echo" { @side.answer(call.reply, "", call.refs) }
+  }
+}
+
+// Makes a call, and returns the address of its result.
+fn Flood.call(edit self, target: Address, body: Str, refs: [Descriptor] = []) -> ignorable Address {
+  question = QuestionId(@new_id())
+  @send(:call(question, target, body, refs))
+  :result(question, 0)
+}
+
+// Gives the session a promise, and returns it along with an address that leads to it.
+fn Flood.promise(edit self) -> (ExportId, Address) {
+  id = ExportId(@new_id())
+  (id, @call(:root, "echo", [:promise(id)]))
+}
+
+fn Flood.chain_of_calls(edit self, start: Address) -> Address {
+  var end = start
+  for _ in 0..size { end = @call(end, "wait") }
+  end
+}
+
+fn Flood.chain_of_promises(edit self) -> Address {
+  (first, address) = @promise()
+  var last = first
+  for _ in 0..size {
+    next = ExportId(@new_id())
+    @send(:resolve(replace(edit last, next), :promise(next), false))
+  }
+
+  address
+}
+
+fn Flood.embargo(edit self, target: Address) -> ignorable Address {
+  (id, address) = @promise()
+  @send(:resolve(id, :yours(target), true))
+  address
+}
+
+fn Flood.cycle(edit self) {
+  (id, address) = @promise()
+  @send(:resolve(id, :yours(address), false))
+}
+
+type Pile = waiting_calls | forwarded_calls | circling_calls | resolved_promises | embargoes
+
+// Returns the far end of the pile.
+fn Flood.pile_up(edit self, pile: Pile) -> Address {
+  match pile {
+    :waiting_calls => @chain_of_calls(:root)
+    :forwarded_calls => @chain_of_calls(@promise().1)
+    :circling_calls => {
+      (id, start) = @promise()
+      end = @chain_of_calls(start)
+      @send(:resolve(id, :yours(end), false))
+      end
+    }
+    :resolved_promises => @chain_of_promises()
+    :embargoes => {
+      for _ in 1..size { @embargo(:root) }
+      @embargo(:root)
+    }
+  }
+}
+
+type Burst = calls | arguments | echoes | flushes | embargoes | cycles | reported_cycles
+
+fn Flood.send_burst(edit self, burst: Burst, end: Address) {
+  refs = List.filled(size, Descriptor.yours(end))
+  match burst {
+    :calls => for _ in 0..size { @call(end, "wait") }
+    :arguments => @call(:root, "wait", refs)
+    :echoes => @call(:root, "echo", refs)
+    :flushes => for _ in 0..size {
+      @send(:flush(end, Flush { embargo: EmbargoId(@new_id()), is_ours: true }))
+    }
+    :embargoes => for _ in 0..size { @embargo(end) }
+    :cycles => for _ in 0..size { @cycle() }
+    :reported_cycles => for _ in 0..size { @send(:resolve(@promise().0, :broken(:cycle), false)) }
+  }
+}
+
+fn run(pile: Pile, burst: Burst, is_after_a_cycle: Bool) {
+  var flood = Flood { side: Side.new("root") }
+  if is_after_a_cycle { flood.cycle() }
+  flood.send_burst(burst, flood.pile_up(pile))
+  flood.side.close()
+}
+
+test "a flood of messages costs no more than its size" {
+  (pile, burst, is_after_a_cycle) = (each(Pile.all), each(Burst.all), each(false, true))
+
+  // In a test, CPU time is a count of steps, so this doesn't depend on the machine.
+  bytes = tasks.isolated(
+    limits: tasks.Limits { cpu: :total(20ms) },
+    () => sim.bytes_allocated(() => run(pile, burst, is_after_a_cycle)),
+  )
+
+  expect bytes < 20_000 * size
+}
