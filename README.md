@@ -98,8 +98,8 @@ in the terms of terms.stet, except for a few in proved.stet that use only the pu
   open, the messages to an address. When a promise resolves, or a hold is lifted, its calls join the
   next line in order. Events and messages come out in the order that they went in.
   - The same goes for the other side's calls, except for one that's aimed at something the session
-    has no reference for yet, such as the first call to a result, and for those that a session
-    forwards after it has rejected a cycle.
+    has no reference for yet, such as the first call to a result, and for one that's bound to fail with
+    `cycle`, which fails instead of going back to the other side.
   - Calling a remote promise marks it. If a marked one turns out to lead back here, it holds new
     calls and sends a flush. A flush goes behind the calls that were already sent or held where it
     goes.
@@ -116,8 +116,8 @@ in the terms of terms.stet, except for a few in proved.stet that use only the pu
   it fails with `cycle`, as do its calls. If the reference has already failed, they get that
   failure, and in any other case the calls are passed on. The links from promises and results to
   what they wait on never form a loop.
-  - Only tested: that each link lasts as long as the wait does, and cycles that cross the
-    connection.
+  - Only tested: that each link lasts as long as the wait does, which other references are bound to
+    fail with a cycle, and cycles that cross the connection.
 - **Handles.** A method refuses a handle exactly when it's not in the session's tables, or is given
   away twice in one list, and then changes nothing. A `Ref` stays in them until you release it or
   give it away. `answer` and `refuse` end the call, and give its caller your body or your failure.
@@ -149,10 +149,7 @@ promise isn't forgotten while calls wait on it.
 Chains and queues of 100,000 calls take about half a second or less, even if a new promise is
 resolved to each call's result (test/scale.stet). These steps take longer as a session holds more,
 so the limit that you set on `usage()` limits them too:
-- **Forwarding a call, in a session that has ever rejected a cycle,** walks the chain of unanswered
-  calls ahead of it. That's quadratic: a chain of 10,000 takes 0.5 s, and one of 40,000 takes 7.5 s.
 - Resolving a promise looks for a cycle. That costs about the smaller of the chain ahead of its
-  target and the number of references that wait on the promise. After a long search, a session keeps
-  an index for this, and is about a third slower, until no reference leads to another.
-- A promise that fails with `cycle` walks the chain ahead of each reference that's held for a flush.
+  target and the number of references that wait on the promise. After a long search or a cycle, a
+  session keeps an index of those, and is about a third slower, until no reference leads to another.
 - `status` walks a chain of resolved promises, without shortening it.

@@ -33,10 +33,14 @@ pub type Graph<Object: Owned> {
   links: Links,
   // Nodes that nothing holds. They're removed later, so that dropping one never recurses.
   garbage: List<NodeId>,
-  pub readonly has_refused_cycle: Bool = false,
+  // Nodes that have failed with `cycle`, or are bound to because they lead to one that has.
+  pub readonly doomed: Set<NodeId> = Set(),
 }
   claim every id: NodeId {
     if @nodes.has(id) { @links.has_issued(id) }
+  }
+  claim every method except [node] {
+    every id: NodeId { @has_issued(id) or not (old self).has_issued(id) }
   }
   claim every method except [node] { @keeps_failures(old self) }
   // Only the graph's user moves calls, or changes a node's state.
@@ -56,12 +60,17 @@ pub fn Graph.add(edit self, take state: State<Object>, after: NodeId? = none) ->
   claim (old self).state_of(result) is none and identical(@state_of(result), some(state))
   claim if state is not :alias { @only_adds_to(old self) }
   claim if after is not none { @link_of(result) == after }
+  claim if after is some(earlier) and (old @doomed).has(earlier) { @doomed.has(result) }
   claim every id: NodeId {
     id == result or identical(@state_of(id), (old self).state_of(id))
   }
 
   id = @links.add(after)
-  if after is some(earlier) { @hold(earlier) }
+  if after is some(earlier) {
+    @hold(earlier)
+    if @doomed.has(earlier) { @doomed.add(id) }
+  }
+
   @nodes[id] = Node { state }
   prove if @state_of(id) is not some(:alias) {
     every start: NodeId { @stop(start) == (old self).stop(start) }
@@ -114,22 +123,17 @@ pub fn Graph.collect(edit self) -> State<Object>? {
   node = @nodes.swap_remove(id) else panic("a node becomes garbage once")
   if not node.backlog.is_empty() { panic("a node is held while anything waits at it") }
   @unlink(id)
+  @doomed.swap_remove(id)
   node.state
 }
 
 // Links a promise to what it resolves to, or returns false if that leads back to the promise.
 pub fn Graph.link(edit self, from: NodeId, to: NodeId) -> Bool {
   claim result == not (old self).leads_to(to, from)
-  claim if result {
-    from != to and @link_of(from) == to and @has_refused_cycle == old @has_refused_cycle
-  }
+  claim if result { from != to and @link_of(from) == to }
 
   previous = @links.get(from)
-  if not @links.link(from, to) {
-    @has_refused_cycle = true
-    return false
-  }
-
+  if not @links.link(from, to) { return false }
   @hold(to)
   if previous is some(id) { @drop(id) }
   true
@@ -182,17 +186,28 @@ pub fn Graph.follow(edit self, start: NodeId) -> NodeId {
   at
 }
 
-// Returns the failure that a node is bound to end in, if its chain already leads to one.
-pub fn Graph.failure_ahead(self, start: NodeId) -> Failure? {
-  var at = start
-  while @links.get(at) is some(next) { at = next }
-  if @node(at).state is :broken(failure) { failure } else { none }
+// Dooms a node and those that lead to it, and returns them. It doesn't go behind one that's already
+// doomed, so each is only searched for once.
+pub fn Graph.doom(edit self, start: NodeId) -> List<NodeId> {
+  var found = List<NodeId>(), unvisited: List<NodeId> = [start]
+  @doomed.add(start)
+  while unvisited.pop() is some(id) {
+    found.push(id)
+    for waiter in @links.waiters_of(id) {
+      if @doomed.add(waiter) { unvisited.push(waiter) }
+    }
+  }
+
+  found
 }
 
 // The claims above are written in terms of these definitions, which are never compiled.
 
 // A node's state, or none if it has been collected.
 pub spec fn Graph.state_of(self, id: NodeId) -> State<Object>? { @nodes.get(id)?.state }
+
+// Whether `add` has returned an id.
+pub spec fn Graph.has_issued(self, id: NodeId) -> Bool { @links.has_issued(id) }
 
 pub spec fn Graph.is_broken_or_gone(self, id: NodeId, failure: Failure) -> Bool {
   state = @state_of(id) else return @links.has_issued(id)
@@ -233,6 +248,7 @@ pub spec fn Graph.only_adds_to(self, before: Graph<Object>) -> Bool {
     @stop(id) == before.stop(id)
       and @waiting_at(id) == before.waiting_at(id)
       and (before.state_of(id) is none or identical(@state_of(id), before.state_of(id)))
+      and if before.has_issued(id) { @has_issued(id) and @doomed.has(id) == before.doomed.has(id) }
   }
 }
 

@@ -15,7 +15,8 @@ spec data Bound { steps: Int }
 pub type Links {
   next: Next = Map(),
   // The same links, by where they lead. Keeping this index slows every call by a third or more, so
-  // it's left empty until a search has been long, and is then kept until the last link goes.
+  // it's left empty until it's asked for or a search has been long, and is then kept until the last
+  // link goes.
   waiters: Waiters = Map(),
   last_id: Int = 0,
   // No chain is longer than this.
@@ -32,6 +33,18 @@ pub type Links {
 pub fn Links.new() -> Links { Links {} }
 
 pub fn Links.get(self, from: NodeId) -> NodeId? { @next.get(from) }
+
+// Returns the ids that link to `to`.
+pub fn Links.waiters_of(edit self, to: NodeId) -> List<NodeId> {
+  claim every from: NodeId {
+    if @get(from) == to { result.has(from) }
+  }
+
+  claim identical(self, Links { ..old self, waiters: @waiters })
+
+  if @waiters.is_empty() { @waiters = index_of(@next) }
+  if @waiters.get(to) is some(ids) { ids.keys() } else { [] }
+}
 
 // Returns a new id, linked to `to` if that's given. Nothing leads to a new id, so unlike `link`
 // this has no chain to search.

@@ -123,6 +123,9 @@ pub type Session<Object: Owned + Copy, Body: Owned + Copy> {
   claim every ref: Ref {
     if @refs.has(ref) { ref.id <= @last_id }
   }
+  claim every id: CallId {
+    if @calls.get(id) is some(call) { @graph.has_issued(call.target) }
+  }
   claim every method except [unfinished] { @last_id >= old @last_id }
   // A call that has ended stays ended.
   claim every method except [unfinished] {

@@ -19,7 +19,7 @@ fn Session.link_or_break(edit self, promise: NodeId, target: NodeId) -> NodeId? 
       and @graph.link_of(promise) == stop
       and place_of(@graph, stop) is not none | some(:failure(_))
       and @graph.is_like(old @graph)
-      and @graph.has_refused_cycle == (old @graph).has_refused_cycle
+      and identical(@graph.doomed, (old @graph).doomed)
       and identical(self, Session { ..old self, graph: @graph })
   } else {
     (old @graph).state_of(promise) is not some(:broken(_) | :alias)
@@ -32,7 +32,6 @@ fn Session.link_or_break(edit self, promise: NodeId, target: NodeId) -> NodeId? 
   }
 
   @break_node(promise, failure)
-  if failure is :cycle { @work.push_back(:break_doomed_embargoes) }
   none
 }
 
@@ -69,6 +68,7 @@ fn Session.break_node(edit self, promise: NodeId, failure: Failure) {
   }
 
   @graph.unlink(promise)
+  if failure is :cycle { @doom(promise) }
   @settle(promise, :broken(failure))
   @drain(promise, promise)
 }
@@ -185,6 +185,9 @@ fn Session.shorten(edit self, promise: NodeId, target: NodeId, turn: Turn) {
     if old_route.is_used { _ = @use_remote(stop) }
     @graph.node(promise).state = :alias
   }
+
+  // This may be a part of a cycle that was found without it.
+  if @graph.doomed.has(stop) { @doom(promise) }
 }
 
 fn Session.end_flush(edit self, flush: Flush) {
@@ -208,12 +211,15 @@ fn Session.lift(edit self, embargo: EmbargoId) {
   @graph.drop(promise)
 }
 
+// Marks what's bound to fail with `cycle` because it leads to `promise`.
+fn Session.doom(edit self, promise: NodeId) {
+  for id in @graph.doom(promise) {
+    if @graph.node(id).state is :embargoed { @work.push_back(:break_doomed_embargo(id)) }
+  }
+}
+
 // Embargoes in a cycle can hold each other's flushes, and would never be lifted. Their calls are
 // bound to fail, so there's no order to keep.
-fn Session.break_doomed_embargoes(edit self) {
-  for promise in @embargoes.values() {
-    if @graph.node(promise).state is :embargoed and @graph.failure_ahead(promise) is some(failure) {
-      @break_node(promise, failure)
-    }
-  }
+fn Session.break_doomed_embargo(edit self, promise: NodeId) {
+  if @graph.node(promise).state is :embargoed { @break_node(promise, :cycle) }
 }

@@ -28,7 +28,7 @@ type Work =
   | forward_slots(CallId)
   | announce(ExportId)
   | lift(EmbargoId)
-  | break_doomed_embargoes
+  | break_doomed_embargo(NodeId)
 
 fn Session.unfinished(self, id: CallId) -> edit Call<Body> {
   @calls.get(id) else panic("a call is in one place until it ends")
@@ -43,7 +43,10 @@ fn Session.start_call(
   spec place = (old self).destination(target)
 
   claim @caller_of(result) == caller
-  claim @has_just_passed_on(old self, [:call(result)], place)
+  claim if caller is :user or not (old self).stops_peer_at(target) {
+    @has_just_passed_on(old self, [:call(result)], place)
+  }
+
   claim if place is some(:failure(failure)) { @is_failing(result, caller, failure) }
   claim if place is some(:queue(_)) { identical(@work, old @work) }
   claim every other: CallId {
@@ -301,7 +304,7 @@ fn Session.do_work(edit self, work: Work) {
     :forward_slots(id) => @forward_slots(id)
     :announce(id) => @announce(id)
     :lift(embargo) => @lift(embargo)
-    :break_doomed_embargoes => @break_doomed_embargoes()
+    :break_doomed_embargo(promise) => @break_doomed_embargo(promise)
   }
 }
 

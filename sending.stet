@@ -36,20 +36,19 @@ fn Session.send_item(edit self, item: Item, target: Address) {
 }
 
 // A call that waits on its own result is forwarded back and forth, each copy aimed at the result of
-// the one before. By the time that the cycle is broken it's past the break, so the side that found
-// the cycle has to stop it. Other sessions skip the search, which is slow on a long chain of calls.
-fn Session.reason_not_to_forward(self, id: CallId) -> Failure? {
+// the one before. By the time that the cycle is broken it's past the break, so it has to be
+// stopped.
+fn Session.may_be_circling(self, id: CallId) -> Bool {
   call = @unfinished(id)
-  may_be_circling = call.caller is :peer(_) and @graph.has_refused_cycle
-  if may_be_circling { @graph.failure_ahead(call.target) } else { none }
+  call.caller is :peer(_) and @graph.doomed.has(call.target)
 }
 
 fn Session.send_call(edit self, id: CallId, target: Address) {
   claim @has_just_passed_on(old self, [:call(id)], :peer(target))
   claim @graph.is_like(old @graph) and @has_same_callers(old self)
 
-  if @reason_not_to_forward(id) is some(failure) {
-    @work.push_back(:fail_call(id, failure))
+  if @may_be_circling(id) {
+    @work.push_back(:fail_call(id, :cycle))
     return
   }
 

@@ -177,10 +177,20 @@ spec fn sent_to<Body>(address: Address, messages: [Message<Body>]) -> [CallId] {
   })
 }
 
-// Nothing is sent once the session is closed, and after a cycle the peer's calls may be stopped.
+// A call is the peer's, and is aimed at something that's bound to fail with `cycle`.
+spec fn Session.is_doomed_call(self, id: CallId) -> Bool {
+  @calls.get(id) is some(call) and call.caller is not :user and @graph.doomed.has(call.target)
+}
+
+// A new call of the peer's to this node would be doomed, and so wouldn't be sent back to it.
+spec fn Session.stops_peer_at(self, node: NodeId) -> Bool {
+  @graph.doomed.has(node) and @destination(node) is some(:peer(_))
+}
+
+// Nothing is sent once the session is closed, and the peer's doomed calls are stopped.
 spec fn Session.is_sure_to_send(self, items: [Item]) -> Bool {
   not @is_closed and every item in items {
-    if item is :call(id) and @graph.has_refused_cycle { @caller_of(id) is some(:user) }
+    if item is :call(id) { not @is_doomed_call(id) }
   }
 }
 
@@ -340,6 +350,7 @@ spec fn Session.has_taken_call(
   id = @answers.get(question) else return false
   place = before.destination_of(target) else return true
   if place is :failure(failure) { return @is_failing(id, :peer(question), failure) }
+  if before.node_for(target) is some(node) and before.stops_peer_at(node) { return true }
   @has_passed_on(before, [:call(id)], place)
 }
 
@@ -369,8 +380,11 @@ spec fn Session.only_announces(self) -> Bool {
   every work in @work.items() { work is :announce(_) }
 }
 
+// The same calls are open, for the same callers, and the same ones are doomed.
 spec fn Session.has_same_callers(self, before: Session<Object, Body>) -> Bool {
-  every id: CallId { @caller_of(id) == before.caller_of(id) }
+  every id: CallId {
+    @caller_of(id) == before.caller_of(id) and @is_doomed_call(id) == before.is_doomed_call(id)
+  }
 }
 
 // Calls keep their places in a line while more join it.

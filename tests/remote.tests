@@ -1,5 +1,5 @@
 // Calls between two sessions.
-import pipelining { Failure }
+import pipelining { ExportId, Failure, QuestionId }
 import ./helpers { Side, carry, exchange, hand_over, invoked, returned, story }
 
 test "opening a folder, opening a file and reading it take one round trip" {
@@ -155,4 +155,21 @@ test "a call that's already circling when its cycle is found is stopped" {
   right.answer(invoked(edit right, "root.ask").reply, "mine", [right.promised(from_right)])
   exchange(edit left, edit right)
   expect story(edit left) == ["returned mine", "failed: {Failure.cycle}"]
+}
+
+test "a chain that joins a cycle after it's found isn't forwarded either" {
+  var side = Side.new("root")
+  (echo, ring, late) = (QuestionId(1), ExportId(1), ExportId(2))
+  side.receive(:call(echo, :root, "echo", [:promise(ring), :promise(late)]))
+  invocation = invoked(edit side, "root.echo")
+  side.answer(invocation.reply, "echoed", invocation.refs)
+  side.receive(:call(QuestionId(2), :result(echo, 0), "circles", []))
+  side.receive(:call(QuestionId(3), :result(echo, 1), "joins", []))
+  for promise in [ring, late] {
+    side.receive(:resolve(promise, :yours(:result(QuestionId(2), 0)), false))
+  }
+
+  _ = side.take_messages()
+  side.receive(:call(QuestionId(4), :result(QuestionId(3), 0), "follows", []))
+  expect side.take_messages() == [:failed(QuestionId(4), :cycle)]
 }
