@@ -56,6 +56,18 @@ test "flushes that a peer piles up behind an embargo show in the usage" {
   expect side.usage().flushes == 5
 }
 
+test "passing on a reference exports it once, however many embargoes are ahead of it" {
+  var side = Side.new("disk")
+  side.receive(:call(first, :root, "take", [:promise(imported)]))
+  for id in 1..50 {
+    side.receive(:resolve(ExportId(id), :promise(ExportId(id + 1)), true))
+  }
+
+  some(:invoked(invocation)) = side.next_event() else panic("the call was to the root")
+  side.answer(invocation.reply, "taken", invocation.refs)
+  expect side.usage().exports == 1
+}
+
 // An honest program, and an attacker who sends it whatever gets past its checks.
 type Siege {
   rng: random.Rng,
