@@ -43,12 +43,12 @@ fn Flood.chain_of_calls(edit self, start: Address) -> Address {
   end
 }
 
-fn Flood.chain_of_promises(edit self) -> Address {
+fn Flood.chain_of_promises(edit self, is_held: fn(Int) -> Bool) -> Address {
   (first, address) = @promise()
   var last = first
-  for _ in 0..size {
+  for at in 0..size {
     next = ExportId(@new_id())
-    @send(:resolve(replace(edit last, next), :promise(next), false))
+    @send(:resolve(replace(edit last, next), :promise(next), is_held(at)))
   }
 
   address
@@ -65,7 +65,14 @@ fn Flood.cycle(edit self) {
   @send(:resolve(id, :yours(address), false))
 }
 
-type Pile = waiting_calls | forwarded_calls | circling_calls | resolved_promises | embargoes
+type Pile =
+  | waiting_calls
+  | forwarded_calls
+  | circling_calls
+  | resolved_promises
+  | held_promises
+  | partly_held_promises
+  | embargoes
 
 // Returns the far end of the pile.
 fn Flood.pile_up(edit self, pile: Pile) -> Address {
@@ -78,7 +85,9 @@ fn Flood.pile_up(edit self, pile: Pile) -> Address {
       @send(:resolve(id, :yours(end), false))
       end
     }
-    :resolved_promises => @chain_of_promises()
+    :resolved_promises => @chain_of_promises(_ => false)
+    :held_promises => @chain_of_promises(_ => true)
+    :partly_held_promises => @chain_of_promises(at => at % 3 == 0)
     :embargoes => {
       for _ in 1..size { @embargo(:root) }
       @embargo(:root)
