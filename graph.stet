@@ -171,11 +171,8 @@ pub fn Graph.follow(edit self, start: NodeId) -> NodeId {
     invariant @stop(at) == (old self).stop(start)
 
     spec before = self
-    middle = @next(at)
-    if @node(middle).state is :alias {
-      @links.skip(at)
-      @hold(@next(at))
-      @drop(middle)
+    if @node(@next(at)).state is :alias {
+      @skip(at)
       prove every id: NodeId { @stop(id) == before.stop(id) } by { same_stop(before, self, id) }
     }
 
@@ -184,6 +181,37 @@ pub fn Graph.follow(edit self, start: NodeId) -> NodeId {
   }
 
   at
+}
+
+// Returns where an embargoed promise leads, once it and any embargoes ahead of it are lifted. Like
+// `follow`, it shortens the path, but only an embargoed promise may skip an embargo. Its flush
+// waits at each one on its old route, so by the time that its own calls go on, there are none to
+// overtake.
+pub fn Graph.follow_past_embargoes(edit self, promise: NodeId) -> NodeId {
+  require @nodes.get(promise)?.state is some(:embargoed)
+  claim @state_of(result) is not none | some(:alias | :embargoed)
+  claim every id: NodeId { @stop(id) == (old self).stop(id) }
+
+  var at = promise
+  loop {
+    invariant @state_of(at) is some(:embargoed)
+    invariant every id: NodeId { @stop(id) == (old self).stop(id) }
+
+    next = @follow(@next(at))
+    if @node(next).state is not :embargoed { return next }
+    spec before = self
+    @skip(at)
+    prove every id: NodeId { @stop(id) == before.stop(id) } by { same_stop(before, self, id) }
+    at = next
+  }
+}
+
+// Makes a node's link skip one step of its chain.
+fn Graph.skip(edit self, from: NodeId) {
+  middle = @next(from)
+  @links.skip(from)
+  @hold(@next(from))
+  @drop(middle)
 }
 
 // Dooms a node and those that lead to it, and returns them. It doesn't go behind one that's already

@@ -131,7 +131,7 @@ fn Session.announce(edit self, id: ExportId) {
 
   promise = @exports.get(id) else panic("an export is announced before the peer can release it")
   is_held = @graph.node(promise).state is :embargoed
-  to = @describe(if is_held { @graph.next(promise) } else { promise })
+  to = @describe(if is_held { @graph.follow_past_embargoes(promise) } else { promise })
   @send(:resolve(id, to, is_held))
 }
 
