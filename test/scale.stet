@@ -108,6 +108,23 @@ fn cycles_among_embargoes() {
   }
 }
 
+// Calls wait at the head of a chain of embargoes, which the peer lifts from that end.
+fn lifting_a_chain_of_embargoes() {
+  var server = Side.new(0)
+  server.receive(:call(QuestionId(0), :root, 0, [:promise(ExportId(1))]))
+  some(:invoked(invocation)) = server.next_event() else panic("the call was to the root")
+  for id in 1..=size {
+    server.receive(:resolve(ExportId(id), :promise(ExportId(id + 1)), true))
+  }
+
+  for body in 0..size { _ = server.call(invocation.refs[0], body) }
+  for message in server.take_messages() {
+    if message is :flush(_, flush) { server.receive(:flushed(flush.embargo)) }
+  }
+
+  check(server.take_messages().size == size, "every call to be sent")
+}
+
 fn wide_embargo() {
   var client = Side.new(), server = Side.new(0), tally = Tally {}
   root = client.peer_root()
@@ -189,5 +206,6 @@ fn main() {
   timed("a chain of calls and promises", () => chain_through_promises(is_awaited: false))
   timed("a chain of calls and awaited promises", () => chain_through_promises(is_awaited: true))
   timed("a chain of calls that turns back after a cycle", () => forwarding_after_a_cycle())
+  timed("lifting a chain of embargoes", () => lifting_a_chain_of_embargoes())
   timed("cycles among embargoes", () => cycles_among_embargoes())
 }
