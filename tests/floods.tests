@@ -95,7 +95,7 @@ fn Flood.pile_up(edit self, pile: Pile) -> Address {
   }
 }
 
-type Burst = calls | arguments | echoes | flushes | embargoes | cycles | reported_cycles
+type Burst = calls | arguments | echoes | flushes | embargoes | lifts | cycles | reported_cycles
 
 fn Flood.send_burst(edit self, burst: Burst, end: Address) {
   refs = List.filled(size, Descriptor.yours(end))
@@ -107,6 +107,12 @@ fn Flood.send_burst(edit self, burst: Burst, end: Address) {
       @send(:flush(end, Flush { embargo: EmbargoId(@new_id()), is_ours: true }))
     }
     :embargoes => for _ in 0..size { @embargo(end) }
+    :lifts => {
+      for waiting in [Burst.calls, :flushes] { @send_burst(waiting, end) }
+      for message in @side.take_messages() {
+        if message is :flush(_, flush) and flush.is_ours { @send(:flushed(flush.embargo)) }
+      }
+    }
     :cycles => for _ in 0..size { @cycle() }
     :reported_cycles => for _ in 0..size { @send(:resolve(@promise().0, :broken(:cycle), false)) }
   }
