@@ -152,4 +152,5 @@ so the limit that you set on `usage()` limits them too:
 - Resolving a promise looks for a cycle. That costs about the smaller of the chain ahead of its
   target and the number of references that wait on the promise. After a long search or a cycle, a
   session keeps an index of those, and is about a third slower, until no reference leads to another.
+- Lifting a hold onto an unresolved promise of yours moves the held calls one at a time.
 - `status` walks a chain of resolved promises, without shortening it.

@@ -203,7 +203,14 @@ fn Session.lift(edit self, embargo: EmbargoId) {
   if @graph.node(promise).state is :embargoed {
     stop = @graph.follow(@graph.next(promise))
     prove has_same_places(@graph, old @graph)
-    @drain(promise, stop)
+
+    // Flushes wait at the next embargo too, but anywhere else each has to be routed.
+    if @graph.node(stop).state is :embargoed {
+      @join_backlog(promise, stop)
+    } else {
+      @drain(promise, stop)
+    }
+
     prove @has_passed_on(old self, (old @graph).waiting_at(promise), place_of(old @graph, stop))
     @graph.node(promise).state = :alias
   }
