@@ -2,6 +2,7 @@
 import pipelining { Address, Descriptor, EmbargoId, ExportId, Failure, Flush, Message }
 import pipelining { ProtocolError, Question, QuestionId, Ref, Reply, Resolver, Usage }
 import random
+import sim
 import ./helpers { Side, events, story }
 import ./ledger { Ledger }
 
@@ -66,6 +67,16 @@ test "passing on a reference exports it once, however many embargoes are ahead o
   some(:invoked(invocation)) = side.next_event() else panic("the call was to the root")
   side.answer(invocation.reply, "taken", invocation.refs)
   expect side.usage().exports == 1
+}
+
+test "naming a failed result many times doesn't copy its reason each time" {
+  var side = Side.new("disk")
+  side.receive(:call(first, :root, "x".repeat(100_000), []))
+  some(:invoked(invocation)) = side.next_event() else panic("the call was to the root")
+  side.refuse(invocation.reply, :refused("there's no {invocation.body}"))
+
+  refs = List.filled_by(500, index => Descriptor.yours(:result(first, index)))
+  expect sim.bytes_allocated(() => side.receive(:call(QuestionId(2), :root, "", refs))) < 1_000_000
 }
 
 // An honest program, and an attacker who sends it whatever gets past its checks.
