@@ -8,6 +8,10 @@
   It's taken to, since that call could never be delivered.
 - **Can there be more than two sides?** The spec speaks of two, so a session is one connection, and
   a reference can't be handed to another session.
+- **Should a failure's reason have a size limit?** It has none, and is never cut short. Each call or
+  promise that fails gets a copy, and so does each broken reference in a message. So if your program
+  passes a peer's references on, a peer can multiply a long reason by the number of references in
+  one message, which is an exception to rule 6. The alternative is to cut reasons at, say, 1 KB.
 
 ## Rules that always hold
 1. The calls that I make through one reference reach their target in the order that I made them,

@@ -1,12 +1,13 @@
 // A peer piles something up, and then sends a burst of messages at the far end of the pile.
 // Whatever the two are, the session's work and memory have to grow with their sum, and not their
 // product.
-import pipelining { Address, Descriptor, ExportId, Flush, EmbargoId, Message, QuestionId }
+import pipelining { Address, Descriptor, ExportId, Flush, EmbargoId, Message, Failure, QuestionId }
 import sim
 import tasks
 import ./helpers { Side }
 
 const size = 2_000
+const long_reason = Failure.refused("x".repeat(25 * size))
 
 type Flood { side: Side, last_id: Int = 0 }
 
@@ -15,12 +16,14 @@ fn Flood.new_id(edit self) -> Int {
   @last_id
 }
 
-// The session's user answers "echo" with its own references, and leaves other calls unanswered.
+// The session's user answers "echo" with its own references, refuses "refuse" at length, and leaves
+// other calls unanswered.
 fn Flood.send(edit self, take message: Message<Text>) {
   @side.receive(message)
   while @side.next_event() is some(event) {
     :invoked(call) = event else continue
     if call.body == "echo" { @side.answer(call.reply, "", call.refs) }
+    if call.body == "refuse" { @side.refuse(call.reply, long_reason) }
   }
 }
 
@@ -73,6 +76,8 @@ type Pile =
   | held_promises
   | partly_held_promises
   | embargoes
+  | refused_call
+  | call_refused_by_peer
 
 // Returns the far end of the pile.
 fn Flood.pile_up(edit self, pile: Pile) -> Address {
@@ -91,6 +96,13 @@ fn Flood.pile_up(edit self, pile: Pile) -> Address {
     :embargoes => {
       for _ in 1..size { @embargo(:root) }
       @embargo(:root)
+    }
+    :refused_call => @call(:root, "refuse")
+    :call_refused_by_peer => {
+      end = @call(@promise().1, "wait")
+      some(:call(question, ..)) = @side.take_messages().last() else panic("it was forwarded")
+      @send(:failed(question, long_reason))
+      end
     }
   }
 }
@@ -127,6 +139,12 @@ fn run(pile: Pile, burst: Burst, is_after_a_cycle: Bool) {
 
 test "a flood of messages costs no more than its size" {
   (pile, burst, is_after_a_cycle) = (each(Pile.all), each(Burst.all), each(false, true))
+
+  // Each call, promise or sent reference that fails has a copy of its reason, as NOTES.md says.
+  if pile is :refused_call | :call_refused_by_peer
+      and burst is :calls | :echoes | :embargoes | :lifts {
+    return
+  }
 
   // In a test, CPU time is a count of steps, so this doesn't depend on the machine.
   bytes = tasks.isolated(
