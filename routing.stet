@@ -18,8 +18,8 @@ type Call<Body: Owned> {
   slots: Map<Size, NodeId> = Map(),
 }
 
-// How a call ended. It holds its nodes.
-type Outcome = returned(List<NodeId>) | failed(Failure)
+// How a call ended. It holds its nodes. One broken node stands for every result of a failed call.
+type Outcome = returned(List<NodeId>) | failed(NodeId)
 
 // What one change leaves to be done after it. Putting it off keeps each change whole, and lets a
 // failure spread along a chain of any length without recursion.
@@ -129,7 +129,7 @@ fn Session.result_node(edit self, id: CallId, index: Size) -> NodeId {
     none => @graph.hold(@slot(id, index))
     some(:returned(nodes)) if index < nodes.size => @graph.hold(nodes[index])
     some(:returned(_)) => @graph.add(:broken(:no_such_ref(index)))
-    some(:failed(failure)) => @graph.add(:broken(failure))
+    some(:failed(node)) => @graph.hold(node)
   }
 }
 
@@ -236,7 +236,7 @@ fn Session.fail_call(edit self, id: CallId, failure: Failure) {
     :peer(question) => @send(:failed(question, failure))
   }
 
-  @outcomes[id] = :failed(failure)
+  @outcomes[id] = :failed(@graph.add(:broken(failure)))
 }
 
 fn Session.break_slots(edit self, slots: Map<Size, NodeId>, failure: Failure) {
@@ -263,7 +263,10 @@ fn Session.break_slots(edit self, slots: Map<Size, NodeId>, failure: Failure) {
 
 fn Session.forget_outcome(edit self, id: CallId) {
   outcome = @outcomes.swap_remove(id) else panic("an outcome is kept until its caller has heard")
-  if outcome is :returned(nodes) { @graph.drop_all(nodes) }
+  match outcome {
+    :returned(nodes) => @graph.drop_all(nodes)
+    :failed(node) => @graph.drop(node)
+  }
 }
 
 // Each public method that changes anything ends with this.

@@ -371,7 +371,7 @@ spec fn Session.node_in_result(self, id: CallId, index: Size) -> NodeId? {
   match @outcomes.get(id) {
     none => (try @calls.get(id)).slots.get(index)
     some(:returned(nodes)) => nodes.get(index)
-    some(:failed(_)) => none
+    some(:failed(node)) => node
   }
 }
 

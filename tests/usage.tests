@@ -55,7 +55,7 @@ test "calls that wait on an unanswered one are counted, with their targets and a
 
   expect story(edit side) == []
   side.refuse(reply, :refused("locked"))
-  expect side.usage() == Usage { ..only_root, calls: 6 }
+  expect side.usage() == Usage { ..nothing, references: 1 + 6, calls: 6 }
 
   side.close()
   expect side.usage() == nothing
