@@ -147,13 +147,23 @@ fn Siege.any_ref(edit self) -> Ref {
 
 fn Siege.behave(edit self) {
   ref = @any_ref()
-  match @rng.below(6) {
+  match @rng.below(9) {
     0 if @replies.pop() is some(reply) => @side.answer(reply, "", [ref])
     1 if @resolvers.pop() is some(resolver) => @side.resolve(resolver, ref)
     2 => {
       (promise, resolver) = @side.promise()
       @refs.extend([ref, promise])
       @resolvers.push(resolver)
+    }
+    // Letting go is what would show a reference that an attack has left with too few holds.
+    3 | 4 => {
+      while @rng.below(4) > 0 and @refs.pop() is some(other) { @side.release(other) }
+      @refs.push(ref)
+    }
+    5 => {
+      if @replies.pop() is some(reply) { @side.refuse(reply, :refused("no")) }
+      if @resolvers.pop() is some(resolver) { @side.reject(resolver, :refused("no")) }
+      @side.release(ref)
     }
     else => {
       question = @side.call(ref, "", [@any_ref()])
@@ -203,7 +213,7 @@ test "a lying peer causes no crash, no second ending and no leak" (seed: u64) {
   var siege = Siege { rng: random.new(seed), side: Side.new("public") }
   secret = siege.side.host("secret")
   siege.refs.push(siege.side.peer_root())
-  for _ in 0..600 {
+  for _ in 0..900 {
     if siege.rng.below(10) == 0 { siege.behave() } else { siege.attack() }
     siege.observe()
   }
