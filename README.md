@@ -121,10 +121,11 @@ in the terms of terms.stet, except for a few in proved.stet that use only the pu
 - **Handles.** A method refuses a handle exactly when it's not in the session's tables, or is given
   away twice in one list, and then changes nothing. A `Ref` stays in them until you release it or
   give it away. `answer` and `refuse` end the call, and give its caller your body or your failure.
-  Ending an invocation settles its promised results. `release` tells an object's owner if the count
-  of what refers to it falls to zero.
-  - Only tested: that those counts are right, that a call arrives with its own body, and that the
-    references in a call or an answer stand for what was given.
+  `host` and `peer_root` return references to your object and to the other side's root. A call that
+  needn't wait is delivered or sent with your body. Ending an invocation settles its promised
+  results. `release` tells an object's owner if the count of what refers to it falls to zero.
+  - Only tested: that those counts are right, that a call keeps its body if it waits or comes from
+    the other side, and that the references in a call or an answer stand for what was given.
 - **Messages.** An open session refuses a message exactly when it breaks the protocol, as by naming
   an export or a question that isn't in the tables. It then closes, and ignores the rest. An answer
   or a failure that it accepts ends the call, and a release removes the export.

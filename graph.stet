@@ -119,6 +119,10 @@ pub fn Graph.collect(edit self) -> State<Object>? {
     }
   }
 
+  claim every id: NodeId {
+    if (old @nodes).has(id) and not @nodes.has(id) { not @doomed.has(id) and @link_of(id) is none }
+  }
+
   id = try @garbage.pop()
   node = @nodes.swap_remove(id) else panic("a node becomes garbage once")
   if not node.backlog.is_empty() { panic("a node is held while anything waits at it") }

@@ -163,13 +163,21 @@ pub fn Session.new(take root: Object? = none) -> Session<Object, Body> {
 
 // Returns a reference to the other side's root object.
 pub fn Session.peer_root(edit self) -> Ref {
+  claim @refs.get(result) is some(node)
+    and @destination(node)
+      == if @is_closed { some(:failure(:disconnected)) } else { some(:peer(:root)) }
+
   root = Remote { address: :root, is_promise: false }
   @new_ref(@graph.add(if @is_closed { :broken(:disconnected) } else { :remote(root) }))
 }
 
 // Returns a reference to an object of yours. Each `host` is matched by one `released` event, once
 // nothing refers to the object.
-pub fn Session.host(edit self, take object: Object) -> Ref { @new_ref(@graph.add(:object(object))) }
+pub fn Session.host(edit self, take object: Object) -> Ref {
+  claim @refs.get(result) is some(node) and identical(@destination(node), some(:object(object)))
+
+  @new_ref(@graph.add(:object(object)))
+}
 
 // Returns a second handle for the same reference, to release or give away separately.
 pub fn Session.share(edit self, ref: Ref) -> Ref fails Misuse {
@@ -221,6 +229,10 @@ pub fn Session.call(edit self, target: Ref, take body: Body, refs: [Ref] = []) -
 
   claim if succeeds and (old self).destination((old @refs)[target]) is some(:failure(failure)) {
     @is_failing(result.call, :user, failure)
+  }
+
+  claim if succeeds {
+    @has_carried(old self, body, (old self).destination((old @refs)[target]))
   }
 
   node = @node_of(target)

@@ -47,6 +47,7 @@ fn Session.start_call(
     @has_just_passed_on(old self, [:call(result)], place)
   }
 
+  claim if caller is :user { @has_carried(old self, (old payload).body, place) }
   claim if place is some(:failure(failure)) { @is_failing(result, caller, failure) }
   claim if place is some(:queue(_)) { identical(@work, old @work) }
   claim every other: CallId {
@@ -66,6 +67,11 @@ fn Session.route(edit self, item: Item, target: NodeId) {
 
   claim @has_just_passed_on(old self, [item], place)
   claim if place is some(:peer(_)) { @has_used((old @graph).stop(target)) }
+  claim if item is :call(id)
+      and not (old self).is_doomed_call(id)
+      and (old self).body_of(id) is some(body) {
+    @has_carried(old self, body, place)
+  }
 
   // A flush stays behind the calls that were sent or held ahead of it.
   claim if item is :flush(flush) and place is some(:peer(address)) and not @is_closed {
@@ -113,6 +119,7 @@ fn Session.advance(edit self, id: CallId, take stage: Stage<Body>) -> Payload<Bo
 
 fn Session.invoke(edit self, id: CallId, take object: Object) {
   claim @has_just_passed_on(old self, [:call(id)], :object(object)) and @has_same_callers(old self)
+  claim (old self).body_of(id) is some(said) and @has_carried(old self, said, :object(object))
 
   Payload { body, nodes } = @advance(id, :invoked)
   refs = @new_refs(nodes)

@@ -46,6 +46,9 @@ fn Session.may_be_circling(self, id: CallId) -> Bool {
 fn Session.send_call(edit self, id: CallId, target: Address) {
   claim @has_just_passed_on(old self, [:call(id)], :peer(target))
   claim @graph.is_like(old @graph) and @has_same_callers(old self)
+  claim if not (old self).is_doomed_call(id) and (old self).body_of(id) is some(said) {
+    @has_carried(old self, said, :peer(target))
+  }
 
   if @may_be_circling(id) {
     @work.push_back(:fail_call(id, :cycle))

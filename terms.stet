@@ -225,6 +225,27 @@ spec fn Session.has_just_passed_on(
   }
 }
 
+// If a call can leave for a place at once, the first new event or message has its body.
+spec fn Session.has_carried(
+  self,
+  before: Session<Object, Body>,
+  body: Body,
+  to: Place<Object>?,
+) -> Bool {
+  match to {
+    some(:object(_)) =>
+      @events.items().get(before.events.size) is some(:invoked(call)) and identical(call.body, body)
+    some(:peer(_)) if not before.is_closed =>
+      @outbox.get(before.outbox.size) is some(:call(_, _, said, _)) and identical(said, body)
+    else => true
+  }
+}
+
+// What a call says, or none if it has been delivered or sent.
+spec fn Session.body_of(self, id: CallId) -> Body? {
+  if (try @calls.get(id)).stage is :waiting(payload) { payload.body } else { none }
+}
+
 // Where a call to a node would end up now.
 spec fn Session.destination(self, node: NodeId) -> Place<Object>? {
   place_of(@graph, @graph.stop(node))
