@@ -72,9 +72,12 @@ spreading. Build it with `stet build demo/main.stet -o tmp/demo`, and run `tmp/d
 - After you use a session, take its events and then send its messages, even if you made no call.
 - Every `Ref` that you get is yours to release, including those in events. Putting one in `refs`, or
   passing it to `resolve`, gives it away, so `share` it first if you still need it.
-- A handle only works with the session that it came from. Nothing detects a mix-up.
+- A handle only works with the session that it came from. Nothing detects a mix-up, and in another
+  session it may stand for some other object.
 - A session sets no limits or timeouts. If you don't trust the other side, limit the size of its
-  messages, and close the session when `usage()` gets too high.
+  messages, and close the session when `usage()` gets too high. Keep the reasons for failures short
+  too, both yours and those in its messages, since each failed call and each broken reference that's
+  sent has its own copy.
 
 ## What it guarantees
 - **Order.** Calls through one reference reach their target in order, even when its route shortens.
@@ -142,7 +145,10 @@ promise isn't forgotten while calls wait on it.
   (tests/simulation.tests). Some small races are tried under every order of their first eight
   deliveries.
 - That a lying peer can't crash a session, or reach an object that it wasn't given.
-- `usage()`. Throughout both kinds of run, its calls, imports and exports have to equal a count
+- That a burst of messages costs time and memory in proportion to its size, whichever of several
+  kinds of chain or queue the peer has piled up first (tests/floods.tests). The exceptions are long
+  reasons for failures, and the steps that are listed below.
+- `usage()`. Throughout the random runs, its calls, imports and exports have to equal a count
   that's kept from the messages and events (tests/ledger.tests). Its references and flushes are
   checked against bounds there, and exactly in a few examples.
 
@@ -153,5 +159,11 @@ so the limit that you set on `usage()` limits them too:
 - Resolving a promise looks for a cycle. That costs about the smaller of the chain ahead of its
   target and the number of references that wait on the promise. After a long search or a cycle, a
   session keeps an index of those, and is about a third slower, until no reference leads to another.
+  A lying peer can have that search repeated for each answer, which takes about 5 s in all with two
+  chains of 20,000 calls.
 - Lifting a hold onto an unresolved promise of yours moves the held calls one at a time.
-- `status` walks a chain of resolved promises, without shortening it.
+- `status` walks a chain of resolved promises, without shortening it. Asking after each of 20,000
+  resolutions takes about 3 s in all, unless calls through the reference shorten the chain.
+
+A call follows its route one hop at a time. So if a chain's results alternate between the two sides,
+each call is forwarded once for every call ahead of it, and n calls take about 3n² messages.
