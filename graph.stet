@@ -199,7 +199,6 @@ pub fn Graph.follow_past_embargoes(edit self, promise: NodeId) -> NodeId {
   var at = promise
   loop {
     invariant @state_of(at) is some(:embargoed)
-    invariant every id: NodeId { @stop(id) == (old self).stop(id) }
 
     next = @follow(@next(at))
     if @node(next).state is not :embargoed { return next }

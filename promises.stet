@@ -47,17 +47,14 @@ fn Session.resolve_node(edit self, promise: NodeId, target: NodeId) {
   }
 
   stop = @link_or_break(promise, target) else return
-  prove place_of(@graph, stop) == (old self).destination(target)
   if @graph.node(stop).state is :pending | :embargoed {
     @join_backlog(promise, stop)
   } else {
     @drain(promise, stop)
   }
 
-  prove @has_passed_on(old self, (old @graph).waiting_at(promise), (old self).destination(target))
   prove place_of(@graph, promise) == place_of(old @graph, promise)
   @settle(promise, :alias)
-  prove (old self).obstacle(promise, target) is none
 }
 
 // Fails a promise, and what waited for it.

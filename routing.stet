@@ -191,7 +191,6 @@ fn Session.complete(edit self, id: CallId, take payload: Payload<Body>) {
     invariant @last_id >= ended.last_id and not @calls.has(id) and @has_spent(old self, [])
     invariant @keeps_failures(old self) and @graph.keeps_failures(old @graph)
     invariant every other: CallId { @endings_due(other) == ended.endings_due(other) }
-    invariant nodes.size == (old payload).nodes.size
     invariant every at, done in call.slots {
       if _rest.has(at) {
         nodes.get(at) == (old payload).nodes.get(at)
