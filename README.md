@@ -16,7 +16,7 @@ import rpc/pipelining { Session }
 type Side = Session<Text, Text>
 
 fn main() {
-  var client = Side.new(), server = Side.new("disk")
+  var client = Side.new(1), server = Side.new(2, "disk")
 
   disk = client.peer_root()
   folder = client.promised(client.call(disk, "docs"))
@@ -56,7 +56,7 @@ spreading. Build it with `stet build demo/main.stet -o tmp/demo`, and run `tmp/d
 ## The calls
 | Call | What it does |
 |-|-|
-| `Session.new(root)` | Starts one side. The root, if you give one, is the object that the other side can always call. |
+| `Session.new(id, root)` | Starts one side. The id is any Int that you choose, such as the number of the connection. It's never sent, so the other side's may be the same. The root, if you give one, is the object that the other side can always call. |
 | `peer_root()`, `host(object)` | Return a `Ref` to the other side's root, or to an object of yours. |
 | `call(target, body, refs)` | Makes a call, and returns its `Question`. |
 | `promised(question, index)` | Returns the `Ref` that the answer will have at `index`, which is 0 by default. |

@@ -87,6 +87,7 @@ Misuse is Shown {
 }
 
 pub type Session<Object: Owned + Copy, Body: Owned + Copy> {
+  internal readonly id: Int,
   pub readonly is_closed: Bool = false,
   graph: Graph<Object> = Graph.new(),
   last_id: Int = 0,
@@ -152,11 +153,12 @@ pub type Session<Object: Owned + Copy, Body: Owned + Copy> {
   // A promise that has failed stays failed.
   claim every method except [unfinished] { @graph.keeps_failures(old @graph) }
 
-// `root` is the object that the other side can call without having been given it.
-pub fn Session.new(take root: Object? = none) -> Session<Object, Body> {
-  claim result.is_idle()
+// `id` is any number that your other sessions don't have, and is never sent. `root` is the object
+// that the other side can call without having been given it.
+pub fn Session.new(id: Int, take root: Object? = none) -> Session<Object, Body> {
+  claim result.id == id and result.is_idle()
 
-  var session = Session<Object, Body> {}
+  var session = Session<Object, Body> { id }
   if take root is some(object) { session.root = session.graph.add(:object(object)) }
   session
 }

@@ -75,7 +75,7 @@ fn carry(edit from: Side, edit to: Side, arrow: Str) {
 }
 
 fn main() {
-  var client = Side.new(), server = Side.new(:folder(""))
+  var client = Side.new(1), server = Side.new(2, :folder(""))
   for folder in ["docs", "music"] {
     Console.print("Reading /{folder}/notes.txt")
     reading = ask_to_read(edit client, folder, "notes.txt")

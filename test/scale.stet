@@ -68,13 +68,13 @@ fn call_in_a_chain(edit client: Side, start: Ref, first_body: Int) {
 const all_returned = Tally { invoked: size, returned: size }
 
 fn remote_chain() {
-  var client = Side.new(), server = Side.new(0)
+  var client = Side.new(1), server = Side.new(2, 0)
   call_in_a_chain(edit client, client.peer_root(), 0)
   check(run_out(edit client, edit server) == all_returned, "every call to return")
 }
 
 fn failing_chain() {
-  var client = Side.new(), server = Side.new(0)
+  var client = Side.new(1), server = Side.new(2, 0)
   (promise, resolver) = client.promise()
   call_in_a_chain(edit client, promise, 0)
   client.reject(resolver, :refused("no"))
@@ -82,7 +82,7 @@ fn failing_chain() {
 }
 
 fn chain_that_turns_back(take server: Side) {
-  var client = Side.new()
+  var client = Side.new(1)
   root = client.peer_root()
   echo = client.call(root, 0, [client.host(0)])
   client.release(root)
@@ -91,7 +91,7 @@ fn chain_that_turns_back(take server: Side) {
 }
 
 fn forwarding_after_a_cycle() {
-  var server = Side.new(0)
+  var server = Side.new(2, 0)
   (promise, resolver) = server.promise()
   server.resolve(resolver, promise)
   chain_that_turns_back(server)
@@ -99,7 +99,7 @@ fn forwarding_after_a_cycle() {
 
 // The peer leaves many promises embargoed, and then says that as many others were cycles.
 fn cycles_among_embargoes() {
-  var server = Side.new(0)
+  var server = Side.new(2, 0)
   promises = List.filled_by(2 * size, at => Descriptor.promise(ExportId(1 + at)))
   server.receive(:call(QuestionId(0), :root, 0, promises))
   for id in 1..=size { server.receive(:resolve(ExportId(id), :yours(:root), true)) }
@@ -110,7 +110,7 @@ fn cycles_among_embargoes() {
 
 // Calls wait at the head of a chain of embargoes, which the peer lifts from that end.
 fn lifting_a_chain_of_embargoes() {
-  var server = Side.new(0)
+  var server = Side.new(2, 0)
   server.receive(:call(QuestionId(0), :root, 0, [:promise(ExportId(1))]))
   some(:invoked(invocation)) = server.next_event() else panic("the call was to the root")
   for id in 1..=size {
@@ -126,7 +126,7 @@ fn lifting_a_chain_of_embargoes() {
 }
 
 fn wide_embargo() {
-  var client = Side.new(), server = Side.new(0), tally = Tally {}
+  var client = Side.new(1), server = Side.new(2, 0), tally = Tally {}
   root = client.peer_root()
   own = client.promised(client.call(root, 0, [client.host(0)]))
   _ = carry(edit client, edit server)
@@ -142,7 +142,7 @@ fn wide_embargo() {
 
 // Each promise has a call waiting, and resolves to the next. The backlog grows as it's handed on.
 fn promise_chain(is_ring: Bool) {
-  var client = Side.new(), server = Side.new(0)
+  var client = Side.new(1), server = Side.new(2, 0)
   promises = List.filled_by(size, _ => client.promise())
   for at, (promise, _) in promises { _ = client.call(promise, size - 1 - at) }
   for at in 1..size { client.resolve(promises[at - 1].1, promises[at].0) }
@@ -155,7 +155,7 @@ fn promise_chain(is_ring: Bool) {
 
 // Every call is made through the far end of a chain of promises that have already resolved.
 fn calls_down_a_resolved_chain() {
-  var client = Side.new(), server = Side.new(0)
+  var client = Side.new(1), server = Side.new(2, 0)
   promises = List.filled_by(size, _ => client.promise())
   for at in 1..size { client.resolve(promises[at - 1].1, promises[at].0) }
   client.resolve(promises[size - 1].1, client.peer_root())
@@ -169,7 +169,7 @@ fn calls_down_a_resolved_chain() {
 // every resolution has the whole chain ahead of it. If `is_awaited`, it has a promise behind it
 // too.
 fn chain_through_promises(is_awaited: Bool) {
-  var client = Side.new(), server = Side.new(0)
+  var client = Side.new(1), server = Side.new(2, 0)
   var target = client.peer_root()
   for body in 0..size {
     question = client.call(target, body)
@@ -202,7 +202,7 @@ fn main() {
   timed("a chain of promises", () => promise_chain(is_ring: false))
   timed("a ring of promises", () => promise_chain(is_ring: true))
   timed("calls down a resolved chain", () => calls_down_a_resolved_chain())
-  timed("a chain of calls that turns back", () => chain_that_turns_back(Side.new(0)))
+  timed("a chain of calls that turns back", () => chain_that_turns_back(Side.new(2, 0)))
   timed("a chain of calls and promises", () => chain_through_promises(is_awaited: false))
   timed("a chain of calls and awaited promises", () => chain_through_promises(is_awaited: true))
   timed("a chain of calls that turns back after a cycle", () => forwarding_after_a_cycle())

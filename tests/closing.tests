@@ -5,7 +5,7 @@ import ./helpers { Side, carry, hand_over, invoked, story }
 const lost: Text = "failed: {Failure.disconnected}"
 
 test "closing fails each call that needs the other side, once" {
-  var client = Side.new()
+  var client = Side.new(1)
   folder = client.promised(client.call(client.peer_root(), "open", [client.host("watcher")]))
   _ = client.call(folder, "list")
   client.close()
@@ -18,7 +18,7 @@ test "closing fails each call that needs the other side, once" {
 }
 
 test "an invocation can be answered after closing, and local calls still work" {
-  var client = Side.new(), server = Side.new("disk")
+  var client = Side.new(1), server = Side.new(2, "disk")
   _ = client.call(client.peer_root(), "open")
   carry(edit client, edit server)
   reply = invoked(edit server, "disk.open").reply
@@ -31,7 +31,7 @@ test "an invocation can be answered after closing, and local calls still work" {
 }
 
 test "a held call doesn't skip ahead of one that was lost" {
-  var client = Side.new(), server = Side.new("disk")
+  var client = Side.new(1), server = Side.new(2, "disk")
   cache = client.promised(client.call(client.peer_root(), "echo", [client.host("cache")]))
   carry(edit client, edit server)
   invocation = invoked(edit server, "disk.echo")
@@ -44,7 +44,7 @@ test "a held call doesn't skip ahead of one that was lost" {
 }
 
 test "a closed session sends nothing, even about a flush that it was holding" {
-  var side = Side.new("disk")
+  var side = Side.new(1, "disk")
   (question, imported) = (QuestionId(1), ExportId(1))
   side.receive(:call(question, :root, "take", [:promise(imported)]))
   invocation = invoked(edit side, "disk.take")
@@ -56,7 +56,7 @@ test "a closed session sends nothing, even about a flush that it was holding" {
 }
 
 test "calls from both sides still wait on a promise after closing, and then arrive in order" {
-  var client = Side.new(), server = Side.new("root")
+  var client = Side.new(1), server = Side.new(2, "root")
   (promise, resolver) = client.promise()
   _ = server.call(hand_over(edit client, edit server, promise), "theirs")
   carry(edit server, edit client)

@@ -131,7 +131,7 @@ fn Flood.send_burst(edit self, burst: Burst, end: Address) {
 }
 
 fn run(pile: Pile, burst: Burst, is_after_a_cycle: Bool) {
-  var flood = Flood { side: Side.new("root") }
+  var flood = Flood { side: Side.new(1, "root") }
   if is_after_a_cycle { flood.cycle() }
   flood.send_burst(burst, flood.pile_up(pile))
   flood.side.close()

@@ -34,7 +34,7 @@ const violations: List<(Message<Text>, ProtocolError)> = [
 
 test "a message that breaks the protocol closes the session, and does nothing else" {
   (message, error) = violations[each(0..violations.size)]
-  var server = Side.new("disk")
+  var server = Side.new(2, "disk")
   server.receive(:call(first, :root, "open", [:object(imported)]))
   _ = server.call(server.peer_root(), "ping")
 
@@ -45,7 +45,7 @@ test "a message that breaks the protocol closes the session, and does nothing el
 }
 
 test "flushes that a peer piles up behind an embargo show in the usage" {
-  var side = Side.new("disk")
+  var side = Side.new(1, "disk")
   side.receive(:call(first, :root, "take", [:promise(imported)]))
   some(:invoked(invocation)) = side.next_event() else panic("the call was to the root")
   side.answer(invocation.reply, "taken", invocation.refs)
@@ -58,7 +58,7 @@ test "flushes that a peer piles up behind an embargo show in the usage" {
 }
 
 test "passing on a reference exports it once, however many embargoes are ahead of it" {
-  var side = Side.new("disk")
+  var side = Side.new(1, "disk")
   side.receive(:call(first, :root, "take", [:promise(imported)]))
   for id in 1..50 {
     side.receive(:resolve(ExportId(id), :promise(ExportId(id + 1)), true))
@@ -70,7 +70,7 @@ test "passing on a reference exports it once, however many embargoes are ahead o
 }
 
 test "naming a failed result many times doesn't copy its reason each time" {
-  var side = Side.new("disk")
+  var side = Side.new(1, "disk")
   side.receive(:call(first, :root, "x".repeat(100_000), []))
   some(:invoked(invocation)) = side.next_event() else panic("the call was to the root")
   side.refuse(invocation.reply, :refused("there's no {invocation.body}"))
@@ -210,7 +210,7 @@ fn Siege.observe(edit self) {
 
 test "a lying peer causes no crash, no second ending and no leak" (seed: u64) {
   set_time_limit(120s)
-  var siege = Siege { rng: random.new(seed), side: Side.new("public") }
+  var siege = Siege { rng: random.new(seed), side: Side.new(1, "public") }
   secret = siege.side.host("secret")
   siege.refs.push(siege.side.peer_root())
   for _ in 0..900 {

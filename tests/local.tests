@@ -3,7 +3,7 @@ import pipelining { Failure }
 import ./helpers { Side, invoked, returned, story }
 
 test "a call reaches its object, and references go both ways" {
-  var side = Side.new()
+  var side = Side.new(1)
   folder = side.host("folder")
   question = side.call(folder, "open", [side.host("watcher")])
   open = invoked(edit side, "folder.open")
@@ -18,7 +18,7 @@ test "a call reaches its object, and references go both ways" {
 }
 
 test "an invocation is answered once" {
-  var side = Side.new()
+  var side = Side.new(1)
   folder = side.host("folder")
   _ = side.call(folder, "open")
   reply = invoked(edit side, "folder.open").reply
@@ -29,7 +29,7 @@ test "an invocation is answered once" {
 }
 
 test "an object is released after its last reference and its last call" {
-  var side = Side.new()
+  var side = Side.new(1)
   file = side.host("file")
   second = side.share(file)
   _ = side.call(file, "read")
@@ -42,7 +42,7 @@ test "an object is released after its last reference and its last call" {
 }
 
 test "a call with a reference that's gone gives nothing away" {
-  var side = Side.new()
+  var side = Side.new(1)
   file = side.host("file")
   kept = side.host("kept")
   gone = side.share(kept)
@@ -58,7 +58,7 @@ test "a call with a reference that's gone gives nothing away" {
 }
 
 test "a handle that's given away is spent, and so is a resolver that's used" {
-  var side = Side.new()
+  var side = Side.new(1)
   (argument, result, target) = (side.host("argument"), side.host("result"), side.host("file"))
   (promise, resolver) = side.promise()
   _ = side.call(promise, "read", [argument])
@@ -70,7 +70,7 @@ test "a handle that's given away is spent, and so is a resolver that's used" {
 }
 
 test "calls wait on a promise, and then arrive in order" {
-  var side = Side.new()
+  var side = Side.new(1)
   (promise, resolver) = side.promise()
   for body in ["one", "two"] { _ = side.call(promise, body) }
   expect story(edit side) == [] and side.status(promise) == :unresolved
@@ -82,7 +82,7 @@ test "calls wait on a promise, and then arrive in order" {
 }
 
 test "calls that move to another promise go behind those that wait there" {
-  var side = Side.new()
+  var side = Side.new(1)
   (outer, outer_resolver) = side.promise()
   (inner, inner_resolver) = side.promise()
   outer_calls = List.filled_by(each(0..4), n => "outer{n}")
@@ -95,7 +95,7 @@ test "calls that move to another promise go behind those that wait there" {
 }
 
 test "a rejected promise fails each call once, and lets go of its arguments" {
-  var side = Side.new()
+  var side = Side.new(1)
   (promise, resolver) = side.promise()
   _ = side.call(promise, "one", [side.host("watcher")])
   _ = side.call(promise, "two")
@@ -109,7 +109,7 @@ test "a rejected promise fails each call once, and lets go of its arguments" {
 }
 
 test "a ring of promises is rejected" {
-  var side = Side.new()
+  var side = Side.new(1)
   ring = List.filled_by(each(1..=4), _ => side.promise())
   for (promise, _) in ring { _ = side.call(promise, "read") }
   for at, (_, resolver) in ring {
@@ -121,7 +121,7 @@ test "a ring of promises is rejected" {
 }
 
 test "each reference in a result can be called before it exists" {
-  var side = Side.new()
+  var side = Side.new(1)
   question = side.call(side.host("disk"), "pipe")
   for index in 0..3 { _ = side.call(side.promised(question, index), "close") }
   reply = invoked(edit side, "disk.pipe").reply
@@ -133,7 +133,7 @@ test "each reference in a result can be called before it exists" {
 }
 
 test "a result can be promised until its event is taken" {
-  var side = Side.new()
+  var side = Side.new(1)
   question = side.call(side.host("folder"), "open")
   side.answer(invoked(edit side, "folder.open").reply, "opened", [side.host("file")])
   expect side.status(side.promised(question)) == :local("file")
@@ -144,7 +144,7 @@ test "a result can be promised until its event is taken" {
 }
 
 test "a failure spreads down a chain of calls" {
-  var side = Side.new()
+  var side = Side.new(1)
   var question = side.call(side.host("folder"), "open")
   for _ in 0..3 { question = side.call(side.promised(question), "open") }
   side.refuse(invoked(edit side, "folder.open").reply, :refused("locked"))
@@ -153,7 +153,7 @@ test "a failure spreads down a chain of calls" {
 }
 
 test "an answer that is its own promise is rejected" {
-  var side = Side.new()
+  var side = Side.new(1)
   question = side.call(side.host("folder"), "open")
   file = side.promised(question)
   _ = side.call(file, "read")
@@ -163,7 +163,7 @@ test "an answer that is its own promise is rejected" {
 }
 
 test "a promise can't resolve to the result of a call that waits on it" {
-  var side = Side.new()
+  var side = Side.new(1)
   (promise, resolver) = side.promise()
   side.resolve(resolver, side.promised(side.call(promise, "open")))
   expect story(edit side) == ["failed: {Failure.cycle}"]

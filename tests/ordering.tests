@@ -13,7 +13,7 @@ fn ask_for_own_cache(edit client: Side) -> Question {
 }
 
 test "when a promise turns out to be local, new calls wait for earlier ones" {
-  var client = Side.new(), server = Side.new("disk")
+  var client = Side.new(1), server = Side.new(2, "disk")
   question = ask_for_own_cache(edit client)
   cache = client.promised(question)
   carry(edit client, edit server)
@@ -34,7 +34,7 @@ test "when a promise turns out to be local, new calls wait for earlier ones" {
 }
 
 test "a promise that was never called has nothing to wait for" {
-  var client = Side.new(), server = Side.new("disk")
+  var client = Side.new(1), server = Side.new(2, "disk")
   cache = client.promised(ask_for_own_cache(edit client))
   carry(edit client, edit server)
   echo(edit server)
@@ -44,7 +44,7 @@ test "a promise that was never called has nothing to wait for" {
 }
 
 test "a promise that stays remote has nothing to wait for" {
-  var client = Side.new(), server = Side.new("disk")
+  var client = Side.new(1), server = Side.new(2, "disk")
   file = client.promised(client.call(client.peer_root(), "open"))
   carry(edit client, edit server)
   server.answer(invoked(edit server, "disk.open").reply, "opened", [server.host("file")])
@@ -56,7 +56,7 @@ test "a promise that stays remote has nothing to wait for" {
 }
 
 test "an imported promise that was never called has nothing to wait for" {
-  var client = Side.new(), server = Side.new("root")
+  var client = Side.new(1), server = Side.new(2, "root")
   (promise, resolver) = client.promise()
   imported = hand_over(edit client, edit server, promise)
   client.resolve(resolver, client.peer_root())
@@ -66,7 +66,7 @@ test "an imported promise that was never called has nothing to wait for" {
 }
 
 test "a result that was promised before its call was sent, and never called, needn't wait" {
-  var client = Side.new(), server = Side.new("disk")
+  var client = Side.new(1), server = Side.new(2, "disk")
   (disk, resolver) = client.promise()
   cache = client.promised(client.call(disk, "echo", [client.host("cache")]))
   client.resolve(resolver, client.peer_root())
@@ -77,7 +77,7 @@ test "a result that was promised before its call was sent, and never called, nee
 }
 
 test "a promise that resolves to a second one, which turns back, keeps its order" {
-  var client = Side.new(), server = Side.new("disk")
+  var client = Side.new(1), server = Side.new(2, "disk")
   cache = client.promised(ask_for_own_cache(edit client))
   carry(edit client, edit server)
   invocation = invoked(edit server, "disk.echo")
@@ -93,7 +93,7 @@ test "a promise that resolves to a second one, which turns back, keeps its order
 }
 
 test "calls through a reference that was passed on go behind those that were made before" {
-  var client = Side.new(), server = Side.new("disk")
+  var client = Side.new(1), server = Side.new(2, "disk")
   cache = client.promised(ask_for_own_cache(edit client))
   carry(edit client, edit server)
   echo(edit server)
@@ -109,7 +109,7 @@ test "calls through a reference that was passed on go behind those that were mad
 }
 
 test "calls that were sent along with the call they waited on aren't overtaken" {
-  var client = Side.new(), server = Side.new("disk")
+  var client = Side.new(1), server = Side.new(2, "disk")
   (disk, resolver) = client.promise()
   cache = client.promised(client.call(disk, "echo", [client.host("cache")]))
   _ = client.call(cache, "first")
@@ -126,7 +126,7 @@ test "calls that were sent along with the call they waited on aren't overtaken" 
 }
 
 test "a reference that's passed in a waiting call doesn't get ahead of its own waiting calls" {
-  var client = Side.new(), server = Side.new("disk")
+  var client = Side.new(1), server = Side.new(2, "disk")
   (promise, resolver) = client.promise()
   var queue = client.share(promise)
   is_embargoed = each(false, true)

@@ -63,7 +63,7 @@ test "calls stay in order along a chain of promises that all resolve at once" {
   count = each(2, 4, 6)
   start = each(0..2)
   for schedule in 0..(1 << schedule_size) {
-    var left = Side.new("root"), right = Side.new("root")
+    var left = Side.new(1, "root"), right = Side.new(2, "root")
     promises = alternating_promises(edit left, edit right, count)
     var calls = 1
     _ = left.call(promises.left[start], "0")
@@ -79,7 +79,7 @@ test "calls stay in order along a chain of promises that all resolve at once" {
 }
 
 test "a reference that's passed on during a long flush stays behind its earlier calls" {
-  var left = Side.new("root"), right = Side.new("root")
+  var left = Side.new(1, "root"), right = Side.new(2, "root")
   promises = alternating_promises(edit left, edit right, 4)
   _ = left.call(promises.left[1], "first")
   right.resolve(promises.resolvers[1], promises.right[2])
@@ -96,7 +96,7 @@ test "a reference that's passed on during a long flush stays behind its earlier 
 test "every call into a ring of promises fails" {
   count = each(2, 4, 6)
   for schedule in 0..(1 << schedule_size) {
-    var left = Side.new("root"), right = Side.new("root")
+    var left = Side.new(1, "root"), right = Side.new(2, "root")
     promises = alternating_promises(edit left, edit right, count)
     for ref in promises.left { _ = left.call(ref, "read") }
     for ref in promises.right { _ = right.call(ref, "read") }
@@ -113,7 +113,7 @@ test "every call into a ring of promises fails" {
 }
 
 test "a ring is rejected even if two embargoes hold each other's flushes" {
-  var left = Side.new("root"), right = Side.new("root")
+  var left = Side.new(1, "root"), right = Side.new(2, "root")
   ring = alternating_promises(edit left, edit right, 4)
   _ = left.call(ring.left[1], "early")
   _ = right.call(ring.right[2], "early")

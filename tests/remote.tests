@@ -3,7 +3,7 @@ import pipelining { ExportId, Failure, QuestionId }
 import ./helpers { Side, carry, exchange, hand_over, invoked, returned, story }
 
 test "opening a folder, opening a file and reading it take one round trip" {
-  var client = Side.new(), server = Side.new("disk")
+  var client = Side.new(1), server = Side.new(2, "disk")
   folder = client.call(client.peer_root(), "folder")
   file = client.call(client.promised(folder), "file")
   _ = client.call(client.promised(file), "read")
@@ -17,7 +17,7 @@ test "opening a folder, opening a file and reading it take one round trip" {
 }
 
 test "a chain that waited on a promise is sent all at once" {
-  var client = Side.new()
+  var client = Side.new(1)
   (disk, resolver) = client.promise()
   var question = client.call(disk, "open")
   for _ in 0..2 { question = client.call(client.promised(question), "open") }
@@ -28,7 +28,7 @@ test "a chain that waited on a promise is sent all at once" {
 }
 
 test "a remote failure reaches each dependent call once" {
-  var client = Side.new(), server = Side.new("disk")
+  var client = Side.new(1), server = Side.new(2, "disk")
   folder = client.promised(client.call(client.peer_root(), "folder"))
   file = client.promised(client.call(folder, "file"))
   _ = client.call(file, "read")
@@ -43,14 +43,14 @@ test "a remote failure reaches each dependent call once" {
 }
 
 test "a side needn't have a root" {
-  var client = Side.new(), server = Side.new()
+  var client = Side.new(1), server = Side.new(2)
   _ = client.call(client.peer_root(), "open")
   exchange(edit client, edit server)
   expect story(edit client) == ["failed: {Failure.no_root}"]
 }
 
 test "an object that's sent can be called, comes home as itself, and is released" {
-  var client = Side.new(), server = Side.new("disk")
+  var client = Side.new(1), server = Side.new(2, "disk")
   question = client.call(client.peer_root(), "watch", [client.host("watcher")])
   carry(edit client, edit server)
   watch = invoked(edit server, "disk.watch")
@@ -70,7 +70,7 @@ test "an object that's sent can be called, comes home as itself, and is released
 }
 
 test "a call is forwarded if its target turns out to be the caller's own" {
-  var client = Side.new(), server = Side.new("disk")
+  var client = Side.new(1), server = Side.new(2, "disk")
   echo = client.call(client.peer_root(), "echo", [client.host("cache")])
   get = client.call(client.promised(echo), "get")
   carry(edit client, edit server)
@@ -86,7 +86,7 @@ test "a call is forwarded if its target turns out to be the caller's own" {
 }
 
 test "the other side learns how a promise settled" {
-  var client = Side.new(), server = Side.new("root")
+  var client = Side.new(1), server = Side.new(2, "root")
   (promise, resolver) = client.promise()
   imported = hand_over(edit client, edit server, promise)
   _ = server.call(imported, "read")
@@ -106,7 +106,7 @@ test "the other side learns how a promise settled" {
 }
 
 test "a resolution that crosses with its release leaves nothing behind" {
-  var client = Side.new(), server = Side.new("root")
+  var client = Side.new(1), server = Side.new(2, "root")
   (promise, resolver) = client.promise()
   server.release(hand_over(edit client, edit server, promise))
   client.release(promise)
@@ -116,7 +116,7 @@ test "a resolution that crosses with its release leaves nothing behind" {
 }
 
 test "two sides that resolve their promises to each other's both find the cycle" {
-  var left = Side.new("root"), right = Side.new("root")
+  var left = Side.new(1, "root"), right = Side.new(2, "root")
   (left_promise, left_resolver) = left.promise()
   (right_promise, right_resolver) = right.promise()
   left_at_right = hand_over(edit left, edit right, left_promise)
@@ -135,7 +135,7 @@ test "two sides that resolve their promises to each other's both find the cycle"
 }
 
 test "a call that's forwarded to its own result doesn't circle forever" {
-  var left = Side.new("root"), right = Side.new("root")
+  var left = Side.new(1, "root"), right = Side.new(2, "root")
   (promise, resolver) = right.promise()
   question = left.call(hand_over(edit right, edit left, promise), "open")
   right.resolve(resolver, hand_over(edit left, edit right, left.promised(question)))
@@ -144,7 +144,7 @@ test "a call that's forwarded to its own result doesn't circle forever" {
 }
 
 test "a call that's already circling when its cycle is found is stopped" {
-  var left = Side.new("root"), right = Side.new("root")
+  var left = Side.new(1, "root"), right = Side.new(2, "root")
   from_left = left.call(left.peer_root(), "ask")
   from_right = right.call(right.peer_root(), "ask")
   circling = left.call(left.promised(from_left), "open")
@@ -158,7 +158,7 @@ test "a call that's already circling when its cycle is found is stopped" {
 }
 
 test "a chain that joins a cycle after it's found isn't forwarded either" {
-  var side = Side.new("root")
+  var side = Side.new(1, "root")
   (echo, ring, late) = (QuestionId(1), ExportId(1), ExportId(2))
   side.receive(:call(echo, :root, "echo", [:promise(ring), :promise(late)]))
   invocation = invoked(edit side, "root.echo")

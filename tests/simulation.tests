@@ -42,8 +42,8 @@ type World {
   focus: Int = 3,
 }
 
-fn World.new(seed: u64) -> World {
-  players = List.filled_by(2, side => Player { session: Session<Int, Int>.new(side) })
+fn World.new(seed: u64, ids: [Int; 2] = [1, 2]) -> World {
+  players = List.filled_by(2, side => Player { session: Session<Int, Int>.new(ids[side], side) })
   World { rng: random.new(seed), players }
 }
 
@@ -281,6 +281,19 @@ test "two sessions do what the model says, however their messages are delayed" (
     world.play(seeds.below(600))
     world.wind_down()
   }
+}
+
+test "messages are the same whatever the sessions' ids are" (seed: u64, id: Int, other_id: Int) {
+  var worlds = [World.new(seed), World.new(seed, [id, each(id, other_id)])]
+  var rng = random.new(seed)
+  for _ in 0..300 {
+    (side, action) = (rng.below(2), Action.all[rng.below(Action.all.size)])
+    for edit world in worlds { world.act(side, action) }
+    var sessions = worlds.map(world => world.players[side].session)
+    expect sessions[0].take_messages() == sessions[1].take_messages()
+  }
+
+  for edit world in worlds { world.wind_down() }
 }
 
 // Starts with a few promises that both sides have, and little else to pick, so that most runs make

@@ -6,7 +6,7 @@ const nothing = Usage { references: 0, calls: 0, imports: 0, exports: 0, flushes
 const only_root = Usage { ..nothing, references: 1 }
 
 test "a call counts on each side until its caller has heard" {
-  var client = Side.new(), server = Side.new("disk")
+  var client = Side.new(1), server = Side.new(2, "disk")
   disk = client.peer_root()
   question = client.call(disk, "ping")
   client.release(disk)
@@ -25,7 +25,7 @@ test "a call counts on each side until its caller has heard" {
 }
 
 test "answers that a peer never finishes, and objects that it never releases, are counted" {
-  var side = Side.new("disk"), files = List<ExportId>()
+  var side = Side.new(1, "disk"), files = List<ExportId>()
   for number in 1..=5 {
     side.receive(:call(QuestionId(number), :root, "open", []))
     side.answer(invoked(edit side, "disk.open").reply, "opened", [side.host("file")])
@@ -43,7 +43,7 @@ test "answers that a peer never finishes, and objects that it never releases, ar
 }
 
 test "calls that wait on an unanswered one are counted, with their targets and arguments" {
-  var side = Side.new("disk")
+  var side = Side.new(1, "disk")
   first = QuestionId(0)
   side.receive(:call(first, :root, "open", []))
   reply = invoked(edit side, "disk.open").reply
