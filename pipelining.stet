@@ -72,8 +72,13 @@ pub data Usage {
   flushes: Size,  // Flushes that wait here, behind calls that are held back.
 }
 
-// A handle was used after its end. The session is left as it was.
-pub type Misuse = ref_is_gone | question_is_over | already_answered | already_settled
+// A handle was used after its end, or with another session. The session is left as it was.
+pub type Misuse =
+  | ref_is_gone
+  | question_is_over
+  | already_answered
+  | already_settled
+  | wrong_session  // If another applies too, this is the one that's reported.
 
 Misuse is Shown {
   fn text(self) -> Text {
@@ -82,6 +87,7 @@ Misuse is Shown {
       :question_is_over => "the question has ended, so use the references in its answer"
       :already_answered => "the invocation was already answered"
       :already_settled => "the promise was already resolved or rejected"
+      :wrong_session => "the handle belongs to another session"
     }
   }
 }
