@@ -1,6 +1,6 @@
 // What mustn't happen to a user, whatever their session has been through. These are written with
 // the public methods alone, so a mistake in terms.stet can't make them true.
-import ./pipelining { Failure, Message, Misuse, Ref, Session }
+import ./pipelining { Failure, Message, Misuse, Question, Ref, Reply, Resolver, Session }
 
 type Side = Session<Int, Int>
 
@@ -43,4 +43,28 @@ pub fn a_call_never_ends_twice(take side: Side, later: Message<Int>) -> Bool {
   side.close()
   some(:returned(next, _) | :failed(next, _)) = side.next_event() else return true
   next != ended
+}
+
+pub type Handle = ref(Ref) | question(Question) | reply(Reply) | resolver(Resolver)
+
+fn use_handle(edit side: Side, handle: Handle) fails Misuse {
+  match handle {
+    :ref(ref) => _ = side.call(ref, 0)
+    :question(question) => _ = side.promised(question)
+    :reply(reply) => side.answer(reply, 0)
+    :resolver(resolver) => side.reject(resolver, :cycle)
+  }
+}
+
+pub fn a_handle_never_works_in_two_sessions(
+  take one: Side,
+  take other: Side,
+  handle: Handle,
+) -> Bool {
+  claim result
+
+  if one.id == other.id { return true }
+  use_handle(edit one, handle) catch _ { return true }
+  use_handle(edit other, handle) catch e { return e == :wrong_session }
+  false
 }

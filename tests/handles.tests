@@ -1,5 +1,5 @@
 // A program with two sessions, which gives one a handle from the other.
-import pipelining { Misuse }
+import pipelining { Misuse, Question, Ref, Reply, Resolver }
 import ./helpers { Side, carry, exchange, invoked, story }
 
 expect "{Misuse.wrong_session}" == "the handle belongs to another session"
@@ -66,4 +66,114 @@ test "another session's handles don't settle a promise, whether or not the sessi
 
   b.resolve(resolver_b, file_b)
   expect story(edit b) == ["b.read"]
+}
+
+// A session, and every handle that it has given out, including those that have ended.
+type User {
+  side: Side,
+  refs: List<Ref> = [],
+  questions: List<Question> = [],
+  replies: List<Reply> = [],
+  resolvers: List<Resolver> = [],
+}
+
+// Starts with a handle of each kind.
+fn User.new(id: Int) -> User {
+  var user = User { side: Side.new(id) }
+  for step in [Step.host, :promise, :call(0, []), :next_event] { user.act(step, copy user, none) }
+  user
+}
+
+// Each number chooses a handle.
+type Step =
+  | host
+  | peer_root
+  | promise
+  | next_event
+  | close
+  | share(u8)
+  | release(u8)
+  | status(u8)
+  | call(u8, List<u8>)
+  | promised(u8)
+  | answer(u8, List<u8>)
+  | refuse(u8)
+  | resolve(u8, u8)
+  | reject(u8)
+
+fn Step.handle_count(self) -> Int {
+  match self {
+    :host | :peer_root | :promise | :next_event | :close => 0
+    :share(_) | :release(_) | :status(_) | :promised(_) | :refuse(_) | :reject(_) => 1
+    :resolve(..) => 2
+    :call(_, refs) | :answer(_, refs) => 1 + refs.size
+  }
+}
+
+fn pick<T: Plain>(handles: [T], choice: u8) -> T { handles[choice % handles.size] }
+
+// If `mistake` is given, the step's handle at that position comes from `other`.
+fn User.act(edit self, step: Step, other: User, mistake: Int?) {
+  from =
+    List.filled_by(step.handle_count(), at => if mistake == at { copy other } else { copy self })
+  given = if step is :call(_, choices) | :answer(_, choices) {
+    List.filled_by(choices.size, at => pick(from[1 + at].refs, choices[at]))
+  } else {
+    List<Ref>()
+  }
+
+  match step {
+    :host => @refs.push(@side.host("object"))
+    :peer_root => @refs.push(@side.peer_root())
+    :promise => {
+      (ref, resolver) = @side.promise()
+      @refs.push(ref)
+      @resolvers.push(resolver)
+    }
+    :next_event => match @side.next_event() {
+      some(:invoked(invocation)) => {
+        @replies.push(invocation.reply)
+        @refs.extend(invocation.refs)
+      }
+      some(:returned(_, answer)) => @refs.extend(answer.refs)
+      else => {}
+    }
+    :close => @side.close()
+    :share(ref) => @refs.push(@side.share(pick(from[0].refs, ref)))
+    :release(ref) => @side.release(pick(from[0].refs, ref))
+    :status(ref) => _ = @side.status(pick(from[0].refs, ref))
+    :call(target, _) => @questions.push(@side.call(pick(from[0].refs, target), "", given))
+    :promised(question) => @refs.push(@side.promised(pick(from[0].questions, question)))
+    :answer(reply, _) => @side.answer(pick(from[0].replies, reply), "", given)
+    :refuse(reply) => @side.refuse(pick(from[0].replies, reply), :refused("no"))
+    :resolve(resolver, ref) =>
+      @side.resolve(pick(from[0].resolvers, resolver), pick(from[1].refs, ref))
+    :reject(resolver) => @side.reject(pick(from[0].resolvers, resolver), :refused("no"))
+  }
+}
+
+// The two take the same steps, so each handle has a twin in the other session.
+test "any handle from another session is refused, and changes nothing" (
+  id: Int,
+  steps: List<Step>,
+) {
+  var user = User.new(id), twin = User.new(~id)
+  for step in steps {
+    for mistake in 0..step.handle_count() {
+      expect user.act(step, twin, mistake) fails :wrong_session
+    }
+
+    // A step may use a handle that has ended.
+    user.act(step, twin, none) catch e { expect e != :wrong_session }
+    twin.act(step, user, none) catch e { expect e != :wrong_session }
+    var (side, untouched) = (copy user.side, copy twin.side)
+    expect side.usage() == untouched.usage()
+    expect side.take_messages() == untouched.take_messages()
+    expect story(edit side) == story(edit untouched)
+  }
+
+  expect not Set.of(user.refs).has_any(Set.of(twin.refs))
+  expect not Set.of(user.questions).has_any(Set.of(twin.questions))
+  expect not Set.of(user.replies).has_any(Set.of(twin.replies))
+  expect not Set.of(user.resolvers).has_any(Set.of(twin.resolvers))
 }
