@@ -12,9 +12,6 @@
   promise that fails gets a copy, and so does each broken reference in a message. So if your program
   passes a peer's references on, a peer can multiply a long reason by the number of references in
   one message, which is an exception to rule 6. The alternative is to cut reasons at, say, 1 KB.
-- **Should a session refuse another session's handles?** It doesn't, and every session counts its
-  ids from 1, so a server that mixes up two connections can call or give away the wrong object. The
-  alternative is for `Session.new` to take a unique id, or for the package to use `Random`.
 - **Is a limit on `usage()` enough for the slow steps that README.md lists?** It's taken to be. The
   alternatives are a `status` that needs `edit`, and more complex structures for links and queues.
 
@@ -30,6 +27,7 @@
    results are on the other side.
 6. Nothing that the other side sends can crash my program or reach an object that I didn't give it.
 7. Once I've released my references and my calls have ended, neither side remembers them.
+8. A handle from a session with another id is always refused, and the attempt changes nothing.
 
 ## Other rules
 - There's no order between two references that arrived separately, even if they're for one object,

@@ -16,6 +16,7 @@ import rpc/pipelining { Session }
 type Side = Session<Text, Text>
 
 fn main() {
+  // Give each of your sessions its own id, so that it can refuse the others' handles.
   var client = Side.new(1), server = Side.new(2, "disk")
 
   disk = client.peer_root()
@@ -72,8 +73,11 @@ spreading. Build it with `stet build demo/main.stet -o tmp/demo`, and run `tmp/d
 - After you use a session, take its events and then send its messages, even if you made no call.
 - Every `Ref` that you get is yours to release, including those in events. Putting one in `refs`, or
   passing it to `resolve`, gives it away, so `share` it first if you still need it.
-- A handle only works with the session that it came from. Nothing detects a mix-up, and in another
-  session it may stand for some other object.
+- A session refuses a `Ref`, `Question`, `Reply` or `Resolver` from a session with another id. That
+  fails with `wrong_session`, even if another misuse applies or the session is closed. Such handles
+  are never equal either, so one map can be keyed by the questions of all your connections.
+- Sessions that were given the same id can't be told apart, and a handle from one may stand for
+  something else in the other. So don't reuse an id while you still have its handles.
 - A session sets no limits or timeouts. If you don't trust the other side, limit the size of its
   messages, and close the session when `usage()` gets too high. Keep the reasons for failures short
   too, both yours and those in its messages, since each failed call and each broken reference that's
@@ -121,7 +125,10 @@ in the terms of terms.stet, except for a few in proved.stet that use only the pu
   what they wait on never form a loop.
   - Only tested: that each link lasts as long as the wait does, which other references are bound to
     fail with a cycle, and cycles that cross the connection.
-- **Handles.** A method refuses a handle exactly when it's not in the session's tables, or is given
+- **Sessions.** Every handle that a session gives you has its id. A method fails with
+  `wrong_session` exactly when one of its handles has another id, and then changes nothing.
+  - Only tested: that the id has no effect on messages.
+- **Handles.** A session refuses a handle of its own exactly when it's not in its tables, or is given
   away twice in one list, and then changes nothing. A `Ref` stays in them until you release it or
   give it away. `answer` and `refuse` end the call, and give its caller your body or your failure.
   `host` and `peer_root` return references to your object and to the other side's root. A call that

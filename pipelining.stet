@@ -29,18 +29,18 @@ pub type Flush = wire.Flush
 pub type QuestionId = wire.QuestionId
 
 // Something that can be called. It lasts until you release it or give it away, which you do by
-// putting it in a call or an answer. Like the other handles, it only means something to the
-// session that it came from.
-pub type Ref { id: Int }
+// putting it in a call or an answer. Like the other handles, it has the id of the session that it
+// came from, and a session with another id refuses it.
+pub type Ref { session: Int, id: Int }
 
 // A call that you made. It lasts until `next_event` returns how the call ended.
-pub type Question { call: CallId }
+pub type Question { session: Int, call: CallId }
 
 // The duty to answer one invocation, with `answer` or `refuse`.
-pub type Reply { call: CallId }
+pub type Reply { session: Int, call: CallId }
 
 // The duty to settle one promise, with `resolve` or `reject`.
-pub type Resolver { promise: NodeId }
+pub type Resolver { session: Int, promise: NodeId }
 
 // Handles can be compared and used as keys. Two Refs are equal only if they're the same handle.
 pub Ref is Equal
@@ -123,6 +123,15 @@ pub type Session<Object: Owned + Copy, Body: Owned + Copy> {
     every id: CallId { @endings_due(id) == (old self).endings_due(id) }
   }
   claim every id: CallId { @endings_due(id) <= 1 }
+  // A session's id never changes, and the handles in its tables and its events have it.
+  claim every method except [unfinished] { @id == old @id }
+  claim every ref: Ref {
+    if @refs.has(ref) { ref.session == @id }
+  }
+  claim every resolver: Resolver {
+    if @resolvers.has(resolver) { resolver.session == @id }
+  }
+  claim every event in @events.items() { has_handles_of(@id, event) }
   // No id is used twice.
   claim every id: CallId {
     if Int(id) > @last_id { not @calls.has(id) and @endings_due(id) == 0 }
@@ -190,17 +199,20 @@ pub fn Session.host(edit self, take object: Object) -> Ref {
 // Returns a second handle for the same reference, to release or give away separately.
 pub fn Session.share(edit self, ref: Ref) -> Ref fails Misuse {
   claim fails == not (old @refs).has(ref)
+  claim (fails :wrong_session) == (ref.session != @id)
   claim if fails { identical(self, old self) }
   claim if succeeds {
     not (old @refs).has(result) and @refs.get(result) == @refs.get(ref)
   }
 
+  @check_own(ref.session)
   @new_ref(@graph.hold(@node_of(ref)))
 }
 
 // Gives up a reference. The calls that were made through it carry on.
 pub fn Session.release(edit self, ref: Ref) fails Misuse {
   claim fails == not (old @refs).has(ref)
+  claim (fails :wrong_session) == (ref.session != @id)
   claim if fails { identical(self, old self) }
   claim if succeeds { @has_spent(old self, [ref]) }
 
@@ -211,6 +223,7 @@ pub fn Session.release(edit self, ref: Ref) fails Misuse {
     if node.holders == 1 { @has_let_go(node.state) }
   }
 
+  @check_own(ref.session)
   @graph.drop(@take_ref(ref))
   @finish_work()
 }
@@ -219,6 +232,7 @@ pub fn Session.release(edit self, ref: Ref) fails Misuse {
 pub fn Session.call(edit self, target: Ref, take body: Body, refs: [Ref] = []) -> Question
     fails Misuse {
   claim fails == not ((old @refs).has(target) and (old self).can_give(refs))
+  claim (fails :wrong_session) == (target.session != @id or not are_from(@id, refs))
   claim if fails { identical(self, old self) }
   claim if succeeds {
     every id: CallId {
@@ -227,7 +241,7 @@ pub fn Session.call(edit self, target: Ref, take body: Body, refs: [Ref] = []) -
   }
 
   claim if succeeds {
-    Int(result.call) > old @last_id and @has_spent(old self, refs)
+    result.session == @id and Int(result.call) > old @last_id and @has_spent(old self, refs)
   }
 
   // The call goes behind all that are already lined up for where its reference leads.
@@ -243,18 +257,22 @@ pub fn Session.call(edit self, target: Ref, take body: Body, refs: [Ref] = []) -
     @has_carried(old self, body, (old self).destination((old @refs)[target]))
   }
 
+  @check_own(target.session)
+  for ref in refs { @check_own(ref.session) }
   node = @node_of(target)
   payload = Payload { body, nodes: @take_refs(refs) }
   call = @start_call(:user, node, payload)
   @finish_work()
-  Question { call }
+  Question { session: @id, call }
 }
 
 // Returns the reference that a question's answer will have at `index`, which you can call or give
 // away at once. It fails if the question does, or if the answer has no such reference.
 pub fn Session.promised(edit self, question: Question, index: Size = 0) -> Ref fails Misuse {
-  claim fails == not ((old @calls).has(question.call) or (old @outcomes).has(question.call))
+  claim fails == not (old self).can_promise(question)
+  claim (fails :wrong_session) == (question.session != @id)
   claim if fails { identical(self, old self) }
+  claim if succeeds { result.session == @id }
 
   // Asking twice gives one reference, so the calls through both share one order.
   claim if succeeds and (old self).node_in_result(question.call, index) is some(node) {
@@ -265,6 +283,7 @@ pub fn Session.promised(edit self, question: Question, index: Size = 0) -> Ref f
     @refs.has(result) and @refs.get(result) == @node_in_result(question.call, index)
   }
 
+  @check_own(question.session)
   if not @calls.has(question.call) and not @outcomes.has(question.call) { fail :question_is_over }
   @new_ref(@result_node(question.call, index))
 }
@@ -272,6 +291,7 @@ pub fn Session.promised(edit self, question: Question, index: Size = 0) -> Ref f
 // Answers an invocation, and gives `refs` to its caller.
 pub fn Session.answer(edit self, reply: Reply, take body: Body, refs: [Ref] = []) fails Misuse {
   claim fails == not ((old self).is_unanswered(reply) and (old self).can_give(refs))
+  claim (fails :wrong_session) == (reply.session != @id or not are_from(@id, refs))
   claim if fails { identical(self, old self) }
   claim if succeeds {
     @has_returned(reply.call, (old self).caller_of(reply.call), body, refs.size)
@@ -279,6 +299,8 @@ pub fn Session.answer(edit self, reply: Reply, take body: Body, refs: [Ref] = []
 
   claim if succeeds { @has_spent(old self, refs) }
 
+  @check_own(reply.session)
+  for ref in refs { @check_own(ref.session) }
   @check_unanswered(reply)
   payload = Payload { body, nodes: @take_refs(refs) }
   @complete(reply.call, payload)
@@ -288,9 +310,11 @@ pub fn Session.answer(edit self, reply: Reply, take body: Body, refs: [Ref] = []
 // Fails an invocation, and every call that waits on its result.
 pub fn Session.refuse(edit self, reply: Reply, failure: Failure) fails Misuse {
   claim fails == not (old self).is_unanswered(reply)
+  claim (fails :wrong_session) == (reply.session != @id)
   claim if fails { identical(self, old self) }
   claim if succeeds { @has_spread(old self, reply.call, failure) }
 
+  @check_own(reply.session)
   @check_unanswered(reply)
   @fail_call(reply.call, failure)
   @finish_work()
@@ -302,7 +326,7 @@ pub fn Session.promise(edit self) -> (Ref, Resolver) {
   claim @graph.state_of(result.1.promise) is some(:pending)
 
   promise = @graph.add(:pending)
-  resolver = Resolver { promise }
+  resolver = Resolver { session: @id, promise }
   @resolvers.add(resolver)
   (@new_ref(@graph.hold(promise)), resolver)
 }
@@ -311,6 +335,7 @@ pub fn Session.promise(edit self) -> (Ref, Resolver) {
 // promise fails with `cycle` instead.
 pub fn Session.resolve(edit self, resolver: Resolver, ref: Ref) fails Misuse {
   claim fails == not ((old @resolvers).has(resolver) and (old @refs).has(ref))
+  claim (fails :wrong_session) == (resolver.session != @id or ref.session != @id)
   claim if fails { identical(self, old self) }
   claim if succeeds and (old self).is_idle() {
     @has_resolved(old self, resolver.promise, (old @refs)[ref])
@@ -322,6 +347,8 @@ pub fn Session.resolve(edit self, resolver: Resolver, ref: Ref) fails Misuse {
 
   claim if succeeds { not @resolvers.has(resolver) and @has_spent(old self, [ref]) }
 
+  @check_own(resolver.session)
+  @check_own(ref.session)
   if not @resolvers.has(resolver) { fail :already_settled }
   target = @take_ref(ref)
   @resolvers.swap_remove(resolver)
@@ -342,11 +369,13 @@ pub fn Session.resolve(edit self, resolver: Resolver, ref: Ref) fails Misuse {
 // Fails a promise, the calls that wait on it, and any that are made later.
 pub fn Session.reject(edit self, resolver: Resolver, failure: Failure) fails Misuse {
   claim fails == not (old @resolvers).has(resolver)
+  claim (fails :wrong_session) == (resolver.session != @id)
   claim if fails { identical(self, old self) }
   claim if succeeds {
     @has_broken(old self, resolver.promise, failure) and not @resolvers.has(resolver)
   }
 
+  @check_own(resolver.session)
   if not @resolvers.swap_remove(resolver) { fail :already_settled }
   @break_node(resolver.promise, failure)
   @graph.drop(resolver.promise)
@@ -356,6 +385,7 @@ pub fn Session.reject(edit self, resolver: Resolver, failure: Failure) fails Mis
 // Says what a reference is known to stand for so far.
 pub fn Session.status(self, ref: Ref) -> Status<Object> fails Misuse {
   claim fails == not @refs.has(ref)
+  claim (fails :wrong_session) == (ref.session != @id)
   claim if succeeds {
     match @destination(@refs[ref]) {
       none => false
@@ -366,6 +396,7 @@ pub fn Session.status(self, ref: Ref) -> Status<Object> fails Misuse {
     }
   }
 
+  @check_own(ref.session)
   var at = @node_of(ref)
   loop {
     invariant @graph.stop(at) == @graph.stop(@refs[ref])
@@ -458,15 +489,20 @@ fn Session.new_id(edit self) -> Int {
 
 // The handle takes over the caller's hold on the node.
 fn Session.new_ref(edit self, node: NodeId) -> Ref {
-  ref = Ref { id: @new_id() }
+  ref = Ref { session: @id, id: @new_id() }
   @refs[ref] = node
   ref
 }
 
 fn Session.new_refs(edit self, nodes: [NodeId]) -> List<Ref> {
-  claim result.size == nodes.size
+  claim result.size == nodes.size and are_from(@id, result)
 
   nodes.map(node => @new_ref(node))
+}
+
+// A method checks all of its handles with this before it looks any of them up.
+fn Session.check_own(self, session: Int) fails Misuse {
+  if session != @id { fail :wrong_session }
 }
 
 fn Session.node_of(self, ref: Ref) -> NodeId fails Misuse { @refs.get(ref) else fail :ref_is_gone }
@@ -479,7 +515,7 @@ fn Session.take_ref(edit self, ref: Ref) -> NodeId fails Misuse {
 // Ends all of the handles or none of them.
 fn Session.take_refs(edit self, refs: [Ref]) -> List<NodeId> fails Misuse {
   claim fails == not (old self).can_give(refs)
-  claim if fails { identical(self, old self) }
+  claim if fails { (fails :ref_is_gone) and identical(self, old self) }
   claim if succeeds { @has_spent(old self, refs) and result.size == refs.size }
 
   nodes = refs.map(ref => @node_of(ref))

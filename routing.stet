@@ -123,7 +123,8 @@ fn Session.invoke(edit self, id: CallId, take object: Object) {
 
   Payload { body, nodes } = @advance(id, :invoked)
   refs = @new_refs(nodes)
-  @events.push_back(:invoked(Invocation { reply: Reply { call: id }, object, body, refs }))
+  reply = Reply { session: @id, call: id }
+  @events.push_back(:invoked(Invocation { reply, object, body, refs }))
 }
 
 // Returns a new hold on the reference at `index` in a call's result, whether or not it has one yet.
@@ -219,7 +220,7 @@ fn Session.complete(edit self, id: CallId, take payload: Payload<Body>) {
     :user => {
       @graph.hold_all(nodes)
       refs = @new_refs(nodes)
-      @events.push_back(:returned(Question { call: id }, Answer { body, refs }))
+      @events.push_back(:returned(Question { session: @id, call: id }, Answer { body, refs }))
     }
     :peer(_) if @is_closed => {
       @graph.drop_all(nodes)
@@ -237,7 +238,7 @@ fn Session.fail_call(edit self, id: CallId, failure: Failure) {
   call = @end_call(id)
   @break_slots(call.slots, failure)
   match call.caller {
-    :user => @events.push_back(:failed(Question { call: id }, failure))
+    :user => @events.push_back(:failed(Question { session: @id, call: id }, failure))
     :peer(_) if @is_closed => return
     :peer(question) => @send(:failed(question, failure))
   }

@@ -2,14 +2,31 @@
 
 part of pipelining
 
+spec fn are_from(session: Int, refs: [Ref]) -> Bool {
+  every ref in refs { ref.session == session }
+}
+
+spec fn has_handles_of<Object, Body>(session: Int, event: Event<Object, Body>) -> Bool {
+  match event {
+    :invoked(call) => call.reply.session == session and are_from(session, call.refs)
+    :returned(question, answer) => question.session == session and are_from(session, answer.refs)
+    :failed(question, _) => question.session == session
+    :released(_) => true
+  }
+}
+
 spec fn Session.can_give(self, refs: [Ref]) -> Bool {
   every at in 0..refs.size {
     @refs.has(refs[at]) and every earlier in 0..at { refs[earlier] != refs[at] }
   }
 }
 
+spec fn Session.can_promise(self, question: Question) -> Bool {
+  question.session == @id and (@calls.has(question.call) or @outcomes.has(question.call))
+}
+
 spec fn Session.is_unanswered(self, reply: Reply) -> Bool {
-  @calls.get(reply.call) is some(call) and call.stage is :invoked
+  reply.session == @id and @calls.get(reply.call) is some(call) and call.stage is :invoked
 }
 
 // The handles in `spent` have ended, and all others from `before` are as they were.
@@ -53,7 +70,7 @@ spec fn Session.is_idle(self) -> Bool { @work.is_empty() }
 // The call is over, and its failure is on its way to its caller.
 spec fn Session.has_failed(self, id: CallId, caller: Caller, failure: Failure) -> Bool {
   not @calls.has(id) and match caller {
-    :user => @events.items().has(:failed(Question { call: id }, failure))
+    :user => @events.items().has(:failed(Question { session: @id, call: id }, failure))
     :peer(question) => @is_closed or @outbox.has(:failed(question, failure))
   }
 }

@@ -84,6 +84,8 @@ fn User.new(id: Int) -> User {
   user
 }
 
+type Choices = List<u8> where it.size <= 4
+
 // Each number chooses a handle.
 type Step =
   | host
@@ -94,12 +96,14 @@ type Step =
   | share(u8)
   | release(u8)
   | status(u8)
-  | call(u8, List<u8>)
+  | call(u8, Choices)
   | promised(u8)
-  | answer(u8, List<u8>)
+  | answer(u8, Choices)
   | refuse(u8)
   | resolve(u8, u8)
   | reject(u8)
+
+type Steps = List<Step> where it.size <= 64
 
 fn Step.handle_count(self) -> Int {
   match self {
@@ -153,10 +157,7 @@ fn User.act(edit self, step: Step, other: User, mistake: Int?) {
 }
 
 // The two take the same steps, so each handle has a twin in the other session.
-test "any handle from another session is refused, and changes nothing" (
-  id: Int,
-  steps: List<Step>,
-) {
+test "any handle from another session is refused, and changes nothing" (id: Int, steps: Steps) {
   var user = User.new(id), twin = User.new(~id)
   for step in steps {
     for mistake in 0..step.handle_count() {
