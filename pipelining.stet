@@ -167,6 +167,11 @@ pub type Session<Object: Owned + Copy, Body: Owned + Copy> {
   }
   // A promise that has failed stays failed.
   claim every method except [unfinished] { @graph.keeps_failures(old @graph) }
+  // No long reason gets out, wherever it came from.
+  claim every event in @events.items() {
+    if event is :failed(_, failure) { is_short(failure) }
+  }
+  claim every message in @outbox { has_short_reasons(message) }
 
 // `id` is any number that your other sessions don't have, and is never sent. `root` is the object
 // that the other side can call without having been given it.
@@ -395,6 +400,8 @@ pub fn Session.status(self, ref: Ref) -> Status<Object> fails Misuse {
       some(:failure(failure)) => identical(result, :broken(failure))
     }
   }
+
+  claim if succeeds and result is :broken(failure) { is_short(failure) }
 
   @check_own(ref.session)
   var at = @node_of(ref)

@@ -67,6 +67,23 @@ spec fn Session.endings_due(self, id: CallId) -> Int {
 // No work is put off. That's so whenever the user has the session.
 spec fn Session.is_idle(self) -> Bool { @work.is_empty() }
 
+spec fn is_short(failure: Failure) -> Bool {
+  if failure is :refused(reason) { reason.size <= 1024 } else { true }
+}
+
+spec fn has_short_reasons<Body>(message: Message<Body>) -> Bool {
+  match message {
+    :call(_, _, _, refs) | :returned(_, _, refs) => every ref in refs { has_short_reason(ref) }
+    :failed(_, failure) => is_short(failure)
+    :resolve(_, to, _) => has_short_reason(to)
+    :finish(_) | :release(_) | :flush(..) | :flushed(_) => true
+  }
+}
+
+spec fn has_short_reason(descriptor: Descriptor) -> Bool {
+  if descriptor is :broken(failure) { is_short(failure) } else { true }
+}
+
 // The call is over, and its failure is on its way to its caller.
 spec fn Session.has_failed(self, id: CallId, caller: Caller, failure: Failure) -> Bool {
   not @calls.has(id) and match caller {

@@ -140,12 +140,6 @@ fn run(pile: Pile, burst: Burst, is_after_a_cycle: Bool) {
 test "a flood of messages costs no more than its size" {
   (pile, burst, is_after_a_cycle) = (each(Pile.all), each(Burst.all), each(false, true))
 
-  // Each call, promise or sent reference that fails has a copy of its reason, as NOTES.md says.
-  if pile is :refused_call | :call_refused_by_peer
-      and burst is :calls | :echoes | :embargoes | :lifts {
-    return
-  }
-
   // In a test, CPU time is a count of steps, so this doesn't depend on the machine.
   bytes = tasks.isolated(
     limits: tasks.Limits { cpu: :total(20ms) },

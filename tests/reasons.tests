@@ -1,6 +1,7 @@
 // The limit on the size of a failure's reason.
 import json
-import pipelining { Descriptor, ExportId, Failure, QuestionId }
+import pipelining { Descriptor, ExportId, Failure, QuestionId, Ref }
+import sim
 import ./helpers { Side, carry, invoked, returned, story }
 
 const long = Failure.refused("x".repeat(50_000))
@@ -80,4 +81,66 @@ test "bodies are never cut" {
   server.answer(invoked(edit server, "root.{body}").reply, body)
   carry(edit server, edit client)
   expect returned(edit client, question).body == body
+}
+
+// A plain model of the cut, which goes a character at a time.
+fn longest_beginning(reason: Str) -> Text {
+  var kept = ""
+  for char in reason.chars {
+    if kept.size + char.utf8_size() > 1024 { break }
+    kept.push_char(char)
+  }
+
+  kept
+}
+
+// Each way that a reason can come into a session. The last four are messages.
+type Source = refuse | reject | failed | resolve | call | returned
+
+fn broken_ref(edit side: Side, source: Source, failure: Failure) -> Ref {
+  match source {
+    :reject => {
+      (promise, resolver) = side.promise()
+      side.reject(resolver, failure)
+      promise
+    }
+    :refuse => {
+      question = side.call(side.host("own"), "ask")
+      side.refuse(invoked(edit side, "own.ask").reply, failure)
+      side.promised(question)
+    }
+    :failed | :returned => {
+      promise = side.promised(side.call(side.peer_root(), "ask"))
+      some(:call(id, ..)) = side.take_messages().last() else panic("the call was sent")
+      side.receive(
+        if source is :failed { :failed(id, failure) } else { :returned(id, "", [:broken(failure)]) }
+      )
+      promise
+    }
+    :resolve => {
+      side.receive(:call(QuestionId(1), :root, "take", [:promise(ExportId(1))]))
+      side.receive(:resolve(ExportId(1), :broken(failure), false))
+      invoked(edit side, "root.take").refs[0]
+    }
+    :call => {
+      side.receive(:call(QuestionId(1), :root, "take", [:broken(failure)]))
+      invoked(edit side, "root.take").refs[0]
+    }
+  }
+}
+
+// The padding brings the drawn characters up to the limit.
+test "any reason from any source keeps as many whole characters as fit" (end: List<Char>) {
+  var reason = "x".repeat(1024 - Sim.below(12))
+  for char in end { reason.push_char(char) }
+  expected = Failure.refused(longest_beginning(reason))
+
+  var side = Side.new(1, "root")
+  ref = broken_ref(edit side, each(Source.all), :refused(reason))
+  expect side.status(ref) == :broken(expected)
+  _ = side.call(ref, "read")
+  expect story(edit side).last() == "failed: {expected}"
+  _ = side.call(side.peer_root(), "take", [ref])
+  some(:call(_, _, _, sent)) = side.take_messages().last() else panic("the call was sent")
+  expect sent == [:broken(expected)]
 }
