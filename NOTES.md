@@ -8,10 +8,6 @@
   It's taken to, since that call could never be delivered.
 - **Can there be more than two sides?** The spec speaks of two, so a session is one connection, and
   a reference can't be handed to another session.
-- **Should a failure's reason have a size limit?** It has none, and is never cut short. Each call or
-  promise that fails gets a copy, and so does each broken reference in a message. So if your program
-  passes a peer's references on, a peer can multiply a long reason by the number of references in
-  one message, which is an exception to rule 6. The alternative is to cut reasons at, say, 1 KB.
 - **Is a limit on `usage()` enough for the slow steps that README.md lists?** It's taken to be. The
   alternatives are a `status` that needs `edit`, and more complex structures for links and queues.
 
@@ -28,6 +24,8 @@
 6. Nothing that the other side sends can crash my program or reach an object that I didn't give it.
 7. Once I've released my references and my calls have ended, neither side remembers them.
 8. A handle from a session with another id is always refused, and the attempt changes nothing.
+9. No event, status or outgoing message ever has a reason of more than 1,024 bytes, and a reason
+   within that size arrives unchanged.
 
 ## Other rules
 - There's no order between two references that arrived separately, even if they're for one object,

@@ -78,10 +78,12 @@ spreading. Build it with `stet build demo/main.stet -o tmp/demo`, and run `tmp/d
   are never equal either, so one map can be keyed by the questions of all your connections.
 - Sessions that were given the same id can't be told apart, and a handle from one may stand for
   something else in the other. So don't reuse an id while you still have its handles.
-- A session sets no limits or timeouts. If you don't trust the other side, limit the size of its
-  messages, and close the session when `usage()` gets too high. Keep the reasons for failures short
-  too, both yours and those in its messages, since each failed call and each broken reference that's
-  sent has its own copy.
+- The text of a `refused` failure is cut to the whole characters (code points) that fit in 1,024
+  bytes, whether it comes from `refuse`, `reject` or a message. Nothing marks the cut, and a long
+  reason doesn't break the protocol. Each failed call and each broken reference that's sent has its
+  own copy of what's left. Bodies are never cut.
+- A session sets no other limits, and no timeouts. If you don't trust the other side, limit the size
+  of its messages, and close the session when `usage()` gets too high.
 
 ## What it guarantees
 - **Order.** Calls through one reference reach their target in order, even when its route shortens.
@@ -97,7 +99,7 @@ that has come through, the held calls follow, and later ones are delivered direc
 ## What's proved, and what's tested
 The proofs are about one session, one step at a time, in any state that it can reach. They cover the
 calls that don't panic, with Int or the demo's types for objects and bodies. The claims are written
-in the terms of terms.stet, except for a few in proved.stet that use only the public methods.
+in the terms of terms.stet, except for a few in proved.stet that call the public methods.
 
 ### Proved, and where each proof stops
 - **Order.** A call that you make joins the line for where its reference leads, behind all that are
@@ -125,12 +127,16 @@ in the terms of terms.stet, except for a few in proved.stet that use only the pu
   what they wait on never form a loop.
   - Only tested: that each link lasts as long as the wait does, which other references are bound to
     fail with a cycle, and cycles that cross the connection.
+- **Reasons.** No event, status or outgoing message has a reason of more than 1,024 bytes. The calls
+  that you fail with `refuse` or `reject`, or that a `failed` message ends, get the reason unchanged
+  if it fits, and otherwise as many whole characters as do.
+  - Only tested: that a broken reference in a message, sent or received, keeps that same text.
 - **Sessions.** Every handle that a session gives you has its id. A method fails with
   `wrong_session` exactly when one of its handles has another id, and then changes nothing.
   - Only tested: that the id has no effect on messages.
-- **Handles.** A session refuses a handle of its own exactly when it's not in its tables, or is given
-  away twice in one list, and then changes nothing. A `Ref` stays in them until you release it or
-  give it away. `answer` and `refuse` end the call, and give its caller your body or your failure.
+- **Handles.** A session refuses a handle of its own exactly when it's not in its tables, or is
+  given away twice in one list, and then changes nothing. A `Ref` stays in them until you release it
+  or give it away. `answer` and `refuse` end the call, and give its caller your body or failure.
   `host` and `peer_root` return references to your object and to the other side's root. A call that
   needn't wait is delivered or sent with your body. Ending an invocation settles its promised
   results. `release` tells an object's owner if the count of what refers to it falls to zero.
@@ -153,8 +159,8 @@ promise isn't forgotten while calls wait on it.
   deliveries.
 - That a lying peer can't crash a session, or reach an object that it wasn't given.
 - That a burst of messages costs time and memory in proportion to its size, whichever of several
-  kinds of chain or queue the peer has piled up first (tests/floods.tests). The exceptions are long
-  reasons for failures, and the steps that are listed below.
+  kinds of chain or queue the peer has piled up first (tests/floods.tests). The exceptions are the
+  steps that are listed below.
 - `usage()`. Throughout the random runs, its calls, imports and exports have to equal a count
   that's kept from the messages and events (tests/ledger.tests). Its references and flushes are
   checked against bounds there, and exactly in a few examples.

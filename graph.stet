@@ -1,11 +1,12 @@
 // A session's references, where each one leads, and how many things hold it.
 import ./backlog { Backlog, Item }
 import ./links { Links, NodeId, depth_falls, reaches_by_steps }
+import ./reasons { ShortFailure }
 import ./wire { Address, ExportId, Failure }
 
 pub type State<Object: Owned> =
   | object(Object)
-  | broken(Failure)
+  | broken(ShortFailure)
   | pending  // A promise that this side will resolve. Calls wait in its backlog.
   | alias  // A resolved promise. Calls follow its link.
   | remote(Remote)  // Calls are sent to the peer.

@@ -11,6 +11,7 @@ part routing, promises, sending, checking, receiving, closing, terms
 import ./backlog { Backlog, CallId, Item }
 import ./graph { Graph, Remote, State }
 import ./links { NodeId }
+import ./reasons { ShortFailure, cut_reason }
 import ./wire
 
 pub type Failure = wire.Failure
@@ -312,16 +313,16 @@ pub fn Session.answer(edit self, reply: Reply, take body: Body, refs: [Ref] = []
   @finish_work()
 }
 
-// Fails an invocation, and every call that waits on its result.
+// Fails an invocation, and every call that waits on its result. A reason is cut to 1,024 bytes.
 pub fn Session.refuse(edit self, reply: Reply, failure: Failure) fails Misuse {
   claim fails == not (old self).is_unanswered(reply)
   claim (fails :wrong_session) == (reply.session != @id)
   claim if fails { identical(self, old self) }
-  claim if succeeds { @has_spread(old self, reply.call, failure) }
+  claim if succeeds { @has_spread(old self, reply.call, cut_reason(failure)) }
 
   @check_own(reply.session)
   @check_unanswered(reply)
-  @fail_call(reply.call, failure)
+  @fail_call(reply.call, cut_reason(failure))
   @finish_work()
 }
 
@@ -371,18 +372,19 @@ pub fn Session.resolve(edit self, resolver: Resolver, ref: Ref) fails Misuse {
   )
 }
 
-// Fails a promise, the calls that wait on it, and any that are made later.
+// Fails a promise, the calls that wait on it, and any that are made later. A reason is cut to
+// 1,024 bytes.
 pub fn Session.reject(edit self, resolver: Resolver, failure: Failure) fails Misuse {
   claim fails == not (old @resolvers).has(resolver)
   claim (fails :wrong_session) == (resolver.session != @id)
   claim if fails { identical(self, old self) }
   claim if succeeds {
-    @has_broken(old self, resolver.promise, failure) and not @resolvers.has(resolver)
+    @has_broken(old self, resolver.promise, cut_reason(failure)) and not @resolvers.has(resolver)
   }
 
   @check_own(resolver.session)
   if not @resolvers.swap_remove(resolver) { fail :already_settled }
-  @break_node(resolver.promise, failure)
+  @break_node(resolver.promise, cut_reason(failure))
   @graph.drop(resolver.promise)
   @finish_work()
 }
@@ -427,6 +429,7 @@ pub fn Session.take_messages(edit self) -> List<Message<Body>> {
 
 // Acts on a message from the other side. If the message breaks the protocol, the two sides no
 // longer agree on their tables, so this closes the session and fails. A closed session ignores it.
+// Each reason in the message is cut to 1,024 bytes.
 pub fn Session.receive(edit self, take message: Message<Body>) fails ProtocolError {
   claim fails == (not old @is_closed and not (old self).allows(message))
   claim @is_closed == (fails or old @is_closed)
@@ -478,7 +481,7 @@ pub fn Session.close(edit self) {
   @finish_work()
 }
 
-// A session sets no limits, so if you don't trust the other side, watch these numbers.
+// A session doesn't limit these numbers, so if you don't trust the other side, watch them.
 pub fn Session.usage(self) -> Usage {
   Usage {
     references: @graph.nodes.size,

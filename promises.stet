@@ -58,7 +58,7 @@ fn Session.resolve_node(edit self, promise: NodeId, target: NodeId) {
 }
 
 // Fails a promise, and what waited for it.
-fn Session.break_node(edit self, promise: NodeId, failure: Failure) {
+fn Session.break_node(edit self, promise: NodeId, failure: ShortFailure) {
   claim @has_broken(old self, promise, failure) and identical(@calls, old @calls)
   claim every id: NodeId {
     id == promise or @graph.waiting_at(id) == (old @graph).waiting_at(id)

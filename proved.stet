@@ -1,6 +1,7 @@
-// What mustn't happen to a user, whatever their session has been through. These are written with
-// the public methods alone, so a mistake in terms.stet can't make them true.
+// What mustn't happen to a user, whatever their session has been through. These call the public
+// methods and use nothing from terms.stet, so a mistake there can't make them true.
 import ./pipelining { Failure, Message, Misuse, Question, Ref, Reply, Resolver, Session }
+import ./reasons { cut_reason }
 
 type Side = Session<Int, Int>
 
@@ -22,7 +23,7 @@ pub fn a_rejected_promise_never_recovers(
   (promise, resolver) = side.promise()
   side.reject(resolver, failure)
   side.receive(later) catch _ {}
-  side.status(promise) == :broken(failure)
+  side.status(promise) == :broken(cut_reason(failure))
 }
 
 pub fn a_released_handle_never_works_again(take side: Side, ref: Ref, later: Message<Int>) -> Bool {

@@ -19,7 +19,7 @@ fn Session.apply(edit self, take message: Message<Body>) {
     :call(question, target, body, refs) => @take_call(question, target, body, refs)
     :returned(question, body, refs) => @take_answer(question, body, refs)
     :failed(question, failure) => {
-      @fail_call(call_of(question), failure)
+      @fail_call(call_of(question), cut_reason(failure))
       @send(:finish(question))
     }
     :finish(question) => @forget_outcome(@answers.swap_remove(question) else unchecked())
@@ -120,12 +120,15 @@ fn Session.import_all(edit self, descriptors: [Descriptor]) -> List<NodeId> {
 fn Session.import_one(edit self, descriptor: Descriptor) -> NodeId {
   claim @graph.only_adds_to(old @graph) and @has_same_callers(old self)
   claim if descriptor is :yours(_) { identical(@imports, old @imports) }
+  claim if descriptor is :broken(failure) {
+    @graph.state_of(result) is some(:broken(kept)) and kept == cut_reason(failure)
+  }
 
   match descriptor {
     :object(id) => @add_import(id, is_promise: false)
     :promise(id) => @add_import(id, is_promise: true)
     :yours(address) => @node_at(address)
-    :broken(failure) => @graph.add(:broken(failure))
+    :broken(failure) => @graph.add(:broken(cut_reason(failure)))
   }
 }
 

@@ -24,7 +24,7 @@ type Outcome = returned(List<NodeId>) | failed(NodeId)
 // What one change leaves to be done after it. Putting it off keeps each change whole, and lets a
 // failure spread along a chain of any length without recursion.
 type Work =
-  | fail_call(CallId, Failure)
+  | fail_call(CallId, ShortFailure)
   | forward_slots(CallId)
   | announce(ExportId)
   | lift(EmbargoId)
@@ -232,7 +232,7 @@ fn Session.complete(edit self, id: CallId, take payload: Payload<Body>) {
   @outcomes[id] = :returned(nodes)
 }
 
-fn Session.fail_call(edit self, id: CallId, failure: Failure) {
+fn Session.fail_call(edit self, id: CallId, failure: ShortFailure) {
   claim @has_spread(old self, id, failure)
 
   call = @end_call(id)
@@ -246,7 +246,7 @@ fn Session.fail_call(edit self, id: CallId, failure: Failure) {
   @outcomes[id] = :failed(@graph.add(:broken(failure)))
 }
 
-fn Session.break_slots(edit self, slots: Map<Size, NodeId>, failure: Failure) {
+fn Session.break_slots(edit self, slots: Map<Size, NodeId>, failure: ShortFailure) {
   claim identical(@calls, old @calls)
   claim every _, slot in slots {
     @fails_each(old self, (old @graph).waiting_at(slot), failure)

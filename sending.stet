@@ -3,6 +3,9 @@
 part of pipelining
 
 fn Session.send(edit self, take message: Message<Body>) {
+  proved require has_short_reasons(message)
+  claim identical(@outbox, if @is_closed { old @outbox } else { old @outbox + [message] })
+
   if not @is_closed { @outbox.push(message) }
 }
 
@@ -90,6 +93,7 @@ fn Session.forward_slot(edit self, slot: NodeId, take remote: Remote) {
 
 fn Session.describe_all(edit self, nodes: [NodeId]) -> List<Descriptor> {
   claim result.size == nodes.size and @graph.is_like(old @graph)
+  claim every descriptor in result { has_short_reason(descriptor) }
   claim if (old self).only_announces() { @only_announces() }
 
   nodes.map(node => @describe(node))
@@ -97,7 +101,7 @@ fn Session.describe_all(edit self, nodes: [NodeId]) -> List<Descriptor> {
 
 // Describes a reference for the peer, and exports it if the peer will call it by way of this side.
 fn Session.describe(edit self, node: NodeId) -> Descriptor {
-  claim @graph.is_like(old @graph)
+  claim has_short_reason(result) and @graph.is_like(old @graph)
   claim if (old self).only_announces() { @only_announces() }
 
   stop = @graph.follow(node)
@@ -141,6 +145,8 @@ fn Session.announce(edit self, id: ExportId) {
 // Tells the peer that nothing more will be sent to an address. The root is never released, and a
 // call's results are released together, by `finish`.
 fn Session.release_address(edit self, address: Address) {
+  claim if address is :exported(id) { @is_closed or @outbox.has(:release(id)) }
+
   if address is :exported(id) {
     @imports.swap_remove(id)
     @send(:release(id))

@@ -113,7 +113,9 @@ spec fn Session.has_returned(self, id: CallId, caller: Caller?, body: Body, coun
 
 // The call has failed, or will have by the time that the session is idle.
 spec fn Session.is_failing(self, id: CallId, caller: Caller, failure: Failure) -> Bool {
-  is_put_off = @work.items().has(:fail_call(id, failure)) and (@caller_of(id) else caller) == caller
+  is_put_off = is_short(failure)
+    and @work.items().has(:fail_call(id, failure))
+    and (@caller_of(id) else caller) == caller
   Int(id) <= @last_id and (is_put_off or @has_failed(id, caller, failure))
 }
 
@@ -387,8 +389,8 @@ spec fn Session.has_acted_on(self, before: Session<Object, Body>, message: Messa
       id = CallId(Int(question))
       @has_returned(id, before.caller_of(id), body, refs.size) and @outbox.has(:finish(question))
     }
-    :failed(question, failure) =>
-      @has_spread(before, CallId(Int(question)), failure) and @outbox.has(:finish(question))
+    :failed(question, failure) => @has_spread(before, CallId(Int(question)), cut_reason(failure))
+      and @outbox.has(:finish(question))
     :finish(question) => not @answers.has(question)
     :resolve(id, ..) => not before.imports.has(id) or @outbox.has(:release(id))
     :release(id) => not @exports.has(id)
