@@ -1,16 +1,5 @@
 # Notes
 
-## Open questions
-- **What does "rejected" mean for a promise that would resolve to itself?** It's taken in the sense
-  that promises give the word: the promise fails, with `cycle`, and so do the calls that wait on it.
-  `resolve` itself doesn't fail, since a cycle that spans both sides is only found later.
-- **Does a promise "resolve to itself" if it resolves to the result of a call that waits on it?**
-  It's taken to, since that call could never be delivered.
-- **Can there be more than two sides?** The spec speaks of two, so a session is one connection, and
-  a reference can't be handed to another session.
-- **Is a limit on `usage()` enough for the slow steps that README.md lists?** It's taken to be. The
-  alternatives are a `status` that needs `edit`, and more complex structures for links and queues.
-
 ## Rules that always hold
 1. The calls that I make through one reference reach their target in the order that I made them,
    even if the route gets shorter on the way.
@@ -28,6 +17,9 @@
    within that size arrives unchanged.
 
 ## Other rules
+- A promise that would resolve to itself is "rejected" by failing with `cycle`. `resolve` itself
+  doesn't fail, since a cycle that spans both sides is only found later.
+- A session has two sides, so a reference can't be handed on to a third.
 - There's no order between two references that arrived separately, even if they're for one object,
   and nothing says that they are. Answers and failures can also arrive in any order.
 - Releasing a reference doesn't cancel a call. Nothing does, short of closing the session.
