@@ -11,10 +11,16 @@
 5. A chain of calls, each aimed at the result of the last, takes one round trip, as long as the
    results are on the other side.
 6. Nothing that the other side sends can crash my program or reach an object that I didn't give it.
-7. Once I've released my references and my calls have ended, neither side remembers them.
+7. Once I've released my references and my calls have ended, neither side remembers them, except
+   that a host's side remembers a cancelled invocation until the host answers or refuses it.
 8. A handle from a session with another id is always refused, and the attempt changes nothing.
 9. No event, status or outgoing message ever has a reason of more than 1,024 bytes, and a reason
    within that size arrives unchanged.
+10. Once a cancellation has reached a call, no host is given that call, and a host that's still
+    working on it is told exactly once.
+11. A cancelled call, and each call of mine that waits on it, ends exactly once, even if the other
+    side never speaks again.
+12. Cancelling never loses or reorders a call that doesn't depend on the cancelled one.
 
 ## Other rules
 - A promise that would resolve to itself is "rejected" by failing with `cycle`. `resolve` itself
@@ -22,7 +28,14 @@
 - A session has two sides, so a reference can't be handed on to a third.
 - There's no order between two references that arrived separately, even if they're for one object,
   and nothing says that they are. Answers and failures can also arrive in any order.
-- Releasing a reference doesn't cancel a call. Nothing does, short of closing the session.
+- Releasing a reference doesn't cancel a call. Only `cancel` does.
+- A cancelled call ends at once with `cancelled`. So do its promised results, my promises that lead
+  to them and my calls that wait on those. A call that only carries one as an argument goes on.
+- Cancelling a call that has ended does nothing until I take its ending, and then fails with
+  `question_is_over`.
+- A host that has taken a cancelled invocation gets `cancelled(reply)`, unless it answers first. It
+  still answers or refuses once, and that's dropped.
+- A cancellation breaks the protocol only if its question was never asked, or has been finished.
 - A question's results can be promised until `next_event` returns its ending. After that, use the
   references in the answer, which keep their order with the promised ones.
 - A promised index that the answer doesn't have fails with `no_such_ref`, and a call to a side that
