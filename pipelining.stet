@@ -6,7 +6,7 @@
 
 pub module
 
-part routing, promises, sending, checking, receiving, closing, terms
+part routing, promises, sending, checking, receiving, cancelling, closing, terms
 
 import ./backlog { Backlog, CallId, Item }
 import ./graph { Graph, Remote, State }
@@ -103,6 +103,8 @@ pub type Session<Object: Owned + Copy, Body: Owned + Copy> {
   calls: Map<CallId, Call<Body>> = Map(),
   // Calls that have ended, whose results can still be addressed since the caller hasn't heard.
   outcomes: Map<CallId, Outcome> = Map(),
+  // Cancelled calls that are in both of those tables, and that `usage` counts once.
+  counted_twice: Set<CallId> = Set(),
   root: NodeId? = none,
   // What this side has sent the peer. Each holds its node until the peer releases it.
   exports: Map<ExportId, NodeId> = Map(),
@@ -275,7 +277,7 @@ pub fn Session.call(edit self, target: Ref, take body: Body, refs: [Ref] = []) -
 // Returns the reference that a question's answer will have at `index`, which you can call or give
 // away at once. It fails if the question does, or if the answer has no such reference.
 pub fn Session.promised(edit self, question: Question, index: Size = 0) -> Ref fails Misuse {
-  claim fails == not (old self).can_promise(question)
+  claim fails == not (old self).has_question(question)
   claim (fails :wrong_session) == (question.session != @id)
   claim if fails { identical(self, old self) }
   claim if succeeds { result.session == @id }
@@ -290,8 +292,22 @@ pub fn Session.promised(edit self, question: Question, index: Size = 0) -> Ref f
   }
 
   @check_own(question.session)
-  if not @calls.has(question.call) and not @outcomes.has(question.call) { fail :question_is_over }
+  @check_not_over(question)
   @new_ref(@result_node(question.call, index))
+}
+
+// Gives up on a call. It fails at once with `cancelled`, as do its promised results and whatever of
+// yours waits on them. It may have been delivered, or may yet be. If the call has already ended,
+// that ending stands.
+pub fn Session.cancel(edit self, question: Question) fails Misuse {
+  claim fails == not (old self).has_question(question)
+  claim (fails :wrong_session) == (question.session != @id)
+  claim if fails { identical(self, old self) }
+
+  @check_own(question.session)
+  @check_not_over(question)
+  @cancel_call(question.call)
+  @finish_work()
 }
 
 // Answers an invocation, and gives `refs` to its caller.
@@ -485,7 +501,7 @@ pub fn Session.close(edit self) {
 pub fn Session.usage(self) -> Usage {
   Usage {
     references: @graph.nodes.size,
-    calls: @calls.size + @outcomes.size,
+    calls: @calls.size + @outcomes.size - @counted_twice.size,
     imports: @imports.size,
     exports: @exports.size,
     flushes: @held_flushes,
@@ -532,6 +548,10 @@ fn Session.take_refs(edit self, refs: [Ref]) -> List<NodeId> fails Misuse {
   if refs.size > 1 and Set.of(refs).size < refs.size { fail :ref_is_gone }
   for ref in refs { _ = @refs.swap_remove(ref) }
   nodes
+}
+
+fn Session.check_not_over(self, question: Question) fails Misuse {
+  if not @is_awaited(question.call) and not @outcomes.has(question.call) { fail :question_is_over }
 }
 
 fn Session.check_unanswered(self, reply: Reply) fails Misuse {

@@ -7,7 +7,8 @@ type Payload<Body: Owned> { body: Body, nodes: List<NodeId> }
 
 type Stage<Body: Owned> = waiting(Payload<Body>) | invoked | sent
 
-type Caller = user | peer(QuestionId)
+// A cancelled call is nobody's, and only remains until the host or the peer that has it replies.
+type Caller = user | peer(QuestionId) | nobody
 
 // A call that hasn't ended. It holds its target and its slots.
 type Call<Body: Owned> {
@@ -168,6 +169,7 @@ fn Session.end_call(edit self, id: CallId) -> Call<Body> {
   }
 
   call = @calls.swap_remove(id) else panic("a call ends once")
+  @counted_twice.swap_remove(id)
   @graph.drop(call.target)
   if call.stage is :waiting(payload) { @graph.drop_all(payload.nodes) }
   call
@@ -222,11 +224,11 @@ fn Session.complete(edit self, id: CallId, take payload: Payload<Body>) {
       refs = @new_refs(nodes)
       @events.push_back(:returned(Question { session: @id, call: id }, Answer { body, refs }))
     }
-    :peer(_) if @is_closed => {
+    :peer(question) if not @is_closed => @send(:returned(question, body, @describe_all(nodes)))
+    :peer(_) | :nobody => {
       @graph.drop_all(nodes)
       return
     }
-    :peer(question) => @send(:returned(question, body, @describe_all(nodes)))
   }
 
   @outcomes[id] = :returned(nodes)
@@ -239,8 +241,8 @@ fn Session.fail_call(edit self, id: CallId, failure: ShortFailure) {
   @break_slots(call.slots, failure)
   match call.caller {
     :user => @events.push_back(:failed(Question { session: @id, call: id }, failure))
-    :peer(_) if @is_closed => return
-    :peer(question) => @send(:failed(question, failure))
+    :peer(question) if not @is_closed => @send(:failed(question, failure))
+    :peer(_) | :nobody => return
   }
 
   @outcomes[id] = :failed(@graph.add(:broken(failure)))
@@ -270,6 +272,7 @@ fn Session.break_slots(edit self, slots: Map<Size, NodeId>, failure: ShortFailur
 
 fn Session.forget_outcome(edit self, id: CallId) {
   outcome = @outcomes.swap_remove(id) else panic("an outcome is kept until its caller has heard")
+  @counted_twice.swap_remove(id)
   match outcome {
     :returned(nodes) => @graph.drop_all(nodes)
     :failed(node) => @graph.drop(node)

@@ -21,8 +21,8 @@ spec fn Session.can_give(self, refs: [Ref]) -> Bool {
   }
 }
 
-spec fn Session.can_promise(self, question: Question) -> Bool {
-  question.session == @id and (@calls.has(question.call) or @outcomes.has(question.call))
+spec fn Session.has_question(self, question: Question) -> Bool {
+  question.session == @id and (not @is_over(question.call) or @outcomes.has(question.call))
 }
 
 spec fn Session.is_unanswered(self, reply: Reply) -> Bool {
@@ -52,6 +52,9 @@ spec fn Session.has_let_go(self, state: State<Object>?) -> Bool {
 
 // Who made a call, or none if it has ended.
 spec fn Session.caller_of(self, id: CallId) -> Caller? { @calls.get(id)?.caller }
+
+// A call has ended, or all that's left of it is to drop its reply.
+spec fn Session.is_over(self, id: CallId) -> Bool { @caller_of(id) is none | some(:nobody) }
 
 spec fn is_ending<Object, Body>(event: Event<Object, Body>, id: CallId) -> Bool {
   event is :returned(question, _) | :failed(question, _) and question.call == id
@@ -89,6 +92,7 @@ spec fn Session.has_failed(self, id: CallId, caller: Caller, failure: Failure) -
   not @calls.has(id) and match caller {
     :user => @events.items().has(:failed(Question { session: @id, call: id }, failure))
     :peer(question) => @is_closed or @outbox.has(:failed(question, failure))
+    :nobody => true
   }
 }
 
@@ -96,6 +100,7 @@ spec fn Session.has_failed(self, id: CallId, caller: Caller, failure: Failure) -
 spec fn Session.has_returned(self, id: CallId, caller: Caller?, body: Body, count: Int) -> Bool {
   not @calls.has(id) and match caller {
     none => false
+    some(:nobody) => true
     some(:user) => any event in @events.items() {
       event is :returned(question, answer)
         and question.call == id

@@ -45,6 +45,7 @@ pub type Failure =
   | no_such_ref(Size)  // An answer had no reference at the index that was promised.
   | no_root            // The other side offers no root object.
   | disconnected       // The session was closed. The call may or may not have been delivered.
+  | cancelled          // Its caller gave up on it, or on a call that it waited on.
 
 pub Failure is Json, Bytes
 
@@ -56,6 +57,7 @@ Failure is Shown {
       :no_such_ref(index) => "the answer has no reference at index {index}"
       :no_root => "the other side has no root object"
       :disconnected => "the connection was closed"
+      :cancelled => "the call was cancelled"
     }
   }
 }

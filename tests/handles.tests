@@ -98,6 +98,7 @@ type Step =
   | status(u8)
   | call(u8, Choices)
   | promised(u8)
+  | cancel(u8)
   | answer(u8, Choices)
   | refuse(u8)
   | resolve(u8, u8)
@@ -108,7 +109,7 @@ type Steps = List<Step> where it.size <= 64
 fn Step.handle_count(self) -> Int {
   match self {
     :host | :peer_root | :promise | :next_event | :close => 0
-    :share(_) | :release(_) | :status(_) | :promised(_) | :refuse(_) | :reject(_) => 1
+    :share(_) | :release(_) | :status(_) | :promised(_) | :cancel(_) | :refuse(_) | :reject(_) => 1
     :resolve(..) => 2
     :call(_, refs) | :answer(_, refs) => 1 + refs.size
   }
@@ -148,6 +149,7 @@ fn User.act(edit self, step: Step, other: User, mistake: Int?) {
     :status(ref) => _ = @side.status(pick(from[0].refs, ref))
     :call(target, _) => @questions.push(@side.call(pick(from[0].refs, target), "", given))
     :promised(question) => @refs.push(@side.promised(pick(from[0].questions, question)))
+    :cancel(question) => @side.cancel(pick(from[0].questions, question))
     :answer(reply, _) => @side.answer(pick(from[0].replies, reply), "", given)
     :refuse(reply) => @side.refuse(pick(from[0].replies, reply), :refused("no"))
     :resolve(resolver, ref) =>

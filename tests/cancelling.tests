@@ -1,0 +1,85 @@
+// Cancelling a call, as its caller sees it.
+import pipelining { Failure, Usage }
+import ./helpers { Side, carry, events, exchange, invoked, returned, story }
+
+const nothing = Usage { references: 0, calls: 0, imports: 0, exports: 0, flushes: 0 }
+
+expect "{Failure.cancelled}" == "the call was cancelled"
+
+test "an ending that hasn't been taken stands, and one that has can't be cancelled" {
+  var client = Side.new(1), server = Side.new(2, "disk")
+  question = client.call(client.peer_root(), "open")
+  carry(edit client, edit server)
+  server.answer(invoked(edit server, "disk.open").reply, "opened", [server.host("docs")])
+  exchange(edit client, edit server)
+
+  client.cancel(question)
+  expect client.take_messages().is_empty()
+  folder = returned(edit client, question).refs[0]
+  expect client.cancel(question) fails :question_is_over
+
+  _ = client.call(folder, "list")
+  carry(edit client, edit server)
+  expect story(edit server) == ["docs.list"]
+}
+
+test "cancelling twice gives one ending, after which the question is over" {
+  var client = Side.new(1)
+  question = client.call(each(client.peer_root(), client.promise().0), "open")
+  for _ in 0..2 { client.cancel(question) }
+  expect client.usage().calls == 1
+  expect client.status(client.promised(question)) == :broken(:cancelled)
+  expect events(edit client) == [:failed(question, :cancelled)]
+
+  expect client.cancel(question) fails :question_is_over
+  expect client.promised(question) fails :question_is_over
+  client.close()
+  expect story(edit client) == [] and client.usage().calls == 0
+}
+
+test "another session's question can't be cancelled" {
+  var a = Side.new(1), b = Side.new(2)
+  question = a.call(a.peer_root(), "open")
+  _ = b.call(b.peer_root(), "open")
+  usage = b.usage()
+  expect b.cancel(question) fails :wrong_session
+  expect b.usage() == usage and b.take_messages() == a.take_messages() and story(edit b) == []
+}
+
+test "a reply that crosses the cancellation makes no event, and its references are released" {
+  var client = Side.new(1), server = Side.new(2, "disk")
+  disk = client.peer_root()
+  question = client.call(disk, "open")
+  client.release(disk)
+  carry(edit client, edit server)
+  reply = invoked(edit server, "disk.open").reply
+  is_answered = each(true, false)
+  if is_answered {
+    server.answer(reply, "opened", [server.host("docs")])
+  } else {
+    server.refuse(reply, :refused("locked"))
+  }
+
+  client.cancel(question)
+  exchange(edit client, edit server)
+  expect events(edit client) == [:failed(question, :cancelled)]
+  expect story(edit server) == List.filled(if is_answered { 1 } else { 0 }, "released docs")
+  expect client.usage() == nothing and server.usage() == Usage { ..nothing, references: 1 }
+}
+
+test "a cancelled call leaves its queue, and takes what waits on it" {
+  var side = Side.new(1)
+  (promise, resolver) = side.promise()
+  _ = side.call(promise, "a")
+  question = side.call(promise, "b", [side.host("x")])
+  result = side.promised(question)
+  waiter = side.call(result, "waits")
+  _ = side.call(promise, "c", [result])
+
+  side.cancel(question)
+  expect events(edit side)
+    == [:failed(question, :cancelled), :failed(waiter, :cancelled), :released("x")]
+
+  side.resolve(resolver, side.host("log"))
+  expect story(edit side) == ["log.a", "log.c"]
+}
