@@ -45,7 +45,7 @@ fn main() {
         for ref in answer.refs { client.release(ref) }
       }
       :failed(_, failure) => Console.print("failed: {failure}")
-      :invoked(_) | :released(_) => {}
+      :invoked(_) | :released(_) | :cancelled(_) => {}
     }
   }
 }

@@ -13,7 +13,11 @@ fn Session.cancel_call(edit self, id: CallId) {
       @graph.node(stop).backlog.remove(id)
       @fail_call(id, :cancelled)
     }
-    :invoked => @abandon(id, :invoked)
+    :offered(refs) => @withdraw(id, refs)
+    :invoked => {
+      @abandon(id, :invoked)
+      @events.push_back(:cancelled(Reply { session: @id, call: id }))
+    }
     :sent => @abandon(id, :sent)
   }
 }
@@ -25,4 +29,32 @@ fn Session.abandon(edit self, id: CallId, take stage: Stage<Body>) {
   @fail_call(id, :cancelled)
   @calls[id] = Call { caller: :nobody, target, stage }
   if @outcomes.has(id) { @counted_twice.add(id) }
+}
+
+// Fails a call whose invocation the host hasn't taken, which makes that event obsolete.
+fn Session.withdraw(edit self, id: CallId, refs: [Ref]) {
+  for ref in refs {
+    @graph.drop(@refs.swap_remove(ref) else panic("the host hasn't been given this handle"))
+  }
+
+  @fail_call(id, :cancelled)
+
+  // `usage` doesn't count obsolete events, so a peer mustn't be able to pile them up.
+  @withdrawn_since_sweep += 1
+  if 2 * @withdrawn_since_sweep > @events.size {
+    @events.retain(event => not is_obsolete(event, @calls))
+    @withdrawn_since_sweep = 0
+  }
+}
+
+// A host isn't told of a call that has ended.
+fn is_obsolete<Object, Body: Owned>(
+  event: Event<Object, Body>,
+  calls: Map<CallId, Call<Body>>,
+) -> Bool {
+  match event {
+    :invoked(invocation) => not calls.has(invocation.reply.call)
+    :cancelled(reply) => not calls.has(reply.call)
+    :returned(..) | :failed(..) | :released(_) => false
+  }
 }

@@ -60,6 +60,7 @@ pub type Event<Object, Body> =
   | returned(Question, Answer<Body>)
   | failed(Question, Failure)
   | released(Object)  // Nothing refers to this object of yours any more.
+  | cancelled(Reply)  // Nobody wants this answer now. You still have to answer or refuse.
 
 // What a reference is known to stand for.
 pub type Status<Object> = unresolved | local(Object) | remote | broken(Failure)
@@ -117,7 +118,8 @@ pub type Session<Object: Owned + Copy, Body: Owned + Copy> {
   held_flushes: Size = 0,
   outbox: List<Message<Body>> = [],
   work: Deque<Work> = Deque(),
-  events: Deque<Event<Object, Body>> = Deque(),
+  events: Deque<Event<Object, Body>> = Deque(),  // Some may be obsolete, and are skipped.
+  withdrawn_since_sweep: Size = 0,
 }
   // Each of the user's calls ends once. `call` makes one ending due, only `next_event` takes it
   // away, by returning it, and nothing else adds or loses one. `start_call` and `end_call` are
@@ -310,7 +312,7 @@ pub fn Session.cancel(edit self, question: Question) fails Misuse {
   @finish_work()
 }
 
-// Answers an invocation, and gives `refs` to its caller.
+// Answers an invocation, and gives `refs` to its caller, or releases them if it was cancelled.
 pub fn Session.answer(edit self, reply: Reply, take body: Body, refs: [Ref] = []) fails Misuse {
   claim fails == not ((old self).is_unanswered(reply) and (old self).can_give(refs))
   claim (fails :wrong_session) == (reply.session != @id or not are_from(@id, refs))
@@ -475,7 +477,9 @@ pub fn Session.next_event(edit self) -> Event<Object, Body>? {
     @endings_due(id) == (old self).endings_due(id) - seen
   }
 
+  while @events.first() is some(oldest) and is_obsolete(oldest, @calls) { @events.pop_front() }
   event = try @events.pop_front()
+  if event is :invoked(invocation) { @unfinished(invocation.reply.call).stage = :invoked }
   if event is :returned(question, _) | :failed(question, _) {
     @forget_outcome(question.call)
     @finish_work()

@@ -5,7 +5,11 @@ part of pipelining
 // A call's arguments or its result. It holds its nodes.
 type Payload<Body: Owned> { body: Body, nodes: List<NodeId> }
 
-type Stage<Body: Owned> = waiting(Payload<Body>) | invoked | sent
+type Stage<Body: Owned> =
+  | waiting(Payload<Body>)
+  | offered(List<Ref>)  // Its invocation, which has these handles, is among the events.
+  | invoked             // The host has taken that event.
+  | sent
 
 // A cancelled call is nobody's, and only remains until the host or the peer that has it replies.
 type Caller = user | peer(QuestionId) | nobody
@@ -122,8 +126,9 @@ fn Session.invoke(edit self, id: CallId, take object: Object) {
   claim @has_just_passed_on(old self, [:call(id)], :object(object)) and @has_same_callers(old self)
   claim (old self).body_of(id) is some(said) and @has_carried(old self, said, :object(object))
 
-  Payload { body, nodes } = @advance(id, :invoked)
+  Payload { body, nodes } = @advance(id, :offered([]))
   refs = @new_refs(nodes)
+  @unfinished(id).stage = :offered(refs)
   reply = Reply { session: @id, call: id }
   @events.push_back(:invoked(Invocation { reply, object, body, refs }))
 }

@@ -12,6 +12,7 @@ spec fn has_handles_of<Object, Body>(session: Int, event: Event<Object, Body>) -
     :returned(question, answer) => question.session == session and are_from(session, answer.refs)
     :failed(question, _) => question.session == session
     :released(_) => true
+    :cancelled(reply) => reply.session == session
   }
 }
 

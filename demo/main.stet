@@ -60,7 +60,7 @@ fn print_result(edit client: Side, reading: Question) {
         for ref in answer.refs { client.release(ref) }
       }
       :failed(question, failure) => if question == reading { Console.print("Failed: {failure}") }
-      :invoked(_) | :released(_) => {}  // This client hosts nothing.
+      :invoked(_) | :released(_) | :cancelled(_) => {}  // This client hosts nothing.
     }
   }
 }

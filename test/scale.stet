@@ -28,7 +28,7 @@ fn serve(edit side: Side, edit tally: Tally) {
         for ref in answer.refs { side.release(ref) }
       }
       :failed(_, _) => tally.failed += 1
-      :released(_) => {}
+      :released(_) | :cancelled(_) => {}
     }
   }
 }

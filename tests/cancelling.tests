@@ -1,4 +1,4 @@
-// Cancelling a call, as its caller sees it.
+// Cancelling a call, as its caller and its host see it.
 import pipelining { Failure, Usage }
 import ./helpers { Side, carry, events, exchange, invoked, returned, story }
 
@@ -82,4 +82,38 @@ test "a cancelled call leaves its queue, and takes what waits on it" {
 
   side.resolve(resolver, side.host("log"))
   expect story(edit side) == ["log.a", "log.c"]
+}
+
+test "local calls can be cancelled on a closed session, before and after they're taken" {
+  var side = Side.new(1)
+  side.close()
+  (promise, resolver) = side.promise()
+  (a, b) = (side.call(promise, "a"), side.call(promise, "b"))
+  side.release(promise)
+  side.cancel(a)
+  side.resolve(resolver, side.host("log"))
+  expect side.next_event() == :failed(a, :cancelled)
+  reply = invoked(edit side, "log.b").reply
+
+  for _ in 0..2 { side.cancel(b) }
+  is_answered_at_once = each(false, true)
+  if is_answered_at_once {
+    side.answer(reply, "late")
+    expect side.next_event() == :failed(b, :cancelled)
+  } else {
+    expect events(edit side) == [:failed(b, :cancelled), :cancelled(reply)]
+    expect side.usage().calls == 1
+    side.answer(reply, "late")
+  }
+
+  expect story(edit side) == ["released log"] and side.usage() == nothing
+  expect side.refuse(reply, :cancelled) fails :already_answered
+}
+
+test "a local invocation that hasn't been taken is never seen" {
+  var side = Side.new(1)
+  log = side.host("log")
+  questions = ["a", "b", "c"].map(body => side.call(log, body, [side.host(body)]))
+  side.cancel(questions[1])
+  expect story(edit side) == ["log.a", "log.c", "failed: {Failure.cancelled}", "released b"]
 }

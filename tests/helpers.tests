@@ -16,6 +16,7 @@ pub fn story(edit side: Side) -> List<Text> {
     :returned(_, answer) => "returned {answer.body}"
     :failed(_, failure) => "failed: {failure}"
     :released(object) => "released {object}"
+    :cancelled(_) => "cancelled"
   })
 }
 

@@ -182,7 +182,7 @@ fn Siege.observe(edit self) {
         @refs.extend(invocation.refs)
       }
       :returned(_, answer) => @refs.extend(answer.refs)
-      :failed(_, _) | :released(_) => {}
+      :failed(_, _) | :released(_) | :cancelled(_) => {}
     }
 
     if event is :returned(question, _) | :failed(question, _) {

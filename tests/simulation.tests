@@ -180,6 +180,7 @@ fn World.next_event(edit self, side: Int) -> Bool {
         expect @model.failure(call) == failure
       }
     }
+    :cancelled(_) => panic("no call was cancelled")
     :released(object) => {
       is_first_release = @released.add(object)
       expect is_first_release and @hosts[object] == side
