@@ -18,7 +18,10 @@ fn Session.cancel_call(edit self, id: CallId) {
       @abandon(id, :invoked)
       @events.push_back(:cancelled(Reply { session: @id, call: id }))
     }
-    :sent => @abandon(id, :sent)
+    :sent => {
+      @send(:cancel(question_of(id)))
+      @abandon(id, :sent)
+    }
   }
 }
 

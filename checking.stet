@@ -30,6 +30,7 @@ fn Session.check(self, message: Message<Body>) fails ProtocolError {
       if not flush.is_ours { @check_embargo(flush.embargo) }
     }
     :flushed(embargo) => @check_embargo(embargo)
+    :cancel(question) => if not @answers.has(question) { fail :unknown_question(question) }
   }
 }
 

@@ -31,6 +31,7 @@ fn Session.apply(edit self, take message: Message<Body>) {
       @graph.drop(node)
     }
     :flushed(embargo) => @lift(embargo)
+    :cancel(question) => @cancel_call(@answers.get(question) else unchecked())
   }
 }
 

@@ -34,6 +34,8 @@ pub type Message<Body> =
   | release(ExportId)  // The importer won't address this export again.
   | flush(target: Address, flush: Flush)
   | flushed(EmbargoId)  // A flush of the receiver's ended at the sender.
+  // The caller has given up. The question still gets one answer or failure, and is then finished.
+  | cancel(QuestionId)
 
 pub Message<Body: Json> is Json
 pub Message<Body: Bytes<For>> is Bytes

@@ -117,3 +117,54 @@ test "a local invocation that hasn't been taken is never seen" {
   side.cancel(questions[1])
   expect story(edit side) == ["log.a", "log.c", "failed: {Failure.cancelled}", "released b"]
 }
+
+test "a server never sees a call that was cancelled while it was busy" {
+  var client = Side.new(1), server = Side.new(2, "disk")
+  disk = client.peer_root()
+  _ = client.call(disk, "a")
+  b = client.call(disk, "b", [client.host("x")])
+  _ = client.call(disk, "c")
+  carry(edit client, edit server)
+
+  client.cancel(b)
+  exchange(edit client, edit server)
+  expect events(edit client) == [:failed(b, :cancelled), :released("x")]
+  expect story(edit server) == ["disk.a", "disk.c"]
+}
+
+test "a cancellation follows a call that's forwarded back, or held behind a flush" {
+  var client = Side.new(1), server = Side.new(2, "disk")
+  echo = client.call(client.peer_root(), "echo", [client.host("log")])
+  carry(edit client, edit server)
+  log = client.promised(echo)
+  sent = ["1", "2"].map(body => client.call(log, body))
+  invocation = invoked(edit server, "disk.echo")
+  server.answer(invocation.reply, "echoed", invocation.refs)
+  carry(edit server, edit client)
+  held = ["3", "4", "5"].map(body => client.call(log, body))
+
+  for question in [sent[0], held[1]] { client.cancel(question) }
+  exchange(edit client, edit server)
+  _ = returned(edit client, echo)
+  for question in [sent[0], held[1]] { expect client.next_event() == :failed(question, :cancelled) }
+  expect story(edit client) == ["log.2", "log.3", "log.5"]
+}
+
+test "the other side's copy of a promised result fails, and a call that carried it goes on" {
+  var client = Side.new(1), server = Side.new(2, "disk")
+  disk = client.peer_root()
+  opening = client.call(disk, "docs")
+  _ = client.call(disk, "index", [client.promised(opening)])
+  carry(edit client, edit server)
+  (open, index) = (invoked(edit server, "disk.docs"), invoked(edit server, "disk.index"))
+  listing = server.call(index.refs[0], "list")
+
+  client.cancel(opening)
+  exchange(edit client, edit server)
+  expect events(edit server) == [:cancelled(open.reply), :failed(listing, :cancelled)]
+  expect server.status(index.refs[0]) == :broken(:cancelled)
+
+  server.answer(index.reply, "indexed")
+  exchange(edit client, edit server)
+  expect story(edit client) == ["failed: {Failure.cancelled}", "returned indexed"]
+}

@@ -30,6 +30,7 @@ const violations: List<(Message<Text>, ProtocolError)> = [
   (:release(stranger), :unknown_export(stranger)),
   (:flush(:root, Flush { embargo, is_ours: false }), :unknown_embargo(embargo)),
   (:flushed(embargo), :unknown_embargo(embargo)),
+  (:cancel(QuestionId(999)), :unknown_question(QuestionId(999))),
 ]
 
 test "a message that breaks the protocol closes the session, and does nothing else" {
@@ -42,6 +43,21 @@ test "a message that breaks the protocol closes the session, and does nothing el
   server.receive(:call(QuestionId(3), :root, "ignored", []))
   expect server.is_closed and server.take_messages().is_empty()
   expect story(edit server) == ["disk.open", "failed: {Failure.disconnected}"]
+}
+
+test "a repeated cancellation tells the host once, and one after `finish` breaks the protocol" {
+  var side = Side.new(1, "disk")
+  side.receive(:call(first, :root, "open", []))
+  expect story(edit side) == ["disk.open"]
+  side.receive(:cancel(first))
+  expect story(edit side) == ["cancelled"] and side.take_messages() == [:failed(first, :cancelled)]
+
+  side.receive(:cancel(first))
+  expect story(edit side) == [] and side.take_messages() == []
+
+  side.receive(:finish(first))
+  expect side.usage().calls == 1
+  expect side.receive(:cancel(first)) fails :unknown_question(first)
 }
 
 test "flushes that a peer piles up behind an embargo show in the usage" {
