@@ -25,6 +25,17 @@ fn Session.cancel_call(edit self, id: CallId) {
   }
 }
 
+// After any other failure, what has gone to the peer is left for the peer to fail. A cancellation
+// can't wait for that.
+fn Session.cancel_dependents(edit self, cancelled: NodeId) {
+  for dependent in @graph.dependents_of(cancelled) {
+    match dependent {
+      :call(id) => @cancel_call(id)
+      :promise(promise) => @break_node(promise, :cancelled)
+    }
+  }
+}
+
 // Fails a call that the host or the peer has yet to reply to, and leaves a call of nobody's in its
 // place to take that reply.
 fn Session.abandon(edit self, id: CallId, take stage: Stage<Body>) {

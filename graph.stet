@@ -1,5 +1,5 @@
 // A session's references, where each one leads, and how many things hold it.
-import ./backlog { Backlog, Item }
+import ./backlog { Backlog, CallId, Item }
 import ./links { Links, NodeId, depth_falls, reaches_by_steps }
 import ./reasons { ShortFailure }
 import ./wire { Address, ExportId, Failure }
@@ -19,12 +19,17 @@ pub data Remote {
   is_used: Bool = false,
 }
 
+// A call that was aimed at a node and then sent, or a promise that has resolved to it.
+pub type Dependent = call(CallId) | promise(NodeId)
+
 pub data Node<Object: Owned> {
   state: State<Object>,
   holders: Int = 1,
   backlog: Backlog = Backlog.new(),
   // The exports of a pending promise, each of which is announced when it settles.
   watchers: Set<ExportId> = Set(),
+  // What a cancellation has to find, besides the backlog.
+  dependents: Set<Dependent> = Set(),
 }
 
 pub type Graph<Object: Owned> {
@@ -139,14 +144,51 @@ pub fn Graph.link(edit self, from: NodeId, to: NodeId) -> Bool {
 
   previous = @links.get(from)
   if not @links.link(from, to) { return false }
-  @hold(to)
-  if previous is some(id) { @drop(id) }
+  @attach(from, to)
+  if previous is some(id) { @detach(from, id) }
   true
 }
 
 pub fn Graph.unlink(edit self, from: NodeId) {
-  if @links.get(from) is some(id) { @drop(id) }
+  if @links.get(from) is some(id) { @detach(from, id) }
   @links.unlink(from)
+}
+
+fn Graph.attach(edit self, promise: NodeId, to: NodeId) {
+  @add_dependent(@hold(to), :promise(promise))
+}
+
+fn Graph.detach(edit self, promise: NodeId, from: NodeId) {
+  @remove_dependent(from, :promise(promise))
+  @drop(from)
+}
+
+pub fn Graph.add_dependent(edit self, id: NodeId, dependent: Dependent) {
+  edit node = @node(id)
+
+  // An object, on either side, is never cancelled.
+  if node.state is :object(_) | :remote(Remote { is_promise: false, .. }) { return }
+  node.dependents.add(dependent)
+}
+
+pub fn Graph.remove_dependent(edit self, id: NodeId, dependent: Dependent) {
+  @node(id).dependents.swap_remove(dependent)
+}
+
+// Returns the sent calls and embargoed promises that lead to a node, directly or through aliases.
+pub fn Graph.dependents_of(self, start: NodeId) -> List<Dependent> {
+  var found = List<Dependent>(), unvisited: List<NodeId> = [start]
+  while unvisited.pop() is some(id) {
+    for dependent in @node(id).dependents {
+      if dependent is :promise(promise) and @node(promise).state is :alias {
+        unvisited.push(promise)
+      } else {
+        found.push(dependent)
+      }
+    }
+  }
+
+  found
 }
 
 // Returns what a resolved promise was resolved to.
@@ -214,8 +256,8 @@ pub fn Graph.follow_past_embargoes(edit self, promise: NodeId) -> NodeId {
 fn Graph.skip(edit self, from: NodeId) {
   middle = @next(from)
   @links.skip(from)
-  @hold(@next(from))
-  @drop(middle)
+  @attach(from, @next(from))
+  @detach(from, middle)
 }
 
 // Dooms a node and those that lead to it, and returns them. It doesn't go behind one that's already

@@ -66,6 +66,7 @@ fn Session.break_node(edit self, promise: NodeId, failure: ShortFailure) {
 
   @graph.unlink(promise)
   if failure is :cycle { @doom(promise) }
+  if failure is :cancelled { @work.push_back(:cancel_dependents(promise)) }
   @settle(promise, :broken(failure))
   @drain(promise, promise)
 }

@@ -34,6 +34,7 @@ type Work =
   | announce(ExportId)
   | lift(EmbargoId)
   | break_doomed_embargo(NodeId)
+  | cancel_dependents(NodeId)
 
 fn Session.unfinished(self, id: CallId) -> edit Call<Body> {
   @calls.get(id) else panic("a call is in one place until it ends")
@@ -175,6 +176,7 @@ fn Session.end_call(edit self, id: CallId) -> Call<Body> {
 
   call = @calls.swap_remove(id) else panic("a call ends once")
   @counted_twice.swap_remove(id)
+  if call.stage is :sent { @graph.remove_dependent(call.target, :call(id)) }
   @graph.drop(call.target)
   if call.stage is :waiting(payload) { @graph.drop_all(payload.nodes) }
   call
@@ -323,6 +325,7 @@ fn Session.do_work(edit self, work: Work) {
     :announce(id) => @announce(id)
     :lift(embargo) => @lift(embargo)
     :break_doomed_embargo(promise) => @break_doomed_embargo(promise)
+    :cancel_dependents(promise) => @cancel_dependents(promise)
   }
 }
 

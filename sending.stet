@@ -61,6 +61,7 @@ fn Session.send_call(edit self, id: CallId, target: Address) {
   Payload { body, nodes } = @advance(id, :sent)
   @send(:call(question_of(id), target, body, @describe_all(nodes)))
   @graph.drop_all(nodes)
+  @graph.add_dependent(@unfinished(id).target, :call(id))
   if not @unfinished(id).slots.is_empty() { @work.push_back(:forward_slots(id)) }
 }
 

@@ -168,3 +168,91 @@ test "the other side's copy of a promised result fails, and a call that carried 
   exchange(edit client, edit server)
   expect story(edit client) == ["failed: {Failure.cancelled}", "returned indexed"]
 }
+
+test "cancelling the first call of a chain ends all of it, even if the host never answers" {
+  var client = Side.new(1), server = Side.new(2, "disk")
+  disk = client.peer_root()
+  first = client.call(disk, "docs")
+  folder = client.promised(first)
+  second = client.call(folder, "notes.txt")
+  file = client.promised(second)
+  third = client.call(file, "read")
+  carry(edit client, edit server)
+  reply = invoked(edit server, "disk.docs").reply
+
+  client.cancel(first)
+  expect events(edit client)
+    == [:failed(first, :cancelled), :failed(second, :cancelled), :failed(third, :cancelled)]
+  for ref in [folder, file] { expect client.status(ref) == :broken(:cancelled) }
+  again = client.call(file, "read")
+  expect events(edit client) == [:failed(again, :cancelled)]
+
+  for ref in [disk, folder, file] { client.release(ref) }
+  exchange(edit client, edit server)
+  expect events(edit server) == [:cancelled(reply)]
+  expect client.usage() == nothing and story(edit client) == []
+
+  server.answer(reply, "opened", [server.host("docs")])
+  expect story(edit server) == ["released docs"] and server.take_messages().is_empty()
+  expect server.usage() == Usage { ..nothing, references: 1 }
+  expect server.answer(reply, "opened") fails :already_answered
+}
+
+test "a chain is cancelled even if the server has got past its first call" {
+  var client = Side.new(1), server = Side.new(2, "disk")
+  first = client.call(client.peer_root(), "docs")
+  folder = client.promised(first)
+  second = client.call(folder, "notes.txt")
+  carry(edit client, edit server)
+  server.answer(invoked(edit server, "disk.docs").reply, "opened", [server.host("docs")])
+  reply = invoked(edit server, "docs.notes.txt").reply
+
+  client.cancel(first)
+  exchange(edit client, edit server)
+  expect not client.is_closed and not server.is_closed
+  expect events(edit client) == [:failed(first, :cancelled), :failed(second, :cancelled)]
+  expect client.status(folder) == :broken(:cancelled)
+  expect events(edit server) == [:cancelled(reply)]
+
+  server.refuse(reply, :refused("stopped"))
+  expect story(edit server) == ["released docs"]
+}
+
+test "a call that was sent by way of my own promises is cancelled with what they lead to" {
+  var client = Side.new(1)
+  opening = client.call(client.peer_root(), "docs")
+  promises = List.filled_by(4, _ => client.promise())
+  _ = client.call(promises[0].0, "early")
+  for at in 1..4 {
+    client.resolve(promises[at - 1].1, client.share(promises[at].0))
+  }
+
+  client.resolve(promises[3].1, client.promised(opening))
+  _ = client.call(promises[each(0..4)].0, "late")
+
+  client.cancel(opening)
+  expect story(edit client) == List.filled(3, "failed: {Failure.cancelled}")
+  for (promise, _) in promises { expect client.status(promise) == :broken(:cancelled) }
+}
+
+test "a promise that leads to a cancelled result doesn't wait for its flush" {
+  var client = Side.new(1), server = Side.new(2, "root")
+  opening = client.call(client.host("cache"), "open")
+  _ = invoked(edit client, "cache.open")
+  echo = client.call(client.peer_root(), "echo", [client.promised(opening)])
+  carry(edit client, edit server)
+  invocation = invoked(edit server, "root.echo")
+  server.answer(invocation.reply, "echoed", invocation.refs)
+  _ = client.call(client.promised(echo), "sent")
+  carry(edit server, edit client)
+  echoed = returned(edit client, echo).refs[0]
+  _ = client.call(echoed, "held")
+
+  client.cancel(opening)
+  expect story(edit client)
+    == ["failed: {Failure.cancelled}", "cancelled"] + List.filled(2, "failed: {Failure.cancelled}")
+  expect client.status(echoed) == :broken(:cancelled)
+
+  exchange(edit client, edit server)
+  expect story(edit client) == [] and story(edit server) == []
+}
