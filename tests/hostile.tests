@@ -99,7 +99,7 @@ test "naming a failed result many times doesn't copy its reason each time" {
 type Siege {
   rng: random.Rng,
   side: Side,
-  ledger: Ledger = Ledger {},
+  ledger: Ledger<Text> = Ledger {},
   refs: List<Ref> = [],
   replies: List<Reply> = [],
   resolvers: List<Resolver> = [],
@@ -107,6 +107,7 @@ type Siege {
   // Every id that either has used lately. The attacker pays no heed to what kind each was.
   ids: List<Int> = [1],
   last_id: Int = 0,
+  own_calls: Int = 0,
 }
 
 fn Siege.seen_id(edit self) -> Int { @ids[@ids.size - 1 - @rng.below(min(@ids.size, 12))] }
@@ -125,9 +126,14 @@ fn Siege.address(edit self) -> Address {
   }
 }
 
+// A session treats each of these in a way of its own.
+fn Siege.failure(edit self) -> Failure {
+  if @rng.below(3) == 0 { :cancelled } else { :cycle }
+}
+
 fn Siege.descriptor(edit self) -> Descriptor {
   match @rng.below(12) {
-    0 => :broken(:cycle)
+    0 => :broken(@failure())
     1 => :object(ExportId(@new_id()))
     2..=4 => :promise(ExportId(@new_id()))
     else => :yours(@address())
@@ -136,14 +142,15 @@ fn Siege.descriptor(edit self) -> Descriptor {
 
 fn Siege.forge(edit self) -> Message<Text> {
   id = @seen_id()
-  match @rng.below(12) {
-    0 => :failed(QuestionId(id), :cycle)
+  match @rng.below(13) {
+    0 => :failed(QuestionId(id), @failure())
     1 => :finish(QuestionId(id))
     2 => :release(ExportId(id))
     3 => :flushed(EmbargoId(id))
-    4 => :call(QuestionId(@new_id()), @address(), "", [@descriptor()])
+    4 => :call(QuestionId(@new_id()), @address(), "theirs {@last_id}", [@descriptor()])
     5 | 6 => :flush(@address(), Flush { embargo: EmbargoId(id), is_ours: @rng.below(4) == 0 })
     7 | 8 => :resolve(ExportId(id), @descriptor(), @rng.below(2) == 0)
+    9 => :cancel(QuestionId(id))
     else => :returned(QuestionId(id), "", List.filled_by(@rng.below(3), _ => @descriptor()))
   }
 }
@@ -161,10 +168,16 @@ fn Siege.any_ref(edit self) -> Ref {
   @side.share(@refs[@refs.size - 1 - @rng.below(min(@refs.size, 5))])
 }
 
+fn Siege.take_reply(edit self) -> Reply? {
+  reply = try @replies.pop()
+  @ledger.note_reply(reply)
+  reply
+}
+
 fn Siege.behave(edit self) {
   ref = @any_ref()
-  match @rng.below(9) {
-    0 if @replies.pop() is some(reply) => @side.answer(reply, "", [ref])
+  match @rng.below(10) {
+    0 if @take_reply() is some(reply) => @side.answer(reply, "", [ref])
     1 if @resolvers.pop() is some(resolver) => @side.resolve(resolver, ref)
     2 => {
       (promise, resolver) = @side.promise()
@@ -177,12 +190,22 @@ fn Siege.behave(edit self) {
       @refs.push(ref)
     }
     5 => {
-      if @replies.pop() is some(reply) { @side.refuse(reply, :refused("no")) }
+      if @take_reply() is some(reply) { @side.refuse(reply, :refused("no")) }
       if @resolvers.pop() is some(resolver) { @side.reject(resolver, :refused("no")) }
       @side.release(ref)
     }
+    6 => {
+      if @rng.choice(@questions.keys()) is some(question) {
+        @ledger.note_cancel(question)
+        @side.cancel(question)
+      }
+
+      @side.release(ref)
+    }
     else => {
-      question = @side.call(ref, "", [@any_ref()])
+      @own_calls += 1
+      question = @side.call(ref, "mine {@own_calls}", [@any_ref()])
+      @ledger.note_call(question, "mine {@own_calls}")
       @questions.add(question)
       @refs.extend([ref, @side.promised(question)])
     }
@@ -191,6 +214,7 @@ fn Siege.behave(edit self) {
 
 fn Siege.observe(edit self) {
   for event in events(edit @side) {
+    @ledger.note_event(event)
     match event {
       :invoked(invocation) => {
         expect invocation.object == "public"
@@ -207,6 +231,7 @@ fn Siege.observe(edit self) {
     }
   }
 
+  @ledger.expect_host_was_told()
   for message in @side.take_messages() {
     @ledger.note_sent(message)
     match message {
@@ -221,7 +246,7 @@ fn Siege.observe(edit self) {
     }
   }
 
-  if not @side.is_closed { @ledger.expect_usage(@side.usage(), @questions.size) }
+  if not @side.is_closed { @ledger.expect_usage(@side.usage()) }
 }
 
 test "a lying peer causes no crash, no second ending and no leak" (seed: u64) {
@@ -237,7 +262,7 @@ test "a lying peer causes no crash, no second ending and no leak" (seed: u64) {
   siege.side.close()
   while siege.resolvers.pop() is some(resolver) { siege.side.reject(resolver, :refused("over")) }
   siege.observe()
-  while siege.replies.pop() is some(reply) { siege.side.refuse(reply, :refused("over")) }
+  while siege.take_reply() is some(reply) { siege.side.refuse(reply, :refused("over")) }
   siege.observe()
   for ref in siege.refs + [secret] { siege.side.release(ref) }
   expect siege.questions.is_empty()

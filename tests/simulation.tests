@@ -10,7 +10,7 @@ data Handle { ref: Ref, reference: Int }
 type Player {
   session: Session<Int, Int>,
   inbox: Deque<Message<Int>> = Deque(),
-  ledger: Ledger = Ledger {},
+  ledger: Ledger<Int> = Ledger {},
   handles: List<Handle> = [],
   resolvers: List<(Resolver, Int)> = [],
   replies: List<(Reply, Int)> = [],
@@ -77,6 +77,7 @@ fn World.call(
 ) -> ignorable Question {
   call = @model.call(target.reference, given)
   question = @players[side].session.call(target.ref, call, refs)
+  @players[side].ledger.note_call(question, call)
   @players[side].questions[question] = call
   question
 }
@@ -114,11 +115,13 @@ fn World.act(edit self, side: Int, action: Action) {
       count = if @rng.below(8) == 0 { @rng.below(slots_per_call) } else { slots_per_call }
       (refs, given) = @pick_to_give(side, count)
       @model.answer(call, given)
+      @players[side].ledger.note_reply(reply)
       @players[side].session.answer(reply, call, refs)
     }
     :refuse => {
       (reply, call) = take_any(edit @rng, edit @players[side].replies) else return
       @model.refuse(call, :refused("call {call}"))
+      @players[side].ledger.note_reply(reply)
       @players[side].session.refuse(reply, :refused("call {call}"))
     }
     :resolve => {
@@ -144,20 +147,25 @@ fn World.act(edit self, side: Int, action: Action) {
 fn Player.take_messages(edit self) -> List<Message<Int>> {
   messages = @session.take_messages()
   for message in messages { @ledger.note_sent(message) }
-  if not @session.is_closed { @ledger.expect_usage(@session.usage(), @questions.size) }
+  if not @session.is_closed { @ledger.expect_usage(@session.usage()) }
   messages
 }
 
 fn World.receive(edit self, side: Int) -> Bool {
   for message in @players[1 - side].take_messages() { @players[side].inbox.push_back(message) }
   message = @players[side].inbox.pop_front() else return false
-  @players[side].ledger.note_received(message)
+  if not @players[side].session.is_closed { @players[side].ledger.note_received(message) }
   @players[side].session.receive(message)
   true
 }
 
 fn World.next_event(edit self, side: Int) -> Bool {
-  event = @players[side].session.next_event() else return false
+  event = @players[side].session.next_event() else {
+    @players[side].ledger.expect_host_was_told()
+    return false
+  }
+
+  @players[side].ledger.note_event(event)
   match event {
     :invoked(invocation) => {
       call = invocation.body
