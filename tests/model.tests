@@ -14,7 +14,8 @@ pub type Meaning =
 
 pub type Fate = unknown | object(Int) | broken(Failure)
 
-data Reference { meaning: Meaning, calls: List<Int> = [] }
+// If it's the result of a call, that call is its source.
+data Reference { meaning: Meaning, calls: List<Int> = [], source: Int? = none }
 
 pub data Call {
   through: Int,
@@ -24,6 +25,12 @@ pub data Call {
   is_answered: Bool = false,
   refusal: Failure? = none,
   has_ended: Bool = false,
+  has_returned: Bool = false,
+  is_cancelled: Bool = false,  // By its caller, before it had ended.
+  has_ended_cancelled: Bool = false,
+  // A call that had to come after it has been delivered, which only a cancellation can excuse.
+  is_skipped: Bool = false,
+  is_dropped: Bool = false,  // Its cancellation has had time to get there, and beat any answer.
 }
 
 pub type Model { references: List<Reference>, pub readonly calls: List<Call> }
@@ -66,12 +73,14 @@ pub fn Model.call(edit self, through: Int, given: [Int]) -> Int {
   call = @calls.size
   arguments = given.map(reference => @add(@given(reference)))
   results = List.filled_by(slots_per_call, _ => @add(:result_of(call)))
+  for result in results { @references[result].source = call }
   @calls.push(Call { through, arguments, results })
   @references[through].calls.push(call)
   call
 }
 
 pub fn Model.answer(edit self, call: Int, given: [Int]) {
+  if @calls[call].is_dropped { return }
   @calls[call].is_answered = true
   for index, result in copy @calls[call].results {
     @set(
@@ -82,8 +91,25 @@ pub fn Model.answer(edit self, call: Int, given: [Int]) {
 }
 
 pub fn Model.refuse(edit self, call: Int, failure: Failure) {
+  if @calls[call].is_dropped { return }
   @calls[call].refusal = failure
   for result in copy @calls[call].results { @set(result, :broken(failure)) }
+}
+
+pub fn Model.cancel(edit self, call: Int) { @calls[call].is_cancelled = true }
+
+// Whether a reference leads through the result of a cancelled call, or of one that waited on it.
+pub fn Model.may_be_cancelled(self, reference: Int) -> Bool {
+  var seen = Set<Int>(), unvisited: List<Int> = [reference]
+  while unvisited.pop() is some(at) {
+    if not seen.add(at) { continue }
+    if @references[at].meaning is :same_as(next, _) { unvisited.push(next) }
+    call = @references[at].source else continue
+    if @calls[call].is_cancelled { return true }
+    if not @calls[call].has_returned { unvisited.push(@calls[call].through) }
+  }
+
+  false
 }
 
 // A call is delivered once, to the right object, after all that were made through its reference
@@ -91,10 +117,17 @@ pub fn Model.refuse(edit self, call: Int, failure: Failure) {
 pub fn Model.expect_delivery(edit self, call: Int, object: Int) {
   var at = @calls[call].through
   expect not @calls[call].is_delivered and @fate(at) == :object(object)
-  expect @references[at].calls.all(other => @calls[other].is_delivered == (other < call))
+  expect not @calls[call].is_skipped and not @calls[call].is_dropped
+  var earlier = @references[at].calls.filter(other => other < call)
   while @references[at].meaning is :same_as(next, earlier_calls) {
-    expect @references[next].calls[..earlier_calls].all(other => @calls[other].is_delivered)
+    earlier.extend(@references[next].calls[..earlier_calls])
     at = next
+  }
+
+  for other in earlier {
+    if @calls[other].is_delivered { continue }
+    expect @calls[other].is_cancelled or @may_be_cancelled(@calls[other].through)
+    @calls[other].is_skipped = true
   }
 
   @calls[call].is_delivered = true
@@ -105,14 +138,38 @@ pub fn Model.failure(self, call: Int) -> Failure? {
   if @fate(@calls[call].through) is :broken(failure) { failure } else { @calls[call].refusal }
 }
 
-pub fn Model.expect_first_ending(edit self, call: Int) {
-  expect not @calls[call].has_ended
-  @calls[call].has_ended = true
+pub fn Model.expect_first_ending(edit self, number: Int, failure: Failure?) {
+  is_cancelled = failure is some(:cancelled)
+  if @calls[number].is_cancelled {
+    expect is_cancelled
+  } else if is_cancelled {
+    expect @may_be_cancelled(@calls[number].through)
+  }
+
+  edit call = @calls[number]
+  expect not call.has_ended
+  call.has_ended = true
+  call.has_returned = failure is none
+  call.has_ended_cancelled = is_cancelled
+}
+
+// Once nothing is in flight, each cancellation has arrived. If there's no answer yet, every copy of
+// the call's results has failed.
+pub fn Model.drop_cancelled_calls(edit self) {
+  for number in 0..@calls.size {
+    edit call = @calls[number]
+    if not call.has_ended_cancelled or call.is_answered or call.is_dropped { continue }
+    call.is_dropped = true
+    for result in copy call.results {
+      if @fate(result) is :unknown { @set(result, :broken(:cancelled)) }
+    }
+  }
 }
 
 // Once nothing is in flight, a call only waits for what hasn't been decided.
 pub fn Model.expect_nothing_stuck(self) {
   for number, call in @calls {
+    if call.has_ended_cancelled { continue }
     expect call.is_delivered == (@fate(call.through) is :object(_))
     expect call.has_ended == (call.is_answered or @failure(number) is not none)
   }

@@ -1,6 +1,7 @@
 // Two sessions do random things, with their messages delayed at random, and the model judges every
 // event. An object is its number, and a call's body and its answer's are the call's number.
-import pipelining { Event, Message, Question, Ref, Reply, Resolver, Session, Status, Usage }
+import pipelining { Event, Failure, Message, Question, Ref, Reply, Resolver, Session, Status }
+import pipelining { Usage }
 import random
 import ./ledger { Ledger }
 import ./model { Model, slots_per_call }
@@ -14,6 +15,7 @@ type Player {
   handles: List<Handle> = [],
   resolvers: List<(Resolver, Int)> = [],
   replies: List<(Reply, Int)> = [],
+  cancelled_replies: Set<Reply> = Set(),
   questions: Map<Question, Int> = Map(),
 }
 
@@ -28,6 +30,7 @@ type Action =
   | resolve
   | reject
   | release
+  | cancel
   | receive
   | next_event
 
@@ -40,12 +43,17 @@ type World {
   released: Set<Int> = Set(),
   // How many of the newest handles are favored.
   focus: Int = 3,
+  // How many more times a call may be cancelled. With few, most references are still held to the
+  // model's exact answer.
+  cancels_left: Int = 0,
 }
 
 fn World.new(seed: u64, ids: [Int; 2] = [1, 2]) -> World {
   players = List.filled_by(2, side => Player { session: Session<Int, Int>.new(ids[side], side) })
   World { rng: random.new(seed), players }
 }
+
+fn World.allow_cancelling(edit self) { @cancels_left = 1 << @rng.below(6) }
 
 // Recent handles are favored, so that calls, promises and races pile up on the same references.
 fn World.pick(edit self, side: Int) -> Handle {
@@ -139,8 +147,41 @@ fn World.act(edit self, side: Int, action: Action) {
       handle = take_any(edit @rng, edit @players[side].handles) else return
       @players[side].session.release(handle.ref)
     }
+    :cancel => if @cancels_left > 0 { @cancel(side) }
     :receive => _ = @receive(side)
     :next_event => _ = @next_event(side)
+  }
+}
+
+// The questions that have ended, though their endings haven't been taken.
+fn Player.ended_questions(self) -> Set<Question> {
+  var session = copy @session, ended = Set<Question>()
+  while session.next_event() is some(event) {
+    if event is :returned(question, _) | :failed(question, _) { ended.add(question) }
+  }
+
+  ended
+}
+
+fn World.cancel(edit self, side: Int) {
+  edit player = @players[side]
+
+  // Calls whose results are in use are favored.
+  references = Set.of(player.handles.map(handle => handle.reference))
+  promised = player.questions.filter((_, call) => references.has(@model.calls[call].results[0]))
+  among = if promised.is_empty() or @rng.below(3) == 0 { copy player.questions } else { promised }
+  question = @rng.choice(among.keys()) else return
+  if not player.ended_questions().has(question) { @model.cancel(player.questions[question]) }
+  player.ledger.note_cancel(question)
+  player.session.cancel(question)
+  @cancels_left -= 1
+
+  // The call has ended without a word from the other side, as has each that waited on it.
+  ended = player.ended_questions()
+  broken = player.handles.filter(handle => player.session.status(handle.ref) == :broken(:cancelled))
+  for other, call in player.questions {
+    is_waiter = broken.any(handle => handle.reference == @model.calls[call].through)
+    if other == question or is_waiter { expect ended.has(other) }
   }
 }
 
@@ -176,19 +217,19 @@ fn World.next_event(edit self, side: Int) -> Bool {
       for at, ref in invocation.refs { @keep(side, ref, @model.calls[call].arguments[at]) }
     }
     :returned(question, answer) => {
-      call = @end(side, question)
+      call = @end(side, question, none)
       expect answer.body == call and @model.calls[call].is_answered
       for at, ref in answer.refs { @keep(side, ref, @model.calls[call].results[at]) }
     }
     :failed(question, failure) => {
-      call = @end(side, question)
+      call = @end(side, question, failure)
       if failure is :disconnected {
         expect @players.any(player => player.session.is_closed)
-      } else {
+      } else if failure is not :cancelled {
         expect @model.failure(call) == failure
       }
     }
-    :cancelled(_) => panic("no call was cancelled")
+    :cancelled(reply) => @players[side].cancelled_replies.add(reply)
     :released(object) => {
       is_first_release = @released.add(object)
       expect is_first_release and @hosts[object] == side
@@ -201,9 +242,9 @@ fn World.next_event(edit self, side: Int) -> Bool {
   true
 }
 
-fn World.end(edit self, side: Int, question: Question) -> Int {
+fn World.end(edit self, side: Int, question: Question, failure: Failure?) -> Int {
   call = @players[side].questions.swap_remove(question) else panic("a question ended twice")
-  @model.expect_first_ending(call)
+  @model.expect_first_ending(call, failure)
   call
 }
 
@@ -217,8 +258,13 @@ fn World.quiesce(edit self) {
 
   // The model doesn't know which routes a lost connection cuts.
   if @players.any(player => player.session.is_closed) { return }
+  @model.drop_cancelled_calls()
   @model.expect_nothing_stuck()
   for side, player in @players {
+    for (reply, call) in player.replies {
+      expect player.cancelled_replies.has(reply) == @model.calls[call].is_dropped
+    }
+
     for handle in player.handles {
       expected: Status<Int> = match @model.fate(handle.reference) {
         :unknown => :unresolved
@@ -226,7 +272,10 @@ fn World.quiesce(edit self) {
         :broken(failure) => :broken(failure)
       }
 
-      expect player.session.status(handle.ref) == expected
+      // The result of a call whose answer crossed its cancellation may or may not work.
+      status = player.session.status(handle.ref)
+      expect status == expected
+        or (status == :broken(:cancelled) and @model.may_be_cancelled(handle.reference))
     }
   }
 }
@@ -266,6 +315,7 @@ fn World.play(edit self, steps: Int) {
       weight = match action {
         :refuse | :reject => @rng.below(4) / 3
         :host | :root | :release => @rng.below(3)
+        :cancel => min(@cancels_left, 1)
         :promise | :promised | :answer | :resolve => 1 + @rng.below(5)
         :call => 2 + @rng.below(8)
         :receive | :next_event => 2 + @rng.below(20)
@@ -284,9 +334,11 @@ fn World.play(edit self, steps: Int) {
 
 test "two sessions do what the model says, however their messages are delayed" (seed: u64) {
   set_time_limit(120s)
+  is_cancelling = each(false, true)
   var seeds = random.new(seed)
   for _ in 0..20 {
     var world = World.new(u64(seeds.below(1 << 62)))
+    if is_cancelling { world.allow_cancelling() }
     world.play(seeds.below(600))
     world.wind_down()
   }
@@ -295,6 +347,7 @@ test "two sessions do what the model says, however their messages are delayed" (
 test "messages are the same whatever the sessions' ids are" (seed: u64, id: Int, other_id: Int) {
   var worlds = [World.new(seed), World.new(seed, [id, each(id, other_id)])]
   var rng = random.new(seed)
+  for edit world in worlds { world.allow_cancelling() }
   for _ in 0..300 {
     (side, action) = (rng.below(2), Action.all[rng.below(Action.all.size)])
     for edit world in worlds { world.act(side, action) }
@@ -324,14 +377,17 @@ fn World.tangle(edit self) {
   mix.grow_by(1 + @rng.below(3), :call)
   mix.grow_by(2 + @rng.below(10), :receive)
   for action in [Action.promised, :answer, :next_event] { mix.grow_by(@rng.below(2), action) }
+  if @cancels_left > 0 { mix.extend([:cancel, :promised, :answer, :next_event]) }
   for _ in 0..150 { @act(@rng.below(2), mix[@rng.below(mix.size)]) }
 }
 
 test "tangles of promises do what the model says" (seed: u64) {
   set_time_limit(120s)
+  is_cancelling = each(false, true)
   var seeds = random.new(seed)
   for _ in 0..50 {
     var world = World.new(u64(seeds.below(1 << 62)))
+    if is_cancelling { world.allow_cancelling() }
     world.tangle()
     world.wind_down()
   }
@@ -396,6 +452,7 @@ fn World.play_chain(edit self, take plans: List<Planned>) {
   var mix = List.filled(2 + @rng.below(12), Action.receive)
   mix.grow_by(1 + @rng.below(3), :call)
   for action in [Action.promised, :next_event] { mix.grow_by(@rng.below(2), action) }
+  if @cancels_left > 0 { mix.extend([:cancel, :answer, :next_event]) }
   pause = 1 + @rng.below(30)
   for _ in 0..@rng.below(20) { @act(@rng.below(2), :call) }
   while take_any(edit @rng, edit plans) is some(Planned { side, resolver, promise, target }) {
@@ -410,9 +467,11 @@ fn World.play_chain(edit self, take plans: List<Planned>) {
 
 test "long chains and rings of promises and results do what the model says" (seed: u64) {
   set_time_limit(120s)
+  is_cancelling = each(false, true)
   var seeds = random.new(seed)
   for run in 0..50 {
     var world = World.new(u64(seeds.below(1 << 62)))
+    if is_cancelling { world.allow_cancelling() }
     world.play_chain(world.plan_chain(is_ring: run % 2 == 0))
     world.wind_down()
   }
@@ -420,9 +479,11 @@ test "long chains and rings of promises and results do what the model says" (see
 
 test "when the connection is lost, calls keep their order and each still ends once" (seed: u64) {
   set_time_limit(120s)
+  is_cancelling = each(false, true)
   var seeds = random.new(seed)
   for _ in 0..10 {
     var world = World.new(u64(seeds.below(1 << 62)))
+    if is_cancelling { world.allow_cancelling() }
     for side in 0..2 {
       world.play(seeds.below(300))
       world.players[side].session.close()
