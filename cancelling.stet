@@ -36,6 +36,23 @@ fn Session.cancel_dependents(edit self, cancelled: NodeId) {
   }
 }
 
+// A flush that's cut short here may not have waited for all of the calls that it had to. If the
+// cancelled call was answered first, its embargo's new route still works, and would overtake those.
+// So that promise is cancelled too, instead of being lifted.
+fn Session.cancel_flush(edit self, flush: Flush) {
+  if flush.is_ours {
+    @work.push_back(:cancel_embargo(flush.embargo))
+  } else {
+    @send(:flush_cancelled(flush.embargo))
+  }
+}
+
+fn Session.cancel_embargo(edit self, embargo: EmbargoId) {
+  promise = @embargoes.swap_remove(embargo) else return
+  if @graph.node(promise).state is :embargoed { @break_node(promise, :cancelled) }
+  @graph.drop(promise)
+}
+
 // Fails a call that the host or the peer has yet to reply to, and leaves a call of nobody's in its
 // place to take that reply.
 fn Session.abandon(edit self, id: CallId, take stage: Stage<Body>) {

@@ -29,7 +29,7 @@ fn Session.check(self, message: Message<Body>) fails ProtocolError {
       @check_address(target)
       if not flush.is_ours { @check_embargo(flush.embargo) }
     }
-    :flushed(embargo) => @check_embargo(embargo)
+    :flushed(embargo) | :flush_cancelled(embargo) => @check_embargo(embargo)
     :cancel(question) => if not @answers.has(question) { fail :unknown_question(question) }
   }
 }

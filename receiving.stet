@@ -32,6 +32,7 @@ fn Session.apply(edit self, take message: Message<Body>) {
     }
     :flushed(embargo) => @lift(embargo)
     :cancel(question) => @cancel_call(@answers.get(question) else unchecked())
+    :flush_cancelled(embargo) => @cancel_embargo(embargo)
   }
 }
 

@@ -35,6 +35,7 @@ type Work =
   | lift(EmbargoId)
   | break_doomed_embargo(NodeId)
   | cancel_dependents(NodeId)
+  | cancel_embargo(EmbargoId)
 
 fn Session.unfinished(self, id: CallId) -> edit Call<Body> {
   @calls.get(id) else panic("a call is in one place until it ends")
@@ -108,6 +109,7 @@ fn Session.route(edit self, item: Item, target: NodeId) {
     }
     (:object(object), :call(id)) => @invoke(id, object)
     (:broken(failure), :call(id)) => @work.push_back(:fail_call(id, failure))
+    (:broken(:cancelled), :flush(flush)) => @cancel_flush(flush)
 
     // No route goes past a pending promise, so the calls that wait there can't be overtaken.
     (:object(_) | :broken(_) | :pending, :flush(flush)) => @end_flush(flush)
@@ -326,6 +328,7 @@ fn Session.do_work(edit self, work: Work) {
     :lift(embargo) => @lift(embargo)
     :break_doomed_embargo(promise) => @break_doomed_embargo(promise)
     :cancel_dependents(promise) => @cancel_dependents(promise)
+    :cancel_embargo(embargo) => @cancel_embargo(embargo)
   }
 }
 

@@ -80,7 +80,7 @@ spec fn has_short_reasons<Body>(message: Message<Body>) -> Bool {
     :call(_, _, _, refs) | :returned(_, _, refs) => every ref in refs { has_short_reason(ref) }
     :failed(_, failure) => is_short(failure)
     :resolve(_, to, _) => has_short_reason(to)
-    :finish(_) | :release(_) | :flush(..) | :flushed(_) | :cancel(_) => true
+    :finish(_) | :release(_) | :flush(..) | :flushed(_) | :cancel(_) | :flush_cancelled(_) => true
   }
 }
 
@@ -348,7 +348,7 @@ spec fn Session.allows(self, message: Message<Body>) -> Bool {
     :release(id) => @exports.has(id)
     :flush(target, flush) =>
       @has_offered(target) and (flush.is_ours or @embargoes.has(flush.embargo))
-    :flushed(embargo) => @embargoes.has(embargo)
+    :flushed(embargo) | :flush_cancelled(embargo) => @embargoes.has(embargo)
     :cancel(question) => @answers.has(question)
   }
 }
@@ -402,6 +402,7 @@ spec fn Session.has_acted_on(self, before: Session<Object, Body>, message: Messa
     :resolve(id, ..) => not before.imports.has(id) or @outbox.has(:release(id))
     :release(id) => not @exports.has(id)
     :cancel(question) => before.answers.get(question) is some(id) and @is_over(id)
+    :flush_cancelled(embargo) => not @embargoes.has(embargo)
     :flush(..) | :flushed(_) => true  // `receive` claims that these go to `route` and `lift`.
   }
 }

@@ -36,6 +36,7 @@ pub type Message<Body> =
   | flushed(EmbargoId)  // A flush of the receiver's ended at the sender.
   // The caller has given up. The question still gets one answer or failure, and is then finished.
   | cancel(QuestionId)
+  | flush_cancelled(EmbargoId)  // A flush of the receiver's ended at a cancelled reference.
 
 pub Message<Body: Json> is Json
 pub Message<Body: Bytes<For>> is Bytes

@@ -30,6 +30,7 @@ const violations: List<(Message<Text>, ProtocolError)> = [
   (:release(stranger), :unknown_export(stranger)),
   (:flush(:root, Flush { embargo, is_ours: false }), :unknown_embargo(embargo)),
   (:flushed(embargo), :unknown_embargo(embargo)),
+  (:flush_cancelled(embargo), :unknown_embargo(embargo)),
   (:cancel(QuestionId(999)), :unknown_question(QuestionId(999))),
 ]
 
@@ -142,7 +143,7 @@ fn Siege.descriptor(edit self) -> Descriptor {
 
 fn Siege.forge(edit self) -> Message<Text> {
   id = @seen_id()
-  match @rng.below(13) {
+  match @rng.below(14) {
     0 => :failed(QuestionId(id), @failure())
     1 => :finish(QuestionId(id))
     2 => :release(ExportId(id))
@@ -151,6 +152,7 @@ fn Siege.forge(edit self) -> Message<Text> {
     5 | 6 => :flush(@address(), Flush { embargo: EmbargoId(id), is_ours: @rng.below(4) == 0 })
     7 | 8 => :resolve(ExportId(id), @descriptor(), @rng.below(2) == 0)
     9 => :cancel(QuestionId(id))
+    10 => :flush_cancelled(EmbargoId(id))
     else => :returned(QuestionId(id), "", List.filled_by(@rng.below(3), _ => @descriptor()))
   }
 }

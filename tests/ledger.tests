@@ -82,7 +82,7 @@ pub fn Ledger.note_sent(edit self, message: Message<Body>) {
       expect was_imported
     }
     :flush(_, flush) if not flush.is_ours => @their_flushes -= 1
-    :flushed(_) => @their_flushes -= 1
+    :flushed(_) | :flush_cancelled(_) => @their_flushes -= 1
     else => {}
   }
 }

@@ -90,6 +90,13 @@ fn World.call(
   question
 }
 
+fn World.answer(edit self, side: Int, reply: Reply, call: Int, given: [Handle]) {
+  @model.answer(call, given.map(handle => handle.reference))
+  edit player = @players[side]
+  player.ledger.note_reply(reply)
+  player.session.answer(reply, call, given.map(handle => player.session.share(handle.ref)))
+}
+
 fn World.act(edit self, side: Int, action: Action) {
   if @players[side].handles.is_empty() or action == :root {
     @keep(side, @players[side].session.peer_root(), @model.add(:object(1 - side)))
@@ -121,10 +128,7 @@ fn World.act(edit self, side: Int, action: Action) {
     :answer => {
       (reply, call) = take_any(edit @rng, edit @players[side].replies) else return
       count = if @rng.below(8) == 0 { @rng.below(slots_per_call) } else { slots_per_call }
-      (refs, given) = @pick_to_give(side, count)
-      @model.answer(call, given)
-      @players[side].ledger.note_reply(reply)
-      @players[side].session.answer(reply, call, refs)
+      @answer(side, reply, call, List.filled_by(count, _ => @pick(side)))
     }
     :refuse => {
       (reply, call) = take_any(edit @rng, edit @players[side].replies) else return
@@ -147,7 +151,7 @@ fn World.act(edit self, side: Int, action: Action) {
       handle = take_any(edit @rng, edit @players[side].handles) else return
       @players[side].session.release(handle.ref)
     }
-    :cancel => if @cancels_left > 0 { @cancel(side) }
+    :cancel => if @cancels_left > 0 { @cancel_any(side) }
     :receive => _ = @receive(side)
     :next_event => _ = @next_event(side)
   }
@@ -163,18 +167,22 @@ fn Player.ended_questions(self) -> Set<Question> {
   ended
 }
 
-fn World.cancel(edit self, side: Int) {
-  edit player = @players[side]
-
-  // Calls whose results are in use are favored.
+// Calls whose results are in use are favored.
+fn World.cancel_any(edit self, side: Int) {
+  player = @players[side]
   references = Set.of(player.handles.map(handle => handle.reference))
   promised = player.questions.filter((_, call) => references.has(@model.calls[call].results[0]))
   among = if promised.is_empty() or @rng.below(3) == 0 { copy player.questions } else { promised }
   question = @rng.choice(among.keys()) else return
+  @cancel(side, question)
+  @cancels_left -= 1
+}
+
+fn World.cancel(edit self, side: Int, question: Question) {
+  edit player = @players[side]
   if not player.ended_questions().has(question) { @model.cancel(player.questions[question]) }
   player.ledger.note_cancel(question)
   player.session.cancel(question)
-  @cancels_left -= 1
 
   // The call has ended without a word from the other side, as has each that waited on it.
   ended = player.ended_questions()
@@ -424,9 +432,8 @@ fn World.call_newest(edit self, side: Int) {
 }
 
 // Plans one long chain of promises and results, which crosses the connection again and again. It
-// ends at a root or, if it's a ring, at its own start.
+// ends at the first side's newest handle or, if it's a ring, at its own start.
 fn World.plan_chain(edit self, is_ring: Bool) -> List<Planned> {
-  @act(0, :root)
   var side = 0, plans: List<Planned> = [@plan(0, @newest(0))]
   results = @rng.below(3)
   for _ in 0..@rng.below(10) {
@@ -447,7 +454,7 @@ fn World.plan_chain(edit self, is_ring: Bool) -> List<Planned> {
 }
 
 // Resolves the promises in any order, while both sides call them and pass them around.
-fn World.play_chain(edit self, take plans: List<Planned>) {
+fn World.play_chain(edit self, take plans: List<Planned>, steps_after: Int) {
   @focus = 100
   var mix = List.filled(2 + @rng.below(12), Action.receive)
   mix.grow_by(1 + @rng.below(3), :call)
@@ -462,7 +469,7 @@ fn World.play_chain(edit self, take plans: List<Planned>) {
     for _ in 0..@rng.below(pause) { @act(@rng.below(2), mix[@rng.below(mix.size)]) }
   }
 
-  for _ in 0..60 { @act(@rng.below(2), mix[@rng.below(mix.size)]) }
+  for _ in 0..steps_after { @act(@rng.below(2), mix[@rng.below(mix.size)]) }
 }
 
 test "long chains and rings of promises and results do what the model says" (seed: u64) {
@@ -472,9 +479,41 @@ test "long chains and rings of promises and results do what the model says" (see
   for run in 0..50 {
     var world = World.new(u64(seeds.below(1 << 62)))
     if is_cancelling { world.allow_cancelling() }
-    world.play_chain(world.plan_chain(is_ring: run % 2 == 0))
+    world.act(0, :root)
+    world.play_chain(world.plan_chain(is_ring: run % 2 == 0), steps_after: 60)
     world.wind_down()
   }
+}
+
+fn cancel_as_chains_are_answered(seed: u64) {
+  var seeds = random.new(seed)
+  for _ in 0..50 {
+    var world = World.new(u64(seeds.below(1 << 62)))
+    world.act(0, :root)
+    world.call_newest(0)
+    world.quiesce()
+    question = copy world.players[0].questions.key_at(0)
+    (reply, call) = world.players[1].replies.pop() else panic("it was just delivered")
+    world.play_chain(world.plan_chain(is_ring: false), steps_after: seeds.below(60))
+
+    world.act(1, :host)
+    world.answer(1, reply, call, [world.newest(1)])
+    world.cancel(0, question)
+    for _ in 0..100 {
+      world.act(seeds.below(2), [Action.receive, :receive, :next_event, :call][seeds.below(4)])
+    }
+
+    world.wind_down()
+  }
+}
+
+test "calls keep their order along a chain whose end is answered as it's cancelled" (seed: u64) {
+  set_time_limit(120s)
+  cancel_as_chains_are_answered(seed)
+}
+
+test "a flush that a cancellation cuts short doesn't let calls overtake" {
+  cancel_as_chains_are_answered(10)
 }
 
 test "when the connection is lost, calls keep their order and each still ends once" (seed: u64) {
