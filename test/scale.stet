@@ -1,6 +1,7 @@
 // Runs long chains and wide queues through the built package. Recursion would overflow the stack
 // at this size, and a quadratic step would take minutes.
 import pipelining { Descriptor, ExportId, QuestionId, Ref, Session }
+import random
 
 const size = 100_000
 
@@ -187,6 +188,57 @@ fn chain_through_promises(is_awaited: Bool) {
   check(run_out(edit client, edit server) == all_returned, "every call to return")
 }
 
+// Where calls are when they're cancelled.
+type Queue = promise | events | embargo
+
+// All but the first and the last of a queue's calls are cancelled, in a shuffled order.
+fn cancelling_in_a_queue(queue: Queue) {
+  var client = Side.new(1), server = Side.new(2, 0), tally = Tally {}
+  root = client.peer_root()
+  target = client.promised(client.call(root, 0, [client.host(0)]))
+  _ = carry(edit client, edit server)
+  _ = client.call(target, 0)
+
+  some(:invoked(invocation)) = server.next_event() else panic("the call was to the root")
+  (promise, resolver) = server.promise()
+  (object, echoed) = (server.host(0), invocation.refs[0])
+  answer = match queue {
+    :promise => promise
+    :events => object
+    :embargo => echoed
+  }
+
+  server.answer(invocation.reply, 0, [server.share(answer)])
+  _ = carry(edit server, edit client)
+  var unwanted = List.filled_by(size - 2, _ => client.call(target, -1)), rng = random.new(1)
+  _ = client.call(target, 1)
+  rng.shuffle(edit unwanted)
+  for question in unwanted { client.cancel(question) }
+  while carry(edit client, edit server) or carry(edit server, edit client) {}
+  if queue is :promise {
+    serve(edit client, edit tally)
+    check(client.usage().calls == 2 and server.usage().calls == 2, "two calls to be left")
+  }
+
+  server.resolve(resolver, object)
+  for ref in [promise, echoed] { server.release(ref) }
+  for ref in [root, target] { client.release(ref) }
+  expected = Tally { invoked: 2, returned: 3, failed: size - 2 }
+  check(run_out(edit client, edit server, tally) == expected, "just the two to be delivered")
+}
+
+fn cancelling_a_chain() {
+  var client = Side.new(1), server = Side.new(2, 0), tally = Tally {}
+  root = client.peer_root()
+  first = client.call(root, 0)
+  client.release(root)
+  call_in_a_chain(edit client, client.promised(first), 1)
+  client.cancel(first)
+  serve(edit client, edit tally)
+  check(tally == Tally { failed: size }, "every call to fail at once")
+  check(run_out(edit client, edit server) == Tally {}, "nothing else to happen")
+}
+
 fn timed<E>(name: Str, run: fn() fails E) fails E {
   start = Clock.monotonic()
   run()
@@ -208,4 +260,8 @@ fn main() {
   timed("a chain of calls that turns back after a cycle", () => forwarding_after_a_cycle())
   timed("lifting a chain of embargoes", () => lifting_a_chain_of_embargoes())
   timed("cycles among embargoes", () => cycles_among_embargoes())
+  timed("cancelling a chain", () => cancelling_a_chain())
+  for queue in Queue.all {
+    timed("cancelling in a queue ({queue.name})", () => cancelling_in_a_queue(queue))
+  }
 }

@@ -9,7 +9,7 @@ import ./helpers { Side }
 const size = 2_000
 const long_reason = Failure.refused("x".repeat(25 * size))
 
-type Flood { side: Side, last_id: Int = 0 }
+type Flood { side: Side, last_id: Int = 0, questions: List<QuestionId> = [] }
 
 fn Flood.new_id(edit self) -> Int {
   @last_id += 1
@@ -30,6 +30,7 @@ fn Flood.send(edit self, take message: Message<Text>) {
 // Makes a call, and returns the address of its result.
 fn Flood.call(edit self, target: Address, body: Str, refs: [Descriptor] = []) -> ignorable Address {
   question = QuestionId(@new_id())
+  @questions.push(question)
   @send(:call(question, target, body, refs))
   :result(question, 0)
 }
@@ -78,6 +79,7 @@ type Pile =
   | embargoes
   | refused_call
   | call_refused_by_peer
+  | cancelled_calls
 
 // Returns the far end of the pile.
 fn Flood.pile_up(edit self, pile: Pile) -> Address {
@@ -104,10 +106,26 @@ fn Flood.pile_up(edit self, pile: Pile) -> Address {
       @send(:failed(question, long_reason))
       end
     }
+    :cancelled_calls => {
+      end = @chain_of_calls(@promise().1)
+      @send(:cancel(@questions[1]))
+      end
+    }
   }
 }
 
-type Burst = calls | arguments | echoes | flushes | embargoes | lifts | cycles | reported_cycles
+type Burst =
+  | calls
+  | arguments
+  | echoes
+  | flushes
+  | embargoes
+  | lifts
+  | cycles
+  | reported_cycles
+  | cancels
+  | cancels_newest_first
+  | cancelled_flushes
 
 fn Flood.send_burst(edit self, burst: Burst, end: Address) {
   refs = List.filled(size, Descriptor.yours(end))
@@ -119,14 +137,23 @@ fn Flood.send_burst(edit self, burst: Burst, end: Address) {
       @send(:flush(end, Flush { embargo: EmbargoId(@new_id()), is_ours: true }))
     }
     :embargoes => for _ in 0..size { @embargo(end) }
-    :lifts => {
+    :lifts | :cancelled_flushes => {
       for waiting in [Burst.calls, :flushes] { @send_burst(waiting, end) }
       for message in @side.take_messages() {
-        if message is :flush(_, flush) and flush.is_ours { @send(:flushed(flush.embargo)) }
+        if message is :flush(_, flush) and flush.is_ours {
+          @send(
+            if burst is :lifts { :flushed(flush.embargo) } else { :flush_cancelled(flush.embargo) }
+          )
+        }
       }
     }
     :cycles => for _ in 0..size { @cycle() }
     :reported_cycles => for _ in 0..size { @send(:resolve(@promise().0, :broken(:cycle), false)) }
+    :cancels | :cancels_newest_first => {
+      @send_burst(:calls, end)
+      if burst is :cancels_newest_first { @questions.reverse() }
+      for question in copy @questions { @send(:cancel(question)) }
+    }
   }
 }
 
