@@ -1,4 +1,5 @@
 // What waits at a reference that can't pass it on yet, oldest first.
+import ./small_set { SmallSet }
 import ./wire { Flush }
 
 pub type CallId = distinct Int
@@ -8,7 +9,7 @@ pub type Item = call(CallId) | flush(Flush)
 pub type Backlog {
   items: Deque<Item>,
   // Calls that have been removed, but are still in `items`, since finding one would take a search.
-  removed: Set<CallId> = Set(),
+  removed: SmallSet<CallId> = :empty,
 }
 
 pub fn Backlog.new() -> Backlog { Backlog { items: Deque() } }
@@ -23,7 +24,7 @@ pub spec fn Backlog.in_order(self) -> [Item] {
   @items.items().filter(item => is_waiting(item, @removed))
 }
 
-fn is_waiting(item: Item, removed: Set<CallId>) -> Bool {
+fn is_waiting(item: Item, removed: SmallSet<CallId>) -> Bool {
   not (item is :call(id) and removed.has(id))
 }
 
@@ -76,8 +77,8 @@ pub fn Backlog.remove(edit self, id: CallId) {
 
   @removed.add(id)
   proof one_fewer_waits(@items.items(), old @removed, @removed, id)
-  if 2 * @removed.size > @items.size {
-    removed = replace(edit @removed, Set())
+  if 2 * @removed.count() > @items.size {
+    removed = replace(edit @removed, :empty)
     @items.retain(item => is_waiting(item, removed))
   }
 }
@@ -109,7 +110,12 @@ pub fn Backlog.append(edit self, take later: Backlog) {
   }
 }
 
-proof fn one_fewer_waits(items: [Item], before: Set<CallId>, after: Set<CallId>, id: CallId) {
+proof fn one_fewer_waits(
+  items: [Item],
+  before: SmallSet<CallId>,
+  after: SmallSet<CallId>,
+  id: CallId,
+) {
   require every other: CallId { after.has(other) == (before.has(other) or other == id) }
   claim items.filter(item => is_waiting(item, after))
     == items.filter(item => is_waiting(item, before)).filter(item => item != :call(id))

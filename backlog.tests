@@ -44,6 +44,6 @@ test "removed calls don't pile up behind one that stays" {
   for id in 1..100 {
     backlog.push(:call(CallId(id)))
     backlog.remove(CallId(id))
-    expect backlog.items.size <= 2 and backlog.removed.size <= 1
+    expect backlog.items.size <= 2 and backlog.removed.count() <= 1
   }
 }

@@ -2,6 +2,7 @@
 import ./backlog { Backlog, CallId, Item }
 import ./links { Links, NodeId, depth_falls, reaches_by_steps }
 import ./reasons { ShortFailure }
+import ./small_set { SmallSet }
 import ./wire { Address, ExportId, Failure }
 
 pub type State<Object: Owned> =
@@ -27,9 +28,9 @@ pub data Node<Object: Owned> {
   holders: Int = 1,
   backlog: Backlog = Backlog.new(),
   // The exports of a pending promise, each of which is announced when it settles.
-  watchers: Set<ExportId> = Set(),
+  watchers: SmallSet<ExportId> = :empty,
   // What a cancellation has to find, besides the backlog.
-  dependents: Set<Dependent> = Set(),
+  dependents: SmallSet<Dependent> = :empty,
 }
 
 pub type Graph<Object: Owned> {
@@ -172,14 +173,14 @@ pub fn Graph.add_dependent(edit self, id: NodeId, dependent: Dependent) {
 }
 
 pub fn Graph.remove_dependent(edit self, id: NodeId, dependent: Dependent) {
-  @node(id).dependents.swap_remove(dependent)
+  @node(id).dependents.remove(dependent)
 }
 
 // Returns the sent calls and embargoed promises that lead to a node, directly or through aliases.
 pub fn Graph.dependents_of(self, start: NodeId) -> List<Dependent> {
   var found = List<Dependent>(), unvisited: List<NodeId> = [start]
   while unvisited.pop() is some(id) {
-    for dependent in @node(id).dependents {
+    for dependent in @node(id).dependents.members() {
       if dependent is :promise(promise) and @node(promise).state is :alias {
         unvisited.push(promise)
       } else {

@@ -81,7 +81,7 @@ fn Session.settle(edit self, promise: NodeId, take state: State<Object>) {
   edit node = @graph.node(promise)
   if node.state is :broken(_) | :alias { panic("a promise settles once") }
   node.state = state
-  for id in replace(edit node.watchers, Set()) { @work.push_back(:announce(id)) }
+  for id in replace(edit node.watchers, :empty).members() { @work.push_back(:announce(id)) }
 }
 
 fn Session.take_backlog(edit self, node: NodeId) -> Backlog {

@@ -91,7 +91,7 @@ fn Session.take_resolution(edit self, id: ExportId, to: Descriptor, is_held: Boo
 
 fn Session.remove_export(edit self, id: ExportId) {
   node = @exports.swap_remove(id) else unchecked()
-  @graph.node(node).watchers.swap_remove(id)
+  @graph.node(node).watchers.remove(id)
   @graph.drop(node)
 }
 
