@@ -2,27 +2,38 @@
 
 part of pipelining
 
-fn Session.is_awaited(self, id: CallId) -> Bool { @calls.get(id)?.caller is some(:user | :peer(_)) }
+fn is_awaited<Body: Owned>(id: CallId, calls: Map<CallId, Call<Body>>) -> Bool {
+  calls.get(id)?.caller is some(:user | :peer(_))
+}
 
 // Fails a call with `cancelled`, unless it has already ended.
 fn Session.cancel_call(edit self, id: CallId) {
-  if not @is_awaited(id) { return }
+  claim @has_cancelled(old self, id) and @has_only_withdrawn(old self, id)
+  claim @adds_no_notices(old self)
+  claim if (old self).is_over(id) { identical(self, old self) }
+
+  if not is_awaited(id, @calls) { return }
   match @unfinished(id).stage {
     :waiting(_) => {
       stop = @graph.follow(@unfinished(id).target)
       @graph.node(stop).backlog.remove(id)
       @fail_call(id, :cancelled)
     }
-    :offered(refs) => @withdraw(id, refs)
+    :offered(_) => @withdraw(id)
     :invoked => {
       @abandon(id, :invoked)
       @events.push_back(:cancelled(Reply { session: @id, call: id }))
     }
-    :sent => {
-      @send(:cancel(question_of(id)))
-      @abandon(id, :sent)
-    }
+    :sent => @cancel_sent_call(id)
   }
+}
+
+fn Session.cancel_sent_call(edit self, id: CallId) {
+  claim @is_closed or @outbox.has(:cancel(question_of(id)))
+  claim @has_given_up(old self, id)
+
+  @send(:cancel(question_of(id)))
+  @abandon(id, :sent)
 }
 
 // After any other failure, what has gone to the peer is left for the peer to fail. A cancellation
@@ -30,7 +41,7 @@ fn Session.cancel_call(edit self, id: CallId) {
 fn Session.cancel_dependents(edit self, cancelled: NodeId) {
   for dependent in @graph.dependents_of(cancelled) {
     match dependent {
-      :call(id) => @cancel_call(id)
+      :call(id) => @cancel_sent_call(id)
       :promise(promise) => @break_node(promise, :cancelled)
     }
   }
@@ -56,6 +67,9 @@ fn Session.cancel_embargo(edit self, embargo: EmbargoId) {
 // Fails a call that the host or the peer has yet to reply to, and leaves a call of nobody's in its
 // place to take that reply.
 fn Session.abandon(edit self, id: CallId, take stage: Stage<Body>) {
+  proved require stage is :invoked | :sent
+  claim @has_given_up(old self, id)
+
   target = @graph.hold(@unfinished(id).target)
   @fail_call(id, :cancelled)
   @calls[id] = Call { caller: :nobody, target, stage }
@@ -63,18 +77,41 @@ fn Session.abandon(edit self, id: CallId, take stage: Stage<Body>) {
 }
 
 // Fails a call whose invocation the host hasn't taken, which makes that event obsolete.
-fn Session.withdraw(edit self, id: CallId, refs: [Ref]) {
+fn Session.withdraw(edit self, id: CallId) {
+  claim @has_cancelled(old self, id) and @has_only_withdrawn(old self, id)
+
+  // `usage` doesn't count obsolete events, so a peer mustn't be able to pile them up.
+  if 2 * (@withdrawn_since_sweep + 1) > @events.size { @sweep_events() }
+  @withdrawn_since_sweep += 1
+
+  :offered(refs) = copy @unfinished(id).stage else panic("the call is on offer")
   for ref in refs {
     @graph.drop(@refs.swap_remove(ref) else panic("the host hasn't been given this handle"))
   }
 
   @fail_call(id, :cancelled)
+}
 
-  // `usage` doesn't count obsolete events, so a peer mustn't be able to pile them up.
-  @withdrawn_since_sweep += 1
-  if 2 * @withdrawn_since_sweep > @events.size {
-    @events.retain(event => not is_obsolete(event, @calls))
-    @withdrawn_since_sweep = 0
+fn Session.sweep_events(edit self) {
+  claim identical(@events.items(), without_obsolete((old @events).items(), @calls))
+
+  @events.retain(event => not is_obsolete(event, @calls))
+  @withdrawn_since_sweep = 0
+}
+
+fn Session.skip_obsolete_events(edit self) {
+  claim identical(@events.items(), after_obsolete((old @events).items(), @calls))
+  claim if @events.first() is some(event) { not is_obsolete(event, @calls) }
+
+  while @events.first() is some(oldest) and is_obsolete(oldest, @calls) {
+    invariant identical(
+      after_obsolete(@events.items(), @calls),
+      after_obsolete((old @events).items(), @calls),
+    )
+    invariant every id: CallId { @endings_due(id) == (old self).endings_due(id) }
+    invariant every id: CallId { @notices(id) <= (old self).notices(id) }
+
+    @events.pop_front()
   }
 }
 
@@ -84,7 +121,7 @@ fn is_obsolete<Object, Body: Owned>(
   calls: Map<CallId, Call<Body>>,
 ) -> Bool {
   match event {
-    :invoked(invocation) => not calls.has(invocation.reply.call)
+    :invoked(invocation) => not is_awaited(invocation.reply.call, calls)
     :cancelled(reply) => not calls.has(reply.call)
     :returned(..) | :failed(..) | :released(_) => false
   }

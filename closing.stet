@@ -15,11 +15,15 @@ fn Session.forget_what_peer_holds(edit self) {
 
 fn Session.fail_what_needs_peer(edit self) {
   for id in @calls.keys().sorted() {
+    invariant @keeps_failures(old self)
+
     if @unfinished(id).stage is :sent { @fail_call(id, :disconnected) }
   }
 
   // An embargoed promise fails even if its target is local, since the calls ahead of it are lost.
   for id in @graph.nodes.keys() {
+    invariant @keeps_failures(old self)
+
     if @graph.node(id).state is :remote(_) | :embargoed { @break_node(id, :disconnected) }
   }
 

@@ -46,9 +46,7 @@ pub type Graph<Object: Owned> {
   claim every id: NodeId {
     if @nodes.has(id) { @links.has_issued(id) }
   }
-  claim every method except [node] {
-    every id: NodeId { @has_issued(id) or not (old self).has_issued(id) }
-  }
+  claim every method except [node] { @keeps_ids(old self) }
   claim every method except [node] { @keeps_failures(old self) }
   // Only the graph's user moves calls, or changes a node's state.
   claim every method except [node] { @has_same_backlogs(old self) }
@@ -283,6 +281,10 @@ pub spec fn Graph.state_of(self, id: NodeId) -> State<Object>? { @nodes.get(id)?
 
 // Whether `add` has returned an id.
 pub spec fn Graph.has_issued(self, id: NodeId) -> Bool { @links.has_issued(id) }
+
+pub spec fn Graph.keeps_ids(self, before: Graph<Object>) -> Bool {
+  every id: NodeId { @has_issued(id) or not before.has_issued(id) }
+}
 
 pub spec fn Graph.is_broken_or_gone(self, id: NodeId, failure: Failure) -> Bool {
   state = @state_of(id) else return @links.has_issued(id)

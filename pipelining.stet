@@ -148,25 +148,62 @@ pub type Session<Object: Owned + Copy, Body: Owned + Copy> {
     if @calls.get(id) is some(call) { @graph.has_issued(call.target) }
   }
   claim every method except [unfinished] { @last_id >= old @last_id }
+  claim every method except [unfinished] { @graph.keeps_ids(old @graph) }
   // A call that has ended stays ended.
   claim every method except [unfinished] {
     every id: CallId {
-      if Int(id) <= old @last_id and @calls.has(id) { (old @calls).has(id) }
+      if Int(id) <= old @last_id and @calls.has(id) {
+        (old @calls).has(id) and (@is_over(id) or not (old self).is_over(id))
+      }
     }
   }
-  // A handle lasts until the user releases it or gives it away, and never comes back.
-  claim every method except [release, call, answer, resolve, take_ref, take_refs, unfinished] {
-    @has_spent(old self, [])
+  // A host hears of a call's cancellation at most once.
+  claim every id: CallId { @notices_left(id) <= 1 }
+  claim every method except [cancel, receive, apply, cancel_call, unfinished] {
+    every id: CallId { @notices(id) <= (old self).notices(id) }
   }
+  claim every pub method { @adds_no_notices(old self) }
+  // A handle lasts until the user releases it or gives it away, and never comes back.
+  claim every method except [
+    release,
+    call,
+    answer,
+    resolve,
+    take_ref,
+    take_refs,
+    unfinished,
+    cancel,
+    receive,
+    apply,
+    cancel_call,
+    withdraw,
+  ] { @has_spent(old self, []) }
+  // A cancellation only ends those that are on offer, which are new when they're offered.
+  claim every id: CallId {
+    every ref: Ref {
+      if @offers(id, ref) { ref.id <= @last_id }
+    }
+  }
+  claim every method except [unfinished] { @offers_no_old_refs(old self) }
   // A failure that's due is never lost or changed, and is out by the end of the public method.
   claim every method except [next_event, take_messages, unfinished] { @keeps_failures(old self) }
   claim every pub method {
     if (old self).is_idle() { @is_idle() }
   }
   // Events and messages keep their order until the user takes them, or closing drops the messages.
-  claim every method except [next_event, unfinished] {
-    (old @events).items().is_prefix_of(@events.items())
-  }
+  // A cancellation may sweep out obsolete events, so the methods that make one have their own
+  // claims.
+  claim every method except [
+    next_event,
+    unfinished,
+    cancel,
+    receive,
+    apply,
+    cancel_call,
+    withdraw,
+    sweep_events,
+    skip_obsolete_events,
+  ] { (old @events).items().is_prefix_of(@events.items()) }
   claim every method except [take_messages, unfinished] {
     @is_closed or (old @outbox).is_prefix_of(@outbox)
   }
@@ -305,6 +342,8 @@ pub fn Session.cancel(edit self, question: Question) fails Misuse {
   claim fails == not (old self).has_question(question)
   claim (fails :wrong_session) == (question.session != @id)
   claim if fails { identical(self, old self) }
+  claim if succeeds { @has_cancelled(old self, question.call) }
+  claim @has_only_withdrawn(old self, question.call)
 
   @check_own(question.session)
   @check_not_over(question)
@@ -337,6 +376,7 @@ pub fn Session.refuse(edit self, reply: Reply, failure: Failure) fails Misuse {
   claim (fails :wrong_session) == (reply.session != @id)
   claim if fails { identical(self, old self) }
   claim if succeeds { @has_spread(old self, reply.call, cut_reason(failure)) }
+  claim if succeeds { not @calls.has(reply.call) }
 
   @check_own(reply.session)
   @check_unanswered(reply)
@@ -348,6 +388,7 @@ pub fn Session.refuse(edit self, reply: Reply, failure: Failure) fails Misuse {
 pub fn Session.promise(edit self) -> (Ref, Resolver) {
   claim @resolvers.has(result.1) and @refs.get(result.0) == result.1.promise
   claim @graph.state_of(result.1.promise) is some(:pending)
+  claim identical(@calls, old @calls)
 
   promise = @graph.add(:pending)
   resolver = Resolver { session: @id, promise }
@@ -454,9 +495,15 @@ pub fn Session.receive(edit self, take message: Message<Body>) fails ProtocolErr
   claim if old @is_closed { succeeds and identical(self, old self) }
   claim if not @is_closed and (old self).is_idle() { @has_acted_on(old self, message) }
   claim if not @is_closed and message is :flushed(embargo) { Session.lift(embargo: embargo) called }
+  claim if not @is_closed and message is :flush_cancelled(embargo) {
+    Session.cancel_embargo(embargo: embargo) called
+  }
+
   claim if not @is_closed and message is :flush(_, flush) {
     Session.route(item: :flush(Flush { ..flush, is_ours: not flush.is_ours })) called
   }
+
+  claim @has_kept_handles_and_events(old self, message)
 
   if @is_closed { return }
   @check(message) catch e {
@@ -470,14 +517,32 @@ pub fn Session.receive(edit self, take message: Message<Body>) fails ProtocolErr
 
 // Returns the oldest event that you haven't seen. Act on invocations in the order that they come.
 pub fn Session.next_event(edit self) -> Event<Object, Body>? {
-  claim identical(result, (old @events).first())
-  claim if result is not none { (old @events).items()[1..].is_prefix_of(@events.items()) }
+  spec due = after_obsolete((old @events).items(), old @calls)
+
+  claim identical(result, due.first())
+  claim if result is not none { due[1..].is_prefix_of(@events.items()) }
+
+  claim if result is some(event) { has_handles_of(@id, event) }
+  claim if result is some(:returned(question, _) | :failed(question, _)) {
+    (old self).endings_due(question.call) == 1 and @endings_due(question.call) == 0
+  }
+
+  // A host is never given a call that has been cancelled, or told of one that it has answered.
+  claim if result is some(:invoked(call)) { not (old self).is_over(call.reply.call) }
+  claim if result is some(:cancelled(reply)) {
+    (old self).caller_of(reply.call) is some(:nobody)
+      and (old self).notices_left(reply.call) == 1
+      and @notices_left(reply.call) == 0
+  }
+
+  claim if result is some(:invoked(call)) { @is_unanswered(call.reply) }
+
   claim every id: CallId {
     seen = if result is some(event) and is_ending(event, id) { 1 } else { 0 }
     @endings_due(id) == (old self).endings_due(id) - seen
   }
 
-  while @events.first() is some(oldest) and is_obsolete(oldest, @calls) { @events.pop_front() }
+  @skip_obsolete_events()
   event = try @events.pop_front()
   if event is :invoked(invocation) { @unfinished(invocation.reply.call).stage = :invoked }
   if event is :returned(question, _) | :failed(question, _) {
@@ -526,6 +591,7 @@ fn Session.new_ref(edit self, node: NodeId) -> Ref {
 
 fn Session.new_refs(edit self, nodes: [NodeId]) -> List<Ref> {
   claim result.size == nodes.size and are_from(@id, result)
+  claim every ref in result { old @last_id < ref.id <= @last_id }
 
   nodes.map(node => @new_ref(node))
 }
@@ -555,7 +621,9 @@ fn Session.take_refs(edit self, refs: [Ref]) -> List<NodeId> fails Misuse {
 }
 
 fn Session.check_not_over(self, question: Question) fails Misuse {
-  if not @is_awaited(question.call) and not @outcomes.has(question.call) { fail :question_is_over }
+  if not is_awaited(question.call, @calls) and not @outcomes.has(question.call) {
+    fail :question_is_over
+  }
 }
 
 fn Session.check_unanswered(self, reply: Reply) fails Misuse {

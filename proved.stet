@@ -46,6 +46,15 @@ pub fn a_call_never_ends_twice(take side: Side, later: Message<Int>) -> Bool {
   next != ended
 }
 
+pub fn a_host_is_never_told_twice(take side: Side, later: Message<Int>) -> Bool {
+  claim result
+
+  some(:cancelled(told)) = side.next_event() else return true
+  side.receive(later) catch _ {}
+  some(:cancelled(next)) = side.next_event() else return true
+  next != told
+}
+
 pub type Handle = ref(Ref) | question(Question) | reply(Reply) | resolver(Resolver)
 
 fn use_handle(edit side: Side, handle: Handle) fails Misuse {

@@ -5,10 +5,12 @@ part of pipelining
 fn Session.apply(edit self, take message: Message<Body>) {
   claim @is_closed or @has_acted_on(old self, message)
   claim if message is :flushed(embargo) { Session.lift(embargo: embargo) called }
+  claim if message is :flush_cancelled(embargo) { Session.cancel_embargo(embargo: embargo) called }
   claim if message is :flush(_, flush) {
     Session.route(item: :flush(Flush { ..flush, is_ours: not flush.is_ours })) called
   }
 
+  claim @has_kept_handles_and_events(old self, message) and @adds_no_notices(old self)
   claim if message is :release(_) { identical(@work, old @work) }
   claim if message is :call(_, target, ..)
       and (old self).destination_of(target) is some(:queue(_)) {

@@ -118,6 +118,8 @@ fn Session.route(edit self, item: Item, target: NodeId) {
 
 // Moves a waiting call on to its next stage, and returns its arguments.
 fn Session.advance(edit self, id: CallId, take stage: Stage<Body>) -> Payload<Body> {
+  proved require if stage is :offered(refs) { refs.is_empty() }
+
   :waiting(payload) = replace(edit @unfinished(id).stage, stage) else {
     panic("a call is delivered once")
   }
@@ -203,6 +205,8 @@ fn Session.complete(edit self, id: CallId, take payload: Payload<Body>) {
     invariant @last_id >= ended.last_id and not @calls.has(id) and @has_spent(old self, [])
     invariant @keeps_failures(old self) and @graph.keeps_failures(old @graph)
     invariant every other: CallId { @endings_due(other) == ended.endings_due(other) }
+    invariant every other: CallId { @notices(other) <= ended.notices(other) }
+    invariant @offers_no_old_refs(old self) and @graph.keeps_ids(old @graph)
     invariant every at, done in call.slots {
       if _rest.has(at) {
         nodes.get(at) == (old payload).nodes.get(at)
@@ -244,7 +248,9 @@ fn Session.complete(edit self, id: CallId, take payload: Payload<Body>) {
 }
 
 fn Session.fail_call(edit self, id: CallId, failure: ShortFailure) {
-  claim @has_spread(old self, id, failure)
+  claim @has_spread(old self, id, failure) and @has_broken_results(old self, id, failure)
+  claim (old self).caller_of(id) is some(caller) and @has_failed(id, caller, failure)
+  claim not @calls.has(id)
 
   call = @end_call(id)
   @break_slots(call.slots, failure)
@@ -259,9 +265,7 @@ fn Session.fail_call(edit self, id: CallId, failure: ShortFailure) {
 
 fn Session.break_slots(edit self, slots: Map<Size, NodeId>, failure: ShortFailure) {
   claim identical(@calls, old @calls)
-  claim every _, slot in slots {
-    @fails_each(old self, (old @graph).waiting_at(slot), failure)
-  }
+  claim every _, slot in slots { @has_broken(old self, slot, failure) }
 
   for _, slot in slots {
     invariant identical(@calls, old @calls)
@@ -271,7 +275,7 @@ fn Session.break_slots(edit self, slots: Map<Size, NodeId>, failure: ShortFailur
     }
 
     invariant every index, done in slots {
-      _rest.has(index) or @fails_each(old self, (old @graph).waiting_at(done), failure)
+      _rest.has(index) or @has_broken(old self, done, failure)
     }
 
     @break_node(slot, failure)
@@ -322,7 +326,10 @@ fn Session.do_work(edit self, work: Work) {
   }
 
   match work {
-    :fail_call(id, failure) => @fail_call(id, failure)
+    :fail_call(id, failure) => {
+      if not is_awaited(id, @calls) { panic("a call ends once") }
+      @fail_call(id, failure)
+    }
     :forward_slots(id) => @forward_slots(id)
     :announce(id) => @announce(id)
     :lift(embargo) => @lift(embargo)

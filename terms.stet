@@ -90,7 +90,7 @@ spec fn has_short_reason(descriptor: Descriptor) -> Bool {
 
 // The call is over, and its failure is on its way to its caller.
 spec fn Session.has_failed(self, id: CallId, caller: Caller, failure: Failure) -> Bool {
-  not @calls.has(id) and match caller {
+  @is_over(id) and match caller {
     :user => @events.items().has(:failed(Question { session: @id, call: id }, failure))
     :peer(question) => @is_closed or @outbox.has(:failed(question, failure))
     :nobody => true
@@ -121,7 +121,7 @@ spec fn Session.has_returned(self, id: CallId, caller: Caller?, body: Body, coun
 spec fn Session.is_failing(self, id: CallId, caller: Caller, failure: Failure) -> Bool {
   is_put_off = is_short(failure)
     and @work.items().has(:fail_call(id, failure))
-    and (@caller_of(id) else caller) == caller
+    and (@is_over(id) or @caller_of(id) == caller)
   Int(id) <= @last_id and (is_put_off or @has_failed(id, caller, failure))
 }
 
@@ -170,6 +170,113 @@ spec fn Session.has_spread(
   before.calls.get(id) is some(call)
     and @is_failing(id, call.caller, failure)
     and every _, slot in call.slots { @fails_each(before, before.graph.waiting_at(slot), failure) }
+}
+
+spec fn Session.has_broken_results(
+  self,
+  before: Session<Object, Body>,
+  id: CallId,
+  failure: Failure,
+) -> Bool {
+  before.calls.get(id) is some(call)
+    and every _, slot in call.slots { @graph.is_broken_or_gone(slot, failure) }
+}
+
+// The call has failed with `cancelled`, as have its results and the calls that were queued on them.
+spec fn Session.has_given_up(self, before: Session<Object, Body>, id: CallId) -> Bool {
+  before.caller_of(id) is some(caller)
+    and @has_failed(id, caller, :cancelled)
+    and @has_spread(before, id, :cancelled)
+    and @has_broken_results(before, id, :cancelled)
+}
+
+// If the call was open, it has been given up, and the host or the peer that had it is being told.
+spec fn Session.has_cancelled(self, before: Session<Object, Body>, id: CallId) -> Bool {
+  call = before.calls.get(id) else return true
+  call.caller is :nobody
+    or (@has_given_up(before, id) and match call.stage {
+      :invoked => @events.items().has(:cancelled(Reply { session: @id, call: id }))
+      :sent => @is_closed or @outbox.has(:cancel(QuestionId(Int(id))))
+      :waiting(_) | :offered(_) => true
+    })
+}
+
+spec fn is_notice<Object, Body>(event: Event<Object, Body>, id: CallId) -> Bool {
+  event is :cancelled(reply) and reply.call == id
+}
+
+spec fn Session.notices(self, id: CallId) -> Int {
+  @events.items().count(event => is_notice(event, id))
+}
+
+// How many more times a host could hear that a call was cancelled: once if that can still happen,
+// and once for each event that says so.
+spec fn Session.notices_left(self, id: CallId) -> Int {
+  possible = if Int(id) > @last_id or not @is_over(id) { 1 } else { 0 }
+  possible + @notices(id)
+}
+
+spec fn Session.adds_no_notices(self, before: Session<Object, Body>) -> Bool {
+  every id: CallId { @notices_left(id) <= before.notices_left(id) }
+}
+
+// A handle is for an argument of a call whose invocation the host hasn't taken.
+spec fn Session.offers(self, id: CallId, ref: Ref) -> Bool {
+  @calls.get(id) is some(call) and call.stage is :offered(refs) and refs.has(ref)
+}
+
+spec fn Session.offers_no_old_refs(self, before: Session<Object, Body>) -> Bool {
+  every id: CallId {
+    every ref: Ref {
+      if ref.id <= before.last_id and @offers(id, ref) { before.offers(id, ref) }
+    }
+  }
+}
+
+// The events of `before` are still in order, and its handles are as they were. Only obsolete events
+// may be gone, and the handles that this call had on offer.
+spec fn Session.has_only_withdrawn(self, before: Session<Object, Body>, id: CallId) -> Bool {
+  events = before.events.items()
+  (events.is_prefix_of(@events.items())
+      or without_obsolete(events, before.calls).is_prefix_of(@events.items()))
+    and every ref: Ref {
+      if ref.id <= before.last_id {
+        @refs.get(ref) == before.refs.get(ref) or (before.offers(id, ref) and not @refs.has(ref))
+      }
+    }
+}
+
+spec fn Session.has_kept_handles_and_events(
+  self,
+  before: Session<Object, Body>,
+  message: Message<Body>,
+) -> Bool {
+  if message is :cancel(question) and before.answers.get(question) is some(id) {
+    @has_only_withdrawn(before, id)
+  } else {
+    @has_spent(before, []) and before.events.items().is_prefix_of(@events.items())
+  }
+}
+
+spec fn without_obsolete<Object, Body: Owned>(
+  events: [Event<Object, Body>],
+  calls: Map<CallId, Call<Body>>,
+) -> [Event<Object, Body>] {
+  events.filter(event => not is_obsolete(event, calls))
+}
+
+// The events from the first one that isn't obsolete.
+spec fn after_obsolete<Object, Body: Owned>(
+  events: [Event<Object, Body>],
+  calls: Map<CallId, Call<Body>>,
+) -> [Event<Object, Body>] {
+  decreases events.size
+
+  if events.first() is some(event) and is_obsolete(event, calls) {
+    after_obsolete(events[1..], calls)
+  } else {
+    events
+  }
 }
 
 // Where a call that has followed its route ends up.
@@ -397,13 +504,13 @@ spec fn Session.has_acted_on(self, before: Session<Object, Body>, message: Messa
       @has_returned(id, before.caller_of(id), body, refs.size) and @outbox.has(:finish(question))
     }
     :failed(question, failure) => @has_spread(before, CallId(Int(question)), cut_reason(failure))
+      and not @calls.has(CallId(Int(question)))
       and @outbox.has(:finish(question))
     :finish(question) => not @answers.has(question)
     :resolve(id, ..) => not before.imports.has(id) or @outbox.has(:release(id))
     :release(id) => not @exports.has(id)
-    :cancel(question) => before.answers.get(question) is some(id) and @is_over(id)
-    :flush_cancelled(embargo) => not @embargoes.has(embargo)
-    :flush(..) | :flushed(_) => true  // `receive` claims that these go to `route` and `lift`.
+    :cancel(question) => before.answers.get(question) is some(id) and @has_cancelled(before, id)
+    :flush(..) | :flushed(_) | :flush_cancelled(_) => true  // `receive` claims where these go.
   }
 }
 
