@@ -1,7 +1,9 @@
 // A client opens a folder on a server, opens a file in it and reads it, all in one round trip. The
-// "connection" is lines of JSON, which are printed as they pass.
+// "connection" is lines of JSON, which are printed as they pass. One folder is missing, and another
+// is so slow that the client gives up.
 import json { Json }
 import pipelining { Invocation, Message, Question, Session }
+import tasks
 
 // How the server names the objects that it hosts.
 type Object = folder(path: Text) | file(path: Text)
@@ -15,16 +17,22 @@ type Side = Session<Object, Body>
 
 const files: Map<Text, Text> = Map.of_pairs([("/docs/notes.txt", "Buy more tea.")])
 
-// Makes three calls, without waiting for any of them, and returns the last.
-fn ask_to_read(edit client: Side, folder_name: Str, file_name: Str) -> Question {
+const time_limit = 50ms
+
+// The first and last calls of a chain.
+data Request { opening: Question, reading: Question }
+
+// Makes three calls, without waiting for any of them.
+fn ask_to_read(edit client: Side, folder_name: Str, file_name: Str) -> Request {
   disk = client.peer_root()
-  folder = client.promised(client.call(disk, :open(folder_name)))
+  opening = client.call(disk, :open(folder_name))
+  folder = client.promised(opening)
   file = client.promised(client.call(folder, :open(file_name)))
   reading = client.call(file, :read)
 
   // The calls carry on without these.
   for ref in [disk, folder, file] { client.release(ref) }
-  reading
+  Request { opening, reading }
 }
 
 fn find(path: Str) -> Object? {
@@ -35,6 +43,7 @@ fn find(path: Str) -> Object? {
 fn respond(edit server: Side, invocation: Invocation<Object, Body>) {
   reply = invocation.reply
   match (invocation.object, invocation.body) {
+    (:folder(_), :open("tape")) => {}  // Nobody ever mounts it.
     (:folder(path), :open(name)) => match find("{path}/{name}") {
       some(found) => server.answer(reply, :opened, [server.host(found)])
       none => server.refuse(reply, :refused("there's no {path}/{name}"))
@@ -48,12 +57,22 @@ fn respond(edit server: Side, invocation: Invocation<Object, Body>) {
 
 fn serve(edit server: Side) {
   while server.next_event() is some(event) {
-    if event is :invoked(invocation) { respond(edit server, invocation) }
+    match event {
+      :invoked(invocation) => respond(edit server, invocation)
+      :cancelled(reply) => {
+        Console.print("The server stops waiting for the tape.")
+        server.refuse(reply, :cancelled)
+      }
+      :returned(..) | :failed(..) | :released(_) => {}
+    }
   }
 }
 
-fn print_result(edit client: Side, reading: Question) {
+// Returns whether the call has ended.
+fn print_result(edit client: Side, reading: Question) -> Bool {
+  var has_ended = false
   while client.next_event() is some(event) {
+    if event is :returned(ended, _) | :failed(ended, _) and ended == reading { has_ended = true }
     match event {
       :returned(question, answer) => {
         if question == reading and answer.body is :contents(text) { Console.print("Read: {text}") }
@@ -63,6 +82,8 @@ fn print_result(edit client: Side, reading: Question) {
       :invoked(_) | :released(_) | :cancelled(_) => {}  // This client hosts nothing.
     }
   }
+
+  has_ended
 }
 
 // A real program would write these lines to a socket, and read them at its other end.
@@ -74,18 +95,27 @@ fn carry(edit from: Side, edit to: Side, arrow: Str) {
   }
 }
 
+fn round_trip(edit client: Side, edit server: Side) {
+  carry(edit client, edit server, "->")
+  serve(edit server)
+  carry(edit server, edit client, "<-")
+}
+
 fn main() {
   var client = Side.new(1), server = Side.new(2, :folder(""))
-  for folder in ["docs", "music"] {
+  for folder in ["docs", "music", "tape"] {
     Console.print("Reading /{folder}/notes.txt")
-    reading = ask_to_read(edit client, folder, "notes.txt")
-    carry(edit client, edit server, "->")
-    serve(edit server)
-    carry(edit server, edit client, "<-")
-    print_result(edit client, reading)
+    request = ask_to_read(edit client, folder, "notes.txt")
+    deadline = Clock.monotonic() + time_limit
+    round_trip(edit client, edit server)
+    while not print_result(edit client, request.reading) {
+      _ = tasks.sleep(10ms)  // A real program would wait for its socket.
 
-    // Nobody waits for these. They let the server forget the folder and the file.
-    carry(edit client, edit server, "->")
-    serve(edit server)
+      // Cancelling the first call also ends the two that wait on it.
+      if Clock.monotonic() >= deadline { client.cancel(request.opening) }
+    }
+
+    // Nobody waits for these. They let both sides forget the calls, the folder and the file.
+    for _ in 0..2 { round_trip(edit client, edit server) }
   }
 }

@@ -1,6 +1,6 @@
 import system { FakeLog, FakeStdout }
 
-test "the demo reads one file, and says why it can't read the other" {
+test "the demo reads one file, and says why it can't read the others" {
   var stdout = FakeStdout.new()
   code = with Console = edit stdout, Log = FakeLog.new() { main() }
   expect code == 0
@@ -9,5 +9,8 @@ test "the demo reads one file, and says why it can't read the other" {
     "Read: Buy more tea.",
     "Reading /music/notes.txt",
     "Failed: there's no /music",
+    "Reading /tape/notes.txt",
+    "Failed: the call was cancelled",
+    "The server stops waiting for the tape.",
   ]
 }

@@ -17,3 +17,4 @@ sed 's|^import pipelining|import rpc/pipelining|' "$package/demo/main.stet" > sr
 stet build src/main.stet --dev -o demo
 ./demo > output
 grep -qx "Read: Buy more tea." output
+grep -qx "Failed: the call was cancelled" output
