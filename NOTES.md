@@ -1,5 +1,10 @@
 # Notes
 
+## Open question
+- Is it enough for rule 11 to cover the waits that my session knows of? If the other side resolves a
+  promise of its own to my cancelled result, my calls on that promise end when the news arrives, or
+  on `close`. Until then, nothing on my side shows that they wait on it.
+
 ## Rules that always hold
 1. The calls that I make through one reference reach their target in the order that I made them,
    even if the route gets shorter on the way.
@@ -29,12 +34,12 @@
 - There's no order between two references that arrived separately, even if they're for one object,
   and nothing says that they are. Answers and failures can also arrive in any order.
 - Releasing a reference doesn't cancel a call. Only `cancel` does.
-- A cancelled call ends at once with `cancelled`. So do its promised results, my promises that lead
-  to them and my calls that wait on those. A call that only carries one as an argument goes on.
-- Cancelling a call that has ended does nothing until I take its ending, and then fails with
-  `question_is_over`.
-- A host that has taken a cancelled invocation gets `cancelled(reply)`, unless it answers first. It
-  still answers or refuses once, and that's dropped.
+- `refuse` and `reject` accept `cancelled`. It spreads as a cancellation does, so the calls that
+  wait on it end at once, even if they've been sent.
+- A cancellation follows its call one hop at a time. So if my call comes back to an object of mine,
+  I may take its invocation after cancelling it, and then get `cancelled(reply)`.
+- A cancelled call that was sent counts once in `usage()`, and holds its target, until the other
+  side's session replies or mine is closed.
 - A cancellation breaks the protocol only if its question was never asked, or has been finished.
 - A question's results can be promised until `next_event` returns its ending. After that, use the
   references in the answer, which keep their order with the promised ones.

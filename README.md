@@ -52,7 +52,7 @@ fn main() {
 ```
 
 demo/main.stet does the same with types of its own, sends the messages as JSON, and shows a failure
-spreading. Build it with `stet build demo/main.stet -o tmp/demo`, and run `tmp/demo`.
+spreading and a timeout. Build it with `stet build demo/main.stet -o tmp/demo`, and run `tmp/demo`.
 
 ## The calls
 | Call | What it does |
@@ -61,12 +61,13 @@ spreading. Build it with `stet build demo/main.stet -o tmp/demo`, and run `tmp/d
 | `peer_root()`, `host(object)` | Return a `Ref` to the other side's root, or to an object of yours. |
 | `call(target, body, refs)` | Makes a call, and returns its `Question`. |
 | `promised(question, index)` | Returns the `Ref` that the answer will have at `index`, which is 0 by default. |
+| `cancel(question)` | Gives up on a call, and on all of yours that wait on it. |
 | `answer(reply, body, refs)`, `refuse(reply, failure)` | End an invocation, now or later. |
 | `promise()`, then `resolve` or `reject` | Make a `Ref` whose target you name later. |
 | `share(ref)`, `release(ref)` | Make a second handle for a reference, or give one up. |
 | `status(ref)` | Says whether a reference is unresolved, local, remote or broken. |
 | `take_messages()`, `receive(message)` | Connect the two sides. A `Message` is `Json` or `Bytes` if your body type is. |
-| `next_event()` | Returns `invoked`, `returned`, `failed` or `released`, or none. |
+| `next_event()` | Returns `invoked`, `returned`, `failed`, `released` or `cancelled`, or none. |
 | `close()` | Fails all that needs the other side. Call it when the connection is lost. |
 | `usage()` | Counts what the session remembers. |
 
@@ -82,19 +83,80 @@ spreading. Build it with `stet build demo/main.stet -o tmp/demo`, and run `tmp/d
   bytes, whether it comes from `refuse`, `reject` or a message. Nothing marks the cut, and a long
   reason doesn't break the protocol. Each failed call and each broken reference that's sent has its
   own copy of what's left. Bodies are never cut.
-- A session sets no other limits, and no timeouts. If you don't trust the other side, limit the size
-  of its messages, and close the session when `usage()` gets too high.
+- A session sets no other limits, and has no clock. If you don't trust the other side, limit the
+  size of its messages, and close the session when `usage()` gets too high.
+
+## Cancelling, and timeouts
+To give a call a time limit, cancel it when your own timer runs out.
+
+```stet
+import rpc/pipelining { Question, Session }
+import tasks
+
+fn main() {
+  var client = Session<Text, Text>.new(1), deadlines = Map<Question, MonotonicTime>()
+  disk = client.peer_root()
+  deadlines[client.call(disk, "docs")] = Clock.monotonic() + 50ms
+  client.release(disk)
+
+  while not deadlines.is_empty() {
+    _ = tasks.sleep(10ms)  // A real program would carry messages here. This one hears nothing.
+    for question, deadline in deadlines {
+      if Clock.monotonic() >= deadline { client.cancel(question) }
+    }
+
+    while client.next_event() is some(event) {
+      // Stop a call's timer as you take its ending, since it can't be cancelled after that.
+      if event is :returned(question, _) | :failed(question, _) { deadlines.swap_remove(question) }
+      match event {
+        :returned(_, answer) => for ref in answer.refs { client.release(ref) }
+        :failed(_, failure) => Console.print("failed: {failure}")  // failed: the call was cancelled
+        :invoked(_) | :released(_) | :cancelled(_) => {}
+      }
+    }
+  }
+}
+```
+
+**For the caller**
+- The call fails at once with `cancelled`, even if it's local or the session is closed. It may have
+  been delivered, or may yet be. A reply that crosses the cancellation is dropped, and its
+  references are released for you.
+- Its promised results fail for good, as do your promises that lead to them and your calls that wait
+  on those, even if they've been sent. Where the route goes through a promise of the other side's,
+  that happens once your session hears where it leads.
+- A call that only carries such a reference goes on, as do other calls to the same target.
+- If the call has already ended, that ending stands. Once you've taken it, `cancel` fails with
+  `question_is_over`.
+
+**For the host**
+- If you haven't taken the invocation when the cancellation arrives, you never see it.
+- If you have, you get one `cancelled(reply)` event, unless you answer or refuse before taking it.
+  You still have to answer or refuse, once, so it's safe to ignore the event. Your answer is dropped
+  and its references are released. Until then the object isn't released, and `usage()` counts the
+  call. The caller's side doesn't wait for that.
+
+**Between the sides**
+- If you'd passed a promised result to the other side, its copy fails with `cancelled`, as do the
+  calls that wait on it. **But if the answer was given before the cancellation got there, that copy
+  may go on working.** Each call through it then either reaches the right object or is cancelled. So
+  cancelling doesn't take back a reference that you've given away.
+- Both sides need a version of this package that has `cancel`, since an older one can't read the
+  messages that it causes.
 
 ## What it guarantees
 - **Order.** Calls through one reference reach their target in order, even when its route shortens.
   If you pass a reference on, the receiver's calls also come after those that you'd already made.
 - **Failure.** Each call ends exactly once. A failed promise fails every call that waits on it.
-- **No cycles.** A promise that would resolve to itself fails with `cycle`, even if the cycle crosses
-  the connection, or goes through the result of a call that waits on the promise.
+- **No cycles.** A promise that would resolve to itself fails with `cycle`, even if the cycle
+  crosses the connection, or goes through the result of a call that waits on the promise.
+- **Cancelling.** Once a cancellation has reached a call, no host is given it, and a host that's
+  still working on it is told once. The call, and each of yours that waits on it, ends even if the
+  other side never speaks again. No call that doesn't depend on it is lost or reordered.
 
 When a remote promise turns out to be something of yours, your earlier calls are still travelling to
-the other side and back. So the session holds new calls, and sends a *flush* down the old route. When
-that has come through, the held calls follow, and later ones are delivered directly.
+the other side and back. So the session holds new calls, and sends a *flush* down the old route.
+When that has come through, the held calls follow, and later ones are delivered directly.
 
 ## What's proved, and what's tested
 The proofs are about one session, one step at a time, in any state that it can reach. They cover the
@@ -105,10 +167,11 @@ in the terms of terms.stet, except for a few in proved.stet that call the public
 - **Order.** A call that you make joins the line for where its reference leads, behind all that are
   already in it. That line is a promise's queue, an object's invocations or, while the session is
   open, the messages to an address. When a promise resolves, or a hold is lifted, its calls join the
-  next line in order. Events and messages come out in the order that they went in.
+  next line in order. Events and messages come out in the order that they went in, and the only
+  events that are skipped are an `invoked` or a `cancelled` for a call that's over.
   - The same goes for the other side's calls, except for one that's aimed at something the session
-    has no reference for yet, such as the first call to a result, and for one that's bound to fail with
-    `cycle`, which fails instead of going back to the other side.
+    has no reference for yet, such as the first call to a result, and for one that's bound to fail
+    with `cycle`, which fails instead of going back to the other side.
   - Calling a remote promise marks it. If a marked one turns out to lead back here, it holds new
     calls and sends a flush. A flush goes behind the calls that were already sent or held where it
     goes.
@@ -127,6 +190,14 @@ in the terms of terms.stet, except for a few in proved.stet that call the public
   what they wait on never form a loop.
   - Only tested: that each link lasts as long as the wait does, which other references are bound to
     fail with a cycle, and cycles that cross the connection.
+- **Cancelling.** When you cancel an open call, or the other side cancels one of its own, the call,
+  its promised results and the calls that are queued on them have failed with `cancelled` before the
+  method returns. If it had been sent, a cancellation is sent after it. If the host had taken it,
+  there's a `cancelled` event. A session never gives its host a call that it has cancelled, and
+  never tells it twice. Taking a call out of a queue leaves the rest in order.
+  - Only tested: finding the sent calls and held promises that wait on a cancelled call, that
+    nothing else is cancelled or reordered, that the host can still answer, and that references are
+    released.
 - **Reasons.** No event, status or outgoing message has a reason of more than 1,024 bytes. The calls
   that you fail with `refuse` or `reject`, or that a `failed` message ends, get the reason unchanged
   if it fits, and otherwise as many whole characters as do.
@@ -136,25 +207,27 @@ in the terms of terms.stet, except for a few in proved.stet that call the public
   - Only tested: that the id has no effect on messages.
 - **Handles.** A session refuses a handle of its own exactly when it's not in its tables, or is
   given away twice in one list, and then changes nothing. A `Ref` stays in them until you release it
-  or give it away. `answer` and `refuse` end the call, and give its caller your body or failure.
+  or give it away, unless its call is cancelled before the host takes it. `answer` and `refuse` end
+  the call and, unless it was cancelled, give its caller your body or failure.
   `host` and `peer_root` return references to your object and to the other side's root. A call that
   needn't wait is delivered or sent with your body. Ending an invocation settles its promised
   results. `release` tells an object's owner if the count of what refers to it falls to zero.
   - Only tested: that those counts are right, that a call keeps its body if it waits or comes from
     the other side, and that the references in a call or an answer stand for what was given.
+    Also that the handles which a cancellation ends are just those in the skipped invocation.
 - **Messages.** An open session refuses a message exactly when it breaks the protocol, as by naming
   an export or a question that isn't in the tables. It then closes, and ignores the rest. An answer
   or a failure that it accepts ends the call, and a release removes the export.
 
 ### Checked at run time
 Only a bug in the package could cause one of these panics, and the proofs above rely on them: a call
-isn't delivered or ended twice, a promise that has resolved or failed isn't settled again, and a
-promise isn't forgotten while calls wait on it.
+isn't delivered or ended twice, a promise that has resolved or failed isn't settled again, a
+promise isn't forgotten while calls wait on it, and a cancelled call doesn't rejoin its queue.
 
 ### Only tested
-- The three guarantees from end to end, the single round trip, that a session never sends what the
-  other would refuse, and that nothing leaks. Two sessions do random things with delayed messages
-  and lost connections, and a model with no queues or routes judges each event
+- The four guarantees from end to end, the single round trip, that a session never sends what the
+  other would refuse, and that nothing leaks. Two sessions do random things with delayed messages,
+  cancellations and lost connections, and a model with no queues or routes judges each event
   (tests/simulation.tests). Some small races are tried under every order of their first eight
   deliveries.
 - That a lying peer can't crash a session, or reach an object that it wasn't given.
@@ -166,9 +239,13 @@ promise isn't forgotten while calls wait on it.
   checked against bounds there, and exactly in a few examples.
 
 ## Speed
-Chains and queues of 100,000 calls take about half a second or less, even if a new promise is
-resolved to each call's result (test/scale.stet). These steps take longer as a session holds more,
-so the limit that you set on `usage()` limits them too:
+Chains and queues of 100,000 calls take under a second, even if a new promise is resolved to each
+call's result, or they're cancelled in any order (test/scale.stet). Cancelling takes time in
+proportion to the calls and promises that it ends. That's an average, since a queue is swept once
+half of it has been cancelled.
+
+These steps take longer as a session holds more, so the limit that you set on `usage()` limits them
+too:
 - Resolving a promise looks for a cycle. That costs about the smaller of the chain ahead of its
   target and the number of references that wait on the promise. After a long search or a cycle, a
   session keeps an index of those, and is about a third slower, until no reference leads to another.
