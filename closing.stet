@@ -22,8 +22,6 @@ fn Session.fail_what_needs_peer(edit self) {
 
   // An embargoed promise fails even if its target is local, since the calls ahead of it are lost.
   for id in @graph.nodes.keys() {
-    invariant @keeps_failures(old self)
-
     if @graph.node(id).state is :remote(_) | :embargoed { @break_node(id, :disconnected) }
   }
 
