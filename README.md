@@ -99,8 +99,8 @@ fn main() {
   deadlines[client.call(disk, "docs")] = Clock.monotonic() + 50ms
   client.release(disk)
 
-  while not deadlines.is_empty() {
-    _ = tasks.sleep(10ms)  // A real program would carry messages here. This one hears nothing.
+  // A real program would carry messages as it waits. This one hears nothing.
+  while not deadlines.is_empty() and tasks.sleep(10ms) is :woke {
     for question, deadline in deadlines {
       if Clock.monotonic() >= deadline { client.cancel(question) }
     }

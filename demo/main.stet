@@ -109,7 +109,7 @@ fn main() {
     deadline = Clock.monotonic() + time_limit
     round_trip(edit client, edit server)
     while not print_result(edit client, request.reading) {
-      _ = tasks.sleep(10ms)  // A real program would wait for its socket.
+      if tasks.sleep(10ms) is not :woke { return }  // A real program would wait for its socket.
 
       // Cancelling the first call also ends the two that wait on it.
       if Clock.monotonic() >= deadline { client.cancel(request.opening) }
