@@ -1,10 +1,5 @@
 # Notes
 
-## Open question
-- Is it enough for rule 11 to cover the waits that my session knows of? If the other side resolves a
-  promise of its own to my cancelled result, my calls on that promise end when the news arrives, or
-  on `close`. Until then, nothing on my side shows that they wait on it.
-
 ## Rules that always hold
 1. The calls that I make through one reference reach their target in the order that I made them,
    even if the route gets shorter on the way.
@@ -23,9 +18,11 @@
    within that size arrives unchanged.
 10. Once a cancellation has reached a call, no host is given that call, and a host that's still
     working on it is told exactly once.
-11. A cancelled call, and each call of mine that waits on it, ends exactly once, even if the other
-    side never speaks again.
+11. A cancelled call, and each call of mine that my session knows to wait on it, ends exactly once,
+    even if the other side never speaks again. If the other side resolves a promise of its own to
+    my cancelled result, my calls on that promise end when the news arrives, or on `close`.
 12. Cancelling never loses or reorders a call that doesn't depend on the cancelled one.
+13. A call that's cancelled before its message is taken never reaches the other side.
 
 ## Other rules
 - A promise that would resolve to itself is "rejected" by failing with `cycle`. `resolve` itself
@@ -38,8 +35,11 @@
   wait on it end at once, even if they've been sent.
 - A cancellation follows its call one hop at a time. So if my call comes back to an object of mine,
   I may take its invocation after cancelling it, and then get `cancelled(reply)`.
-- A cancelled call that was sent counts once in `usage()`, and holds its target, until the other
-  side's session replies or mine is closed.
+- A cancelled call whose message had been taken counts once in `usage()`, and holds its target,
+  until the other side's session replies or mine is closed.
+- If a cancelled call of the other side's is never passed back, that side still gets its failure.
+- A call that's never sent still counts as a use of the promise that it was aimed at. So if that
+  turns out to be something of mine, new calls wait for a flush.
 - A cancellation breaks the protocol only if its question was never asked, or has been finished.
 - A question's results can be promised until `next_event` returns its ending. After that, use the
   references in the answer, which keep their order with the promised ones.
