@@ -29,11 +29,26 @@ fn Session.cancel_call(edit self, id: CallId) {
 }
 
 fn Session.cancel_sent_call(edit self, id: CallId) {
-  claim @is_closed or @outbox.has(:cancel(question_of(id)))
+  claim @is_closed or @outbox.history.has(:cancel(question_of(id)))
   claim @has_given_up(old self, id)
 
-  @send(:cancel(question_of(id)))
-  @abandon(id, :sent)
+  if @outbox.recall(question_of(id)) is some(unsent) {
+    @end_unsent(unsent)
+    @fail_call(id, :cancelled)
+  } else {
+    @send(:cancel(question_of(id)))
+    @abandon(id, :sent)
+  }
+}
+
+// Does what the peer would have, if it had been sent a call and then its cancellation.
+fn Session.end_unsent(edit self, unsent: Unsent) {
+  for id in unsent.exports {
+    // A lying peer can guess an export, and release it before it's sent.
+    if @exports.has(id) { @remove_export(id) }
+  }
+
+  for flush in unsent.flushes { @cancel_flush(flush) }
 }
 
 // After any other failure, what has gone to the peer is left for the peer to fail. A cancellation

@@ -12,6 +12,8 @@ pub type Outbox<Body: Owned + Copy> {
   recalled: Set<QuestionId> = Set(),
   total_weight: Int = 0,
   removed_weight: Int = 0,
+  // All that was pushed since the messages were last taken, even if it has been recalled.
+  pub readonly history: ProofOnly<List<Message<Body>>> = proof_only([]),
 }
 
 // What went with a recalled call, and so is left for the session to end.
@@ -29,6 +31,7 @@ pub fn Outbox.push(edit self, take message: Message<Body>) {
   }
 
   @total_weight += weight_of(message)
+  @history = proof_only(@history + [message])
   @messages.push(message)
 }
 
@@ -82,7 +85,9 @@ fn Outbox.remove(edit self, at: Size) -> Message<Body> {
 }
 
 fn Outbox.sweep(edit self) {
+  history = @history
   for message in take @take_all() { @push(message) }
+  @history = history
 }
 
 // What it costs a sweep to go through a message.

@@ -11,6 +11,7 @@ part routing, promises, sending, checking, receiving, cancelling, closing, terms
 import ./backlog { Backlog, CallId, Item }
 import ./graph { Graph, Remote, State }
 import ./links { NodeId }
+import ./outbox { Outbox, Unsent }
 import ./reasons { ShortFailure, cut_reason }
 import ./wire
 
@@ -116,7 +117,7 @@ pub type Session<Object: Owned + Copy, Body: Owned + Copy> {
   answers: Map<QuestionId, CallId> = Map(),
   embargoes: Map<EmbargoId, NodeId> = Map(),  // Each holds its node.
   held_flushes: Size = 0,
-  outbox: List<Message<Body>> = [],
+  outbox: Outbox<Body> = Outbox.new(),
   work: Deque<Work> = Deque(),
   events: Deque<Event<Object, Body>> = Deque(),  // Some may be obsolete, and are skipped.
   withdrawn_since_sweep: Size = 0,
@@ -205,7 +206,7 @@ pub type Session<Object: Owned + Copy, Body: Owned + Copy> {
     skip_obsolete_events,
   ] { (old @events).items().is_prefix_of(@events.items()) }
   claim every method except [take_messages, unfinished] {
-    @is_closed or (old @outbox).is_prefix_of(@outbox)
+    @is_closed or (old @outbox.history).is_prefix_of(@outbox.history)
   }
   // A promise that has failed stays failed.
   claim every method except [unfinished] { @graph.keeps_failures(old @graph) }
@@ -213,7 +214,7 @@ pub type Session<Object: Owned + Copy, Body: Owned + Copy> {
   claim every event in @events.items() {
     if event is :failed(_, failure) { is_short(failure) }
   }
-  claim every message in @outbox { has_short_reasons(message) }
+  claim every message in @outbox.history { has_short_reasons(message) }
 
 // `id` is any number that your other sessions don't have, and is never sent. `root` is the object
 // that the other side can call without having been given it.
@@ -336,8 +337,8 @@ pub fn Session.promised(edit self, question: Question, index: Size = 0) -> Ref f
 }
 
 // Gives up on a call. It fails at once with `cancelled`, as do its promised results and whatever of
-// yours waits on them. It may have been delivered, or may yet be. If the call has already ended,
-// that ending stands.
+// yours waits on them. If you haven't taken its message, it's never sent. Otherwise it may have
+// been delivered, or may yet be. If the call has already ended, that ending stands.
 pub fn Session.cancel(edit self, question: Question) fails Misuse {
   claim fails == not (old self).has_question(question)
   claim (fails :wrong_session) == (question.session != @id)
@@ -479,11 +480,12 @@ pub fn Session.status(self, ref: Ref) -> Status<Object> fails Misuse {
   }
 }
 
-// Returns the messages for the other side that you haven't taken yet, oldest first.
+// Returns the messages for the other side that you haven't taken yet, oldest first. There are none
+// for a call that was cancelled while its message waited.
 pub fn Session.take_messages(edit self) -> List<Message<Body>> {
-  claim identical(result, old @outbox) and @outbox.is_empty()
+  claim @outbox.history.is_empty()
 
-  replace(edit @outbox, [])
+  @outbox.take_all()
 }
 
 // Acts on a message from the other side. If the message breaks the protocol, the two sides no
@@ -560,7 +562,7 @@ pub fn Session.close(edit self) {
   claim @is_closed
 
   @is_closed = true
-  @outbox.clear()
+  @outbox = Outbox.new()
   @forget_what_peer_holds()
   @fail_what_needs_peer()
   @finish_work()

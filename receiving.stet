@@ -58,7 +58,7 @@ fn Session.take_call(
 
 fn Session.take_answer(edit self, question: QuestionId, take body: Body, refs: [Descriptor]) {
   claim @has_returned(call_of(question), (old self).caller_of(call_of(question)), body, refs.size)
-  claim @is_closed or @outbox.has(:finish(question))
+  claim @is_closed or @outbox.history.has(:finish(question))
 
   call = call_of(question)
   nodes = @import_all(refs)
@@ -71,7 +71,7 @@ fn Session.take_answer(edit self, question: QuestionId, take body: Body, refs: [
 }
 
 fn Session.take_resolution(edit self, id: ExportId, to: Descriptor, is_held: Bool) {
-  claim if (old @imports).has(id) { @is_closed or @outbox.has(:release(id)) }
+  claim if (old @imports).has(id) { @is_closed or @outbox.history.has(:release(id)) }
 
   // No new call takes the short route while earlier ones may be on the long one.
   claim if (old @imports).get(id) is some(promise)

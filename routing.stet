@@ -9,7 +9,7 @@ type Stage<Body: Owned> =
   | waiting(Payload<Body>)
   | offered(List<Ref>)  // Its invocation, which has these handles, is among the events.
   | invoked             // The host has taken that event.
-  | sent
+  | sent                // Its message is in the outbox, or has been taken from there.
 
 // A cancelled call is nobody's, and only remains until the host or the peer that has it replies.
 type Caller = user | peer(QuestionId) | nobody
@@ -82,7 +82,7 @@ fn Session.route(edit self, item: Item, target: NodeId) {
 
   // A flush stays behind the calls that were sent or held ahead of it.
   claim if item is :flush(flush) and place is some(:peer(address)) and not @is_closed {
-    identical(@outbox, old @outbox + [:flush(address, flush)])
+    identical(@outbox.history, old @outbox.history + [:flush(address, flush)])
   }
 
   claim if place is some(:queue(node)) and (old @graph).state_of(node) is some(:embargoed) {

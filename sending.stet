@@ -4,7 +4,10 @@ part of pipelining
 
 fn Session.send(edit self, take message: Message<Body>) {
   proved require has_short_reasons(message)
-  claim identical(@outbox, if @is_closed { old @outbox } else { old @outbox + [message] })
+  claim identical(
+    @outbox.history,
+    if @is_closed { old @outbox.history } else { old @outbox.history + [message] },
+  )
 
   if not @is_closed { @outbox.push(message) }
 }
@@ -68,7 +71,8 @@ fn Session.send_call(edit self, id: CallId, target: Address) {
 // Once a call is sent, those that wait on its result go after it. Leaving them here until it
 // returned would cost a round trip for each.
 fn Session.forward_slots(edit self, id: CallId) {
-  for index, slot in copy @unfinished(id).slots { @forward_slot(slot, remote_result(id, index)) }
+  call = @calls.get(id) else return  // It has been recalled since.
+  for index, slot in copy call.slots { @forward_slot(slot, remote_result(id, index)) }
 }
 
 fn Session.forward_slot(edit self, slot: NodeId, take remote: Remote) {
@@ -137,7 +141,7 @@ fn Session.announce(edit self, id: ExportId) {
   claim @graph.is_like(old @graph)
   claim if (old self).only_announces() { @only_announces() }
 
-  promise = @exports.get(id) else panic("an export is announced before the peer can release it")
+  promise = @exports.get(id) else return  // It has been recalled since.
   is_held = @graph.node(promise).state is :embargoed
   to = @describe(if is_held { @graph.follow_past_embargoes(promise) } else { promise })
   @send(:resolve(id, to, is_held))
@@ -146,7 +150,7 @@ fn Session.announce(edit self, id: ExportId) {
 // Tells the peer that nothing more will be sent to an address. The root is never released, and a
 // call's results are released together, by `finish`.
 fn Session.release_address(edit self, address: Address) {
-  claim if address is :exported(id) { @is_closed or @outbox.has(:release(id)) }
+  claim if address is :exported(id) { @is_closed or @outbox.history.has(:release(id)) }
 
   if address is :exported(id) {
     @imports.swap_remove(id)

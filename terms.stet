@@ -46,7 +46,7 @@ spec fn Session.has_let_go(self, state: State<Object>?) -> Bool {
       event is :released(gone) and identical(gone, object)
     }
     some(:remote(remote)) if remote.address is :exported(id) =>
-      @is_closed or @outbox.has(:release(id))
+      @is_closed or @outbox.history.has(:release(id))
     else => true
   }
 }
@@ -92,7 +92,7 @@ spec fn has_short_reason(descriptor: Descriptor) -> Bool {
 spec fn Session.has_failed(self, id: CallId, caller: Caller, failure: Failure) -> Bool {
   @is_over(id) and match caller {
     :user => @events.items().has(:failed(Question { session: @id, call: id }, failure))
-    :peer(question) => @is_closed or @outbox.has(:failed(question, failure))
+    :peer(question) => @is_closed or @outbox.history.has(:failed(question, failure))
     :nobody => true
   }
 }
@@ -108,7 +108,7 @@ spec fn Session.has_returned(self, id: CallId, caller: Caller?, body: Body, coun
         and identical(answer.body, body)
         and answer.refs.size == count
     }
-    some(:peer(asked)) => @is_closed or any message in @outbox {
+    some(:peer(asked)) => @is_closed or any message in @outbox.history {
       message is :returned(question, said, refs)
         and question == asked
         and identical(said, body)
@@ -196,7 +196,7 @@ spec fn Session.has_cancelled(self, before: Session<Object, Body>, id: CallId) -
   call.caller is :nobody
     or (@has_given_up(before, id) and match call.stage {
       :invoked => @events.items().has(:cancelled(Reply { session: @id, call: id }))
-      :sent => @is_closed or @outbox.has(:cancel(QuestionId(Int(id))))
+      :sent => @is_closed or @outbox.history.has(:cancel(QuestionId(Int(id))))
       :waiting(_) | :offered(_) => true
     })
 }
@@ -301,7 +301,7 @@ spec fn Session.line_for(self, place: Place<Object>) -> [CallId] {
   match place {
     :queue(node) => calls_in(@graph.waiting_at(node))
     :object(object) => invoked_on(object, @events.items())
-    :peer(address) => sent_to(address, @outbox)
+    :peer(address) => sent_to(address, @outbox.history)
     :failure(_) => []
   }
 }
@@ -384,8 +384,9 @@ spec fn Session.has_carried(
   match to {
     some(:object(_)) =>
       @events.items().get(before.events.size) is some(:invoked(call)) and identical(call.body, body)
-    some(:peer(_)) if not before.is_closed =>
-      @outbox.get(before.outbox.size) is some(:call(_, _, said, _)) and identical(said, body)
+    some(:peer(_)) if not before.is_closed => @outbox.history.get(before.outbox.history.size)
+        is some(:call(_, _, said, _))
+      and identical(said, body)
     else => true
   }
 }
@@ -427,7 +428,7 @@ spec fn Session.has_used(self, node: NodeId) -> Bool {
 
 // New calls wait at the promise, and the flush that will end that is the newest message.
 spec fn Session.has_embargoed(self, promise: NodeId, old_route: Address) -> Bool {
-  is_flushing = @outbox.last() is some(:flush(address, flush))
+  is_flushing = @outbox.history.last() is some(:flush(address, flush))
     and address == old_route
     and flush.is_ours
     and @embargoes.get(flush.embargo) == promise
@@ -501,13 +502,14 @@ spec fn Session.has_acted_on(self, before: Session<Object, Body>, message: Messa
     :call(question, target, ..) => @has_taken_call(before, question, target)
     :returned(question, body, refs) => {
       id = CallId(Int(question))
-      @has_returned(id, before.caller_of(id), body, refs.size) and @outbox.has(:finish(question))
+      @has_returned(id, before.caller_of(id), body, refs.size)
+        and @outbox.history.has(:finish(question))
     }
     :failed(question, failure) => @has_spread(before, CallId(Int(question)), cut_reason(failure))
       and not @calls.has(CallId(Int(question)))
-      and @outbox.has(:finish(question))
+      and @outbox.history.has(:finish(question))
     :finish(question) => not @answers.has(question)
-    :resolve(id, ..) => not before.imports.has(id) or @outbox.has(:release(id))
+    :resolve(id, ..) => not before.imports.has(id) or @outbox.history.has(:release(id))
     :release(id) => not @exports.has(id)
     :cancel(question) => before.answers.get(question) is some(id) and @has_cancelled(before, id)
     :flush(..) | :flushed(_) | :flush_cancelled(_) => true  // `receive` claims where these go.
@@ -569,7 +571,7 @@ proof fn stays_passed_on<Object: Owned + Copy, Body: Owned + Copy>(
   to: Place<Object>?,
 ) {
   require middle.events.items().is_prefix_of(after.events.items()) and after.keeps_failures(middle)
-  require before.is_closed or middle.outbox.is_prefix_of(after.outbox)
+  require before.is_closed or middle.outbox.history.is_prefix_of(after.outbox.history)
   claim if middle.has_passed_on(before, items, to)
       and (to is not some(:queue(_)) or after.graph.has_same_backlogs(middle.graph)) {
     after.has_passed_on(before, items, to)
@@ -580,6 +582,7 @@ proof fn stays_passed_on<Object: Owned + Copy, Body: Owned + Copy>(
   }
 
   if to is some(:peer(address)) and not before.is_closed {
-    prove after.outbox == middle.outbox + after.outbox[middle.outbox.size..]
+    prove after.outbox.history
+      == middle.outbox.history + after.outbox.history[middle.outbox.history.size..]
   }
 }

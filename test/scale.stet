@@ -188,7 +188,7 @@ fn chain_through_promises(is_awaited: Bool) {
   check(run_out(edit client, edit server) == all_returned, "every call to return")
 }
 
-// Where calls are when they're cancelled.
+// Where calls are when they're cancelled, once their messages have been carried.
 type Queue = promise | events | embargo
 
 // All but the first and the last of a queue's calls are cancelled, in a shuffled order.
@@ -212,6 +212,7 @@ fn cancelling_in_a_queue(queue: Queue) {
   _ = carry(edit server, edit client)
   var unwanted = List.filled_by(size - 2, _ => client.call(target, -1)), rng = random.new(1)
   _ = client.call(target, 1)
+  _ = carry(edit client, edit server)
   rng.shuffle(edit unwanted)
   for question in unwanted { client.cancel(question) }
   while carry(edit client, edit server) or carry(edit server, edit client) {}
@@ -227,24 +228,38 @@ fn cancelling_in_a_queue(queue: Queue) {
   check(run_out(edit client, edit server, tally) == expected, "just the two to be delivered")
 }
 
-fn cancelling_a_chain() {
+fn cancelling_a_chain(is_sent: Bool) {
   var client = Side.new(1), server = Side.new(2, 0), tally = Tally {}
   root = client.peer_root()
   first = client.call(root, 0)
   client.release(root)
   call_in_a_chain(edit client, client.promised(first), 1)
+  if is_sent { _ = carry(edit client, edit server) }
   client.cancel(first)
   serve(edit client, edit tally)
   check(tally == Tally { failed: size }, "every call to fail at once")
   check(run_out(edit client, edit server) == Tally {}, "nothing else to happen")
 }
 
-fn timed<E>(name: Str, run: fn() fails E) fails E {
+fn cancelling_in_the_outbox() {
+  var client = Side.new(1), tally = Tally {}
+  root = client.peer_root()
+  _ = client.call(root, 0)
+  var unwanted = List.filled_by(size - 2, _ => client.call(root, -1)), rng = random.new(1)
+  _ = client.call(root, 1)
+  rng.shuffle(edit unwanted)
+  for question in unwanted { client.cancel(question) }
+  serve(edit client, edit tally)
+  check(tally == Tally { failed: size - 2 } and client.usage().calls == 2, "two calls to be left")
+  check(client.take_messages() is [:call(_, _, 0, _), :call(_, _, 1, _)], "just those to be sent")
+}
+
+fn timed<E>(name: Str, run: fn() fails E, limit: Duration = 30s) fails E {
   start = Clock.monotonic()
   run()
   elapsed = Clock.monotonic() - start
   Console.print("{name}: {elapsed.ms()} ms")
-  check(elapsed < 30s, "{name} to take seconds, not minutes")
+  check(elapsed < limit, "{name} to take less than {limit}")
 }
 
 fn main() {
@@ -260,7 +275,9 @@ fn main() {
   timed("a chain of calls that turns back after a cycle", () => forwarding_after_a_cycle())
   timed("lifting a chain of embargoes", () => lifting_a_chain_of_embargoes())
   timed("cycles among embargoes", () => cycles_among_embargoes())
-  timed("cancelling a chain", () => cancelling_a_chain())
+  timed("cancelling a chain", () => cancelling_a_chain(is_sent: true))
+  timed("cancelling a chain that isn't sent", () => cancelling_a_chain(is_sent: false))
+  timed("cancelling in the outbox", () => cancelling_in_the_outbox(), limit: 2s)
   for queue in Queue.all {
     timed("cancelling in a queue ({queue.name})", () => cancelling_in_a_queue(queue))
   }

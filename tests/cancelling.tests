@@ -26,6 +26,7 @@ test "an ending that hasn't been taken stands, and one that has can't be cancell
 test "cancelling twice gives one ending, after which the question is over" {
   var client = Side.new(1)
   question = client.call(each(client.peer_root(), client.promise().0), "open")
+  if each(false, true) { _ = client.take_messages() }
   for _ in 0..2 { client.cancel(question) }
   expect client.usage().calls == 1
   expect client.status(client.promised(question)) == :broken(:cancelled)
@@ -142,6 +143,7 @@ test "a cancellation follows a call that's forwarded back, or held behind a flus
   server.answer(invocation.reply, "echoed", invocation.refs)
   carry(edit server, edit client)
   held = ["3", "4", "5"].map(body => client.call(log, body))
+  if each(false, true) { carry(edit client, edit server) }
 
   for question in [sent[0], held[1]] { client.cancel(question) }
   exchange(edit client, edit server)
@@ -229,6 +231,7 @@ test "a call that was sent by way of my own promises is cancelled with what they
 
   client.resolve(promises[3].1, client.promised(opening))
   _ = client.call(promises[each(0..4)].0, "late")
+  if each(false, true) { _ = client.take_messages() }
 
   client.cancel(opening)
   expect story(edit client) == List.filled(3, "failed: {Failure.cancelled}")
@@ -247,6 +250,7 @@ test "a promise that leads to a cancelled result doesn't wait for its flush" {
   carry(edit server, edit client)
   echoed = returned(edit client, echo).refs[0]
   _ = client.call(echoed, "held")
+  if each(false, true) { carry(edit client, edit server) }
 
   client.cancel(opening)
   expect story(edit client)
