@@ -234,8 +234,9 @@ fn Siege.observe(edit self) {
   }
 
   @ledger.expect_host_was_told()
-  for message in @side.take_messages() {
-    @ledger.note_sent(message)
+  messages = @side.take_messages()
+  @ledger.note_all_sent(messages)
+  for message in messages {
     match message {
       :call(question, _, _, refs) | :returned(question, _, refs) => {
         @ids.push(Int(question))

@@ -73,7 +73,16 @@ pub fn Ledger.expect_host_was_told(self) {
   expect @taken.all((_, visit) => @told.has(visit) == @cancelled.has(visit))
 }
 
-pub fn Ledger.note_sent(edit self, message: Message<Body>) {
+// Notes all that one `take_messages` returned. A call that was cancelled by then mustn't be there.
+pub fn Ledger.note_all_sent(edit self, messages: [Message<Body>]) {
+  for message in messages { @note_sent(message) }
+  for message in messages {
+    :call(question, ..) = message else continue
+    expect not @cancelled.has(@sent[question]) and not messages.has(:cancel(question))
+  }
+}
+
+fn Ledger.note_sent(edit self, message: Message<Body>) {
   @exports.extend(exports_in(message))
   match message {
     :call(question, _, body, _) => @sent[question] = @hold(body)

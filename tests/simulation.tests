@@ -17,6 +17,7 @@ type Player {
   replies: List<(Reply, Int)> = [],
   cancelled_replies: Set<Reply> = Set(),
   questions: Map<Question, Int> = Map(),
+  is_backed_up: Bool = false,  // Its messages are left in its session.
 }
 
 type Action =
@@ -194,8 +195,9 @@ fn World.cancel(edit self, side: Int, question: Question) {
 }
 
 fn Player.take_messages(edit self) -> List<Message<Int>> {
+  if @is_backed_up { return [] }
   messages = @session.take_messages()
-  for message in messages { @ledger.note_sent(message) }
+  @ledger.note_all_sent(messages)
   if not @session.is_closed { @ledger.expect_usage(@session.usage()) }
   messages
 }
@@ -258,6 +260,7 @@ fn World.end(edit self, side: Int, question: Question, failure: Failure?) -> Int
 
 // Delivers all that's in flight. Then every route has to be as short as it can be.
 fn World.quiesce(edit self) {
+  for edit player in @players { player.is_backed_up = false }
   var steps = 0
   while @receive(0) or @receive(1) or @next_event(0) or @next_event(1) {
     steps += 1
@@ -514,6 +517,35 @@ test "calls keep their order along a chain whose end is answered as it's cancell
 
 test "a flush that a cancellation cuts short doesn't let calls overtake" {
   cancel_as_chains_are_answered(10)
+}
+
+// One side can't send for a while, as both go on. It ends the wait by cancelling a few calls.
+fn World.back_up(edit self, side: Int) {
+  @players[side].is_backed_up = true
+  @play(@rng.below(60))
+  for _ in 0..@rng.below(4) { @cancel_any(side) }
+  @players[side].is_backed_up = false
+}
+
+test "sessions do what the model says as their connection backs up and clears" (seed: u64) {
+  set_time_limit(120s)
+  var seeds = random.new(seed)
+  for run in 0..20 {
+    var world = World.new(u64(seeds.below(1 << 62)))
+    world.act(0, :root)
+    if run % 2 == 0 {
+      world.play_chain(world.plan_chain(is_ring: false), steps_after: 0)
+    }
+
+    world.focus = 3
+    for _ in 0..seeds.below(10) {
+      world.cancels_left = seeds.below(3)
+      world.back_up(seeds.below(2))
+      for _ in 0..seeds.below(20) { world.act(seeds.below(2), :receive) }
+    }
+
+    world.wind_down()
+  }
 }
 
 test "when the connection is lost, calls keep their order and each still ends once" (seed: u64) {
