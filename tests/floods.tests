@@ -80,6 +80,7 @@ type Pile =
   | refused_call
   | call_refused_by_peer
   | cancelled_calls
+  | recalled_calls
 
 // Returns the far end of the pile.
 fn Flood.pile_up(edit self, pile: Pile) -> Address {
@@ -106,8 +107,9 @@ fn Flood.pile_up(edit self, pile: Pile) -> Address {
       @send(:failed(question, long_reason))
       end
     }
-    :cancelled_calls => {
+    :cancelled_calls | :recalled_calls => {
       end = @chain_of_calls(@promise().1)
+      if pile is :cancelled_calls { _ = @side.take_messages() }
       @send(:cancel(@questions[1]))
       end
     }
@@ -125,6 +127,8 @@ type Burst =
   | reported_cycles
   | cancels
   | cancels_newest_first
+  | recalls
+  | recalls_newest_first
   | cancelled_flushes
 
 fn Flood.send_burst(edit self, burst: Burst, end: Address) {
@@ -149,9 +153,10 @@ fn Flood.send_burst(edit self, burst: Burst, end: Address) {
     }
     :cycles => for _ in 0..size { @cycle() }
     :reported_cycles => for _ in 0..size { @send(:resolve(@promise().0, :broken(:cycle), false)) }
-    :cancels | :cancels_newest_first => {
+    :cancels | :cancels_newest_first | :recalls | :recalls_newest_first => {
       @send_burst(:calls, end)
-      if burst is :cancels_newest_first { @questions.reverse() }
+      if burst is :cancels | :cancels_newest_first { _ = @side.take_messages() }
+      if burst is :cancels_newest_first | :recalls_newest_first { @questions.reverse() }
       for question in copy @questions { @send(:cancel(question)) }
     }
   }
@@ -174,4 +179,26 @@ test "a flood of messages costs no more than its size" {
   )
 
   expect bytes < 20_000 * size
+}
+
+fn call_and_cancel_behind(messages: Int, refs_in_each: Int) {
+  var side = Side.new(1)
+  root = side.peer_root()
+  for _ in 0..messages {
+    _ = side.call(root, "stays", List.filled_by(refs_in_each, _ => side.share(root)))
+  }
+
+  usage = side.usage()
+  for _ in 0..(2 * size) {
+    side.cancel(side.call(root, "goes", [side.host("x")]))
+    while side.next_event() is not none {}
+  }
+
+  expect side.usage() == usage and side.take_messages().size == messages
+}
+
+test "calling and cancelling costs no more for what's waiting to be sent" {
+  (messages, refs_in_each) = each((size, 0), (1, size))
+  limits = tasks.Limits { cpu: :total(20ms) }
+  tasks.isolated(limits: limits, () => call_and_cancel_behind(messages, refs_in_each))
 }

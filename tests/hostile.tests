@@ -100,7 +100,8 @@ test "naming a failed result many times doesn't copy its reason each time" {
 type Siege {
   rng: random.Rng,
   side: Side,
-  ledger: Ledger<Text> = Ledger {},
+  // There's none if messages are left waiting, since it can't follow replies to those.
+  ledger: Ledger<Text>? = Ledger {},
   refs: List<Ref> = [],
   replies: List<Reply> = [],
   resolvers: List<Resolver> = [],
@@ -162,7 +163,7 @@ fn Siege.attack(edit self) {
   var trial = copy @side
   message = @forge()
   trial.receive(message) catch _ { return }
-  @ledger.note_received(message)
+  if edit @ledger is some(ledger) { ledger.note_received(message) }
   @side = trial
 }
 
@@ -172,7 +173,7 @@ fn Siege.any_ref(edit self) -> Ref {
 
 fn Siege.take_reply(edit self) -> Reply? {
   reply = try @replies.pop()
-  @ledger.note_reply(reply)
+  if edit @ledger is some(ledger) { ledger.note_reply(reply) }
   reply
 }
 
@@ -198,7 +199,7 @@ fn Siege.behave(edit self) {
     }
     6 => {
       if @rng.choice(@questions.keys()) is some(question) {
-        @ledger.note_cancel(question)
+        if edit @ledger is some(ledger) { ledger.note_cancel(question) }
         @side.cancel(question)
       }
 
@@ -207,16 +208,16 @@ fn Siege.behave(edit self) {
     else => {
       @own_calls += 1
       question = @side.call(ref, "mine {@own_calls}", [@any_ref()])
-      @ledger.note_call(question, "mine {@own_calls}")
+      if edit @ledger is some(ledger) { ledger.note_call(question, "mine {@own_calls}") }
       @questions.add(question)
       @refs.extend([ref, @side.promised(question)])
     }
   }
 }
 
-fn Siege.observe(edit self) {
+fn Siege.take_events(edit self) {
   for event in events(edit @side) {
-    @ledger.note_event(event)
+    if edit @ledger is some(ledger) { ledger.note_event(event) }
     match event {
       :invoked(invocation) => {
         expect invocation.object == "public"
@@ -232,10 +233,20 @@ fn Siege.observe(edit self) {
       expect was_open
     }
   }
+}
 
-  @ledger.expect_host_was_told()
+fn Siege.observe(edit self) {
+  @take_events()
   messages = @side.take_messages()
-  @ledger.note_all_sent(messages)
+  @learn_ids(messages)
+  if edit @ledger is some(ledger) {
+    ledger.expect_host_was_told()
+    ledger.note_all_sent(messages)
+    if not @side.is_closed { ledger.expect_usage(@side.usage()) }
+  }
+}
+
+fn Siege.learn_ids(edit self, messages: [Message<Text>]) {
   for message in messages {
     match message {
       :call(question, _, _, refs) | :returned(question, _, refs) => {
@@ -248,8 +259,17 @@ fn Siege.observe(edit self) {
       else => {}
     }
   }
+}
 
-  if not @side.is_closed { @ledger.expect_usage(@side.usage()) }
+fn Siege.end(edit self, secret: Ref) {
+  @side.close()
+  while @resolvers.pop() is some(resolver) { @side.reject(resolver, :refused("over")) }
+  @observe()
+  while @take_reply() is some(reply) { @side.refuse(reply, :refused("over")) }
+  @observe()
+  for ref in @refs + [secret] { @side.release(ref) }
+  expect @questions.is_empty()
+  expect @side.usage() == Usage { references: 0, calls: 0, imports: 0, exports: 0, flushes: 0 }
 }
 
 test "a lying peer causes no crash, no second ending and no leak" (seed: u64) {
@@ -262,12 +282,21 @@ test "a lying peer causes no crash, no second ending and no leak" (seed: u64) {
     siege.observe()
   }
 
-  siege.side.close()
-  while siege.resolvers.pop() is some(resolver) { siege.side.reject(resolver, :refused("over")) }
-  siege.observe()
-  while siege.take_reply() is some(reply) { siege.side.refuse(reply, :refused("over")) }
-  siege.observe()
-  for ref in siege.refs + [secret] { siege.side.release(ref) }
-  expect siege.questions.is_empty()
-  expect siege.side.usage() == Usage { references: 0, calls: 0, imports: 0, exports: 0, flushes: 0 }
+  siege.end(secret)
+}
+
+test "nor does one that guesses the ids in messages that haven't been taken" (seed: u64) {
+  set_time_limit(120s)
+  var siege = Siege { rng: random.new(seed), side: Side.new(1, "public"), ledger: none }
+  secret = siege.side.host("secret")
+  siege.refs.push(siege.side.peer_root())
+  for _ in 0..900 {
+    if siege.rng.below(4) == 0 { siege.behave() } else { siege.attack() }
+    siege.take_events()
+    var leaked = copy siege.side
+    siege.learn_ids(leaked.take_messages().last_items(3))
+    if siege.rng.below(100) == 0 { siege.observe() }
+  }
+
+  siege.end(secret)
 }
