@@ -71,8 +71,7 @@ fn Session.send_call(edit self, id: CallId, target: Address) {
 // Once a call is sent, those that wait on its result go after it. Leaving them here until it
 // returned would cost a round trip for each.
 fn Session.forward_slots(edit self, id: CallId) {
-  call = @calls.get(id) else return  // It has been recalled since.
-  for index, slot in copy call.slots { @forward_slot(slot, remote_result(id, index)) }
+  for index, slot in copy @unfinished(id).slots { @forward_slot(slot, remote_result(id, index)) }
 }
 
 fn Session.forward_slot(edit self, slot: NodeId, take remote: Remote) {

@@ -1,5 +1,6 @@
 // Cancelling a call whose message hasn't been taken.
-import pipelining { Event, Failure, Message, Question, Ref, Usage }
+import pipelining { EmbargoId, Event, ExportId, Failure, Flush, Message, Question, QuestionId, Ref }
+import pipelining { Usage }
 import ./helpers { Side, carry, events, exchange, hand_over, invoked, returned, story }
 
 const nothing = Usage { references: 0, calls: 0, imports: 0, exports: 0, flushes: 0 }
@@ -185,4 +186,64 @@ test "a flush isn't sent to the result of a call that isn't" {
   expect deliver(messages, edit server) == []
   exchange(edit client, edit server)
   expect story(edit client) == [] and client.usage().calls == 0
+}
+
+const theirs = QuestionId(1)
+const imported = ExportId(1)
+
+// The other side gives this one a promise, and is answered with the result of a new call. Returns
+// that promise and that call.
+fn trade(edit side: Side) -> (Ref, Question) {
+  side.receive(:call(theirs, :root, "trade", [:promise(imported)]))
+  invocation = invoked(edit side, "root.trade")
+  opening = side.call(side.peer_root(), "docs")
+  side.answer(invocation.reply, "traded", [side.promised(opening)])
+  (invocation.refs[0], opening)
+}
+
+test "a flush of the other side's that isn't sent on is cancelled" {
+  var side = Side.new(1, "root")
+  (_, opening) = trade(edit side)
+  embargo = EmbargoId(1)
+  side.receive(:flush(:result(theirs, 0), Flush { embargo, is_ours: true }))
+  side.cancel(opening)
+  expect side.take_messages()
+    == [:returned(theirs, "traded", [:broken(:cancelled)]), :flush_cancelled(embargo)]
+}
+
+test "calls don't go on waiting for a flush of mine that isn't sent on" {
+  var side = Side.new(1, "root")
+  (promise, opening) = trade(edit side)
+  side.receive(:resolve(imported, :promise(ExportId(2)), true))
+  _ = side.call(promise, "held")
+
+  var leaked = copy side
+  [_, _, :flush(_, flush), _] = leaked.take_messages() else panic("expected a flush")
+  side.receive(:flush(:result(theirs, 0), Flush { ..flush, is_ours: false }))
+  side.cancel(opening)
+  expect story(edit side) == [cancelled, cancelled] and side.status(promise) == :broken(:cancelled)
+}
+
+test "a promise isn't announced if it fails along with the call that carries it" {
+  var side = Side.new(1, "root")
+  (promise, opening) = trade(edit side)
+  side.receive(:resolve(imported, :yours(:result(theirs, 0)), true))
+  _ = side.take_messages()
+  held = side.call(promise, "held")
+  file = side.promised(side.call(side.promised(opening), "notes.txt"))
+  _ = side.call(file, "write", [side.promised(held)])
+
+  side.cancel(opening)
+  expect story(edit side) == List.filled(4, cancelled)
+  expect side.take_messages() is [:cancel(_)] and side.usage().exports == 0
+}
+
+test "an export that a lying peer released before it was sent is released once" {
+  var client = Side.new(1)
+  question = client.call(client.peer_root(), "keep", [client.host("x")])
+  var leaked = copy client
+  [:call(_, _, _, [:object(id)])] = leaked.take_messages() else panic("expected a call")
+  client.receive(:release(id))
+  client.cancel(question)
+  expect story(edit client) == ["released x", cancelled] and client.take_messages().is_empty()
 }
