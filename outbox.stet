@@ -36,14 +36,27 @@ pub fn Outbox.push(edit self, take message: Message<Body>) {
 }
 
 pub fn Outbox.take_all(edit self) -> List<Message<Body>> {
-  Outbox { messages, recalled, .. } = replace(edit self, Outbox.new())
   var taken = List<Message<Body>>()
-  taken.reserve(messages.size)
-  for entry in take messages {
-    if take entry is some(message) { taken.push(break_results(message, recalled)) }
+  taken.reserve(@messages.size)
+  for edit entry in @messages {
+    if entry.take() is some(message) { taken.push(break_results(message, @recalled)) }
   }
 
+  @clear()
   taken
+}
+
+// This keeps the memory, since allocating it for each message would slow short exchanges by a
+// fifth.
+pub fn Outbox.clear(edit self) {
+  @messages.clear()
+  @calls.clear()
+  @resolutions.clear()
+  @flushes.clear()
+  @recalled.clear()
+  @total_weight = 0
+  @removed_weight = 0
+  @history = proof_only([])
 }
 
 // Removes a call, the resolutions of the promises that it exports, and the flushes to its results.

@@ -562,7 +562,7 @@ pub fn Session.close(edit self) {
   claim @is_closed
 
   @is_closed = true
-  @outbox = Outbox.new()
+  @outbox.clear()
   @forget_what_peer_holds()
   @fail_what_needs_peer()
   @finish_work()
