@@ -29,12 +29,11 @@ fn Session.cancel_call(edit self, id: CallId) {
 }
 
 fn Session.cancel_sent_call(edit self, id: CallId) {
-  claim @is_closed or @outbox.history.has(:cancel(question_of(id)))
-  claim @has_given_up(old self, id)
+  claim @has_stopped_sent_call(old self, id) and @has_given_up(old self, id)
 
-  if @outbox.recall(question_of(id)) is some(unsent) {
-    @end_unsent(unsent)
+  if @outbox.has_call(question_of(id)) {
     @fail_call(id, :cancelled)
+    @end_unsent(@outbox.recall(question_of(id)))
   } else {
     @send(:cancel(question_of(id)))
     @abandon(id, :sent)

@@ -14,17 +14,23 @@ fn Session.forget_what_peer_holds(edit self) {
 }
 
 fn Session.fail_what_needs_peer(edit self) {
+  @fail_sent_calls()
+  @break_remote_nodes()
+  @imports.clear()
+  for _, promise in replace(edit @embargoes, Map()) { @graph.drop(promise) }
+}
+
+fn Session.fail_sent_calls(edit self) {
   for id in @calls.keys().sorted() {
     invariant @keeps_failures(old self)
 
     if @unfinished(id).stage is :sent { @fail_call(id, :disconnected) }
   }
+}
 
-  // An embargoed promise fails even if its target is local, since the calls ahead of it are lost.
+// An embargoed promise fails even if its target is local, since the calls ahead of it are lost.
+fn Session.break_remote_nodes(edit self) {
   for id in @graph.nodes.keys() {
     if @graph.node(id).state is :remote(_) | :embargoed { @break_node(id, :disconnected) }
   }
-
-  @imports.clear()
-  for _, promise in replace(edit @embargoes, Map()) { @graph.drop(promise) }
 }

@@ -45,9 +45,11 @@ fn Pair.describe(edit self, carried: Carried) -> Descriptor {
 }
 
 fn Pair.recall(edit self, question: QuestionId) {
-  unsent = @outbox.recall(question)
-  expect (unsent is not none) == @list.any(message => message is :call(id, ..) and id == question)
-  Unsent { exports, flushes } = unsent else return
+  is_waiting = @list.any(message => message is :call(id, ..) and id == question)
+  expect @outbox.has_call(question) == is_waiting
+  if not is_waiting { return }
+  Unsent { exports, flushes } = @outbox.recall(question)
+  expect not @outbox.has_call(question)
 
   var kept = List<Message<Int>>(), carried = List<Descriptor>(), cut_short = List<Flush>()
   for message in @list {
@@ -108,8 +110,10 @@ test "recalled calls don't pile up behind one that stays" {
     outbox.push(:call(QuestionId(id), :root, id, [:promise(ExportId(id))]))
     outbox.push(:resolve(ExportId(id), :yours(:root), false))
     outbox.push(:flush(:result(QuestionId(id), 0), Flush { embargo: EmbargoId(id), is_ours: true }))
-    expect outbox.recall(QuestionId(id)) is not none
-    expect outbox.messages.size == 1 and outbox.calls.size == 1 and outbox.recalled.is_empty()
+    _ = outbox.recall(QuestionId(id))
+    expect outbox.messages.size == 1
+      and outbox.calls.size == 1
+      and outbox.recalled_since_sweep.is_empty()
     expect outbox.resolutions.is_empty() and outbox.flushes.is_empty()
   }
 }

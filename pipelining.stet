@@ -11,7 +11,7 @@ part routing, promises, sending, checking, receiving, cancelling, closing, terms
 import ./backlog { Backlog, CallId, Item }
 import ./graph { Graph, Remote, State }
 import ./links { NodeId }
-import ./outbox { Outbox, Unsent }
+import ./outbox { Outbox, Unsent, entries_of, is_left_of, stands_for }
 import ./reasons { ShortFailure, cut_reason }
 import ./wire
 
@@ -208,6 +208,13 @@ pub type Session<Object: Owned + Copy, Body: Owned + Copy> {
   claim every method except [take_messages, unfinished] {
     @is_closed or (old @outbox.history).is_prefix_of(@outbox.history)
   }
+  // A recall lasts until then too, and is only for a call that has been forgotten.
+  claim every method except [take_messages, unfinished] {
+    @is_closed or (old @outbox.recalled).is_prefix_of(@outbox.recalled)
+  }
+  claim every question in @outbox.recalled {
+    Int(question) <= @last_id and not @calls.has(call_of(question))
+  }
   // A promise that has failed stays failed.
   claim every method except [unfinished] { @graph.keeps_failures(old @graph) }
   // No long reason gets out, wherever it came from.
@@ -390,6 +397,7 @@ pub fn Session.promise(edit self) -> (Ref, Resolver) {
   claim @resolvers.has(result.1) and @refs.get(result.0) == result.1.promise
   claim @graph.state_of(result.1.promise) is some(:pending)
   claim identical(@calls, old @calls)
+  claim result.0.id <= @last_id and every id: CallId { not @offers(id, result.0) }
 
   promise = @graph.add(:pending)
   resolver = Resolver { session: @id, promise }
@@ -483,7 +491,17 @@ pub fn Session.status(self, ref: Ref) -> Status<Object> fails Misuse {
 // Returns the messages for the other side that you haven't taken yet, oldest first. There are none
 // for a call that was cancelled while its message waited.
 pub fn Session.take_messages(edit self) -> List<Message<Body>> {
-  claim @outbox.history.is_empty()
+  spec history = (old @outbox).history
+  spec recalled = (old @outbox).recalled
+
+  claim is_left_of(entries_of(result), history, recalled) and @outbox.history.is_empty()
+  claim if recalled.is_empty() { identical(result, history) }
+  claim every message in result { has_short_reasons(message) }
+  claim every message in result {
+    if message is :call(question, ..) {
+      (old @outbox).has_call(question) and not recalled.has(question)
+    }
+  }
 
   @outbox.take_all()
 }
@@ -562,7 +580,7 @@ pub fn Session.close(edit self) {
   claim @is_closed
 
   @is_closed = true
-  @outbox.clear()
+  @outbox = Outbox.new()
   @forget_what_peer_holds()
   @fail_what_needs_peer()
   @finish_work()

@@ -4,6 +4,7 @@ part of pipelining
 
 fn Session.send(edit self, take message: Message<Body>) {
   proved require has_short_reasons(message)
+  proved require if message is :call(question, ..) { @has_asked(question) }
   claim identical(
     @outbox.history,
     if @is_closed { old @outbox.history } else { old @outbox.history + [message] },

@@ -196,9 +196,20 @@ spec fn Session.has_cancelled(self, before: Session<Object, Body>, id: CallId) -
   call.caller is :nobody
     or (@has_given_up(before, id) and match call.stage {
       :invoked => @events.items().has(:cancelled(Reply { session: @id, call: id }))
-      :sent => @is_closed or @outbox.history.has(:cancel(QuestionId(Int(id))))
-      :waiting(_) | :offered(_) => true
+      :sent => @has_stopped_sent_call(before, id)
+      :waiting(_) | :offered(_) => not @calls.has(id)
     })
+}
+
+// A call's message has been recalled or, if it had been taken, a cancellation follows it.
+spec fn Session.has_stopped_sent_call(self, before: Session<Object, Body>, id: CallId) -> Bool {
+  question = QuestionId(Int(id))
+  @is_closed
+    or if before.outbox.has_call(question) {
+      @outbox.recalled.has(question)
+    } else {
+      @outbox.history.has(:cancel(question))
+    }
 }
 
 spec fn is_notice<Object, Body>(event: Event<Object, Body>, id: CallId) -> Bool {
