@@ -119,9 +119,15 @@ fn main() {
 ```
 
 **For the caller**
-- The call fails at once with `cancelled`, even if it's local or the session is closed. It may have
-  been delivered, or may yet be. A reply that crosses the cancellation is dropped, and its
-  references are released for you.
+- The call fails at once with `cancelled`, even if it's local or the session is closed.
+- **If it's cancelled before `take_messages` has returned its message, you can be sure that the
+  other side never gets it.** That's so if you haven't taken any messages since you made the call.
+  Nothing is sent for it, and the references that you gave it are released at once. Once you've
+  taken its ending, `usage()` doesn't count it. The same goes for each call that's cancelled because
+  it waits on another. So when your connection is backed up, leave the messages in the session.
+- Once its message has been taken, it may have been delivered, or may yet be. The failure is the
+  same either way. A reply that crosses the cancellation is dropped, and its references are released
+  for you.
 - Its promised results fail for good, as do your promises that lead to them and your calls that wait
   on those, even if they've been sent. Where the route goes through a promise of the other side's,
   that happens once your session hears where it leads.
@@ -141,6 +147,8 @@ fn main() {
   calls that wait on it. **But if the answer was given before the cancellation got there, that copy
   may go on working.** Each call through it then either reaches the right object or is cancelled. So
   cancelling doesn't take back a reference that you've given away.
+- If the other side cancels a call that your session was about to pass back to it, and you haven't
+  taken that message, it isn't sent either.
 - Both sides need a version of this package that has `cancel`, since an older one can't read the
   messages that it causes.
 
@@ -151,8 +159,9 @@ fn main() {
 - **No cycles.** A promise that would resolve to itself fails with `cycle`, even if the cycle
   crosses the connection, or goes through the result of a call that waits on the promise.
 - **Cancelling.** Once a cancellation has reached a call, no host is given it, and a host that's
-  still working on it is told once. The call, and each of yours that waits on it, ends even if the
-  other side never speaks again. No call that doesn't depend on it is lost or reordered.
+  still working on it is told once. The call, and each of yours that your session knows to wait on
+  it, ends even if the other side never speaks again. No call that doesn't depend on it is lost or
+  reordered. A call that's cancelled before its message is taken never reaches the other side.
 
 When a remote promise turns out to be something of yours, your earlier calls are still travelling to
 the other side and back. So the session holds new calls, and sends a *flush* down the old route.
@@ -161,14 +170,16 @@ When that has come through, the held calls follow, and later ones are delivered 
 ## What's proved, and what's tested
 The proofs are about one session, one step at a time, in any state that it can reach. They cover the
 calls that don't panic, with Int or the demo's types for objects and bodies. The claims are written
-in the terms of terms.stet, except for a few in proved.stet that call the public methods.
+in the terms of terms.stet and outbox.stet, except for a few in proved.stet that call the public
+methods.
 
 ### Proved, and where each proof stops
 - **Order.** A call that you make joins the line for where its reference leads, behind all that are
   already in it. That line is a promise's queue, an object's invocations or, while the session is
   open, the messages to an address. When a promise resolves, or a hold is lifted, its calls join the
   next line in order. Events and messages come out in the order that they went in, and the only
-  events that are skipped are an `invoked` or a `cancelled` for a call that's over.
+  events that are skipped are an `invoked` or a `cancelled` for a call that's over. No message is
+  left out or changed, except when a call is recalled (see Cancelling, below).
   - The same goes for the other side's calls, except for one that's aimed at something the session
     has no reference for yet, such as the first call to a result, and for one that's bound to fail
     with `cycle`, which fails instead of going back to the other side.
@@ -192,12 +203,18 @@ in the terms of terms.stet, except for a few in proved.stet that call the public
     fail with a cycle, and cycles that cross the connection.
 - **Cancelling.** When you cancel an open call, or the other side cancels one of its own, the call,
   its promised results and the calls that are queued on them have failed with `cancelled` before the
-  method returns. If it had been sent, a cancellation is sent after it. If the host had taken it,
-  there's a `cancelled` event. A session never gives its host a call that it has cancelled, and
-  never tells it twice. Taking a call out of a queue leaves the rest in order.
+  method returns. If the host had taken it, there's a `cancelled` event. A session never gives its
+  host a call that it has cancelled, and never tells it twice. Taking a call out of a queue leaves
+  the rest in order.
+  - If the session has the call down as sent, and you'd taken its message, a cancellation is sent
+    after it. If you hadn't, the call is *recalled*, and `take_messages` never returns it. Only a
+    call that has ended is ever recalled. The only other messages that a recall can drop are flushes
+    to that call's results, and promises' resolutions. The rest keep their order, and are unchanged
+    except that references to those results may be broken.
   - Only tested: finding the sent calls and held promises that wait on a cancelled call, that
     nothing else is cancelled or reordered, that the host can still answer, and that references are
-    released.
+    released. Also that a call stays down as sent until it ends, that no other message names a
+    recalled call, and that just the resolutions of the promises that it carried are dropped.
 - **Reasons.** No event, status or outgoing message has a reason of more than 1,024 bytes. The calls
   that you fail with `refuse` or `reject`, or that a `failed` message ends, get the reason unchanged
   if it fits, and otherwise as many whole characters as do.
@@ -222,14 +239,15 @@ in the terms of terms.stet, except for a few in proved.stet that call the public
 ### Checked at run time
 Only a bug in the package could cause one of these panics, and the proofs above rely on them: a call
 isn't delivered or ended twice, a promise that has resolved or failed isn't settled again, a
-promise isn't forgotten while calls wait on it, and a cancelled call doesn't rejoin its queue.
+promise isn't forgotten while calls wait on it, a cancelled call doesn't rejoin its queue, and a
+call doesn't have two messages waiting.
 
 ### Only tested
 - The four guarantees from end to end, the single round trip, that a session never sends what the
   other would refuse, and that nothing leaks. Two sessions do random things with delayed messages,
-  cancellations and lost connections, and a model with no queues or routes judges each event
-  (tests/simulation.tests). Some small races are tried under every order of their first eight
-  deliveries.
+  cancellations, and connections that back up or are lost, and a model with no queues or routes
+  judges each event (tests/simulation.tests). Some small races are tried under every order of their
+  first eight deliveries.
 - That a lying peer can't crash a session, or reach an object that it wasn't given.
 - That a burst of messages costs time and memory in proportion to its size, whichever of several
   kinds of chain or queue the peer has piled up first (tests/floods.tests). The exceptions are the
@@ -241,8 +259,9 @@ promise isn't forgotten while calls wait on it, and a cancelled call doesn't rej
 ## Speed
 Chains and queues of 100,000 calls take under a second, even if a new promise is resolved to each
 call's result, or they're cancelled in any order (test/scale.stet). Cancelling takes time in
-proportion to the calls and promises that it ends. That's an average, since a queue is swept once
-half of it has been cancelled.
+proportion to the calls and promises that it ends, however many messages are waiting. That's an
+average, since a queue is swept once half of it has been cancelled. A recalled call's body is freed
+at once, and a client that goes on calling and cancelling while it can't send doesn't grow.
 
 These steps take longer as a session holds more, so the limit that you set on `usage()` limits them
 too:
