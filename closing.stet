@@ -22,8 +22,6 @@ fn Session.fail_what_needs_peer(edit self) {
 
 fn Session.fail_sent_calls(edit self) {
   for id in @calls.keys().sorted() {
-    invariant @keeps_failures(old self)
-
     if @unfinished(id).stage is :sent { @fail_call(id, :disconnected) }
   }
 }

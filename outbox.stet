@@ -58,7 +58,6 @@ pub fn Outbox.push(edit self, take message: Message<Body>) {
   @total_weight += weight_of(message)
   @history = proof_only(@history + [message])
   @messages.push(message)
-  proof still_left_after_pushing(old @messages, old @history, @recalled, old message)
 }
 
 pub fn Outbox.take_all(edit self) -> List<Message<Body>> {
@@ -177,7 +176,6 @@ fn Outbox.sweep(edit self) {
   spec all = left
   for at, message in take left {
     invariant identical(@messages, entries_of(all[..at])) and @recalled.is_empty()
-    invariant @recalled_since_sweep.is_empty()
 
     @push(message)
   }
@@ -196,9 +194,7 @@ fn take_entries<Body: Owned + Copy>(edit entries: List<Message<Body>?>) -> List<
 
   var taken = List<Message<Body>>()
   taken.reserve(entries.size)
-  for at, edit entry in entries {
-    invariant identical(entries_of(taken), without_gaps((old entries)[..at]))
-
+  for edit entry in entries {
     if entry.take() is some(message) { taken.push(message) }
   }
 
@@ -303,20 +299,6 @@ spec fn is_kept(given: Descriptor, ref: Descriptor, recalled: [QuestionId]) -> B
       and recalled.has(question))
 }
 
-proof fn still_left_after_pushing<Body: Owned + Copy>(
-  entries: [Message<Body>?],
-  history: [Message<Body>],
-  recalled: [QuestionId],
-  message: Message<Body>,
-) {
-  require is_left_of(entries, history, recalled)
-  claim is_left_of(entries + [some(message)], history + [message], recalled)
-
-  prove stands_for(message, message, recalled)
-  prove identical((entries + [some(message)])[..entries.size], entries)
-  prove identical((history + [message])[..history.size], history)
-}
-
 // Further recalls may drop or change more of the entries.
 proof fn still_left<Body: Owned + Copy>(
   before: [Message<Body>?],
@@ -373,8 +355,6 @@ proof fn left_after_dropping<Body: Owned + Copy>(
   claim is_left_of(entries, history + [dropped], recalled)
   decreases entries.size
 
-  prove identical((history + [dropped])[..history.size], history)
-
   if entries.last() is some(none) {
     left_after_dropping(entries[..entries.size - 1], history, recalled, dropped)
   }
@@ -392,18 +372,12 @@ proof fn left_without_gaps<Body: Owned + Copy>(
   last = entries.size - 1
   if entries.last() is some(none) {
     left_without_gaps(entries[..last], history, recalled)
-    prove identical(without_gaps(entries), without_gaps(entries[..last]))
   } else if history.last() is some(pushed) {
     rest = history[..history.size - 1]
     if may_be_dropped(pushed, recalled) and is_left_of(entries, rest, recalled) {
       left_without_gaps(entries, rest, recalled)
     } else {
       left_without_gaps(entries[..last], rest, recalled)
-      prove identical(without_gaps(entries), without_gaps(entries[..last]) + [entries[last]])
-      prove identical(
-        without_gaps(entries)[..without_gaps(entries).size - 1],
-        without_gaps(entries[..last]),
-      )
     }
   }
 }
