@@ -173,16 +173,20 @@ calls that don't panic, with Int or the demo's types for objects and bodies. The
 in the terms of terms.stet and outbox.stet, except for a few in proved.stet that call the public
 methods.
 
+One gap is shared by several rules below. Where a host is given a call, told of a cancellation or
+told that its object is released, it's proved that the event is queued. That you then get it is only
+tested. `next_event` should skip just an `invoked` for a call that was cancelled, or a `cancelled`
+for one that you've answered or refused. It's proved never to skip a `returned` or a `failed`.
+
 ### Proved, and where each proof stops
 - **Order.** A call that you make joins the line for where its reference leads, behind all that are
   already in it. That line is a promise's queue, an object's invocations or, while the session is
   open, the messages to an address. When a promise resolves, or a hold is lifted, its calls join the
-  next line in order. Events and messages come out in the order that they went in, and the only
-  events that are skipped are an `invoked` or a `cancelled` for a call that's over. No message is
-  left out or changed, except when a call is recalled (see Cancelling, below).
-  - The same goes for the other side's calls, except for one that's aimed at something the session
-    has no reference for yet, such as the first call to a result, and for one that's bound to fail
-    with `cycle`, which fails instead of going back to the other side.
+  next line in order. Events and messages come out in the order that they went in. No message is
+  left out or changed, unless the session is closed or a call is cancelled before it's sent.
+  - The other side's calls join their lines in the same way, with two exceptions. It's only tested
+    for a call to something that the session has no reference for yet, such as the first call to a
+    result. And a call that's bound to fail with `cycle` fails instead of going back to that side.
   - Calling a remote promise marks it. If a marked one turns out to lead back here, it holds new
     calls and sends a flush. A flush goes behind the calls that were already sent or held where it
     goes.
@@ -203,18 +207,19 @@ methods.
     fail with a cycle, and cycles that cross the connection.
 - **Cancelling.** When you cancel an open call, or the other side cancels one of its own, the call,
   its promised results and the calls that are queued on them have failed with `cancelled` before the
-  method returns. If the host had taken it, there's a `cancelled` event. A session never gives its
+  method returns. If the host had taken it, a `cancelled` event is queued. A session never gives its
   host a call that it has cancelled, and never tells it twice. Taking a call out of a queue leaves
   the rest in order.
-  - If the session has the call down as sent, and you'd taken its message, a cancellation is sent
-    after it. If you hadn't, the call is *recalled*, and `take_messages` never returns it. Only a
-    call that has ended is ever recalled. The only other messages that a recall can drop are flushes
-    to that call's results, and promises' resolutions. The rest keep their order, and are unchanged
-    except that references to those results may be broken.
+  - If you'd taken the call's message, a cancellation is sent after it. If that message was still
+    waiting, it's dropped, and `take_messages` never returns it. Short of closing, a call's message
+    is never dropped unless the call has ended.
+  - Only two other kinds of message can be dropped with it: flushes to its results, and promises'
+    resolutions. The rest keep their order, and are unchanged except that references to its results
+    may be broken.
   - Only tested: finding the sent calls and held promises that wait on a cancelled call, that
     nothing else is cancelled or reordered, that the host can still answer, and that references are
-    released. Also that a call stays down as sent until it ends, that no other message names a
-    recalled call, and that just the resolutions of the promises that it carried are dropped.
+    released. Also that a session remembers which open calls it has made messages for, that no other
+    message names a dropped call, and that the right resolutions are dropped.
 - **Reasons.** No event, status or outgoing message has a reason of more than 1,024 bytes. The calls
   that you fail with `refuse` or `reject`, or that a `failed` message ends, get the reason unchanged
   if it fits, and otherwise as many whole characters as do.
@@ -224,17 +229,23 @@ methods.
   - Only tested: that the id has no effect on messages.
 - **Handles.** A session refuses a handle of its own exactly when it's not in its tables, or is
   given away twice in one list, and then changes nothing. A `Ref` stays in them until you release it
-  or give it away, unless its call is cancelled before the host takes it. `answer` and `refuse` end
-  the call and, unless it was cancelled, give its caller your body or failure.
-  `host` and `peer_root` return references to your object and to the other side's root. A call that
-  needn't wait is delivered or sent with your body. Ending an invocation settles its promised
-  results. `release` tells an object's owner if the count of what refers to it falls to zero.
-  - Only tested: that those counts are right, that a call keeps its body if it waits or comes from
-    the other side, and that the references in a call or an answer stand for what was given.
-    Also that the handles which a cancellation ends are just those in the skipped invocation.
-- **Messages.** An open session refuses a message exactly when it breaks the protocol, as by naming
-  an export or a question that isn't in the tables. It then closes, and ignores the rest. An answer
-  or a failure that it accepts ends the call, and a release removes the export.
+  or give it away, unless it's in an invocation that's cancelled before you take it. `host` and
+  `peer_root` return references to your object and to the other side's root. `release` tells an
+  object's owner if the count of what refers to it falls to zero.
+  - Only tested: that those counts are right, and that a cancellation ends just the handles in its
+    own invocation.
+- **Bodies and answers.** A call of yours that needn't wait is delivered or sent with your body.
+  `answer` and `refuse` end the call, settle its promised results and, unless it was cancelled, give
+  its caller your body or failure.
+  - Only tested: that a call keeps its body if it waits or comes from the other side, and that the
+    references in a call or an answer stand for what was given.
+- **Messages.** An open session should refuse a message exactly when it breaks the protocol. It's
+  proved to refuse exactly those that don't fit its tables, as by naming an export or a question
+  that isn't there. It then closes, and ignores the rest. An answer or a failure that it accepts
+  ends the call, and a release removes the export.
+  - **A known bug:** a call and the objects that it carries are in those tables before you take its
+    message. So a lying peer that guesses their ids can call those objects, or have the call sent
+    even though you cancel it (REVIEWS.md, bug 1).
 
 ### Checked at run time
 Only a bug in the package could cause one of these panics, and the proofs above rely on them: a call
@@ -248,7 +259,7 @@ call doesn't have two messages waiting.
   cancellations, and connections that back up or are lost, and a model with no queues or routes
   judges each event (tests/simulation.tests). Some small races are tried under every order of their
   first eight deliveries.
-- That a lying peer can't crash a session, or reach an object that it wasn't given.
+- That a lying peer can't crash a session, or reach an object that you never tried to give it.
 - That a burst of messages costs time and memory in proportion to its size, whichever of several
   kinds of chain or queue the peer has piled up first (tests/floods.tests). The exceptions are the
   steps that are listed below.
