@@ -90,3 +90,85 @@ Three sentences said more than their claims, and are corrected there.
 - That a message is refused "exactly when it breaks the protocol". The claim only compares it with
   the session's tables, which allows bug 1.
 - That only a recall leaves a message out. Closing does too.
+
+## 2027-01-08, at b5db145
+
+Two more bugs, worst first. Both are about cost, and I saw no wrong answer. The code is the same as
+in the review above, so its three bugs still stand.
+
+### 1. A reference keeps memory for calls that have ended, and `usage()` doesn't show it
+Unlike bug 2 above, every message and event is taken here.
+
+**An honest client.** 1,000 times, it calls the root with "open", and makes 10,000 "read" calls on
+the promised result. All are answered, and it releases the references in the answers. It keeps just
+the promised result, as an open file.
+- **Right:** memory in proportion to 1,000 files and one batch of reads, since `usage()` "counts
+  what the session remembers". If it waits for each "open" and reads through the answer's reference,
+  the same run takes 13 MB. So does releasing each file.
+- **Seen:** 515 MB, and 1,017 MB for 2,000 files. After 1,000 files the client's usage is 2,001
+  references, 1,000 imports and no calls.
+
+**An untrusted peer.** The host of `Side.new(2, "disk")` leaves one call unanswered, as it would a
+long poll. It takes its events and messages as they come.
+
+```
+server.receive(:call(QuestionId(0), :root, "wait", []))
+for index in 0..4_000 {
+  for id in 1..=5_000 {
+    server.receive(:call(QuestionId(id), :result(QuestionId(0), index), "", []))
+  }
+
+  for id in 1..=5_000 {
+    server.receive(:cancel(QuestionId(id)))
+    server.receive(:finish(QuestionId(id)))
+  }
+}
+```
+- **Right:** a program that follows README.md, by limiting the size of messages and closing the
+  session when `usage()` gets too high, has bounded its memory by about that limit (rule 6). With 0
+  in place of `index`, the same messages take 13 MB.
+- **Seen:** 317 MB, while the five counts never add up to more than 9,003. With 12,000 and 16,000 it
+  was 1.9 GB, and they never passed 28,003. So a limit allows memory that grows as its square.
+
+### 2. One call on a result that the sides hand back and forth takes n²/2 messages
+Both sides are honest. Each delegates to the other, as in mutual recursion.
+- **Input:** the client calls the root, and makes one call on the promised result. Whichever side is
+  invoked on its root calls the other's root, and at once answers with that call's promised result.
+  After n of those, the last host answers with an object. The sides take turns to send all of their
+  messages.
+- **Right:** a cost in proportion to n. Without the one call on the result, n = 30,000 takes 90,003
+  messages and 61 ms. README.md's slow case is a chain in which each call "is forwarded once for
+  every call ahead of it". That allows about n forwardings here, since only one call is pipelined.
+- **Seen:** that call is forwarded n times and is delivered, but nearly all of the messages are
+  flushes.
+
+| n | Messages | Flushes | Time, with no transport |
+|-|-|-|-|
+| 1,000 | 508,507 | 501,500 | 0.1 s |
+| 10,000 | 50,085,007 | 50,015,000 | 9 s |
+| 30,000 | 450,255,007 | 450,045,000 | 89 s |
+
+### Known gaps, for the owner to decide
+README.md's Speed section names these four, and each is quadratic. Each could hurt a user.
+- **`status`.** Asking about the first promise after each of 100,000 resolutions, each to a new
+  promise, took 172 s. The one handle also keeps all 100,001 references.
+- **The search for a cycle.** A lying peer with two chains of 50,000 calls kept a session busy for
+  58 s. So a limit on `usage()` that admits README.md's 100,000 calls admits that too.
+- **Lifting a hold onto an unresolved promise.** 20,000 calls through 20,000 such holds took 15 s.
+- **Results that alternate between the sides.** A chain of 2,000 calls took 13 million messages and
+  555 MB. One side's usage reached 668,334 calls, so a limit on it would cut off an honest peer.
+
+### Tried, with nothing wrong
+- 2.4 million random runs against the project's model, with checks that it lacks. Each object has to
+  be released as soon as nothing needs it, and `status` has to be right in mid-run. In most, each
+  message was taken at once and went through `Bytes`, so that no recall could stop a circling call.
+  They included rings that are cancelled or closed, and three orders of delivery.
+- 160,000 runs of a wider lying peer: hosted objects in calls and answers, an object that's only
+  called locally, no root, several references in a call, huge indexes and more kinds of failure.
+- The ticket's rule for programs that never cancel. 100,000 random programs gave the same events and
+  messages as at 7840403, before the ticket.
+- From another project, ten bodies through JSON, such as none, an empty record, infinity and 20 MB
+  of bytes, with optional objects and the extreme session ids. `stet release` passed there for
+  README.md's first example, and for `Session<Int?, F64>`.
+- Chains of 400 promises on alternate sides, resolved from either end or shuffled, and calling and
+  cancelling after a million calls were cancelled in the events, the outbox or a promise's queue.
