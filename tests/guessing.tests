@@ -1,0 +1,78 @@
+// A peer that guesses what's in a message that hasn't been taken.
+import pipelining { EmbargoId, ExportId, Failure, Flush, Message, ProtocolError, QuestionId }
+import ./helpers { Side, carry, events, invoked, returned, story }
+
+const asked = QuestionId(3)
+const given = ExportId(4)
+const theirs = QuestionId(1)
+
+const guesses: List<(Message<Text>, ProtocolError)> = [
+  (:call(theirs, :exported(given), "steal", []), :unknown_export(given)),
+  (:release(given), :unknown_export(given)),
+  (
+    :flush(:exported(given), Flush { embargo: EmbargoId(1), is_ours: true }),
+    :unknown_export(given),
+  ),
+  (:call(theirs, :root, "steal", [:yours(:exported(given))]), :unknown_export(given)),
+  (:returned(asked, "guess", []), :unknown_question(asked)),
+  (:failed(asked, :cancelled), :unknown_question(asked)),
+]
+
+test "a call and what it carries can't be named until its message is taken" {
+  (guess, error) = guesses[each(0..guesses.size)]
+  var client = Side.new(1)
+  question = client.call(client.peer_root(), "secret", [client.host("x")])
+  if each(false, true) {
+    expect client.take_messages() == [:call(asked, :root, "secret", [:object(given)])]
+    expect client.receive(guess) succeeds
+  } else {
+    expect client.receive(guess) fails error
+    expect events(edit client) == [:failed(question, :disconnected), :released("x")]
+    expect client.is_closed and client.take_messages().is_empty()
+  }
+}
+
+fn server_with_an_answer_waiting() -> Side {
+  var server = Side.new(2, "disk")
+  server.receive(:call(theirs, :root, "open", []))
+  server.answer(invoked(edit server, "disk.open").reply, "opened", [server.host("y")])
+  server
+}
+
+test "a question can't be finished until its answer is taken" {
+  var server = server_with_an_answer_waiting()
+  if each(false, true) {
+    _ = server.take_messages()
+    expect server.receive(:finish(theirs)) succeeds
+  } else {
+    expect server.receive(:finish(theirs)) fails :finished_early(theirs)
+    expect server.is_closed
+  }
+}
+
+test "a question's result can be called, and it can be cancelled, while its answer waits" {
+  var server = server_with_an_answer_waiting()
+  server.receive(:call(QuestionId(2), :result(theirs, 0), "read", []))
+  expect story(edit server) == ["y.read"]
+  expect server.receive(:cancel(theirs)) succeeds
+}
+
+test "a hold can't be lifted until its flush is taken" {
+  var client = Side.new(1), server = Side.new(2, "disk")
+  echo = client.call(client.peer_root(), "echo", [client.host("x")])
+  echoed = client.promised(echo)
+  a = client.call(echoed, "a")
+  server.receive(client.take_messages()[0])
+  invocation = invoked(edit server, "disk.echo")
+  server.answer(invocation.reply, "echoed", invocation.refs)
+  carry(edit server, edit client)
+  _ = returned(edit client, echo)
+  b = client.call(echoed, "b")
+
+  embargo = EmbargoId(7)
+  var leaked = copy client
+  expect leaked.take_messages()[0] is :flush(_, flush) and flush.embargo == embargo
+  expect client.receive(:flushed(embargo)) fails :unknown_embargo(embargo)
+  expect events(edit client)
+    == [:failed(a, :disconnected), :failed(b, :disconnected), :released("x")]
+}
