@@ -3,6 +3,7 @@ import pipelining { Address, Descriptor, EmbargoId, ExportId, Failure, Flush, Me
 import pipelining { ProtocolError, Question, QuestionId, Ref, Reply, Resolver, Usage }
 import random
 import sim
+import ./disclosed { Disclosed }
 import ./helpers { Side, events, story }
 import ./ledger { Ledger }
 
@@ -102,6 +103,7 @@ type Siege {
   side: Side,
   // There's none if messages are left waiting, since it can't follow replies to those.
   ledger: Ledger<Text>? = Ledger {},
+  disclosed: Disclosed = Disclosed {},
   refs: List<Ref> = [],
   replies: List<Reply> = [],
   resolvers: List<Resolver> = [],
@@ -162,9 +164,24 @@ fn Siege.forge(edit self) -> Message<Text> {
 fn Siege.attack(edit self) {
   var trial = copy @side
   message = @forge()
-  trial.receive(message) catch _ { return }
+  guesses = @disclosed.guesses_in(message)
+  trial.receive(message) catch e {
+    if @is_only_too_early(message) { expect guesses.has(e) }
+    return
+  }
+
+  expect guesses == []
+  @disclosed.note_received(message)
   if edit @ledger is some(ledger) { ledger.note_received(message) }
   @side = trial
+}
+
+// Whether a message that was refused would be accepted once the waiting ones had been taken.
+fn Siege.is_only_too_early(self, message: Message<Text>) -> Bool {
+  var trial = copy @side
+  _ = trial.take_messages()
+  trial.receive(message) catch _ { return false }
+  true
 }
 
 fn Siege.any_ref(edit self) -> Ref {
@@ -239,6 +256,7 @@ fn Siege.observe(edit self) {
   @take_events()
   messages = @side.take_messages()
   @learn_ids(messages)
+  for message in messages { @disclosed.note_taken(message) }
   if edit @ledger is some(ledger) {
     ledger.expect_host_was_told()
     ledger.note_all_sent(messages)
@@ -255,6 +273,7 @@ fn Siege.learn_ids(edit self, messages: [Message<Text>]) {
           if ref is :object(id) | :promise(id) { @ids.push(Int(id)) }
         }
       }
+      :resolve(_, :object(id) | :promise(id), _) => @ids.push(Int(id))
       :flush(_, flush) => @ids.push(Int(flush.embargo))
       else => {}
     }

@@ -118,7 +118,7 @@ pub fn Ledger.expect_usage(self, usage: Usage) {
   expect usage.references >= @imports.size
 }
 
-fn exports_in<Body>(message: Message<Body>) -> List<ExportId> {
+pub fn exports_in<Body>(message: Message<Body>) -> List<ExportId> {
   descriptors: List<Descriptor> = match message {
     :call(_, _, _, refs) | :returned(_, _, refs) => copy refs
     :resolve(_, to, _) => [to]
