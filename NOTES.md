@@ -22,7 +22,10 @@
     even if the other side never speaks again. If the other side resolves a promise of its own to
     my cancelled result, my calls on that promise end when the news arrives, or on `close`.
 12. Cancelling never loses or reorders a call that doesn't depend on the cancelled one.
-13. A call that's cancelled before its message is taken never reaches the other side.
+13. A call that's cancelled before its message is taken never reaches the other side, whatever
+    that side sends.
+14. Nothing that the other side sends can make use of an id that I haven't yet sent it.
+15. Between honest sides no message is refused, however long either leaves its messages waiting.
 
 ## Other rules
 - A promise that would resolve to itself is "rejected" by failing with `cycle`. `resolve` itself

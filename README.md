@@ -83,6 +83,10 @@ spreading and a timeout. Build it with `stet build demo/main.stet -o tmp/demo`, 
   bytes, whether it comes from `refuse`, `reject` or a message. Nothing marks the cut, and a long
   reason doesn't break the protocol. Each failed call and each broken reference that's sent has its
   own copy of what's left. Bodies are never cut.
+- The other side can't know what's in a message until `take_messages` has returned it. So it breaks
+  the protocol if it names an export, a question or an embargo of yours before you've taken a
+  message that names it, and the error is the one for an id that doesn't exist. If it finishes a
+  question before you've taken the answer or failure, the error is `finished_early`.
 - A session sets no other limits, and has no clock. If you don't trust the other side, limit the
   size of its messages, and close the session when `usage()` gets too high.
 
@@ -241,11 +245,9 @@ for one that you've answered or refused. It's proved never to skip a `returned` 
     references in a call or an answer stand for what was given.
 - **Messages.** An open session should refuse a message exactly when it breaks the protocol. It's
   proved to refuse exactly those that don't fit its tables, as by naming an export or a question
-  that isn't there. It then closes, and ignores the rest. An answer or a failure that it accepts
-  ends the call, and a release removes the export.
-  - **A known bug:** a call and the objects that it carries are in those tables before you take its
-    message. So a lying peer that guesses their ids can call those objects, or have the call sent
-    even though you cancel it (REVIEWS.md, bug 1).
+  that isn't there, or that they show to be still waiting to be taken. It then closes, and ignores
+  the rest. An answer or a failure that it accepts ends the call, and a release removes the export.
+  - Only tested: that the tables are right about which ids were in the messages that you've taken.
 
 ### Checked at run time
 Only a bug in the package could cause one of these panics, and the proofs above rely on them: a call
@@ -259,7 +261,7 @@ call doesn't have two messages waiting.
   cancellations, and connections that back up or are lost, and a model with no queues or routes
   judges each event (tests/simulation.tests). Some small races are tried under every order of their
   first eight deliveries.
-- That a lying peer can't crash a session, or reach an object that you never tried to give it.
+- That a lying peer can't crash a session, or reach an object that you haven't sent it.
 - That a burst of messages costs time and memory in proportion to its size, whichever of several
   kinds of chain or queue the peer has piled up first (tests/floods.tests). The exceptions are the
   steps that are listed below.

@@ -42,11 +42,7 @@ fn Session.cancel_sent_call(edit self, id: CallId) {
 
 // Does what the peer would have, if it had been sent a call and then its cancellation.
 fn Session.end_unsent(edit self, unsent: Unsent) {
-  for id in unsent.exports {
-    // A lying peer can guess an export, and release it before it's sent.
-    if @exports.has(id) { @remove_export(id) }
-  }
-
+  for id in unsent.exports { @remove_export(id) }
   for flush in unsent.flushes { @cancel_flush(flush) }
 }
 

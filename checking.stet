@@ -1,4 +1,5 @@
-// Checks a message from the peer before it changes anything.
+// Checks a message from the peer before it changes anything. The peer can't know what's in a
+// message until the user has taken it, so an id that's only in the outbox counts as unknown.
 
 part of pipelining
 
@@ -18,7 +19,7 @@ fn Session.check(self, message: Message<Body>) fails ProtocolError {
     :failed(question, _) => @check_asked(question)
     :finish(question) => {
       call = @answers.get(question) else fail :unknown_question(question)
-      if not @outcomes.has(call) { fail :finished_early(question) }
+      if not @outcomes.has(call) or @outbox.has_reply(question) { fail :finished_early(question) }
     }
     :resolve(id, to, _) => {
       if not @may_resolve(id) { fail :not_a_promise(id) }
@@ -35,13 +36,18 @@ fn Session.check(self, message: Message<Body>) fails ProtocolError {
 }
 
 fn Session.check_asked(self, question: QuestionId) fails ProtocolError {
-  if @calls.get(call_of(question))?.stage is not some(:sent) { fail :unknown_question(question) }
+  is_sent = @calls.get(call_of(question))?.stage is some(:sent)
+  if not is_sent or @outbox.has_call(question) { fail :unknown_question(question) }
 }
+
+// An export or an embargo is put in a message as soon as it's given its id. That isn't so of a
+// call, which may wait on a promise first.
+fn Session.is_untaken(self, id: Int) -> Bool { id > @last_id_when_taken }
 
 fn Session.check_address(self, address: Address) fails ProtocolError {
   match address {
     :root => {}
-    :exported(id) => if not @exports.has(id) { fail :unknown_export(id) }
+    :exported(id) => if not @exports.has(id) or @is_untaken(Int(id)) { fail :unknown_export(id) }
     :result(question, _) => if not @answers.has(question) { fail :unknown_question(question) }
   }
 }
@@ -67,7 +73,7 @@ fn Session.check_descriptors(self, descriptors: [Descriptor]) fails ProtocolErro
 }
 
 fn Session.check_embargo(self, embargo: EmbargoId) fails ProtocolError {
-  if not @embargoes.has(embargo) { fail :unknown_embargo(embargo) }
+  if not @embargoes.has(embargo) or @is_untaken(Int(embargo)) { fail :unknown_embargo(embargo) }
 }
 
 // A resolution can cross with a release, so one for an import that's gone is no mistake.

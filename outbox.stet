@@ -8,6 +8,7 @@ pub type Outbox<Body: Owned + Copy> {
   calls: Map<QuestionId, Size> = Map(),
   resolutions: Map<ExportId, Size> = Map(),
   flushes: Map<QuestionId, List<Size>> = Map(),
+  replies: Set<QuestionId> = Set(),  // The other side's questions whose answer or failure is here.
   // Other messages may still carry the results of these. Those are broken on the way out.
   recalled_since_sweep: Set<QuestionId> = Set(),
   total_weight: Int = 0,
@@ -43,6 +44,8 @@ pub fn Outbox.new() -> Outbox<Body> { Outbox {} }
 
 pub fn Outbox.has_call(self, question: QuestionId) -> Bool { @calls.has(question) }
 
+pub fn Outbox.has_reply(self, question: QuestionId) -> Bool { @replies.has(question) }
+
 pub fn Outbox.push(edit self, take message: Message<Body>) {
   proved require if message is :call(question, ..) { not @recalled.has(question) }
   claim identical(@history, old @history + [old message]) and @recalled == old @recalled
@@ -50,6 +53,7 @@ pub fn Outbox.push(edit self, take message: Message<Body>) {
   at = @messages.size
   match message {
     :call(question, ..) => if @calls.put(question, at) is not none { panic("a call is sent once") }
+    :returned(question, ..) | :failed(question, _) => @replies.add(question)
     :resolve(id, ..) => @resolutions[id] = at
     :flush(:result(question, _), _) => @flushes.get_or_insert(question, []).push(at)
     else => {}
@@ -91,6 +95,7 @@ pub fn Outbox.take_all(edit self) -> List<Message<Body>> {
   @calls.clear()
   @resolutions.clear()
   @flushes.clear()
+  @replies.clear()
   @recalled_since_sweep.clear()
   @total_weight = 0
   @removed_weight = 0

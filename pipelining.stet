@@ -100,6 +100,7 @@ pub type Session<Object: Owned + Copy, Body: Owned + Copy> {
   pub readonly is_closed: Bool = false,
   graph: Graph<Object> = Graph.new(),
   last_id: Int = 0,
+  last_id_when_taken: Int = 0,  // What that was when the user last took the messages.
   refs: Map<Ref, NodeId> = Map(),
   resolvers: Set<Resolver> = Set(),  // Each holds its promise.
   calls: Map<CallId, Call<Body>> = Map(),
@@ -503,6 +504,7 @@ pub fn Session.take_messages(edit self) -> List<Message<Body>> {
     }
   }
 
+  @last_id_when_taken = @last_id
   @outbox.take_all()
 }
 

@@ -6,6 +6,7 @@ test "a peer can't pile up cancelled invocations, which `usage` doesn't count, a
   for id in 1..100 {
     side.receive(:call(QuestionId(id), :root, id, []))
     side.receive(:cancel(QuestionId(id)))
+    _ = side.take_messages()
     side.receive(:finish(QuestionId(id)))
     expect side.usage().calls == 1 and side.events.size <= 2
   }

@@ -460,14 +460,16 @@ spec fn Session.allows(self, message: Message<Body>) -> Bool {
   match message {
     :call(question, target, _, refs) =>
       not @answers.has(question) and @has_offered(target) and @can_import(refs)
-    :returned(question, _, refs) => @has_asked(question) and @can_import(refs)
-    :failed(question, _) => @has_asked(question)
-    :finish(question) => @answers.get(question) is some(call) and @outcomes.has(call)
+    :returned(question, _, refs) => @has_shown_question(question) and @can_import(refs)
+    :failed(question, _) => @has_shown_question(question)
+    :finish(question) => @answers.get(question) is some(call)
+      and @outcomes.has(call)
+      and not @outbox.has_reply(question)
     :resolve(id, to, _) => @may_be_promise(id) and @can_import([to])
-    :release(id) => @exports.has(id)
+    :release(id) => @has_offered(:exported(id))
     :flush(target, flush) =>
-      @has_offered(target) and (flush.is_ours or @embargoes.has(flush.embargo))
-    :flushed(embargo) | :flush_cancelled(embargo) => @embargoes.has(embargo)
+      @has_offered(target) and (flush.is_ours or @has_shown_embargo(flush.embargo))
+    :flushed(embargo) | :flush_cancelled(embargo) => @has_shown_embargo(embargo)
     :cancel(question) => @answers.has(question)
   }
 }
@@ -475,13 +477,21 @@ spec fn Session.allows(self, message: Message<Body>) -> Bool {
 spec fn Session.has_offered(self, address: Address) -> Bool {
   match address {
     :root => true
-    :exported(id) => @exports.has(id)
+    :exported(id) => @exports.has(id) and Int(id) <= @last_id_when_taken
     :result(question, _) => @answers.has(question)
   }
 }
 
 spec fn Session.has_asked(self, question: QuestionId) -> Bool {
   @calls.get(CallId(Int(question))) is some(call) and call.stage is :sent
+}
+
+spec fn Session.has_shown_question(self, question: QuestionId) -> Bool {
+  @has_asked(question) and not @outbox.has_call(question)
+}
+
+spec fn Session.has_shown_embargo(self, embargo: EmbargoId) -> Bool {
+  @embargoes.has(embargo) and Int(embargo) <= @last_id_when_taken
 }
 
 // An import is a promise, or has been released.

@@ -193,8 +193,8 @@ const imported = ExportId(1)
 
 // The other side gives this one a promise, and is answered with the result of a new call. Returns
 // that promise and that call.
-fn trade(edit side: Side) -> (Ref, Question) {
-  side.receive(:call(theirs, :root, "trade", [:promise(imported)]))
+fn trade(edit side: Side, given: ExportId = imported) -> (Ref, Question) {
+  side.receive(:call(theirs, :root, "trade", [:promise(given)]))
   invocation = invoked(edit side, "root.trade")
   opening = side.call(side.peer_root(), "docs")
   side.answer(invocation.reply, "traded", [side.promised(opening)])
@@ -213,12 +213,13 @@ test "a flush of the other side's that isn't sent on is cancelled" {
 
 test "calls don't go on waiting for a flush of mine that isn't sent on" {
   var side = Side.new(1, "root")
-  (promise, opening) = trade(edit side)
+  side.receive(:call(QuestionId(0), :root, "take", [:promise(imported)]))
+  promise = invoked(edit side, "root.take").refs[0]
   side.receive(:resolve(imported, :promise(ExportId(2)), true))
   _ = side.call(promise, "held")
+  [:flush(_, flush), _] = side.take_messages() else panic("expected a flush")
 
-  var leaked = copy side
-  [_, _, :flush(_, flush), _] = leaked.take_messages() else panic("expected a flush")
+  (_, opening) = trade(edit side, given: ExportId(3))
   side.receive(:flush(:result(theirs, 0), Flush { ..flush, is_ours: false }))
   side.cancel(opening)
   expect story(edit side) == [cancelled, cancelled] and side.status(promise) == :broken(:cancelled)
@@ -236,14 +237,4 @@ test "a promise isn't announced if it fails along with the call that carries it"
   side.cancel(opening)
   expect story(edit side) == List.filled(4, cancelled)
   expect side.take_messages() is [:cancel(_)] and side.usage().exports == 0
-}
-
-test "an export that a lying peer released before it was sent is released once" {
-  var client = Side.new(1)
-  question = client.call(client.peer_root(), "keep", [client.host("x")])
-  var leaked = copy client
-  [:call(_, _, _, [:object(id)])] = leaked.take_messages() else panic("expected a call")
-  client.receive(:release(id))
-  client.cancel(question)
-  expect story(edit client) == ["released x", cancelled] and client.take_messages().is_empty()
 }
