@@ -1,5 +1,5 @@
 // Each thing that a peer can pile up shows in `usage()`, and goes when the peer lets it go.
-import pipelining { ExportId, QuestionId, Usage }
+import pipelining { EmbargoId, ExportId, Flush, QuestionId, Usage }
 import ./helpers { Side, carry, invoked, returned, story }
 
 const nothing = Usage { references: 0, calls: 0, imports: 0, exports: 0, flushes: 0 }
@@ -59,4 +59,19 @@ test "calls that wait on an unanswered one are counted, with their targets and a
 
   side.close()
   expect side.usage() == nothing
+}
+
+test "the messages that a peer causes, and doesn't read, are counted" {
+  var side = Side.new(1, "disk")
+  for id in 1..=1_000 {
+    side.receive(:flush(:root, Flush { embargo: EmbargoId(id), is_ours: true }))
+  }
+
+  expect side.usage() != only_root
+  if each(false, true) {
+    expect side.take_messages().size == 1_000 and side.usage() == only_root
+  } else {
+    side.close()
+    expect side.usage() == nothing
+  }
 }
