@@ -72,7 +72,8 @@ pub data Usage {
   calls: Size,       // Calls of either side's that haven't ended, or whose caller hasn't heard.
   imports: Size,
   exports: Size,
-  flushes: Size,  // Flushes that wait here, behind calls that are held back.
+  flushes: Size,   // Flushes that wait here, behind calls that are held back.
+  messages: Size,  // How many `take_messages` would return now.
 }
 
 // A handle was used after its end, or with another session. The session is left as it was.
@@ -596,6 +597,7 @@ pub fn Session.usage(self) -> Usage {
     imports: @imports.size,
     exports: @exports.size,
     flushes: @held_flushes,
+    messages: 0,
   }
 }
 

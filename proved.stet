@@ -55,6 +55,13 @@ pub fn a_host_is_never_told_twice(take side: Side, later: Message<Int>) -> Bool 
   next != told
 }
 
+pub fn no_waiting_message_is_left_out_of_the_usage(take side: Side) -> Bool {
+  claim result
+
+  counted = side.usage().messages
+  side.take_messages().size == counted
+}
+
 pub type Handle = ref(Ref) | question(Question) | reply(Reply) | resolver(Resolver)
 
 fn use_handle(edit side: Side, handle: Handle) fails Misuse {

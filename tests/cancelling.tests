@@ -2,7 +2,7 @@
 import pipelining { Failure, Usage }
 import ./helpers { Side, carry, events, exchange, invoked, returned, story }
 
-const nothing = Usage { references: 0, calls: 0, imports: 0, exports: 0, flushes: 0 }
+const nothing = Usage { references: 0, calls: 0, imports: 0, exports: 0, flushes: 0, messages: 0 }
 
 expect "{Failure.cancelled}" == "the call was cancelled"
 

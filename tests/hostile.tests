@@ -288,7 +288,8 @@ fn Siege.end(edit self, secret: Ref) {
   @observe()
   for ref in @refs + [secret] { @side.release(ref) }
   expect @questions.is_empty()
-  expect @side.usage() == Usage { references: 0, calls: 0, imports: 0, exports: 0, flushes: 0 }
+  expect @side.usage()
+    == Usage { references: 0, calls: 0, imports: 0, exports: 0, flushes: 0, messages: 0 }
 }
 
 test "a lying peer causes no crash, no second ending and no leak" (seed: u64) {

@@ -3,7 +3,7 @@ import pipelining { EmbargoId, Event, ExportId, Failure, Flush, Message, Questio
 import pipelining { Usage }
 import ./helpers { Side, carry, events, exchange, hand_over, invoked, returned, story }
 
-const nothing = Usage { references: 0, calls: 0, imports: 0, exports: 0, flushes: 0 }
+const nothing = Usage { references: 0, calls: 0, imports: 0, exports: 0, flushes: 0, messages: 0 }
 const cancelled: Text = "failed: {Failure.cancelled}"
 
 // Takes the messages, which all have to be calls, and returns their bodies.

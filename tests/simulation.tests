@@ -196,7 +196,9 @@ fn World.cancel(edit self, side: Int, question: Question) {
 
 fn Player.take_messages(edit self) -> List<Message<Int>> {
   if @is_backed_up { return [] }
+  counted = @session.usage().messages
   messages = @session.take_messages()
+  expect messages.size == counted
   @ledger.note_all_sent(messages)
   if not @session.is_closed { @ledger.expect_usage(@session.usage()) }
   messages
@@ -311,7 +313,7 @@ fn World.wind_down(edit self) {
   expect @model.calls.all(call => call.has_ended) and @released.size == @hosts.size - 2 * roots
   for player in @players {
     expect player.session.usage()
-      == Usage { references: roots, calls: 0, imports: 0, exports: 0, flushes: 0 }
+      == Usage { references: roots, calls: 0, imports: 0, exports: 0, flushes: 0, messages: 0 }
   }
 }
 

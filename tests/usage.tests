@@ -2,7 +2,7 @@
 import pipelining { EmbargoId, ExportId, Flush, QuestionId, Usage }
 import ./helpers { Side, carry, invoked, returned, story }
 
-const nothing = Usage { references: 0, calls: 0, imports: 0, exports: 0, flushes: 0 }
+const nothing = Usage { references: 0, calls: 0, imports: 0, exports: 0, flushes: 0, messages: 0 }
 const only_root = Usage { ..nothing, references: 1 }
 
 test "a call counts on each side until its caller has heard" {
@@ -67,11 +67,20 @@ test "the messages that a peer causes, and doesn't read, are counted" {
     side.receive(:flush(:root, Flush { embargo: EmbargoId(id), is_ours: true }))
   }
 
-  expect side.usage() != only_root
+  expect side.usage() == Usage { ..only_root, messages: 1_000 }
   if each(false, true) {
     expect side.take_messages().size == 1_000 and side.usage() == only_root
   } else {
     side.close()
     expect side.usage() == nothing
   }
+}
+
+test "a call's message isn't counted once it's cancelled" {
+  var client = Side.new(1)
+  disk = client.peer_root()
+  questions = ["a", "b", "c"].map(body => client.call(disk, body))
+  expect client.usage().messages == 3
+  client.cancel(questions[1])
+  expect client.usage().messages == 2
 }
