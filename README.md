@@ -69,7 +69,7 @@ spreading and a timeout. Build it with `stet build demo/main.stet -o tmp/demo`, 
 | `take_messages()`, `receive(message)` | Connect the two sides. A `Message` is `Json` or `Bytes` if your body type is. |
 | `next_event()` | Returns `invoked`, `returned`, `failed`, `released` or `cancelled`, or none. |
 | `close()` | Fails all that needs the other side. Call it when the connection is lost. |
-| `usage()` | Counts what the session remembers. |
+| `usage()` | Counts what the session remembers, in constant time: its references, calls, imports, exports and held flushes, and the messages that `take_messages` would return now. |
 
 - After you use a session, take its events and then send its messages, even if you made no call.
 - Every `Ref` that you get is yours to release, including those in events. Putting one in `refs`, or
@@ -87,8 +87,9 @@ spreading and a timeout. Build it with `stet build demo/main.stet -o tmp/demo`, 
   the protocol if it names an export, a question or an embargo of yours before you've taken a
   message that names it, and the error is the one for an id that doesn't exist. If it finishes a
   question before you've taken the answer or failure, the error is `finished_early`.
-- A session sets no other limits, and has no clock. If you don't trust the other side, limit the
-  size of its messages, and close the session when `usage()` gets too high.
+- A session sets no other limits, and has no clock. If you don't trust the other side, take your
+  events, limit the size of messages and bodies, and close the session when `usage()` gets too high.
+  **The counts leave out the size of bodies,** so limit those of your own answers too.
 
 ## Cancelling, and timeouts
 To give a call a time limit, cancel it when your own timer runs out.
@@ -248,6 +249,7 @@ for one that you've answered or refused. It's proved never to skip a `returned` 
   that isn't there, or that they show to be still waiting to be taken. It then closes, and ignores
   the rest. An answer or a failure that it accepts ends the call, and a release removes the export.
   - Only tested: that the tables are right about which ids were in the messages that you've taken.
+- **Usage.** Its count of messages is exactly how many `take_messages` would return.
 
 ### Checked at run time
 Only a bug in the package could cause one of these panics, and the proofs above rely on them: a call
@@ -265,9 +267,9 @@ call doesn't have two messages waiting.
 - That a burst of messages costs time and memory in proportion to its size, whichever of several
   kinds of chain or queue the peer has piled up first (tests/floods.tests). The exceptions are the
   steps that are listed below.
-- `usage()`. Throughout the random runs, its calls, imports and exports have to equal a count
-  that's kept from the messages and events (tests/ledger.tests). Its references and flushes are
-  checked against bounds there, and exactly in a few examples.
+- The rest of `usage()`. Throughout the random runs, its calls, imports and exports have to equal a
+  count that's kept from the messages and events (tests/ledger.tests). Its references and flushes
+  are checked against bounds there, and exactly in a few examples.
 
 ## Speed
 Chains and queues of 100,000 calls take under a second, even if a new promise is resolved to each

@@ -4,6 +4,7 @@ import ./wire { Descriptor, ExportId, Flush, Message, QuestionId }
 
 pub type Outbox<Body: Owned + Copy> {
   messages: List<Message<Body>?> = [],  // One that's removed leaves a gap.
+  pub readonly size: Size = 0,
   // Where to find each call, the resolution of each export, and the flushes to each call's results.
   calls: Map<QuestionId, Size> = Map(),
   resolutions: Map<ExportId, Size> = Map(),
@@ -17,6 +18,7 @@ pub type Outbox<Body: Owned + Copy> {
   pub readonly history: ProofOnly<List<Message<Body>>> = proof_only([]),
   pub readonly recalled: ProofOnly<List<QuestionId>> = proof_only([]),
 }
+  claim @size == without_gaps(@messages).size
   claim is_left_of(@messages, @history, @recalled)
   claim if @recalled.is_empty() { identical(@messages, entries_of(@history)) }
   claim every question: QuestionId {
@@ -62,10 +64,12 @@ pub fn Outbox.push(edit self, take message: Message<Body>) {
   @total_weight += weight_of(message)
   @history = proof_only(@history + [message])
   @messages.push(message)
+  @size += 1
 }
 
 pub fn Outbox.take_all(edit self) -> List<Message<Body>> {
   claim is_left_of(entries_of(result), old @history, old @recalled)
+  claim result.size == old @size
   claim if (old @recalled).is_empty() { identical(result, old @history) }
   claim every message in result {
     any pushed in old @history { stands_for(message, pushed, old @recalled) }
@@ -88,6 +92,7 @@ pub fn Outbox.take_all(edit self) -> List<Message<Body>> {
   spec entries = @messages
   proof still_left(old @messages, entries, @history, @recalled, @recalled)
   proof left_without_gaps(entries, @history, @recalled)
+  proof same_gaps(old @messages, entries)
   taken = take_entries(edit @messages)
 
   // This keeps the memory, since allocating it for each message would slow short exchanges by a
@@ -97,6 +102,7 @@ pub fn Outbox.take_all(edit self) -> List<Message<Body>> {
   @flushes.clear()
   @replies.clear()
   @recalled_since_sweep.clear()
+  @size = 0
   @total_weight = 0
   @removed_weight = 0
   @history = proof_only([])
@@ -161,6 +167,7 @@ fn Outbox.remove(edit self, at: Size) -> Message<Body> {
     == if result is :call(question, ..) { old @recalled + [question] } else { old @recalled }
 
   message = @messages[at].take() else misplaced()
+  @size -= 1
   @removed_weight += weight_of(message)
   if message is :call(question, ..) {
     @calls.swap_remove(question)
@@ -385,6 +392,17 @@ proof fn left_without_gaps<Body: Owned + Copy>(
       left_without_gaps(entries[..last], rest, recalled)
     }
   }
+}
+
+proof fn same_gaps<Body: Owned + Copy>(before: [Message<Body>?], after: [Message<Body>?]) {
+  require after.size == before.size
+    and every at in 0..before.size { (before[at] is none) == (after[at] is none) }
+
+  claim without_gaps(after).size == without_gaps(before).size
+  decreases before.size
+
+  last = before.size - 1
+  if last >= 0 { same_gaps(before[..last], after[..last]) }
 }
 
 proof fn all_were_pushed<Body: Owned + Copy>(

@@ -66,7 +66,7 @@ pub type Event<Object, Body> =
 // What a reference is known to stand for.
 pub type Status<Object> = unresolved | local(Object) | remote | broken(Failure)
 
-// How much a session remembers.
+// How much a session remembers. The counts leave out the size of bodies.
 pub data Usage {
   references: Size,  // Objects and promises, on either side, including your root.
   calls: Size,       // Calls of either side's that haven't ended, or whose caller hasn't heard.
@@ -497,6 +497,7 @@ pub fn Session.take_messages(edit self) -> List<Message<Body>> {
   spec recalled = (old @outbox).recalled
 
   claim is_left_of(entries_of(result), history, recalled) and @outbox.history.is_empty()
+  claim result.size == old @outbox.size
   claim if recalled.is_empty() { identical(result, history) }
   claim every message in result { has_short_reasons(message) }
   claim every message in result {
@@ -597,7 +598,7 @@ pub fn Session.usage(self) -> Usage {
     imports: @imports.size,
     exports: @exports.size,
     flushes: @held_flushes,
-    messages: 0,
+    messages: @outbox.size,
   }
 }
 

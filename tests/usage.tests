@@ -16,7 +16,7 @@ test "a call counts on each side until its caller has heard" {
 
   server.answer(invoked(edit server, "disk.ping").reply, "pong")
   carry(edit server, edit client)
-  expect client.usage() == Usage { ..nothing, calls: 1 }
+  expect client.usage() == Usage { ..nothing, calls: 1, messages: 1 }
   expect server.usage() == Usage { ..only_root, calls: 1 }
 
   _ = returned(edit client, question)
@@ -55,7 +55,7 @@ test "calls that wait on an unanswered one are counted, with their targets and a
 
   expect story(edit side) == []
   side.refuse(reply, :refused("locked"))
-  expect side.usage() == Usage { ..nothing, references: 1 + 6, calls: 6 }
+  expect side.usage() == Usage { ..nothing, references: 1 + 6, calls: 6, messages: 6 + 5 }
 
   side.close()
   expect side.usage() == nothing
