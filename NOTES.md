@@ -26,6 +26,9 @@
     that side sends.
 14. Nothing that the other side sends can make use of an id that I haven't yet sent it.
 15. Between honest sides no message is refused, however long either leaves its messages waiting.
+16. If I take my events, a session's memory is in proportion to the most that `usage()` has counted
+    at one time, for messages and bodies of a given size. The handles that I keep are extra. So the
+    other side can't make it outgrow the limits that I set on those.
 
 ## Other rules
 - A promise that would resolve to itself is "rejected" by failing with `cycle`. `resolve` itself

@@ -90,6 +90,9 @@ spreading and a timeout. Build it with `stet build demo/main.stet -o tmp/demo`, 
 - A session sets no other limits, and has no clock. If you don't trust the other side, take your
   events, limit the size of messages and bodies, and close the session when `usage()` gets too high.
   **The counts leave out the size of bodies,** so limit those of your own answers too.
+- For messages of a given size, and if you take your events, a session's memory is in proportion to
+  the most that `usage()` has counted at one time. A reference counts once however many handles you
+  keep for it, so release the ones in events.
 
 ## Cancelling, and timeouts
 To give a call a time limit, cancel it when your own timer runs out.
@@ -267,6 +270,8 @@ call doesn't have two messages waiting.
 - That a burst of messages costs time and memory in proportion to its size, whichever of several
   kinds of chain or queue the peer has piled up first (tests/floods.tests). The exceptions are the
   steps that are listed below.
+- That memory stays in proportion to the highest usage, as several kinds of load are put on
+  references and taken off again (tests/memory.tests and test/memory.stet).
 - The rest of `usage()`. Throughout the random runs, its calls, imports and exports have to equal a
   count that's kept from the messages and events (tests/ledger.tests). Its references and flushes
   are checked against bounds there, and exactly in a few examples.

@@ -71,7 +71,7 @@ fn Backlog.pop_back(edit self) -> Item? {
 }
 
 // Takes a call out for good, wherever it stands. Sweeping only once half of the items are gone
-// keeps the average cost constant.
+// keeps the average cost constant. It frees their room too, which `usage` doesn't count.
 pub fn Backlog.remove(edit self, id: CallId) {
   claim @in_order() == (old self).in_order().filter(item => item != :call(id))
 
@@ -80,6 +80,7 @@ pub fn Backlog.remove(edit self, id: CallId) {
   if 2 * @removed.count() > @items.size {
     removed = replace(edit @removed, :empty)
     @items.retain(item => is_waiting(item, removed))
+    @items.shrink_to_fit()
   }
 }
 

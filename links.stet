@@ -1,11 +1,12 @@
 // Which reference waits on which. Each has at most one link, and no chain of links is ever a loop,
 // which is what keeps a promise from resolving to itself.
+import ./small_set { SmallSet }
 
 // Names a reference within one session.
 pub type NodeId = distinct Int
 
 type Next = Map<NodeId, NodeId>
-type Waiters = Map<NodeId, Set<NodeId>>
+type Waiters = Map<NodeId, SmallSet<NodeId>>
 
 // A search of more steps than this makes the index of waiters worth its cost.
 const long_search = 16
@@ -43,7 +44,7 @@ pub fn Links.waiters_of(edit self, to: NodeId) -> List<NodeId> {
   claim identical(self, Links { ..old self, waiters: @waiters })
 
   if @waiters.is_empty() { @waiters = index_of(@next) }
-  if @waiters.get(to) is some(ids) { ids.keys() } else { [] }
+  if @waiters.get(to) is some(ids) { ids.members() } else { [] }
 }
 
 // Returns a new id, linked to `to` if that's given. Nothing leads to a new id, so unlike `link`
@@ -114,9 +115,9 @@ fn Links.search(self, start: NodeId, goal: NodeId) -> Search {
     if @waiters.is_empty() or behind == start { continue }
     proof arrives_by_a_link(@next, start, behind, most)
     if @waiters.get(behind) is some(ids) {
-      if listed + ids.size > steps { continue }
-      listed += ids.size
-      unvisited.append(ids.keys())
+      if listed + ids.count() > steps { continue }
+      listed += ids.count()
+      unvisited.append(ids.members())
     }
 
     behind = unvisited.pop() else return :ruled_out(steps)
@@ -179,18 +180,27 @@ fn set_link(edit next: Next, edit waiters: Waiters, from: NodeId, to: NodeId?) {
   previous = if to is some(target) { next.put(from, target) } else { next.swap_remove(from) }
   if waiters.is_empty() { return }
   if previous is some(target) and edit waiters.get(target) is some(ids) {
-    ids.swap_remove(from)
-    if ids.is_empty() { waiters.swap_remove(target) }
+    ids.remove(from)
+    if ids.count() == 0 { waiters.swap_remove(target) }
   }
 
-  if to is some(target) { waiters.get_or_insert(target, Set()).add(from) }
+  if to is some(target) { waiters.get_or_insert(target, :empty).add(from) }
 }
 
 fn index_of(next: Next) -> Waiters {
   claim is_index_of(result, next)
 
   var waiters: Waiters = Map()
-  for from, to in next { waiters.get_or_insert(to, Set()).add(from) }
+  for from, to in next {
+    invariant every done: NodeId {
+      if next.get(done) is some(target) and not _rest.has(done) {
+        waiters.get(target) is some(ids) and ids.has(done)
+      }
+    }
+
+    waiters.get_or_insert(to, :empty).add(from)
+  }
+
   waiters
 }
 

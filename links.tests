@@ -42,7 +42,8 @@ test "the index holds the links and nothing else, and goes with them" (changes: 
 
     for id in ids {
       waiters = Set.of(ids.filter(other => links.get(other) == id))
-      expect links.waiters.get(id) == if waiters.is_empty() { none } else { some(waiters) }
+      indexed = links.waiters.get(id).map(found => Set.of(found.members()))
+      expect indexed == if waiters.is_empty() { none } else { some(waiters) }
     }
   }
 

@@ -68,7 +68,7 @@ fn compare<E>(name: Str, run: fn(Bool) fails E) fails E {
   run(false)
   without = peak_memory()
   run(true)
-  Console.print("{name}: {peak_memory() >> 20} MB, against {without >> 20} MB")
+  Console.print("{name}: {peak_memory() >> 10} KB, against {without >> 10} KB")
   check(peak_memory() <= 2 * without, "{name} to take at most twice the memory")
 }
 
