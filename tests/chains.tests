@@ -1,0 +1,76 @@
+// What it costs when one promise leads to the next, many times over.
+import pipelining { Invocation, Resolver }
+import ./helpers { Side, carry }
+
+const steps = 2_000
+
+data Tally { messages: Int = 0, returned: Int = 0, reads: Int = 0, most_references: Int = 0 }
+
+// Takes a side's events, answers the reads, and returns the other invocations.
+fn serve(edit side: Side, edit tally: Tally) -> List<Invocation<Text, Text>> {
+  var others = List<Invocation<Text, Text>>()
+  while side.next_event() is some(event) {
+    match event {
+      :invoked(call) if call.body == "read" => {
+        expect call.object == "file"
+        tally.reads += 1
+        side.answer(call.reply, "")
+      }
+      :invoked(call) => others.push(call)
+      :returned(_, answer) => {
+        tally.returned += 1
+        for ref in answer.refs { side.release(ref) }
+      }
+      :failed(..) | :cancelled(_) => panic("expected every call to return")
+      :released(_) => {}
+    }
+  }
+
+  tally.most_references = max(tally.most_references, side.usage().references)
+  others
+}
+
+fn call_and_read(edit client: Side, body: Str) {
+  disk = client.peer_root()
+  file = client.promised(client.call(disk, body))
+  _ = client.call(file, "read")
+  for ref in [disk, file] { client.release(ref) }
+}
+
+// Carries messages and takes events until there are none. Returns the server's other invocations.
+fn run_out(
+  edit client: Side,
+  edit server: Side,
+  edit tally: Tally,
+) -> List<Invocation<Text, Text>> {
+  var others = List<Invocation<Text, Text>>()
+  loop {
+    others.append(serve(edit server, edit tally))
+    expect serve(edit client, edit tally).is_empty()
+    carried = carry(edit client, edit server) + carry(edit server, edit client)
+    if carried == 0 { return others }
+    tally.messages += carried
+  }
+}
+
+test "saves that each supersede the last take a few messages each" {
+  var client = Side.new(1), server = Side.new(2, "disk"), tally = Tally {}
+  var previous: Resolver? = none
+  for _ in 0..steps {
+    call_and_read(edit client, "save")
+    [save] = run_out(edit client, edit server, edit tally) else panic("expected one save")
+    (promise, resolver) = server.promise()
+    if replace(edit previous, resolver) is some(last) {
+      server.resolve(last, server.share(promise))
+    }
+
+    server.answer(save.reply, "", [promise])
+    _ = run_out(edit client, edit server, edit tally)
+    expect tally.messages <= 20 * steps and tally.most_references <= 10 * steps
+  }
+
+  server.resolve(previous else panic("there was a save"), server.host("file"))
+  _ = run_out(edit client, edit server, edit tally)
+  expect tally.reads == steps and tally.returned == 2 * steps
+  expect tally.messages <= 20 * steps and tally.most_references <= 10 * steps
+}
