@@ -47,6 +47,7 @@ type World {
   // How many more times a call may be cancelled. With few, most references are still held to the
   // model's exact answer.
   cancels_left: Int = 0,
+  messages: Int = 0,  // How many have been received.
 }
 
 fn World.new(seed: u64, ids: [Int; 2] = [1, 2]) -> World {
@@ -209,6 +210,7 @@ fn World.receive(edit self, side: Int) -> Bool {
   message = @players[side].inbox.pop_front() else return false
   if not @players[side].session.is_closed { @players[side].ledger.note_received(message) }
   @players[side].session.receive(message)
+  @messages += 1
   true
 }
 
@@ -420,6 +422,12 @@ fn World.plan(edit self, side: Int, target: Handle) -> Planned {
   Planned { side, resolver, promise, target }
 }
 
+fn World.carry_out(edit self, plan: Planned) {
+  @model.set(plan.promise, @model.given(plan.target.reference))
+  edit session = @players[plan.side].session
+  session.resolve(plan.resolver, session.share(plan.target.ref))
+}
+
 // Gives a side's newest handle to the other side, and returns that side.
 fn World.pass_newest(edit self, side: Int) -> Int {
   given = @newest(side)
@@ -467,10 +475,8 @@ fn World.play_chain(edit self, take plans: List<Planned>, steps_after: Int) {
   if @cancels_left > 0 { mix.extend([:cancel, :answer, :next_event]) }
   pause = 1 + @rng.below(30)
   for _ in 0..@rng.below(20) { @act(@rng.below(2), :call) }
-  while take_any(edit @rng, edit plans) is some(Planned { side, resolver, promise, target }) {
-    @model.set(promise, @model.given(target.reference))
-    edit session = @players[side].session
-    session.resolve(resolver, session.share(target.ref))
+  while take_any(edit @rng, edit plans) is some(plan) {
+    @carry_out(plan)
     for _ in 0..@rng.below(pause) { @act(@rng.below(2), mix[@rng.below(mix.size)]) }
   }
 
@@ -565,4 +571,77 @@ test "when the connection is lost, calls keep their order and each still ends on
     world.play(seeds.below(50))
     world.wind_down()
   }
+}
+
+// One step of a long chain, which is a promise to resolve or a call to answer.
+type Step = resolve(Planned) | answer(side: Int, reply: Reply, call: Int, target: Handle)
+
+// Plans a step that leads to a side's newest handle. Returns the side whose newest is now that
+// step.
+fn World.plan_step(edit self, side: Int, is_a_call: Bool, edit steps: List<Step>) -> Int {
+  target = @newest(side)
+  if not is_a_call {
+    steps.push(:resolve(@plan(side, target)))
+    return side
+  }
+
+  caller = @rng.below(2)
+  @act(caller, if caller == side { :host } else { :root })
+  @call_newest(caller)
+  @quiesce()
+  (reply, call) = @players[side].replies.pop() else panic("it was just delivered")
+  steps.push(:answer(side, reply, call, target))
+  caller
+}
+
+fn World.take_step(edit self, step: Step) {
+  match step {
+    :resolve(plan) => @carry_out(plan)
+    :answer(side, reply, call, target) => @answer(side, reply, call, [target])
+  }
+}
+
+type Direction = from_the_start | from_the_end | shuffled
+
+// Takes the steps while messages are delivered at a pace of the run's own. Returns how many it took
+// for everything to arrive.
+fn World.messages_for(edit self, take steps: List<Step>, direction: Direction) -> Int {
+  @quiesce()
+  before = @messages
+  if direction is :from_the_start { steps.reverse() }
+  if direction is :shuffled { @rng.shuffle(edit steps) }
+  turns = 1 + @rng.below(3)
+  is_steady = @rng.below(2) == 0
+  var side = @rng.below(2)
+  for step in steps {
+    @take_step(step)
+    for _ in 0..turns {
+      side = 1 - side
+      while (is_steady or @rng.below(8) > 0) and @receive(side) {}
+    }
+  }
+
+  @quiesce()
+  @messages - before
+}
+
+const long_chain = 60
+
+test "a chain on one side takes a few messages for each step that the other has called" (
+  seed: u64,
+) {
+  set_time_limit(120s)
+  var world = World.new(seed), steps = List<Step>()
+  world.act(0, :host)
+  calls_in_two = world.rng.below(3)
+  for _ in 0..long_chain {
+    holder = world.plan_step(0, is_a_call: world.rng.below(2) < calls_in_two, edit steps)
+    handle = world.newest(holder)
+    _ = world.pass_newest(holder)
+    world.keep(holder, world.players[holder].session.share(handle.ref), handle.reference)
+    world.call(1, world.newest(1), [], [])
+  }
+
+  expect world.messages_for(steps, each(Direction.all)) <= 6 * long_chain
+  world.wind_down()
 }
