@@ -53,6 +53,8 @@
   has no root fails with `no_root`.
 - Each `host`, and the root, gets one `released` event, once no reference to it and no unanswered
   call on it is left. The root's comes after `close`.
+- The other side isn't told when a promise of mine resolves to another that I have yet to settle.
+  Its export holds that chain, which counts in my `usage()` until a call through it shortens it.
 - A promise that's never settled keeps its calls waiting, even after `close`.
 - A call that fails with `disconnected` may have been delivered, or may yet be.
 - On `close`, calls that were held behind a flush fail even if their target is local, so that they

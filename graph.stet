@@ -27,7 +27,7 @@ pub data Node<Object: Owned> {
   state: State<Object>,
   holders: Int = 1,
   backlog: Backlog = Backlog.new(),
-  // The exports of a pending promise, each of which is announced when it settles.
+  // The exports that lead to a pending promise, each of which is announced when it settles.
   watchers: SmallSet<ExportId> = :empty,
   // What a cancellation has to find, besides the backlog.
   dependents: SmallSet<Dependent> = :empty,

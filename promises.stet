@@ -53,6 +53,7 @@ fn Session.resolve_node(edit self, promise: NodeId, target: NodeId) {
     @drain(promise, stop)
   }
 
+  if @graph.node(stop).state is :pending { @join_watchers(promise, stop) }
   prove place_of(@graph, promise) == place_of(old @graph, promise)
   @settle(promise, :alias)
 }
@@ -94,6 +95,14 @@ fn Session.join_backlog(edit self, from: NodeId, to: NodeId) {
 
   backlog = @take_backlog(from)
   @graph.node(to).backlog.append(backlog)
+}
+
+// The peer isn't told that a promise now waits on another of this side's, since its calls would
+// come here either way. Along a chain, telling it would take a message for each export at every
+// step.
+fn Session.join_watchers(edit self, from: NodeId, to: NodeId) {
+  watchers = replace(edit @graph.node(from).watchers, :empty)
+  @graph.node(to).watchers.add_all(watchers)
 }
 
 // If `from` has a new route, change its state after this, and not before. One of these calls may

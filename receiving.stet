@@ -93,7 +93,8 @@ fn Session.take_resolution(edit self, id: ExportId, to: Descriptor, is_held: Boo
 
 fn Session.remove_export(edit self, id: ExportId) {
   node = @exports.swap_remove(id) else unchecked()
-  @graph.node(node).watchers.remove(id)
+  stop = @graph.follow(node)
+  @graph.node(stop).watchers.remove(id)
   @graph.drop(node)
 }
 

@@ -46,6 +46,13 @@ pub fn SmallSet.add(edit self, member: T) {
   }
 }
 
+// Only the smaller of the two is moved, or a set that's handed down a long chain would take
+// quadratic time.
+pub fn SmallSet.add_all(edit self, take other: SmallSet<T>) {
+  if other.count() > @count() { swap(edit self, edit other) }
+  for member in other.members() { @add(member) }
+}
+
 pub fn SmallSet.remove(edit self, member: T) {
   claim every other: T { @has(other) == ((old self).has(other) and other != member) }
 

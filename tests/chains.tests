@@ -74,3 +74,17 @@ test "saves that each supersede the last take a few messages each" {
   expect tally.reads == steps and tally.returned == 2 * steps
   expect tally.messages <= 20 * steps and tally.most_references <= 10 * steps
 }
+
+test "an export that's released part of the way along a chain isn't announced" {
+  var client = Side.new(1), server = Side.new(2, "disk"), tally = Tally {}
+  _ = client.call(client.peer_root(), "save")
+  [save] = run_out(edit client, edit server, edit tally) else panic("expected one save")
+  (first, first_resolver) = server.promise()
+  (second, second_resolver) = server.promise()
+  server.answer(save.reply, "", [first])
+  server.resolve(first_resolver, second)
+  _ = run_out(edit client, edit server, edit tally)
+
+  server.resolve(second_resolver, server.host("file"))
+  expect server.next_event() == :released("file") and server.take_messages().is_empty()
+}
