@@ -88,3 +88,27 @@ test "an export that's released part of the way along a chain isn't announced" {
   server.resolve(second_resolver, server.host("file"))
   expect server.next_event() == :released("file") and server.take_messages().is_empty()
 }
+
+test "one call on a result that the sides hand back and forth takes a few messages a step" {
+  var side = Side.new(1, "home"), other = Side.new(2, "disk"), tally = Tally {}, finds = 0
+  call_and_read(edit side, "find")
+  while side.usage().messages > 0 {
+    tally.messages += carry(edit side, edit other)
+    expect tally.messages <= 20 * steps
+    swap(edit side, edit other)
+    for find in serve(edit side, edit tally) {
+      finds += 1
+      found = if finds <= steps {
+        side.promised(side.call(side.peer_root(), "find"))
+      } else {
+        side.host("file")
+      }
+
+      side.answer(find.reply, "", [found])
+    }
+
+    expect serve(edit side, edit tally).is_empty()
+  }
+
+  expect tally.reads == 1 and tally.returned == steps + 2
+}
