@@ -645,3 +645,20 @@ test "a chain on one side takes a few messages for each step that the other has 
   expect world.messages_for(steps, each(Direction.all)) <= 6 * long_chain
   world.wind_down()
 }
+
+test "a chain that crosses the connection takes a few messages a step for one call" (seed: u64) {
+  set_time_limit(120s)
+  var world = World.new(seed), steps = List<Step>(), side = 0
+  world.act(0, :host)
+  calls_in_two = world.rng.below(3)
+  stays_in_four = world.rng.below(2)
+  for _ in 0..long_chain {
+    holder = world.plan_step(side, is_a_call: world.rng.below(2) < calls_in_two, edit steps)
+    if world.rng.below(4) >= stays_in_four { side = 1 - side }
+    if holder != side { _ = world.pass_newest(holder) }
+  }
+
+  world.call(side, world.newest(side), [], [])
+  expect world.messages_for(steps, each(Direction.all)) <= 12 * long_chain
+  world.wind_down()
+}
