@@ -29,6 +29,8 @@
 16. If I take my events, a session's memory is in proportion to the most that `usage()` has counted
     at one time, for messages and bodies of a given size. The handles that I keep are extra. So the
     other side can't make it outgrow the limits that I set on those.
+17. A chain of promises on one side costs messages, time and memory in proportion to its steps and
+    calls. So does one call on a result that the sides hand back and forth.
 
 ## Other rules
 - A promise that would resolve to itself is "rejected" by failing with `cycle`. `resolve` itself

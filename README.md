@@ -173,7 +173,8 @@ fn main() {
 
 When a remote promise turns out to be something of yours, your earlier calls are still travelling to
 the other side and back. So the session holds new calls, and sends a *flush* down the old route.
-When that has come through, the held calls follow, and later ones are delivered directly.
+When that has come through, the held calls follow, and later ones are delivered directly. If the new
+route leaves your side again, and no call has been held, the flush ends where it joins that route.
 
 ## What's proved, and what's tested
 The proofs are about one session, one step at a time, in any state that it can reach. They cover the
@@ -197,10 +198,11 @@ for one that you've answered or refused. It's proved never to skip a `returned` 
     result. And a call that's bound to fail with `cycle` fails instead of going back to that side.
   - Calling a remote promise marks it. If a marked one turns out to lead back here, it holds new
     calls and sends a flush. A flush goes behind the calls that were already sent or held where it
-    goes.
+    goes. One of yours may end at a remote reference instead of being sent to it, but only if its
+    promise then leads straight there, and that reference is marked.
   - Only tested: that a reference keeps its route and its mark between those steps, that a session
-    tells from the messages which promises lead back, that the hold lasts until every earlier call
-    is through, and the order of a reference that's passed on.
+    tells from the messages which promises lead back, that the hold lasts until no earlier call can
+    be overtaken, and the order of a reference that's passed on.
 - **Failure.** Each call of yours is either still open or has exactly one ending in the events,
   until you take that ending. When you reject a promise, every call in its queue has failed for the
   same reason before the method returns, and so does each one that you make later. When a call
@@ -270,6 +272,8 @@ call doesn't have two messages waiting.
 - That a burst of messages costs time and memory in proportion to its size, whichever of several
   kinds of chain or queue the peer has piled up first (tests/floods.tests). The exceptions are the
   steps that are listed below.
+- That a long chain of promises and results takes a few messages a step, if it stays on one side or
+  has only one call travelling along it (tests/simulation.tests and tests/chains.tests).
 - That memory stays in proportion to the highest usage, as several kinds of load are put on
   references and taken off again (tests/memory.tests and test/memory.stet).
 - The rest of `usage()`. Throughout the random runs, its calls, imports and exports have to equal a
@@ -294,5 +298,10 @@ too:
 - `status` walks a chain of resolved promises, without shortening it. Asking after each of 20,000
   resolutions takes about 3 s in all, unless calls through the reference shorten the chain.
 
-A call follows its route one hop at a time. So if a chain's results alternate between the two sides,
-each call is forwarded once for every call ahead of it, and n calls take about 3n² messages.
+A promise that resolves to another unsettled one on its own side costs no message. One call on a
+result that the sides hand back and forth costs about five more messages for each step.
+
+A call follows its route one hop at a time, as does the flush of a reference that holds calls. So if
+a chain's results alternate between the two sides, each call is forwarded once for every call ahead
+of it, and n calls take about 3n² messages. A step through a reference that's being held counts as
+such a hop, for each export that leads there.

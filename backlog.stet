@@ -10,6 +10,7 @@ pub type Backlog {
   items: Deque<Item>,
   // Calls that have been removed, but are still in `items`, since finding one would take a search.
   removed: SmallSet<CallId> = :empty,
+  pub readonly has_had_calls: Bool = false,
 }
 
 pub fn Backlog.new() -> Backlog { Backlog { items: Deque() } }
@@ -33,6 +34,7 @@ pub fn Backlog.push(edit self, item: Item) {
   claim @in_order() == (old self).in_order() + [item]
 
   @items.push_back(item)
+  if item is :call(_) { @has_had_calls = true }
 }
 
 fn Backlog.push_front(edit self, item: Item) {
@@ -40,6 +42,7 @@ fn Backlog.push_front(edit self, item: Item) {
   claim @in_order() == [item] + (old self).in_order()
 
   @items.push_front(item)
+  if item is :call(_) { @has_had_calls = true }
 }
 
 pub fn Backlog.pop(edit self) -> Item? {

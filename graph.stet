@@ -251,6 +251,16 @@ pub fn Graph.follow_past_embargoes(edit self, promise: NodeId) -> NodeId {
   }
 }
 
+// If an embargoed promise leads to `goal` past any embargoes, links it straight there and returns
+// true. Its calls mustn't join one of those, which might later skip the embargo of `goal` itself.
+pub fn Graph.skip_to(edit self, promise: NodeId, goal: NodeId) -> Bool {
+  claim if result { @link_of(promise) == goal }
+
+  if @follow_past_embargoes(promise) != goal { return false }
+  while @next(promise) != goal { @skip(promise) }
+  true
+}
+
 // Makes a node's link skip one step of its chain.
 fn Graph.skip(edit self, from: NodeId) {
   middle = @next(from)

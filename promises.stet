@@ -197,6 +197,32 @@ fn Session.shorten(edit self, promise: NodeId, target: NodeId, turn: Turn) {
   if @graph.doomed.has(stop) { @doom(promise) }
 }
 
+// Sends a flush on to a remote node, unless that node can take over from it. Being marked as used,
+// the node keeps later calls behind all that the flush was behind. Otherwise a route that turns
+// back n times would have n flushes following a call to its end.
+fn Session.pass_flush_on(edit self, flush: Flush, remote: NodeId) {
+  claim @is_closed or @has_passed_flush_on(old self, flush, remote)
+  claim @has_used(remote) and has_same_places(@graph, old @graph)
+
+  can_end = flush.is_ours and @shorten_embargo(flush.embargo, remote)
+  address = @use_remote(remote)
+  if can_end { @end_flush(flush) } else { @send(:flush(address, flush)) }
+}
+
+// Links an embargoed promise straight to `remote`, if that's where it leads, and returns whether it
+// did. One that holds calls is left alone, since its flush is cheaper to forward than they are.
+fn Session.shorten_embargo(edit self, embargo: EmbargoId, remote: NodeId) -> Bool {
+  claim if result {
+    @embargoes.get(embargo) is some(held) and @graph.link_of(held) == remote
+  }
+
+  claim @graph.is_like(old @graph)
+
+  promise = @embargoes.get(embargo) else return false
+  node = @graph.node(promise)
+  node.state is :embargoed and not node.backlog.has_had_calls and @graph.skip_to(promise, remote)
+}
+
 fn Session.end_flush(edit self, flush: Flush) {
   if flush.is_ours { @work.push_back(:lift(flush.embargo)) } else { @send(:flushed(flush.embargo)) }
 }

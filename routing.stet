@@ -81,8 +81,8 @@ fn Session.route(edit self, item: Item, target: NodeId) {
   }
 
   // A flush stays behind the calls that were sent or held ahead of it.
-  claim if item is :flush(flush) and place is some(:peer(address)) and not @is_closed {
-    identical(@outbox.history, old @outbox.history + [:flush(address, flush)])
+  claim if item is :flush(flush) and place is some(:peer(_)) and not @is_closed {
+    @has_passed_flush_on(old self, flush, (old @graph).stop(target))
   }
 
   claim if place is some(:queue(node)) and (old @graph).state_of(node) is some(:embargoed) {
@@ -102,7 +102,8 @@ fn Session.route(edit self, item: Item, target: NodeId) {
   prove place == place_of(@graph, stop)
   match (@graph.node(stop).state, item) {
     (:alias, _) => panic("follow doesn't stop at an alias")
-    (:remote(_), _) => @send_item(item, @use_remote(stop))
+    (:remote(_), :call(id)) => @send_call(id, @use_remote(stop))
+    (:remote(_), :flush(flush)) => @pass_flush_on(flush, stop)
     (:embargoed, _) | (:pending, :call(_)) => {
       @graph.node(stop).backlog.push(item)
       if item is :flush(_) { @held_flushes += 1 }

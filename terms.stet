@@ -447,6 +447,25 @@ spec fn Session.has_embargoed(self, promise: NodeId, old_route: Address) -> Bool
   @graph.state_of(promise) is some(:embargoed) and (is_flushing or @is_closed)
 }
 
+// A flush has been sent to a remote node. Or it's this side's, and is ending because its promise
+// now links straight to that node.
+spec fn Session.has_passed_flush_on(
+  self,
+  before: Session<Object, Body>,
+  flush: Flush,
+  remote: NodeId,
+) -> Bool {
+  is_sent = place_of(before.graph, remote) is some(:peer(address))
+    and identical(@outbox.history, before.outbox.history + [:flush(address, flush)])
+  is_ending = flush.is_ours
+    and @embargoes.get(flush.embargo) is some(promise)
+    and @graph.link_of(promise) == remote
+    and @work.items().has(:lift(flush.embargo))
+    and identical(@outbox.history, before.outbox.history)
+
+  is_sent or is_ending
+}
+
 // The calls that an embargo held have gone on by the new route, in order.
 spec fn Session.has_lifted(self, before: Session<Object, Body>, embargo: EmbargoId) -> Bool {
   promise = before.embargoes.get(embargo) else return true

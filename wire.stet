@@ -20,8 +20,9 @@ pub type Descriptor = object(ExportId) | promise(ExportId) | yours(Address) | br
 pub type EmbargoId = distinct Int
 
 // A marker that's sent down a reference's old route, behind its calls. It waits wherever they
-// would, and ends where they end, which lifts its embargo. `is_ours` is from the point of view of
-// the side that has it, or that sends it.
+// would, and ends where they end, which lifts its embargo. It may end sooner, once it has come back
+// and joined the new route. `is_ours` is from the point of view of the side that has it, or that
+// sends it.
 pub data Flush { embargo: EmbargoId, is_ours: Bool }
 
 pub type Message<Body> =

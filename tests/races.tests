@@ -93,6 +93,33 @@ test "a reference that's passed on during a long flush stays behind its earlier 
   expect story(edit left) == ["root.first", "root.second", "root.third"]
 }
 
+test "a hold that's lifted early doesn't send its calls through one whose flush is ahead" {
+  var left = Side.new(1, "root"), right = Side.new(2, "root")
+  promises = alternating_promises(edit left, edit right, 8)
+  for at in [2, 4] {
+    left.resolve(promises.resolvers[at], left.share(promises.left[at + 1]))
+  }
+
+  for at in [5, 3, 1] {
+    _ = left.call(promises.left[at], "sent {at}")
+    right.resolve(promises.resolvers[at], right.share(promises.right[at + 1]))
+    carry(edit right, edit left)
+    if at > 1 { _ = left.call(promises.left[at], "held {at}") }
+  }
+
+  // The three flushes come back. Two go on to the last promise, and the first promise's ends.
+  left.resolve(promises.resolvers[6], promises.left[7])
+  carry(edit left, edit right)
+  right.resolve(promises.resolvers[7], right.peer_root())
+  carry(edit right, edit left)
+
+  // A held promise skips a step each time that it's passed on, and so gets past the last hold.
+  _ = left.call(promises.left[1], "later 1")
+  for _ in 0..2 { _ = hand_over(edit left, edit right, promises.left[5]) }
+  exchange(edit left, edit right)
+  expect story(edit left).filter(call => call.ends_with("1")) == ["root.sent 1", "root.later 1"]
+}
+
 test "every call into a ring of promises fails" {
   count = each(2, 4, 6)
   for schedule in 0..(1 << schedule_size) {

@@ -646,19 +646,54 @@ test "a chain on one side takes a few messages for each step that the other has 
   world.wind_down()
 }
 
-test "a chain that crosses the connection takes a few messages a step for one call" (seed: u64) {
-  set_time_limit(120s)
-  var world = World.new(seed), steps = List<Step>(), side = 0
-  world.act(0, :host)
-  calls_in_two = world.rng.below(3)
-  stays_in_four = world.rng.below(2)
-  for _ in 0..long_chain {
-    holder = world.plan_step(side, is_a_call: world.rng.below(2) < calls_in_two, edit steps)
-    if world.rng.below(4) >= stays_in_four { side = 1 - side }
-    if holder != side { _ = world.pass_newest(holder) }
+// Plans a chain whose steps are mostly on alternate sides, and makes one call to its start.
+fn World.plan_crossings(edit self, length: Int) -> List<Step> {
+  var steps = List<Step>(), side = 0
+  @act(0, :host)
+  (calls_in_two, stays_in_four) = (@rng.below(3), @rng.below(2))
+  for _ in 0..length {
+    holder = @plan_step(side, is_a_call: @rng.below(2) < calls_in_two, edit steps)
+    if @rng.below(4) >= stays_in_four { side = 1 - side }
+    if holder != side { _ = @pass_newest(holder) }
   }
 
-  world.call(side, world.newest(side), [], [])
+  @call(side, @newest(side), [], [])
+  steps
+}
+
+test "a chain that crosses the connection takes a few messages a step for one call" (seed: u64) {
+  set_time_limit(120s)
+  var world = World.new(seed)
+  steps = world.plan_crossings(long_chain)
   expect world.messages_for(steps, each(Direction.all)) <= 12 * long_chain
   world.wind_down()
+}
+
+// Calls are rare here, so that most embargoes hold none, and are lifted while one is still ahead.
+fn call_behind_a_travelling_call(seed: u64) {
+  var world = World.new(seed)
+  steps = world.plan_crossings(2 + world.rng.below(10))
+  world.focus = 100
+  if world.rng.below(4) == 0 { world.allow_cancelling() }
+  var mix = List.filled(4 + world.rng.below(20), Action.receive)
+  mix.extend([:call, :next_event, :cancel])
+  pause = 1 + world.rng.below(30)
+  for step in reverse steps {
+    world.take_step(step)
+    for _ in 0..world.rng.below(pause) {
+      world.act(world.rng.below(2), mix[world.rng.below(mix.size)])
+    }
+  }
+
+  for _ in 0..60 {
+    world.act(world.rng.below(2), mix[world.rng.below(mix.size)])
+  }
+
+  world.wind_down()
+}
+
+test "calls keep their order when flushes end before the calls ahead of them do" (seed: u64) {
+  set_time_limit(120s)
+  var seeds = random.new(seed)
+  for _ in 0..50 { call_behind_a_travelling_call(u64(seeds.below(1 << 62))) }
 }
