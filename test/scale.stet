@@ -188,6 +188,56 @@ fn chain_through_promises(is_awaited: Bool) {
   check(run_out(edit client, edit server) == all_returned, "every call to return")
 }
 
+// The client calls each of the server's promises, which is then resolved to the next.
+fn exported_promise_chain() {
+  var client = Side.new(1), server = Side.new(2, 0)
+  root = client.peer_root()
+  var last = server.promise()
+  for at in 0..size {
+    file = client.promised(client.call(root, 0))
+    _ = client.call(file, at)
+    client.release(file)
+    _ = carry(edit client, edit server)
+    some(:invoked(invocation)) = server.next_event() else panic("the call was to the root")
+    (promise, resolver) = replace(edit last, server.promise())
+    server.answer(invocation.reply, 0, [promise])
+    server.resolve(resolver, server.share(last.0))
+    _ = carry(edit server, edit client)
+  }
+
+  client.release(root)
+  server.release(last.0)
+  server.resolve(last.1, server.host(0))
+  expected = Tally { invoked: size, returned: 2 * size }
+  check(run_out(edit client, edit server) == expected, "every call to return")
+}
+
+// Each side answers with the result of a call to the other, and one call follows the first result.
+fn result_handed_back_and_forth() {
+  var side = Side.new(1, 0), other = Side.new(2, 0), tally = Tally {}
+  first = result_from_root(edit side)
+  _ = side.call(first, 0)
+  side.release(first)
+  for at in 0..size {
+    _ = carry(edit side, edit other)
+    swap(edit side, edit other)
+    some(:invoked(invocation)) = side.next_event() else panic("the call was to the root")
+    next = if at < size - 1 { result_from_root(edit side) } else { side.host(0) }
+    side.answer(invocation.reply, 0, [next])
+    serve(edit side, edit tally)
+  }
+
+  expected = Tally { invoked: 1, returned: size + 1 }
+  check(run_out(edit side, edit other, tally) == expected, "every call to return")
+}
+
+fn result_from_root(edit side: Side) -> Ref {
+  root = side.peer_root()
+  question = side.call(root, 0)
+  side.release(root)
+  side.promised(question)
+}
+
 // Where calls are when they're cancelled, once their messages have been carried.
 type Queue = promise | events | embargo
 
@@ -273,6 +323,8 @@ fn main() {
   timed("a chain of calls and promises", () => chain_through_promises(is_awaited: false))
   timed("a chain of calls and awaited promises", () => chain_through_promises(is_awaited: true))
   timed("a chain of calls that turns back after a cycle", () => forwarding_after_a_cycle())
+  timed("a chain of exported promises", () => exported_promise_chain())
+  timed("a result that's handed back and forth", () => result_handed_back_and_forth())
   timed("lifting a chain of embargoes", () => lifting_a_chain_of_embargoes())
   timed("cycles among embargoes", () => cycles_among_embargoes())
   timed("cancelling a chain", () => cancelling_a_chain(is_sent: true))

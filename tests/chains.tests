@@ -1,5 +1,5 @@
 // What it costs when one promise leads to the next, many times over.
-import pipelining { Invocation, Resolver }
+import pipelining { Invocation, Ref, Resolver }
 import ./helpers { Side, carry }
 
 const steps = 2_000
@@ -30,11 +30,13 @@ fn serve(edit side: Side, edit tally: Tally) -> List<Invocation<Text, Text>> {
   others
 }
 
-fn call_and_read(edit client: Side, body: Str) {
+// Calls the root, reads the promised result and returns it.
+fn call_and_read(edit client: Side, body: Str) -> Ref {
   disk = client.peer_root()
   file = client.promised(client.call(disk, body))
   _ = client.call(file, "read")
-  for ref in [disk, file] { client.release(ref) }
+  client.release(disk)
+  file
 }
 
 // Carries messages and takes events until there are none. Returns the server's other invocations.
@@ -57,7 +59,7 @@ test "saves that each supersede the last take a few messages each" {
   var client = Side.new(1), server = Side.new(2, "disk"), tally = Tally {}
   var previous: Resolver? = none
   for _ in 0..steps {
-    call_and_read(edit client, "save")
+    client.release(call_and_read(edit client, "save"))
     [save] = run_out(edit client, edit server, edit tally) else panic("expected one save")
     (promise, resolver) = server.promise()
     if replace(edit previous, resolver) is some(last) {
@@ -89,9 +91,11 @@ test "an export that's released part of the way along a chain isn't announced" {
   expect server.next_event() == :released("file") and server.take_messages().is_empty()
 }
 
-test "one call on a result that the sides hand back and forth takes a few messages a step" {
+// Each side answers with the result of a call to the other. The client reads the first result at
+// once, and `later_reads` more times when it has the first answer.
+fn hand_back_and_forth(later_reads: Int) -> Tally {
   var side = Side.new(1, "home"), other = Side.new(2, "disk"), tally = Tally {}, finds = 0
-  call_and_read(edit side, "find")
+  first = call_and_read(edit side, "find")
   while side.usage().messages > 0 {
     tally.messages += carry(edit side, edit other)
     expect tally.messages <= 20 * steps
@@ -105,10 +109,23 @@ test "one call on a result that the sides hand back and forth takes a few messag
       }
 
       side.answer(find.reply, "", [found])
+      if finds == 2 {
+        for _ in 0..later_reads { _ = side.call(first, "read") }
+      }
     }
 
     expect serve(edit side, edit tally).is_empty()
   }
 
+  tally
+}
+
+test "one call on a result that the sides hand back and forth takes a few messages a step" {
+  tally = hand_back_and_forth(later_reads: 0)
   expect tally.reads == 1 and tally.returned == steps + 2
+}
+
+test "calls that are held at the first step aren't forwarded at each of the others" {
+  tally = hand_back_and_forth(later_reads: steps)
+  expect tally.reads == 1 + steps and tally.returned == 2 * steps + 2
 }

@@ -130,6 +130,7 @@ type Burst =
   | recalls
   | recalls_newest_first
   | cancelled_flushes
+  | returned_flushes
 
 fn Flood.send_burst(edit self, burst: Burst, end: Address) {
   refs = List.filled(size, Descriptor.yours(end))
@@ -149,6 +150,13 @@ fn Flood.send_burst(edit self, burst: Burst, end: Address) {
             if burst is :lifts { :flushed(flush.embargo) } else { :flush_cancelled(flush.embargo) }
           )
         }
+      }
+    }
+    :returned_flushes => {
+      elsewhere = @promise().1
+      for message in @side.take_messages() {
+        :flush(_, flush) = message else continue
+        @send(:flush(elsewhere, Flush { ..flush, is_ours: false }))
       }
     }
     :cycles => for _ in 0..size { @cycle() }
