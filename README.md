@@ -253,7 +253,10 @@ for one that you've answered or refused. It's proved never to skip a `returned` 
   proved to refuse exactly those that don't fit its tables, as by naming an export or a question
   that isn't there, or that they show to be still waiting to be taken. It then closes, and ignores
   the rest. An answer or a failure that it accepts ends the call, and a release removes the export.
-  - Only tested: that the tables are right about which ids were in the messages that you've taken.
+  - The tables show each call, answer and failure that's waiting. No method but `take_messages` lets
+    the other side name an export or an embargo that it couldn't name before.
+  - Only tested: that the exports and embargoes which it then can name are those in the messages
+    that you took, and that an answer or a failure stops counting as waiting once it's taken.
 - **Usage.** Its count of messages is exactly how many `take_messages` would return.
 
 ### Checked at run time

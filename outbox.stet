@@ -29,6 +29,9 @@ pub type Outbox<Body: Owned + Copy> {
       @calls.get(question) == at and not @recalled.has(question)
     }
   }
+  claim every entry in @messages {
+    if entry is some(:returned(question, ..) | :failed(question, _)) { @replies.has(question) }
+  }
   claim every question, at in @calls {
     at < @messages.size and @messages[at] is some(:call(id, ..)) and id == question
   }

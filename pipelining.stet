@@ -217,6 +217,9 @@ pub type Session<Object: Owned + Copy, Body: Owned + Copy> {
   claim every question in @outbox.recalled {
     Int(question) <= @last_id and not @calls.has(call_of(question))
   }
+  // Only taking the messages lets the peer name an export or an embargo that it couldn't before.
+  claim @last_id_when_taken <= @last_id
+  claim every method except [take_messages, unfinished] { @has_shown_no_more(old self) }
   // A promise that has failed stays failed.
   claim every method except [unfinished] { @graph.keeps_failures(old @graph) }
   // No long reason gets out, wherever it came from.

@@ -101,6 +101,8 @@ fn Session.join_backlog(edit self, from: NodeId, to: NodeId) {
 // come here either way. Along a chain, telling it would take a message for each export at every
 // step.
 fn Session.join_watchers(edit self, from: NodeId, to: NodeId) {
+  claim @graph.is_like(old @graph)
+
   watchers = replace(edit @graph.node(from).watchers, :empty)
   @graph.node(to).watchers.add_all(watchers)
 }

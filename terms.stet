@@ -513,6 +513,12 @@ spec fn Session.has_shown_embargo(self, embargo: EmbargoId) -> Bool {
   @embargoes.has(embargo) and Int(embargo) <= @last_id_when_taken
 }
 
+spec fn Session.has_shown_no_more(self, before: Session<Object, Body>) -> Bool {
+  (every id: ExportId {
+    before.has_offered(:exported(id)) or not @has_offered(:exported(id))
+  }) and every id: EmbargoId { before.has_shown_embargo(id) or not @has_shown_embargo(id) }
+}
+
 // An import is a promise, or has been released.
 spec fn Session.may_be_promise(self, id: ExportId) -> Bool {
   node = @imports.get(id) else return id <= @last_import
