@@ -306,5 +306,5 @@ result that the sides hand back and forth costs about five more messages for eac
 
 A call follows its route one hop at a time, as does the flush of a reference that holds calls. So if
 a chain's results alternate between the two sides, each call is forwarded once for every call ahead
-of it, and n calls take about 3n² messages. A step through a reference that's being held counts as
-such a hop, for each export that leads there.
+of it, and n calls take about 3n² messages. It's the same if each of your promises is resolved to
+the next by way of the other side, since every export that leads there is then announced again.
