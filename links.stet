@@ -102,6 +102,8 @@ fn Links.search(self, start: NodeId, goal: NodeId) -> Search {
   var behind = goal, unvisited = List<NodeId>(), listed = 0
   while ahead != goal {
     invariant steps <= most and ends_within(@next, ahead, most - steps)
+
+    // If the goal is on the chain at all, it is still ahead.
     invariant leads_to(@next, start, goal, most) == leads_to(@next, ahead, goal, most - steps)
     invariant if leads_to(@next, start, goal, most) {
       leads_to(@next, start, behind, most)
