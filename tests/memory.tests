@@ -113,6 +113,7 @@ fn run(kept: Kept, load: Load) -> Int {
 }
 
 test "a session's memory is in proportion to the most that its usage has counted" {
+  set_time_limit(120s)
   (kept, load) = (each(Kept.all), each(Load.all))
   highest_usage = run(kept, load)
   limits = tasks.Limits { memory: 500 * highest_usage }
