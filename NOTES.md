@@ -10,26 +10,23 @@
    No call hangs on it or circles forever.
 5. A chain of calls, each aimed at the result of the last, takes one round trip, as long as the
    results are on the other side.
-6. Nothing that the other side sends can crash my program or reach an object that I didn't give it.
-7. Once I've released my references and my calls have ended, neither side remembers them, except
-   that a host's side remembers a cancelled invocation until the host answers or refuses it.
+6. Nothing that the other side sends can crash my program, reach an object that I didn't give it,
+   or make use of an id that I haven't yet sent it.
+7. Between honest sides no message is refused, however long either leaves its messages waiting.
 8. A handle from a session with another id is always refused, and the attempt changes nothing.
 9. No event, status or outgoing message ever has a reason of more than 1,024 bytes, and a reason
    within that size arrives unchanged.
 10. Once a cancellation has reached a call, no host is given that call, and a host that's still
-    working on it is told exactly once.
-11. A cancelled call, and each call of mine that my session knows to wait on it, ends exactly once,
-    even if the other side never speaks again. If the other side resolves a promise of its own to
-    my cancelled result, my calls on that promise end when the news arrives, or on `close`.
-12. Cancelling never loses or reorders a call that doesn't depend on the cancelled one.
-13. A call that's cancelled before its message is taken never reaches the other side, whatever
-    that side sends.
-14. Nothing that the other side sends can make use of an id that I haven't yet sent it.
-15. Between honest sides no message is refused, however long either leaves its messages waiting.
-16. If I take my events, a session's memory is in proportion to the most that `usage()` has counted
+    working on it is told exactly once. If the call's message hadn't been taken, it never reaches
+    the other side, whatever that side sends.
+11. Cancelling ends the call, and each call of mine that my session knows to wait on it, even if the
+    other side never speaks again. It never loses or reorders a call that doesn't depend on it.
+12. Once I've released my references and my calls have ended, neither side remembers them, except
+    that a host's side remembers a cancelled invocation until the host answers or refuses it.
+13. If I take my events, a session's memory is in proportion to the most that `usage()` has counted
     at one time, for messages and bodies of a given size. The handles that I keep are extra. So the
     other side can't make it outgrow the limits that I set on those.
-17. A chain of promises on one side costs messages, time and memory in proportion to its steps and
+14. A chain of promises on one side costs messages, time and memory in proportion to its steps and
     calls. So does one call on a result that the sides hand back and forth.
 
 ## Other rules
@@ -41,6 +38,8 @@
 - Releasing a reference doesn't cancel a call. Only `cancel` does.
 - `refuse` and `reject` accept `cancelled`. It spreads as a cancellation does, so the calls that
   wait on it end at once, even if they've been sent.
+- If the other side resolves a promise of its own to my cancelled result, my calls on that promise
+  end when the news arrives, or on `close`.
 - A cancellation follows its call one hop at a time. So if my call comes back to an object of mine,
   I may take its invocation after cancelling it, and then get `cancelled(reply)`.
 - A cancelled call whose message had been taken counts once in `usage()`, and holds its target,
