@@ -1,8 +1,6 @@
 // Cancelling a call, as its caller and its host see it.
 import pipelining { Failure, Usage }
-import ./helpers { Side, carry, events, exchange, invoked, returned, story }
-
-const nothing = Usage { references: 0, calls: 0, imports: 0, exports: 0, flushes: 0, messages: 0 }
+import ./helpers { Side, carry, echo, events, exchange, invoked, nothing, returned, story }
 
 expect "{Failure.cancelled}" == "the call was cancelled"
 
@@ -135,19 +133,18 @@ test "a server never sees a call that was cancelled while it was busy" {
 
 test "a cancellation follows a call that's forwarded back, or held behind a flush" {
   var client = Side.new(1), server = Side.new(2, "disk")
-  echo = client.call(client.peer_root(), "echo", [client.host("log")])
+  echoing = client.call(client.peer_root(), "echo", [client.host("log")])
   carry(edit client, edit server)
-  log = client.promised(echo)
+  log = client.promised(echoing)
   sent = ["1", "2"].map(body => client.call(log, body))
-  invocation = invoked(edit server, "disk.echo")
-  server.answer(invocation.reply, "echoed", invocation.refs)
+  echo(edit server)
   carry(edit server, edit client)
   held = ["3", "4", "5"].map(body => client.call(log, body))
   if each(false, true) { carry(edit client, edit server) }
 
   for question in [sent[0], held[1]] { client.cancel(question) }
   exchange(edit client, edit server)
-  _ = returned(edit client, echo)
+  _ = returned(edit client, echoing)
   for question in [sent[0], held[1]] { expect client.next_event() == :failed(question, :cancelled) }
   expect story(edit client) == ["log.2", "log.3", "log.5"]
 }
@@ -242,13 +239,12 @@ test "a promise that leads to a cancelled result doesn't wait for its flush" {
   var client = Side.new(1), server = Side.new(2, "root")
   opening = client.call(client.host("cache"), "open")
   _ = invoked(edit client, "cache.open")
-  echo = client.call(client.peer_root(), "echo", [client.promised(opening)])
+  echoing = client.call(client.peer_root(), "echo", [client.promised(opening)])
   carry(edit client, edit server)
-  invocation = invoked(edit server, "root.echo")
-  server.answer(invocation.reply, "echoed", invocation.refs)
-  _ = client.call(client.promised(echo), "sent")
+  echo(edit server, "root.echo")
+  _ = client.call(client.promised(echoing), "sent")
   carry(edit server, edit client)
-  echoed = returned(edit client, echo).refs[0]
+  echoed = returned(edit client, echoing).refs[0]
   _ = client.call(echoed, "held")
   if each(false, true) { carry(edit client, edit server) }
 

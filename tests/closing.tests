@@ -1,6 +1,6 @@
 // Losing the connection.
 import pipelining { EmbargoId, ExportId, Failure, Flush, QuestionId }
-import ./helpers { Side, carry, hand_over, invoked, story }
+import ./helpers { Side, carry, echo, hand_over, invoked, story }
 
 const lost: Text = "failed: {Failure.disconnected}"
 
@@ -34,8 +34,7 @@ test "a held call doesn't skip ahead of one that was lost" {
   var client = Side.new(1), server = Side.new(2, "disk")
   cache = client.promised(client.call(client.peer_root(), "echo", [client.host("cache")]))
   carry(edit client, edit server)
-  invocation = invoked(edit server, "disk.echo")
-  server.answer(invocation.reply, "echoed", invocation.refs)
+  echo(edit server)
   _ = client.call(cache, "first")
   carry(edit server, edit client)
   _ = client.call(cache, "second")
@@ -47,8 +46,7 @@ test "a closed session sends nothing, even about a flush that it was holding" {
   var side = Side.new(1, "disk")
   (question, imported) = (QuestionId(1), ExportId(1))
   side.receive(:call(question, :root, "take", [:promise(imported)]))
-  invocation = invoked(edit side, "disk.take")
-  side.answer(invocation.reply, "taken", invocation.refs)
+  echo(edit side, "disk.take")
   side.receive(:resolve(imported, :yours(:root), true))
   side.receive(:flush(:result(question, 0), Flush { embargo: EmbargoId(1), is_ours: true }))
   side.close()

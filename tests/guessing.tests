@@ -1,6 +1,6 @@
 // A peer that guesses what's in a message that hasn't been taken.
 import pipelining { EmbargoId, ExportId, Failure, Flush, Message, ProtocolError, QuestionId }
-import ./helpers { Side, carry, events, invoked, returned, story }
+import ./helpers { Side, carry, echo, events, invoked, returned, story }
 
 const asked = QuestionId(3)
 const given = ExportId(4)
@@ -59,14 +59,13 @@ test "a question's result can be called, and it can be cancelled, while its answ
 
 test "a hold can't be lifted until its flush is taken" {
   var client = Side.new(1), server = Side.new(2, "disk")
-  echo = client.call(client.peer_root(), "echo", [client.host("x")])
-  echoed = client.promised(echo)
+  echoing = client.call(client.peer_root(), "echo", [client.host("x")])
+  echoed = client.promised(echoing)
   a = client.call(echoed, "a")
   server.receive(client.take_messages()[0])
-  invocation = invoked(edit server, "disk.echo")
-  server.answer(invocation.reply, "echoed", invocation.refs)
+  echo(edit server)
   carry(edit server, edit client)
-  _ = returned(edit client, echo)
+  _ = returned(edit client, echoing)
   b = client.call(echoed, "b")
 
   embargo = EmbargoId(7)

@@ -1,7 +1,16 @@
-import pipelining { Answer, Event, Invocation, Question, Ref, Session }
+import pipelining { Answer, Event, Invocation, Question, Ref, Session, Usage }
 
 // In these tests, objects and bodies are both words.
 pub type Side = Session<Text, Text>
+
+pub const nothing = Usage {
+  references: 0,
+  calls: 0,
+  imports: 0,
+  exports: 0,
+  flushes: 0,
+  messages: 0,
+}
 
 pub fn events(edit side: Side) -> List<Event<Text, Text>> {
   var all = List<Event<Text, Text>>()
@@ -25,6 +34,12 @@ pub fn invoked(edit side: Side, expected: Str) -> Invocation<Text, Text> {
   some(:invoked(invocation)) = side.next_event() else panic("expected {expected}")
   expect "{invocation.object}.{invocation.body}" == expected
   invocation
+}
+
+// Takes the next invocation, as `invoked` does, and answers with the references that it was given.
+pub fn echo(edit side: Side, expected: Str = "disk.echo") {
+  invocation = invoked(edit side, expected)
+  side.answer(invocation.reply, "echoed", invocation.refs)
 }
 
 // Takes the next event, which has to be the answer to `question`.

@@ -1,10 +1,10 @@
 // A peer that breaks the protocol, by mistake or on purpose.
 import pipelining { Address, Descriptor, EmbargoId, ExportId, Failure, Flush, Message }
-import pipelining { ProtocolError, Question, QuestionId, Ref, Reply, Resolver, Usage }
+import pipelining { ProtocolError, Question, QuestionId, Ref, Reply, Resolver }
 import random
 import sim
 import ./disclosed { Disclosed }
-import ./helpers { Side, events, story }
+import ./helpers { Side, echo, events, nothing, story }
 import ./ledger { Ledger }
 
 const first = QuestionId(1)
@@ -65,8 +65,7 @@ test "a repeated cancellation tells the host once, and one after `finish` breaks
 test "flushes that a peer piles up behind an embargo show in the usage" {
   var side = Side.new(1, "disk")
   side.receive(:call(first, :root, "take", [:promise(imported)]))
-  some(:invoked(invocation)) = side.next_event() else panic("the call was to the root")
-  side.answer(invocation.reply, "taken", invocation.refs)
+  echo(edit side, "disk.take")
   side.receive(:resolve(imported, :yours(:root), true))
   for _ in 0..5 {
     side.receive(:flush(:result(first, 0), Flush { embargo, is_ours: true }))
@@ -82,8 +81,7 @@ test "passing on a reference exports it once, however many embargoes are ahead o
     side.receive(:resolve(ExportId(id), :promise(ExportId(id + 1)), true))
   }
 
-  some(:invoked(invocation)) = side.next_event() else panic("the call was to the root")
-  side.answer(invocation.reply, "taken", invocation.refs)
+  echo(edit side, "disk.take")
   expect side.usage().exports == 1
 }
 
@@ -288,8 +286,7 @@ fn Siege.end(edit self, secret: Ref) {
   @observe()
   for ref in @refs + [secret] { @side.release(ref) }
   expect @questions.is_empty()
-  expect @side.usage()
-    == Usage { references: 0, calls: 0, imports: 0, exports: 0, flushes: 0, messages: 0 }
+  expect @side.usage() == nothing
 }
 
 test "a lying peer causes no crash, no second ending and no leak" (seed: u64) {

@@ -1,12 +1,6 @@
 // The order of calls while a route gets shorter.
 import pipelining { Question }
-import ./helpers { Side, carry, exchange, hand_over, invoked, returned, story }
-
-// Answers the server's next invocation with the references that it was given.
-fn echo(edit server: Side, expected: Str = "disk.echo") {
-  invocation = invoked(edit server, expected)
-  server.answer(invocation.reply, "echoed", invocation.refs)
-}
+import ./helpers { Side, carry, echo, exchange, hand_over, invoked, returned, story }
 
 fn ask_for_own_cache(edit client: Side) -> Question {
   client.call(client.peer_root(), "echo", [client.host("cache")])

@@ -2,7 +2,7 @@
 import json
 import pipelining { Descriptor, ExportId, Failure, QuestionId, Ref }
 import sim
-import ./helpers { Side, carry, invoked, returned, story }
+import ./helpers { Side, carry, echo, invoked, returned, story }
 
 const long = Failure.refused("x".repeat(50_000))
 const cut = Failure.refused("x".repeat(1024))
@@ -60,16 +60,13 @@ test "a peer can't multiply a long reason by having its references echoed" {
   promised = List.filled(2_000, Descriptor.yours(:result(QuestionId(1), 0)))
   server.receive(:call(QuestionId(1), :root, "echo", [:broken(long)]))
   server.receive(:call(QuestionId(2), :root, "echo", promised))
-  for _ in 0..2 {
-    echo = invoked(edit server, "root.echo")
-    server.answer(echo.reply, "", echo.refs)
-  }
+  for _ in 0..2 { echo(edit server, "root.echo") }
 
   answers = server.take_messages()
   expect answers.sum(answer => json.encode(answer).size) < 2_200_000
   expect answers == [
-    :returned(QuestionId(1), "", [:broken(cut)]),
-    :returned(QuestionId(2), "", List.filled(2_000, Descriptor.broken(cut))),
+    :returned(QuestionId(1), "echoed", [:broken(cut)]),
+    :returned(QuestionId(2), "echoed", List.filled(2_000, Descriptor.broken(cut))),
   ]
 }
 

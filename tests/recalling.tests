@@ -1,9 +1,10 @@
 // Cancelling a call whose message hasn't been taken.
 import pipelining { EmbargoId, Event, ExportId, Failure, Flush, Message, Question, QuestionId, Ref }
 import pipelining { Usage }
-import ./helpers { Side, carry, events, exchange, hand_over, invoked, returned, story }
+import ./helpers {
+  Side, carry, echo, events, exchange, hand_over, invoked, nothing, returned, story,
+}
 
-const nothing = Usage { references: 0, calls: 0, imports: 0, exports: 0, flushes: 0, messages: 0 }
 const cancelled: Text = "failed: {Failure.cancelled}"
 
 // Takes the messages, which all have to be calls, and returns their bodies.
@@ -108,8 +109,7 @@ test "a cancelled call of the other side's isn't passed back" {
   var client = Side.new(1), server = Side.new(2, "disk")
   log = client.promised(client.call(client.peer_root(), "echo", [client.host("log")]))
   carry(edit client, edit server)
-  invocation = invoked(edit server, "disk.echo")
-  server.answer(invocation.reply, "echoed", invocation.refs)
+  echo(edit server)
   first = client.call(log, "first", [client.host("x")])
   _ = client.call(client.promised(first), "waits")
   _ = client.call(log, "second")
@@ -164,11 +164,10 @@ test "the other side hears nothing of a promise that only a cancelled call was g
 test "a flush isn't sent to the result of a call that isn't" {
   var client = Side.new(1, "root"), server = Side.new(2, "root")
   (promise, resolver) = client.promise()
-  echo = client.call(client.peer_root(), "echo", [promise])
+  echoing = client.call(client.peer_root(), "echo", [promise])
   carry(edit client, edit server)
-  invocation = invoked(edit server, "root.echo")
-  server.answer(invocation.reply, "echoed", invocation.refs)
-  echoed = client.promised(echo)
+  echo(edit server, "root.echo")
+  echoed = client.promised(echoing)
   _ = client.call(echoed, "early")
   carry(edit server, edit client)
   _ = client.call(echoed, "held")

@@ -1,6 +1,6 @@
 // Calls between two sessions.
 import pipelining { ExportId, Failure, QuestionId }
-import ./helpers { Side, carry, exchange, hand_over, invoked, returned, story }
+import ./helpers { Side, carry, echo, exchange, hand_over, invoked, returned, story }
 
 test "opening a folder, opening a file and reading it take one round trip" {
   var client = Side.new(1), server = Side.new(2, "disk")
@@ -71,15 +71,14 @@ test "an object that's sent can be called, comes home as itself, and is released
 
 test "a call is forwarded if its target turns out to be the caller's own" {
   var client = Side.new(1), server = Side.new(2, "disk")
-  echo = client.call(client.peer_root(), "echo", [client.host("cache")])
-  get = client.call(client.promised(echo), "get")
+  echoing = client.call(client.peer_root(), "echo", [client.host("cache")])
+  get = client.call(client.promised(echoing), "get")
   carry(edit client, edit server)
-  invocation = invoked(edit server, "disk.echo")
-  server.answer(invocation.reply, "echoed", invocation.refs)
+  echo(edit server)
   exchange(edit client, edit server)
 
   client.answer(invoked(edit client, "cache.get").reply, "hit")
-  _ = returned(edit client, echo)
+  _ = returned(edit client, echoing)
   exchange(edit client, edit server)
   expect returned(edit client, get).body == "hit"
   expect story(edit server) == []
@@ -159,12 +158,11 @@ test "a call that's already circling when its cycle is found is stopped" {
 
 test "a chain that joins a cycle after it's found isn't forwarded either" {
   var side = Side.new(1, "root")
-  (echo, ring, late) = (QuestionId(1), ExportId(1), ExportId(2))
-  side.receive(:call(echo, :root, "echo", [:promise(ring), :promise(late)]))
-  invocation = invoked(edit side, "root.echo")
-  side.answer(invocation.reply, "echoed", invocation.refs)
-  side.receive(:call(QuestionId(2), :result(echo, 0), "circles", []))
-  side.receive(:call(QuestionId(3), :result(echo, 1), "joins", []))
+  (echoing, ring, late) = (QuestionId(1), ExportId(1), ExportId(2))
+  side.receive(:call(echoing, :root, "echo", [:promise(ring), :promise(late)]))
+  echo(edit side, "root.echo")
+  side.receive(:call(QuestionId(2), :result(echoing, 0), "circles", []))
+  side.receive(:call(QuestionId(3), :result(echoing, 1), "joins", []))
   for promise in [ring, late] {
     side.receive(:resolve(promise, :yours(:result(QuestionId(2), 0)), false))
   }

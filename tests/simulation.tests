@@ -3,6 +3,7 @@
 import pipelining { Event, Failure, Message, Question, Ref, Reply, Resolver, Session, Status }
 import pipelining { Usage }
 import random
+import ./helpers { nothing }
 import ./ledger { Ledger }
 import ./model { Model, slots_per_call }
 
@@ -314,8 +315,7 @@ fn World.wind_down(edit self) {
   roots = if @players[0].session.is_closed { 0 } else { 1 }
   expect @model.calls.all(call => call.has_ended) and @released.size == @hosts.size - 2 * roots
   for player in @players {
-    expect player.session.usage()
-      == Usage { references: roots, calls: 0, imports: 0, exports: 0, flushes: 0, messages: 0 }
+    expect player.session.usage() == Usage { ..nothing, references: roots }
   }
 }
 

@@ -1,8 +1,7 @@
 // Each thing that a peer can pile up shows in `usage()`, and goes when the peer lets it go.
 import pipelining { EmbargoId, ExportId, Flush, QuestionId, Usage }
-import ./helpers { Side, carry, invoked, returned, story }
+import ./helpers { Side, carry, invoked, nothing, returned, story }
 
-const nothing = Usage { references: 0, calls: 0, imports: 0, exports: 0, flushes: 0, messages: 0 }
 const only_root = Usage { ..nothing, references: 1 }
 
 test "a call counts on each side until its caller has heard" {
