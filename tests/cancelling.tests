@@ -256,3 +256,84 @@ test "a promise that leads to a cancelled result doesn't wait for its flush" {
   exchange(edit client, edit server)
   expect story(edit client) == [] and story(edit server) == []
 }
+
+test "a refusal with `cancelled` ends the sent calls that wait on it, and any other leaves them" {
+  var client = Side.new(1), server = Side.new(2, "disk")
+  opening = client.call(client.peer_root(), "open")
+  [open] = client.take_messages() else panic("expected one message")
+  :call(opened, ..) = open else panic("expected a call")
+  server.receive(open)
+  failure = each(Failure.cancelled, Failure.refused("locked"))
+  server.refuse(invoked(edit server, "disk.open").reply, failure)
+  reading = client.call(client.promised(opening), "read")
+  [:call(undelivered, ..)] = client.take_messages() else panic("expected one call")
+
+  carry(edit server, edit client)
+  if failure is :cancelled {
+    expect events(edit client) == [:failed(opening, failure), :failed(reading, failure)]
+    expect client.take_messages() == [:finish(opened), :cancel(undelivered)]
+  } else {
+    expect events(edit client) == [:failed(opening, failure)]
+    expect client.take_messages() == [:finish(opened)]
+  }
+}
+
+test "a rejection with `cancelled` ends sent and held calls at once, and any other leaves them" {
+  var client = Side.new(1), server = Side.new(2, "disk")
+  (promise, resolver) = client.promise()
+  echoing = client.call(client.peer_root(), "echo", [promise])
+  carry(edit client, edit server)
+  echoed = client.promised(echoing)
+  a = client.call(echoed, "a")
+  echo(edit server)
+  carry(edit server, edit client)
+  _ = returned(edit client, echoing)
+  b = client.call(echoed, "b")
+  carry(edit client, edit server)
+
+  if each(true, false) {
+    client.reject(resolver, :cancelled)
+    expect events(edit client) == [:failed(a, :cancelled), :failed(b, :cancelled)]
+  } else {
+    client.reject(resolver, :refused("no"))
+    expect story(edit client) == []
+  }
+}
+
+test "once a chain's first answer is taken, the rest is cancelled by its first open call" {
+  var client = Side.new(1), server = Side.new(2, "disk")
+  first = client.call(client.peer_root(), "docs")
+  second = client.call(client.promised(first), "notes.txt")
+  third = client.call(client.promised(second), "read")
+  carry(edit client, edit server)
+  server.answer(invoked(edit server, "disk.docs").reply, "opened", [server.host("docs")])
+  reply = invoked(edit server, "docs.notes.txt").reply
+  exchange(edit client, edit server)
+  _ = returned(edit client, first)
+
+  expect client.cancel(first) fails :question_is_over
+  expect story(edit client) == []
+  client.cancel(second)
+  expect events(edit client) == [:failed(second, :cancelled), :failed(third, :cancelled)]
+  carry(edit client, edit server)
+  expect events(edit server) == [:cancelled(reply)]
+}
+
+test "the other side's copy of a promised result goes on working if the answer came first" {
+  var client = Side.new(1), server = Side.new(2, "disk")
+  disk = client.peer_root()
+  opening = client.call(disk, "open")
+  opened = client.promised(opening)
+  _ = client.call(disk, "index", [client.share(opened)])
+  carry(edit client, edit server)
+  (open, index) = (invoked(edit server, "disk.open"), invoked(edit server, "disk.index"))
+  server.answer(open.reply, "opened", [server.host("y")])
+
+  client.cancel(opening)
+  exchange(edit client, edit server)
+  expect events(edit client) == [:failed(opening, :cancelled)]
+  expect client.status(opened) == :broken(:cancelled)
+  expect story(edit server) == [] and server.status(index.refs[0]) == :local("y")
+  _ = server.call(index.refs[0], "read")
+  expect story(edit server) == ["y.read"]
+}

@@ -50,6 +50,41 @@ test "a question can't be finished until its answer is taken" {
   }
 }
 
+test "a question can't be finished until its failure is taken" {
+  var server = Side.new(2, "disk")
+  server.receive(:call(theirs, :root, "open", []))
+  server.refuse(invoked(edit server, "disk.open").reply, :refused("locked"))
+  if each(false, true) {
+    _ = server.take_messages()
+    expect server.receive(:finish(theirs)) succeeds
+  } else {
+    expect server.receive(:finish(theirs)) fails :finished_early(theirs)
+  }
+}
+
+test "a promise can be called while its resolution waits, but what that exports can't" {
+  var client = Side.new(1)
+  (promise, resolver) = client.promise()
+  _ = client.call(client.peer_root(), "keep", [promise])
+  [:call(_, _, _, [:promise(promised)])] = client.take_messages() else panic("expected a call")
+  client.resolve(resolver, client.host("x"))
+  var leaked = copy client
+  [:resolve(_, :object(resolved), _)] = leaked.take_messages() else panic("expected a resolution")
+  is_taken = each(false, true)
+  if is_taken { _ = client.take_messages() }
+
+  client.receive(:call(theirs, :exported(promised), "a", []))
+  expect story(edit client) == ["x.a"]
+  guess: Message<Text> = :call(QuestionId(2), :exported(resolved), "b", [])
+  if is_taken {
+    client.receive(guess)
+    expect story(edit client) == ["x.b"]
+  } else {
+    expect client.receive(guess) fails :unknown_export(resolved)
+    expect story(edit client) == ["failed: {Failure.disconnected}"]
+  }
+}
+
 test "a question's result can be called, and it can be cancelled, while its answer waits" {
   var server = server_with_an_answer_waiting()
   server.receive(:call(QuestionId(2), :result(theirs, 0), "read", []))

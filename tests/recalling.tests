@@ -187,6 +187,21 @@ test "a flush isn't sent to the result of a call that isn't" {
   expect story(edit client) == [] and client.usage().calls == 0
 }
 
+test "a call that's never sent still has later calls wait for a flush" {
+  var client = Side.new(1), server = Side.new(2, "disk")
+  echoed = client.promised(client.call(client.peer_root(), "echo", [client.host("x")]))
+  carry(edit client, edit server)
+  client.cancel(client.call(echoed, "a"))
+  echo(edit server)
+  carry(edit server, edit client)
+  _ = client.call(echoed, "b")
+  expect client.status(echoed) == :unresolved
+  expect story(edit client) == [cancelled, "returned echoed"]
+
+  exchange(edit client, edit server)
+  expect story(edit client) == ["x.b"]
+}
+
 const theirs = QuestionId(1)
 const imported = ExportId(1)
 

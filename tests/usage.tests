@@ -1,6 +1,6 @@
 // Each thing that a peer can pile up shows in `usage()`, and goes when the peer lets it go.
 import pipelining { EmbargoId, ExportId, Flush, QuestionId, Usage }
-import ./helpers { Side, carry, invoked, nothing, returned, story }
+import ./helpers { Side, carry, events, exchange, invoked, nothing, returned, story }
 
 const only_root = Usage { ..nothing, references: 1 }
 
@@ -82,4 +82,28 @@ test "a call's message isn't counted once it's cancelled" {
   expect client.usage().messages == 3
   client.cancel(questions[1])
   expect client.usage().messages == 2
+}
+
+test "a chain of promises counts at its own side until a call through it shortens it" {
+  var client = Side.new(1), server = Side.new(2, "disk")
+  opening = client.call(client.peer_root(), "open")
+  carry(edit client, edit server)
+  promises = List.filled_by(3, _ => server.promise())
+  server.answer(invoked(edit server, "disk.open").reply, "opened", [promises[0].0])
+  exchange(edit client, edit server)
+  file = returned(edit client, opening).refs[0]
+  for at in 1..3 { server.resolve(promises[at - 1].1, promises[at].0) }
+  expect server.usage() == Usage { ..nothing, references: 4, exports: 1 }
+  expect client.status(file) == :unresolved
+
+  reading = client.call(file, "read")
+  carry(edit client, edit server)
+  expect server.usage() == Usage { ..nothing, references: 3, calls: 1, exports: 1 }
+
+  server.reject(promises[2].1, :refused("gone"))
+  messages = server.take_messages()
+  expect messages is [:resolve(..), :failed(..)]
+  for message in messages { client.receive(message) }
+  expect events(edit client) == [:failed(reading, :refused("gone"))]
+  expect client.status(file) == :broken(:refused("gone"))
 }
