@@ -1,6 +1,6 @@
 // Small worlds, in which every order of delivery is tried.
 import pipelining { Failure, Misuse, Ref, Resolver }
-import ./helpers { Side, carry, exchange, hand_over, story }
+import ./helpers { Side, carry, events, exchange, hand_over, invoked, story }
 
 // Promises that alternate between the sides. Each side has all of them.
 data Promises { left: List<Ref> = [], right: List<Ref> = [], resolvers: List<Resolver> = [] }
@@ -118,6 +118,46 @@ test "a hold that's lifted early doesn't send its calls through one whose flush 
   for _ in 0..2 { _ = hand_over(edit left, edit right, promises.left[5]) }
   exchange(edit left, edit right)
   expect story(edit left).filter(call => call.ends_with("1")) == ["root.sent 1", "root.later 1"]
+}
+
+// The left's cancellation crosses the right's answer. So the end of the chain is broken at the
+// left, where it cuts flushes short, but works at the right, where their embargoes are.
+test "a flush that a cancellation cuts short doesn't let calls overtake" {
+  var left = Side.new(1, "root"), right = Side.new(2, "root")
+  promises = alternating_promises(edit left, edit right, 5)
+  opening = left.call(left.peer_root(), "open")
+  carry(edit left, edit right)
+  reply = invoked(edit right, "root.open").reply
+
+  // At the right, "first" waits behind an embargo on promise 2, whose flush has a long way to go.
+  for at in [0, 2] { _ = right.call(promises.right[at], "sent") }
+  left.resolve(promises.resolvers[2], promises.left[3])
+  carry(edit left, edit right)
+  first = right.call(promises.right[2], "first")
+  for at in [3, 1] {
+    right.resolve(promises.resolvers[at], promises.right[at + 1])
+  }
+
+  left.resolve(promises.resolvers[0], promises.left[1])
+  carry(edit right, edit left)
+
+  left.resolve(promises.resolvers[4], left.promised(opening))
+  right.answer(reply, "opened", [right.host("file")])
+  left.cancel(opening)
+  carry(edit left, edit right)
+
+  // "second" waits behind an embargo on promise 0, which skips past promise 2 as it's passed on.
+  // Its flush should wait behind "first", but is cut short before it gets there. If that lifted the
+  // embargo, "second" would reach the file ahead of "first".
+  second = right.call(promises.right[0], "second")
+  for _ in 0..2 {
+    _ = right.call(right.peer_root(), "keep", [right.share(promises.right[0])])
+  }
+
+  exchange(edit left, edit right)
+  seen = events(edit right)
+  expect not seen.any(event => event is :invoked(_))
+  for call in [first, second] { expect seen.has(:failed(call, :cancelled)) }
 }
 
 test "every call into a ring of promises fails" {

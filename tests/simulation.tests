@@ -496,7 +496,8 @@ test "long chains and rings of promises and results do what the model says" (see
   }
 }
 
-fn cancel_as_chains_are_answered(seed: u64) {
+test "calls keep their order along a chain whose end is answered as it's cancelled" (seed: u64) {
+  set_time_limit(120s)
   var seeds = random.new(seed)
   for _ in 0..50 {
     var world = World.new(u64(seeds.below(1 << 62)))
@@ -516,15 +517,6 @@ fn cancel_as_chains_are_answered(seed: u64) {
 
     world.wind_down()
   }
-}
-
-test "calls keep their order along a chain whose end is answered as it's cancelled" (seed: u64) {
-  set_time_limit(120s)
-  cancel_as_chains_are_answered(seed)
-}
-
-test "a flush that a cancellation cuts short doesn't let calls overtake" {
-  cancel_as_chains_are_answered(10)
 }
 
 // One side can't send for a while, as both go on. It ends the wait by cancelling a few calls.
