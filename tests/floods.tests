@@ -1,53 +1,21 @@
 // A peer piles something up, and then sends a burst of messages at the far end of the pile.
 // Whatever the two are, the session's work and memory have to grow with their sum, and not their
 // product.
-import pipelining { Address, Descriptor, ExportId, Flush, EmbargoId, Message, Failure, QuestionId }
+import pipelining { Address, Descriptor, EmbargoId, ExportId, Flush }
 import sim
 import tasks
 import ./helpers { Side }
+import ./peer { Peer, long_reason }
 
 const size = 2_000
-const long_reason = Failure.refused("x".repeat(25 * size))
 
-type Flood { side: Side, last_id: Int = 0, questions: List<QuestionId> = [] }
-
-fn Flood.new_id(edit self) -> Int {
-  @last_id += 1
-  @last_id
-}
-
-// The session's user answers "echo" with its own references, refuses "refuse" at length, and leaves
-// other calls unanswered.
-fn Flood.send(edit self, take message: Message<Text>) {
-  @side.receive(message)
-  while @side.next_event() is some(event) {
-    :invoked(call) = event else continue
-    if call.body == "echo" { @side.answer(call.reply, "", call.refs) }
-    if call.body == "refuse" { @side.refuse(call.reply, long_reason) }
-  }
-}
-
-// Makes a call, and returns the address of its result.
-fn Flood.call(edit self, target: Address, body: Str, refs: [Descriptor] = []) -> ignorable Address {
-  question = QuestionId(@new_id())
-  @questions.push(question)
-  @send(:call(question, target, body, refs))
-  :result(question, 0)
-}
-
-// Gives the session a promise, and returns it along with an address that leads to it.
-fn Flood.promise(edit self) -> (ExportId, Address) {
-  id = ExportId(@new_id())
-  (id, @call(:root, "echo", [:promise(id)]))
-}
-
-fn Flood.chain_of_calls(edit self, start: Address) -> Address {
+fn Peer.chain_of_calls(edit self, start: Address) -> Address {
   var end = start
   for _ in 0..size { end = @call(end, "wait") }
   end
 }
 
-fn Flood.chain_of_promises(edit self, is_held: fn(Int) -> Bool) -> Address {
+fn Peer.chain_of_promises(edit self, is_held: fn(Int) -> Bool) -> Address {
   (first, address) = @promise()
   var last = first
   for at in 0..size {
@@ -56,17 +24,6 @@ fn Flood.chain_of_promises(edit self, is_held: fn(Int) -> Bool) -> Address {
   }
 
   address
-}
-
-fn Flood.embargo(edit self, target: Address) -> ignorable Address {
-  (id, address) = @promise()
-  @send(:resolve(id, :yours(target), true))
-  address
-}
-
-fn Flood.cycle(edit self) {
-  (id, address) = @promise()
-  @send(:resolve(id, :yours(address), false))
 }
 
 type Pile =
@@ -83,7 +40,7 @@ type Pile =
   | recalled_calls
 
 // Returns the far end of the pile.
-fn Flood.pile_up(edit self, pile: Pile) -> Address {
+fn Peer.pile_up(edit self, pile: Pile) -> Address {
   match pile {
     :waiting_calls => @chain_of_calls(:root)
     :forwarded_calls => @chain_of_calls(@promise().1)
@@ -110,7 +67,7 @@ fn Flood.pile_up(edit self, pile: Pile) -> Address {
     :cancelled_calls | :recalled_calls => {
       end = @chain_of_calls(@promise().1)
       if pile is :cancelled_calls { _ = @side.take_messages() }
-      @send(:cancel(@questions[1]))
+      @send(:cancel(@questions.keys()[1]))
       end
     }
   }
@@ -132,7 +89,7 @@ type Burst =
   | cancelled_flushes
   | returned_flushes
 
-fn Flood.send_burst(edit self, burst: Burst, end: Address) {
+fn Peer.send_burst(edit self, burst: Burst, end: Address) {
   refs = List.filled(size, Descriptor.yours(end))
   match burst {
     :calls => for _ in 0..size { @call(end, "wait") }
@@ -164,17 +121,18 @@ fn Flood.send_burst(edit self, burst: Burst, end: Address) {
     :cancels | :cancels_newest_first | :recalls | :recalls_newest_first => {
       @send_burst(:calls, end)
       if burst is :cancels | :cancels_newest_first { _ = @side.take_messages() }
-      if burst is :cancels_newest_first | :recalls_newest_first { @questions.reverse() }
-      for question in copy @questions { @send(:cancel(question)) }
+      var questions = @questions.keys()
+      if burst is :cancels_newest_first | :recalls_newest_first { questions.reverse() }
+      for question in questions { @send(:cancel(question)) }
     }
   }
 }
 
 fn run(pile: Pile, burst: Burst, is_after_a_cycle: Bool) {
-  var flood = Flood { side: Side.new(1, "root") }
-  if is_after_a_cycle { flood.cycle() }
-  flood.send_burst(burst, flood.pile_up(pile))
-  flood.side.close()
+  var peer = Peer {}
+  if is_after_a_cycle { peer.cycle() }
+  peer.send_burst(burst, peer.pile_up(pile))
+  peer.side.close()
 }
 
 test "a flood of messages costs no more than its size" {
