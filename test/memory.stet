@@ -2,15 +2,11 @@
 // that of a run that doesn't.
 import pipelining { QuestionId, Session }
 import unix { Process }
+import ./traffic { check, run_until_quiet }
 
 type Side = Session<Text, Text>
 
-fn check(holds: Bool, what: Str) {
-  if not holds { panic("expected {what}") }
-}
-
-// Acts on one side's events and carries its messages. Returns whether there were any of those.
-fn take_turn(edit side: Side, edit other: Side) -> Bool {
+fn serve(edit side: Side) {
   while side.next_event() is some(event) {
     match event {
       :invoked(call) if call.body == "open" => side.answer(call.reply, "", [side.host("file")])
@@ -20,10 +16,6 @@ fn take_turn(edit side: Side, edit other: Side) -> Bool {
       :released(_) => {}
     }
   }
-
-  messages = side.take_messages()
-  for message in messages { other.receive(message) }
-  not messages.is_empty()
 }
 
 fn read_files(keeps_them_open: Bool) {
@@ -32,7 +24,7 @@ fn read_files(keeps_them_open: Bool) {
   for _ in 0..200 {
     file = client.promised(client.call(disk, "open"))
     for _ in 0..10_000 { _ = client.call(file, "read") }
-    while take_turn(edit client, edit server) or take_turn(edit server, edit client) {}
+    run_until_quiet(edit client, edit server, (edit side) => serve(edit side))
     if not keeps_them_open { client.release(file) }
   }
 

@@ -2,6 +2,7 @@
 // at this size, and a quadratic step would take minutes.
 import pipelining { Descriptor, ExportId, QuestionId, Ref, Session }
 import random
+import ./traffic { carry, check, run_until_quiet }
 
 const size = 100_000
 
@@ -9,10 +10,6 @@ const size = 100_000
 type Side = Session<Int, Int>
 
 data Tally { invoked: Int = 0, returned: Int = 0, failed: Int = 0 }
-
-fn check(holds: Bool, what: Str) {
-  if not holds { panic("expected {what}") }
-}
 
 // Answers each call with the references that it was given, or else with a new object.
 fn serve(edit side: Side, edit tally: Tally) {
@@ -34,20 +31,8 @@ fn serve(edit side: Side, edit tally: Tally) {
   }
 }
 
-fn carry(edit from: Side, edit to: Side) -> Bool {
-  messages = from.take_messages()
-  for message in messages { to.receive(message) }
-  not messages.is_empty()
-}
-
 fn run_out(edit client: Side, edit server: Side, take tally: Tally = Tally {}) -> Tally {
-  loop {
-    serve(edit client, edit tally)
-    has_sent = carry(edit client, edit server)
-    serve(edit server, edit tally)
-    if not carry(edit server, edit client) and not has_sent { break }
-  }
-
+  run_until_quiet(edit client, edit server, (edit side) => serve(edit side, edit tally))
   for usage in [client.usage(), server.usage()] {
     check(usage.references <= 1 and usage.calls + usage.imports + usage.exports == 0, "no leak")
   }
@@ -130,10 +115,10 @@ fn wide_embargo() {
   var client = Side.new(1), server = Side.new(2, 0), tally = Tally {}
   root = client.peer_root()
   own = client.promised(client.call(root, 0, [client.host(0)]))
-  _ = carry(edit client, edit server)
+  carry(edit client, edit server)
   serve(edit server, edit tally)
   for body in 1..size {
-    if body == size / 2 { _ = carry(edit server, edit client) }
+    if body == size / 2 { carry(edit server, edit client) }
     _ = client.call(own, body)
   }
 
@@ -197,12 +182,12 @@ fn exported_promise_chain() {
     file = client.promised(client.call(root, 0))
     _ = client.call(file, at)
     client.release(file)
-    _ = carry(edit client, edit server)
+    carry(edit client, edit server)
     some(:invoked(invocation)) = server.next_event() else panic("the call was to the root")
     (promise, resolver) = replace(edit last, server.promise())
     server.answer(invocation.reply, 0, [promise])
     server.resolve(resolver, server.share(last.0))
-    _ = carry(edit server, edit client)
+    carry(edit server, edit client)
   }
 
   client.release(root)
@@ -219,7 +204,7 @@ fn result_handed_back_and_forth() {
   _ = side.call(first, 0)
   side.release(first)
   for at in 0..size {
-    _ = carry(edit side, edit other)
+    carry(edit side, edit other)
     swap(edit side, edit other)
     some(:invoked(invocation)) = side.next_event() else panic("the call was to the root")
     next = if at < size - 1 { result_from_root(edit side) } else { side.host(0) }
@@ -246,7 +231,7 @@ fn cancelling_in_a_queue(queue: Queue) {
   var client = Side.new(1), server = Side.new(2, 0), tally = Tally {}
   root = client.peer_root()
   target = client.promised(client.call(root, 0, [client.host(0)]))
-  _ = carry(edit client, edit server)
+  carry(edit client, edit server)
   _ = client.call(target, 0)
 
   some(:invoked(invocation)) = server.next_event() else panic("the call was to the root")
@@ -259,13 +244,13 @@ fn cancelling_in_a_queue(queue: Queue) {
   }
 
   server.answer(invocation.reply, 0, [server.share(answer)])
-  _ = carry(edit server, edit client)
+  carry(edit server, edit client)
   var unwanted = List.filled_by(size - 2, _ => client.call(target, -1)), rng = random.new(1)
   _ = client.call(target, 1)
-  _ = carry(edit client, edit server)
+  carry(edit client, edit server)
   rng.shuffle(edit unwanted)
   for question in unwanted { client.cancel(question) }
-  while carry(edit client, edit server) or carry(edit server, edit client) {}
+  while carry(edit client, edit server) > 0 or carry(edit server, edit client) > 0 {}
   if queue is :promise {
     serve(edit client, edit tally)
     check(client.usage().calls == 2 and server.usage().calls == 2, "two calls to be left")
@@ -284,7 +269,7 @@ fn cancelling_a_chain(is_sent: Bool) {
   first = client.call(root, 0)
   client.release(root)
   call_in_a_chain(edit client, client.promised(first), 1)
-  if is_sent { _ = carry(edit client, edit server) }
+  if is_sent { carry(edit client, edit server) }
   client.cancel(first)
   serve(edit client, edit tally)
   check(tally == Tally { failed: size }, "every call to fail at once")

@@ -1,6 +1,7 @@
 // Cancelling a call, as its caller and its host see it.
 import pipelining { Failure, Usage }
-import ./helpers { Side, carry, echo, events, exchange, invoked, nothing, returned, story }
+import /test/traffic { carry }
+import ./helpers { Side, echo, events, exchange, invoked, nothing, returned, story }
 
 expect "{Failure.cancelled}" == "the call was cancelled"
 

@@ -1,6 +1,7 @@
 // What it costs when one promise leads to the next, many times over.
 import pipelining { Invocation, Ref, Resolver }
-import ./helpers { Side, carry }
+import /test/traffic { carry, run_until_quiet }
+import ./helpers { Side }
 
 const steps = 2_000
 
@@ -46,13 +47,13 @@ fn run_out(
   edit tally: Tally,
 ) -> List<Invocation<Text, Text>> {
   var others = List<Invocation<Text, Text>>()
-  loop {
-    others.append(serve(edit server, edit tally))
-    expect serve(edit client, edit tally).is_empty()
-    carried = carry(edit client, edit server) + carry(edit server, edit client)
-    if carried == 0 { return others }
-    tally.messages += carried
-  }
+  messages = run_until_quiet(edit client, edit server, (edit side) => {
+    others.append(serve(edit side, edit tally))
+  })
+
+  tally.messages += messages
+  expect others.all(call => call.object == "disk")
+  others
 }
 
 test "saves that each supersede the last take a few messages each" {

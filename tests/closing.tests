@@ -1,6 +1,7 @@
 // Losing the connection.
 import pipelining { EmbargoId, ExportId, Failure, Flush, QuestionId }
-import ./helpers { Side, carry, echo, hand_over, invoked, story }
+import /test/traffic { carry }
+import ./helpers { Side, echo, hand_over, invoked, story }
 
 const lost: Text = "failed: {Failure.disconnected}"
 

@@ -1,6 +1,7 @@
 // A peer that guesses what's in a message that hasn't been taken.
 import pipelining { EmbargoId, ExportId, Failure, Flush, Message, ProtocolError, QuestionId }
-import ./helpers { Side, carry, echo, events, invoked, returned, story }
+import /test/traffic { carry }
+import ./helpers { Side, echo, events, invoked, returned, story }
 
 const asked = QuestionId(3)
 const given = ExportId(4)

@@ -1,6 +1,7 @@
 // A program with two sessions, which gives one a handle from the other.
 import pipelining { Misuse, Question, Ref, Reply, Resolver }
-import ./helpers { Side, carry, exchange, invoked, story }
+import /test/traffic { carry }
+import ./helpers { Side, exchange, invoked, story }
 
 expect "{Misuse.wrong_session}" == "the handle belongs to another session"
 

@@ -1,4 +1,5 @@
 import pipelining { Answer, Event, Invocation, Question, Ref, Session, Usage }
+import /test/traffic { carry }
 
 // In these tests, objects and bodies are both words.
 pub type Side = Session<Text, Text>
@@ -47,13 +48,6 @@ pub fn returned(edit side: Side, question: Question) -> Answer<Text> {
   some(:returned(answered, answer)) = side.next_event() else panic("expected an answer")
   expect answered == question
   answer
-}
-
-// Carries one side's messages to the other, and returns how many there were.
-pub fn carry(edit from: Side, edit to: Side) -> ignorable Int {
-  messages = from.take_messages()
-  for message in messages { to.receive(message) }
-  messages.size
 }
 
 // Carries messages both ways until there are none.

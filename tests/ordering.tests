@@ -1,6 +1,7 @@
 // The order of calls while a route gets shorter.
 import pipelining { Question }
-import ./helpers { Side, carry, echo, exchange, hand_over, invoked, returned, story }
+import /test/traffic { carry }
+import ./helpers { Side, echo, exchange, hand_over, invoked, returned, story }
 
 fn ask_for_own_cache(edit client: Side) -> Question {
   client.call(client.peer_root(), "echo", [client.host("cache")])

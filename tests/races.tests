@@ -1,6 +1,7 @@
 // Small worlds, in which every order of delivery is tried.
 import pipelining { Failure, Misuse, Ref, Resolver }
-import ./helpers { Side, carry, events, exchange, hand_over, invoked, story }
+import /test/traffic { carry }
+import ./helpers { Side, events, exchange, hand_over, invoked, story }
 
 // Promises that alternate between the sides. Each side has all of them.
 data Promises { left: List<Ref> = [], right: List<Ref> = [], resolvers: List<Resolver> = [] }

@@ -2,7 +2,8 @@
 import json
 import pipelining { Descriptor, ExportId, Failure, QuestionId, Ref }
 import sim
-import ./helpers { Side, carry, echo, invoked, returned, story }
+import /test/traffic { carry }
+import ./helpers { Side, echo, invoked, returned, story }
 
 const long = Failure.refused("x".repeat(50_000))
 const cut = Failure.refused("x".repeat(1024))

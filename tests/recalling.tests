@@ -1,9 +1,8 @@
 // Cancelling a call whose message hasn't been taken.
 import pipelining { EmbargoId, Event, ExportId, Failure, Flush, Message, Question, QuestionId, Ref }
 import pipelining { Usage }
-import ./helpers {
-  Side, carry, echo, events, exchange, hand_over, invoked, nothing, returned, story,
-}
+import /test/traffic { carry }
+import ./helpers { Side, echo, events, exchange, hand_over, invoked, nothing, returned, story }
 
 const cancelled: Text = "failed: {Failure.cancelled}"
 

@@ -1,6 +1,7 @@
 // Calls between two sessions.
 import pipelining { ExportId, Failure, QuestionId }
-import ./helpers { Side, carry, echo, exchange, hand_over, invoked, returned, story }
+import /test/traffic { carry }
+import ./helpers { Side, echo, exchange, hand_over, invoked, returned, story }
 
 test "opening a folder, opening a file and reading it take one round trip" {
   var client = Side.new(1), server = Side.new(2, "disk")

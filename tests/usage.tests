@@ -1,6 +1,7 @@
 // Each thing that a peer can pile up shows in `usage()`, and goes when the peer lets it go.
 import pipelining { EmbargoId, ExportId, Flush, QuestionId, Usage }
-import ./helpers { Side, carry, events, exchange, invoked, nothing, returned, story }
+import /test/traffic { carry }
+import ./helpers { Side, events, exchange, invoked, nothing, returned, story }
 
 const only_root = Usage { ..nothing, references: 1 }
 
