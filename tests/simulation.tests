@@ -160,6 +160,11 @@ fn World.act(edit self, side: Int, action: Action) {
   }
 }
 
+// Each time, either side takes any action in `mix`.
+fn World.act_at_random(edit self, times: Int, mix: [Action]) {
+  for _ in 0..times { @act(@rng.below(2), mix[@rng.below(mix.size)]) }
+}
+
 // The questions that have ended, though their endings haven't been taken.
 fn Player.ended_questions(self) -> Set<Question> {
   var session = copy @session, ended = Set<Question>()
@@ -302,9 +307,7 @@ fn World.wind_down(edit self) {
   loop {
     @quiesce()
     if @players.all(player => player.replies.is_empty() and player.resolvers.is_empty()) { break }
-    for _ in 0..20 {
-      @act(@rng.below(2), @rng.choice(unblocking) else panic("it has actions"))
-    }
+    @act_at_random(20, [:answer, :resolve, :receive])
   }
 
   for edit player in @players {
@@ -318,8 +321,6 @@ fn World.wind_down(edit self) {
     expect player.session.usage() == Usage { ..nothing, references: roots }
   }
 }
-
-const unblocking: List<Action> = [:answer, :resolve, :receive]
 
 // Each run has its own mix of actions for each side, so some have slow links, some have many
 // promises, and so on.
@@ -347,16 +348,25 @@ fn World.play(edit self, steps: Int) {
   }
 }
 
-test "two sessions do what the model says, however their messages are delayed" (seed: u64) {
-  set_time_limit(120s)
-  is_cancelling = each(false, true)
+// Plays a scenario in each of `count` new worlds, and winds each down.
+fn in_worlds<E>(seed: u64, count: Int, is_cancelling: Bool, scenario: fn(edit World) fails E) {
   var seeds = random.new(seed)
-  for _ in 0..20 {
+  for _ in 0..count {
     var world = World.new(u64(seeds.below(1 << 62)))
     if is_cancelling { world.allow_cancelling() }
-    world.play(seeds.below(600))
+    scenario(edit world)
     world.wind_down()
   }
+}
+
+test "two sessions do what the model says, however their messages are delayed" (seed: u64) {
+  set_time_limit(120s)
+  in_worlds(
+    seed,
+    20,
+    is_cancelling: each(false, true),
+    (edit world) => world.play(world.rng.below(600)),
+  )
 }
 
 test "messages are the same whatever the sessions' ids are" (seed: u64, id: Int, other_id: Int) {
@@ -393,19 +403,12 @@ fn World.tangle(edit self) {
   mix.grow_by(2 + @rng.below(10), :receive)
   for action in [Action.promised, :answer, :next_event] { mix.grow_by(@rng.below(2), action) }
   if @cancels_left > 0 { mix.extend([:cancel, :promised, :answer, :next_event]) }
-  for _ in 0..150 { @act(@rng.below(2), mix[@rng.below(mix.size)]) }
+  @act_at_random(150, mix)
 }
 
 test "tangles of promises do what the model says" (seed: u64) {
   set_time_limit(120s)
-  is_cancelling = each(false, true)
-  var seeds = random.new(seed)
-  for _ in 0..50 {
-    var world = World.new(u64(seeds.below(1 << 62)))
-    if is_cancelling { world.allow_cancelling() }
-    world.tangle()
-    world.wind_down()
-  }
+  in_worlds(seed, 50, is_cancelling: each(false, true), (edit world) => world.tangle())
 }
 
 // A promise that one side will resolve to `target`, at some point in a run.
@@ -474,49 +477,38 @@ fn World.play_chain(edit self, take plans: List<Planned>, steps_after: Int) {
   for action in [Action.promised, :next_event] { mix.grow_by(@rng.below(2), action) }
   if @cancels_left > 0 { mix.extend([:cancel, :answer, :next_event]) }
   pause = 1 + @rng.below(30)
-  for _ in 0..@rng.below(20) { @act(@rng.below(2), :call) }
+  @act_at_random(@rng.below(20), [:call])
   while take_any(edit @rng, edit plans) is some(plan) {
     @carry_out(plan)
-    for _ in 0..@rng.below(pause) { @act(@rng.below(2), mix[@rng.below(mix.size)]) }
+    @act_at_random(@rng.below(pause), mix)
   }
 
-  for _ in 0..steps_after { @act(@rng.below(2), mix[@rng.below(mix.size)]) }
+  @act_at_random(steps_after, mix)
 }
 
 test "long chains and rings of promises and results do what the model says" (seed: u64) {
   set_time_limit(120s)
-  is_cancelling = each(false, true)
-  var seeds = random.new(seed)
-  for run in 0..50 {
-    var world = World.new(u64(seeds.below(1 << 62)))
-    if is_cancelling { world.allow_cancelling() }
+  in_worlds(seed, 50, is_cancelling: each(false, true), (edit world) => {
     world.act(0, :root)
-    world.play_chain(world.plan_chain(is_ring: run % 2 == 0), steps_after: 60)
-    world.wind_down()
-  }
+    world.play_chain(world.plan_chain(is_ring: world.rng.below(2) == 0), steps_after: 60)
+  })
 }
 
 test "calls keep their order along a chain whose end is answered as it's cancelled" (seed: u64) {
   set_time_limit(120s)
-  var seeds = random.new(seed)
-  for _ in 0..50 {
-    var world = World.new(u64(seeds.below(1 << 62)))
+  in_worlds(seed, 50, is_cancelling: false, (edit world) => {
     world.act(0, :root)
     world.call_newest(0)
     world.quiesce()
     question = copy world.players[0].questions.key_at(0)
     (reply, call) = world.players[1].replies.pop() else panic("it was just delivered")
-    world.play_chain(world.plan_chain(is_ring: false), steps_after: seeds.below(60))
+    world.play_chain(world.plan_chain(is_ring: false), steps_after: world.rng.below(60))
 
     world.act(1, :host)
     world.answer(1, reply, call, [world.newest(1)])
     world.cancel(0, question)
-    for _ in 0..100 {
-      world.act(seeds.below(2), [Action.receive, :receive, :next_event, :call][seeds.below(4)])
-    }
-
-    world.wind_down()
-  }
+    world.act_at_random(100, [:receive, :receive, :next_event, :call])
+  })
 }
 
 // One side can't send for a while, as both go on. It ends the wait by cancelling a few calls.
@@ -529,40 +521,31 @@ fn World.back_up(edit self, side: Int) {
 
 test "sessions do what the model says as their connection backs up and clears" (seed: u64) {
   set_time_limit(120s)
-  var seeds = random.new(seed)
-  for run in 0..20 {
-    var world = World.new(u64(seeds.below(1 << 62)))
+  in_worlds(seed, 20, is_cancelling: false, (edit world) => {
     world.act(0, :root)
-    if run % 2 == 0 {
+    if world.rng.below(2) == 0 {
       world.play_chain(world.plan_chain(is_ring: false), steps_after: 0)
     }
 
     world.focus = 3
-    for _ in 0..seeds.below(10) {
-      world.cancels_left = seeds.below(3)
-      world.back_up(seeds.below(2))
-      for _ in 0..seeds.below(20) { world.act(seeds.below(2), :receive) }
+    for _ in 0..world.rng.below(10) {
+      world.cancels_left = world.rng.below(3)
+      world.back_up(world.rng.below(2))
+      world.act_at_random(world.rng.below(20), [:receive])
     }
-
-    world.wind_down()
-  }
+  })
 }
 
 test "when the connection is lost, calls keep their order and each still ends once" (seed: u64) {
   set_time_limit(120s)
-  is_cancelling = each(false, true)
-  var seeds = random.new(seed)
-  for _ in 0..10 {
-    var world = World.new(u64(seeds.below(1 << 62)))
-    if is_cancelling { world.allow_cancelling() }
+  in_worlds(seed, 10, is_cancelling: each(false, true), (edit world) => {
     for side in 0..2 {
-      world.play(seeds.below(300))
+      world.play(world.rng.below(300))
       world.players[side].session.close()
     }
 
-    world.play(seeds.below(50))
-    world.wind_down()
-  }
+    world.play(world.rng.below(50))
+  })
 }
 
 // One step of a long chain, which is a promise to resolve or a call to answer.
@@ -662,30 +645,20 @@ test "a chain that crosses the connection takes a few messages a step for one ca
 }
 
 // Calls are rare here, so that most embargoes hold none, and are lifted while one is still ahead.
-fn call_behind_a_travelling_call(seed: u64) {
-  var world = World.new(seed)
-  steps = world.plan_crossings(2 + world.rng.below(10))
-  world.focus = 100
-  if world.rng.below(4) == 0 { world.allow_cancelling() }
-  var mix = List.filled(4 + world.rng.below(20), Action.receive)
-  mix.extend([:call, :next_event, :cancel])
-  pause = 1 + world.rng.below(30)
-  for step in reverse steps {
-    world.take_step(step)
-    for _ in 0..world.rng.below(pause) {
-      world.act(world.rng.below(2), mix[world.rng.below(mix.size)])
-    }
-  }
-
-  for _ in 0..60 {
-    world.act(world.rng.below(2), mix[world.rng.below(mix.size)])
-  }
-
-  world.wind_down()
-}
-
 test "calls keep their order when flushes end before the calls ahead of them do" (seed: u64) {
   set_time_limit(120s)
-  var seeds = random.new(seed)
-  for _ in 0..50 { call_behind_a_travelling_call(u64(seeds.below(1 << 62))) }
+  in_worlds(seed, 50, is_cancelling: false, (edit world) => {
+    steps = world.plan_crossings(2 + world.rng.below(10))
+    world.focus = 100
+    if world.rng.below(4) == 0 { world.allow_cancelling() }
+    var mix = List.filled(4 + world.rng.below(20), Action.receive)
+    mix.extend([:call, :next_event, :cancel])
+    pause = 1 + world.rng.below(30)
+    for step in reverse steps {
+      world.take_step(step)
+      world.act_at_random(world.rng.below(pause), mix)
+    }
+
+    world.act_at_random(60, mix)
+  })
 }
