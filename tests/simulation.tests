@@ -411,24 +411,53 @@ test "tangles of promises do what the model says" (seed: u64) {
   in_worlds(seed, 50, is_cancelling: each(false, true), (edit world) => world.tangle())
 }
 
-// A promise that one side will resolve to `target`, at some point in a run.
-data Planned { side: Int, resolver: Resolver, promise: Int, target: Handle }
+// One step of a chain. At some point in a run, `side` makes it lead to `target`, and until then no
+// random action settles it.
+data Step { side: Int, duty: Duty, target: Handle }
+
+type Duty = resolve(Resolver, promise: Int) | answer(Reply, call: Int)
 
 fn World.newest(self, side: Int) -> Handle {
   @players[side].handles.last() else panic("it was just made")
 }
 
-// Makes a promise, which becomes the side's newest handle, and which no random action settles.
-fn World.plan(edit self, side: Int, target: Handle) -> Planned {
+// Plans a promise that leads to a side's newest handle, and makes it the newest.
+fn World.plan_promise(edit self, side: Int) -> Step {
+  target = @newest(side)
   @act(side, :promise)
   (resolver, promise) = @players[side].resolvers.pop() else panic("it was just made")
-  Planned { side, resolver, promise, target }
+  Step { side, duty: :resolve(resolver, promise), target }
 }
 
-fn World.carry_out(edit self, plan: Planned) {
-  @model.set(plan.promise, @model.given(plan.target.reference))
-  edit session = @players[plan.side].session
-  session.resolve(plan.resolver, session.share(plan.target.ref))
+// Plans a call that a side answers with its newest handle, and makes the promised result the
+// caller's newest.
+fn World.plan_call(edit self, side: Int, caller: Int) -> Step {
+  target = @newest(side)
+  @act(caller, if caller == side { :host } else { :root })
+  @call_newest(caller)
+  @quiesce()
+  (reply, call) = @players[side].replies.pop() else panic("it was just delivered")
+  Step { side, duty: :answer(reply, call), target }
+}
+
+fn World.carry_out(edit self, step: Step) {
+  match step.duty {
+    :resolve(resolver, promise) => {
+      @model.set(promise, @model.given(step.target.reference))
+      edit session = @players[step.side].session
+      session.resolve(resolver, session.share(step.target.ref))
+    }
+    :answer(reply, call) => @answer(step.side, reply, call, [step.target])
+  }
+}
+
+// Carries out the steps in order, with a pause after each for some of the actions in `mix`.
+fn World.play_steps(edit self, steps: [Step], mix: [Action]) {
+  pause = 1 + @rng.below(30)
+  for step in steps {
+    @carry_out(step)
+    @act_at_random(@rng.below(pause), mix)
+  }
 }
 
 // Gives a side's newest handle to the other side, and returns that side.
@@ -449,48 +478,40 @@ fn World.call_newest(edit self, side: Int) {
 
 // Plans one long chain of promises and results, which crosses the connection again and again. It
 // ends at the first side's newest handle or, if it's a ring, at its own start.
-fn World.plan_chain(edit self, is_ring: Bool) -> List<Planned> {
-  var side = 0, plans: List<Planned> = [@plan(0, @newest(0))]
+fn World.plan_chain(edit self, is_ring: Bool) -> List<Step> {
+  var side = 0, steps: List<Step> = [@plan_promise(0)]
   results = @rng.below(3)
   for _ in 0..@rng.below(10) {
     if @rng.below(5) > 0 { side = @pass_newest(side) }
-    if @rng.below(5) < results {
-      @call_newest(side)
-    } else {
-      plans.push(@plan(side, @newest(side)))
-    }
+    if @rng.below(5) < results { @call_newest(side) } else { steps.push(@plan_promise(side)) }
   }
 
   if is_ring {
     if side == 1 { _ = @pass_newest(side) }
-    plans[0].target = @newest(0)
+    steps[0].target = @newest(0)
   }
 
-  plans
+  steps
 }
 
 // Resolves the promises in any order, while both sides call them and pass them around.
-fn World.play_chain(edit self, take plans: List<Planned>, steps_after: Int) {
+fn World.play_chain(edit self, take steps: List<Step>, actions_after: Int) {
   @focus = 100
   var mix = List.filled(2 + @rng.below(12), Action.receive)
   mix.grow_by(1 + @rng.below(3), :call)
   for action in [Action.promised, :next_event] { mix.grow_by(@rng.below(2), action) }
   if @cancels_left > 0 { mix.extend([:cancel, :answer, :next_event]) }
-  pause = 1 + @rng.below(30)
   @act_at_random(@rng.below(20), [:call])
-  while take_any(edit @rng, edit plans) is some(plan) {
-    @carry_out(plan)
-    @act_at_random(@rng.below(pause), mix)
-  }
-
-  @act_at_random(steps_after, mix)
+  @rng.shuffle(edit steps)
+  @play_steps(steps, mix)
+  @act_at_random(actions_after, mix)
 }
 
 test "long chains and rings of promises and results do what the model says" (seed: u64) {
   set_time_limit(120s)
   in_worlds(seed, 50, is_cancelling: each(false, true), (edit world) => {
     world.act(0, :root)
-    world.play_chain(world.plan_chain(is_ring: world.rng.below(2) == 0), steps_after: 60)
+    world.play_chain(world.plan_chain(is_ring: world.rng.below(2) == 0), actions_after: 60)
   })
 }
 
@@ -502,7 +523,7 @@ test "calls keep their order along a chain whose end is answered as it's cancell
     world.quiesce()
     question = copy world.players[0].questions.key_at(0)
     (reply, call) = world.players[1].replies.pop() else panic("it was just delivered")
-    world.play_chain(world.plan_chain(is_ring: false), steps_after: world.rng.below(60))
+    world.play_chain(world.plan_chain(is_ring: false), actions_after: world.rng.below(60))
 
     world.act(1, :host)
     world.answer(1, reply, call, [world.newest(1)])
@@ -524,7 +545,7 @@ test "sessions do what the model says as their connection backs up and clears" (
   in_worlds(seed, 20, is_cancelling: false, (edit world) => {
     world.act(0, :root)
     if world.rng.below(2) == 0 {
-      world.play_chain(world.plan_chain(is_ring: false), steps_after: 0)
+      world.play_chain(world.plan_chain(is_ring: false), actions_after: 0)
     }
 
     world.focus = 3
@@ -548,32 +569,12 @@ test "when the connection is lost, calls keep their order and each still ends on
   })
 }
 
-// One step of a long chain, which is a promise to resolve or a call to answer.
-type Step = resolve(Planned) | answer(side: Int, reply: Reply, call: Int, target: Handle)
-
 // Plans a step that leads to a side's newest handle. Returns the side whose newest is now that
 // step.
 fn World.plan_step(edit self, side: Int, is_a_call: Bool, edit steps: List<Step>) -> Int {
-  target = @newest(side)
-  if not is_a_call {
-    steps.push(:resolve(@plan(side, target)))
-    return side
-  }
-
-  caller = @rng.below(2)
-  @act(caller, if caller == side { :host } else { :root })
-  @call_newest(caller)
-  @quiesce()
-  (reply, call) = @players[side].replies.pop() else panic("it was just delivered")
-  steps.push(:answer(side, reply, call, target))
-  caller
-}
-
-fn World.take_step(edit self, step: Step) {
-  match step {
-    :resolve(plan) => @carry_out(plan)
-    :answer(side, reply, call, target) => @answer(side, reply, call, [target])
-  }
+  owner = if is_a_call { @rng.below(2) } else { side }
+  steps.push(if is_a_call { @plan_call(side, caller: owner) } else { @plan_promise(side) })
+  owner
 }
 
 type Direction = from_the_start | from_the_end | shuffled
@@ -589,7 +590,7 @@ fn World.messages_for(edit self, take steps: List<Step>, direction: Direction) -
   is_steady = @rng.below(2) == 0
   var side = @rng.below(2)
   for step in steps {
-    @take_step(step)
+    @carry_out(step)
     for _ in 0..turns {
       side = 1 - side
       while (is_steady or @rng.below(8) > 0) and @receive(side) {}
@@ -610,10 +611,10 @@ test "a chain on one side takes a few messages for each step that the other has 
   world.act(0, :host)
   calls_in_two = world.rng.below(3)
   for _ in 0..long_chain {
-    holder = world.plan_step(0, is_a_call: world.rng.below(2) < calls_in_two, edit steps)
-    handle = world.newest(holder)
-    _ = world.pass_newest(holder)
-    world.keep(holder, world.players[holder].session.share(handle.ref), handle.reference)
+    owner = world.plan_step(0, is_a_call: world.rng.below(2) < calls_in_two, edit steps)
+    handle = world.newest(owner)
+    _ = world.pass_newest(owner)
+    world.keep(owner, world.players[owner].session.share(handle.ref), handle.reference)
     world.call(1, world.newest(1), [], [])
   }
 
@@ -627,9 +628,9 @@ fn World.plan_crossings(edit self, length: Int) -> List<Step> {
   @act(0, :host)
   (calls_in_two, stays_in_four) = (@rng.below(3), @rng.below(2))
   for _ in 0..length {
-    holder = @plan_step(side, is_a_call: @rng.below(2) < calls_in_two, edit steps)
+    owner = @plan_step(side, is_a_call: @rng.below(2) < calls_in_two, edit steps)
     if @rng.below(4) >= stays_in_four { side = 1 - side }
-    if holder != side { _ = @pass_newest(holder) }
+    if owner != side { _ = @pass_newest(owner) }
   }
 
   @call(side, @newest(side), [], [])
@@ -653,12 +654,7 @@ test "calls keep their order when flushes end before the calls ahead of them do"
     if world.rng.below(4) == 0 { world.allow_cancelling() }
     var mix = List.filled(4 + world.rng.below(20), Action.receive)
     mix.extend([:call, :next_event, :cancel])
-    pause = 1 + world.rng.below(30)
-    for step in reverse steps {
-      world.take_step(step)
-      world.act_at_random(world.rng.below(pause), mix)
-    }
-
+    world.play_steps(steps.reversed(), mix)
     world.act_at_random(60, mix)
   })
 }
