@@ -1,5 +1,6 @@
-// Checks a message from the peer before it changes anything. The peer can't know what's in a
-// message until the user has taken it, so an id that's only in the outbox counts as unknown.
+// Checks a message from the peer before it changes anything. An id of this side's is
+// disclosed once the user has taken a message that names it. The peer can't know it before then, so
+// one that's only in the outbox counts as unknown.
 
 part of pipelining
 
@@ -13,10 +14,10 @@ fn Session.check(self, message: Message<Body>) fails ProtocolError {
       @check_descriptors(refs)
     }
     :returned(question, _, refs) => {
-      @check_asked(question)
+      @check_question(question)
       @check_descriptors(refs)
     }
-    :failed(question, _) => @check_asked(question)
+    :failed(question, _) => @check_question(question)
     :finish(question) => {
       call = @answers.get(question) else fail :unknown_question(question)
       if not @outcomes.has(call) or @outbox.has_reply(question) { fail :finished_early(question) }
@@ -35,19 +36,22 @@ fn Session.check(self, message: Message<Body>) fails ProtocolError {
   }
 }
 
-fn Session.check_asked(self, question: QuestionId) fails ProtocolError {
+fn Session.check_question(self, question: QuestionId) fails ProtocolError {
   is_sent = @calls.get(call_of(question))?.stage is some(:sent)
-  if not is_sent or @outbox.has_call(question) { fail :unknown_question(question) }
+  is_disclosed = is_sent and not @outbox.has_call(question)
+  if not is_disclosed { fail :unknown_question(question) }
 }
 
 // An export or an embargo is put in a message as soon as it's given its id. That isn't so of a
 // call, which may wait on a promise first.
-fn Session.is_untaken(self, id: Int) -> Bool { id > @last_id_when_taken }
+fn Session.is_disclosed(self, id: Int) -> Bool { id <= @last_disclosed_id }
 
 fn Session.check_address(self, address: Address) fails ProtocolError {
   match address {
     :root => {}
-    :exported(id) => if not @exports.has(id) or @is_untaken(Int(id)) { fail :unknown_export(id) }
+    :exported(id) => if not @exports.has(id) or not @is_disclosed(Int(id)) {
+      fail :unknown_export(id)
+    }
     :result(question, _) => if not @answers.has(question) { fail :unknown_question(question) }
   }
 }
@@ -73,7 +77,9 @@ fn Session.check_descriptors(self, descriptors: [Descriptor]) fails ProtocolErro
 }
 
 fn Session.check_embargo(self, embargo: EmbargoId) fails ProtocolError {
-  if not @embargoes.has(embargo) or @is_untaken(Int(embargo)) { fail :unknown_embargo(embargo) }
+  if not @embargoes.has(embargo) or not @is_disclosed(Int(embargo)) {
+    fail :unknown_embargo(embargo)
+  }
 }
 
 // A resolution can cross with a release, so one for an import that's gone is no mistake.

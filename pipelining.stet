@@ -101,7 +101,7 @@ pub type Session<Object: Owned + Copy, Body: Owned + Copy> {
   pub readonly is_closed: Bool = false,
   graph: Graph<Object> = Graph.new(),
   last_id: Int = 0,
-  last_id_when_taken: Int = 0,  // What that was when the user last took the messages.
+  last_disclosed_id: Int = 0,  // What `last_id` was when the user last took the messages.
   refs: Map<Ref, NodeId> = Map(),
   resolvers: Set<Resolver> = Set(),  // Each holds its promise.
   calls: Map<CallId, Call<Body>> = Map(),
@@ -217,9 +217,9 @@ pub type Session<Object: Owned + Copy, Body: Owned + Copy> {
   claim every question in @outbox.recalled {
     Int(question) <= @last_id and not @calls.has(call_of(question))
   }
-  // Only taking the messages lets the peer name an export or an embargo that it couldn't before.
-  claim @last_id_when_taken <= @last_id
-  claim every method except [take_messages, unfinished] { @has_shown_no_more(old self) }
+  // Only taking the messages discloses an export or an embargo.
+  claim @last_disclosed_id <= @last_id
+  claim every method except [take_messages, unfinished] { @has_disclosed_no_more(old self) }
   // A promise that has failed stays failed.
   claim every method except [unfinished] { @graph.keeps_failures(old @graph) }
   // No long reason gets out, wherever it came from.
@@ -509,7 +509,7 @@ pub fn Session.take_messages(edit self) -> List<Message<Body>> {
     }
   }
 
-  @last_id_when_taken = @last_id
+  @last_disclosed_id = @last_id
   @outbox.take_all()
 }
 

@@ -478,25 +478,25 @@ spec fn Session.has_lifted(self, before: Session<Object, Body>, embargo: Embargo
 spec fn Session.allows(self, message: Message<Body>) -> Bool {
   match message {
     :call(question, target, _, refs) =>
-      not @answers.has(question) and @has_offered(target) and @can_import(refs)
-    :returned(question, _, refs) => @has_shown_question(question) and @can_import(refs)
-    :failed(question, _) => @has_shown_question(question)
+      not @answers.has(question) and @has_disclosed_address(target) and @can_import(refs)
+    :returned(question, _, refs) => @has_disclosed_question(question) and @can_import(refs)
+    :failed(question, _) => @has_disclosed_question(question)
     :finish(question) => @answers.get(question) is some(call)
       and @outcomes.has(call)
       and not @outbox.has_reply(question)
     :resolve(id, to, _) => @may_be_promise(id) and @can_import([to])
-    :release(id) => @has_offered(:exported(id))
+    :release(id) => @has_disclosed_address(:exported(id))
     :flush(target, flush) =>
-      @has_offered(target) and (flush.is_ours or @has_shown_embargo(flush.embargo))
-    :flushed(embargo) | :flush_cancelled(embargo) => @has_shown_embargo(embargo)
+      @has_disclosed_address(target) and (flush.is_ours or @has_disclosed_embargo(flush.embargo))
+    :flushed(embargo) | :flush_cancelled(embargo) => @has_disclosed_embargo(embargo)
     :cancel(question) => @answers.has(question)
   }
 }
 
-spec fn Session.has_offered(self, address: Address) -> Bool {
+spec fn Session.has_disclosed_address(self, address: Address) -> Bool {
   match address {
     :root => true
-    :exported(id) => @exports.has(id) and Int(id) <= @last_id_when_taken
+    :exported(id) => @exports.has(id) and Int(id) <= @last_disclosed_id
     :result(question, _) => @answers.has(question)
   }
 }
@@ -505,18 +505,21 @@ spec fn Session.has_asked(self, question: QuestionId) -> Bool {
   @calls.get(CallId(Int(question))) is some(call) and call.stage is :sent
 }
 
-spec fn Session.has_shown_question(self, question: QuestionId) -> Bool {
+spec fn Session.has_disclosed_question(self, question: QuestionId) -> Bool {
   @has_asked(question) and not @outbox.has_call(question)
 }
 
-spec fn Session.has_shown_embargo(self, embargo: EmbargoId) -> Bool {
-  @embargoes.has(embargo) and Int(embargo) <= @last_id_when_taken
+spec fn Session.has_disclosed_embargo(self, embargo: EmbargoId) -> Bool {
+  @embargoes.has(embargo) and Int(embargo) <= @last_disclosed_id
 }
 
-spec fn Session.has_shown_no_more(self, before: Session<Object, Body>) -> Bool {
+spec fn Session.has_disclosed_no_more(self, before: Session<Object, Body>) -> Bool {
   (every id: ExportId {
-    before.has_offered(:exported(id)) or not @has_offered(:exported(id))
-  }) and every id: EmbargoId { before.has_shown_embargo(id) or not @has_shown_embargo(id) }
+    before.has_disclosed_address(:exported(id)) or not @has_disclosed_address(:exported(id))
+  })
+    and every id: EmbargoId {
+      before.has_disclosed_embargo(id) or not @has_disclosed_embargo(id)
+    }
 }
 
 // An import is a promise, or has been released.
@@ -525,12 +528,12 @@ spec fn Session.may_be_promise(self, id: ExportId) -> Bool {
   @graph.state_of(node) is some(:remote(remote)) and remote.is_promise
 }
 
-// Each address was offered, and each export is newer than all before it.
+// Each address has been disclosed, and each export is newer than all before it.
 spec fn Session.can_import(self, descriptors: [Descriptor]) -> Bool {
   every at, descriptor in descriptors {
     match descriptor {
       :object(id) | :promise(id) => @last_import < id and is_newest(id, descriptors[..at])
-      :yours(address) => @has_offered(address)
+      :yours(address) => @has_disclosed_address(address)
       :broken(_) => true
     }
   }

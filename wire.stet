@@ -47,7 +47,7 @@ pub type Failure =
   | refused(Text)      // The program that owed the answer gave this reason.
   | cycle              // A promise would have resolved to itself.
   | no_such_ref(Size)  // An answer had no reference at the index that was promised.
-  | no_root            // The other side offers no root object.
+  | no_root            // The other side has no root object.
   | disconnected       // The session was closed. The call may or may not have been delivered.
   | cancelled          // Its caller gave up on it, or on a call that it waited on.
 
