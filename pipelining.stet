@@ -172,8 +172,8 @@ pub type Session<Object: Owned + Copy, Body: Owned + Copy> {
     call,
     answer,
     resolve,
-    take_ref,
-    take_refs,
+    spend_ref,
+    spend_refs,
     unfinished,
     cancel,
     receive,
@@ -284,7 +284,7 @@ pub fn Session.release(edit self, ref: Ref) fails Misuse {
   }
 
   @check_own(ref.session)
-  @graph.drop(@take_ref(ref))
+  @graph.drop(@spend_ref(ref))
   @finish_work()
 }
 
@@ -320,7 +320,7 @@ pub fn Session.call(edit self, target: Ref, take body: Body, refs: [Ref] = []) -
   @check_own(target.session)
   for ref in refs { @check_own(ref.session) }
   node = @node_of(target)
-  payload = Payload { body, nodes: @take_refs(refs) }
+  payload = Payload { body, nodes: @spend_refs(refs) }
   call = @start_call(:user, node, payload)
   @finish_work()
   Question { session: @id, call }
@@ -378,7 +378,7 @@ pub fn Session.answer(edit self, reply: Reply, take body: Body, refs: [Ref] = []
   @check_own(reply.session)
   for ref in refs { @check_own(ref.session) }
   @check_unanswered(reply)
-  payload = Payload { body, nodes: @take_refs(refs) }
+  payload = Payload { body, nodes: @spend_refs(refs) }
   @complete(reply.call, payload)
   @finish_work()
 }
@@ -429,7 +429,7 @@ pub fn Session.resolve(edit self, resolver: Resolver, ref: Ref) fails Misuse {
   @check_own(resolver.session)
   @check_own(ref.session)
   if not @resolvers.has(resolver) { fail :already_settled }
-  target = @take_ref(ref)
+  target = @spend_ref(ref)
   @resolvers.swap_remove(resolver)
   @resolve_node(resolver.promise, target)
   @graph.drop_all([resolver.promise, target])
@@ -632,12 +632,12 @@ fn Session.check_own(self, session: Int) fails Misuse {
 fn Session.node_of(self, ref: Ref) -> NodeId fails Misuse { @refs.get(ref) else fail :ref_is_gone }
 
 // Ends a handle. The caller takes over its hold on the node.
-fn Session.take_ref(edit self, ref: Ref) -> NodeId fails Misuse {
+fn Session.spend_ref(edit self, ref: Ref) -> NodeId fails Misuse {
   @refs.swap_remove(ref) else fail :ref_is_gone
 }
 
 // Ends all of the handles or none of them.
-fn Session.take_refs(edit self, refs: [Ref]) -> List<NodeId> fails Misuse {
+fn Session.spend_refs(edit self, refs: [Ref]) -> List<NodeId> fails Misuse {
   claim fails == not (old self).can_give(refs)
   claim if fails { (fails :ref_is_gone) and identical(self, old self) }
   claim if succeeds { @has_spent(old self, refs) and result.size == refs.size }

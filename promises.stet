@@ -85,7 +85,7 @@ fn Session.settle(edit self, promise: NodeId, take state: State<Object>) {
   for id in replace(edit node.watchers, :empty).members() { @work.push_back(:announce(id)) }
 }
 
-fn Session.take_backlog(edit self, node: NodeId) -> Backlog {
+fn Session.remove_backlog(edit self, node: NodeId) -> Backlog {
   replace(edit @graph.node(node).backlog, Backlog.new())
 }
 
@@ -93,7 +93,7 @@ fn Session.join_backlog(edit self, from: NodeId, to: NodeId) {
   claim from == to or @has_just_passed_on(old self, (old @graph).waiting_at(from), :queue(to))
   claim has_same_places(@graph, old @graph)
 
-  backlog = @take_backlog(from)
+  backlog = @remove_backlog(from)
   @graph.node(to).backlog.append(backlog)
 }
 
@@ -127,7 +127,7 @@ fn Session.drain(edit self, from: NodeId, to: NodeId) {
       }
   }
 
-  var backlog = @take_backlog(from)
+  var backlog = @remove_backlog(from)
   spec emptied = @graph
   spec var done: [Item] = []
   while backlog.pop() is some(item) {

@@ -18,14 +18,14 @@ fn Session.apply(edit self, take message: Message<Body>) {
   }
 
   match take message {
-    :call(question, target, body, refs) => @take_call(question, target, body, refs)
-    :returned(question, body, refs) => @take_answer(question, body, refs)
+    :call(question, target, body, refs) => @receive_call(question, target, body, refs)
+    :returned(question, body, refs) => @receive_answer(question, body, refs)
     :failed(question, failure) => {
       @fail_call(call_of(question), cut_reason(failure))
       @send(:finish(question))
     }
     :finish(question) => @forget_outcome(@answers.swap_remove(question) else unchecked())
-    :resolve(id, to, is_held) => @take_resolution(id, to, is_held)
+    :resolve(id, to, is_held) => @receive_resolution(id, to, is_held)
     :release(id) => @remove_export(id)
     :flush(target, flush) => {
       node = @node_at(target)
@@ -38,14 +38,14 @@ fn Session.apply(edit self, take message: Message<Body>) {
   }
 }
 
-fn Session.take_call(
+fn Session.receive_call(
   edit self,
   question: QuestionId,
   target: Address,
   take body: Body,
   refs: [Descriptor],
 ) {
-  claim @has_taken_call(old self, question, target)
+  claim @has_received_call(old self, question, target)
   claim if (old self).destination_of(target) is some(:queue(_)) { identical(@work, old @work) }
 
   node = @node_at(target)
@@ -56,7 +56,7 @@ fn Session.take_call(
   @graph.drop(node)
 }
 
-fn Session.take_answer(edit self, question: QuestionId, take body: Body, refs: [Descriptor]) {
+fn Session.receive_answer(edit self, question: QuestionId, take body: Body, refs: [Descriptor]) {
   claim @has_returned(call_of(question), (old self).caller_of(call_of(question)), body, refs.size)
   claim @is_closed or @outbox.history.has(:finish(question))
 
@@ -70,7 +70,7 @@ fn Session.take_answer(edit self, question: QuestionId, take body: Body, refs: [
   @send(:finish(question))
 }
 
-fn Session.take_resolution(edit self, id: ExportId, to: Descriptor, is_held: Bool) {
+fn Session.receive_resolution(edit self, id: ExportId, to: Descriptor, is_held: Bool) {
   claim if (old @imports).has(id) { @is_closed or @outbox.history.has(:release(id)) }
 
   // No new call takes the short route while earlier ones may be on the long one.

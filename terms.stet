@@ -548,7 +548,7 @@ spec fn is_newest(id: ExportId, earlier: [Descriptor]) -> Bool {
 // What an open session has done about a message that it accepted.
 spec fn Session.has_acted_on(self, before: Session<Object, Body>, message: Message<Body>) -> Bool {
   match message {
-    :call(question, target, ..) => @has_taken_call(before, question, target)
+    :call(question, target, ..) => @has_received_call(before, question, target)
     :returned(question, body, refs) => {
       id = CallId(Int(question))
       @has_returned(id, before.caller_of(id), body, refs.size)
@@ -565,7 +565,7 @@ spec fn Session.has_acted_on(self, before: Session<Object, Body>, message: Messa
   }
 }
 
-spec fn Session.has_taken_call(
+spec fn Session.has_received_call(
   self,
   before: Session<Object, Body>,
   question: QuestionId,
