@@ -71,7 +71,7 @@ fn Session.cancel_flush(edit self, flush: Flush) {
 fn Session.cancel_embargo(edit self, embargo: EmbargoId) {
   promise = @embargoes.swap_remove(embargo) else return
   if @graph.node(promise).state is :embargoed { @break_node(promise, :cancelled) }
-  @graph.drop(promise)
+  @graph.unpin(promise)
 }
 
 // Fails a call that the host or the peer has yet to reply to, and leaves a call of nobody's in its
@@ -80,7 +80,7 @@ fn Session.abandon(edit self, id: CallId, take stage: Stage<Body>) {
   proved require stage is :invoked | :sent
   claim @has_given_up(old self, id)
 
-  target = @graph.hold(@unfinished(id).target)
+  target = @graph.pin(@unfinished(id).target)
   @fail_call(id, :cancelled)
   @calls[id] = Call { caller: :nobody, target, stage }
   if @outcomes.has(id) { @counted_twice.add(id) }
@@ -96,7 +96,7 @@ fn Session.withdraw(edit self, id: CallId) {
 
   :offered(refs) = copy @unfinished(id).stage else panic("the call is on offer")
   for ref in refs {
-    @graph.drop(@refs.swap_remove(ref) else panic("the host hasn't been given this handle"))
+    @graph.unpin(@refs.swap_remove(ref) else panic("the host hasn't been given this handle"))
   }
 
   @fail_call(id, :cancelled)

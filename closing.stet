@@ -2,9 +2,9 @@
 
 part of pipelining
 
-fn Session.forget_what_peer_holds(edit self) {
+fn Session.forget_what_peer_was_given(edit self) {
   for id in @exports.keys() { @remove_export(id) }
-  if @root.take() is some(root) { @graph.drop(root) }
+  if @root.take() is some(root) { @graph.unpin(root) }
 
   // The peer's unfinished calls run on. Some are this side's own, forwarded back, and dropping
   // those would let later calls skip them.
@@ -17,7 +17,7 @@ fn Session.fail_what_needs_peer(edit self) {
   @fail_sent_calls()
   @break_remote_nodes()
   @imports.clear()
-  for _, promise in replace(edit @embargoes, Map()) { @graph.drop(promise) }
+  for _, promise in replace(edit @embargoes, Map()) { @graph.unpin(promise) }
 }
 
 fn Session.fail_sent_calls(edit self) {

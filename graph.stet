@@ -1,4 +1,4 @@
-// A session's references, where each one leads, and how many things hold it.
+// A session's references, where each one leads, and how many things pin it.
 import ./backlog { Backlog, CallId, Item }
 import ./links { Links, NodeId, depth_falls, reaches_by_steps }
 import ./reasons { ShortFailure }
@@ -25,7 +25,7 @@ pub type Dependent = call(CallId) | promise(NodeId)
 
 pub data Node<Object: Owned> {
   state: State<Object>,
-  holders: Int = 1,
+  pins: Int = 1,  // How many handles, calls, exports, links and so on refer to it.
   backlog: Backlog = Backlog.new(),
   // The exports that lead to a pending promise, each of which is announced when it settles.
   watchers: SmallSet<ExportId> = :empty,
@@ -36,9 +36,9 @@ pub data Node<Object: Owned> {
 pub type Graph<Object: Owned> {
   pub readonly nodes: Map<NodeId, Node<Object>>,
   // A resolved promise links to what it resolved to, and a call's promised result links to the
-  // call's target. A link holds the node that it leads to.
+  // call's target. A link pins the node that it leads to.
   links: Links,
-  // Nodes that nothing holds. They're removed later, so that dropping one never recurses.
+  // Nodes that nothing pins. They're removed later, so that unpinning one never recurses.
   garbage: List<NodeId>,
   // Nodes that have failed with `cycle`, or are bound to because they lead to one that has.
   pub readonly doomed: Set<NodeId> = Set(),
@@ -57,10 +57,11 @@ pub type Graph<Object: Owned> {
 pub fn Graph.new() -> Graph<Object> { Graph { nodes: Map(), links: Links.new(), garbage: [] } }
 
 pub fn Graph.node(self, id: NodeId) -> edit Node<Object> {
-  @nodes.get(id) else panic("a node stays in the graph while anything holds it")
+  @nodes.get(id) else panic("a node stays in the graph while anything pins it")
 }
 
-// Adds a node, which the caller holds. `after` is a node that has to resolve before this one can.
+// Adds a node, with one pin, which is the caller's. `after` is a node that has to resolve before
+// this one can.
 pub fn Graph.add(edit self, take state: State<Object>, after: NodeId? = none) -> NodeId {
   claim (old self).state_of(result) is none and identical(@state_of(result), some(state))
   claim if state is not :alias { @only_adds_to(old self) }
@@ -72,7 +73,7 @@ pub fn Graph.add(edit self, take state: State<Object>, after: NodeId? = none) ->
 
   id = @links.add(after)
   if after is some(earlier) {
-    @hold(earlier)
+    @pin(earlier)
     if @doomed.has(earlier) { @doomed.add(id) }
   }
 
@@ -88,30 +89,30 @@ pub fn Graph.add(edit self, take state: State<Object>, after: NodeId? = none) ->
   id
 }
 
-pub fn Graph.hold(edit self, id: NodeId) -> ignorable NodeId {
+pub fn Graph.pin(edit self, id: NodeId) -> ignorable NodeId {
   claim every start: NodeId { @stop(start) == (old self).stop(start) } by {
     same_stop(old self, self, start)
   }
 
-  @node(id).holders += 1
+  @node(id).pins += 1
   id
 }
 
-pub fn Graph.hold_all(edit self, ids: [NodeId]) {
-  for id in ids { @hold(id) }
+pub fn Graph.pin_all(edit self, ids: [NodeId]) {
+  for id in ids { @pin(id) }
 }
 
-pub fn Graph.drop(edit self, id: NodeId) {
+pub fn Graph.unpin(edit self, id: NodeId) {
   edit node = @node(id)
-  node.holders -= 1
-  if node.holders == 0 { @garbage.push(id) }
+  node.pins -= 1
+  if node.pins == 0 { @garbage.push(id) }
 }
 
-pub fn Graph.drop_all(edit self, ids: [NodeId]) {
-  for id in ids { @drop(id) }
+pub fn Graph.unpin_all(edit self, ids: [NodeId]) {
+  for id in ids { @unpin(id) }
 }
 
-// Removes one node that nothing holds, if there is one, and returns its state.
+// Removes one node that nothing pins, if there is one, and returns its state.
 pub fn Graph.collect(edit self) -> State<Object>? {
   claim every id: NodeId {
     @state_of(id) is none or identical(@state_of(id), (old self).state_of(id))
@@ -130,7 +131,7 @@ pub fn Graph.collect(edit self) -> State<Object>? {
 
   id = try @garbage.pop()
   node = @nodes.swap_remove(id) else panic("a node becomes garbage once")
-  if not node.backlog.is_empty() { panic("a node is held while anything waits at it") }
+  if not node.backlog.is_empty() { panic("a node is pinned while anything waits at it") }
   @unlink(id)
   @doomed.swap_remove(id)
   node.state
@@ -154,12 +155,12 @@ pub fn Graph.unlink(edit self, from: NodeId) {
 }
 
 fn Graph.attach(edit self, promise: NodeId, to: NodeId) {
-  @add_dependent(@hold(to), :promise(promise))
+  @add_dependent(@pin(to), :promise(promise))
 }
 
 fn Graph.detach(edit self, promise: NodeId, from: NodeId) {
   @remove_dependent(from, :promise(promise))
-  @drop(from)
+  @unpin(from)
 }
 
 pub fn Graph.add_dependent(edit self, id: NodeId, dependent: Dependent) {
@@ -310,7 +311,7 @@ pub spec fn Graph.keeps_failures(self, before: Graph<Object>) -> Bool {
   }
 }
 
-// Nothing holds a node, and it has yet to be collected.
+// Nothing pins a node, and it has yet to be collected.
 pub spec fn Graph.is_garbage(self, id: NodeId) -> Bool { @garbage.has(id) }
 
 // What waits at a node, oldest first.

@@ -103,21 +103,21 @@ pub type Session<Object: Owned + Copy, Body: Owned + Copy> {
   last_id: Int = 0,
   last_disclosed_id: Int = 0,  // What `last_id` was when the user last took the messages.
   refs: Map<Ref, NodeId> = Map(),
-  resolvers: Set<Resolver> = Set(),  // Each holds its promise.
+  resolvers: Set<Resolver> = Set(),  // Each pins its promise.
   calls: Map<CallId, Call<Body>> = Map(),
   // Calls that have ended, whose results can still be addressed since the caller hasn't heard.
   outcomes: Map<CallId, Outcome> = Map(),
   // Cancelled calls that are in both of those tables, and that `usage` counts once.
   counted_twice: Set<CallId> = Set(),
   root: NodeId? = none,
-  // What this side has sent the peer. Each holds its node until the peer releases it.
+  // What this side has sent the peer. Each pins its node until the peer releases it.
   exports: Map<ExportId, NodeId> = Map(),
   // What the peer has sent this side. An entry goes when its node resolves or is collected.
   imports: Map<ExportId, NodeId> = Map(),
   last_import: ExportId = ExportId(0),
   // The peer's calls, until it finishes them.
   answers: Map<QuestionId, CallId> = Map(),
-  embargoes: Map<EmbargoId, NodeId> = Map(),  // Each holds its node.
+  embargoes: Map<EmbargoId, NodeId> = Map(),  // Each pins its node.
   held_flushes: Size = 0,
   outbox: Outbox<Body> = Outbox.new(),
   work: Deque<Work> = Deque(),
@@ -266,7 +266,7 @@ pub fn Session.share(edit self, ref: Ref) -> Ref fails Misuse {
   }
 
   @check_own(ref.session)
-  @new_ref(@graph.hold(@node_of(ref)))
+  @new_ref(@graph.pin(@node_of(ref)))
 }
 
 // Gives up a reference. The calls that were made through it carry on.
@@ -276,15 +276,15 @@ pub fn Session.release(edit self, ref: Ref) fails Misuse {
   claim if fails { identical(self, old self) }
   claim if succeeds { @has_spent(old self, [ref]) }
 
-  // If this was the last hold on an object, its owner is told.
+  // If this was the last pin on an object, its owner is told.
   claim if (old self).is_idle()
       and (old @refs).get(ref) is some(id)
       and (old @graph).nodes.get(id) is some(node) {
-    if node.holders == 1 { @has_let_go(node.state) }
+    if node.pins == 1 { @has_let_go(node.state) }
   }
 
   @check_own(ref.session)
-  @graph.drop(@spend_ref(ref))
+  @graph.unpin(@spend_ref(ref))
   @finish_work()
 }
 
@@ -407,7 +407,7 @@ pub fn Session.promise(edit self) -> (Ref, Resolver) {
   promise = @graph.add(:pending)
   resolver = Resolver { session: @id, promise }
   @resolvers.add(resolver)
-  (@new_ref(@graph.hold(promise)), resolver)
+  (@new_ref(@graph.pin(promise)), resolver)
 }
 
 // Makes a promise stand for `ref`, which you give away. If `ref` leads back to the promise, the
@@ -432,7 +432,7 @@ pub fn Session.resolve(edit self, resolver: Resolver, ref: Ref) fails Misuse {
   target = @spend_ref(ref)
   @resolvers.swap_remove(resolver)
   @resolve_node(resolver.promise, target)
-  @graph.drop_all([resolver.promise, target])
+  @graph.unpin_all([resolver.promise, target])
   spec resolved = self
   prove @has_resolved(old self, resolver.promise, target)
   @finish_work()
@@ -458,7 +458,7 @@ pub fn Session.reject(edit self, resolver: Resolver, failure: Failure) fails Mis
   @check_own(resolver.session)
   if not @resolvers.swap_remove(resolver) { fail :already_settled }
   @break_node(resolver.promise, cut_reason(failure))
-  @graph.drop(resolver.promise)
+  @graph.unpin(resolver.promise)
   @finish_work()
 }
 
@@ -588,7 +588,7 @@ pub fn Session.close(edit self) {
 
   @is_closed = true
   @outbox = Outbox.new()
-  @forget_what_peer_holds()
+  @forget_what_peer_was_given()
   @fail_what_needs_peer()
   @finish_work()
 }
@@ -610,7 +610,7 @@ fn Session.new_id(edit self) -> Int {
   @last_id
 }
 
-// The handle takes over the caller's hold on the node.
+// The handle takes over the caller's pin on the node.
 fn Session.new_ref(edit self, node: NodeId) -> Ref {
   ref = Ref { session: @id, id: @new_id() }
   @refs[ref] = node
@@ -631,7 +631,7 @@ fn Session.check_own(self, session: Int) fails Misuse {
 
 fn Session.node_of(self, ref: Ref) -> NodeId fails Misuse { @refs.get(ref) else fail :ref_is_gone }
 
-// Ends a handle. The caller takes over its hold on the node.
+// Ends a handle. The caller takes over its pin on the node.
 fn Session.spend_ref(edit self, ref: Ref) -> NodeId fails Misuse {
   @refs.swap_remove(ref) else fail :ref_is_gone
 }

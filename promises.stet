@@ -186,7 +186,7 @@ fn Session.shorten(edit self, promise: NodeId, target: NodeId, turn: Turn) {
 
   if needs_flush {
     embargo = EmbargoId(@new_id())
-    @embargoes[embargo] = @graph.hold(promise)
+    @embargoes[embargo] = @graph.pin(promise)
     @graph.node(promise).state = :embargoed
     @send(:flush(old_route.address, Flush { embargo, is_ours: true }))
   } else {
@@ -215,7 +215,7 @@ fn Session.pass_flush_on(edit self, flush: Flush, remote: NodeId) {
 // did. One that holds calls is left alone, since its flush is cheaper to forward than they are.
 fn Session.shorten_embargo(edit self, embargo: EmbargoId, remote: NodeId) -> Bool {
   claim if result {
-    @embargoes.get(embargo) is some(held) and @graph.link_of(held) == remote
+    @embargoes.get(embargo) is some(waiter) and @graph.link_of(waiter) == remote
   }
 
   claim @graph.is_like(old @graph)
@@ -250,7 +250,7 @@ fn Session.lift(edit self, embargo: EmbargoId) {
     @graph.node(promise).state = :alias
   }
 
-  @graph.drop(promise)
+  @graph.unpin(promise)
 }
 
 // Marks what's bound to fail with `cycle` because it leads to `promise`.

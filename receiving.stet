@@ -30,7 +30,7 @@ fn Session.apply(edit self, take message: Message<Body>) {
     :flush(target, flush) => {
       node = @node_at(target)
       @route(:flush(Flush { ..flush, is_ours: not flush.is_ours }), node)
-      @graph.drop(node)
+      @graph.unpin(node)
     }
     :flushed(embargo) => @lift(embargo)
     :cancel(question) => @cancel_call(@answers.get(question) else unchecked())
@@ -53,7 +53,7 @@ fn Session.receive_call(
   prove if (old self).destination_of(target) is some(place) { @destination(node) == place }
   call = @start_call(:peer(question), node, payload)
   @answers[question] = call
-  @graph.drop(node)
+  @graph.unpin(node)
 }
 
 fn Session.receive_answer(edit self, question: QuestionId, take body: Body, refs: [Descriptor]) {
@@ -88,28 +88,28 @@ fn Session.receive_resolution(edit self, id: ExportId, to: Descriptor, is_held: 
     @release_address(:exported(id))
   }
 
-  @graph.drop(node)
+  @graph.unpin(node)
 }
 
 fn Session.remove_export(edit self, id: ExportId) {
   node = @exports.swap_remove(id) else unchecked()
   stop = @graph.follow(node)
   @graph.node(stop).watchers.remove(id)
-  @graph.drop(node)
+  @graph.unpin(node)
 }
 
 fn unchecked() -> never {
   panic("a message that was checked names only what this side has")
 }
 
-// Returns a new hold on what the peer addressed.
+// Returns a new pin on what the peer addressed.
 fn Session.node_at(edit self, address: Address) -> NodeId {
   claim @graph.only_adds_to(old @graph) and @has_same_callers(old self)
   claim if (old self).node_for(address) is some(node) { result == node }
 
   match address {
-    :root => if @root is some(root) { @graph.hold(root) } else { @graph.add(:broken(:no_root)) }
-    :exported(id) => @graph.hold(@exports.get(id) else unchecked())
+    :root => if @root is some(root) { @graph.pin(root) } else { @graph.add(:broken(:no_root)) }
+    :exported(id) => @graph.pin(@exports.get(id) else unchecked())
     :result(question, index) => @result_node(@answers.get(question) else unchecked(), index)
   }
 }
@@ -121,7 +121,7 @@ fn Session.import_all(edit self, descriptors: [Descriptor]) -> List<NodeId> {
   descriptors.map(descriptor => @import_one(descriptor))
 }
 
-// Returns a new hold on what the peer described.
+// Returns a new pin on what the peer described.
 fn Session.import_one(edit self, descriptor: Descriptor) -> NodeId {
   claim @graph.only_adds_to(old @graph) and @has_same_callers(old self)
   claim if descriptor is :yours(_) { identical(@imports, old @imports) }

@@ -2,7 +2,7 @@
 
 part of pipelining
 
-// A call's arguments or its result. It holds its nodes.
+// A call's arguments or its result. It pins its nodes.
 type Payload<Body: Owned> { body: Body, nodes: List<NodeId> }
 
 type Stage<Body: Owned> =
@@ -14,7 +14,7 @@ type Stage<Body: Owned> =
 // A cancelled call is nobody's, and only remains until the host or the peer that has it replies.
 type Caller = user | peer(QuestionId) | nobody
 
-// A call that hasn't ended. It holds its target and its slots.
+// A call that hasn't ended. It pins its target and its slots.
 type Call<Body: Owned> {
   caller: Caller,
   target: NodeId,
@@ -23,7 +23,7 @@ type Call<Body: Owned> {
   slots: Map<Size, NodeId> = Map(),
 }
 
-// How a call ended. It holds its nodes. One broken node stands for every result of a failed call.
+// How a call ended. It pins its nodes. One broken node stands for every result of a failed call.
 type Outcome = returned(List<NodeId>) | failed(NodeId)
 
 // What one change leaves to be done after it. Putting it off keeps each change whole, and lets a
@@ -63,7 +63,7 @@ fn Session.start_call(
   }
 
   id = CallId(@new_id())
-  @calls[id] = Call { caller, target: @graph.hold(target), stage: :waiting(payload) }
+  @calls[id] = Call { caller, target: @graph.pin(target), stage: :waiting(payload) }
   @route(:call(id), target)
   id
 }
@@ -139,17 +139,17 @@ fn Session.invoke(edit self, id: CallId, take object: Object) {
   @events.push_back(:invoked(Invocation { reply, object, body, refs }))
 }
 
-// Returns a new hold on the reference at `index` in a call's result, whether or not it has one yet.
+// Returns a new pin on the reference at `index` in a call's result, whether or not it has one yet.
 fn Session.result_node(edit self, id: CallId, index: Size) -> NodeId {
   claim @graph.only_adds_to(old @graph)
   claim if (old self).node_in_result(id, index) is some(node) { result == node }
   claim if not @outcomes.has(id) { @node_in_result(id, index) == result }
 
   match @outcomes.get(id) {
-    none => @graph.hold(@slot(id, index))
-    some(:returned(nodes)) if index < nodes.size => @graph.hold(nodes[index])
+    none => @graph.pin(@slot(id, index))
+    some(:returned(nodes)) if index < nodes.size => @graph.pin(nodes[index])
     some(:returned(_)) => @graph.add(:broken(:no_such_ref(index)))
-    some(:failed(node)) => @graph.hold(node)
+    some(:failed(node)) => @graph.pin(node)
   }
 }
 
@@ -171,7 +171,7 @@ fn Session.slot(edit self, id: CallId, index: Size) -> NodeId {
   slot
 }
 
-// Every call ends here, and can only do so once. The caller takes over the holds on its slots.
+// Every call ends here, and can only do so once. The caller takes over the pins on its slots.
 fn Session.end_call(edit self, id: CallId) -> Call<Body> {
   claim (old self).caller_of(id) == result.caller and not @calls.has(id)
   claim every other: CallId {
@@ -182,8 +182,8 @@ fn Session.end_call(edit self, id: CallId) -> Call<Body> {
   call = @calls.swap_remove(id) else panic("a call ends once")
   @counted_twice.swap_remove(id)
   if call.stage is :sent { @graph.remove_dependent(call.target, :call(id)) }
-  @graph.drop(call.target)
-  if call.stage is :waiting(payload) { @graph.drop_all(payload.nodes) }
+  @graph.unpin(call.target)
+  if call.stage is :waiting(payload) { @graph.unpin_all(payload.nodes) }
   call
 }
 
@@ -224,23 +224,23 @@ fn Session.complete(edit self, id: CallId, take payload: Payload<Body>) {
 
       // The slot takes the place of what it resolved to, so that calls through the answer go behind
       // those that went through the promise.
-      @graph.drop(replace(edit nodes[index], slot))
+      @graph.unpin(replace(edit nodes[index], slot))
     } else {
       @break_node(slot, :no_such_ref(index))
-      @graph.drop(slot)
+      @graph.unpin(slot)
     }
   }
 
   body = take payload.body
   match call.caller {
     :user => {
-      @graph.hold_all(nodes)
+      @graph.pin_all(nodes)
       refs = @new_refs(nodes)
       @events.push_back(:returned(Question { session: @id, call: id }, Answer { body, refs }))
     }
     :peer(question) if not @is_closed => @send(:returned(question, body, @describe_all(nodes)))
     :peer(_) | :nobody => {
-      @graph.drop_all(nodes)
+      @graph.unpin_all(nodes)
       return
     }
   }
@@ -280,7 +280,7 @@ fn Session.break_slots(edit self, slots: Map<Size, NodeId>, failure: ShortFailur
     }
 
     @break_node(slot, failure)
-    @graph.drop(slot)
+    @graph.unpin(slot)
   }
 }
 
@@ -288,8 +288,8 @@ fn Session.forget_outcome(edit self, id: CallId) {
   outcome = @outcomes.swap_remove(id) else panic("an outcome is kept until its caller has heard")
   @counted_twice.swap_remove(id)
   match outcome {
-    :returned(nodes) => @graph.drop_all(nodes)
-    :failed(node) => @graph.drop(node)
+    :returned(nodes) => @graph.unpin_all(nodes)
+    :failed(node) => @graph.unpin(node)
   }
 }
 

@@ -64,7 +64,7 @@ fn Session.send_call(edit self, id: CallId, target: Address) {
 
   Payload { body, nodes } = @advance(id, :sent)
   @send(:call(question_of(id), target, body, @describe_all(nodes)))
-  @graph.drop_all(nodes)
+  @graph.unpin_all(nodes)
   @graph.add_dependent(@unfinished(id).target, :call(id))
   if not @unfinished(id).slots.is_empty() { @work.push_back(:forward_slots(id)) }
 }
@@ -132,7 +132,7 @@ fn Session.describe(edit self, node: NodeId) -> Descriptor {
 
 fn Session.add_export(edit self, node: NodeId) -> ExportId {
   id = ExportId(@new_id())
-  @exports[id] = @graph.hold(node)
+  @exports[id] = @graph.pin(node)
   id
 }
 

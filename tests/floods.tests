@@ -31,8 +31,8 @@ type Pile =
   | forwarded_calls
   | circling_calls
   | resolved_promises
-  | held_promises
-  | partly_held_promises
+  | embargoed_promises
+  | partly_embargoed_promises
   | embargoes
   | refused_call
   | call_refused_by_peer
@@ -51,8 +51,8 @@ fn Peer.pile_up(edit self, pile: Pile) -> Address {
       end
     }
     :resolved_promises => @chain_of_promises(_ => false)
-    :held_promises => @chain_of_promises(_ => true)
-    :partly_held_promises => @chain_of_promises(at => at % 3 == 0)
+    :embargoed_promises => @chain_of_promises(_ => true)
+    :partly_embargoed_promises => @chain_of_promises(at => at % 3 == 0)
     :embargoes => {
       for _ in 1..size { @embargo(:root) }
       @embargo(:root)

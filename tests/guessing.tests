@@ -93,7 +93,7 @@ test "a question's result can be called, and it can be cancelled, while its answ
   expect server.receive(:cancel(theirs)) succeeds
 }
 
-test "a hold can't be lifted until its flush is taken" {
+test "an embargo can't be lifted until its flush is taken" {
   var client = Side.new(1), server = Side.new(2, "disk")
   echoing = client.call(client.peer_root(), "echo", [client.host("x")])
   echoed = client.promised(echoing)

@@ -202,7 +202,7 @@ fn Siege.behave(edit self) {
       @refs.extend([ref, promise])
       @resolvers.push(resolver)
     }
-    // Letting go is what would show a reference that an attack has left with too few holds.
+    // Letting go is what would show a reference that an attack has left with too few pins.
     3 | 4 => {
       while @rng.below(4) > 0 and @refs.pop() is some(other) { @side.release(other) }
       @refs.push(ref)

@@ -11,7 +11,7 @@ pub data Ledger<Body: Key + Owned + Copy> {
   visits: Int = 0,
   latest_visits: Map<Body, Visit> = Map(),
   // A visit is remembered while it's in any of the next four, and this counts those.
-  holds: Map<Visit, Int> = Map(),
+  pins: Map<Visit, Int> = Map(),
   own_questions: Map<Question, Visit> = Map(),      // Until the user takes their endings.
   their_questions: Map<QuestionId, Visit> = Map(),  // Until the other side finishes them.
   sent: Map<QuestionId, Visit> = Map(),             // Until the other side replies.
@@ -27,19 +27,19 @@ pub data Ledger<Body: Key + Owned + Copy> {
 fn Ledger.arrive(edit self, body: Body) -> Visit {
   @visits += 1
   @latest_visits[body] = Visit(@visits)
-  @hold(body)
+  @pin(body)
 }
 
-fn Ledger.hold(edit self, body: Body) -> Visit {
+fn Ledger.pin(edit self, body: Body) -> Visit {
   visit = @latest_visits[body]
-  @holds.increment(visit)
+  @pins.increment(visit)
   visit
 }
 
-fn Ledger.let_go(edit self, held: Visit?) {
-  visit = held else panic("a call ended that wasn't open")
-  @holds[visit] -= 1
-  if @holds[visit] == 0 { @holds.swap_remove(visit) }
+fn Ledger.let_go(edit self, pinned: Visit?) {
+  visit = pinned else panic("a call ended that wasn't open")
+  @pins[visit] -= 1
+  if @pins[visit] == 0 { @pins.swap_remove(visit) }
 }
 
 pub fn Ledger.note_call(edit self, question: Question, body: Body) {
@@ -55,7 +55,7 @@ pub fn Ledger.note_reply(edit self, reply: Reply) { @let_go(@taken.swap_remove(r
 pub fn Ledger.note_event<Body: Key + Owned + Copy, Object>(edit self, event: Event<Object, Body>) {
   match event {
     :invoked(invocation) => {
-      visit = @hold(invocation.body)
+      visit = @pin(invocation.body)
       expect not @cancelled.has(visit)
       @taken[invocation.reply] = visit
     }
@@ -85,7 +85,7 @@ pub fn Ledger.note_all_sent(edit self, messages: [Message<Body>]) {
 fn Ledger.note_sent(edit self, message: Message<Body>) {
   @exports.extend(exports_in(message))
   match message {
-    :call(question, _, body, _) => @sent[question] = @hold(body)
+    :call(question, _, body, _) => @sent[question] = @pin(body)
     :release(id) => {
       was_imported = @imports.swap_remove(id)
       expect was_imported
@@ -113,7 +113,7 @@ pub fn Ledger.note_received(edit self, message: Message<Body>) {
 pub fn Ledger.expect_usage(self, usage: Usage) {
   expect usage.imports == @imports.size
   expect usage.exports == @exports.size
-  expect usage.calls == @holds.size
+  expect usage.calls == @pins.size
   expect @their_flushes <= usage.flushes <= @their_flushes + @own_flushes
   expect usage.references >= @imports.size
 }

@@ -37,18 +37,18 @@ fn Peer.reply_to_all(edit self) {
   }
 }
 
-type Kept = unanswered_result | imported_promise | forwarded_result | held_promise
+type Kept = unanswered_result | imported_promise | forwarded_result | embargoed_promise
 
 fn Peer.make(edit self, kept: Kept) -> Address {
   match kept {
     :unanswered_result => @call(:root, "wait")
     :imported_promise => @promise().1
     :forwarded_result => @call(@promise().1, "wait")
-    :held_promise => @embargo(:root)
+    :embargoed_promise => @embargo(:root)
   }
 }
 
-type Load = calls | chained_calls | echoes | resolved_promises | held_promises
+type Load = calls | chained_calls | echoes | resolved_promises | embargoed_promises
 
 fn Peer.add_to(edit self, target: Address, load: Load) {
   match load {
@@ -56,7 +56,7 @@ fn Peer.add_to(edit self, target: Address, load: Load) {
     :chained_calls => @call(@call(target, "wait"), "wait")
     :echoes => @call(:root, "echo", [:yours(target)])
     :resolved_promises => @promise_for(target)
-    :held_promises => @embargo(target)
+    :embargoed_promises => @embargo(target)
   }
 }
 

@@ -94,7 +94,7 @@ test "a reference that's passed on during a long flush stays behind its earlier 
   expect story(edit left) == ["root.first", "root.second", "root.third"]
 }
 
-test "a hold that's lifted early doesn't send its calls through one whose flush is ahead" {
+test "an embargo that's lifted early doesn't send its calls through one whose flush is ahead" {
   var left = Side.new(1, "root"), right = Side.new(2, "root")
   promises = alternating_promises(edit left, edit right, 8)
   for at in [2, 4] {
@@ -114,7 +114,7 @@ test "a hold that's lifted early doesn't send its calls through one whose flush 
   right.resolve(promises.resolvers[7], right.peer_root())
   carry(edit right, edit left)
 
-  // A held promise skips a step each time that it's passed on, and so gets past the last hold.
+  // An embargoed promise skips a step each time that it's passed on, and so passes the last one.
   _ = left.call(promises.left[1], "later 1")
   for _ in 0..2 { _ = hand_over(edit left, edit right, promises.left[5]) }
   exchange(edit left, edit right)

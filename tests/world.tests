@@ -301,7 +301,7 @@ pub fn World.quiesce(edit self) {
   }
 }
 
-// Settles and releases everything, after which the sessions have to hold only their roots,
+// Settles and releases everything, after which the sessions have to remember only their roots,
 // or nothing if they're closed.
 pub fn World.wind_down(edit self) {
   loop {
