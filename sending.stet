@@ -32,16 +32,6 @@ fn Session.use_remote(edit self, node: NodeId) -> Address {
   remote.address
 }
 
-fn Session.send_item(edit self, item: Item, target: Address) {
-  claim @has_just_passed_on(old self, [item], :peer(target))
-  claim @graph.is_like(old @graph) and @has_same_callers(old self)
-
-  match item {
-    :call(id) => @send_call(id, target)
-    :flush(flush) => @send(:flush(target, flush))
-  }
-}
-
 // A call that waits on its own result is forwarded back and forth, each copy aimed at the result of
 // the one before. By the time that the cycle is broken it's past the break, so it has to be
 // stopped.
@@ -90,7 +80,8 @@ fn Session.forward_slot(edit self, slot: NodeId, take remote: Remote) {
       and @has_same_callers(old self)
 
     spec done = done + [item]
-    @send_item(item, remote.address)
+    :call(id) = item else panic("a flush only waits at an embargo")
+    @send_call(id, remote.address)
   }
 
   @settle(slot, :remote(remote))
