@@ -43,7 +43,7 @@ fn Session.cancel_sent_call(edit self, id: CallId) {
 // Does what the peer would have, if it had been sent a call and then its cancellation.
 fn Session.end_unsent(edit self, unsent: Unsent) {
   for id in unsent.exports { @remove_export(id) }
-  for flush in unsent.flushes { @cancel_flush(flush) }
+  for flush in unsent.flushes { @end_flush(flush, :cut_short) }
 }
 
 // After any other failure, what has gone to the peer is left for the peer to fail. A cancellation
@@ -55,23 +55,6 @@ fn Session.cancel_dependents(edit self, cancelled: NodeId) {
       :promise(promise) => @break_node(promise, :cancelled)
     }
   }
-}
-
-// A flush that's cut short here may not have waited for all of the calls that it had to. If the
-// cancelled call was answered first, its embargo's new route still works, and would overtake those.
-// So that promise is cancelled too, instead of being lifted.
-fn Session.cancel_flush(edit self, flush: Flush) {
-  if flush.is_ours {
-    @work.push_back(:cancel_embargo(flush.embargo))
-  } else {
-    @send(:flush_cancelled(flush.embargo))
-  }
-}
-
-fn Session.cancel_embargo(edit self, embargo: EmbargoId) {
-  promise = @embargoes.swap_remove(embargo) else return
-  if @graph.node(promise).state is :embargoed { @break_node(promise, :cancelled) }
-  @graph.unpin(promise)
 }
 
 // Fails a call that the host or the peer has yet to reply to, and leaves a call of nobody's in its

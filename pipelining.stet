@@ -6,7 +6,7 @@
 
 pub module
 
-part routing, promises, sending, checking, receiving, cancelling, closing, terms
+part routing, promises, embargoes, sending, checking, receiving, cancelling, closing, terms
 
 import ./backlog { Backlog, CallId, Item }
 import ./graph { Graph, Remote, State }
@@ -521,9 +521,12 @@ pub fn Session.receive(edit self, take message: Message<Body>) fails ProtocolErr
   claim @is_closed == (fails or old @is_closed)
   claim if old @is_closed { succeeds and identical(self, old self) }
   claim if not @is_closed and (old self).is_idle() { @has_acted_on(old self, message) }
-  claim if not @is_closed and message is :flushed(embargo) { Session.lift(embargo: embargo) called }
+  claim if not @is_closed and message is :flushed(embargo) {
+    Session.end_embargo(embargo: embargo, end: :through) called
+  }
+
   claim if not @is_closed and message is :flush_cancelled(embargo) {
-    Session.cancel_embargo(embargo: embargo) called
+    Session.end_embargo(embargo: embargo, end: :cut_short) called
   }
 
   claim if not @is_closed and message is :flush(_, flush) {

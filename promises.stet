@@ -185,10 +185,7 @@ fn Session.shorten(edit self, promise: NodeId, target: NodeId, turn: Turn) {
   }
 
   if needs_flush {
-    embargo = EmbargoId(@new_id())
-    @embargoes[embargo] = @graph.pin(promise)
-    @graph.node(promise).state = :embargoed
-    @send(:flush(old_route.address, Flush { embargo, is_ours: true }))
+    @place_embargo(promise, old_route.address)
   } else {
     // The new import takes on the old one's calls, in case it turns back later.
     if old_route.is_used { _ = @use_remote(stop) }
@@ -199,69 +196,9 @@ fn Session.shorten(edit self, promise: NodeId, target: NodeId, turn: Turn) {
   if @graph.doomed.has(stop) { @doom(promise) }
 }
 
-// Sends a flush on to a remote node, unless that node can take over from it. Being marked as used,
-// the node keeps later calls behind all that the flush was behind. Otherwise a route that turns
-// back n times would have n flushes following a call to its end.
-fn Session.pass_flush_on(edit self, flush: Flush, remote: NodeId) {
-  claim @is_closed or @has_passed_flush_on(old self, flush, remote)
-  claim @has_used(remote) and has_same_places(@graph, old @graph)
-
-  can_end = flush.is_ours and @shorten_embargo(flush.embargo, remote)
-  address = @use_remote(remote)
-  if can_end { @end_flush(flush) } else { @send(:flush(address, flush)) }
-}
-
-// Links an embargoed promise straight to `remote`, if that's where it leads, and returns whether it
-// did. One that holds calls is left alone, since its flush is cheaper to forward than they are.
-fn Session.shorten_embargo(edit self, embargo: EmbargoId, remote: NodeId) -> Bool {
-  claim if result {
-    @embargoes.get(embargo) is some(waiter) and @graph.link_of(waiter) == remote
-  }
-
-  claim @graph.is_like(old @graph)
-
-  promise = @embargoes.get(embargo) else return false
-  node = @graph.node(promise)
-  node.state is :embargoed and not node.backlog.has_had_calls and @graph.skip_to(promise, remote)
-}
-
-fn Session.end_flush(edit self, flush: Flush) {
-  if flush.is_ours { @work.push_back(:lift(flush.embargo)) } else { @send(:flushed(flush.embargo)) }
-}
-
-// Lets the calls that an embargo held go on by the new route.
-fn Session.lift(edit self, embargo: EmbargoId) {
-  claim @has_lifted(old self, embargo)
-
-  // It's gone if the session was closed while the flush waited here, or the peer sent it twice.
-  promise = @embargoes.swap_remove(embargo) else return
-  if @graph.node(promise).state is :embargoed {
-    stop = @graph.follow(@graph.next(promise))
-    prove has_same_places(@graph, old @graph)
-
-    // Flushes wait at the next embargo too, but anywhere else each has to be routed.
-    if @graph.node(stop).state is :embargoed {
-      @join_backlog(promise, stop)
-    } else {
-      @drain(promise, stop)
-    }
-
-    prove @has_passed_on(old self, (old @graph).waiting_at(promise), place_of(old @graph, stop))
-    @graph.node(promise).state = :alias
-  }
-
-  @graph.unpin(promise)
-}
-
 // Marks what's bound to fail with `cycle` because it leads to `promise`.
 fn Session.doom(edit self, promise: NodeId) {
   for id in @graph.doom(promise) {
     if @graph.node(id).state is :embargoed { @work.push_back(:break_doomed_embargo(id)) }
   }
-}
-
-// Embargoes in a cycle can hold each other's flushes, and would never be lifted. Their calls are
-// bound to fail, so there's no order to keep.
-fn Session.break_doomed_embargo(edit self, promise: NodeId) {
-  if @graph.node(promise).state is :embargoed { @break_node(promise, :cycle) }
 }

@@ -4,8 +4,14 @@ part of pipelining
 
 fn Session.apply(edit self, take message: Message<Body>) {
   claim @is_closed or @has_acted_on(old self, message)
-  claim if message is :flushed(embargo) { Session.lift(embargo: embargo) called }
-  claim if message is :flush_cancelled(embargo) { Session.cancel_embargo(embargo: embargo) called }
+  claim if message is :flushed(embargo) {
+    Session.end_embargo(embargo: embargo, end: :through) called
+  }
+
+  claim if message is :flush_cancelled(embargo) {
+    Session.end_embargo(embargo: embargo, end: :cut_short) called
+  }
+
   claim if message is :flush(_, flush) {
     Session.route(item: :flush(Flush { ..flush, is_ours: not flush.is_ours })) called
   }
@@ -32,9 +38,9 @@ fn Session.apply(edit self, take message: Message<Body>) {
       @route(:flush(Flush { ..flush, is_ours: not flush.is_ours }), node)
       @graph.unpin(node)
     }
-    :flushed(embargo) => @lift(embargo)
+    :flushed(embargo) => @end_embargo(embargo, :through)
     :cancel(question) => @cancel_call(@answers.get(question) else unchecked())
-    :flush_cancelled(embargo) => @cancel_embargo(embargo)
+    :flush_cancelled(embargo) => @end_embargo(embargo, :cut_short)
   }
 }
 

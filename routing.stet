@@ -32,10 +32,9 @@ type Work =
   | fail_call(CallId, ShortFailure)
   | forward_slots(CallId)
   | announce(ExportId)
-  | lift(EmbargoId)
+  | end_embargo(EmbargoId, FlushEnd)
   | break_doomed_embargo(NodeId)
   | cancel_dependents(NodeId)
-  | cancel_embargo(EmbargoId)
 
 fn Session.unfinished(self, id: CallId) -> edit Call<Body> {
   @calls.get(id) else panic("a call is in one place until it ends")
@@ -101,19 +100,12 @@ fn Session.route(edit self, item: Item, target: NodeId) {
   prove has_same_places(@graph, old @graph)
   prove place == place_of(@graph, stop)
   match (@graph.node(stop).state, item) {
-    (:alias, _) => panic("follow doesn't stop at an alias")
+    (_, :flush(flush)) => @route_flush(flush, stop)
+    (:alias, :call(_)) => panic("follow doesn't stop at an alias")
     (:remote(_), :call(id)) => @send_call(id, @use_remote(stop))
-    (:remote(_), :flush(flush)) => @pass_flush_on(flush, stop)
-    (:embargoed, _) | (:pending, :call(_)) => {
-      @graph.node(stop).backlog.push(item)
-      if item is :flush(_) { @held_flushes += 1 }
-    }
+    (:embargoed | :pending, :call(_)) => @graph.node(stop).backlog.push(item)
     (:object(object), :call(id)) => @invoke(id, object)
     (:broken(failure), :call(id)) => @work.push_back(:fail_call(id, failure))
-    (:broken(:cancelled), :flush(flush)) => @cancel_flush(flush)
-
-    // No route goes past a pending promise, so the calls that wait there can't be overtaken.
-    (:object(_) | :broken(_) | :pending, :flush(flush)) => @end_flush(flush)
   }
 }
 
@@ -333,10 +325,9 @@ fn Session.do_work(edit self, work: Work) {
     }
     :forward_slots(id) => @forward_slots(id)
     :announce(id) => @announce(id)
-    :lift(embargo) => @lift(embargo)
+    :end_embargo(embargo, end) => @end_embargo(embargo, end)
     :break_doomed_embargo(promise) => @break_doomed_embargo(promise)
     :cancel_dependents(promise) => @cancel_dependents(promise)
-    :cancel_embargo(embargo) => @cancel_embargo(embargo)
   }
 }
 

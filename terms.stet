@@ -460,16 +460,20 @@ spec fn Session.has_passed_flush_on(
   is_ending = flush.is_ours
     and @embargoes.get(flush.embargo) is some(promise)
     and @graph.link_of(promise) == remote
-    and @work.items().has(:lift(flush.embargo))
+    and @work.items().has(:end_embargo(flush.embargo, :through))
     and identical(@outbox.history, before.outbox.history)
 
   is_sent or is_ending
 }
 
-// The calls that an embargo held have gone on by the new route, in order.
-spec fn Session.has_lifted(self, before: Session<Object, Body>, embargo: EmbargoId) -> Bool {
-  promise = before.embargoes.get(embargo) else return true
-  if before.graph.state_of(promise) is not some(:embargoed) { return true }
+// The promise that an embargo is on, unless the embargo has ended or the promise has failed.
+spec fn Session.embargoed_by(self, embargo: EmbargoId) -> NodeId? {
+  promise = try @embargoes.get(embargo)
+  if @graph.state_of(promise) is some(:embargoed) { promise } else { none }
+}
+
+// The calls that an embargoed promise held have gone on by the new route, in order.
+spec fn Session.has_lifted(self, before: Session<Object, Body>, promise: NodeId) -> Bool {
   before.graph.link_of(promise) is some(next)
     and @has_passed_on(before, before.graph.waiting_at(promise), before.destination(next))
 }
