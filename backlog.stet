@@ -21,6 +21,8 @@ pub fn Backlog.is_empty(self) -> Bool {
   not @items.any(item => is_waiting(item, @removed))
 }
 
+pub fn Backlog.count_flushes(self) -> Size { @items.count(item => item is :flush(_)) }
+
 pub spec fn Backlog.in_order(self) -> [Item] {
   @items.items().filter(item => is_waiting(item, @removed))
 }

@@ -30,6 +30,7 @@ test "two backlogs keep the order that plain lists would" (changes: List<(Bool, 
     }
 
     expect backlogs[at].is_empty() == lists[at].is_empty()
+    expect backlogs[at].count_flushes() == lists[at].count(item => item is :flush(_))
   }
 
   for at, list in lists {

@@ -16,7 +16,7 @@ fn Session.cancel_call(edit self, id: CallId) {
   match @unfinished(id).stage {
     :waiting(_) => {
       stop = @graph.follow(@unfinished(id).target)
-      @graph.node(stop).backlog.remove(id)
+      @graph.remove_call(stop, id)
       @fail_call(id, :cancelled)
     }
     :offered(_) => @withdraw(id)

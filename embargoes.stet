@@ -29,10 +29,7 @@ fn Session.route_flush(edit self, flush: Flush, stop: NodeId) {
   match @graph.node(stop).state {
     :alias => panic("follow doesn't stop at an alias")
     :remote(_) => @pass_flush_on(flush, stop)
-    :embargoed => {
-      @graph.node(stop).backlog.push(:flush(flush))
-      @held_flushes += 1
-    }
+    :embargoed => @graph.enqueue(stop, :flush(flush))
     :broken(:cancelled) => @end_flush(flush, :cut_short)
 
     // No route goes past a pending promise, so the calls that wait there can't be overtaken.

@@ -23,12 +23,12 @@ pub data Remote {
 // A call that was aimed at a node and then sent, or a promise that has resolved to it.
 pub type Dependent = call(CallId) | promise(NodeId)
 
-pub data Node<Object: Owned> {
-  state: State<Object>,
-  pins: Int = 1,  // How many handles, calls, exports, links and so on refer to it.
-  backlog: Backlog = Backlog.new(),
+pub type Node<Object: Owned> {
+  pub state: State<Object>,
+  pub readonly pins: Int = 1,  // How many handles, calls, exports, links and so on refer to it.
+  pub readonly backlog: Backlog = Backlog.new(),
   // The exports that lead to a pending promise, each of which is announced when it settles.
-  watchers: SmallSet<ExportId> = :empty,
+  pub watchers: SmallSet<ExportId> = :empty,
   // What a cancellation has to find, besides the backlog.
   dependents: SmallSet<Dependent> = :empty,
 }
@@ -42,6 +42,7 @@ pub type Graph<Object: Owned> {
   garbage: List<NodeId>,
   // Nodes that have failed with `cycle`, or are bound to because they lead to one that has.
   pub readonly doomed: Set<NodeId> = Set(),
+  pub readonly held_flushes: Size = 0,  // How many flushes all of the backlogs have.
 }
   claim every id: NodeId {
     if @nodes.has(id) { @links.has_issued(id) }
@@ -49,7 +50,9 @@ pub type Graph<Object: Owned> {
   claim every method except [node] { @keeps_ids(old self) }
   claim every method except [node] { @keeps_failures(old self) }
   // Only the graph's user moves calls, or changes a node's state.
-  claim every method except [node] { @has_same_backlogs(old self) }
+  claim every method except [node, enqueue, remove_call, remove_backlog, join_backlog] {
+    @has_same_backlogs(old self)
+  }
   claim every method except [node, add, collect] {
     every id: NodeId { identical(@state_of(id), (old self).state_of(id)) }
   }
@@ -135,6 +138,28 @@ pub fn Graph.collect(edit self) -> State<Object>? {
   @unlink(id)
   @doomed.swap_remove(id)
   node.state
+}
+
+// Has a call or a flush wait at a node, behind all that's there.
+pub fn Graph.enqueue(edit self, id: NodeId, item: Item) {
+  @node(id).backlog.push(item)
+  if item is :flush(_) { @held_flushes += 1 }
+}
+
+// Takes one call out of a node's backlog, and leaves the rest in order.
+pub fn Graph.remove_call(edit self, id: NodeId, call: CallId) { @node(id).backlog.remove(call) }
+
+// Returns all that waited at a node, for the caller to pass on.
+pub fn Graph.remove_backlog(edit self, id: NodeId) -> Backlog {
+  backlog = replace(edit @node(id).backlog, Backlog.new())
+  @held_flushes -= backlog.count_flushes()
+  backlog
+}
+
+// Moves all that waits at one node behind what waits at another.
+pub fn Graph.join_backlog(edit self, from: NodeId, to: NodeId) {
+  backlog = replace(edit @node(from).backlog, Backlog.new())
+  @node(to).backlog.append(backlog)
 }
 
 // Links a promise to what it resolves to, or returns false if that leads back to the promise.

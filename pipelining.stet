@@ -118,7 +118,6 @@ pub type Session<Object: Owned + Copy, Body: Owned + Copy> {
   // The peer's calls, until it finishes them.
   answers: Map<QuestionId, CallId> = Map(),
   embargoes: Map<EmbargoId, NodeId> = Map(),  // Each pins its node.
-  held_flushes: Size = 0,
   outbox: Outbox<Body> = Outbox.new(),
   work: Deque<Work> = Deque(),
   events: Deque<Event<Object, Body>> = Deque(),  // Some may be obsolete, and are skipped.
@@ -603,7 +602,7 @@ pub fn Session.usage(self) -> Usage {
     calls: @calls.size + @outcomes.size - @counted_twice.size,
     imports: @imports.size,
     exports: @exports.size,
-    flushes: @held_flushes,
+    flushes: @graph.held_flushes,
     messages: @outbox.size,
   }
 }

@@ -85,16 +85,11 @@ fn Session.settle(edit self, promise: NodeId, take state: State<Object>) {
   for id in replace(edit node.watchers, :empty).members() { @work.push_back(:announce(id)) }
 }
 
-fn Session.remove_backlog(edit self, node: NodeId) -> Backlog {
-  replace(edit @graph.node(node).backlog, Backlog.new())
-}
-
 fn Session.join_backlog(edit self, from: NodeId, to: NodeId) {
   claim from == to or @has_just_passed_on(old self, (old @graph).waiting_at(from), :queue(to))
   claim has_same_places(@graph, old @graph)
 
-  backlog = @remove_backlog(from)
-  @graph.node(to).backlog.append(backlog)
+  @graph.join_backlog(from, to)
 }
 
 // The peer isn't told that a promise now waits on another of this side's, since its calls would
@@ -127,7 +122,7 @@ fn Session.drain(edit self, from: NodeId, to: NodeId) {
       }
   }
 
-  var backlog = @remove_backlog(from)
+  var backlog = @graph.remove_backlog(from)
   spec emptied = @graph
   spec var done: [Item] = []
   while backlog.pop() is some(item) {
@@ -141,7 +136,6 @@ fn Session.drain(edit self, from: NodeId, to: NodeId) {
     }
 
     spec done = done + [item]
-    if item is :flush(_) { @held_flushes -= 1 }
     @route(item, to)
   }
 }

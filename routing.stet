@@ -103,7 +103,7 @@ fn Session.route(edit self, item: Item, target: NodeId) {
     (_, :flush(flush)) => @route_flush(flush, stop)
     (:alias, :call(_)) => panic("follow doesn't stop at an alias")
     (:remote(_), :call(id)) => @send_call(id, @use_remote(stop))
-    (:embargoed | :pending, :call(_)) => @graph.node(stop).backlog.push(item)
+    (:embargoed | :pending, :call(_)) => @graph.enqueue(stop, item)
     (:object(object), :call(id)) => @invoke(id, object)
     (:broken(failure), :call(id)) => @work.push_back(:fail_call(id, failure))
   }

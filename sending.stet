@@ -71,7 +71,7 @@ fn Session.forward_slot(edit self, slot: NodeId, take remote: Remote) {
   claim @has_passed_on(old self, waited, :peer(remote.address))
   claim waited.is_empty() or @has_used(slot)
 
-  var backlog = @remove_backlog(slot)
+  var backlog = @graph.remove_backlog(slot)
   remote.is_used = not backlog.is_empty()
   spec var done: [Item] = []
   while backlog.pop() is some(item) {
