@@ -10,6 +10,9 @@ pub type Backlog {
   items: Deque<Item>,
   // Calls that have been removed, but are still in `items`, since finding one would take a search.
   removed: SmallSet<CallId> = :empty,
+  // If this is false, no call waits here, so an embargo's flush may end early (`shorten_embargo`).
+  // `remove` leaves it true, since it would take a search to tell whether any call is left. That
+  // only costs messages, as the flush then goes to the end of its route.
   pub readonly has_had_calls: Bool = false,
 }
 

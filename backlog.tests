@@ -31,6 +31,7 @@ test "two backlogs keep the order that plain lists would" (changes: List<(Bool, 
 
     expect backlogs[at].is_empty() == lists[at].is_empty()
     expect backlogs[at].count_flushes() == lists[at].count(item => item is :flush(_))
+    expect backlogs[at].has_had_calls or not lists[at].any(item => item is :call(_))
   }
 
   for at, list in lists {

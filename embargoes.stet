@@ -50,7 +50,7 @@ fn Session.pass_flush_on(edit self, flush: Flush, remote: NodeId) {
 }
 
 // Links an embargoed promise straight to `remote`, if that's where it leads, and returns whether it
-// did. One that holds calls is left alone, since its flush is cheaper to forward than they are.
+// did. One that may hold calls is left alone, since its flush is cheaper to forward than they are.
 fn Session.shorten_embargo(edit self, embargo: EmbargoId, remote: NodeId) -> Bool {
   claim if result {
     @embargoes.get(embargo) is some(waiter) and @graph.link_of(waiter) == remote

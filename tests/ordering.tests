@@ -1,5 +1,5 @@
 // The order of calls while a route gets shorter.
-import pipelining { Question }
+import pipelining { ExportId, Flush, Message, Question, QuestionId }
 import /test/traffic { carry }
 import ./helpers { Side, echo, exchange, hand_over, invoked, returned, story }
 
@@ -154,4 +154,24 @@ test "a reference that's passed in a waiting call doesn't get ahead of its own w
   }
 
   expect seen.filter(body => body != "early") == ["use", "first", "second"]
+}
+
+test "a flush ends where it joins its promise's new route, unless a call has been held" {
+  var side = Side.new(1, "root")
+  (asked, old_route, new_route) = (QuestionId(1), ExportId(1), ExportId(2))
+  side.receive(:call(asked, :root, "echo", [:promise(old_route), :promise(new_route)]))
+  invocation = invoked(edit side, "root.echo")
+  promise = side.share(invocation.refs[0])
+  side.answer(invocation.reply, "echoed", invocation.refs)
+  side.receive(:resolve(old_route, :yours(:result(asked, 1)), true))
+  [_, :flush(_, flush), _] = side.take_messages() else panic("expected a flush")
+
+  // The call counts even if it's cancelled.
+  calls = List.filled_by(each(0, 1), _ => side.call(promise, "held"))
+  if each(false, true) {
+    for call in calls { side.cancel(call) }
+  }
+
+  side.receive(:flush(:result(asked, 1), Flush { ..flush, is_ours: false }))
+  expect side.take_messages() == calls.map(_ => Message<Text>.flush(:exported(new_route), flush))
 }
