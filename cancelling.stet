@@ -2,20 +2,16 @@
 
 part of pipelining
 
-fn is_awaited<Body: Owned>(id: CallId, calls: Map<CallId, Call<Body>>) -> Bool {
-  calls.get(id)?.caller is some(:user | :peer(_))
-}
-
 // Fails a call with `cancelled`, unless it has already ended.
 fn Session.cancel_call(edit self, id: CallId) {
   claim @has_cancelled(old self, id) and @has_only_withdrawn(old self, id)
   claim @adds_no_notices(old self)
   claim if (old self).is_over(id) { identical(self, old self) }
 
-  if not is_awaited(id, @calls) { return }
-  match @unfinished(id).stage {
+  if not @calls.is_awaited(id) { return }
+  match @calls.unfinished(id).stage {
     :waiting(_) => {
-      stop = @graph.follow(@unfinished(id).target)
+      stop = @graph.follow(@calls.unfinished(id).target)
       @graph.remove_call(stop, id)
       @fail_call(id, :cancelled)
     }
@@ -63,10 +59,9 @@ fn Session.abandon(edit self, id: CallId, take stage: Stage<Body>) {
   proved require stage is :invoked | :sent
   claim @has_given_up(old self, id)
 
-  target = @graph.pin(@unfinished(id).target)
+  target = @graph.pin(@calls.unfinished(id).target)
   @fail_call(id, :cancelled)
-  @calls[id] = Call { caller: :nobody, target, stage }
-  if @outcomes.has(id) { @counted_twice.add(id) }
+  @calls.reopen(id, target, stage)
 }
 
 // Fails a call whose invocation the host hasn't taken, which makes that event obsolete.
@@ -77,7 +72,7 @@ fn Session.withdraw(edit self, id: CallId) {
   if 2 * (@withdrawn_since_sweep + 1) > @events.size { @sweep_events() }
   @withdrawn_since_sweep += 1
 
-  :offered(refs) = copy @unfinished(id).stage else panic("the call is on offer")
+  :offered(refs) = copy @calls.unfinished(id).stage else panic("the call is on offer")
   for ref in refs {
     @graph.unpin(@refs.swap_remove(ref) else panic("the host hasn't been given this handle"))
   }
@@ -109,13 +104,10 @@ fn Session.skip_obsolete_events(edit self) {
 }
 
 // A host isn't told of a call that has ended.
-fn is_obsolete<Object, Body: Owned>(
-  event: Event<Object, Body>,
-  calls: Map<CallId, Call<Body>>,
-) -> Bool {
+fn is_obsolete<Object, Body: Owned>(event: Event<Object, Body>, calls: Calls<Body>) -> Bool {
   match event {
-    :invoked(invocation) => not is_awaited(invocation.reply.call, calls)
-    :cancelled(reply) => not calls.has(reply.call)
+    :invoked(invocation) => not calls.is_awaited(invocation.reply.call)
+    :cancelled(reply) => not calls.open.has(reply.call)
     :returned(..) | :failed(..) | :released(_) => false
   }
 }

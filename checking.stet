@@ -20,7 +20,9 @@ fn Session.check(self, message: Message<Body>) fails ProtocolError {
     :failed(question, _) => @check_question(question)
     :finish(question) => {
       call = @answers.get(question) else fail :unknown_question(question)
-      if not @outcomes.has(call) or @outbox.has_reply(question) { fail :finished_early(question) }
+      if not @calls.outcomes.has(call) or @outbox.has_reply(question) {
+        fail :finished_early(question)
+      }
     }
     :resolve(id, to, _) => {
       if not @may_resolve(id) { fail :not_a_promise(id) }
@@ -37,7 +39,7 @@ fn Session.check(self, message: Message<Body>) fails ProtocolError {
 }
 
 fn Session.check_question(self, question: QuestionId) fails ProtocolError {
-  is_sent = @calls.get(call_of(question))?.stage is some(:sent)
+  is_sent = @calls.open.get(call_of(question))?.stage is some(:sent)
   is_disclosed = is_sent and not @outbox.has_call(question)
   if not is_disclosed { fail :unknown_question(question) }
 }

@@ -9,7 +9,7 @@ fn Session.forget_what_peer_was_given(edit self) {
   // The peer's unfinished calls run on. Some are this side's own, forwarded back, and dropping
   // those would let later calls skip them.
   for _, call in replace(edit @answers, Map()) {
-    if @outcomes.has(call) { @forget_outcome(call) }
+    if @calls.outcomes.has(call) { @forget_outcome(call) }
   }
 }
 
@@ -21,8 +21,8 @@ fn Session.fail_what_needs_peer(edit self) {
 }
 
 fn Session.fail_sent_calls(edit self) {
-  for id in @calls.keys().sorted() {
-    if @unfinished(id).stage is :sent { @fail_call(id, :disconnected) }
+  for id in @calls.open.keys().sorted() {
+    if @calls.unfinished(id).stage is :sent { @fail_call(id, :disconnected) }
   }
 }
 

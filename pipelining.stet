@@ -9,6 +9,7 @@ pub module
 part routing, promises, embargoes, sending, checking, receiving, cancelling, closing, terms
 
 import ./backlog { Backlog, CallId, Item }
+import ./calls { Call, Caller, Calls, Payload, Stage }
 import ./graph { Graph, Remote, State }
 import ./links { NodeId }
 import ./outbox { Outbox, Unsent, entries_of, is_left_of, stands_for }
@@ -104,11 +105,7 @@ pub type Session<Object: Owned + Copy, Body: Owned + Copy> {
   last_disclosed_id: Int = 0,  // What `last_id` was when the user last took the messages.
   refs: Map<Ref, NodeId> = Map(),
   resolvers: Set<Resolver> = Set(),  // Each pins its promise.
-  calls: Map<CallId, Call<Body>> = Map(),
-  // Calls that have ended, whose results can still be addressed since the caller hasn't heard.
-  outcomes: Map<CallId, Outcome> = Map(),
-  // Cancelled calls that are in both of those tables, and that `usage` counts once.
-  counted_twice: Set<CallId> = Set(),
+  calls: Calls<Body> = Calls.new(),
   root: NodeId? = none,
   // What this side has sent the peer. Each pins its node until the peer releases it.
   exports: Map<ExportId, NodeId> = Map(),
@@ -126,12 +123,12 @@ pub type Session<Object: Owned + Copy, Body: Owned + Copy> {
   // Each of the user's calls ends once. `call` makes one ending due, only `next_event` takes it
   // away, by returning it, and nothing else adds or loses one. `start_call` and `end_call` are
   // parts of such a change, and have their own claims.
-  claim every method except [call, start_call, end_call, next_event, unfinished] {
+  claim every method except [call, start_call, end_call, next_event] {
     every id: CallId { @endings_due(id) == (old self).endings_due(id) }
   }
   claim every id: CallId { @endings_due(id) <= 1 }
   // A session's id never changes, and the handles in its tables and its events have it.
-  claim every method except [unfinished] { @id == old @id }
+  claim every method { @id == old @id }
   claim every ref: Ref {
     if @refs.has(ref) { ref.session == @id }
   }
@@ -141,27 +138,27 @@ pub type Session<Object: Owned + Copy, Body: Owned + Copy> {
   claim every event in @events.items() { has_handles_of(@id, event) }
   // No id is used twice.
   claim every id: CallId {
-    if Int(id) > @last_id { not @calls.has(id) and @endings_due(id) == 0 }
+    if Int(id) > @last_id { not @calls.open.has(id) and @endings_due(id) == 0 }
   }
   claim every ref: Ref {
     if @refs.has(ref) { ref.id <= @last_id }
   }
   claim every id: CallId {
-    if @calls.get(id) is some(call) { @graph.has_issued(call.target) }
+    if @calls.open.get(id) is some(call) { @graph.has_issued(call.target) }
   }
-  claim every method except [unfinished] { @last_id >= old @last_id }
-  claim every method except [unfinished] { @graph.keeps_ids(old @graph) }
+  claim every method { @last_id >= old @last_id }
+  claim every method { @graph.keeps_ids(old @graph) }
   // A call that has ended stays ended.
-  claim every method except [unfinished] {
+  claim every method {
     every id: CallId {
-      if Int(id) <= old @last_id and @calls.has(id) {
-        (old @calls).has(id) and (@is_over(id) or not (old self).is_over(id))
+      if Int(id) <= old @last_id and @calls.open.has(id) {
+        (old @calls.open).has(id) and (@is_over(id) or not (old self).is_over(id))
       }
     }
   }
   // A host hears of a call's cancellation at most once.
   claim every id: CallId { @notices_left(id) <= 1 }
-  claim every method except [cancel, receive, apply, cancel_call, unfinished] {
+  claim every method except [cancel, receive, apply, cancel_call] {
     every id: CallId { @notices(id) <= (old self).notices(id) }
   }
   claim every pub method { @adds_no_notices(old self) }
@@ -173,7 +170,6 @@ pub type Session<Object: Owned + Copy, Body: Owned + Copy> {
     resolve,
     spend_ref,
     spend_refs,
-    unfinished,
     cancel,
     receive,
     apply,
@@ -186,9 +182,9 @@ pub type Session<Object: Owned + Copy, Body: Owned + Copy> {
       if @offers(id, ref) { ref.id <= @last_id }
     }
   }
-  claim every method except [unfinished] { @offers_no_old_refs(old self) }
+  claim every method { @offers_no_old_refs(old self) }
   // A failure that's due is never lost or changed, and is out by the end of the public method.
-  claim every method except [next_event, take_messages, unfinished] { @keeps_failures(old self) }
+  claim every method except [next_event, take_messages] { @keeps_failures(old self) }
   claim every pub method {
     if (old self).is_idle() { @is_idle() }
   }
@@ -197,7 +193,6 @@ pub type Session<Object: Owned + Copy, Body: Owned + Copy> {
   // claims.
   claim every method except [
     next_event,
-    unfinished,
     cancel,
     receive,
     apply,
@@ -206,21 +201,21 @@ pub type Session<Object: Owned + Copy, Body: Owned + Copy> {
     sweep_events,
     skip_obsolete_events,
   ] { (old @events).items().is_prefix_of(@events.items()) }
-  claim every method except [take_messages, unfinished] {
+  claim every method except [take_messages] {
     @is_closed or (old @outbox.history).is_prefix_of(@outbox.history)
   }
   // A recall lasts until then too, and is only for a call that has been forgotten.
-  claim every method except [take_messages, unfinished] {
+  claim every method except [take_messages] {
     @is_closed or (old @outbox.recalled).is_prefix_of(@outbox.recalled)
   }
   claim every question in @outbox.recalled {
-    Int(question) <= @last_id and not @calls.has(call_of(question))
+    Int(question) <= @last_id and not @calls.open.has(call_of(question))
   }
   // Only taking the messages discloses an export or an embargo.
   claim @last_disclosed_id <= @last_id
-  claim every method except [take_messages, unfinished] { @has_disclosed_no_more(old self) }
+  claim every method except [take_messages] { @has_disclosed_no_more(old self) }
   // A promise that has failed stays failed.
-  claim every method except [unfinished] { @graph.keeps_failures(old @graph) }
+  claim every method { @graph.keeps_failures(old @graph) }
   // No long reason gets out, wherever it came from.
   claim every event in @events.items() {
     if event is :failed(_, failure) { is_short(failure) }
@@ -338,7 +333,7 @@ pub fn Session.promised(edit self, question: Question, index: Size = 0) -> Ref f
     @refs.get(result) == node
   }
 
-  claim if succeeds and not @outcomes.has(question.call) {
+  claim if succeeds and not @calls.outcomes.has(question.call) {
     @refs.has(result) and @refs.get(result) == @node_in_result(question.call, index)
   }
 
@@ -388,7 +383,7 @@ pub fn Session.refuse(edit self, reply: Reply, failure: Failure) fails Misuse {
   claim (fails :wrong_session) == (reply.session != @id)
   claim if fails { identical(self, old self) }
   claim if succeeds { @has_spread(old self, reply.call, cut_reason(failure)) }
-  claim if succeeds { not @calls.has(reply.call) }
+  claim if succeeds { not @calls.open.has(reply.call) }
 
   @check_own(reply.session)
   @check_unanswered(reply)
@@ -573,7 +568,7 @@ pub fn Session.next_event(edit self) -> Event<Object, Body>? {
 
   @skip_obsolete_events()
   event = try @events.pop_front()
-  if event is :invoked(invocation) { @unfinished(invocation.reply.call).stage = :invoked }
+  if event is :invoked(invocation) { @calls.unfinished(invocation.reply.call).stage = :invoked }
   if event is :returned(question, _) | :failed(question, _) {
     @forget_outcome(question.call)
     @finish_work()
@@ -599,7 +594,7 @@ pub fn Session.close(edit self) {
 pub fn Session.usage(self) -> Usage {
   Usage {
     references: @graph.nodes.size,
-    calls: @calls.size + @outcomes.size - @counted_twice.size,
+    calls: @calls.count(),
     imports: @imports.size,
     exports: @exports.size,
     flushes: @graph.held_flushes,
@@ -651,11 +646,11 @@ fn Session.spend_refs(edit self, refs: [Ref]) -> List<NodeId> fails Misuse {
 }
 
 fn Session.check_not_over(self, question: Question) fails Misuse {
-  if not is_awaited(question.call, @calls) and not @outcomes.has(question.call) {
+  if not @calls.is_awaited(question.call) and not @calls.outcomes.has(question.call) {
     fail :question_is_over
   }
 }
 
 fn Session.check_unanswered(self, reply: Reply) fails Misuse {
-  if @calls.get(reply.call)?.stage is not some(:invoked) { fail :already_answered }
+  if @calls.open.get(reply.call)?.stage is not some(:invoked) { fail :already_answered }
 }

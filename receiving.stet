@@ -68,7 +68,7 @@ fn Session.receive_answer(edit self, question: QuestionId, take body: Body, refs
 
   call = call_of(question)
   nodes = @import_all(refs)
-  for index, slot in copy @unfinished(call).slots {
+  for index, slot in copy @calls.unfinished(call).slots {
     if index < nodes.size { @shorten(slot, nodes[index], turn_to(refs[index])) }
   }
 

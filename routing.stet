@@ -2,30 +2,6 @@
 
 part of pipelining
 
-// A call's arguments or its result. It pins its nodes.
-type Payload<Body: Owned> { body: Body, nodes: List<NodeId> }
-
-type Stage<Body: Owned> =
-  | waiting(Payload<Body>)
-  | offered(List<Ref>)  // Its invocation, which has these handles, is among the events.
-  | invoked             // The host has taken that event.
-  | sent                // Its message is in the outbox, or has been taken from there.
-
-// A cancelled call is nobody's, and only remains until the host or the peer that has it replies.
-type Caller = user | peer(QuestionId) | nobody
-
-// A call that hasn't ended. It pins its target and its slots.
-type Call<Body: Owned> {
-  caller: Caller,
-  target: NodeId,
-  stage: Stage<Body>,
-  // The promises for those references in the result that someone has asked for, by index.
-  slots: Map<Size, NodeId> = Map(),
-}
-
-// How a call ended. It pins its nodes. One broken node stands for every result of a failed call.
-type Outcome = returned(List<NodeId>) | failed(NodeId)
-
 // What one change leaves to be done after it. Putting it off keeps each change whole, and lets a
 // failure spread along a chain of any length without recursion.
 type Work =
@@ -35,10 +11,6 @@ type Work =
   | end_embargo(EmbargoId, FlushEnd)
   | break_doomed_embargo(NodeId)
   | cancel_dependents(NodeId)
-
-fn Session.unfinished(self, id: CallId) -> edit Call<Body> {
-  @calls.get(id) else panic("a call is in one place until it ends")
-}
 
 fn Session.start_call(
   edit self,
@@ -62,7 +34,7 @@ fn Session.start_call(
   }
 
   id = CallId(@new_id())
-  @calls[id] = Call { caller, target: @graph.pin(target), stage: :waiting(payload) }
+  @calls.start(id, Call { caller, target: @graph.pin(target), stage: :waiting(payload) })
   @route(:call(id), target)
   id
 }
@@ -113,7 +85,7 @@ fn Session.route(edit self, item: Item, target: NodeId) {
 fn Session.advance(edit self, id: CallId, take stage: Stage<Body>) -> Payload<Body> {
   proved require if stage is :offered(refs) { refs.is_empty() }
 
-  :waiting(payload) = replace(edit @unfinished(id).stage, stage) else {
+  :waiting(payload) = replace(edit @calls.unfinished(id).stage, stage) else {
     panic("a call is delivered once")
   }
 
@@ -126,7 +98,7 @@ fn Session.invoke(edit self, id: CallId, take object: Object) {
 
   Payload { body, nodes } = @advance(id, :offered([]))
   refs = @new_refs(nodes)
-  @unfinished(id).stage = :offered(refs)
+  @calls.unfinished(id).stage = :offered(refs)
   reply = Reply { session: @id, call: id }
   @events.push_back(:invoked(Invocation { reply, object, body, refs }))
 }
@@ -135,9 +107,9 @@ fn Session.invoke(edit self, id: CallId, take object: Object) {
 fn Session.result_node(edit self, id: CallId, index: Size) -> NodeId {
   claim @graph.only_adds_to(old @graph)
   claim if (old self).node_in_result(id, index) is some(node) { result == node }
-  claim if not @outcomes.has(id) { @node_in_result(id, index) == result }
+  claim if not @calls.outcomes.has(id) { @node_in_result(id, index) == result }
 
-  match @outcomes.get(id) {
+  match @calls.outcomes.get(id) {
     none => @graph.pin(@slot(id, index))
     some(:returned(nodes)) if index < nodes.size => @graph.pin(nodes[index])
     some(:returned(_)) => @graph.add(:broken(:no_such_ref(index)))
@@ -147,10 +119,10 @@ fn Session.result_node(edit self, id: CallId, index: Size) -> NodeId {
 
 fn Session.slot(edit self, id: CallId, index: Size) -> NodeId {
   // A new result leads to its call's target, so the target can't be resolved to it.
-  claim (old @calls).get(id) is some(call)
+  claim (old @calls.open).get(id) is some(call)
     and (call.slots.get(index) == result or @graph.link_of(result) == call.target)
 
-  call = @unfinished(id)
+  call = @calls.unfinished(id)
   if call.slots.get(index) is some(slot) { return slot }
   state: State<Object> = if call.stage is :sent {
     :remote(remote_result(id, index))
@@ -159,20 +131,19 @@ fn Session.slot(edit self, id: CallId, index: Size) -> NodeId {
   }
 
   slot = @graph.add(state, after: call.target)
-  @unfinished(id).slots[index] = slot
+  @calls.unfinished(id).slots[index] = slot
   slot
 }
 
 // Every call ends here, and can only do so once. The caller takes over the pins on its slots.
 fn Session.end_call(edit self, id: CallId) -> Call<Body> {
-  claim (old self).caller_of(id) == result.caller and not @calls.has(id)
+  claim (old self).caller_of(id) == result.caller and not @calls.open.has(id)
   claim every other: CallId {
     removed = if other == id and result.caller is :user { 1 } else { 0 }
     @endings_due(other) == (old self).endings_due(other) - removed
   }
 
-  call = @calls.swap_remove(id) else panic("a call ends once")
-  @counted_twice.swap_remove(id)
+  call = @calls.end(id)
   if call.stage is :sent { @graph.remove_dependent(call.target, :call(id)) }
   @graph.unpin(call.target)
   if call.stage is :waiting(payload) { @graph.unpin_all(payload.nodes) }
@@ -183,7 +154,7 @@ fn Session.complete(edit self, id: CallId, take payload: Payload<Body>) {
   claim @has_returned(id, (old self).caller_of(id), (old payload).body, (old payload).nodes.size)
 
   // Each promised result is resolved to the reference at its index, or fails if there's none.
-  claim (old @calls).get(id) is some(answered) and every index, slot in answered.slots {
+  claim (old @calls.open).get(id) is some(answered) and every index, slot in answered.slots {
     if (old payload).nodes.get(index) is some(node) {
       answered.stage is not :invoked or Session.resolve_node(promise: slot, target: node) called
     } else {
@@ -195,7 +166,7 @@ fn Session.complete(edit self, id: CallId, take payload: Payload<Body>) {
   spec ended = self
   var nodes = take payload.nodes
   for index, slot in call.slots {
-    invariant @last_id >= ended.last_id and not @calls.has(id) and @has_spent(old self, [])
+    invariant @last_id >= ended.last_id and not @calls.open.has(id) and @has_spent(old self, [])
     invariant @keeps_failures(old self) and @graph.keeps_failures(old @graph)
     invariant every other: CallId { @endings_due(other) == ended.endings_due(other) }
     invariant every other: CallId { @notices(other) <= ended.notices(other) }
@@ -237,13 +208,13 @@ fn Session.complete(edit self, id: CallId, take payload: Payload<Body>) {
     }
   }
 
-  @outcomes[id] = :returned(nodes)
+  @calls.keep_outcome(id, :returned(nodes))
 }
 
 fn Session.fail_call(edit self, id: CallId, failure: ShortFailure) {
   claim @has_spread(old self, id, failure) and @has_broken_results(old self, id, failure)
   claim (old self).caller_of(id) is some(caller) and @has_failed(id, caller, failure)
-  claim not @calls.has(id)
+  claim not @calls.open.has(id)
 
   call = @end_call(id)
   @break_slots(call.slots, failure)
@@ -253,7 +224,7 @@ fn Session.fail_call(edit self, id: CallId, failure: ShortFailure) {
     :peer(_) | :nobody => return
   }
 
-  @outcomes[id] = :failed(@graph.add(:broken(failure)))
+  @calls.keep_outcome(id, :failed(@graph.add(:broken(failure))))
 }
 
 fn Session.break_slots(edit self, slots: Map<Size, NodeId>, failure: ShortFailure) {
@@ -277,9 +248,7 @@ fn Session.break_slots(edit self, slots: Map<Size, NodeId>, failure: ShortFailur
 }
 
 fn Session.forget_outcome(edit self, id: CallId) {
-  outcome = @outcomes.swap_remove(id) else panic("an outcome is kept until its caller has heard")
-  @counted_twice.swap_remove(id)
-  match outcome {
+  match @calls.remove_outcome(id) {
     :returned(nodes) => @graph.unpin_all(nodes)
     :failed(node) => @graph.unpin(node)
   }
@@ -320,7 +289,7 @@ fn Session.do_work(edit self, work: Work) {
 
   match work {
     :fail_call(id, failure) => {
-      if not is_awaited(id, @calls) { panic("a call ends once") }
+      if not @calls.is_awaited(id) { panic("a call ends once") }
       @fail_call(id, failure)
     }
     :forward_slots(id) => @forward_slots(id)

@@ -36,7 +36,7 @@ fn Session.use_remote(edit self, node: NodeId) -> Address {
 // the one before. By the time that the cycle is broken it's past the break, so it has to be
 // stopped.
 fn Session.may_be_circling(self, id: CallId) -> Bool {
-  call = @unfinished(id)
+  call = @calls.unfinished(id)
   call.caller is :peer(_) and @graph.doomed.has(call.target)
 }
 
@@ -55,14 +55,16 @@ fn Session.send_call(edit self, id: CallId, target: Address) {
   Payload { body, nodes } = @advance(id, :sent)
   @send(:call(question_of(id), target, body, @describe_all(nodes)))
   @graph.unpin_all(nodes)
-  @graph.add_dependent(@unfinished(id).target, :call(id))
-  if not @unfinished(id).slots.is_empty() { @work.push_back(:forward_slots(id)) }
+  @graph.add_dependent(@calls.unfinished(id).target, :call(id))
+  if not @calls.unfinished(id).slots.is_empty() { @work.push_back(:forward_slots(id)) }
 }
 
 // Once a call is sent, those that wait on its result go after it. Leaving them here until it
 // returned would cost a round trip for each.
 fn Session.forward_slots(edit self, id: CallId) {
-  for index, slot in copy @unfinished(id).slots { @forward_slot(slot, remote_result(id, index)) }
+  for index, slot in copy @calls.unfinished(id).slots {
+    @forward_slot(slot, remote_result(id, index))
+  }
 }
 
 fn Session.forward_slot(edit self, slot: NodeId, take remote: Remote) {

@@ -23,11 +23,11 @@ spec fn Session.can_give(self, refs: [Ref]) -> Bool {
 }
 
 spec fn Session.has_question(self, question: Question) -> Bool {
-  question.session == @id and (not @is_over(question.call) or @outcomes.has(question.call))
+  question.session == @id and (not @is_over(question.call) or @calls.outcomes.has(question.call))
 }
 
 spec fn Session.is_unanswered(self, reply: Reply) -> Bool {
-  reply.session == @id and @calls.get(reply.call) is some(call) and call.stage is :invoked
+  reply.session == @id and @calls.open.get(reply.call) is some(call) and call.stage is :invoked
 }
 
 // The handles in `spent` have ended, and all others from `before` are as they were.
@@ -52,7 +52,7 @@ spec fn Session.has_let_go(self, state: State<Object>?) -> Bool {
 }
 
 // Who made a call, or none if it has ended.
-spec fn Session.caller_of(self, id: CallId) -> Caller? { @calls.get(id)?.caller }
+spec fn Session.caller_of(self, id: CallId) -> Caller? { @calls.open.get(id)?.caller }
 
 // A call has ended, or all that's left of it is to drop its reply.
 spec fn Session.is_over(self, id: CallId) -> Bool { @caller_of(id) is none | some(:nobody) }
@@ -99,7 +99,7 @@ spec fn Session.has_failed(self, id: CallId, caller: Caller, failure: Failure) -
 
 // The call is over, and its answer, with `count` references, is on its way to its caller.
 spec fn Session.has_returned(self, id: CallId, caller: Caller?, body: Body, count: Int) -> Bool {
-  not @calls.has(id) and match caller {
+  not @calls.open.has(id) and match caller {
     none => false
     some(:nobody) => true
     some(:user) => any event in @events.items() {
@@ -167,7 +167,7 @@ spec fn Session.has_spread(
   id: CallId,
   failure: Failure,
 ) -> Bool {
-  before.calls.get(id) is some(call)
+  before.calls.open.get(id) is some(call)
     and @is_failing(id, call.caller, failure)
     and every _, slot in call.slots { @fails_each(before, before.graph.waiting_at(slot), failure) }
 }
@@ -178,7 +178,7 @@ spec fn Session.has_broken_results(
   id: CallId,
   failure: Failure,
 ) -> Bool {
-  before.calls.get(id) is some(call)
+  before.calls.open.get(id) is some(call)
     and every _, slot in call.slots { @graph.is_broken_or_gone(slot, failure) }
 }
 
@@ -192,12 +192,12 @@ spec fn Session.has_given_up(self, before: Session<Object, Body>, id: CallId) ->
 
 // If the call was open, it has been given up, and the host or the peer that had it is being told.
 spec fn Session.has_cancelled(self, before: Session<Object, Body>, id: CallId) -> Bool {
-  call = before.calls.get(id) else return true
+  call = before.calls.open.get(id) else return true
   call.caller is :nobody
     or (@has_given_up(before, id) and match call.stage {
       :invoked => @events.items().has(:cancelled(Reply { session: @id, call: id }))
       :sent => @has_stopped_sent_call(before, id)
-      :waiting(_) | :offered(_) => not @calls.has(id)
+      :waiting(_) | :offered(_) => not @calls.open.has(id)
     })
 }
 
@@ -233,7 +233,7 @@ spec fn Session.adds_no_notices(self, before: Session<Object, Body>) -> Bool {
 
 // A handle is for an argument of a call whose invocation the host hasn't taken.
 spec fn Session.offers(self, id: CallId, ref: Ref) -> Bool {
-  @calls.get(id) is some(call) and call.stage is :offered(refs) and refs.has(ref)
+  @calls.open.get(id) is some(call) and call.stage is :offered(refs) and refs.has(ref)
 }
 
 spec fn Session.offers_no_old_refs(self, before: Session<Object, Body>) -> Bool {
@@ -271,7 +271,7 @@ spec fn Session.has_kept_handles_and_events(
 
 spec fn without_obsolete<Object, Body: Owned>(
   events: [Event<Object, Body>],
-  calls: Map<CallId, Call<Body>>,
+  calls: Calls<Body>,
 ) -> [Event<Object, Body>] {
   events.filter(event => not is_obsolete(event, calls))
 }
@@ -279,7 +279,7 @@ spec fn without_obsolete<Object, Body: Owned>(
 // The events from the first one that isn't obsolete.
 spec fn after_obsolete<Object, Body: Owned>(
   events: [Event<Object, Body>],
-  calls: Map<CallId, Call<Body>>,
+  calls: Calls<Body>,
 ) -> [Event<Object, Body>] {
   decreases events.size
 
@@ -339,7 +339,7 @@ spec fn sent_to<Body>(address: Address, messages: [Message<Body>]) -> [CallId] {
 
 // A call is the peer's, and is aimed at something that's bound to fail with `cycle`.
 spec fn Session.is_doomed_call(self, id: CallId) -> Bool {
-  @calls.get(id) is some(call) and call.caller is not :user and @graph.doomed.has(call.target)
+  @calls.open.get(id) is some(call) and call.caller is not :user and @graph.doomed.has(call.target)
 }
 
 // A new call of the peer's to this node would be doomed, and so wouldn't be sent back to it.
@@ -404,7 +404,7 @@ spec fn Session.has_carried(
 
 // What a call says, or none if it has been delivered or sent.
 spec fn Session.body_of(self, id: CallId) -> Body? {
-  if (try @calls.get(id)).stage is :waiting(payload) { payload.body } else { none }
+  if (try @calls.open.get(id)).stage is :waiting(payload) { payload.body } else { none }
 }
 
 // Where a call to a node would end up now.
@@ -486,7 +486,7 @@ spec fn Session.allows(self, message: Message<Body>) -> Bool {
     :returned(question, _, refs) => @has_disclosed_question(question) and @can_import(refs)
     :failed(question, _) => @has_disclosed_question(question)
     :finish(question) => @answers.get(question) is some(call)
-      and @outcomes.has(call)
+      and @calls.outcomes.has(call)
       and not @outbox.has_reply(question)
     :resolve(id, to, _) => @may_be_promise(id) and @can_import([to])
     :release(id) => @has_disclosed_address(:exported(id))
@@ -506,7 +506,7 @@ spec fn Session.has_disclosed_address(self, address: Address) -> Bool {
 }
 
 spec fn Session.has_asked(self, question: QuestionId) -> Bool {
-  @calls.get(CallId(Int(question))) is some(call) and call.stage is :sent
+  @calls.open.get(CallId(Int(question))) is some(call) and call.stage is :sent
 }
 
 spec fn Session.has_disclosed_question(self, question: QuestionId) -> Bool {
@@ -559,7 +559,7 @@ spec fn Session.has_acted_on(self, before: Session<Object, Body>, message: Messa
         and @outbox.history.has(:finish(question))
     }
     :failed(question, failure) => @has_spread(before, CallId(Int(question)), cut_reason(failure))
-      and not @calls.has(CallId(Int(question)))
+      and not @calls.open.has(CallId(Int(question)))
       and @outbox.history.has(:finish(question))
     :finish(question) => not @answers.has(question)
     :resolve(id, ..) => not before.imports.has(id) or @outbox.history.has(:release(id))
@@ -596,8 +596,8 @@ spec fn Session.node_for(self, address: Address) -> NodeId? {
 }
 
 spec fn Session.node_in_result(self, id: CallId, index: Size) -> NodeId? {
-  match @outcomes.get(id) {
-    none => (try @calls.get(id)).slots.get(index)
+  match @calls.outcomes.get(id) {
+    none => (try @calls.open.get(id)).slots.get(index)
     some(:returned(nodes)) => nodes.get(index)
     some(:failed(node)) => node
   }
