@@ -9,6 +9,7 @@ fn Session.cancel_call(edit self, id: CallId) {
   claim if (old self).is_over(id) { identical(self, old self) }
 
   if not @calls.is_awaited(id) { return }
+  @cancellations = proof_only(Count { value: @cancellations.value + 1 })
   match @calls.unfinished(id).stage {
     :waiting(_) => {
       stop = @graph.follow(@calls.unfinished(id).target)

@@ -3,10 +3,22 @@
 // A Session is one side of a connection. It does no input or output: you carry its messages to
 // the other side, and act on what `next_event` returns. `Object` is how you name your own objects,
 // and `Body` is what a call or a result says.
+//
+// This file has all that a user calls. To work on the package itself, start with session.stet.
 
 pub module
 
-part routing, promises, embargoes, sending, checking, receiving, cancelling, closing, terms
+part session
+part handles
+part routing
+part promises
+part embargoes
+part sending
+part checking
+part receiving
+part cancelling
+part closing
+part terms
 
 import ./backlog { Backlog, CallId, Item }
 import ./calls { Call, Caller, Calls, Payload, Stage }
@@ -97,133 +109,8 @@ Misuse is Shown {
   }
 }
 
-pub type Session<Object: Owned + Copy, Body: Owned + Copy> {
-  internal readonly id: Int,
-  pub readonly is_closed: Bool = false,
-  graph: Graph<Object> = Graph.new(),
-  last_id: Int = 0,
-  last_disclosed_id: Int = 0,  // What `last_id` was when the user last took the messages.
-  refs: Map<Ref, NodeId> = Map(),
-  resolvers: Set<Resolver> = Set(),  // Each pins its promise.
-  calls: Calls<Body> = Calls.new(),
-  root: NodeId? = none,
-  // What this side has sent the peer. Each pins its node until the peer releases it.
-  exports: Map<ExportId, NodeId> = Map(),
-  // What the peer has sent this side. An entry goes when its node resolves or is collected.
-  imports: Map<ExportId, NodeId> = Map(),
-  last_import: ExportId = ExportId(0),
-  // The peer's calls, until it finishes them.
-  answers: Map<QuestionId, CallId> = Map(),
-  embargoes: Map<EmbargoId, NodeId> = Map(),  // Each pins its node.
-  outbox: Outbox<Body> = Outbox.new(),
-  work: Deque<Work> = Deque(),
-  events: Deque<Event<Object, Body>> = Deque(),  // Some may be obsolete, and are skipped.
-  withdrawn_since_sweep: Size = 0,
-}
-  // Each of the user's calls ends once. `call` makes one ending due, only `next_event` takes it
-  // away, by returning it, and nothing else adds or loses one. `start_call` and `end_call` are
-  // parts of such a change, and have their own claims.
-  claim every method except [call, start_call, end_call, next_event] {
-    every id: CallId { @endings_due(id) == (old self).endings_due(id) }
-  }
-  claim every id: CallId { @endings_due(id) <= 1 }
-  // A session's id never changes, and the handles in its tables and its events have it.
-  claim every method { @id == old @id }
-  claim every ref: Ref {
-    if @refs.has(ref) { ref.session == @id }
-  }
-  claim every resolver: Resolver {
-    if @resolvers.has(resolver) { resolver.session == @id }
-  }
-  claim every event in @events.items() { has_handles_of(@id, event) }
-  // No id is used twice.
-  claim every id: CallId {
-    if Int(id) > @last_id { not @calls.open.has(id) and @endings_due(id) == 0 }
-  }
-  claim every ref: Ref {
-    if @refs.has(ref) { ref.id <= @last_id }
-  }
-  claim every id: CallId {
-    if @calls.open.get(id) is some(call) { @graph.has_issued(call.target) }
-  }
-  claim every method { @last_id >= old @last_id }
-  claim every method { @graph.keeps_ids(old @graph) }
-  // A call that has ended stays ended.
-  claim every method {
-    every id: CallId {
-      if Int(id) <= old @last_id and @calls.open.has(id) {
-        (old @calls.open).has(id) and (@is_over(id) or not (old self).is_over(id))
-      }
-    }
-  }
-  // A host hears of a call's cancellation at most once.
-  claim every id: CallId { @notices_left(id) <= 1 }
-  claim every method except [cancel, receive, apply, cancel_call] {
-    every id: CallId { @notices(id) <= (old self).notices(id) }
-  }
-  claim every pub method { @adds_no_notices(old self) }
-  // A handle lasts until the user releases it or gives it away, and never comes back.
-  claim every method except [
-    release,
-    call,
-    answer,
-    resolve,
-    spend_ref,
-    spend_refs,
-    cancel,
-    receive,
-    apply,
-    cancel_call,
-    withdraw,
-  ] { @has_spent(old self, []) }
-  // A cancellation only ends those that are on offer, which are new when they're offered.
-  claim every id: CallId {
-    every ref: Ref {
-      if @offers(id, ref) { ref.id <= @last_id }
-    }
-  }
-  claim every method { @offers_no_old_refs(old self) }
-  // A failure that's due is never lost or changed, and is out by the end of the public method.
-  claim every method except [next_event, take_messages] { @keeps_failures(old self) }
-  claim every pub method {
-    if (old self).is_idle() { @is_idle() }
-  }
-  // Events and messages keep their order until the user takes them, or closing drops the messages.
-  // A cancellation may sweep out obsolete events, so the methods that make one have their own
-  // claims.
-  claim every method except [
-    next_event,
-    cancel,
-    receive,
-    apply,
-    cancel_call,
-    withdraw,
-    sweep_events,
-    skip_obsolete_events,
-  ] { (old @events).items().is_prefix_of(@events.items()) }
-  claim every method except [take_messages] {
-    @is_closed or (old @outbox.history).is_prefix_of(@outbox.history)
-  }
-  // A recall lasts until then too, and is only for a call that has been forgotten.
-  claim every method except [take_messages] {
-    @is_closed or (old @outbox.recalled).is_prefix_of(@outbox.recalled)
-  }
-  claim every question in @outbox.recalled {
-    Int(question) <= @last_id and not @calls.open.has(call_of(question))
-  }
-  // Only taking the messages discloses an export or an embargo.
-  claim @last_disclosed_id <= @last_id
-  claim every method except [take_messages] { @has_disclosed_no_more(old self) }
-  // A promise that has failed stays failed.
-  claim every method { @graph.keeps_failures(old @graph) }
-  // No long reason gets out, wherever it came from.
-  claim every event in @events.items() {
-    if event is :failed(_, failure) { is_short(failure) }
-  }
-  claim every message in @outbox.history { has_short_reasons(message) }
-
-// `id` is any number that your other sessions don't have, and is never sent. `root` is the object
-// that the other side can call without having been given it.
+// Starts one side of a connection. `id` is any number that your other sessions don't have, and is
+// never sent. `root` is the object that the other side can call without having been given it.
 pub fn Session.new(id: Int, take root: Object? = none) -> Session<Object, Body> {
   claim result.id == id and result.is_idle()
 
@@ -600,57 +487,4 @@ pub fn Session.usage(self) -> Usage {
     flushes: @graph.held_flushes,
     messages: @outbox.size,
   }
-}
-
-fn Session.new_id(edit self) -> Int {
-  @last_id += 1
-  @last_id
-}
-
-// The handle takes over the caller's pin on the node.
-fn Session.new_ref(edit self, node: NodeId) -> Ref {
-  ref = Ref { session: @id, id: @new_id() }
-  @refs[ref] = node
-  ref
-}
-
-fn Session.new_refs(edit self, nodes: [NodeId]) -> List<Ref> {
-  claim result.size == nodes.size and are_from(@id, result)
-  claim every ref in result { old @last_id < ref.id <= @last_id }
-
-  nodes.map(node => @new_ref(node))
-}
-
-// A method checks all of its handles with this before it looks any of them up.
-fn Session.check_own(self, session: Int) fails Misuse {
-  if session != @id { fail :wrong_session }
-}
-
-fn Session.node_of(self, ref: Ref) -> NodeId fails Misuse { @refs.get(ref) else fail :ref_is_gone }
-
-// Ends a handle. The caller takes over its pin on the node.
-fn Session.spend_ref(edit self, ref: Ref) -> NodeId fails Misuse {
-  @refs.swap_remove(ref) else fail :ref_is_gone
-}
-
-// Ends all of the handles or none of them.
-fn Session.spend_refs(edit self, refs: [Ref]) -> List<NodeId> fails Misuse {
-  claim fails == not (old self).can_give(refs)
-  claim if fails { (fails :ref_is_gone) and identical(self, old self) }
-  claim if succeeds { @has_spent(old self, refs) and result.size == refs.size }
-
-  nodes = refs.map(ref => @node_of(ref))
-  if refs.size > 1 and Set.of(refs).size < refs.size { fail :ref_is_gone }
-  for ref in refs { _ = @refs.swap_remove(ref) }
-  nodes
-}
-
-fn Session.check_not_over(self, question: Question) fails Misuse {
-  if not @calls.is_awaited(question.call) and not @calls.outcomes.has(question.call) {
-    fail :question_is_over
-  }
-}
-
-fn Session.check_unanswered(self, reply: Reply) fails Misuse {
-  if @calls.open.get(reply.call)?.stage is not some(:invoked) { fail :already_answered }
 }

@@ -254,7 +254,8 @@ fn Session.forget_outcome(edit self, id: CallId) {
   }
 }
 
-// Each public method that changes anything ends with this.
+// Does all that has been put off, and collects the nodes that have lost their last pin. A public
+// method ends with this if it may leave either, so one that only makes a handle doesn't.
 fn Session.finish_work(edit self) {
   claim @is_idle()
   claim if (old self).is_idle() { identical(@exports, old @exports) }

@@ -212,6 +212,12 @@ spec fn Session.has_stopped_sent_call(self, before: Session<Object, Body>, id: C
     }
 }
 
+spec data Count { value: Int }
+
+spec fn Session.did_cancel(self, before: Session<Object, Body>) -> Bool {
+  @cancellations.value != before.cancellations.value
+}
+
 spec fn is_notice<Object, Body>(event: Event<Object, Body>, id: CallId) -> Bool {
   event is :cancelled(reply) and reply.call == id
 }
