@@ -18,7 +18,9 @@ part checking
 part receiving
 part cancelling
 part closing
-part terms
+
+// What the claims are written in. None of this is compiled.
+part terms/handles, terms/endings, terms/cancellation, terms/order, terms/flushes, terms/protocol
 
 import ./backlog { Backlog, CallId, Item }
 import ./calls { Call, Caller, Calls, Payload, Stage }

@@ -1,5 +1,5 @@
 // What mustn't happen to a user, whatever their session has been through. These call the public
-// methods and use nothing from terms.stet, so a mistake there can't make them true.
+// methods and use nothing from terms/, so a mistake there can't make them true.
 import ./pipelining { Failure, Message, Misuse, Question, Ref, Reply, Resolver, Session }
 import ./reasons { cut_reason }
 
