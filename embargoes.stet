@@ -18,6 +18,10 @@ type FlushEnd =
 
 // The promise already links to its new route.
 fn Session.place_embargo(edit self, promise: NodeId, old_route: Address) {
+  proved require @graph.state_of(promise) is some(:remote(_))
+  claim @has_embargoed(promise, old_route)
+  claim @graph.link_of(promise) == (old @graph).link_of(promise)
+
   embargo = EmbargoId(@new_id())
   @embargoes[embargo] = @graph.pin(promise)
   @graph.node(promise).state = :embargoed
@@ -26,6 +30,20 @@ fn Session.place_embargo(edit self, promise: NodeId, old_route: Address) {
 
 // What `route` does with a flush, of either side's, at the node where a call would stop.
 fn Session.route_flush(edit self, flush: Flush, stop: NodeId) {
+  spec state = (old @graph).state_of(stop)
+
+  claim @has_just_passed_on(old self, [:flush(flush)], place_of(old @graph, stop))
+  claim if state is some(:remote(_)) {
+    @has_used(stop) and (@is_closed or @has_passed_flush_on(old self, flush, stop))
+  }
+
+  claim if state is some(:embargoed) {
+    @graph.waiting_at(stop) == (old @graph).waiting_at(stop) + [:flush(flush)]
+  }
+
+  claim if state is some(:broken(_)) { @graph.is_like(old @graph) }
+  claim has_same_places(@graph, old @graph) and @has_same_callers(old self)
+
   match @graph.node(stop).state {
     :alias => panic("follow doesn't stop at an alias")
     :remote(_) => @pass_flush_on(flush, stop)
