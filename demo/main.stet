@@ -19,20 +19,24 @@ const files: Map<Text, Text> = Map.of_pairs([("/docs/notes.txt", "Buy more tea."
 
 const time_limit = 50ms
 
-// The first and last calls of a chain.
-data Request { opening: Question, reading: Question }
+// A chain of calls.
+data Request {
+  reading: Question,     // The last of them.
+  open: List<Question>,  // Those whose endings haven't been taken, which can still be cancelled.
+}
 
 // Makes three calls, without waiting for any of them.
 fn ask_to_read(edit client: Side, folder_name: Str, file_name: Str) -> Request {
   disk = client.peer_root()
-  opening = client.call(disk, :open(folder_name))
-  folder = client.promised(opening)
-  file = client.promised(client.call(folder, :open(file_name)))
+  opening_folder = client.call(disk, :open(folder_name))
+  folder = client.promised(opening_folder)
+  opening_file = client.call(folder, :open(file_name))
+  file = client.promised(opening_file)
   reading = client.call(file, :read)
 
   // The calls carry on without these.
   for ref in [disk, folder, file] { client.release(ref) }
-  Request { opening, reading }
+  Request { reading, open: [opening_folder, opening_file, reading] }
 }
 
 fn find(path: Str) -> Object? {
@@ -68,11 +72,14 @@ fn serve(edit server: Side) {
   }
 }
 
-// Returns whether the call has ended.
-fn print_result(edit client: Side, reading: Question) -> Bool {
-  var has_ended = false
+// Notes which of a request's calls have ended, and prints how its last one did.
+fn take_endings(edit client: Side, edit request: Request) {
+  reading = request.reading
   while client.next_event() is some(event) {
-    if event is :returned(ended, _) | :failed(ended, _) and ended == reading { has_ended = true }
+    if event is :returned(ended, _) | :failed(ended, _) {
+      request.open.retain(question => question != ended)
+    }
+
     match event {
       :returned(question, answer) => {
         if question == reading and answer.body is :contents(text) { Console.print("Read: {text}") }
@@ -82,8 +89,22 @@ fn print_result(edit client: Side, reading: Question) -> Bool {
       :invoked(_) | :released(_) | :cancelled(_) => {}  // This client hosts nothing.
     }
   }
+}
 
-  has_ended
+// Waits until all of a request's calls have ended, and cancels those that run out of time. Returns
+// false if the program is told to stop first.
+fn wait_for(edit client: Side, take request: Request, deadline: MonotonicTime) -> Bool {
+  loop {
+    take_endings(edit client, edit request)
+    if request.open.is_empty() { return true }
+    if tasks.sleep(10ms) is not :woke { return false }  // A real program would wait for its socket.
+
+    // Any of the calls may be the slow one. Cancelling it ends those that wait on it, and it does
+    // no harm to cancel them too, since their endings haven't been taken.
+    if Clock.monotonic() >= deadline {
+      for question in request.open { client.cancel(question) }
+    }
+  }
 }
 
 // A real program would write these lines to a socket, and read them at its other end.
@@ -108,12 +129,7 @@ fn main() {
     request = ask_to_read(edit client, folder, "notes.txt")
     deadline = Clock.monotonic() + time_limit
     round_trip(edit client, edit server)
-    while not print_result(edit client, request.reading) {
-      if tasks.sleep(10ms) is not :woke { return }  // A real program would wait for its socket.
-
-      // Cancelling the first call also ends the two that wait on it.
-      if Clock.monotonic() >= deadline { client.cancel(request.opening) }
-    }
+    if not wait_for(edit client, request, deadline) { return }
 
     // Nobody waits for these. They let both sides forget the calls, the folder and the file.
     for _ in 0..2 { round_trip(edit client, edit server) }
