@@ -35,18 +35,10 @@
 - A session has two sides, so a reference can't be handed on to a third.
 - There's no order between two references that arrived separately, even if they're for one object,
   and nothing says that they are. Answers and failures can also arrive in any order.
-- Releasing a reference doesn't cancel a call. Only `cancel` does.
 - `refuse` and `reject` accept `cancelled`. It spreads as a cancellation does, so the calls that
   wait on it end at once, even if they've been sent.
-- If the other side resolves a promise of its own to my cancelled result, my calls on that promise
-  end when the news arrives, or on `close`.
 - A cancellation follows its call one hop at a time. So if my call comes back to an object of mine,
   I may take its invocation after cancelling it, and then get `cancelled(reply)`.
-- A cancelled call whose message had been taken counts once in `usage()`, and holds its target,
-  until the other side's session replies or mine is closed.
-- If a cancelled call of the other side's is never passed back, that side still gets its failure.
-- A call that's never sent still counts as a use of the promise that it was aimed at. So if that
-  turns out to be something of mine, new calls wait for a flush.
 - A cancellation breaks the protocol only if its question was never asked, or has been finished.
 - A question's results can be promised until `next_event` returns its ending. After that, use the
   references in the answer, which keep their order with the promised ones.
@@ -54,12 +46,10 @@
   has no root fails with `no_root`.
 - Each `host`, and the root, gets one `released` event, once no reference to it and no unanswered
   call on it is left. The root's comes after `close`.
-- The other side isn't told when a promise of mine resolves to another that I have yet to settle.
-  Its export holds that chain, which counts in my `usage()` until a call through it shortens it.
+- If a promise that I've sent resolves to another that I have yet to settle, its export keeps that
+  chain, which counts in my `usage()` until a call through it shortens it.
 - A promise that's never settled keeps its calls waiting, even after `close`.
 - A call that fails with `disconnected` may have been delivered, or may yet be.
-- On `close`, calls that were held behind a flush fail even if their target is local, so that they
+- On `close`, calls that were held by an embargo fail even if their target is local, so that they
   don't skip calls that were lost. The other side's calls that had already arrived are still
   delivered, and their answers are dropped.
-- A message that breaks the protocol closes the session. The other side isn't told, so end the
-  connection.
