@@ -15,11 +15,13 @@ fn Session.cancel_call(edit self, id: CallId) {
       stop = @graph.follow(@calls.unfinished(id).target)
       @graph.remove_call(stop, id)
       @fail_call(id, :cancelled)
+      prove @has_cancelled(old self, id)
     }
     :offered(_) => @withdraw(id)
     :invoked => {
       @abandon(id, :invoked)
       @events.push_back(:cancelled(Reply { session: @id, call: id }))
+      prove @has_cancelled(old self, id)
     }
     :sent => @cancel_sent_call(id)
   }

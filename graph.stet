@@ -49,7 +49,7 @@ pub type Graph<Object: Owned> {
   }
   claim every method except [node] { @keeps_ids(old self) }
   claim every method except [node] { @keeps_failures(old self) }
-  // Only the graph's user moves calls, or changes a node's state.
+  // Only the graph's user changes a node's state, or has it move calls.
   claim every method except [node, enqueue, remove_call, remove_backlog, join_backlog] {
     @has_same_backlogs(old self)
   }
@@ -142,15 +142,32 @@ pub fn Graph.collect(edit self) -> State<Object>? {
 
 // Has a call or a flush wait at a node, behind all that's there.
 pub fn Graph.enqueue(edit self, id: NodeId, item: Item) {
+  claim @waiting_at(id) == (old self).waiting_at(id) + [item]
+  claim every other: NodeId {
+    other == id or @waiting_at(other) == (old self).waiting_at(other)
+  }
+
   @node(id).backlog.push(item)
   if item is :flush(_) { @held_flushes += 1 }
 }
 
 // Takes one call out of a node's backlog, and leaves the rest in order.
-pub fn Graph.remove_call(edit self, id: NodeId, call: CallId) { @node(id).backlog.remove(call) }
+pub fn Graph.remove_call(edit self, id: NodeId, call: CallId) {
+  claim @waiting_at(id) == (old self).waiting_at(id).filter(item => item != :call(call))
+  claim every other: NodeId {
+    other == id or @waiting_at(other) == (old self).waiting_at(other)
+  }
+
+  @node(id).backlog.remove(call)
+}
 
 // Returns all that waited at a node, for the caller to pass on.
 pub fn Graph.remove_backlog(edit self, id: NodeId) -> Backlog {
+  claim result.in_order() == (old self).waiting_at(id) and @waiting_at(id).is_empty()
+  claim every other: NodeId {
+    other == id or @waiting_at(other) == (old self).waiting_at(other)
+  }
+
   backlog = replace(edit @node(id).backlog, Backlog.new())
   @held_flushes -= backlog.count_flushes()
   backlog
@@ -158,6 +175,12 @@ pub fn Graph.remove_backlog(edit self, id: NodeId) -> Backlog {
 
 // Moves all that waits at one node behind what waits at another.
 pub fn Graph.join_backlog(edit self, from: NodeId, to: NodeId) {
+  claim from == to or @waiting_at(to) == (old self).waiting_at(to) + (old self).waiting_at(from)
+  claim every other: NodeId {
+    other == to
+      or @waiting_at(other) == if other == from { [] } else { (old self).waiting_at(other) }
+  }
+
   backlog = replace(edit @node(from).backlog, Backlog.new())
   @node(to).backlog.append(backlog)
 }

@@ -137,7 +137,7 @@ fn Session.slot(edit self, id: CallId, index: Size) -> NodeId {
 
 // Every call ends here, and can only do so once. The caller takes over the pins on its slots.
 fn Session.end_call(edit self, id: CallId) -> Call<Body> {
-  claim (old self).caller_of(id) == result.caller and not @calls.open.has(id)
+  claim identical((old @calls.open).get(id), some(result)) and not @calls.open.has(id)
   claim every other: CallId {
     removed = if other == id and result.caller is :user { 1 } else { 0 }
     @endings_due(other) == (old self).endings_due(other) - removed
