@@ -303,7 +303,7 @@ doesn't rejoin its queue, a call doesn't have two messages waiting, and no flush
 call's result when that call is sent.
 
 ### Only tested
-- The four guarantees are only tested from end to end. So are the single round trip, that a session
+- From end to end, the four guarantees are only tested. So are the single round trip, that a session
   never sends what the other would refuse, and that nothing leaks. Two sessions do random things
   with delayed messages, cancellations, and connections that back up or are lost, and a model with
   no queues or routes judges each event (tests/simulation.tests and tests/random_chains.tests). Some
